@@ -1,0 +1,17 @@
+# Notes
+
+## Open questions about the spec
+1. **Does a day with no records count toward the run?** Here it doesn't, and it doesn't break the run either, provided that both systems close it with 0. So a job can't become ready on days when nothing was compared. A calendar day that nobody reported does break the run, so weekends and holidays need closing counts of 0.
+2. **Does accepting a difference clean earlier days?** Here it does, since the spec says that no unaccepted difference "remains". Withdrawing the acceptance makes those days unclean again.
+3. **Can a system correct a day?** Here it can't. Records are never replaced or removed, and the first closing count stands. So a rerun that's posted again shows up as duplicates.
+4. **Can a duplicate or a missing partner be accepted?** Here only a difference in a field can be.
+5. **Does a run go stale?** Here it's counted back from the latest day that either system reported, and not from today, so that old business days can be replayed. If both systems go silent, the run stays as it was, and the scorecard shows its last day.
+
+## What must always hold
+1. Every record that we were thanked for is counted once, as matched, different, duplicated or missing its partner, and those counts add up to what each system sent.
+2. Records only match if they say the same thing. Padding, date formats and implied decimal places neither make a difference nor hide one.
+3. A day is clean only when both closing counts are met and no unaccepted difference remains.
+4. A tolerated difference is never counted as a match, and is tolerated only as far as an analyst said.
+5. A job is ready to move only after enough clean days in a row.
+6. Each system speaks only for itself and can't see the other's output, and only an analyst decides what's acceptable.
+7. The order in which records arrive never changes the result.
