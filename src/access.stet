@@ -1,0 +1,57 @@
+// Who may do what. A token has one role, and each handler takes the caller that it's meant for.
+import error
+import server/auth
+import server/config
+import server/http { SignedIn }
+import server/verbs
+
+// The server library knows a role by its number. These aren't ranks: no role includes another.
+pub table Role | number: Int {
+  manager      | 1
+  analyst      | 2
+  old_system   | 3
+  new_system   | 4
+}
+
+pub type Tokens { by_role: List<(Role, config.Tokens)> }
+
+pub fn read_tokens() -> Tokens {
+  by_role: List<(Role, config.Tokens)> = [
+    (:manager, config.tokens_from_env("MANAGER_TOKENS")),
+    (:analyst, config.tokens_from_env("ANALYST_TOKENS")),
+    (:old_system, config.tokens_from_env("OLD_TOKENS")),
+    (:new_system, config.tokens_from_env("NEW_TOKENS")),
+  ]
+
+  // A shared token would let one system speak for both, and a shared name would mix up two
+  // callers' idempotency keys.
+  for at, (role, tokens) in by_role {
+    for (other_role, others) in by_role[..at] {
+      if tokens.overlaps(others) or tokens.names().any(name => others.has(name)) {
+        fail error.other("the roles {other_role} and {role} share a name or a token")
+      }
+    }
+  }
+
+  Tokens { by_role }
+}
+
+pub fn Tokens.sign_in(self, request: http.SignInRequest) -> auth.SignIn<Text> {
+  for (role, tokens) in @by_role {
+    if auth.verify_token(request.bearer(), tokens) is some(proof) {
+      return auth.by_proof(proof, role.number)
+    }
+  }
+
+  :unknown
+}
+
+pub check Analyst { pub caller: SignedIn<Text> }
+
+pub Analyst is verbs.Caller<Text> {
+  checks = ["analyst"]
+  fn admit(take by: SignedIn<Text>, _given: (), edit _tx: verbs.NoDatabase) -> Analyst {
+    if by.role != Role.analyst.number { fail error.forbidden("only an analyst may do this") }
+    Analyst { caller: by }
+  }
+}
