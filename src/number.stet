@@ -1,0 +1,87 @@
+// Exact decimal numbers, read as either system writes them.
+
+// A COBOL number usually has at most 18 digits, on either side of the point, and a card number 19.
+const max_places = 18
+const max_whole_digits = 19
+
+const one: i128 = 1_000_000_000_000_000_000
+const units_limit: i128 = one * one * 10
+
+pub type Places = Int where 0 <= it <= max_places
+
+// Every number has the same 18 places, so equal numbers are equal records.
+pub data Number { units: i128 } where -units_limit < units < units_limit
+
+// How far apart two numbers or two dates are. It has the places of a Number.
+pub data Gap { units: i128 } where 0 <= units < 2 * units_limit
+
+pub fn Gap.between(a: Number, b: Number) -> Gap {
+  claim result.units == max(a.units - b.units, b.units - a.units)
+
+  Gap { units: (a.units - b.units).abs() }
+}
+
+pub fn Gap.whole(count: u32) -> Gap { Gap { units: one * count } }
+
+pub Number is Shown {
+  fn text(self) -> Text { decimal_text(@units) }
+}
+
+pub Gap is Shown {
+  fn text(self) -> Text { decimal_text(@units) }
+}
+
+pub Gap is FromText {
+  misfit = "must be a number in quotes, and not negative"
+  fn read(text: Str) -> Gap? {
+    number = try parse(text, 0)
+    if number.units < 0 { return none }
+    Gap { units: number.units }
+  }
+}
+
+// Reads digits with an optional sign before or after them. The last `implied_places` digits are the
+// fraction, and only a number without any may have a point. Returns none for anything else, and for
+// a number that has too many digits to keep exactly, since rounding could hide a difference.
+pub fn parse(text: Str, implied_places: Places) -> Number? {
+  (is_negative, unsigned) = split_sign(text)
+  (whole, fraction) = try split_point(unsigned, implied_places)
+  whole_digits = whole.bytes[whole.skip(0, "0")..]
+  if whole_digits.size > max_whole_digits { return none }
+
+  var units: i128 = 0
+  for digit in whole_digits { units = units * 10 + try digit.to_digit(10) }
+
+  padded = fraction.pad_end(max_places, '0')
+  for digit in padded.bytes[..max_places] { units = units * 10 + try digit.to_digit(10) }
+  if padded.skip(max_places, "0") < padded.size { return none }
+
+  Number { units: if is_negative { -units } else { units } }
+}
+
+fn split_sign(text: Str) -> (Bool, Str) {
+  if (text.strip_prefix("-") else text.strip_suffix("-")) is some(rest) {
+    return (true, rest.trim())
+  }
+
+  (false, (text.strip_prefix("+") else text.strip_suffix("+") else text).trim())
+}
+
+// Returns what comes before the point, and what comes after it.
+fn split_point(text: Str, implied_places: Places) -> (Text, Text)? {
+  if text.is_empty() or text == "." or not text.is_ascii() { return none }
+  if implied_places == 0 {
+    (whole, fraction) = text.cut('.')
+    return (whole, fraction else "")
+  }
+
+  digits = text.pad_start(implied_places, '0')
+  point = digits.size - implied_places
+  (digits[..point], digits[point..])
+}
+
+fn decimal_text(units: i128) -> Text {
+  sign = if units < 0 { "-" } else { "" }
+  fraction = Int(units.abs() % one).zero_pad(max_places)
+  "{sign}{units.abs() / one}.{fraction}".without_trailing_zeros()
+}
