@@ -1,0 +1,71 @@
+fn old_date(format: DateFormat, sent: Str) -> Value {
+  Field.date(DateFormats { old_format: format }).normalize(:legacy, sent)
+}
+
+test "text loses its padding, and nothing else" {
+  expect Field.text.normalize(:legacy, "  Ann  Lee \0\0") == :text("Ann  Lee")
+  expect Field.text.normalize(:legacy, "007") == :text("007")
+}
+
+test "a code also loses its leading zeros" {
+  expect Field.code.normalize(:legacy, " 000A100 ") == :text("A100")
+  expect Field.code.normalize(:legacy, "0000") == :text("0")
+}
+
+test "padding alone is blank, which isn't zero" {
+  amount = Field.number(NumberFormats {})
+  expect amount.normalize(:legacy, each("", "   ", "\0\0")) == :blank
+  expect amount.normalize(:legacy, "000") is :number(_)
+}
+
+test "each system has its own implied places" {
+  amount = Field.number(NumberFormats { old_places: 2, new_places: 4 })
+  expect "{amount.normalize(:legacy, "12345")}" == "123.45"
+  expect "{amount.normalize(:replacement, "12345")}" == "1.2345"
+  expect amount.normalize(:legacy, " 12X ") == :unreadable("12X")
+}
+
+test "each date format is read" {
+  examples: List<(DateFormat, Text)> = [
+    ("YYYY-MM-DD", "2028-03-01"),
+    ("YYYYMMDD", "20280301"),
+    ("YYMMDD", "280301"),
+    ("YYYYDDD", "2028061"),
+    ("YYDDD", "28061"),
+    ("DDMMYYYY", "01032028"),
+    ("MMDDYYYY", "03012028"),
+    ("DD/MM/YYYY", "01/03/2028"),
+    ("MM/DD/YYYY", "03/01/2028"),
+    ("DD.MM.YYYY", "01.03.2028"),
+  ]
+
+  expect examples.size == date_patterns.size
+  for (format, sent) in examples {
+    expect old_date(format, sent) is :date(date) and "{date}" == "2028-03-01"
+  }
+}
+
+test "each system has its own date format" {
+  due = Field.date(DateFormats { old_format: "DDMMYYYY", new_format: "MMDDYYYY" })
+  expect due.normalize(:legacy, "01022027") == due.normalize(:replacement, "02012027")
+}
+
+test "a year of two digits is from 1969 to 2068" {
+  expect "{old_date("YYMMDD", "690101")}" == "1969-01-01"
+  expect "{old_date("YYMMDD", "681231")}" == "2068-12-31"
+}
+
+test "a date that doesn't exist is unreadable, and one of zeros is blank" {
+  expect old_date("YYYYMMDD", each("20270229", "2027011", "202701011", "99999999"))
+    is :unreadable(_)
+  expect old_date("YYYYDDD", each("2027366", "2027000")) is :unreadable(_)
+  expect old_date("YYYY-MM-DD", each("2027-01-05T10:00", "-")) is :unreadable(_)
+  expect old_date("YYYYMMDD", "00000000") == :blank
+  expect old_date("YYYY-MM-DD", "0000-00-00") == :blank
+}
+
+test "padding never changes a value" (field: Field, side: Side, sent: Text) {
+  for kind in [field, Field.date(DateFormats { old_format: "YYDDD" })] {
+    expect kind.normalize(side, "  {sent} \0") == kind.normalize(side, sent)
+  }
+}
