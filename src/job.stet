@@ -1,11 +1,9 @@
 // A job is one batch process that both systems run.
-import json { Json }
+import ./layout { Layout }
 
 const name_characters = ascii_set_where(c => c.is_letter() or c.is_digit() or c is '-' | '_' | '.')
 
 pub type JobName = Text where 1 <= it.size <= 64, it.skip(0, name_characters) == it.size
-pub type FieldName = Text where 1 <= it.size <= 64
-pub type KeyFields = List<FieldName> where 1 <= it.size <= 16
 pub type DaysNeeded = Int where it >= 1
 
-pub data Job is Json { key: KeyFields, clean_days_needed: DaysNeeded }
+pub data Job { layout: Layout, clean_days_needed: DaysNeeded }

@@ -1,16 +1,26 @@
 // The routes that define jobs.
+import json { Json }
 import server/http { Request, Response }
 import server/verbs { Verbs }
 import ./access { Analyst }
-import ./job { Job, JobName }
+import ./field { Field }
+import ./job { DaysNeeded, Job, JobName }
+import ./layout { FieldName, KeyFields, Layout }
 import ./state { database }
 
 pub fn add_routes(edit router: http.Router<Text>) { router.write("PUT /jobs/:job", define) }
 
-fn define(analyst: Analyst, request: Request, job: JobName, definition: Job) -> Response {
+data Definition is Json {
+  key: KeyFields,
+  fields: Map<FieldName, Field> = Map(),
+  clean_days_needed: DaysNeeded,
+}
+
+fn define(analyst: Analyst, request: Request, job: JobName, sent: Definition) -> Response {
+  layout = Layout { key: sent.key, fields: sent.fields }
   database.write(request, analyst.caller, (state, _) => {
     status: u16 = if state.jobs.has(job) { 200 } else { 201 }
-    state.jobs.put(job, definition)
-    http.json_of(status, definition)
+    state.jobs.put(job, Job { layout, clean_days_needed: sent.clean_days_needed })
+    http.json_of(status, sent)
   })
 }

@@ -19,7 +19,12 @@ fn new_system() -> TestClient { client("replacement") }
 fn analyst() -> TestClient { client("ann") }
 fn manager() -> TestClient { client("max") }
 
-const interest_job = `{"key":["account"],"clean_days_needed":2}`
+const interest_job = `
+  {"key": ["account"], "clean_days_needed": 2, "fields": {
+    "account": {"type": "code"},
+    "amount": {"type": "number", "old_places": 2},
+    "due": {"type": "date", "old_format": "YYYYMMDD"}}}
+  `
 
 test "an analyst defines a job, and it outlasts a crash" with scenarios {
   with_server(() => {
@@ -47,5 +52,13 @@ test "a job needs a plain name, a key and at least one clean day" with scenarios
     expect analyst().put("/jobs/a%20b", interest_job).status() == 404
     expect analyst().put("/jobs/a", `{"key":[],"clean_days_needed":2}`).status() == 400
     expect analyst().put("/jobs/a", `{"key":["id"],"clean_days_needed":0}`).status() == 400
+  })
+}
+
+test "a field needs a known type and format" with scenarios {
+  with_server(() => {
+    for (part, wrong) in [("code", "money"), ("YYYYMMDD", "%H"), (`places": 2`, `places": 19`)] {
+      expect analyst().put("/jobs/a", interest_job.replace(part, wrong)).status() == 400
+    }
   })
 }

@@ -1,0 +1,47 @@
+// The ways in which one field can differ between the two systems.
+import time
+import ./field { Value }
+import ./number { Gap }
+
+// A kind that's measured has a gap, which for a date is in days.
+pub table Kind | is_measured: Bool {
+  blank_in_old | false
+  blank_in_new | false
+  unreadable   | false
+  letter_case  | false
+  text         | false
+  sign         | true
+  amount       | true
+  date         | true
+}
+
+// The gap is zero unless the kind is measured.
+pub data Difference { field: Text, kind: Kind, gap: Gap }
+
+pub fn between(field: Str, legacy: Value, replacement: Value) -> Difference? {
+  claim (result is none) == (legacy == replacement)
+  claim if result is some(found) { found.field == field }
+  claim if result is some(found) and legacy is :number(a) and replacement is :number(b) {
+    found.kind.is_measured and found.gap.units == max(a.units - b.units, b.units - a.units)
+  }
+
+  if legacy == replacement { return none }
+  (kind, gap) = classify(legacy, replacement)
+  Difference { field, kind, gap }
+}
+
+// Something unreadable is reported as that even beside a blank, so that accepting blanks doesn't
+// also accept garbage.
+fn classify(legacy: Value, replacement: Value) -> (Kind, Gap) {
+  no_gap = Gap.whole(0)
+  match (legacy, replacement) {
+    (:unreadable(_), _) | (_, :unreadable(_)) => (:unreadable, no_gap)
+    (:blank, _) => (:blank_in_old, no_gap)
+    (_, :blank) => (:blank_in_new, no_gap)
+    (:text(a), :text(b)) => (if a.equals_no_case_ascii(b) { :letter_case } else { :text }, no_gap)
+    (:number(a), :number(b)) =>
+      (if a.units == -b.units { :sign } else { :amount }, Gap.between(a, b))
+    (:date(a), :date(b)) => (:date, Gap.whole(u32(time.days_between(a, b).abs())))
+    else => panic("both systems read a field as the same type")
+  }
+}

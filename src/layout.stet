@@ -1,0 +1,49 @@
+// What a job's records look like: which of them are partners, and how two partners differ.
+import json
+import ./difference { Difference }
+import ./field { Field, Value }
+import ./side { Side }
+
+pub type FieldName = Text where 1 <= it.size <= 64
+pub type KeyFields = List<FieldName> where 1 <= it.size <= 16
+
+// Each field's text, as it was sent.
+pub type Record = Map<FieldName, Text>
+
+// A field that isn't listed is still compared, as text, so that leaving one out hides nothing.
+pub data Layout { key: KeyFields, fields: Map<FieldName, Field> }
+
+// A field that the record lacks is blank, since a fixed-width file can't tell the two apart.
+pub fn Layout.value(self, side: Side, record: Record, name: Str) -> Value {
+  sent = record.get(name) else return :blank
+  (@fields.get(name) else Field.text).normalize(side, sent)
+}
+
+// The key's normalized parts, as a JSON list, so that "a", "bc" isn't the same key as "ab", "c".
+pub fn Layout.key_of(self, side: Side, record: Record) -> Text {
+  json.encode(@key.map(name => "{@value(side, record, name)}"))
+}
+
+// The result is in the order of the fields' names, whatever order they were sent in.
+pub fn Layout.differences(self, legacy: Record, replacement: Record) -> List<Difference> {
+  // Records match only if they agree on every field that either of them has.
+  claim if result.is_empty() {
+    every name, _ in legacy { @agrees_on(name, legacy, replacement) }
+      and every name, _ in replacement { @agrees_on(name, legacy, replacement) }
+  }
+
+  // No difference is made up.
+  claim every found in result { not @agrees_on(found.field, legacy, replacement) }
+
+  names = legacy.keys() + replacement.keys().filter(name => not legacy.has(name))
+  var found = names.filter_map(name => {
+    difference.between(name, @value(:legacy, legacy, name), @value(:replacement, replacement, name))
+  })
+
+  found.sort_by(each => each.field[..])
+  found
+}
+
+spec fn Layout.agrees_on(self, name: Str, legacy: Record, replacement: Record) -> Bool {
+  @value(:legacy, legacy, name) == @value(:replacement, replacement, name)
+}
