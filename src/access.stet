@@ -4,6 +4,7 @@ import server/auth
 import server/config
 import server/http { SignedIn }
 import server/verbs
+import ./side { Side }
 
 // The server library knows a role by its number. These aren't ranks: no role includes another.
 pub table Role | number: Int {
@@ -54,4 +55,35 @@ pub Analyst is verbs.Caller<Text> {
     if by.role != Role.analyst.number { fail error.forbidden("only an analyst may do this") }
     Analyst { caller: by }
   }
+}
+
+// Someone who may read counts and rates, but not necessarily the records behind them.
+pub check Reader {}
+
+pub Reader is verbs.Caller<Text> {
+  checks = ["analyst or manager"]
+  may_write = false
+  fn admit(take by: SignedIn<Text>, _given: (), edit _tx: verbs.NoDatabase) -> Reader {
+    if by.role != Role.analyst.number and by.role != Role.manager.number {
+      fail error.forbidden("only an analyst or a manager may read this")
+    }
+
+    Reader {}
+  }
+}
+
+// The token alone says which system is calling.
+pub check System { pub caller: SignedIn<Text>, pub side: Side }
+
+pub System is verbs.Caller<Text> {
+  checks = ["system"]
+  fn admit(take by: SignedIn<Text>, _given: (), edit _tx: verbs.NoDatabase) -> System {
+    side = side_of(by.role) else fail error.forbidden("only the old or the new system may do this")
+    System { caller: by, side }
+  }
+}
+
+pub fn side_of(role: Int) -> Side? {
+  if role == Role.old_system.number { return :legacy }
+  if role == Role.new_system.number { :replacement } else { none }
 }

@@ -6,12 +6,17 @@ import system
 import server/config
 import server/http
 import server/saved_state
+import server/saved_state_disk
 import ./access
 import ./job_routes
+import ./report_routes
 import ./state { database }
+import ./system_routes
 
 fn add_routes(edit router: http.Router<Text>) {
   job_routes.add_routes(edit router)
+  system_routes.add_routes(edit router)
+  report_routes.add_routes(edit router)
   router.health("/healthz", () => true)
 }
 
@@ -20,11 +25,11 @@ fn main() {
   host = settings.host("HOST") else "127.0.0.1"
   port = settings.port("PORT") else 8080
   tokens = access.read_tokens()
-  http_config = http.Config { max_body: 262_144, logged_params: ["job"] }
+  http_config = http.Config { max_body: 262_144, logged_params: ["job", "day"] }
 
   // Check the settings first, since opening the data may upgrade it, and that can't be undone.
   http_config.validate(host)
-  with saved_state.Store = database.open() {
+  with saved_state.Store = saved_state_disk.open(database) {
     cores.each(config.core_count(port), _ => {
       http.serve(
         host,

@@ -1,5 +1,6 @@
 // These tests run the real server on a simulated network, disk and clock.
-import server/scenarios { TestClient, anonymous, as_user, kill, start }
+import json
+import server/scenarios { Reply, TestClient, anonymous, as_user, kill, start }
 
 const token_settings: List<Text> = [
   "OLD_TOKENS=mainframe:mainframe-secret-token",
@@ -60,5 +61,107 @@ test "a field needs a known type and format" with scenarios {
     for (part, wrong) in [("code", "money"), ("YYYYMMDD", "%H"), (`places": 2`, `places": 19`)] {
       expect analyst().put("/jobs/a", interest_job.replace(part, wrong)).status() == 400
     }
+  })
+}
+
+// A scene begins on 2027-03-01.
+const first_day = "/jobs/interest/days/2027-02-01"
+
+fn with_job(scene: fn()) {
+  with_server(() => {
+    expect analyst().put("/jobs/interest", interest_job).status() == 201
+    scene()
+  })
+}
+
+fn post(system: TestClient, day: Str, records: [Str]) -> Reply {
+  system.post("{day}/records", "\{\"records\":[{records.join(",")}]}")
+}
+
+fn send(system: TestClient, day: Str, records: [Str]) {
+  expect post(system, day, records).status() == 200
+}
+
+// Received, matched, different, duplicated and missing their partner.
+fn counts(day: Str, side: Str) -> List<Int> {
+  report = manager().get(day)
+  names = ["received", "matched", "different", "duplicated", "missing_partner"]
+  names.map(name => report.int_at("{side}.{name}"))
+}
+
+test "records are paired by their normalized key, and each has one outcome" with scenarios {
+  with_job(() => {
+    send(old_system(), first_day, [
+      `{"account":"0001","amount":"001250","due":"20270301","name":"Ann  ","memo":"  "}`,
+      `{"account":"0002","amount":"000100"}`,
+      `{"account":"0003"}`,
+      `{"account":"0004"}`,
+      `{"account":"   4"}`,
+    ])
+    expect counts(first_day, "old") == [5, 0, 0, 2, 3]
+
+    send(new_system(), first_day, [
+      `{"account":1,"amount":12.50,"due":"2027-03-01","name":"\u0041nn","memo":null}`,
+      `{"account":2,"amount":1.000000000000000001}`,
+      `{"account":4}`,
+      `{"account":5}`,
+      `{"account":6}`,
+    ])
+    expect counts(first_day, "old") == [5, 1, 1, 2, 1]
+    expect counts(first_day, "new") == [5, 1, 1, 1, 2]
+  })
+}
+
+test "a record's partner has to be in the same job and day" with scenarios {
+  with_job(() => {
+    expect analyst().put("/jobs/fees", interest_job).status() == 201
+    send(old_system(), first_day, [`{"account":"1"}`])
+    send(new_system(), "/jobs/interest/days/2027-02-02", [`{"account":"1"}`])
+    send(new_system(), "/jobs/fees/days/2027-02-01", [`{"account":"1"}`])
+    expect counts(first_day, "old") == [1, 0, 0, 0, 1]
+  })
+}
+
+test "a batch with a bad record is refused whole" with scenarios {
+  with_job(() => {
+    bad_records: List<Text> = [
+      `{"acount":"2"}`,
+      `{"account":"2","parts":[1]}`,
+      `{"account":"2","parts": {}}`,
+      `{"account":"2","account":"3"}`,
+      `{"account":"\ud800"}`,
+      json.object().put("account", "2".repeat(1_000)).finish(),
+      json.object().put("account", "2").put("memo", "a".repeat(32_768)).finish(),
+    ]
+
+    for bad in bad_records {
+      expect post(old_system(), first_day, [`{"account":"1"}`, bad]).status() == 400
+    }
+
+    expect manager().get(first_day).status() == 404
+  })
+}
+
+test "records need a known job, and a day that has begun" with scenarios {
+  with_job(() => {
+    record = `{"account":"1"}`
+    expect post(old_system(), "/jobs/other/days/2027-02-01", [record]).status() == 404
+    expect post(old_system(), "/jobs/interest/days/2027-02-30", [record]).status() == 404
+    expect post(old_system(), "/jobs/interest/days/2027-03-03", [record]).status() == 400
+    expect post(old_system(), "/jobs/interest/days/2027-03-02", [record]).status() == 200
+  })
+}
+
+test "a job's layout is fixed by its first record, but the days that it needs aren't"
+    with scenarios {
+  with_job(() => {
+    other_layout = interest_job.replace("YYYYMMDD", "YYDDD")
+    expect analyst().put("/jobs/interest", other_layout).status() == 200
+    send(old_system(), first_day, [`{"account":"1"}`])
+    expect analyst().put("/jobs/interest", interest_job).status() == 409
+    expect analyst()
+        .put("/jobs/interest", other_layout.replace(`needed": 2`, `needed": 9`))
+        .status()
+      == 200
   })
 }

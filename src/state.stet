@@ -1,10 +1,31 @@
 // The stored data, and the rules that every change to it has to pass.
+import time { Date }
 import server/saved_state { Tx }
-import server/store
+import server/store { OnDisk, Table }
 import ./access { Role }
+import ./day { Day }
+import ./difference { Difference }
 import ./job { Job }
+import ./layout { Layout, Record }
+import ./pair { Pair }
+import ./side { Side }
 
-pub type State { pub jobs: store.Table<Text, Job> = store.Table() }
+// A job's name and a business day.
+pub type DayKey = (Text, Date)
+
+// Those, and the key that a pair's records share.
+pub type PairKey = (Text, Date, Text)
+
+// Those, the name of the sender's Side, and how many records it had already sent under that key.
+pub type RecordKey = (Text, Date, Text, Text, Int)
+
+pub type State {
+  pub jobs: Table<Text, Job> = Table(),
+  pub days: Table<DayKey, Day> = Table(),
+  pub pairs: Table<PairKey, Pair, OnDisk> = Table(),
+  pub records: Table<RecordKey, Record, OnDisk> = Table(),
+}
+
 pub State is store.Tables
 
 pub const database = saved_state.Database<State>.new()
@@ -12,12 +33,50 @@ pub const database = saved_state.Database<State>.new()
 pub State is saved_state.Stored {
   fn rules(before: State, after: State, edit tx: Tx) {
     // A new table won't compile until it's listed here.
-    State { jobs } = after
-
+    State { jobs, days, pairs: _, records } = after
     is_analyst = tx.role == Role.analyst.number
+    sender = access.side_of(tx.role)
+
     tx.guard_rule(
       "only an analyst defines a job",
       jobs.all_changes(before.jobs, (_, _, _) => is_analyst),
     )
+
+    // Pairs are keyed and compared as they arrive, so another layout would mix two sets of results.
+    layout_is_fixed = jobs.all_changes(before.jobs, (name, was, now) => {
+      was?.layout == now?.layout or before.days.count_under(name) == 0
+    })
+
+    tx.guard_rule(
+      "a job's layout is fixed once it has a day",
+      layout_is_fixed,
+      message: "a job's key and fields can't change once a system has reported on it",
+    )
+
+    adds_own_records = records.all_changes(before.records, ((_, _, _, side, _), was, _) => {
+      was is none and sender is some(own) and own.name == side
+    })
+
+    tx.guard_rule("a record is added by its own system, and never changed", adds_own_records)
+
+    keeps_other_counts = days.all_changes(before.days, (_, was, now) => {
+      now is some(day) and sender is some(own) and leaves_alone(own.other(), was else Day {}, day)
+    })
+
+    tx.guard_rule("a system reports only for itself", keeps_other_counts)
   }
+}
+
+fn leaves_alone(side: Side, before: Day, after: Day) -> Bool {
+  before.tally.of(side).received == after.tally.of(side).received
+}
+
+// Compares the first record that each system sent under a key. Both have to have sent one.
+pub fn State.differences_at(self, at: PairKey, layout: Layout) -> List<Difference> {
+  layout.differences(@first_record(at, :legacy), @first_record(at, :replacement))
+}
+
+fn State.first_record(self, at: PairKey, side: Side) -> Record {
+  (job, date, key) = at
+  @records.get((job, date, key, side.name, 0)) else panic("a pair's records are stored")
 }

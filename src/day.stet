@@ -1,0 +1,4 @@
+// One job's business day.
+import ./tally { Tally }
+
+pub data Day { tally: Tally = Tally.new() }
