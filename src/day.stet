@@ -1,4 +1,73 @@
-// One job's business day.
+// One job's business day, and whether it's clean.
+import ./side { Side }
 import ./tally { Tally }
 
-pub data Day { tally: Tally = Tally.new() }
+pub data Day {
+  tally: Tally = Tally.new(),
+  legacy_closing: Size? = none,
+  replacement_closing: Size? = none,
+}
+
+// - `open`: nothing is wrong so far, but a system has yet to close.
+// - `idle`: both systems closed with no records, so the day shows nothing about the replacement.
+pub type Verdict = clean | unclean | open | idle
+
+pub fn Day.closing_count(self, side: Side) -> Size? {
+  if side is :legacy { @legacy_closing } else { @replacement_closing }
+}
+
+// Returns false if the system has already closed with another count. The first one stands, so that
+// a system can't cover up lost records by lowering it.
+pub fn Day.close(edit self, side: Side, count: Size) -> Bool {
+  claim result == (@closing_count(side) == count)
+  claim @closing_count(side) == ((old self).closing_count(side) else count)
+  claim @closing_count(side.other()) == (old self).closing_count(side.other())
+  claim @tally == old @tally
+
+  if @closing_count(side) is some(earlier) { return earlier == count }
+  if side is :legacy { @legacy_closing = count } else { @replacement_closing = count }
+  true
+}
+
+pub fn Day.verdict(self) -> Verdict {
+  spec both_met = every side: Side { @closing_count(side) == @tally.of(side).received }
+  spec nothing_remains = every side: Side {
+    @tally.of(side).different + @tally.of(side).duplicated + @tally.of(side).missing_partner == 0
+  }
+
+  claim (result is :clean) == (both_met and nothing_remains and @tally.legacy.received > 0)
+  claim (result is :idle) == (@legacy_closing == 0 and @replacement_closing == 0 and both_met)
+  claim if result is :open { @legacy_closing is none or @replacement_closing is none }
+
+  // No record that either system says it produced is unaccounted for on a clean day.
+  claim if result is :clean {
+    every side: Side { @closing_count(side) == @tally.legacy.matched }
+  }
+
+  if @has_fault(:legacy) or @has_fault(:replacement) { return :unclean }
+  if @legacy_closing is none or @replacement_closing is none { return :open }
+  if @tally.legacy.received == 0 { :idle } else { :clean }
+}
+
+// A record that's missing its partner is only a fault once the other system has closed.
+fn Day.has_fault(self, side: Side) -> Bool {
+  counts = @tally.of(side)
+  counts.different > 0
+    or counts.duplicated > 0
+    or (counts.missing_partner > 0 and @closing_count(side.other()) is not none)
+    or (@closing_count(side) is some(count) and count != counts.received)
+}
+
+// The percentage of both systems' records that match. It's rounded down, so it's 100 only if they
+// all do.
+pub fn Day.match_rate(self) -> Percent? {
+  spec received = @tally.legacy.received + @tally.replacement.received
+  claim (result is none) == (received == 0)
+  claim if result is some(rate) { (rate == 100) == (2 * @tally.legacy.matched == received) }
+
+  records = @tally.legacy.received + @tally.replacement.received
+  if records == 0 { return none }
+  Percent.units(Int(i128(@tally.legacy.matched) * 2 * 10_000 / records))
+}
+
+pub type Percent = Decimal(2)

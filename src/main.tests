@@ -82,6 +82,12 @@ fn send(system: TestClient, day: Str, records: [Str]) {
   expect post(system, day, records).status() == 200
 }
 
+fn close(system: TestClient, day: Str, count: Int) -> Reply {
+  system.post("{day}/close", json.object().put("count", count).finish())
+}
+
+fn verdict(day: Str) -> Text { manager().get(day).text_at("verdict") }
+
 // Received, matched, different, duplicated and missing their partner.
 fn counts(day: Str, side: Str) -> List<Int> {
   report = manager().get(day)
@@ -163,5 +169,43 @@ test "a job's layout is fixed by its first record, but the days that it needs ar
         .put("/jobs/interest", other_layout.replace(`needed": 2`, `needed": 9`))
         .status()
       == 200
+  })
+}
+
+test "a day is clean once both systems' closing counts are met" with scenarios {
+  with_job(() => {
+    send(old_system(), first_day, [`{"account":"1"}`])
+    expect close(old_system(), first_day, 1).body == `{"received":1}`
+    send(new_system(), first_day, [`{"account":"1"}`])
+    expect verdict(first_day) == "open"
+    expect manager().get(first_day).json_at("new.closing_count") == "null"
+
+    expect close(new_system(), first_day, 1).status() == 200
+    expect verdict(first_day) == "clean"
+    expect manager().get(first_day).contains(`"match_rate":100.00`)
+  })
+}
+
+test "records that come after the closing count can meet it, or exceed it" with scenarios {
+  with_job(() => {
+    systems = [old_system(), new_system()]
+    for system in systems { expect close(system, first_day, 1).status() == 200 }
+    expect verdict(first_day) == "unclean"
+    for system in systems { send(system, first_day, [`{"account":"1"}`]) }
+    expect verdict(first_day) == "clean"
+    for system in systems { send(system, first_day, [`{"account":"2"}`]) }
+    expect verdict(first_day) == "unclean"
+  })
+}
+
+test "the first closing count stands" with scenarios {
+  with_job(() => {
+    expect close(old_system(), first_day, -1).status() == 400
+    expect close(old_system(), "/jobs/other/days/2027-02-01", 0).status() == 404
+    expect close(old_system(), "/jobs/interest/days/2099-01-01", 0).status() == 400
+    expect close(old_system(), first_day, 5).status() == 200
+    expect close(old_system(), first_day, 5).status() == 200
+    expect close(old_system(), first_day, 4).status() == 409
+    expect manager().get(first_day).int_at("old.closing_count") == 5
   })
 }

@@ -69,6 +69,7 @@ pub State is saved_state.Stored {
 
 fn leaves_alone(side: Side, before: Day, after: Day) -> Bool {
   before.tally.of(side).received == after.tally.of(side).received
+    and before.closing_count(side) == after.closing_count(side)
 }
 
 // Compares the first record that each system sent under a key. Both have to have sent one.

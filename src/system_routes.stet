@@ -5,6 +5,7 @@ import time { Date }
 import server/http { Request, Response }
 import server/verbs { Verbs }
 import ./access { System }
+import ./day { Day }
 import ./intake { Keyed }
 import ./job { JobName }
 import ./layout { FieldName, Layout, Record }
@@ -19,6 +20,8 @@ pub fn add_routes(edit router: http.Router<Text>) {
   router.with(http.Options { max_body: max_batch_bytes, cpu: 2s }, group => {
     group.write("POST /jobs/:job/days/:day/records", post_records)
   })
+
+  router.write("POST /jobs/:job/days/:day/close", close)
 }
 
 // Values are raw, so that a JSON number keeps its exact digits.
@@ -46,6 +49,24 @@ fn post_records(
     for at, record in records { keyed.push(with_key(record, layout, system.side, at)) }
 
     saved = intake.add_records(edit state, (job, day), layout, system.side, keyed)
+    http.json_of(200, Receipt { received: saved.tally.of(system.side).received })
+  })
+}
+
+data Closing is Json { count: Size }
+
+// The count is taken even if it isn't met, and so are records that come after it. Refusing either
+// would hide the very fault that the count is there to show.
+fn close(system: System, request: Request, job: JobName, day: Date, closing: Closing) -> Response {
+  database.write(request, system.caller, (state, tx) => {
+    _ = error.found(state.jobs.get(job))
+    check_has_begun(day, tx.now)
+    var saved = state.days.get((job, day)) else Day {}
+    if not saved.close(system.side, closing.count) {
+      fail error.conflict("you closed that day with another count", code: "already_closed")
+    }
+
+    state.days.put((job, day), saved)
     http.json_of(200, Receipt { received: saved.tally.of(system.side).received })
   })
 }
