@@ -8,6 +8,7 @@ import server/http
 import server/saved_state
 import server/saved_state_disk
 import ./access
+import ./group_routes
 import ./job_routes
 import ./report_routes
 import ./state { database }
@@ -17,6 +18,7 @@ fn add_routes(edit router: http.Router<Text>) {
   job_routes.add_routes(edit router)
   system_routes.add_routes(edit router)
   report_routes.add_routes(edit router)
+  group_routes.add_routes(edit router)
   router.health("/healthz", () => true)
 }
 

@@ -209,3 +209,49 @@ test "the first closing count stands" with scenarios {
     expect manager().get(first_day).int_at("old.closing_count") == 5
   })
 }
+
+// Accounts 1 to 3 are out by 1, 1 and 5 cents, 4 by a cent and a name, and 5 matches.
+fn send_mismatches(day: Str) {
+  send(old_system(), day, [
+    `{"account":"1","amount":"100"}`,
+    `{"account":"2","amount":"200"}`,
+    `{"account":"3","amount":"300"}`,
+    `{"account":"4","amount":"400","name":"BO"}`,
+    `{"account":"5","amount":"500"}`,
+  ])
+  send(new_system(), day, [
+    `{"account":"1","amount":"1.01"}`,
+    `{"account":"2","amount":"1.99"}`,
+    `{"account":"3","amount":"3.05"}`,
+    `{"account":"4","name":"Bo","amount":"4.01"}`,
+    `{"account":"5","amount":"5"}`,
+  ])
+}
+
+test "mismatches are grouped by their fields and kinds, with the largest group first"
+    with scenarios {
+  with_job(() => {
+    send_mismatches(first_day)
+    listed = manager().get("{first_day}/groups")
+    expect listed.int_at("total") == 2
+    expect listed.json_at("groups.0.differences") == `[{"field":"amount","kind":"amount"}]`
+    expect listed.int_at("groups.0.pairs") == 3
+    expect listed.json_at("groups.1.differences")
+      == `[{"field":"amount","kind":"amount"},{"field":"name","kind":"letter_case"}]`
+    expect listed.int_at("groups.1.pairs") == 1
+
+    expect manager().get("{first_day}/groups?limit=1").int_at("groups.size") == 1
+    expect manager().get("{first_day}/groups?skip=1").json_at("groups.0")
+      == listed.json_at("groups.1")
+    expect manager().get("{first_day}/groups?skip=9").int_at("groups.size") == 0
+  })
+}
+
+test "a pair leaves its group when it's duplicated" with scenarios {
+  with_job(() => {
+    send_mismatches(first_day)
+    send(new_system(), first_day, [`{"account":"1"}`, `{"account":"4"}`, `{"account":"1"}`])
+    listed = manager().get("{first_day}/groups")
+    expect listed.int_at("total") == 1 and listed.int_at("groups.0.pairs") == 2
+  })
+}

@@ -8,6 +8,7 @@ import ./difference { Difference }
 import ./job { Job }
 import ./layout { Layout, Record }
 import ./pair { Pair }
+import ./pattern { Pattern, PatternId }
 import ./side { Side }
 
 // A job's name and a business day.
@@ -19,10 +20,17 @@ pub type PairKey = (Text, Date, Text)
 // Those, the name of the sender's Side, and how many records it had already sent under that key.
 pub type RecordKey = (Text, Date, Text, Text, Int)
 
+// A job's name, a business day, and the two parts of a PatternId.
+pub type PatternKey = (Text, Date, Text, Text)
+
+pub data PairRow { pair: Pair, pattern: PatternId? }
+  where (pair is :different) == (pattern is not none)
+
 pub type State {
   pub jobs: Table<Text, Job> = Table(),
   pub days: Table<DayKey, Day> = Table(),
-  pub pairs: Table<PairKey, Pair, OnDisk> = Table(),
+  pub pairs: Table<PairKey, PairRow, OnDisk> = Table(),
+  pub patterns: Table<PatternKey, Pattern, OnDisk> = Table(),
   pub records: Table<RecordKey, Record, OnDisk> = Table(),
 }
 
@@ -33,7 +41,7 @@ pub const database = saved_state.Database<State>.new()
 pub State is saved_state.Stored {
   fn rules(before: State, after: State, edit tx: Tx) {
     // A new table won't compile until it's listed here.
-    State { jobs, days, pairs: _, records } = after
+    State { jobs, days, pairs: _, patterns, records } = after
     is_analyst = tx.role == Role.analyst.number
     sender = access.side_of(tx.role)
 
@@ -64,6 +72,19 @@ pub State is saved_state.Stored {
     })
 
     tx.guard_rule("a system reports only for itself", keeps_other_counts)
+
+    newly_received = days.total_change(before.days, day => {
+      day.tally.legacy.received + day.tally.replacement.received
+    })
+
+    tx.guard_rule(
+      "every record is counted",
+      records.total_change(before.records, _ => 1) == newly_received,
+    )
+
+    newly_grouped = patterns.total_change(before.patterns, row => row.pairs)
+    newly_different = days.total_change(before.days, day => day.tally.legacy.different)
+    tx.guard_rule("every different pair is in a group", newly_grouped == newly_different)
   }
 }
 
