@@ -29,10 +29,14 @@ pub fn Day.close(edit self, side: Side, count: Size) -> Bool {
   true
 }
 
-pub fn Day.verdict(self) -> Verdict {
+// `tolerated` is how many of the day's different pairs are tolerated.
+pub fn Day.verdict(self, tolerated: Size) -> Verdict {
+  require tolerated <= @tally.legacy.different
+
   spec both_met = every side: Side { @closing_count(side) == @tally.of(side).received }
   spec nothing_remains = every side: Side {
-    @tally.of(side).different + @tally.of(side).duplicated + @tally.of(side).missing_partner == 0
+    @tally.of(side).different == tolerated
+      and @tally.of(side).duplicated + @tally.of(side).missing_partner == 0
   }
 
   claim (result is :clean) == (both_met and nothing_remains and @tally.legacy.received > 0)
@@ -41,9 +45,12 @@ pub fn Day.verdict(self) -> Verdict {
 
   // No record that either system says it produced is unaccounted for on a clean day.
   claim if result is :clean {
-    every side: Side { @closing_count(side) == @tally.legacy.matched }
+    every side: Side {
+      @closing_count(side) is some(count) and count == @tally.legacy.matched + tolerated
+    }
   }
 
+  if @tally.legacy.different > tolerated { return :unclean }
   if @has_fault(:legacy) or @has_fault(:replacement) { return :unclean }
   if @legacy_closing is none or @replacement_closing is none { return :open }
   if @tally.legacy.received == 0 { :idle } else { :clean }
@@ -52,8 +59,7 @@ pub fn Day.verdict(self) -> Verdict {
 // A record that's missing its partner is only a fault once the other system has closed.
 fn Day.has_fault(self, side: Side) -> Bool {
   counts = @tally.of(side)
-  counts.different > 0
-    or counts.duplicated > 0
+  counts.duplicated > 0
     or (counts.missing_partner > 0 and @closing_count(side.other()) is not none)
     or (@closing_count(side) is some(count) and count != counts.received)
 }

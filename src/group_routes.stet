@@ -7,8 +7,10 @@ import server/verbs { Verbs }
 import ./access { Reader }
 import ./job { JobName }
 import ./paging { PageSize }
-import ./pattern { Feature }
+import ./pattern { Feature, Pattern }
+import ./scoring
 import ./state { database, DayKey, State }
+import ./tolerance { Tolerance }
 
 pub fn add_routes(edit router: http.Router<Text>) {
   router.read("GET /jobs/:job/days/:day/groups", list_groups)
@@ -17,14 +19,22 @@ pub fn add_routes(edit router: http.Router<Text>) {
 // Groups are ranked by their size, which changes as records arrive, so there's no cursor.
 data Ranks is http.Query { skip: Size = 0, limit: PageSize = 50 }
 
-data GroupCount { id: Text, pairs: Size = 0 }
-data GroupReport is Json { id: Text, differences: List<Feature>, pairs: Size }
+data GroupCount { id: Text, pairs: Size = 0, tolerated: Size = 0 }
+
+data GroupReport is Json {
+  id: Text,
+  differences: List<Feature>,
+  pairs: Size,
+  tolerated: Size,
+  unaccepted: Size,
+}
+
 data Groups is Json { groups: List<GroupReport>, total: Size }
 
 fn list_groups(_: Reader, request: Request, job: JobName, day: Date, ranks: Ranks) -> Groups {
   database.read(request, state => {
     _ = error.found(state.days.get((job, day)))
-    var counts = count_groups(state, (job, day))
+    var counts = count_groups(state, (job, day), scoring.tolerances_in_force(state, job))
     counts.sort_by_int(group => -group.pairs)
     shown = counts[min(ranks.skip, counts.size)..].first_items(ranks.limit)
     Groups {
@@ -35,12 +45,15 @@ fn list_groups(_: Reader, request: Request, job: JobName, day: Date, ranks: Rank
 }
 
 // A group's patterns are next to each other in the table.
-fn count_groups(state: State, at: DayKey) -> List<GroupCount> {
+fn count_groups(state: State, at: DayKey, tolerances: [Tolerance]) -> List<GroupCount> {
   var counts = List<GroupCount>()
   for row in state.patterns.all().under(at) {
     (_, _, id, _) = row.key()
     if counts.last()?.id != id { counts.push(GroupCount { id }) }
-    counts[counts.size - 1].pairs += row.value().pairs
+    Pattern { differences, pairs } = row.value()
+    edit group = counts[counts.size - 1]
+    group.pairs += pairs
+    if tolerance.tolerates(tolerances, differences) { group.tolerated += pairs }
   }
 
   counts
@@ -54,5 +67,7 @@ fn report_group(state: State, at: DayKey, group: GroupCount) -> GroupReport {
     id: group.id,
     differences: pattern.features(example.differences),
     pairs: group.pairs,
+    tolerated: group.tolerated,
+    unaccepted: group.pairs - group.tolerated,
   }
 }

@@ -13,12 +13,14 @@ import ./job_routes
 import ./report_routes
 import ./state { database }
 import ./system_routes
+import ./tolerance_routes
 
 fn add_routes(edit router: http.Router<Text>) {
   job_routes.add_routes(edit router)
   system_routes.add_routes(edit router)
   report_routes.add_routes(edit router)
   group_routes.add_routes(edit router)
+  tolerance_routes.add_routes(edit router)
   router.health("/healthz", () => true)
 }
 
@@ -27,7 +29,7 @@ fn main() {
   host = settings.host("HOST") else "127.0.0.1"
   port = settings.port("PORT") else 8080
   tokens = access.read_tokens()
-  http_config = http.Config { max_body: 262_144, logged_params: ["job", "day"] }
+  http_config = http.Config { max_body: 262_144, logged_params: ["job", "day", "id"] }
 
   // Check the settings first, since opening the data may upgrade it, and that can't be undone.
   http_config.validate(host)

@@ -1,6 +1,6 @@
 // These tests run the real server on a simulated network, disk and clock.
 import json
-import server/scenarios { Reply, TestClient, anonymous, as_user, kill, start }
+import server/scenarios { Reply, TestClient, anonymous, as_user, kill, start, wait }
 
 const token_settings: List<Text> = [
   "OLD_TOKENS=mainframe:mainframe-secret-token",
@@ -253,5 +253,89 @@ test "a pair leaves its group when it's duplicated" with scenarios {
     send(new_system(), first_day, [`{"account":"1"}`, `{"account":"4"}`, `{"account":"1"}`])
     listed = manager().get("{first_day}/groups")
     expect listed.int_at("total") == 1 and listed.int_at("groups.0.pairs") == 2
+  })
+}
+
+const tolerances = "/jobs/interest/tolerances"
+
+// Returns the new tolerance's id.
+fn accept(field: Str, kind: Str, within: Str? = none) -> Text {
+  var body = json.object().put("field", field).put("kind", kind).put("reason", "agreed")
+  if within is some(gap) { body = body.put("within", gap) }
+  analyst().post(tolerances, body.finish()).text_at("id")
+}
+
+fn tolerated_and_unaccepted(day: Str) -> (Int, Int) {
+  report = manager().get(day)
+  (report.int_at("tolerated"), report.int_at("unaccepted"))
+}
+
+test "a pair is tolerated once all of its differences are, and still isn't a match" with scenarios {
+  with_job(() => {
+    send_mismatches(first_day)
+    for system in [old_system(), new_system()] {
+      expect close(system, first_day, 5).status() == 200
+    }
+
+    expect tolerated_and_unaccepted(first_day) == (0, 4)
+
+    _ = accept("amount", "amount", "0.01")
+    _ = accept("name", "text")
+    _ = accept("memo", "letter_case")
+    expect tolerated_and_unaccepted(first_day) == (2, 2)
+    listed = manager().get("{first_day}/groups")
+    expect listed.int_at("groups.0.tolerated") == 2 and listed.int_at("groups.0.unaccepted") == 1
+    expect listed.int_at("groups.1.tolerated") == 0
+
+    _ = accept("name", "letter_case")
+    _ = accept("amount", "amount", "0.049999")
+    expect tolerated_and_unaccepted(first_day) == (3, 1) and verdict(first_day) == "unclean"
+
+    widest = accept("amount", "amount", "0.05")
+    expect tolerated_and_unaccepted(first_day) == (4, 0) and verdict(first_day) == "clean"
+    expect counts(first_day, "old") == [5, 1, 4, 0, 0]
+    expect manager().get(first_day).contains(`"match_rate":20.00`)
+
+    expect analyst().delete("{tolerances}/{widest}").status() == 200
+    expect tolerated_and_unaccepted(first_day) == (3, 1) and verdict(first_day) == "unclean"
+  })
+}
+
+test "a tolerance is only for its own job" with scenarios {
+  with_job(() => {
+    id = accept("amount", "amount", "9")
+    expect analyst().put("/jobs/interest2", interest_job).status() == 201
+    send_mismatches("/jobs/interest2/days/2027-02-01")
+    expect tolerated_and_unaccepted("/jobs/interest2/days/2027-02-01") == (0, 4)
+    expect analyst().delete("/jobs/interest2/tolerances/{id}").status() == 404
+  })
+}
+
+test "a withdrawn tolerance stays on record" with scenarios {
+  with_job(() => {
+    id = accept("amount", "amount", "0.010")
+    withdrawn = analyst().delete("{tolerances}/{id}")
+    wait(1h)
+    expect analyst().delete("{tolerances}/{id}").body == withdrawn.body
+
+    listed = manager().get(tolerances)
+    expect listed.text_at("items.0.within") == "0.01"
+      and listed.text_at("items.0.reason") == "agreed"
+    expect listed.text_at("items.0.accepted.by") == "ann"
+    expect listed.text_at("items.0.withdrawn.by") == "ann"
+  })
+}
+
+test "a tolerance needs a reason, and a limit exactly if its kind is measured" with scenarios {
+  with_job(() => {
+    bad_tolerances: List<Text> = [
+      `{"field":"amount","kind":"amount","reason":"r"}`,
+      `{"field":"amount","kind":"amount","within":"-1","reason":"r"}`,
+      `{"field":"name","kind":"text","within":"1","reason":"r"}`,
+      `{"field":"name","kind":"text","reason":" "}`,
+      `{"field":"name","kind":"duplicated","reason":"r"}`,
+    ]
+
+    for bad in bad_tolerances { expect analyst().post(tolerances, bad).status() == 400 }
   })
 }

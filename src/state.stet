@@ -10,6 +10,7 @@ import ./layout { Layout, Record }
 import ./pair { Pair }
 import ./pattern { Pattern, PatternId }
 import ./side { Side }
+import ./tolerance { Decision }
 
 // A job's name and a business day.
 pub type DayKey = (Text, Date)
@@ -28,6 +29,7 @@ pub data PairRow { pair: Pair, pattern: PatternId? }
 
 pub type State {
   pub jobs: Table<Text, Job> = Table(),
+  pub decisions: Table<(Text, Text), Decision> = Table(),  // by job and id
   pub days: Table<DayKey, Day> = Table(),
   pub pairs: Table<PairKey, PairRow, OnDisk> = Table(),
   pub patterns: Table<PatternKey, Pattern, OnDisk> = Table(),
@@ -41,7 +43,7 @@ pub const database = saved_state.Database<State>.new()
 pub State is saved_state.Stored {
   fn rules(before: State, after: State, edit tx: Tx) {
     // A new table won't compile until it's listed here.
-    State { jobs, days, pairs: _, patterns, records } = after
+    State { jobs, decisions, days, pairs: _, patterns, records } = after
     is_analyst = tx.role == Role.analyst.number
     sender = access.side_of(tx.role)
 
@@ -59,6 +61,17 @@ pub State is saved_state.Stored {
       "a job's layout is fixed once it has a day",
       layout_is_fixed,
       message: "a job's key and fields can't change once a system has reported on it",
+    )
+
+    keeps_decisions = decisions.all_changes(before.decisions, (_, was, now) => {
+      is_analyst
+        and now is some(decision)
+        and (was is none or was == Decision { ..decision, withdrawn: none })
+    })
+
+    tx.guard_rule(
+      "only an analyst adds or withdraws a tolerance, and it's never rewritten",
+      keeps_decisions,
     )
 
     adds_own_records = records.all_changes(before.records, ((_, _, _, side, _), was, _) => {
