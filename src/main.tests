@@ -339,3 +339,72 @@ test "a tolerance needs a reason, and a limit exactly if its kind is measured" w
     for bad in bad_tolerances { expect analyst().post(tolerances, bad).status() == 400 }
   })
 }
+
+fn february(date: Int) -> Text { "/jobs/interest/days/2027-02-{date.zero_pad(2)}" }
+
+// Both systems send one record and close. The old one's amount is 1.00.
+fn run_day(day: Str, new_amount: Str) {
+  send(old_system(), day, [`{"account":"1","amount":"100"}`])
+  send(new_system(), day, [json.object().put("account", "1").put("amount", new_amount).finish()])
+  for system in [old_system(), new_system()] { expect close(system, day, 1).status() == 200 }
+}
+
+fn run_and_readiness() -> (Int, Bool) {
+  card = manager().get("/scorecard")
+  (card.int_at("items.0.run.clean_days"), card.json_at("items.0.ready") == "true")
+}
+
+test "a job is ready after enough clean days in a row, and until one goes wrong" with scenarios {
+  with_job(() => {
+    expect run_and_readiness() == (0, false)
+    expect manager().get("/scorecard").json_at("items.0.latest") == "null"
+
+    run_day(february(1), "1")
+    expect run_and_readiness() == (1, false)
+    run_day(february(3), "1")
+    expect run_and_readiness() == (1, false)
+    for system in [old_system(), new_system()] {
+      expect close(system, february(2), 0).status() == 200
+    }
+
+    expect run_and_readiness() == (2, true)
+
+    send(old_system(), february(4), [`{"account":"1"}`])
+    expect run_and_readiness() == (2, true)
+    expect manager().get("/scorecard").text_at("items.0.latest.verdict") == "open"
+    expect close(new_system(), february(4), 0).status() == 200
+    expect run_and_readiness() == (0, false)
+  })
+}
+
+test "a run shows how much of it is tolerated, and ends if that's withdrawn" with scenarios {
+  with_job(() => {
+    run_day(february(1), "1")
+    run_day(february(2), "1.01")
+    run_day(february(3), "1")
+    expect run_and_readiness() == (1, false)
+
+    id = accept("amount", "amount", "0.01")
+    expect manager().get("/scorecard").json_at("items.0.run")
+      == `{"clean_days":3,"first_day":"2027-02-01","last_day":"2027-02-03","matched":2,"tolerated":1}`
+
+    expect analyst().delete("{tolerances}/{id}").status() == 200
+    expect run_and_readiness() == (1, false)
+  })
+}
+
+test "days are listed newest first, and jobs by name, a page at a time" with scenarios {
+  with_job(() => {
+    for date in 1..=3 { run_day(february(date), "1") }
+    first = manager().get("/jobs/interest/days?limit=2")
+    expect first.text_at("items.0.day") == "2027-02-03" and first.int_at("items.size") == 2
+    second = manager().get("/jobs/interest/days?limit=2&from={first.text_at("next")}")
+    expect second.text_at("items.0.day") == "2027-02-01" and second.json_at("next") == "null"
+
+    expect analyst().put("/jobs/int", interest_job).status() == 201
+    card = manager().get("/scorecard?limit=1")
+    expect card.text_at("items.0.job") == "int" and card.int_at("items.0.run.clean_days") == 0
+    expect manager().get("/scorecard?from={card.text_at("next")}").text_at("items.0.job")
+      == "interest"
+  })
+}

@@ -7,7 +7,9 @@ import server/http { Request }
 import server/verbs { Verbs }
 import ./access { Reader }
 import ./day { Day, Percent, Verdict }
-import ./job { JobName }
+import ./job { Job, JobName }
+import ./paging { Page, Paging }
+import ./run
 import ./scoring
 import ./side { Side }
 import ./state { database, DayKey, State }
@@ -15,6 +17,8 @@ import ./tally { Counts }
 import ./tolerance { Tolerance }
 
 pub fn add_routes(edit router: http.Router<Text>) {
+  router.read("GET /scorecard", show_scorecard)
+  router.read("GET /jobs/:job/days", list_days)
   router.read("GET /jobs/:job/days/:day", show_day)
 }
 
@@ -38,11 +42,64 @@ DayReport is Json {
   writes_null = true
 }
 
+// `matched` and `tolerated` are pairs, on the run's clean days.
+data RunReport { clean_days: Size, first_day: Date?, last_day: Date?, matched: Int, tolerated: Int }
+RunReport is Json { writes_null = true }
+
+data JobReport {
+  job: Text,
+  ready: Bool,
+  clean_days_needed: Int,
+  run: RunReport,
+  latest: DayReport?,
+}
+
+JobReport is Json { writes_null = true }
+
+fn show_scorecard(_: Reader, request: Request, paging: Paging) -> Page<JobReport> {
+  database.read(request, state => {
+    Page.of(
+      state.jobs.all().page(paging.from, paging.limit, (name, job) => report_job(state, name, job))
+    )
+  })
+}
+
+fn list_days(_: Reader, request: Request, job: JobName, paging: Paging) -> Page<DayReport> {
+  database.read(request, state => {
+    _ = error.found(state.jobs.get(job))
+    tolerances = scoring.tolerances_in_force(state, job)
+    rows = state.days.all().under(job).reversed()
+    Page.of(
+      rows.page(paging.from, paging.limit, (at, day) => report_day(state, at, day, tolerances))
+    )
+  })
+}
+
 fn show_day(_: Reader, request: Request, job: JobName, day: Date) -> DayReport {
   database.read(request, state => {
     saved = error.found(state.days.get((job, day)))
     report_day(state, (job, day), saved, scoring.tolerances_in_force(state, job))
   })
+}
+
+fn report_job(state: State, name: Str, job: Job) -> JobReport {
+  tolerances = scoring.tolerances_in_force(state, name)
+  days = scoring.recent_days(state, name, tolerances)
+  clean = run.clean_days(days)
+  latest = state.days.all().under(name).reversed().limit(1).to_list()
+  JobReport {
+    job: name,
+    ready: run.is_ready(days, job.clean_days_needed),
+    clean_days_needed: job.clean_days_needed,
+    run: RunReport {
+      clean_days: clean.size,
+      first_day: clean.last()?.date,
+      last_day: clean.first()?.date,
+      matched: clean.sum(day => day.matched),
+      tolerated: clean.sum(day => day.tolerated),
+    },
+    latest: latest.first().map(((at, day)) => report_day(state, at, day, tolerances)),
+  }
 }
 
 fn report_day(state: State, at: DayKey, day: Day, tolerances: [Tolerance]) -> DayReport {

@@ -1,4 +1,5 @@
 // Judges the stored days by the tolerances that are in force now.
+import ./run { Scored }
 import ./state { DayKey, State }
 import ./tolerance { Tolerance }
 
@@ -18,4 +19,18 @@ pub fn tolerated_pairs(state: State, at: DayKey, tolerances: [Tolerance]) -> Siz
   }
 
   pairs
+}
+
+// A job's days, newest first, back to the latest that's unclean. No run reaches past that.
+pub fn recent_days(state: State, job: Str, tolerances: [Tolerance]) -> List<Scored> {
+  var days = List<Scored>()
+  for row in state.days.all().under(job).reversed() {
+    (at, day) = (row.key(), row.value())
+    tolerated = tolerated_pairs(state, at, tolerances)
+    verdict = day.verdict(tolerated)
+    days.push(Scored { date: at.1, verdict, matched: day.tally.legacy.matched, tolerated })
+    if verdict is :unclean { break }
+  }
+
+  days
 }

@@ -1,0 +1,53 @@
+// A job's run of consecutive clean days.
+import time { Date }
+import ./day { Verdict }
+
+// A day that's been judged, with its counts of pairs.
+pub data Scored { date: Date, verdict: Verdict, matched: Size, tolerated: Size }
+
+// Takes a job's days, newest first, and returns how many of them the run reaches back over. The
+// newest may still be open, or every job would lose its run while it's being reported.
+fn reach(days: [Scored]) -> Size {
+  claim result <= days.size
+  claim every at in 0..result { extends_run(days, at) }
+  claim result == days.size or not extends_run(days, result)
+
+  for at, day in days {
+    invariant every newer in 0..at { extends_run(days, newer) }
+
+    if day.verdict is :unclean { return at }
+    if at == 0 { continue }
+    if day.verdict is :open or time.days_between(day.date, days[at - 1].date) != 1 { return at }
+  }
+
+  days.size
+}
+
+spec fn extends_run(days: [Scored], at: Int) -> Bool {
+  if at < 0 or at >= days.size { return false }
+  if at == 0 { return days[0].verdict is not :unclean }
+  days[at].verdict is :clean | :idle
+    and days[at].date.day_number() + 1 == days[at - 1].date.day_number()
+}
+
+// The clean days of the current run, newest first, as `days` are.
+pub fn clean_days(days: [Scored]) -> List<Scored> {
+  claim every day in result { day.verdict is :clean }
+  claim result == days[..reach(days)].filter(day => day.verdict is :clean)
+
+  days[..reach(days)].filter(day => day.verdict is :clean)
+}
+
+pub fn is_ready(days: [Scored], needed: Int) -> Bool {
+  claim result == (clean_days(days).size >= needed)
+
+  // Wherever a day went wrong, was left unfinished or wasn't reported, a job that's ready has had
+  // all the clean days that it needs since then.
+  claim if result {
+    every at in 0..days.size {
+      if not extends_run(days, at) { days[..at].count(day => day.verdict is :clean) >= needed }
+    }
+  }
+
+  clean_days(days).size >= needed
+}
