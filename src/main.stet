@@ -10,6 +10,7 @@ import server/saved_state_disk
 import ./access
 import ./group_routes
 import ./job_routes
+import ./pair_routes
 import ./report_routes
 import ./state { database }
 import ./system_routes
@@ -20,6 +21,7 @@ fn add_routes(edit router: http.Router<Text>) {
   system_routes.add_routes(edit router)
   report_routes.add_routes(edit router)
   group_routes.add_routes(edit router)
+  pair_routes.add_routes(edit router)
   tolerance_routes.add_routes(edit router)
   router.health("/healthz", () => true)
 }

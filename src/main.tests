@@ -32,6 +32,7 @@ test "an analyst defines a job, and it outlasts a crash" with scenarios {
     expect analyst().put("/jobs/interest", interest_job).status() == 201
     kill()
     start([])
+    expect manager().get("/jobs/interest").int_at("fields.amount.old_places") == 2
     expect analyst().put("/jobs/interest", interest_job).status() == 200
   })
 }
@@ -406,5 +407,42 @@ test "days are listed newest first, and jobs by name, a page at a time" with sce
     expect card.text_at("items.0.job") == "int" and card.int_at("items.0.run.clean_days") == 0
     expect manager().get("/scorecard?from={card.text_at("next")}").text_at("items.0.job")
       == "interest"
+  })
+}
+
+test "an analyst sees a group's records as they were sent" with scenarios {
+  with_job(() => {
+    send_mismatches(first_day)
+    _ = accept("amount", "amount", "0.01")
+    group = analyst().get("{first_day}/groups").text_at("groups.0.id")
+    first = analyst().get("{first_day}/pairs?group={group}&limit=2")
+    expect first.int_at("items.size") == 2 and first.json_at("items.0.tolerated") == "true"
+
+    last = analyst().get("{first_day}/pairs?group={group}&from={first.text_at("next")}")
+    expect last.int_at("items.size") == 1 and last.json_at("items.0.tolerated") == "false"
+    expect last.json_at("items.0.key") == `["3"]`
+    expect last.json_at("items.0.differences")
+      == `[{"field":"amount","kind":"amount","gap":"0.05"}]`
+    expect last.json_at("items.0.old.records") == `[{"account":"3","amount":"300"}]`
+    expect last.json_at("items.0.new.records") == `[{"account":"3","amount":"3.05"}]`
+  })
+}
+
+test "an analyst lists the pairs that have an outcome" with scenarios {
+  with_job(() => {
+    send_mismatches(first_day)
+    send(old_system(), first_day, List.filled(7, `{"account":"1"}`))
+    send(new_system(), first_day, [`{"account":"9"}`])
+
+    duplicated = analyst().get("{first_day}/pairs?outcome=duplicated")
+    expect duplicated.int_at("items.size") == 1 and duplicated.int_at("items.0.old.count") == 8
+    expect duplicated.int_at("items.0.old.records.size") == 5
+    expect duplicated.json_at("items.0.tolerated") == "false"
+
+    alone = analyst().get("{first_day}/pairs?outcome=missing_partner")
+    expect alone.json_at("items.0.key") == `["9"]` and alone.int_at("items.0.old.count") == 0
+    expect analyst().get("{first_day}/pairs?outcome=different").int_at("items.size") == 3
+    expect analyst().get("{first_day}/pairs?outcome=matched").int_at("items.size") == 1
+    expect analyst().get("{first_day}/pairs").status() == 400
   })
 }

@@ -1,7 +1,7 @@
 // The stored data, and the rules that every change to it has to pass.
 import time { Date }
 import server/saved_state { Tx }
-import server/store { OnDisk, Table }
+import server/store { Index, OnDisk, Table }
 import ./access { Role }
 import ./day { Day }
 import ./difference { Difference }
@@ -27,11 +27,22 @@ pub type PatternKey = (Text, Date, Text, Text)
 pub data PairRow { pair: Pair, pattern: PatternId? }
   where (pair is :different) == (pattern is not none)
 
+// Each begins with a job's name and a business day.
+pub data PairIndexes { outcome: Index<(Text, Date, Text)>, group: Index<(Text, Date, Text)> }
+
+pub PairIndexes is store.Indexes<PairKey, PairRow> {
+  fn add_keys(edit self, at: PairKey, row: PairRow) {
+    (job, date, _) = at
+    @outcome.add((job, date, row.pair.outcome().name))
+    if row.pattern is some(id) { @group.add((job, date, id.group)) }
+  }
+}
+
 pub type State {
   pub jobs: Table<Text, Job> = Table(),
   pub decisions: Table<(Text, Text), Decision> = Table(),  // by job and id
   pub days: Table<DayKey, Day> = Table(),
-  pub pairs: Table<PairKey, PairRow, OnDisk> = Table(),
+  pub pairs: Table<PairKey, PairRow, OnDisk, PairIndexes> = Table(),
   pub patterns: Table<PatternKey, Pattern, OnDisk> = Table(),
   pub records: Table<RecordKey, Record, OnDisk> = Table(),
 }

@@ -1,0 +1,105 @@
+// The records behind a day's counts. They're customers' data, so only analysts may see them.
+import error
+import json { Json }
+import time { Date }
+import server/http { Request }
+import server/verbs { Verbs }
+import ./access { Analyst }
+import ./difference { Kind }
+import ./job { JobName }
+import ./layout { Layout, Record }
+import ./number { Gap }
+import ./paging { Page, PageSize }
+import ./pair { Outcome, Pair }
+import ./scoring
+import ./side { Side }
+import ./state { database, PairKey, State }
+import ./tolerance { Tolerance }
+
+// A system that's stuck in a loop may send one key any number of times.
+const max_copies_shown = 5
+
+pub fn add_routes(edit router: http.Router<Text>) {
+  router.read("GET /jobs/:job/days/:day/pairs", list_pairs)
+}
+
+type GroupId = Text where it.size <= 64
+
+data Wanted is http.Query {
+  outcome: Outcome?,
+  group: GroupId?,
+  from: Text = "",
+  limit: PageSize = 50,
+}
+
+data DifferenceReport is Json { field: Text, kind: Kind, gap: Gap? }
+data Sent is Json { count: Size, records: List<Record> }
+
+data PairReport {
+  key: List<Text>,
+  outcome: Outcome,
+  tolerated: Bool,
+  differences: List<DifferenceReport>,
+  legacy: Sent,
+  replacement: Sent,
+}
+
+PairReport is Json {
+  legacy as "old"
+  replacement as "new"
+}
+
+fn list_pairs(
+  _: Analyst,
+  request: Request,
+  job: JobName,
+  day: Date,
+  wanted: Wanted,
+) -> Page<PairReport> {
+  database.read(request, state => {
+    layout = error.found(state.jobs.get(job)).layout
+    _ = error.found(state.days.get((job, day)))
+    tolerances = scoring.tolerances_in_force(state, job)
+    rows = match (wanted.outcome, wanted.group) {
+      (some(outcome), none) => state.pairs.all_with_key(it => it.outcome, (job, day, outcome.name))
+      (none, some(group)) => state.pairs.all_with_key(it => it.group, (job, day, group))
+      else => fail error.bad_request("ask for either an outcome or a group")
+    }
+
+    Page.of(
+      rows.page(
+        wanted.from,
+        wanted.limit,
+        (at, row) => report_pair(state, at, row.pair, layout, tolerances),
+      )
+    )
+  })
+}
+
+fn report_pair(
+  state: State,
+  at: PairKey,
+  found: Pair,
+  layout: Layout,
+  tolerances: [Tolerance],
+) -> PairReport {
+  differences = if found is :different { state.differences_at(at, layout) } else { [] }
+  PairReport {
+    key: json.try_decode<List<Text>>(at.2) else panic("a key is a JSON list"),
+    outcome: found.outcome(),
+    tolerated: found is :different and tolerance.tolerates(tolerances, differences),
+    differences: differences.map(each => DifferenceReport {
+      field: each.field,
+      kind: each.kind,
+      gap: if each.kind.is_measured { each.gap } else { none },
+    }),
+    legacy: sent_by(state, at, found, :legacy),
+    replacement: sent_by(state, at, found, :replacement),
+  }
+}
+
+fn sent_by(state: State, at: PairKey, found: Pair, side: Side) -> Sent {
+  (job, date, key) = at
+  rows = state.records.all().under((job, date, key, side.name))
+  Sent { count: pair.records(found, side), records: rows.limit(max_copies_shown).values() }
+}
