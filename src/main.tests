@@ -1,6 +1,6 @@
 // These tests run the real server on a simulated network, disk and clock.
 import json
-import server/scenarios { Reply, TestClient, anonymous, as_user, kill, start, wait }
+import server/scenarios { Reply, TestClient, anonymous, as_user, checkpoint, kill, start, wait }
 
 const token_settings: List<Text> = [
   "OLD_TOKENS=mainframe:mainframe-secret-token",
@@ -444,5 +444,44 @@ test "an analyst lists the pairs that have an outcome" with scenarios {
     expect analyst().get("{first_day}/pairs?outcome=different").int_at("items.size") == 3
     expect analyst().get("{first_day}/pairs?outcome=matched").int_at("items.size") == 1
     expect analyst().get("{first_day}/pairs").status() == 400
+  })
+}
+
+test "each route is for its own roles, and refuses everyone else" with scenarios {
+  with_job(() => {
+    send_mismatches(first_day)
+    id = accept("name", "text")
+    routes: List<(Text, Text, Text, Text)> = [
+      ("ann", "PUT", "/jobs/interest", interest_job),
+      ("ann", "POST", tolerances, `{"field":"name","kind":"text","reason":"r"}`),
+      ("ann", "DELETE", "{tolerances}/{id}", ""),
+      ("ann", "GET", "{first_day}/pairs?outcome=different", ""),
+      ("ann max", "GET", "/scorecard", ""),
+      ("ann max", "GET", "/jobs/interest", ""),
+      ("ann max", "GET", "/jobs/interest/days", ""),
+      ("ann max", "GET", first_day, ""),
+      ("ann max", "GET", "{first_day}/groups", ""),
+      ("ann max", "GET", tolerances, ""),
+      ("mainframe replacement", "POST", "{first_day}/records", `{"records":[{"account":"9"}]}`),
+      ("mainframe replacement", "POST", "{first_day}/close", `{"count":6}`),
+    ]
+
+    for (allowed, method, path, body) in routes {
+      expect anonymous().call(method, path, body).status() == 401
+      for name in ["ann", "max", "mainframe", "replacement"] {
+        status = client(name).call(method, path, body).status()
+        expect if allowed.words().has(name) { status is 200 | 201 } else { status == 403 }
+      }
+    }
+  })
+}
+
+test "the server won't start if two roles share a token or a name" with scenarios {
+  shared_setting = each("replacement:mainframe-secret-token", "mainframe:another-secret-token")
+  with_server(() => {
+    kill()
+    since = checkpoint()
+    start(["NEW_TOKENS={shared_setting}"])
+    expect since.exit_codes() == [1]
   })
 }

@@ -1,0 +1,89 @@
+// These tests break each rule in `State.rules` on purpose. The routes never do, so nothing else
+// would notice if a rule were weakened or removed.
+import ./intake { Keyed }
+import ./number { Gap }
+import ./tolerance { Signature, Tolerance }
+
+const date = Date { year: 2027, month: 2, day: 1 }
+
+fn by_id() -> Layout { Layout { key: ["id"], fields: Map() } }
+
+fn add_record(edit state: State, sender: Side, name: Str) {
+  record: Record = Map.of_pairs([("id", "1"), ("name", name)])
+  _ = intake.add_records(edit state, ("fees", date), by_id(), sender, [Keyed { key: "1", record }])
+}
+
+fn signature() -> Signature { Signature { by: "ann", at: Moment.epoch() } }
+
+fn decision() -> Decision {
+  tolerance = Tolerance { field: "name", kind: :text, within: Gap.whole(0) }
+  Decision { tolerance, reason: "agreed", accepted: signature() }
+}
+
+// Makes an edit to a State that has a job, a tolerance and one record from the old system. Returns
+// the rule that it breaks, or "".
+fn broken_rule(role: Role, make_edit: fn(edit State)) -> Text {
+  var before = State {}
+  before.jobs.put("fees", Job { layout: by_id(), clean_days_needed: 5 })
+  before.decisions.put(("fees", "t1"), decision())
+  add_record(edit before, :legacy, "Ann")
+
+  var after = copy before, tx = saved_state.fake_tx("someone", Moment.epoch(), role.number)
+  make_edit(edit after)
+  saved_state.run_rules(before, after, edit tx)
+  tx.broken_rule.map(rule => "{rule.text()}") else ""
+}
+
+test "only an analyst defines a job" {
+  role = each(Role.all)
+  rule = broken_rule(role, state => _ = state.jobs.update("fees", job => job.clean_days_needed = 1))
+  expect rule == if role is :analyst { "" } else { "only an analyst defines a job" }
+}
+
+test "only an analyst adds or withdraws a tolerance" {
+  role = each(Role.all)
+  withdrawn = Decision { ..decision(), withdrawn: signature() }
+  added = broken_rule(role, state => state.decisions.put(("fees", "t2"), decision()))
+  taken_back = broken_rule(role, state => state.decisions.put(("fees", "t1"), withdrawn))
+  expect added.is_empty() == (role is :analyst) and taken_back.is_empty() == (role is :analyst)
+}
+
+test "a tolerance is never rewritten or removed" {
+  reworded = Decision { ..decision(), reason: "another" }
+  expect broken_rule(:analyst, state => state.decisions.put(("fees", "t1"), reworded))
+    .contains("rewritten")
+  expect broken_rule(:analyst, state => state.decisions.remove(("fees", "t1")))
+    .contains("rewritten")
+}
+
+test "a record is added by its own system, and never changed" {
+  role = each(Role.all)
+  rule = broken_rule(role, state => add_record(edit state, :replacement, "Bo"))
+  expect rule.is_empty() == (role is :new_system)
+  expect broken_rule(role, state => state.records.put(("fees", date, "1", "legacy", 0), Map()))
+    .contains("never changed")
+}
+
+test "a system closes only its own side" {
+  role = each(Role.all)
+  rule = broken_rule(role, state => {
+    _ = state.days.update(("fees", date), day => day.legacy_closing = 1)
+  })
+
+  expect rule == if role is :old_system { "" } else { "a system reports only for itself" }
+}
+
+test "every record is counted" {
+  rule =
+    broken_rule(:old_system, state => state.records.put(("fees", date, "2", "legacy", 0), Map()))
+  expect rule == "every record is counted"
+}
+
+test "every different pair is in a group" {
+  rule = broken_rule(:new_system, state => {
+    add_record(edit state, :replacement, "Bo")
+    state.patterns.clear()
+  })
+
+  expect rule == "every different pair is in a group"
+}
