@@ -1,6 +1,7 @@
 // These tests run the real server on a simulated network, disk and clock.
 import json
 import server/scenarios { Reply, TestClient, anonymous, as_user, checkpoint, kill, start, wait }
+import ./model { Account, Cents, DayOfMonth, Model, Sent }
 
 const token_settings: List<Text> = [
   "OLD_TOKENS=mainframe:mainframe-secret-token",
@@ -483,5 +484,109 @@ test "the server won't start if two roles share a token or a name" with scenario
     since = checkpoint()
     start(["NEW_TOKENS={shared_setting}"])
     expect since.exit_codes() == [1]
+  })
+}
+
+// `both` and `close_truthfully` are there to make clean days likely.
+type Step =
+  | one(Sent)
+  | both(Sent, Cents)
+  | close_one(DayOfMonth, Bool, Account)
+  | close_truthfully(DayOfMonth)
+  | accept_a_cent
+  | accept_shouting
+  | withdraw_all
+  | crash
+
+type Steps = List<Step> where it.size <= 14
+
+fn system_for(is_old: Bool) -> TestClient {
+  if is_old { old_system() } else { new_system() }
+}
+
+fn send_to_both(edit plain: Model, sent: Sent) {
+  name = if sent.shouts { "ANN" } else { "Ann" }
+  record = if sent.is_old {
+    json.object()
+      .put("account", "00{sent.account}")
+      .put("amount", "000{sent.cents}")
+      .put("name", "{name}  ")
+  } else {
+    json.object().put("name", name).put("amount", "0.0{sent.cents}").put("account", sent.account)
+  }
+
+  send(system_for(sent.is_old), february(sent.day), [record.finish()])
+  plain.sent.push(sent)
+}
+
+fn close_in_both(edit plain: Model, day: Int, is_old: Bool, count: Int) {
+  stands = plain.closings.get_or_insert((day, is_old), count) == count
+  expect close(system_for(is_old), february(day), count).status() == if stands { 200 } else { 409 }
+}
+
+fn take_step(edit plain: Model, edit in_force: List<Text>, step: Step) {
+  match step {
+    :one(sent) => send_to_both(edit plain, sent)
+    :both(sent, cents) => {
+      send_to_both(edit plain, sent)
+      send_to_both(edit plain, Sent { ..sent, is_old: not sent.is_old, cents })
+    }
+    :close_one(day, is_old, count) => close_in_both(edit plain, day, is_old, count)
+    :close_truthfully(day) => for is_old in [true, false] {
+      count = plain.records(day, is_old).size
+      close_in_both(edit plain, day, is_old, count)
+    }
+    :accept_a_cent => {
+      in_force.push(accept("amount", "amount", "0.01"))
+      plain.cents_allowed = 1
+    }
+    :accept_shouting => {
+      in_force.push(accept("name", "letter_case"))
+      plain.shouting_allowed = true
+    }
+    :withdraw_all => {
+      while in_force.pop() is some(id) {
+        expect analyst().delete("{tolerances}/{id}").status() == 200
+      }
+
+      plain = Model { sent: plain.sent, closings: plain.closings }
+    }
+    :crash => {
+      kill()
+      start([])
+    }
+  }
+}
+
+fn expect_same_day(plain: Model, day: Int) {
+  report = manager().get(february(day))
+  expect report.text_at("verdict") == plain.verdict(day)
+  for (side, is_old) in [("old", true), ("new", false)] {
+    expect report.int_at("{side}.received") == plain.records(day, is_old).size
+    for fate in ["matched", "duplicated", "missing_partner"] {
+      expect report.int_at("{side}.{fate}") == plain.count(day, is_old, fate)
+    }
+  }
+
+  listed = manager().get("{february(day)}/groups")
+  for fate in ["tolerated", "unaccepted"] {
+    var grouped = 0
+    for at in 0..listed.int_at("total") { grouped += listed.int_at("groups.{at}.{fate}") }
+    expect report.int_at(fate) == plain.count(day, true, fate) == grouped
+  }
+}
+
+test "the server agrees with a plain model after every step" (steps: Steps) with scenarios {
+  set_time_limit(5m)
+  with_job(() => {
+    var plain = Model {}, in_force = List<Text>()
+    for step in steps + [:close_truthfully(1), :close_truthfully(2), :close_truthfully(3)] {
+      take_step(edit plain, edit in_force, step)
+      for day in 1..=3 {
+        if plain.has_day(day) { expect_same_day(plain, day) }
+      }
+
+      expect run_and_readiness() == (plain.clean_run(), plain.clean_run() >= 2)
+    }
   })
 }
