@@ -1,5 +1,8 @@
 // These tests run the real server on a simulated network, disk and clock.
 import json
+import tasks
+import server/access_test { Customer }
+import server/request_search
 import server/scenarios { Reply, TestClient, anonymous, as_user, checkpoint, kill, start, wait }
 import ./model { Account, Cents, DayOfMonth, Model, Sent }
 
@@ -589,4 +592,74 @@ test "the server agrees with a plain model after every step" (steps: Steps) with
       expect run_and_readiness() == (plain.clean_run(), plain.clean_run() >= 2)
     }
   })
+}
+
+// The two systems take turns, and each sends two batches. Account 1 matches, 2 and 3 differ, and
+// 4 is in all four batches.
+fn post_batch(number: Int) -> Reply {
+  batches: List<List<Str>> = [
+    [`{"account":"1","amount":"100"}`, `{"account":"2","amount":"200"}`, `{"account":"4"}`],
+    [`{"account":"1","amount":"1"}`, `{"account":"3","amount":"9"}`, `{"account":"4","x":"y"}`],
+    [`{"account":"3","amount":"300"}`, `{"account":"4"}`],
+    [`{"account":"2","amount":"9"}`, `{"account":"4"}`],
+  ]
+
+  system = system_for(number % 2 == 0).with_header("idempotency-key", "batch-{number}")
+  post(system, first_day, batches[number])
+}
+
+fn expect_each_batch_once() {
+  for side in ["old", "new"] { expect counts(first_day, side) == [5, 1, 2, 2, 0] }
+  listed = manager().get("{first_day}/groups")
+  expect listed.int_at("total") == 1 and listed.int_at("groups.0.pairs") == 2
+}
+
+test "batches and retries that arrive together give one result in every order" with scenarios {
+  with_job(() => {
+    replies = simulate(only: [], () => tasks.map_index(6, i => post_batch(i % 4)))
+    expect replies.all(reply => reply.status() == 200)
+    expect_each_batch_once()
+  })
+}
+
+test "of two closing counts that arrive together, one stands" with scenarios {
+  with_job(() => {
+    statuses =
+      simulate(only: [], () => tasks.map_index(2, i => close(old_system(), first_day, i).status()))
+    expect statuses.sorted() == [200, 409]
+    expect statuses[manager().get(first_day).int_at("old.closing_count")] == 200
+  })
+}
+
+test "whatever fails, an acknowledged batch is kept and a retry isn't a duplicate" with scenarios {
+  set_time_limit(5m)
+  with_job(() => {
+    replies = simulate(() => tasks.map_index(4, i => post_batch(i)))
+    for number, reply in replies {
+      side = if number % 2 == 0 { "old" } else { "new" }
+      if reply.end is :status(200) {
+        expect counts(first_day, side)[0] >= reply.int_at("received")
+      }
+    }
+
+    expect tasks.map_index(4, i => post_batch(i)).all(reply => reply.status() == 200)
+    expect_each_batch_once()
+  })
+}
+
+// The whole bank is one customer, so this uses the name to give each call a job of its own.
+fn set_up_job(name: Str) -> Customer {
+  job = "/jobs/{name}"
+  day = "{job}/days/2027-02-01"
+  _ = analyst().put(job, interest_job)
+  send_mismatches(day)
+  _ = close(old_system(), day, 5)
+  _ = analyst()
+    .post("{job}/tolerances", `{"field":"amount","kind":"amount","within":"1","reason":"r"}`)
+  Customer { people: [analyst(), old_system(), new_system(), manager()] }
+}
+
+test "no sequence of requests breaks a rule or panics" (seed: request_search.Seed) with scenarios {
+  set_time_limit(5m)
+  request_search.run(with_server, seed, set_up_job)
 }
