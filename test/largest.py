@@ -1,0 +1,128 @@
+#!/usr/bin/env python3
+"""Runs the largest inputs through the built server, and kills it to see that they're kept.
+
+RECORDS sets how many records each system sends on the busy day.
+"""
+import http.client
+import json
+import os
+import subprocess
+import time
+from concurrent.futures import ThreadPoolExecutor
+
+RECORDS = int(os.environ.get("RECORDS", 20_000))
+BATCH = 1_000
+DAY = "2026-01-05"
+
+
+def token(role):
+    return f"{role}-token-for-this-test"
+
+
+def start():
+    roles = ["old", "new", "analyst", "manager"]
+    tokens = {f"{role.upper()}_TOKENS": f"{role}:{token(role)}" for role in roles}
+    server = subprocess.Popen(os.environ["PROGRAM"], env=os.environ | tokens, stdout=subprocess.PIPE)
+    assert server.stdout.readline(), "the server didn't start"
+    return server
+
+
+def call(role, method, path, body=None, expected=200):
+    connection = http.client.HTTPConnection("127.0.0.1", int(os.environ["PORT"]), timeout=120)
+    headers = {"authorization": f"Bearer {token(role)}", "content-type": "application/json"}
+    text = None if body is None else json.dumps(body, separators=(",", ":"))
+    connection.request(method, path, text, headers)
+    response = connection.getresponse()
+    reply = response.read()
+    connection.close()
+    assert response.status == expected, (method, path, response.status, reply[:300])
+    return json.loads(reply)
+
+
+def timed(what, work):
+    began = time.monotonic()
+    result = work()
+    print(f"{time.monotonic() - began:7.2f} s  {what}", flush=True)
+    return result
+
+
+def read(path):
+    return timed(f"GET {path}", lambda: call("analyst", "GET", path))
+
+
+def define(job, fields):
+    definition = {"key": ["id"], "fields": fields, "clean_days_needed": 1}
+    call("analyst", "PUT", f"/jobs/{job}", definition, expected=201)
+
+
+def send(role, job, count, record, batch=BATCH):
+    for first in range(0, count, batch):
+        records = [record(i) for i in range(first, min(first + batch, count))]
+        call(role, "POST", f"/jobs/{job}/days/{DAY}/records", {"records": records})
+    call(role, "POST", f"/jobs/{job}/days/{DAY}/close", {"count": count})
+
+
+def busy_day():
+    """Both systems post at once. Every pair differs by its own amount, which is the costliest."""
+    define("busy", {"id": {"type": "code"}, "amount": {"type": "number", "old_places": 2}})
+    sides = [
+        ("old", lambda i: {"id": f"{i:012}", "amount": "000000000", "name": "Ann Lee     "}),
+        ("new", lambda i: {"id": i, "amount": i + 1, "name": "Ann Lee"}),
+    ]
+    with ThreadPoolExecutor() as pool:
+        list(pool.map(lambda side: send(side[0], "busy", RECORDS, side[1]), sides))
+
+
+def judge_busy_day():
+    for within, verdict in [(RECORDS - 1, "unclean"), (RECORDS, "clean")]:
+        tolerance = {"field": "amount", "kind": "amount", "within": str(within), "reason": "test"}
+        call("analyst", "POST", "/jobs/busy/tolerances", tolerance, expected=201)
+        report = read("/scorecard?limit=1")["items"][0]["latest"]
+        assert (report["verdict"], report["tolerated"]) == (verdict, within), report
+    assert read(f"/jobs/busy/days/{DAY}/groups")["groups"][0]["pairs"] == RECORDS
+
+
+def wide_records():
+    """Records of 500 fields and nearly 32 KB, and then a full batch of partners that lack them."""
+    names = [f"{n:03}" + "f" * 58 for n in range(499)]
+    define("wide", {name: {"type": "number"} for name in names})
+    wide = lambda i: {"id": i} | {name: i + 1 for n, name in enumerate(names) if n != i % 500 and n != i // 500}
+    send("old", "wide", BATCH, wide, batch=120)
+    send("new", "wide", BATCH, lambda i: {"id": i})
+    assert read(f"/jobs/wide/days/{DAY}/groups?limit=200")["groups"]
+    assert read(f"/jobs/wide/days/{DAY}/pairs?outcome=different&limit=200")["items"]
+
+
+def dense_batches():
+    """Full batches of nearly 4 MiB, in which every field is a number that differs."""
+    names = [f"{n:03}" for n in range(380)]
+    define("dense", {name: {"type": "number"} for name in names})
+    send("old", "dense", BATCH, lambda i: {"id": i} | {name: 1000 + i for name in names})
+    send("new", "dense", BATCH, lambda i: {"id": i} | {name: 9000 - i for name in names})
+    assert read(f"/jobs/dense/days/{DAY}")["unaccepted"] == BATCH
+
+
+def longest_keys():
+    define("keys", {})
+    for role in ["old", "new"]:
+        send(role, "keys", BATCH, lambda i: {"id": f"{i:0996}"})
+    assert read(f"/jobs/keys/days/{DAY}")["verdict"] == "clean"
+    too_many = {"records": [{"id": i} for i in range(BATCH + 1)]}
+    call("old", "POST", f"/jobs/keys/days/{DAY}/records", too_many, expected=400)
+
+
+server = start()
+try:
+    for step in [busy_day, judge_busy_day, wide_records, dense_batches, longest_keys]:
+        timed(step.__name__, step)
+
+    scorecard = read("/scorecard")
+    server.kill()
+    server.wait()
+    server = timed("restart", start)
+    assert read("/scorecard") == scorecard
+
+    server.terminate()
+    assert server.wait(60) == 0
+finally:
+    server.kill()
