@@ -1,13 +1,17 @@
 // Saves a system's records, and pairs each one as it arrives.
 import ./day { Day }
+import ./difference { Difference }
 import ./layout { Layout, Record }
 import ./pair
-import ./pattern { Pattern, PatternId }
+import ./pattern { Feature, Pattern, PatternId }
 import ./side { Side }
 import ./state { DayKey, PairKey, PairRow, State }
 
 // A record, and its key as `Layout.key_of` gives it.
 pub data Keyed { key: Text, record: Record }
+
+// The widest differences in one batch, which are saved together at its end.
+type Widest = Map<Feature, Difference>
 
 pub fn add_records(
   edit state: State,
@@ -17,7 +21,7 @@ pub fn add_records(
   batch: [Keyed],
 ) -> Day {
   (job, date) = at
-  var day = state.days.get(at) else Day {}
+  var day = state.days.get(at) else Day {}, widest: Widest = Map()
   for Keyed { key, record } in batch {
     before = state.pairs.get((job, date, key))
     state.records.insert((job, date, key, sender.name, pair.records(before?.pair, sender)), record)
@@ -26,20 +30,31 @@ pub fn add_records(
     if before?.pattern is some(id) { leave_pattern(edit state, at, id) }
 
     is_partner = pair.awaits(before?.pair, sender)
-    joined = if is_partner { join_pattern(edit state, (job, date, key), layout) } else { none }
+    joined = if is_partner {
+      join_pattern(edit state, (job, date, key), layout, edit widest)
+    } else {
+      none
+    }
+
     after = day.tally.add_record(before?.pair, sender, differs: joined is not none)
     state.pairs.put((job, date, key), PairRow { pair: after, pattern: joined })
   }
 
+  save_widest(edit state, at, widest)
   state.days.put(at, day)
   day
 }
 
 // Compares two partners, and counts them in their pattern. Returns none if they match.
-fn join_pattern(edit state: State, at: PairKey, layout: Layout) -> PatternId? {
+fn join_pattern(edit state: State, at: PairKey, layout: Layout, edit widest: Widest) -> PatternId? {
   (job, date, _) = at
   differences = state.differences_at(at, layout)
   id = try pattern.id_of(differences)
+  for found in differences {
+    edit known = widest.get_or_insert(Feature { field: found.field, kind: found.kind }, found)
+    if found.gap.units > known.gap.units { known.gap = found.gap }
+  }
+
   if not state.patterns.update((job, date, id.group, id.gaps), row => row.pairs += 1) {
     state.patterns.insert((job, date, id.group, id.gaps), Pattern { differences, pairs: 1 })
   }
@@ -52,4 +67,13 @@ fn leave_pattern(edit state: State, at: DayKey, id: PatternId) {
   row = state.patterns.get((job, date, id.group, id.gaps)) else panic("a pair's pattern is stored")
   if row.pairs == 1 { return state.patterns.remove((job, date, id.group, id.gaps)) }
   state.patterns.put((job, date, id.group, id.gaps), Pattern { ..row, pairs: row.pairs - 1 })
+}
+
+fn save_widest(edit state: State, at: DayKey, widest: Widest) {
+  (job, date) = at
+  for _, found in widest {
+    saved = state.widest.get((job, date, found.field, found.kind.name))
+    if saved is some(known) and known.gap.units >= found.gap.units { continue }
+    state.widest.put((job, date, found.field, found.kind.name), found)
+  }
 }

@@ -79,11 +79,11 @@ fn with_job(scene: fn()) {
   })
 }
 
-fn post(system: TestClient, day: Str, records: [Str]) -> Reply {
+fn post(system: TestClient, day: Str, records: [Text]) -> Reply {
   system.post("{day}/records", "\{\"records\":[{records.join(",")}]}")
 }
 
-fn send(system: TestClient, day: Str, records: [Str]) {
+fn send(system: TestClient, day: Str, records: [Text]) {
   expect post(system, day, records).status() == 200
 }
 
@@ -303,6 +303,22 @@ test "a pair is tolerated once all of its differences are, and still isn't a mat
 
     expect analyst().delete("{tolerances}/{widest}").status() == 200
     expect tolerated_and_unaccepted(first_day) == (3, 1) and verdict(first_day) == "unclean"
+  })
+}
+
+fn with_amount(account: Int, amount: Int) -> Text {
+  json.object().put("account", account).put("amount", amount).finish()
+}
+
+test "one gap that's too wide is noticed wherever it comes, in a batch or between them"
+    with scenarios {
+  (wide_at, batch_size) = (each(0..3), each(1, 3))
+  with_job(() => {
+    _ = accept("amount", "amount", "1")
+    send(old_system(), first_day, List.filled_by(3, i => with_amount(i, 0)))
+    partners = List.filled_by(3, i => with_amount(i, if i == wide_at { 2 } else { 1 }))
+    for batch in partners.chunks(batch_size) { send(new_system(), first_day, batch) }
+    expect tolerated_and_unaccepted(first_day) == (2, 1)
   })
 }
 
@@ -597,7 +613,7 @@ test "the server agrees with a plain model after every step" (steps: Steps) with
 // The two systems take turns, and each sends two batches. Account 1 matches, 2 and 3 differ, and
 // 4 is in all four batches.
 fn post_batch(number: Int) -> Reply {
-  batches: List<List<Str>> = [
+  batches: List<List<Text>> = [
     [`{"account":"1","amount":"100"}`, `{"account":"2","amount":"200"}`, `{"account":"4"}`],
     [`{"account":"1","amount":"1"}`, `{"account":"3","amount":"9"}`, `{"account":"4","x":"y"}`],
     [`{"account":"3","amount":"300"}`, `{"account":"4"}`],

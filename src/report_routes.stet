@@ -103,7 +103,7 @@ fn report_job(state: State, name: Str, job: Job) -> JobReport {
 }
 
 fn report_day(state: State, at: DayKey, day: Day, tolerances: [Tolerance]) -> DayReport {
-  tolerated = scoring.tolerated_pairs(state, at, tolerances)
+  tolerated = scoring.tolerated_pairs(state, at, day, tolerances)
   DayReport {
     day: at.1,
     verdict: day.verdict(tolerated),

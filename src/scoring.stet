@@ -1,4 +1,5 @@
 // Judges the stored days by the tolerances that are in force now.
+import ./day { Day }
 import ./run { Scored }
 import ./state { DayKey, State }
 import ./tolerance { Tolerance }
@@ -9,8 +10,14 @@ pub fn tolerances_in_force(state: State, job: Str) -> List<Tolerance> {
 }
 
 // How many of a day's different pairs are tolerated.
-pub fn tolerated_pairs(state: State, at: DayKey, tolerances: [Tolerance]) -> Size {
+pub fn tolerated_pairs(state: State, at: DayKey, day: Day, tolerances: [Tolerance]) -> Size {
   if tolerances.is_empty() { return 0 }
+
+  // A day can have as many patterns as pairs, and a scorecard judges every day of every run. With
+  // this test, a clean day's patterns are never read.
+  if state.widest.all().under(at).all(row => tolerance.tolerates(tolerances, [row.value()])) {
+    return day.tally.legacy.different
+  }
 
   var pairs: Size = 0
   for row in state.patterns.all().under(at) {
@@ -26,7 +33,7 @@ pub fn recent_days(state: State, job: Str, tolerances: [Tolerance]) -> List<Scor
   var days = List<Scored>()
   for row in state.days.all().under(job).reversed() {
     (at, day) = (row.key(), row.value())
-    tolerated = tolerated_pairs(state, at, tolerances)
+    tolerated = tolerated_pairs(state, at, day, tolerances)
     verdict = day.verdict(tolerated)
     days.push(Scored { date: at.1, verdict, matched: day.tally.legacy.matched, tolerated })
     if verdict is :unclean { break }

@@ -24,6 +24,10 @@ pub type RecordKey = (Text, Date, Text, Text, Int)
 // A job's name, a business day, and the two parts of a PatternId.
 pub type PatternKey = (Text, Date, Text, Text)
 
+// A job's name, a business day, a field and the name of a Kind. Under it, `widest` has the widest
+// such difference that the day has ever had, even if its pair has since been duplicated.
+pub type FeatureKey = (Text, Date, Text, Text)
+
 pub data PairRow { pair: Pair, pattern: PatternId? }
   where (pair is :different) == (pattern is not none)
 
@@ -44,6 +48,7 @@ pub type State {
   pub days: Table<DayKey, Day> = Table(),
   pub pairs: Table<PairKey, PairRow, OnDisk, PairIndexes> = Table(),
   pub patterns: Table<PatternKey, Pattern, OnDisk> = Table(),
+  pub widest: Table<FeatureKey, Difference, OnDisk> = Table(),
   pub records: Table<RecordKey, Record, OnDisk> = Table(),
 }
 
@@ -54,7 +59,7 @@ pub const database = saved_state.Database<State>.new()
 pub State is saved_state.Stored {
   fn rules(before: State, after: State, edit tx: Tx) {
     // A new table won't compile until it's listed here.
-    State { jobs, decisions, days, pairs: _, patterns, records } = after
+    State { jobs, decisions, days, pairs: _, patterns, widest: _, records } = after
     is_analyst = tx.role == Role.analyst.number
     sender = access.side_of(tx.role)
 
