@@ -15,3 +15,19 @@
 5. A job is ready to move only after enough clean days in a row.
 6. Each system speaks only for itself and can't see the other's output, and only an analyst decides what's acceptable.
 7. The order in which records arrive never changes the result.
+
+## Other rules that a user would notice
+- If either system repeats a key, all of that key's records are duplicated, including the other system's single one.
+- A missing field, a null, padding alone and a date of zeros are all blank, and so match each other. Blank isn't the number 0.
+- A record has to name each field of the key, or its batch is refused. The value may be blank.
+- A value that doesn't fit its format is kept, and is `unreadable` unless both systems sent the same text. That includes a point where places are implied, an exponent, an overpunched sign, and a number with over 19 digits before its point or 18 after it.
+- A year of two digits is from 1969 to 2068.
+- `letter_case` only covers A to Z. Other letters that differ in case are a `text` difference.
+- Records that come after a closing count are still taken. The day is unclean for as long as the count isn't exactly met.
+- A record that's missing its partner makes the day unclean once the other system has closed.
+- A job keeps its run, and may be ready, while its newest day is open. An open day before that breaks the run.
+- A day later than tomorrow, in UTC, is refused.
+- A job's key and fields are fixed once a system has reported on it. To change them, define a job with a new name. The clean days that it needs can always be changed.
+- Nothing is ever deleted, including a job. A withdrawn tolerance stays in the list.
+- A pair shows at most five of each system's records, along with how many there are.
+- The service won't start if two roles share a token or a name.
