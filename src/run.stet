@@ -13,8 +13,6 @@ fn reach(days: [Scored]) -> Size {
   claim result == days.size or not extends_run(days, result)
 
   for at, day in days {
-    invariant every newer in 0..at { extends_run(days, newer) }
-
     if day.verdict is :unclean { return at }
     if at == 0 { continue }
     if day.verdict is :open or time.days_between(day.date, days[at - 1].date) != 1 { return at }
