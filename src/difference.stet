@@ -20,15 +20,51 @@ pub data Difference { field: Text, kind: Kind, gap: Gap }
 
 pub fn between(field: Str, legacy: Value, replacement: Value) -> Difference? {
   claim (result is none) == (legacy == replacement)
-  claim if result is some(found) { found.field == field }
+  claim if result is some(found) {
+    found.field == field and found.describes(legacy, replacement)
+  }
+
   claim if result is some(found) and legacy is :number(a) and replacement is :number(b) {
     found.kind.is_measured and found.gap.units == max(a.units - b.units, b.units - a.units)
+  }
+
+  // A limit of zero accepts no change in an amount or a date, and a kind that has no limit never
+  // stands for one.
+  claim if result is some(found) {
+    (found.gap.units > 0) == found.kind.is_measured
+      and found.kind.is_measured == (is_measurable(legacy) and is_measurable(replacement))
   }
 
   if legacy == replacement { return none }
   (kind, gap) = classify(legacy, replacement)
   Difference { field, kind, gap }
 }
+
+// What an analyst who accepts this kind of difference, and this gap, takes them to mean.
+pub spec fn Difference.describes(self, legacy: Value, replacement: Value) -> Bool {
+  match @kind {
+    :unreadable => legacy is :unreadable(_) or replacement is :unreadable(_)
+    :blank_in_old => legacy is :blank and replacement is :text(_) | :number(_) | :date(_)
+    :blank_in_new => replacement is :blank and legacy is :text(_) | :number(_) | :date(_)
+    :letter_case => legacy is :text(a) and replacement is :text(b) and a.equals_no_case_ascii(b)
+    :text => legacy is :text(a) and replacement is :text(b) and not a.equals_no_case_ascii(b)
+    :sign => legacy is :number(a)
+      and replacement is :number(b)
+      and a.units + b.units == 0
+      and @gap.units == distance(a.units, b.units)
+    :amount => legacy is :number(a)
+      and replacement is :number(b)
+      and a.units + b.units != 0
+      and @gap.units == distance(a.units, b.units)
+    :date => legacy is :date(a)
+      and replacement is :date(b)
+      and @gap.units == distance(a.day_number(), b.day_number()) * 1_000_000_000_000_000_000
+  }
+}
+
+spec fn distance(a: Int, b: Int) -> Int { max(a - b, b - a) }
+
+spec fn is_measurable(value: Value) -> Bool { value is :number(_) | :date(_) }
 
 // Something unreadable is reported as that even beside a blank, so that accepting blanks doesn't
 // also accept garbage.

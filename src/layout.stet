@@ -32,8 +32,19 @@ pub fn Layout.differences(self, legacy: Record, replacement: Record) -> List<Dif
       and every name, _ in replacement { @agrees_on(name, legacy, replacement) }
   }
 
-  // No difference is made up.
+  // No difference is made up, and each has the kind and the gap of its field's two values.
   claim every found in result { not @agrees_on(found.field, legacy, replacement) }
+  claim every found in result {
+    found.describes(
+      @value(:legacy, legacy, found.field),
+      @value(:replacement, replacement, found.field),
+    )
+  }
+
+  // None is left out, or accepting the others would let it through.
+  claim every name: FieldName {
+    @agrees_on(name, legacy, replacement) or any found in result { found.field == name }
+  }
 
   names = legacy.keys() + replacement.keys().filter(name => not legacy.has(name))
   var found = names.filter_map(name => {
