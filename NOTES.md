@@ -21,6 +21,7 @@
 - A missing field, a null, padding alone and a date of zeros are all blank, and so match each other. Blank isn't the number 0.
 - A record has to name each field of the key, or its batch is refused. The value may be blank.
 - A value that doesn't fit its format is kept, and is `unreadable` unless both systems sent the same text. That includes a point where places are implied, an exponent, an overpunched sign, and a number with over 19 digits before its point or 18 after it.
+- An unreadable value in a key is paired by its text. If that's how a readable value is shown, such as `2027-02-01`, the two share a key, but never match.
 - A year of two digits is from 1969 to 2068.
 - `letter_case` only covers A to Z. Other letters that differ in case are a `text` difference.
 - Records that come after a closing count are still taken. The day is unclean for as long as the count isn't exactly met.

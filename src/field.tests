@@ -69,3 +69,71 @@ test "padding never changes a value" (field: Field, side: Side, sent: Text) {
     expect kind.normalize(side, "  {sent} \0") == kind.normalize(side, sent)
   }
 }
+
+// Writes a date as the format's name spells it, without the library that reads it.
+fn written(format: Str, year: Int, month: Int, day: Int) -> Text {
+  format
+    .replace("YYYY", year.zero_pad(4))
+    .replace("YY", (year % 100).zero_pad(2))
+    .replace("MM", month.zero_pad(2))
+    .replace("DDD", (month_lengths(year).first_items(max(month - 1, 0)).sum() + day).zero_pad(3))
+    .replace("DD", day.zero_pad(2))
+}
+
+fn month_lengths(year: Int) -> List<Int> {
+  is_leap = year % 4 == 0 and (year % 100 != 0 or year % 400 == 0)
+  [31, if is_leap { 29 } else { 28 }, 31, 30, 31, 30, 31, 31, 30, 31, 30, 31]
+}
+
+type Year = Int where 1 <= it <= 9_999
+
+// The year that this format can write, of those that end in the same two digits.
+fn year_for(format: Str, year: Year) -> Int {
+  if format.contains("YYYY") { year } else { 1969 + (year + 31) % 100 }
+}
+
+// Each day of a year is read in each format, and so are the days and months just outside it.
+fn expect_whole_year(drawn: Year) {
+  for name, _ in date_patterns {
+    format = DateFormat.of(name) else panic("that's a format")
+    year = year_for(format, drawn)
+    for month in 0..=13 {
+      length = month_lengths(year).get(month - 1) else 0
+      for day in 0..=32 {
+        sent = written(format, year, month, day)
+        if 1 <= day <= length {
+          expect "{old_date(format, sent)}" == written("YYYY-MM-DD", year, month, day)
+          expect old_date(format, sent) is :date(_)
+        } else if sent.bytes.all(digit => digit == '0') {
+          expect old_date(format, sent) == :blank
+        } else if format.contains("MM") or (month, day) is (1, 0) | (12, 32) {
+          expect old_date(format, sent) == :unreadable(sent)
+        }
+      }
+    }
+  }
+}
+
+test "every date is read in every format, and no other day is" (year: Year) {
+  expect_whole_year(year)
+}
+
+test "so are those of leap years, centuries and the ends of each range" {
+  expect_whole_year(each(1, 1900, 1969, 2000, 2028, 2068, 2100, 9999))
+}
+
+type Digit = Int where 0 <= it <= 9
+
+test "two runs of digits are never read as the same date" (digits: [Digit; 9]) {
+  for name, _ in date_patterns {
+    format = DateFormat.of(name) else panic("that's a format")
+    for size in 1..=digits.size {
+      sent = digits[..size].map(digit => "{digit}").join("")
+      match old_date(format, sent) {
+        :date(date) => expect written(format, date.year, date.month, date.day) == sent
+        :blank => expect digits[..size].sum() == 0
+        else => expect old_date(format, sent) == :unreadable(sent)
+      }
+    }
+  }
+}

@@ -21,7 +21,16 @@ pub fn Layout.value(self, side: Side, record: Record, name: Str) -> Value {
 
 // The key's normalized parts, as a JSON list, so that "a", "bc" isn't the same key as "ab", "c".
 pub fn Layout.key_of(self, side: Side, record: Record) -> Text {
-  json.encode(@key.map(name => "{@value(side, record, name)}"))
+  // Each part can be read back, so records that share a key show the same in every part of it.
+  claim json.try_decode<List<Text>>(result) is some(parts)
+    and parts.size == @key.size
+    and every at, name in @key { parts[at] == @shown_value(side, record, name) }
+
+  json.encode(@key.map(name => @shown_value(side, record, name)))
+}
+
+fn Layout.shown_value(self, side: Side, record: Record, name: Str) -> Text {
+  "{@value(side, record, name)}"
 }
 
 // The result is in the order of the fields' names, whatever order they were sent in.

@@ -1,4 +1,6 @@
+import time { Date }
 import ./field { DateFormats, NumberFormats }
+import ./number { Gap }
 
 fn payments() -> Layout {
   Layout {
@@ -62,4 +64,84 @@ test "the furthest numbers and dates have a gap" {
   expect compared(`{"due":"0000001"}`, `{"due":"9999-12-31"}`) == "due date 3652424"
   expect compared("\{\"amount\":\"{nines}00\"}", "\{\"amount\":\"-{nines}\"}")
     == "amount sign 19999999999999999998"
+}
+
+type Days = Int where -800 <= it <= 800
+
+test "the gap between two dates is the days from one to the other" (start: Days, days: Days) {
+  // The dates are on both sides of 2100, which isn't a leap year.
+  due = Date { year: 2100, month: 1, day: 1 }.plus_days(start) else panic("that's a date")
+  other = due.plus_days(days) else panic("that's a date")
+  found = payments().differences(
+    Map.of_pairs([("due", "{due.year}{due.day_of_year().zero_pad(3)}")]),
+    Map.of_pairs([("due", "{other}")]),
+  )
+
+  gap = Gap.whole(u32(days.abs()))
+  expect found == if days == 0 { [] } else { [Difference { field: "due", kind: :date, gap }] }
+}
+
+// What a key of five fields means. The values are chosen to be mistaken for each other.
+data Meaning { branch: Choice, name: Choice, account: Choice, cents: Choice, due: Choice }
+type Choice = Int where 0 <= it <= 4
+
+fn five_part_key() -> Layout {
+  Layout { ..payments(), key: ["branch", "name", "account", "amount", "due"] }
+}
+
+fn written_by(side: Side, meaning: Meaning) -> Record {
+  texts = ["", "a", "A", `a","a`, "aa"]
+  (padding, accounts, amounts, dates) = if side is :legacy {
+    (
+      " \0",
+      ["", "0000", "0001", "0010", "010A"],
+      ["", "0000-", "0010", "0010-", "+1000"],
+      ["0000000", "2027011", "2027305", "2028011", "1927011"],
+    )
+  } else {
+    (
+      "",
+      ["", "0", "1", "10", "10A"],
+      ["", "0", "0.10", "-.1", "10"],
+      ["", "2027-01-11", "2027-11-01", "2028-01-11", "1927-01-11"],
+    )
+  }
+
+  Map.of_pairs([
+    ("branch", "{texts[meaning.branch]}{padding}"),
+    ("name", "{padding}{texts[meaning.name]}"),
+    ("account", "{accounts[meaning.account]}{padding}"),
+    ("amount", "{padding}{amounts[meaning.cents]}"),
+    ("due", "{dates[meaning.due]}{padding}"),
+    ("memo", side.name),
+  ])
+}
+
+test "two records have one key exactly when each part of it means the same" (
+  a: Meaning,
+  b: Meaning,
+) {
+  others = [
+    a,
+    b,
+    Meaning { ..a, branch: b.branch },
+    Meaning { ..a, name: b.name },
+    Meaning { ..a, account: b.account },
+    Meaning { ..a, cents: b.cents },
+    Meaning { ..a, due: b.due },
+    Meaning { ..a, branch: a.name, name: a.branch },
+  ]
+
+  key = five_part_key().key_of(:legacy, written_by(:legacy, a))
+  for other in others {
+    for side in Side.all {
+      expect (five_part_key().key_of(side, written_by(side, other)) == key) == (other == a)
+    }
+  }
+}
+
+test "a key that's unreadable may find a partner by its text, but doesn't match it" {
+  sent = `{"account":"1","due":"2027-02-01"}`
+  expect payments().key_of(:legacy, record(sent)) == payments().key_of(:replacement, record(sent))
+  expect compared(sent, sent) == "due unreadable 0"
 }
