@@ -46,6 +46,8 @@ fn list_groups(_: Reader, request: Request, job: JobName, day: Date, ranks: Rank
 
 // A group's patterns are next to each other in the table.
 fn count_groups(state: State, at: DayKey, tolerances: [Tolerance]) -> List<GroupCount> {
+  proved require scoring.are_in_force(state, at.0, tolerances)
+
   var counts = List<GroupCount>()
   for row in state.patterns.all().under(at) {
     (_, _, id, _) = row.key()

@@ -69,9 +69,11 @@ fn list_days(_: Reader, request: Request, job: JobName, paging: Paging) -> Page<
     _ = error.found(state.jobs.get(job))
     tolerances = scoring.tolerances_in_force(state, job)
     rows = state.days.all().under(job).reversed()
-    Page.of(
-      rows.page(paging.from, paging.limit, (at, day) => report_day(state, at, day, tolerances))
-    )
+    page = rows.page(paging.from, paging.limit, ((_, date), day) => (date, day))
+    Page {
+      items: page.items.map(((date, day)) => report_day(state, (job, date), day, tolerances)),
+      next: page.next,
+    }
   })
 }
 
@@ -103,6 +105,8 @@ fn report_job(state: State, name: Str, job: Job) -> JobReport {
 }
 
 fn report_day(state: State, at: DayKey, day: Day, tolerances: [Tolerance]) -> DayReport {
+  proved require scoring.are_in_force(state, at.0, tolerances)
+
   tolerated = scoring.tolerated_pairs(state, at, day, tolerances)
   DayReport {
     day: at.1,
