@@ -6,5 +6,7 @@ limits src/main.stet
   may read $BACKUP_SENT
   // `including` lets an operator link a subfolder to another disk, which they name in MORE_DATA.
   may edit ($DATA or data) including $MORE_DATA
+  // A change that skipped its proof could leave the tables at odds with each other.
+  nobody may use saved_state.Tx.skip_proof
   // Every route takes one of the callers in src/access.stet, which check a role.
   only src/access may use http.SignedIn.admit, http.Anyone.admit

@@ -6,6 +6,7 @@ import ./pair
 import ./pattern { Feature, Pattern, PatternId }
 import ./side { Side }
 import ./state { DayKey, PairKey, PairRow, State }
+import ./valid
 
 // A record, and its key as `Layout.key_of` gives it.
 pub data Keyed { key: Text, record: Record }
@@ -20,29 +21,62 @@ pub fn add_records(
   sender: Side,
   batch: [Keyed],
 ) -> Day {
-  (job, date) = at
+  claim if valid.is_valid(old state) { valid.is_valid(state) }
+
   var day = state.days.get(at) else Day {}, widest: Widest = Map()
-  for Keyed { key, record } in batch {
-    before = state.pairs.get((job, date, key))
-    state.records.insert((job, date, key, sender.name, pair.records(before?.pair, sender)), record)
-
-    // A pair that was different has just become duplicated.
-    if before?.pattern is some(id) { leave_pattern(edit state, at, id) }
-
-    is_partner = pair.awaits(before?.pair, sender)
-    joined = if is_partner {
-      join_pattern(edit state, (job, date, key), layout, edit widest)
-    } else {
-      none
+  for keyed in batch {
+    invariant identical(state.days, old state.days)
+    invariant if valid.is_valid(old state) {
+      valid.is_valid_given(state, state.days.contents().with_entry(at, day))
     }
 
-    after = day.tally.add_record(before?.pair, sender, differs: joined is not none)
-    state.pairs.put((job, date, key), PairRow { pair: after, pattern: joined })
+    add_record(edit state, at, layout, sender, keyed, edit day, edit widest)
   }
 
   save_widest(edit state, at, widest)
   state.days.put(at, day)
   day
+}
+
+fn add_record(
+  edit state: State,
+  at: DayKey,
+  layout: Layout,
+  sender: Side,
+  keyed: Keyed,
+  edit day: Day,
+  edit widest: Widest,
+) {
+  claim identical(state.days, old state.days)
+  claim if valid.is_valid_given(old state, state.days.contents().with_entry(at, old day)) {
+    valid.is_valid_given(state, state.days.contents().with_entry(at, day))
+  }
+
+  (job, date) = at
+  Keyed { key, record } = keyed
+  before = state.pairs.get((job, date, key))
+  state.records.insert((job, date, key, sender.name, pair.records(before?.pair, sender)), record)
+
+  // A pair that was different has just become duplicated.
+  if before?.pattern is some(id) { leave_pattern(edit state, at, id) }
+
+  is_partner = pair.awaits(before?.pair, sender)
+  joined = if is_partner {
+    join_pattern(edit state, (job, date, key), layout, edit widest)
+  } else {
+    none
+  }
+
+  after = day.tally.add_record(before?.pair, sender, differs: joined is not none)
+  state.pairs.put((job, date, key), PairRow { pair: after, pattern: joined })
+
+  spec was = (old state).pairs.contents()
+  spec now = state.pairs.contents()
+  prove if valid.records_are_paired((old state).records.contents(), was) {
+    valid.records_are_paired(state.records.contents(), now)
+  }
+
+  proof valid.outcomes_move(was, now, (job, date, key))
 }
 
 // Compares two partners, and counts them in their pattern. Returns none if they match.

@@ -11,6 +11,7 @@ import ./pair { Pair }
 import ./pattern { Pattern, PatternId }
 import ./side { Side }
 import ./tolerance { Decision }
+import ./valid
 
 // A job's name and a business day.
 pub type DayKey = (Text, Date)
@@ -114,6 +115,10 @@ pub State is saved_state.Stored {
     newly_grouped = patterns.total_change(before.patterns, row => row.pairs)
     newly_different = days.total_change(before.days, day => day.tally.legacy.different)
     tx.guard_rule("every different pair is in a group", newly_grouped == newly_different)
+
+    if not tx.skips_proof {
+      proved require if valid.is_valid(before) { valid.is_valid(after) }
+    }
   }
 }
 

@@ -63,7 +63,7 @@ pub fn Tally.add_record(edit self, before: Pair?, sender: Side, differs: Bool) -
 }
 
 // How many of this system's records under the key have this outcome.
-spec fn share(key: Pair?, side: Side, outcome: Outcome) -> Int {
+pub spec fn share(key: Pair?, side: Side, outcome: Outcome) -> Int {
   if key is some(found) and found.outcome() == outcome { pair.records(key, side) } else { 0 }
 }
 
