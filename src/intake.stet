@@ -21,12 +21,14 @@ pub fn add_records(
   sender: Side,
   batch: [Keyed],
 ) -> Day {
-  claim if valid.is_valid(old state) { valid.is_valid(state) }
+  claim if valid.is_valid(old state) and is_layout_of(old state, at.0, layout) {
+    valid.is_valid(state)
+  }
 
   var day = state.days.get(at) else Day {}, widest: Widest = Map()
   for keyed in batch {
-    invariant identical(state.days, old state.days)
-    invariant if valid.is_valid(old state) {
+    invariant identical(state.days, old state.days) and identical(state.jobs, old state.jobs)
+    invariant if valid.is_valid(old state) and is_layout_of(old state, at.0, layout) {
       valid.is_valid_given(state, state.days.contents().with_entry(at, day))
     }
 
@@ -47,8 +49,9 @@ fn add_record(
   edit day: Day,
   edit widest: Widest,
 ) {
-  claim identical(state.days, old state.days)
-  claim if valid.is_valid_given(old state, state.days.contents().with_entry(at, old day)) {
+  claim identical(state.days, old state.days) and identical(state.jobs, old state.jobs)
+  claim if valid.is_valid_given(old state, state.days.contents().with_entry(at, old day))
+      and is_layout_of(old state, at.0, layout) {
     valid.is_valid_given(state, state.days.contents().with_entry(at, day))
   }
 
@@ -70,17 +73,53 @@ fn add_record(
   after = day.tally.add_record(before?.pair, sender, differs: joined is not none)
   state.pairs.put((job, date, key), PairRow { pair: after, pattern: joined })
 
-  spec was = (old state).pairs.contents()
-  spec now = state.pairs.contents()
-  prove if valid.records_are_paired((old state).records.contents(), was) {
-    valid.records_are_paired(state.records.contents(), now)
+  spec was = old state
+  spec at_key: PairKey = (job, date, key)
+  prove valid.adds_record(was, state, at_key, sender)
+  prove if valid.records_are_paired(was.records.contents(), was.pairs.contents()) {
+    valid.records_are_paired(state.records.contents(), state.pairs.contents())
   }
 
-  proof valid.outcomes_move(was, now, (job, date, key))
+  proof {
+    if valid.is_valid_given(was, was.days.contents().with_entry(at, old day))
+        and is_layout_of(was, job, layout) {
+      valid.stays_tallied(
+        was.pairs.contents(),
+        state.pairs.contents(),
+        at_key,
+        was.days.contents(),
+        old day,
+        day,
+      )
+      valid.stays_counted(was, state, at_key, sender)
+      valid.stays_compared(was, state, at_key, sender)
+    }
+  }
+}
+
+spec fn is_layout_of(state: State, job: Str, layout: Layout) -> Bool {
+  state.jobs.row(job) is some(stored) and identical(stored.layout, layout)
 }
 
 // Compares two partners, and counts them in their pattern. Returns none if they match.
 fn join_pattern(edit state: State, at: PairKey, layout: Layout, edit widest: Widest) -> PatternId? {
+  claim identical(state, State { ..old state, patterns: state.patterns })
+  claim valid.moves_pair(
+    (old state).patterns.contents(),
+    state.patterns.contents(),
+    none,
+    if result is some(id) { (at.0, at.1, id.group, id.gaps) } else { none },
+  )
+  claim if is_layout_of(state, at.0, layout) {
+    valid.is_compared(
+      state.jobs.contents(),
+      state.records.contents(),
+      state.patterns.contents(),
+      at,
+      PairRow { pair: if result is none { :matched } else { :different }, pattern: result },
+    )
+  }
+
   (job, date, _) = at
   differences = state.differences_at(at, layout)
   id = try pattern.id_of(differences)
@@ -89,14 +128,21 @@ fn join_pattern(edit state: State, at: PairKey, layout: Layout, edit widest: Wid
     if found.gap.units > known.gap.units { known.gap = found.gap }
   }
 
-  if not state.patterns.update((job, date, id.group, id.gaps), row => row.pairs += 1) {
-    state.patterns.insert((job, date, id.group, id.gaps), Pattern { differences, pairs: 1 })
-  }
-
+  row = state.patterns.get((job, date, id.group, id.gaps)) else Pattern { differences, pairs: 0 }
+  if row.differences != differences { panic("only pairs that differ alike share a pattern") }
+  state.patterns.put((job, date, id.group, id.gaps), Pattern { ..row, pairs: row.pairs + 1 })
   id
 }
 
 fn leave_pattern(edit state: State, at: DayKey, id: PatternId) {
+  claim identical(state, State { ..old state, patterns: state.patterns })
+  claim valid.moves_pair(
+    (old state).patterns.contents(),
+    state.patterns.contents(),
+    (at.0, at.1, id.group, id.gaps),
+    none,
+  )
+
   (job, date) = at
   row = state.patterns.get((job, date, id.group, id.gaps)) else panic("a pair's pattern is stored")
   if row.pairs == 1 { return state.patterns.remove((job, date, id.group, id.gaps)) }

@@ -7,7 +7,8 @@ import ./access { Analyst, Reader }
 import ./field { Field }
 import ./job { DaysNeeded, Job, JobName }
 import ./layout { FieldName, KeyFields, Layout }
-import ./state { database }
+import ./state { database, State }
+import ./valid
 
 pub fn add_routes(edit router: http.Router<Text>) {
   router.write("PUT /jobs/:job", define)
@@ -24,9 +25,28 @@ fn define(analyst: Analyst, request: Request, job: JobName, sent: Definition) ->
   layout = Layout { key: sent.key, fields: sent.fields }
   database.write(request, analyst.caller, (state, _) => {
     status: u16 = if state.jobs.has(job) { 200 } else { 201 }
-    state.jobs.put(job, Job { layout, clean_days_needed: sent.clean_days_needed })
+    save(edit state, job, layout, sent.clean_days_needed)
     http.json_of(status, sent)
   })
+}
+
+// Once a job has a day, it keeps the very layout that its pairs were compared by.
+fn save(edit state: State, name: Text, layout: Layout, clean_days_needed: DaysNeeded) {
+  claim if valid.is_valid(old state) { valid.is_valid(state) }
+
+  var job = Job { layout, clean_days_needed }
+  if state.days.count_under(name) > 0 and state.jobs.get(name) is some(stored) {
+    if stored.layout != layout {
+      fail error.conflict("a job's key and fields can't change once a system has reported on it")
+    }
+
+    job.layout = stored.layout
+  }
+
+  state.jobs.put(name, job)
+  proof {
+    if valid.is_valid(old state) { valid.stays_compared_as_defined(old state, state, name) }
+  }
 }
 
 fn show(_: Reader, job: JobName) -> Definition {

@@ -50,3 +50,11 @@ pub proof fn differs_at<K: Key, V>(
   at_most(a.without(key), amount, b.without(key), amount)
   at_most(b.without(key), amount, a.without(key), amount)
 }
+
+pub proof fn has_part<K: Key, V>(rows: SpecMap<K, V>, key: K, amount: fn(K, V) -> Int) {
+  require every each: K { part(rows, each, amount) >= 0 }
+  claim total(rows, amount) >= part(rows, key, amount)
+
+  take_out(rows, key, amount)
+  at_most(SpecMap<K, V>(), amount, rows.without(key), amount)
+}

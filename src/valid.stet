@@ -1,11 +1,14 @@
 // How the tables agree with each other. `State.rules` proves that every change keeps this true, so
 // a claim about a report can start from it. None of this runs.
 import ./day { Day }
+import ./difference { Difference }
+import ./job { Job }
 import ./layout { Record }
-import ./pair { Outcome, Pair }
+import ./pair { Outcome }
+import ./pattern { Pattern }
 import ./row_totals
 import ./side { Side }
-import ./state { DayKey, PairKey, PairRow, RecordKey, State }
+import ./state { DayKey, PairKey, PairRow, PatternKey, RecordKey, State }
 import ./tally
 
 pub spec fn is_valid(state: State) -> Bool { is_valid_given(state, state.days.contents()) }
@@ -16,6 +19,14 @@ pub proof fn new_state_is_valid() { claim is_valid(State {}) }
 pub spec fn is_valid_given(state: State, days: SpecMap<DayKey, Day>) -> Bool {
   records_are_paired(state.records.contents(), state.pairs.contents())
     and pairs_are_tallied(state.pairs.contents(), days)
+    and pairs_have_days(state.pairs.contents(), days)
+    and pairs_are_compared(
+      state.jobs.contents(),
+      state.records.contents(),
+      state.pairs.contents(),
+      state.patterns.contents(),
+    )
+    and patterns_are_counted(state.pairs.contents(), state.patterns.contents())
 }
 
 // A key's pair stands for just the records that are stored under that key, numbered from 0.
@@ -23,6 +34,7 @@ pub spec fn records_are_paired(
   records: SpecMap<RecordKey, Record>,
   pairs: SpecMap<PairKey, PairRow>,
 ) -> Bool {
+  opaque
   every at: PairKey {
     every side: Side {
       every number: Int {
@@ -91,5 +103,241 @@ pub proof fn outcomes_move(
     }
   } by {
     row_totals.differs_at(now, was, key, (each, row) => share_of_day(each, row, at, side, outcome))
+  }
+}
+
+pub spec fn pairs_have_days(pairs: SpecMap<PairKey, PairRow>, days: SpecMap<DayKey, Day>) -> Bool {
+  every at: PairKey {
+    if pairs.has(at) { days.has((at.0, at.1)) }
+  }
+}
+
+// Two partners are matched if their stored records have no differences by their job's layout, and
+// otherwise they're in a pattern that has just those differences.
+pub spec fn pairs_are_compared(
+  jobs: SpecMap<Text, Job>,
+  records: SpecMap<RecordKey, Record>,
+  pairs: SpecMap<PairKey, PairRow>,
+  patterns: SpecMap<PatternKey, Pattern>,
+) -> Bool {
+  opaque
+  every at: PairKey { is_compared(jobs, records, patterns, at, pairs.get(at)) }
+}
+
+pub spec fn is_compared(
+  jobs: SpecMap<Text, Job>,
+  records: SpecMap<RecordKey, Record>,
+  patterns: SpecMap<PatternKey, Pattern>,
+  at: PairKey,
+  row: PairRow?,
+) -> Bool {
+  if row?.pair is not some(:matched | :different) { return true }
+  key = pattern_key(at, row) else return differ_by(jobs, records, at, [])
+  patterns.get(key) is some(pattern)
+    and not pattern.differences.is_empty()
+    and differ_by(jobs, records, at, pattern.differences)
+}
+
+// Whether each system has a record under this key, and their first two have just these differences.
+pub spec fn differ_by(
+  jobs: SpecMap<Text, Job>,
+  records: SpecMap<RecordKey, Record>,
+  at: PairKey,
+  differences: [Difference],
+) -> Bool {
+  opaque
+  legacy = records.get((at.0, at.1, at.2, Side.legacy.name, 0)) else return false
+  replacement = records.get((at.0, at.1, at.2, Side.replacement.name, 0)) else return false
+  job = jobs.get(at.0) else return false
+  if job.layout.differences(legacy, replacement) returns found { found == differences }
+}
+
+pub spec fn pattern_key(at: PairKey, row: PairRow?) -> PatternKey? {
+  id = try row?.pattern
+  (at.0, at.1, id.group, id.gaps)
+}
+
+// A pattern's count is of the pairs that are in it.
+pub spec fn patterns_are_counted(
+  pairs: SpecMap<PairKey, PairRow>,
+  patterns: SpecMap<PatternKey, Pattern>,
+) -> Bool {
+  opaque
+  every at: PatternKey { size_of(patterns.get(at)) == in_pattern(pairs, at) }
+}
+
+pub spec fn in_pattern(pairs: SpecMap<PairKey, PairRow>, at: PatternKey) -> Int {
+  opaque
+  row_totals.total(pairs, (key, row) => Int(pattern_key(key, row) == at))
+}
+
+pub proof fn patterns_move(
+  was: SpecMap<PairKey, PairRow>,
+  now: SpecMap<PairKey, PairRow>,
+  key: PairKey,
+) {
+  require differs_only_at(now, was, key)
+  claim every at: PatternKey {
+    in_pattern(now, at) - Int(pattern_key(key, now.get(key)) == at)
+      == in_pattern(was, at) - Int(pattern_key(key, was.get(key)) == at)
+  } by {
+    row_totals.differs_at(now, was, key, (each, row) => Int(pattern_key(each, row) == at))
+  }
+}
+
+pub proof fn patterns_hold_their_pairs(pairs: SpecMap<PairKey, PairRow>) {
+  claim every key: PairKey {
+    if pattern_key(key, pairs.get(key)) is some(at) { in_pattern(pairs, at) >= 1 }
+  } by {
+    if pattern_key(key, pairs.get(key)) is some(at) {
+      row_totals.has_part(pairs, key, (each, row) => Int(pattern_key(each, row) == at))
+    }
+  }
+}
+
+pub spec fn size_of(pattern: Pattern?) -> Int {
+  if pattern is some(found) { found.pairs } else { 0 }
+}
+
+// One pair has left the pattern `from` and joined `to`, and no pattern's differences have changed.
+pub spec fn moves_pair(
+  was: SpecMap<PatternKey, Pattern>,
+  now: SpecMap<PatternKey, Pattern>,
+  from: PatternKey?,
+  to: PatternKey?,
+) -> Bool {
+  every at: PatternKey {
+    size_of(now.get(at)) == size_of(was.get(at)) - Int(from == at) + Int(to == at)
+      and if was.get(at) is some(earlier) and now.get(at) is some(later) {
+        later.differences == earlier.differences
+      }
+  }
+}
+
+// The tables after one more record from `sender` under the key `at`, apart from the day's counts.
+pub spec fn adds_record(was: State, now: State, at: PairKey, sender: Side) -> Bool {
+  before = was.pairs.row(at)
+  row = now.pairs.row(at) else return false
+  added = (at.0, at.1, at.2, sender.name, pair.records(before?.pair, sender))
+  identical(now.jobs, was.jobs)
+    and differs_only_at(now.pairs.contents(), was.pairs.contents(), at)
+    and differs_only_at(now.records.contents(), was.records.contents(), added)
+    and moves_pair(
+      was.patterns.contents(),
+      now.patterns.contents(),
+      pattern_key(at, before),
+      pattern_key(at, row),
+    )
+}
+
+pub proof fn stays_counted(was: State, now: State, at: PairKey, sender: Side) {
+  require adds_record(was, now, at, sender)
+  require patterns_are_counted(was.pairs.contents(), was.patterns.contents())
+  claim patterns_are_counted(now.pairs.contents(), now.patterns.contents())
+
+  patterns_move(was.pairs.contents(), now.pairs.contents(), at)
+}
+
+pub proof fn stays_compared(was: State, now: State, at: PairKey, sender: Side) {
+  require adds_record(was, now, at, sender)
+  require patterns_are_counted(now.pairs.contents(), now.patterns.contents())
+  require pairs_are_compared(
+    was.jobs.contents(),
+    was.records.contents(),
+    was.pairs.contents(),
+    was.patterns.contents(),
+  )
+  require is_compared(
+    now.jobs.contents(),
+    now.records.contents(),
+    now.patterns.contents(),
+    at,
+    now.pairs.row(at),
+  )
+  claim pairs_are_compared(
+    now.jobs.contents(),
+    now.records.contents(),
+    now.pairs.contents(),
+    now.patterns.contents(),
+  )
+
+  patterns_hold_their_pairs(now.pairs.contents())
+  prove every other: PairKey {
+    if other != at {
+      is_compared(
+        now.jobs.contents(),
+        now.records.contents(),
+        now.patterns.contents(),
+        other,
+        now.pairs.row(other),
+      )
+    }
+  } by {
+    prove is_compared(
+      was.jobs.contents(),
+      was.records.contents(),
+      was.patterns.contents(),
+      other,
+      was.pairs.row(other),
+    )
+  }
+}
+
+pub proof fn stays_tallied(
+  was: SpecMap<PairKey, PairRow>,
+  now: SpecMap<PairKey, PairRow>,
+  key: PairKey,
+  days: SpecMap<DayKey, Day>,
+  before: Day,
+  after: Day,
+) {
+  require differs_only_at(now, was, key)
+  require pairs_are_tallied(was, days.with_entry((key.0, key.1), before))
+  require every side: Side {
+    every outcome: Outcome {
+      counted(after, side, outcome) - counted(before, side, outcome)
+        == tally.share(now.get(key)?.pair, side, outcome)
+          - tally.share(was.get(key)?.pair, side, outcome)
+    }
+  }
+
+  claim pairs_are_tallied(now, days.with_entry((key.0, key.1), after))
+
+  outcomes_move(was, now, key)
+}
+
+// A job's layout only matters to the pairs that it has.
+pub proof fn stays_compared_as_defined(was: State, now: State, name: Text) {
+  require is_valid(was)
+  require differs_only_at(now.jobs.contents(), was.jobs.contents(), name)
+  require was.jobs.row(name) is none
+    or identical(now.jobs.row(name)?.layout, was.jobs.row(name)?.layout)
+    or every at: DayKey {
+      if at.0 == name { was.days.row(at) is none }
+    }
+
+  claim pairs_are_compared(
+    now.jobs.contents(),
+    was.records.contents(),
+    was.pairs.contents(),
+    was.patterns.contents(),
+  )
+
+  prove every at: PairKey {
+    is_compared(
+      now.jobs.contents(),
+      was.records.contents(),
+      was.patterns.contents(),
+      at,
+      was.pairs.row(at),
+    )
+  } by {
+    prove is_compared(
+      was.jobs.contents(),
+      was.records.contents(),
+      was.patterns.contents(),
+      at,
+      was.pairs.row(at),
+    )
   }
 }
