@@ -1,18 +1,15 @@
 // Saves a system's records, and pairs each one as it arrives.
 import ./day { Day }
-import ./difference { Difference }
 import ./layout { Layout, Record }
 import ./pair
-import ./pattern { Feature, Pattern, PatternId }
+import ./pattern { Pattern, PatternId }
 import ./side { Side }
-import ./state { DayKey, PairKey, PairRow, State }
+import ./state { DayKey, PairKey, PairRow, PatternKey, State }
 import ./valid
+import ./widest as widest_differences { Widest }
 
 // A record, and its key as `Layout.key_of` gives it.
 pub data Keyed { key: Text, record: Record }
-
-// The widest differences in one batch, which are saved together at its end.
-type Widest = Map<Feature, Difference>
 
 pub fn add_records(
   edit state: State,
@@ -25,17 +22,26 @@ pub fn add_records(
     valid.is_valid(state)
   }
 
-  var day = state.days.get(at) else Day {}, widest: Widest = Map()
+  var day = state.days.get(at) else Day {}, widest = Widest.new()
   for keyed in batch {
     invariant identical(state.days, old state.days) and identical(state.jobs, old state.jobs)
     invariant if valid.is_valid(old state) and is_layout_of(old state, at.0, layout) {
       valid.is_valid_given(state, state.days.contents().with_entry(at, day))
     }
 
+    invariant identical(state.widest, old state.widest)
+    invariant widest.covers_new((old state).patterns.contents(), state.patterns.contents(), at)
+
     add_record(edit state, at, layout, sender, keyed, edit day, edit widest)
   }
 
-  save_widest(edit state, at, widest)
+  widest.save(edit state, at)
+  proof {
+    if valid.is_valid(old state) {
+      widest_differences.stays_covered(old state, state, at, widest)
+    }
+  }
+
   state.days.put(at, day)
   day
 }
@@ -54,6 +60,9 @@ fn add_record(
       and is_layout_of(old state, at.0, layout) {
     valid.is_valid_given(state, state.days.contents().with_entry(at, day))
   }
+
+  claim identical(state.widest, old state.widest) and widest.covers_all_of(old widest)
+  claim widest.covers_new((old state).patterns.contents(), state.patterns.contents(), at)
 
   (job, date) = at
   Keyed { key, record } = keyed
@@ -120,13 +129,13 @@ fn join_pattern(edit state: State, at: PairKey, layout: Layout, edit widest: Wid
     )
   }
 
+  claim widest.covers_all_of(old widest)
+  claim widest.covers_new((old state).patterns.contents(), state.patterns.contents(), (at.0, at.1))
+
   (job, date, _) = at
   differences = state.differences_at(at, layout)
   id = try pattern.id_of(differences)
-  for found in differences {
-    edit known = widest.get_or_insert(Feature { field: found.field, kind: found.kind }, found)
-    if found.gap.units > known.gap.units { known.gap = found.gap }
-  }
+  widest.add_all(differences)
 
   row = state.patterns.get((job, date, id.group, id.gaps)) else Pattern { differences, pairs: 0 }
   if row.differences != differences { panic("only pairs that differ alike share a pattern") }
@@ -142,18 +151,12 @@ fn leave_pattern(edit state: State, at: DayKey, id: PatternId) {
     (at.0, at.1, id.group, id.gaps),
     none,
   )
+  claim every key: PatternKey {
+    state.patterns.row(key) is none or (old state).patterns.row(key) is not none
+  }
 
   (job, date) = at
   row = state.patterns.get((job, date, id.group, id.gaps)) else panic("a pair's pattern is stored")
   if row.pairs == 1 { return state.patterns.remove((job, date, id.group, id.gaps)) }
   state.patterns.put((job, date, id.group, id.gaps), Pattern { ..row, pairs: row.pairs - 1 })
-}
-
-fn save_widest(edit state: State, at: DayKey, widest: Widest) {
-  (job, date) = at
-  for _, found in widest {
-    saved = state.widest.get((job, date, found.field, found.kind.name))
-    if saved is some(known) and known.gap.units >= found.gap.units { continue }
-    state.widest.put((job, date, found.field, found.kind.name), found)
-  }
 }

@@ -8,10 +8,13 @@ import ./pair { Outcome }
 import ./pattern { Pattern }
 import ./row_totals
 import ./side { Side }
-import ./state { DayKey, PairKey, PairRow, PatternKey, RecordKey, State }
+import ./state { DayKey, FeatureKey, PairKey, PairRow, PatternKey, RecordKey, State }
 import ./tally
 
-pub spec fn is_valid(state: State) -> Bool { is_valid_given(state, state.days.contents()) }
+pub spec fn is_valid(state: State) -> Bool {
+  is_valid_given(state, state.days.contents())
+    and widest_covers(state.widest.contents(), state.patterns.contents())
+}
 
 pub proof fn new_state_is_valid() { claim is_valid(State {}) }
 
@@ -193,6 +196,40 @@ pub proof fn patterns_hold_their_pairs(pairs: SpecMap<PairKey, PairRow>) {
       row_totals.has_part(pairs, key, (each, row) => Int(pattern_key(each, row) == at))
     }
   }
+}
+
+// No pattern has a difference that's wider than its day's widest of that field and kind.
+pub spec fn widest_covers(
+  widest: SpecMap<FeatureKey, Difference>,
+  patterns: SpecMap<PatternKey, Pattern>,
+) -> Bool {
+  opaque
+  is_by_key(widest) and every at: PatternKey {
+    if patterns.get(at) is some(pattern) {
+      every found in pattern.differences { is_saved(widest, (at.0, at.1), found) }
+    }
+  }
+}
+
+pub spec fn is_by_key(widest: SpecMap<FeatureKey, Difference>) -> Bool {
+  every at: FeatureKey {
+    if widest.get(at) is some(known) { known.field == at.2 and known.kind.name == at.3 }
+  }
+}
+
+pub spec fn is_saved(
+  widest: SpecMap<FeatureKey, Difference>,
+  at: DayKey,
+  found: Difference,
+) -> Bool {
+  is_within(found, widest.get((at.0, at.1, found.field, found.kind.name)))
+}
+
+pub spec fn is_within(found: Difference, widest: Difference?) -> Bool {
+  widest is some(known)
+    and known.field == found.field
+    and known.kind == found.kind
+    and found.gap.units <= known.gap.units
 }
 
 pub spec fn size_of(pattern: Pattern?) -> Int {

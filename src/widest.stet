@@ -1,0 +1,102 @@
+// Each day's widest difference of each field and kind, by which a clean day is judged without
+// reading its patterns. A batch gathers its own, and saves them together at its end.
+import ./difference { Difference }
+import ./pattern { Feature, Pattern }
+import ./state { DayKey, FeatureKey, PatternKey, State }
+import ./valid { is_by_key, is_saved, is_within }
+
+pub type Widest { by_feature: Map<Feature, Difference> = Map() }
+  claim every feature, found in @by_feature {
+    found.field == feature.field and found.kind == feature.kind
+  }
+
+pub fn Widest.new() -> Widest { Widest {} }
+
+pub spec fn Widest.covers(self, found: Difference) -> Bool {
+  is_within(found, @by_feature.get(Feature { field: found.field, kind: found.kind }))
+}
+
+pub spec fn Widest.covers_all_of(self, earlier: Widest) -> Bool {
+  every found: Difference {
+    if earlier.covers(found) { @covers(found) }
+  }
+}
+
+pub fn Widest.add_all(edit self, differences: [Difference]) {
+  claim @covers_all_of(old self) and every found in differences { @covers(found) }
+
+  for done, found in differences {
+    invariant @covers_all_of(old self) and every earlier in differences[..done] { @covers(earlier) }
+
+    @add(found)
+  }
+}
+
+fn Widest.add(edit self, found: Difference) {
+  claim @covers_all_of(old self) and @covers(found)
+
+  edit known = @by_feature.get_or_insert(Feature { field: found.field, kind: found.kind }, found)
+  if found.gap.units > known.gap.units { known.gap = found.gap }
+}
+
+pub fn Widest.save(self, edit state: State, at: DayKey) {
+  claim identical(state, State { ..old state, widest: state.widest })
+  claim if is_by_key((old state).widest.contents()) {
+    only_widens((old state).widest.contents(), state.widest.contents())
+      and every found: Difference {
+        if @covers(found) { is_saved(state.widest.contents(), at, found) }
+      }
+  }
+
+  (job, date) = at
+  for _, found in @by_feature {
+    invariant identical(state, State { ..old state, widest: state.widest })
+    invariant if is_by_key((old state).widest.contents()) {
+      only_widens((old state).widest.contents(), state.widest.contents())
+        and every feature, done in @by_feature {
+          _rest.has(feature) or is_saved(state.widest.contents(), at, done)
+        }
+    }
+
+    saved = state.widest.get((job, date, found.field, found.kind.name))
+    if saved is some(known) and known.gap.units >= found.gap.units { continue }
+    state.widest.put((job, date, found.field, found.kind.name), found)
+  }
+}
+
+pub spec fn only_widens(
+  was: SpecMap<FeatureKey, Difference>,
+  now: SpecMap<FeatureKey, Difference>,
+) -> Bool {
+  is_by_key(now) and every at: FeatureKey {
+    if was.get(at) is some(found) { is_within(found, now.get(at)) }
+  }
+}
+
+// Each pattern was there already, or else it's of this day, and its differences are covered.
+pub spec fn Widest.covers_new(
+  self,
+  was: SpecMap<PatternKey, Pattern>,
+  now: SpecMap<PatternKey, Pattern>,
+  at: DayKey,
+) -> Bool {
+  every key: PatternKey {
+    if now.get(key) is some(pattern) {
+      (was.get(key) is some(earlier) and earlier.differences == pattern.differences)
+        or (key.0 == at.0
+          and key.1 == at.1
+          and every found in pattern.differences { @covers(found) })
+    }
+  }
+}
+
+pub proof fn stays_covered(was: State, now: State, at: DayKey, batch: Widest) {
+  require valid.widest_covers(was.widest.contents(), was.patterns.contents())
+  require batch.covers_new(was.patterns.contents(), now.patterns.contents(), at)
+  require only_widens(was.widest.contents(), now.widest.contents())
+  require every found: Difference {
+    if batch.covers(found) { is_saved(now.widest.contents(), at, found) }
+  }
+
+  claim valid.widest_covers(now.widest.contents(), now.patterns.contents())
+}
