@@ -58,3 +58,39 @@ pub proof fn has_part<K: Key, V>(rows: SpecMap<K, V>, key: K, amount: fn(K, V) -
   take_out(rows, key, amount)
   at_most(SpecMap<K, V>(), amount, rows.without(key), amount)
 }
+
+pub proof fn adds_up<K: Key, V>(
+  rows: SpecMap<K, V>,
+  whole: fn(K, V) -> Int,
+  f: fn(K, V) -> Int,
+  g: fn(K, V) -> Int,
+) {
+  require every key: K {
+    part(rows, key, whole) == part(rows, key, f) + part(rows, key, g)
+  }
+
+  decreases rows.size()
+  claim total(rows, whole) == total(rows, f) + total(rows, g)
+
+  if rows.entry_list().first() is some(first) {
+    take_out(rows, first.key, whole)
+    take_out(rows, first.key, f)
+    take_out(rows, first.key, g)
+    adds_up(rows.without(first.key), whole, f, g)
+  }
+}
+
+pub proof fn same<K: Key, V>(rows: SpecMap<K, V>, f: fn(K, V) -> Int, g: fn(K, V) -> Int) {
+  require every key: K { part(rows, key, f) == part(rows, key, g) }
+  claim total(rows, f) == total(rows, g)
+
+  at_most(rows, f, rows, g)
+  at_most(rows, g, rows, f)
+}
+
+pub proof fn is_zero<K: Key, V>(rows: SpecMap<K, V>, amount: fn(K, V) -> Int) {
+  require every key: K { part(rows, key, amount) == 0 }
+  claim total(rows, amount) == 0
+
+  adds_up(rows, amount, amount, amount)
+}

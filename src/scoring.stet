@@ -1,8 +1,11 @@
 // Judges the stored days by the tolerances that are in force now.
 import ./day { Day }
+import ./pattern { Pattern }
 import ./run { Scored }
-import ./state { DayKey, State }
+import ./state { DayKey, FeatureKey, PatternKey, State }
 import ./tolerance { Tolerance }
+import ./tolerated as by_pair
+import ./valid
 
 pub fn tolerances_in_force(state: State, job: Str) -> List<Tolerance> {
   claim are_in_force(state, job, result)
@@ -44,21 +47,81 @@ spec fn standing(state: State, at: (Text, Text)) -> Tolerance? {
 // How many of a day's different pairs are tolerated.
 pub fn tolerated_pairs(state: State, at: DayKey, day: Day, tolerances: [Tolerance]) -> Size {
   proved require are_in_force(state, at.0, tolerances)
+  claim if valid.is_valid(state) and state.days.row(at) == day {
+    result == by_pair.count(state.pairs.contents(), state.patterns.contents(), at, tolerances)
+  }
 
-  if tolerances.is_empty() { return 0 }
+  if tolerances.is_empty() {
+    proof {
+      if valid.is_valid(state) { by_pair.none_without_tolerances(state, at, tolerances) }
+    }
+
+    return 0
+  }
 
   // A day can have as many patterns as pairs, and a scorecard judges every day of every run. With
   // this test, a clean day's patterns are never read.
-  if state.widest.all().under(at).all(row => tolerance.tolerates(tolerances, [row.value()])) {
+  if tolerates_widest(state, at, tolerances) {
+    proof {
+      if valid.is_valid(state) { by_pair.all_within_widest(state, at, tolerances) }
+    }
+
     return day.tally.legacy.different
   }
 
-  var pairs: Size = 0
-  for row in state.patterns.all().under(at) {
-    pattern = row.value()
-    if tolerance.tolerates(tolerances, pattern.differences) { pairs += pattern.pairs }
+  count_by_pattern(state, at, tolerances)
+}
+
+fn tolerates_widest(state: State, at: DayKey, tolerances: [Tolerance]) -> Bool {
+  claim if result { by_pair.accepts_widest(state, at, tolerances) }
+
+  for row in state.widest.all().under(at) {
+    invariant every key: FeatureKey {
+      if key.0 == at.0
+          and key.1 == at.1
+          and not _rest.rows_left().has(key)
+          and state.widest.row(key) is some(found) {
+        tolerance.accepts(tolerances, [found])
+      }
+    }
+
+    if not tolerance.tolerates(tolerances, [row.value()]) { return false }
   }
 
+  true
+}
+
+fn count_by_pattern(state: State, at: DayKey, tolerances: [Tolerance]) -> Size {
+  spec all_pairs = state.pairs.contents()
+  claim if valid.patterns_are_counted(all_pairs, state.patterns.contents()) {
+    result == by_pair.count(all_pairs, state.patterns.contents(), at, tolerances)
+  }
+
+  var pairs: Size = 0
+  spec var done = SpecMap<PatternKey, Pattern>()
+  proof by_pair.none_without_patterns(all_pairs, done, at, tolerances)
+  for row in state.patterns.all().under(at) {
+    invariant every id: PatternKey {
+      if id.0 == at.0 and id.1 == at.1 {
+        identical(
+          done.get(id),
+          if _rest.rows_left().has(id) { none } else { state.patterns.row(id) },
+        )
+      }
+    }
+
+    invariant if valid.patterns_are_counted(all_pairs, state.patterns.contents()) {
+      pairs == by_pair.count(all_pairs, done, at, tolerances)
+    }
+
+    if row.key().1 != at.1 { panic("a walk under a day stays in that day") }
+    pattern = row.value()
+    if tolerance.tolerates(tolerances, pattern.differences) { pairs += pattern.pairs }
+    proof by_pair.one_more_pattern(all_pairs, done, row.key(), pattern, at, tolerances)
+    spec done = done.with_entry(row.key(), pattern)
+  }
+
+  proof by_pair.only_own_patterns(all_pairs, done, state.patterns.contents(), at, tolerances)
   pairs
 }
 

@@ -21,13 +21,7 @@ pub data Decision {
 
 // Whether a pair with these differences is tolerated.
 pub fn tolerates(tolerances: [Tolerance], differences: [Difference]) -> Bool {
-  claim result == every found in differences {
-    any allowed in tolerances {
-      allowed.field == found.field
-        and allowed.kind == found.kind
-        and found.gap.units <= allowed.within.units
-    }
-  }
+  claim result == accepts(tolerances, differences)
 
   // An accepted difference never carries a field that no analyst has mentioned along with it.
   claim if result {
@@ -37,6 +31,17 @@ pub fn tolerates(tolerances: [Tolerance], differences: [Difference]) -> Bool {
   }
 
   differences.all(found => tolerances.any(allowed => allowed.covers(found)))
+}
+
+// What `tolerates` means, for claims about stored rows.
+pub spec fn accepts(tolerances: [Tolerance], differences: [Difference]) -> Bool {
+  every found in differences {
+    any allowed in tolerances {
+      allowed.field == found.field
+        and allowed.kind == found.kind
+        and found.gap.units <= allowed.within.units
+    }
+  }
 }
 
 fn Tolerance.covers(self, found: Difference) -> Bool {

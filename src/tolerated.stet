@@ -1,0 +1,160 @@
+// What a day's count of tolerated pairs means, pair by pair. src/scoring.stet gets the same count
+// from `widest` or from the patterns, and these lemmas say why. None of this runs.
+import ./pattern { Pattern }
+import ./row_totals
+import ./state { DayKey, FeatureKey, PairKey, PairRow, PatternKey, State }
+import ./tolerance { Tolerance, accepts }
+import ./valid { pattern_key }
+
+// How many of the day's pairs are in one of these patterns, with differences that are all accepted.
+pub spec fn count(
+  pairs: SpecMap<PairKey, PairRow>,
+  patterns: SpecMap<PatternKey, Pattern>,
+  at: DayKey,
+  tolerances: [Tolerance],
+) -> Int {
+  opaque
+  row_totals.total(pairs, (key, row) => share(key, row, patterns, at, tolerances))
+}
+
+spec fn share(
+  key: PairKey,
+  row: PairRow,
+  patterns: SpecMap<PatternKey, Pattern>,
+  at: DayKey,
+  tolerances: [Tolerance],
+) -> Int {
+  Int(
+    key.0 == at.0
+      and key.1 == at.1
+      and pattern_key(key, row) is some(id)
+      and patterns.get(id) is some(pattern)
+      and accepts(tolerances, pattern.differences)
+  )
+}
+
+pub proof fn none_without_patterns(
+  pairs: SpecMap<PairKey, PairRow>,
+  patterns: SpecMap<PatternKey, Pattern>,
+  at: DayKey,
+  tolerances: [Tolerance],
+) {
+  require patterns.is_empty()
+  claim count(pairs, patterns, at, tolerances) == 0
+
+  row_totals.is_zero(pairs, (key, row) => share(key, row, patterns, at, tolerances))
+}
+
+proof fn pairs_have_patterns(state: State) {
+  require valid.is_valid(state)
+  claim every key: PairKey {
+    if pattern_key(key, state.pairs.row(key)) is some(id) {
+      state.patterns.row(id) is some(pattern) and not pattern.differences.is_empty()
+    }
+  } by {
+    prove valid.is_compared(
+      state.jobs.contents(),
+      state.records.contents(),
+      state.patterns.contents(),
+      key,
+      state.pairs.row(key),
+    )
+  }
+}
+
+pub proof fn none_without_tolerances(state: State, at: DayKey, tolerances: [Tolerance]) {
+  require valid.is_valid(state) and tolerances.is_empty()
+  claim count(state.pairs.contents(), state.patterns.contents(), at, tolerances) == 0
+
+  pairs_have_patterns(state)
+  row_totals.is_zero(
+    state.pairs.contents(),
+    (key, row) => share(key, row, state.patterns.contents(), at, tolerances),
+  )
+}
+
+pub spec fn accepts_widest(state: State, at: DayKey, tolerances: [Tolerance]) -> Bool {
+  every key: FeatureKey {
+    if key.0 == at.0 and key.1 == at.1 and state.widest.row(key) is some(found) {
+      accepts(tolerances, [found])
+    }
+  }
+}
+
+pub proof fn all_within_widest(state: State, at: DayKey, tolerances: [Tolerance]) {
+  require valid.is_valid(state) and accepts_widest(state, at, tolerances)
+  claim count(state.pairs.contents(), state.patterns.contents(), at, tolerances)
+    == valid.counted(state.days.row(at), :legacy, :different)
+
+  pairs_have_patterns(state)
+  prove every id: PatternKey {
+    if id.0 == at.0 and id.1 == at.1 and state.patterns.row(id) is some(pattern) {
+      accepts(tolerances, pattern.differences)
+    }
+  } by {
+    if id.0 == at.0 and id.1 == at.1 and state.patterns.row(id) is some(pattern) {
+      prove every found in pattern.differences {
+        valid.is_saved(state.widest.contents(), at, found)
+      }
+
+      prove every found in pattern.differences { accepts(tolerances, [found]) }
+    }
+  }
+
+  row_totals.same(
+    state.pairs.contents(),
+    (key, row) => share(key, row, state.patterns.contents(), at, tolerances),
+    (key, row) => valid.share_of_day(key, row, at, :legacy, :different),
+  )
+  prove count(state.pairs.contents(), state.patterns.contents(), at, tolerances)
+    == valid.with_outcome(state.pairs.contents(), at, :legacy, :different)
+}
+
+pub proof fn one_more_pattern(
+  pairs: SpecMap<PairKey, PairRow>,
+  done: SpecMap<PatternKey, Pattern>,
+  id: PatternKey,
+  pattern: Pattern,
+  at: DayKey,
+  tolerances: [Tolerance],
+) {
+  require not done.has(id) and id.0 == at.0 and id.1 == at.1
+  claim count(pairs, done.with_entry(id, pattern), at, tolerances)
+    == count(pairs, done, at, tolerances)
+      + if accepts(tolerances, pattern.differences) { valid.in_pattern(pairs, id) } else { 0 }
+
+  if accepts(tolerances, pattern.differences) {
+    row_totals.adds_up(
+      pairs,
+      (key, row) => share(key, row, done.with_entry(id, pattern), at, tolerances),
+      (key, row) => share(key, row, done, at, tolerances),
+      (key, row) => Int(pattern_key(key, row) == id),
+    )
+  } else {
+    row_totals.same(
+      pairs,
+      (key, row) => share(key, row, done.with_entry(id, pattern), at, tolerances),
+      (key, row) => share(key, row, done, at, tolerances),
+    )
+  }
+}
+
+pub proof fn only_own_patterns(
+  pairs: SpecMap<PairKey, PairRow>,
+  a: SpecMap<PatternKey, Pattern>,
+  b: SpecMap<PatternKey, Pattern>,
+  at: DayKey,
+  tolerances: [Tolerance],
+) {
+  require every id: PatternKey {
+    if id.0 == at.0 and id.1 == at.1 { identical(a.get(id), b.get(id)) }
+  }
+
+  claim count(pairs, a, at, tolerances) == count(pairs, b, at, tolerances)
+
+  row_totals.same(
+    pairs,
+    (key, row) => share(key, row, a, at, tolerances),
+    (key, row) => share(key, row, b, at, tolerances),
+  )
+}
