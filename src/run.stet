@@ -28,16 +28,28 @@ spec fn extends_run(days: [Scored], at: Int) -> Bool {
     and days[at].date.day_number() + 1 == days[at - 1].date.day_number()
 }
 
+spec fn is_run(days: [Scored], size: Int) -> Bool {
+  every at in 0..size { extends_run(days, at) }
+}
+
 // The clean days of the current run, newest first, as `days` are.
 pub fn clean_days(days: [Scored]) -> List<Scored> {
   claim every day in result { day.verdict is :clean }
-  claim result == days[..reach(days)].filter(day => day.verdict is :clean)
+  claim every size in 0..=days.size {
+    if is_run(days, size) and not extends_run(days, size) {
+      result == days[..size].filter(day => day.verdict is :clean)
+    }
+  }
 
   days[..reach(days)].filter(day => day.verdict is :clean)
 }
 
 pub fn is_ready(days: [Scored], needed: Int) -> Bool {
-  claim result == (clean_days(days).size >= needed)
+  claim every size in 0..=days.size {
+    if is_run(days, size) and not extends_run(days, size) {
+      result == (days[..size].count(day => day.verdict is :clean) >= needed)
+    }
+  }
 
   // Wherever a day went wrong, was left unfinished or wasn't reported, a job that's ready has had
   // all the clean days that it needs since then.

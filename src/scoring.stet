@@ -128,9 +128,31 @@ fn count_by_pattern(state: State, at: DayKey, tolerances: [Tolerance]) -> Size {
 // A job's days, newest first, back to the latest that's unclean. No run reaches past that.
 pub fn recent_days(state: State, job: Str, tolerances: [Tolerance]) -> List<Scored> {
   proved require are_in_force(state, job, tolerances)
+  claim every scored in result { is_judged(state, job, scored, tolerances) }
+  claim is_newest_first(result)
+
+  // A day is only left out if it's older than an unclean one, which ends the list.
+  claim every at: DayKey {
+    if at.0 == job and state.days.row(at) is not none {
+      any scored in result { scored.date == at.1 }
+        or (result.last() is some(last) and last.verdict is :unclean and at.1 < last.date)
+    }
+  }
 
   var days = List<Scored>()
   for row in state.days.all().under(job).reversed() {
+    invariant every scored in days { is_judged(state, job, scored, tolerances) }
+    invariant is_newest_first(days)
+    invariant every at: DayKey {
+      if at.0 == job and state.days.row(at) is not none {
+        if _rest.rows_left().has(at) {
+          every scored in days { at.1 < scored.date }
+        } else {
+          any scored in days { scored.date == at.1 }
+        }
+      }
+    }
+
     (at, day) = (row.key(), row.value())
     tolerated = tolerated_pairs(state, at, day, tolerances)
     verdict = day.verdict(tolerated)
@@ -139,4 +161,24 @@ pub fn recent_days(state: State, job: Str, tolerances: [Tolerance]) -> List<Scor
   }
 
   days
+}
+
+spec fn is_newest_first(days: [Scored]) -> Bool {
+  every at in 1..days.size { days[at].date < days[at - 1].date }
+}
+
+// Whether this is one of the job's stored days, with the verdict that its tolerated pairs give it.
+spec fn is_judged(state: State, job: Text, scored: Scored, tolerances: [Tolerance]) -> Bool {
+  day = state.days.row((job, scored.date)) else return false
+  scored.matched == day.tally.legacy.matched
+    and scored.tolerated <= day.tally.legacy.different
+    and scored.verdict == day.verdict(scored.tolerated)
+    and if valid.is_valid(state) {
+      scored.tolerated == by_pair.count(
+        state.pairs.contents(),
+        state.patterns.contents(),
+        (job, scored.date),
+        tolerances,
+      )
+    }
 }
