@@ -17,13 +17,23 @@ pub fn add_records(
   layout: Layout,
   sender: Side,
   batch: [Keyed],
-) -> Day {
+) -> Day fails nothing {
+  // A batch is never refused here, and the count that its sender is told is of its own records.
+  spec earlier = if (old state).days.row(at) is some(stored) {
+    stored.tally.of(sender).received
+  } else {
+    0
+  }
+
+  claim result.tally.of(sender).received == earlier + batch.size
+  claim state.days.row(at) == result
   claim if valid.is_valid(old state) and is_layout_of(old state, at.0, layout) {
     valid.is_valid(state)
   }
 
   var day = state.days.get(at) else Day {}, widest = Widest.new()
-  for keyed in batch {
+  for done, keyed in batch {
+    invariant day.tally.of(sender).received == earlier + done
     invariant identical(state.days, old state.days) and identical(state.jobs, old state.jobs)
     invariant if valid.is_valid(old state) and is_layout_of(old state, at.0, layout) {
       valid.is_valid_given(state, state.days.contents().with_entry(at, day))
@@ -55,6 +65,7 @@ fn add_record(
   edit day: Day,
   edit widest: Widest,
 ) {
+  claim day.tally.of(sender).received == (old day).tally.of(sender).received + 1
   claim identical(state.days, old state.days) and identical(state.jobs, old state.jobs)
   claim if valid.is_valid_given(old state, state.days.contents().with_entry(at, old day))
       and is_layout_of(old state, at.0, layout) {

@@ -496,6 +496,104 @@ test "each route is for its own roles, and refuses everyone else" with scenarios
   })
 }
 
+// What the other system may have sent: a match for the record in `probe`, a partner that differs,
+// duplicates, or other accounts.
+fn hidden_batch(number: Int) -> List<Text> {
+  batches: List<List<Text>> = [
+    [`{"account":"1","name":"Ann"}`],
+    [`{"account":"1","name":"Bo","memo":"secret"}`],
+    [`{"account":"1"}`, `{"account":"1"}`],
+    [`{"account":"7"}`, `{"account":"8"}`],
+  ]
+
+  batches[number]
+}
+
+// Makes each kind of request that a system can, both good and bad, and returns all that it's told.
+fn probe(system: TestClient, day: Str) -> List<(Int, Text)> {
+  record = `{"account":"1","name":"Ann"}`
+  replies = [
+    post(system, day, [record, `{"name":"Ann"}`]),
+    post(system, day, [record]),
+    close(system, day, 1),
+    close(system, day, 2),
+    post(system, day, [record, `{"account":"7"}`]),
+    system.get(day),
+    system.get("{day}/groups"),
+    system.get("{day}/pairs?outcome=different"),
+  ]
+
+  replies.map(reply => (reply.status(), reply.body))
+}
+
+test "a system can't tell what the other sent, or whether it has closed" with scenarios {
+  is_old = each(true, false)
+  with_job(() => {
+    (system, other) = (system_for(is_old), system_for(not is_old))
+    alone = probe(system, february(1))
+    expect alone.map(reply => reply.0) == [400, 200, 200, 409, 200, 403, 403, 403]
+
+    for number in 0..8 {
+      day = february(2 + number)
+      send(other, day, hidden_batch(number % 4))
+      if number >= 4 { expect close(other, day, number - 4).status() == 200 }
+      expect probe(system, day) == alone
+    }
+  })
+}
+
+// Every outcome and kind comes out the same for any `secret`, but no key, value or gap does.
+fn send_secrets(day: Str, secret: Int) {
+  send(old_system(), day, [
+    "\{\"account\":\"{secret}1\",\"amount\":\"{secret}00\",\"name\":\"n{secret}\"}",
+    "\{\"account\":\"{secret}2\",\"amount\":\"{secret}\",\"due\":\"2027010{secret}\"}",
+    "\{\"account\":\"{secret}3\",\"amount\":\"x{secret}\",\"name\":\"o{secret}\"}",
+    "\{\"account\":\"{secret}4\"}",
+    "\{\"account\":\"{secret}4\"}",
+  ])
+
+  send(new_system(), day, [
+    "\{\"account\":\"{secret}1\",\"amount\":\"{secret}\",\"name\":\"n{secret}\"}",
+    "\{\"account\":\"{secret}2\",\"amount\":\"{secret}\",\"due\":\"2027-01-20\"}",
+    "\{\"account\":\"{secret}3\",\"name\":\"p{secret}\"}",
+    "\{\"account\":\"{secret}5\"}",
+  ])
+}
+
+test "nothing that a manager reads depends on a record's keys, values or gaps" with scenarios {
+  with_server(() => {
+    var seen = List<List<Text>>()
+    for at, secret in [3, 8] {
+      (job, day) = ("/jobs/job{secret}", "/jobs/job{secret}/days/2027-02-01")
+      expect analyst().put(job, interest_job).status() == 201
+      for field in ["amount", "due"] {
+        kind = if field == "due" { "date" } else { "amount" }
+        body = json.object()
+          .put("field", field)
+          .put("kind", kind)
+          .put("within", "100")
+          .put("reason", "r")
+        expect analyst().post("{job}/tolerances", body.finish()).status() == 201
+      }
+
+      send_secrets(day, secret)
+      expect tolerated_and_unaccepted(day) == (1, 1)
+      paths = [
+        job,
+        "{job}/days",
+        day,
+        "{day}/groups",
+        "{day}/groups?skip=1",
+        "{day}/pairs?outcome=different",
+      ]
+      card = manager().get("/scorecard").json_at("items.{at}").replace("job{secret}", "")
+      seen.push(paths.map(path => manager().get(path).body) + [card])
+    }
+
+    expect seen[0] == seen[1]
+  })
+}
+
 test "the server won't start if two roles share a token or a name" with scenarios {
   shared_setting = each("replacement:mainframe-secret-token", "mainframe:another-secret-token")
   with_server(() => {
