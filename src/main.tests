@@ -4,6 +4,7 @@ import tasks
 import server/access_test { Customer }
 import server/request_search
 import server/scenarios { Reply, TestClient, anonymous, as_user, checkpoint, kill, start, wait }
+import ./field_model { Cells, Found, Key, Row }
 import ./model { Account, Cents, DayOfMonth, Model, Sent }
 
 const token_settings: List<Text> = [
@@ -705,6 +706,135 @@ test "the server agrees with a plain model after every step" (steps: Steps) with
 
       expect run_and_readiness() == (plain.clean_run(), plain.clean_run() >= 2)
     }
+  })
+}
+
+const two_part_job = `
+  {"key": ["branch", "account"], "clean_days_needed": 1, "fields": {
+    "account": {"type": "code"},
+    "amount": {"type": "number", "old_places": 2},
+    "due": {"type": "date", "old_format": "YYYYDDD", "new_format": "DD/MM/YYYY"}}}
+  `
+
+// What analysts do about a difference that was drawn, so that tolerances are often at their limit.
+type Response = ignore | accept_it | accept_less | accept_and_withdraw
+
+// Two partners under a key of their own. The new one takes the fields that `changes` picks from
+// `other`. Each of the two jobs has its own response.
+data Partners { cells: Cells, other: Cells, changes: [Bool; 3], responses: [Response; 2] }
+
+type AllPartners = List<Partners> where it.size <= 8
+type Strays = List<Row> where it.size <= 3
+type BatchSize = Int where 1 <= it <= 5
+
+fn Partners.changed(self) -> Cells {
+  Cells {
+    amount: if @changes[0] { @other.amount } else { @cells.amount },
+    due: if @changes[1] { @other.due } else { @cells.due },
+    name: if @changes[2] { @other.name } else { @cells.name },
+  }
+}
+
+// Returns the tolerance that's left in force.
+fn respond(job: Str, found: Found, response: Response) -> Found? {
+  if response is :ignore { return none }
+  gap = if response is :accept_less { max(found.gap - 1, 0) } else { found.gap }
+  var body = json.object().put("field", found.field).put("kind", found.kind).put("reason", "r")
+  if found.gap > 0 {
+    body = body.put("within", if found.field == "due" { "{gap}" } else { "0.0{gap}" })
+  }
+
+  id = analyst().post("{job}/tolerances", body.finish()).text_at("id")
+  if response is not :accept_and_withdraw { return Found { ..found, gap } }
+
+  expect analyst().delete("{job}/tolerances/{id}").status() == 200
+  none
+}
+
+fn expect_same_comparison(day: Str, rows: [Row], allowed: [Found]) {
+  pairs = field_model.compared_pairs(rows)
+  different = pairs.filter(pair => not pair.is_empty())
+  matched = pairs.size - different.size
+  tolerated = different.count(pair => field_model.is_tolerated(pair, allowed))
+  for (side, is_old) in [("old", true), ("new", false)] {
+    (sent, duplicated) =
+      (rows.count(row => row.is_old == is_old), field_model.duplicated(rows, is_old))
+    expect counts(day, side)
+      == [sent, matched, different.size, duplicated, sent - pairs.size - duplicated]
+  }
+
+  expect tolerated_and_unaccepted(day) == (tolerated, different.size - tolerated)
+  is_clean = 2 * (matched + tolerated) == rows.size
+  expect verdict(day)
+    == if rows.is_empty() { "idle" } else if is_clean { "clean" } else { "unclean" }
+  if not rows.is_empty() {
+    rate = 2 * matched * 10_000 / rows.size
+    expect manager().get(day).contains("\"match_rate\":{rate / 100}.{(rate % 100).zero_pad(2)},")
+  }
+
+  listed = manager().get("{day}/groups")
+  expect listed.int_at("total") == Set.of(different.map(pair => field_model.group_of(pair))).size
+  var ungrouped = copy different, largest = different.size
+  for at in 0..listed.int_at("total") {
+    features = listed.json_at("groups.{at}.differences")
+    members = ungrouped.filter(pair => field_model.group_of(pair) == features)
+    ungrouped.retain(pair => field_model.group_of(pair) != features)
+    accepted = members.count(pair => field_model.is_tolerated(pair, allowed))
+    expect listed.int_at("groups.{at}.pairs") == members.size <= largest
+    expect listed.int_at("groups.{at}.tolerated") == accepted
+    largest = members.size
+
+    shown = analyst().get("{day}/pairs?group={listed.text_at("groups.{at}.id")}")
+    expect shown.int_at("items.size") == members.size
+    expect shown.body.count(`"tolerated":true`) == accepted
+  }
+
+  expect ungrouped.is_empty()
+}
+
+test "two jobs compare and group as a plain model does, whatever the order and the batches" (
+  all_partners: AllPartners,
+  strays: Strays,
+  batch_size: BatchSize,
+) with scenarios {
+  set_time_limit(5m)
+  var rows = List<Row>()
+  for at, partners in all_partners {
+    key = Key { is_north: at % 2 == 0, account: at / 2 - 2 }
+    rows.push(Row { is_old: true, key, cells: partners.cells })
+    rows.push(Row { is_old: false, key, cells: partners.changed() })
+  }
+
+  rows.extend(strays)
+  with_server(() => {
+    var allowed = List.filled(2, List<Found>())
+    for number, job in ["/jobs/fee", "/jobs/fees"] {
+      expect analyst().put(job, two_part_job).status() == 201
+      day = "{job}/days/2027-02-01"
+      (order, size) = if number == 0 { (rows, batch_size) } else { (rows.reversed(), 100) }
+      for batch in order.chunks(size) {
+        for is_old in [number == 0, number != 0] {
+          own = batch.filter(row => row.is_old == is_old).map(row => row.written())
+          if not own.is_empty() { send(system_for(is_old), day, own) }
+        }
+      }
+
+      for is_old in [true, false] {
+        expect close(system_for(is_old), day, rows.count(row => row.is_old == is_old)).status()
+          == 200
+      }
+
+      for partners in all_partners {
+        for found in field_model.differences(partners.cells, partners.changed()) {
+          if respond(job, found, partners.responses[number]) is some(limit) {
+            allowed[number].push(limit)
+          }
+        }
+      }
+    }
+
+    expect_same_comparison("/jobs/fee/days/2027-02-01", rows, allowed[0])
+    expect_same_comparison("/jobs/fees/days/2027-02-01", rows, allowed[1])
   })
 }
 

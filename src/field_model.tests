@@ -1,0 +1,107 @@
+// A slow, plain version of how one day's records are compared and grouped, written from README.md's
+// words. It knows what each field means before it's written, so it reads no text, and it calls none
+// of the server's code.
+import json
+
+// An amount is in cents, a date is in days after 2028-02-27, and a name is a choice of `names`.
+pub type Cell = blank | garbled | value(Small)
+pub type Small = Int where -2 <= it <= 2
+
+pub data Cells { amount: Cell, due: Cell, name: Cell }
+pub data Key { is_north: Bool, account: Small }
+pub data Row { is_old: Bool, key: Key, cells: Cells }
+
+const names: List<Text> = ["Ann", "ANN", "Bo", "bo", "Ann Lee"]
+
+pub fn Row.written(self) -> Text {
+  (amounts, dates) = if @is_old {
+    (["002-", "-001", "000", "001", "+02"], ["2028056", "2028057", "2028058", "2028059", "2028060"])
+  } else {
+    (
+      ["-0.02", "-.010", "0", "0.01", "0.02"],
+      ["25/02/2028", "26/02/2028", "27/02/2028", "28/02/2028", "29/02/2028"],
+    )
+  }
+
+  padding = if @is_old { " \0" } else { "" }
+  var record = json.object()
+    .put("branch", "{if @key.is_north { "N" } else { "N1" }}{padding}")
+    .put("account", "{if @is_old { "00" } else { "" }}{[1, 11, 10, 0, 2][@key.account + 2]}")
+
+  fields = [
+    ("name", @cells.name, names.map(name => "{name}")),
+    ("due", @cells.due, dates.map(date => "{date}")),
+    ("amount", @cells.amount, amounts.map(amount => "{amount}")),
+  ]
+
+  for (name, cell, texts) in fields {
+    match cell {
+      :blank => if @is_old {
+        record = record.put(name, if name == "due" { "0000000" } else { "  " })
+      }
+      :garbled => record = record.put(name, "?{padding}")
+      :value(n) => record = record.put(name, "{texts[n + 2]}{padding}")
+    }
+  }
+
+  record.finish()
+}
+
+pub data Found { field: Text, kind: Text, gap: Int }
+
+fn compare(field: Str, first: Cell, second: Cell) -> Found? {
+  if first == second { return none }
+  if field != "name" and (first is :garbled or second is :garbled) {
+    return Found { field, kind: "unreadable", gap: 0 }
+  }
+
+  if first is :blank { return Found { field, kind: "blank_in_old", gap: 0 } }
+  if second is :blank { return Found { field, kind: "blank_in_new", gap: 0 } }
+  (:value(a), :value(b)) = (first, second) else return Found { field, kind: "text", gap: 0 }
+  if field == "name" {
+    is_same_name = names[a + 2].lower_ascii() == names[b + 2].lower_ascii()
+    return Found { field, kind: if is_same_name { "letter_case" } else { "text" }, gap: 0 }
+  }
+
+  kind = if field == "due" { "date" } else if a == -b { "sign" } else { "amount" }
+  Found { field, kind, gap: (a - b).abs() }
+}
+
+pub fn differences(first: Cells, second: Cells) -> List<Found> {
+  [
+    compare("amount", first.amount, second.amount),
+    compare("due", first.due, second.due),
+    compare("name", first.name, second.name),
+  ].filter_map(found => found)
+}
+
+fn under(rows: [Row], key: Key, is_old: Bool) -> List<Row> {
+  rows.filter(row => row.key == key and row.is_old == is_old)
+}
+
+// The differences of each key that has exactly one record from each system.
+pub fn compared_pairs(rows: [Row]) -> List<List<Found>> {
+  rows.filter(row => row.is_old).filter_map(row => {
+    ([_], [partner]) = (under(rows, row.key, true), under(rows, row.key, false)) else return none
+    differences(row.cells, partner.cells)
+  })
+}
+
+pub fn duplicated(rows: [Row], is_old: Bool) -> Int {
+  rows.count(row => {
+    row.is_old == is_old and [true, false].any(side => under(rows, row.key, side).size > 1)
+  })
+}
+
+// A tolerance is written as the widest difference that it accepts.
+pub fn is_tolerated(pair: [Found], allowed: [Found]) -> Bool {
+  pair.all(found => {
+    allowed.any(
+      limit => limit.field == found.field and limit.kind == found.kind and found.gap <= limit.gap
+    )
+  })
+}
+
+pub fn group_of(pair: [Found]) -> Text {
+  json.encode(pair.map(found => Map.of_pairs([("field", found.field), ("kind", found.kind)])))
+}
