@@ -34,13 +34,9 @@ pub fn add_records(
   var day = state.days.get(at) else Day {}, widest = Widest.new()
   for done, keyed in batch {
     invariant day.tally.of(sender).received == earlier + done
-    invariant identical(state.days, old state.days) and identical(state.jobs, old state.jobs)
     invariant if valid.is_valid(old state) and is_layout_of(old state, at.0, layout) {
       valid.is_valid_given(state, state.days.contents().with_entry(at, day))
     }
-
-    invariant identical(state.widest, old state.widest)
-    invariant widest.covers_new((old state).patterns.contents(), state.patterns.contents(), at)
 
     add_record(edit state, at, layout, sender, keyed, edit day, edit widest)
   }

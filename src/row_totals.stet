@@ -13,10 +13,6 @@ pub spec fn part<K: Key, V>(rows: SpecMap<K, V>, key: K, amount: fn(K, V) -> Int
 
 pub proof fn take_out<K: Key, V>(rows: SpecMap<K, V>, key: K, amount: fn(K, V) -> Int) {
   claim total(rows, amount) == part(rows, key, amount) + total(rows.without(key), amount)
-
-  unfold rows.without(key)
-  unfold total(rows, amount)
-  unfold total(rows.without(key), amount)
 }
 
 pub proof fn at_most<K: Key, V>(
@@ -29,6 +25,7 @@ pub proof fn at_most<K: Key, V>(
   decreases a.size() + b.size()
   claim total(a, f) <= total(b, g)
 
+  // Take one key out of both, and go on with the rest.
   if (a.entry_list().first() else b.entry_list().first()) is some(first) {
     take_out(a, first.key, f)
     take_out(b, first.key, g)
@@ -45,18 +42,11 @@ pub proof fn differs_at<K: Key, V>(
   require every other: K { other == key or identical(a.get(other), b.get(other)) }
   claim total(a, amount) - part(a, key, amount) == total(b, amount) - part(b, key, amount)
 
+  // Without that key, neither total is more than the other.
   take_out(a, key, amount)
   take_out(b, key, amount)
   at_most(a.without(key), amount, b.without(key), amount)
   at_most(b.without(key), amount, a.without(key), amount)
-}
-
-pub proof fn has_part<K: Key, V>(rows: SpecMap<K, V>, key: K, amount: fn(K, V) -> Int) {
-  require every each: K { part(rows, each, amount) >= 0 }
-  claim total(rows, amount) >= part(rows, key, amount)
-
-  take_out(rows, key, amount)
-  at_most(SpecMap<K, V>(), amount, rows.without(key), amount)
 }
 
 pub proof fn adds_up<K: Key, V>(
@@ -72,6 +62,7 @@ pub proof fn adds_up<K: Key, V>(
   decreases rows.size()
   claim total(rows, whole) == total(rows, f) + total(rows, g)
 
+  // Take one key out of all three, and go on with the rest.
   if rows.entry_list().first() is some(first) {
     take_out(rows, first.key, whole)
     take_out(rows, first.key, f)
@@ -84,6 +75,7 @@ pub proof fn same<K: Key, V>(rows: SpecMap<K, V>, f: fn(K, V) -> Int, g: fn(K, V
   require every key: K { part(rows, key, f) == part(rows, key, g) }
   claim total(rows, f) == total(rows, g)
 
+  // Neither is more than the other.
   at_most(rows, f, rows, g)
   at_most(rows, g, rows, f)
 }
@@ -92,5 +84,6 @@ pub proof fn is_zero<K: Key, V>(rows: SpecMap<K, V>, amount: fn(K, V) -> Int) {
   require every key: K { part(rows, key, amount) == 0 }
   claim total(rows, amount) == 0
 
+  // It is its own double.
   adds_up(rows, amount, amount, amount)
 }

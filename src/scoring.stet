@@ -99,7 +99,6 @@ fn count_by_pattern(state: State, at: DayKey, tolerances: [Tolerance]) -> Size {
 
   var pairs: Size = 0
   spec var done = SpecMap<PatternKey, Pattern>()
-  proof by_pair.none_without_patterns(all_pairs, done, at, tolerances)
   for row in state.patterns.all().under(at) {
     invariant every id: PatternKey {
       if id.0 == at.0 and id.1 == at.1 {

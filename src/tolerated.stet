@@ -33,32 +33,12 @@ spec fn share(
   )
 }
 
-pub proof fn none_without_patterns(
-  pairs: SpecMap<PairKey, PairRow>,
-  patterns: SpecMap<PatternKey, Pattern>,
-  at: DayKey,
-  tolerances: [Tolerance],
-) {
-  require patterns.is_empty()
-  claim count(pairs, patterns, at, tolerances) == 0
-
-  row_totals.is_zero(pairs, (key, row) => share(key, row, patterns, at, tolerances))
-}
-
 proof fn pairs_have_patterns(state: State) {
   require valid.is_valid(state)
   claim every key: PairKey {
     if pattern_key(key, state.pairs.row(key)) is some(id) {
       state.patterns.row(id) is some(pattern) and not pattern.differences.is_empty()
     }
-  } by {
-    prove valid.is_compared(
-      state.jobs.contents(),
-      state.records.contents(),
-      state.patterns.contents(),
-      key,
-      state.pairs.row(key),
-    )
   }
 }
 
@@ -86,7 +66,6 @@ pub proof fn all_within_widest(state: State, at: DayKey, tolerances: [Tolerance]
   claim count(state.pairs.contents(), state.patterns.contents(), at, tolerances)
     == valid.counted(state.days.row(at), :legacy, :different)
 
-  pairs_have_patterns(state)
   prove every id: PatternKey {
     if id.0 == at.0 and id.1 == at.1 and state.patterns.row(id) is some(pattern) {
       accepts(tolerances, pattern.differences)
@@ -130,12 +109,6 @@ pub proof fn one_more_pattern(
       (key, row) => share(key, row, done, at, tolerances),
       (key, row) => Int(pattern_key(key, row) == id),
     )
-  } else {
-    row_totals.same(
-      pairs,
-      (key, row) => share(key, row, done.with_entry(id, pattern), at, tolerances),
-      (key, row) => share(key, row, done, at, tolerances),
-    )
   }
 }
 
@@ -151,10 +124,4 @@ pub proof fn only_own_patterns(
   }
 
   claim count(pairs, a, at, tolerances) == count(pairs, b, at, tolerances)
-
-  row_totals.same(
-    pairs,
-    (key, row) => share(key, row, a, at, tolerances),
-    (key, row) => share(key, row, b, at, tolerances),
-  )
 }

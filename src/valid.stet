@@ -191,10 +191,6 @@ pub proof fn patterns_move(
 pub proof fn patterns_hold_their_pairs(pairs: SpecMap<PairKey, PairRow>) {
   claim every key: PairKey {
     if pattern_key(key, pairs.get(key)) is some(at) { in_pattern(pairs, at) >= 1 }
-  } by {
-    if pattern_key(key, pairs.get(key)) is some(at) {
-      row_totals.has_part(pairs, key, (each, row) => Int(pattern_key(each, row) == at))
-    }
   }
 }
 
@@ -299,25 +295,6 @@ pub proof fn stays_compared(was: State, now: State, at: PairKey, sender: Side) {
   )
 
   patterns_hold_their_pairs(now.pairs.contents())
-  prove every other: PairKey {
-    if other != at {
-      is_compared(
-        now.jobs.contents(),
-        now.records.contents(),
-        now.patterns.contents(),
-        other,
-        now.pairs.row(other),
-      )
-    }
-  } by {
-    prove is_compared(
-      was.jobs.contents(),
-      was.records.contents(),
-      was.patterns.contents(),
-      other,
-      was.pairs.row(other),
-    )
-  }
 }
 
 pub proof fn stays_tallied(
@@ -359,22 +336,4 @@ pub proof fn stays_compared_as_defined(was: State, now: State, name: Text) {
     was.pairs.contents(),
     was.patterns.contents(),
   )
-
-  prove every at: PairKey {
-    is_compared(
-      now.jobs.contents(),
-      was.records.contents(),
-      was.patterns.contents(),
-      at,
-      was.pairs.row(at),
-    )
-  } by {
-    prove is_compared(
-      was.jobs.contents(),
-      was.records.contents(),
-      was.patterns.contents(),
-      at,
-      was.pairs.row(at),
-    )
-  }
 }

@@ -25,11 +25,7 @@ pub spec fn Widest.covers_all_of(self, earlier: Widest) -> Bool {
 pub fn Widest.add_all(edit self, differences: [Difference]) {
   claim @covers_all_of(old self) and every found in differences { @covers(found) }
 
-  for done, found in differences {
-    invariant @covers_all_of(old self) and every earlier in differences[..done] { @covers(earlier) }
-
-    @add(found)
-  }
+  for found in differences { @add(found) }
 }
 
 fn Widest.add(edit self, found: Difference) {
