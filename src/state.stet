@@ -103,6 +103,14 @@ pub State is saved_state.Stored {
 
     tx.guard_rule("a system reports only for itself", keeps_other_counts)
 
+    keeps_closings = days.all_changes(before.days, (_, was, now) => {
+      Side.all.all(side => {
+        was?.closing_count(side) is none or now?.closing_count(side) == was?.closing_count(side)
+      })
+    })
+
+    tx.guard_rule("the first closing count stands", keeps_closings)
+
     newly_received = days.total_change(before.days, day => {
       day.tally.legacy.received + day.tally.replacement.received
     })

@@ -73,6 +73,15 @@ test "a system closes only its own side" {
   expect rule == if role is :old_system { "" } else { "a system reports only for itself" }
 }
 
+test "the first closing count stands" {
+  var before = State {}
+  before.days.put(("fees", date), Day { legacy_closing: 2 })
+  var after = copy before, tx = saved_state.fake_tx("old", Moment.epoch(), Role.old_system.number)
+  after.days.put(("fees", date), Day { legacy_closing: each(none, some(1), some(3)) })
+  saved_state.run_rules(before, after, edit tx)
+  expect tx.broken_rule.map(rule => "{rule.text()}") == "the first closing count stands"
+}
+
 test "every record is counted" {
   rule =
     broken_rule(:old_system, state => state.records.put(("fees", date, "2", "legacy", 0), Map()))
