@@ -6,6 +6,7 @@
 3. **Can a system correct a day?** Here it can't. Records are never replaced or removed, and the first closing count stands. So a rerun that's posted again shows up as duplicates.
 4. **Can a duplicate or a missing partner be accepted?** Here only a difference in a field can be.
 5. **Does a run go stale?** Here it's counted back from the latest day that either system reported, and not from today, so that old business days can be replayed. If both systems go silent, the run stays as it was, and the scorecard shows its last day.
+6. **May a batch be refused because its partners are costly to compare?** Here it may, though that tells a system a little about the other's output. It was seen with 1,000 partners that each had 499 field names of their own, where the batch got 422. Nothing is saved, and the reply asks for less at once. Avoiding it would mean comparing records after the reply.
 
 ## What must always hold
 1. Every record that we were thanked for is counted once, as matched, different, duplicated or missing its partner, and those counts add up to what each system sent.
