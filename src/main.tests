@@ -323,6 +323,17 @@ test "one gap that's too wide is noticed wherever it comes, in a batch or betwee
   })
 }
 
+test "partners whose amounts are the furthest apart are saved, and can be accepted" with scenarios {
+  with_job(() => {
+    send(old_system(), first_day, [`{"account":"1","amount":"999999999999999999900"}`])
+    send(new_system(), first_day, [`{"account":"1","amount":"-9999999999999999999"}`])
+    expect tolerated_and_unaccepted(first_day) == (0, 1)
+
+    _ = accept("amount", "sign", "19999999999999999998")
+    expect tolerated_and_unaccepted(first_day) == (1, 0)
+  })
+}
+
 test "a tolerance is only for its own job" with scenarios {
   with_job(() => {
     id = accept("amount", "amount", "9")
