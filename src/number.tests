@@ -40,6 +40,13 @@ test "implied places divide by a power of ten" (digits: Int, places: Places) {
   expect parse("{digits}", places)?.units == i128(digits) * 10.pow(18 - places)
 }
 
+// The store saves a gap as its text, and an analyst may copy that text into a tolerance.
+test "every gap reads back as it's shown" (drawn: Gap, a: Number, b: Number) {
+  for gap in [drawn, Gap.between(a, b), Gap.between(a, Number { units: -a.units })] {
+    expect Gap.read("{gap}") == gap
+  }
+}
+
 test "a gap is never negative" {
   expect Gap.read("3") == Gap.whole(3)
   expect Gap.read("-0.01") is none
