@@ -1,8 +1,9 @@
 // Exact decimal numbers, read as either system writes them.
 
 // A COBOL number usually has at most 18 digits, on either side of the point, and a card number 19.
+// The gap between two of those may have 20.
 const max_places = 18
-const max_whole_digits = 19
+const max_whole_digits = 20
 
 const one: i128 = 1_000_000_000_000_000_000
 const units_limit: i128 = one * one * 10
@@ -31,12 +32,12 @@ pub Gap is Shown {
   fn text(self) -> Text { decimal_text(@units) }
 }
 
+// The store reads a saved gap by this too, so it has to take every one.
 pub Gap is FromText {
   misfit = "must be a number in quotes, and not negative"
   fn read(text: Str) -> Gap? {
-    number = try parse(text, 0)
-    if number.units < 0 { return none }
-    Gap { units: number.units }
+    units = try parse_units(text, 0)
+    if 0 <= units < 2 * units_limit { Gap { units } } else { none }
   }
 }
 
@@ -44,6 +45,11 @@ pub Gap is FromText {
 // fraction, and only a number without any may have a point. Returns none for anything else, and for
 // a number that has too many digits to keep exactly, since rounding could hide a difference.
 pub fn parse(text: Str, implied_places: Places) -> Number? {
+  units = try parse_units(text, implied_places)
+  if -units_limit < units < units_limit { Number { units } } else { none }
+}
+
+fn parse_units(text: Str, implied_places: Places) -> i128? {
   (is_negative, unsigned) = split_sign(text)
   (whole, fraction) = try split_point(unsigned, implied_places)
   whole_digits = whole.bytes[whole.skip(0, "0")..]
@@ -56,7 +62,7 @@ pub fn parse(text: Str, implied_places: Places) -> Number? {
   for digit in padded.bytes[..max_places] { units = units * 10 + try digit.to_digit(10) }
   if padded.skip(max_places, "0") < padded.size { return none }
 
-  Number { units: if is_negative { -units } else { units } }
+  if is_negative { -units } else { units }
 }
 
 fn split_sign(text: Str) -> (Bool, Str) {
