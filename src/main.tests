@@ -124,6 +124,19 @@ test "records are paired by their normalized key, and each has one outcome" with
   })
 }
 
+test "a credit of 12.50 doesn't match one of 1,250, though neither can be read" with scenarios {
+  with_job(() => {
+    for system in [old_system(), new_system()] {
+      send(system, first_day, [`{"account":"1","amount":"1250CR"}`])
+      expect close(system, first_day, 1).status() == 200
+    }
+
+    expect verdict(first_day) == "unclean"
+    expect manager().get("{first_day}/groups").json_at("groups.0.differences")
+      == `[{"field":"amount","kind":"unreadable"}]`
+  })
+}
+
 test "a record's partner has to be in the same job and day" with scenarios {
   with_job(() => {
     expect analyst().put("/jobs/fees", interest_job).status() == 201
