@@ -137,3 +137,47 @@ test "two runs of digits are never read as the same date" (digits: [Digit; 9]) {
     }
   }
 }
+
+fn matches_itself(field: Field, sent: Str) -> Bool {
+  field.normalize(:legacy, sent) == field.normalize(:replacement, sent)
+}
+
+type Digits = Int where it >= 1
+
+test "an amount's digits match only with the same places, whether or not they can be read" (
+  digits: Digits,
+  old_places: Places,
+  other_places: Places,
+) {
+  notations = ["#", "#-", "#CR", "(#)", "#\{", "#R", "#e3", "#,000", "£#", "#{"0".repeat(40)}"]
+  for new_places in [old_places, other_places] {
+    amount = Field.number(NumberFormats { old_places, new_places })
+    for notation in notations {
+      expect matches_itself(amount, notation.replace("#", "{digits}")) == (old_places == new_places)
+    }
+  }
+}
+
+type Month = Int where 1 <= it <= 12
+
+test "a date's digits match only in the same order, whether or not they can be read" (
+  year: Year,
+  month: Month,
+) {
+  day = month % 12 + 1
+  for notation in ["DDMMYYYY", "DD/MM/YYYY", "DD-MM-YY", "DDMMYYYY 10:00"] {
+    sent = written(notation, year, month, day)
+    day_first = DateFormats { old_format: "DDMMYYYY", new_format: "DDMMYYYY" }
+    expect matches_itself(:date(day_first), sent)
+    expect not matches_itself(:date(DateFormats { ..day_first, new_format: "MMDDYYYY" }), sent)
+  }
+}
+
+test "a placeholder that no format could change matches itself" (places: NumberFormats) {
+  due = Field.date(DateFormats { old_format: "YYYYMMDD" })
+  for sent in ["N/A", "****"] {
+    expect matches_itself(:number(places), sent) and matches_itself(due, sent)
+  }
+
+  expect matches_itself(due, "99999999")
+}
