@@ -21,7 +21,8 @@
 - If either system repeats a key, all of that key's records are duplicated, including the other system's single one.
 - A missing field, a null, padding alone and a date of zeros are all blank, and so match each other. Blank isn't the number 0.
 - A record has to name each field of the key, or its batch is refused. The value may be blank.
-- A value that doesn't fit its format is kept, and is `unreadable` unless both systems sent the same text. That includes a point where places are implied, an exponent, an overpunched sign, and a number with over 19 digits before its point or 18 after it.
+- A value that doesn't fit its format is kept, and is `unreadable`. That includes a point where places are implied, an exponent, an overpunched sign, and a number with over 19 digits before its point or 18 after it.
+- Two unreadable values match if they have the same text and the field has the same places or date format in both systems. Where those differ, only a placeholder matches itself: text with no digits, or a date whose digits are all nines. Pairs that an earlier release compared by their text alone keep their outcome and group.
 - An unreadable value in a key is paired by its text. If that's how a readable value is shown, such as `2027-02-01`, the two share a key, but never match.
 - A year of two digits is from 1969 to 2068.
 - `letter_case` only covers A to Z. Other letters that differ in case are a `text` difference.

@@ -32,7 +32,12 @@ const date_patterns: Map<Text, Text> = Map.of_pairs([
   ("DD.MM.YYYY", "%d.%m.%Y"),
 ])
 
-pub type Value = blank | text(Text) | number(Number) | date(time.Date) | unreadable(Text)
+pub type Value = blank | text(Text) | number(Number) | date(time.Date) | unreadable(Unreadable)
+
+// The same digits mean something else in another format, even if we can't read them. So they keep
+// their sender's format, and only a placeholder, such as N/A or a date of nines, has none.
+pub data Unreadable { text: Text, format: Format? }
+pub type Format = places(Places) | date(DateFormat)
 
 // A mainframe fills a field with spaces or with zero bytes, which it calls low-values.
 const padding = ascii_set(" \0")
@@ -48,13 +53,18 @@ pub fn Field.normalize(self, side: Side, sent: Str) -> Value {
       significant = text[text.skip(0, "0")..]
       :text(if significant.is_empty() { "0" } else { significant })
     }
-    :number(formats) => {
-      places = if side is :legacy { formats.old_places } else { formats.new_places }
-      :number(number.parse(text, places) else return :unreadable(text))
-    }
+    :number(formats) =>
+      read_number(text, if side is :legacy { formats.old_places } else { formats.new_places })
     :date(formats) =>
       read_date(text, if side is :legacy { formats.old_format } else { formats.new_format })
   }
+}
+
+fn read_number(text: Str, places: Places) -> Value {
+  if number.parse(text, places) is some(parsed) { return :number(parsed) }
+
+  is_placeholder = not text.bytes.any(byte => byte.is_digit())
+  :unreadable(Unreadable { text, format: if is_placeholder { none } else { :places(places) } })
 }
 
 // A date that's all zeros is how a mainframe says that there's none.
@@ -62,15 +72,18 @@ fn read_date(text: Str, format: DateFormat) -> Value {
   if text.starts_with("0") and text.skip(0, zero_date) == text.size { return :blank }
 
   pattern = date_patterns.get(format) else panic("a DateFormat has a pattern")
-  parsed = zone.parse(pattern, text) else return :unreadable(text)
-  :date(parsed.local_time().date)
+  if zone.parse(pattern, text) is some(parsed) { return :date(parsed.local_time().date) }
+
+  is_placeholder = not text.bytes.any(byte => byte.is_digit() and byte != '9')
+  :unreadable(Unreadable { text, format: if is_placeholder { none } else { :date(format) } })
 }
 
 pub Value is Shown {
   fn text(self) -> Text {
     match self {
       :blank => ""
-      :text(text) | :unreadable(text) => text
+      :text(text) => text
+      :unreadable(sent) => sent.text
       :number(number) => "{number}"
       :date(date) => "{date}"
     }

@@ -22,7 +22,8 @@ test "each system has its own implied places" {
   amount = Field.number(NumberFormats { old_places: 2, new_places: 4 })
   expect "{amount.normalize(:legacy, "12345")}" == "123.45"
   expect "{amount.normalize(:replacement, "12345")}" == "1.2345"
-  expect amount.normalize(:legacy, " 12X ") == :unreadable("12X")
+  expect amount.normalize(:legacy, " 12X ")
+    == :unreadable(Unreadable { text: "12X", format: :places(2) })
 }
 
 test "each date format is read" {
@@ -107,7 +108,7 @@ fn expect_whole_year(drawn: Year) {
         } else if sent.bytes.all(digit => digit == '0') {
           expect old_date(format, sent) == :blank
         } else if format.contains("MM") or (month, day) is (1, 0) | (12, 32) {
-          expect old_date(format, sent) == :unreadable(sent)
+          expect old_date(format, sent) is :unreadable(kept) and kept.text == sent
         }
       }
     }
@@ -132,7 +133,7 @@ test "two runs of digits are never read as the same date" (digits: [Digit; 9]) {
       match old_date(format, sent) {
         :date(date) => expect written(format, date.year, date.month, date.day) == sent
         :blank => expect digits[..size].sum() == 0
-        else => expect old_date(format, sent) == :unreadable(sent)
+        else => expect old_date(format, sent) is :unreadable(kept) and kept.text == sent
       }
     }
   }
