@@ -9,6 +9,7 @@ import os
 import subprocess
 import time
 from concurrent.futures import ThreadPoolExecutor
+from contextlib import closing
 
 RECORDS = int(os.environ.get("RECORDS", 20_000))
 BATCH = 1_000
@@ -27,14 +28,23 @@ def start():
     return server
 
 
+def connect():
+    return closing(http.client.HTTPConnection("127.0.0.1", int(os.environ["PORT"]), timeout=120))
+
+
 def call(role, method, path, body=None, expected=200):
-    connection = http.client.HTTPConnection("127.0.0.1", int(os.environ["PORT"]), timeout=120)
+    with connect() as connection:
+        return call_on(connection, role, method, path, body, expected)
+
+
+def call_on(connection, role, method, path, body, expected=200, key=None):
     headers = {"authorization": f"Bearer {token(role)}", "content-type": "application/json"}
-    text = None if body is None else json.dumps(body, separators=(",", ":"))
+    if key is not None:
+        headers["idempotency-key"] = key
+    text = None if body is None else json.dumps(body, separators=(",", ":")).encode()
     connection.request(method, path, text, headers)
     response = connection.getresponse()
     reply = response.read()
-    connection.close()
     assert response.status == expected, (method, path, response.status, reply[:300])
     return json.loads(reply)
 
@@ -111,9 +121,25 @@ def longest_keys():
     call("old", "POST", f"/jobs/keys/days/{DAY}/records", too_many, expected=400)
 
 
+def many_batches():
+    """A system posts over 100,000 records one at a time, each with a key, and retries the first."""
+    senders, each = 32, 3_200
+    define("many", {})
+
+    def post(first):
+        with connect() as connection:
+            for i in [*range(first, first + each), first]:
+                path = f"/jobs/many/days/{DAY}/records"
+                call_on(connection, "new", "POST", path, {"records": [{"id": i}]}, key=f"many-{i}")
+
+    with ThreadPoolExecutor(senders) as pool:
+        list(pool.map(post, range(0, senders * each, each)))
+    assert read(f"/jobs/many/days/{DAY}")["new"]["received"] == senders * each
+
+
 server = start()
 try:
-    for step in [busy_day, judge_busy_day, wide_records, dense_batches, longest_keys]:
+    for step in [busy_day, judge_busy_day, wide_records, dense_batches, longest_keys, many_batches]:
         timed(step.__name__, step)
 
     scorecard = read("/scorecard")
