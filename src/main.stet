@@ -33,9 +33,12 @@ fn main() {
   tokens = access.read_tokens()
   http_config = http.Config { max_body: 262_144, logged_params: ["job", "day", "id"] }
 
+  // A system may post its records one at a time, each with a key. The keys are kept on disk.
+  store_options = saved_state.Options { max_idempotency_keys_per_caller: system.no_limit }
+
   // Check the settings first, since opening the data may upgrade it, and that can't be undone.
   http_config.validate(host)
-  with saved_state.Store = saved_state_disk.open(database) {
+  with saved_state.Store = saved_state_disk.open(database, store_options) {
     cores.each(config.core_count(port), _ => {
       http.serve(
         host,
