@@ -5,6 +5,7 @@ RECORDS sets how many records each system sends on the busy day.
 """
 import http.client
 import json
+import multiprocessing
 import os
 import subprocess
 import time
@@ -121,19 +122,19 @@ def longest_keys():
     call("old", "POST", f"/jobs/keys/days/{DAY}/records", too_many, expected=400)
 
 
+def post_singly(first, count):
+    path = f"/jobs/many/days/{DAY}/records"
+    with connect() as connection:
+        for i in [*range(first, first + count), first]:
+            call_on(connection, "new", "POST", path, {"records": [{"id": i}]}, key=f"many-{i}")
+
+
 def many_batches():
     """A system posts over 100,000 records one at a time, each with a key, and retries the first."""
     senders, each = 32, 3_200
     define("many", {})
-
-    def post(first):
-        with connect() as connection:
-            for i in [*range(first, first + each), first]:
-                path = f"/jobs/many/days/{DAY}/records"
-                call_on(connection, "new", "POST", path, {"records": [{"id": i}]}, key=f"many-{i}")
-
-    with ThreadPoolExecutor(senders) as pool:
-        list(pool.map(post, range(0, senders * each, each)))
+    with multiprocessing.get_context("fork").Pool(senders) as pool:
+        pool.starmap(post_singly, [(sender * each, each) for sender in range(senders)])
     assert read(f"/jobs/many/days/{DAY}")["new"]["received"] == senders * each
 
 
