@@ -729,6 +729,9 @@ test "the server agrees with a plain model after every step" (steps: Steps) with
       }
 
       expect run_and_readiness() == (plain.clean_run(), plain.clean_run() >= 2)
+      if [3, 2, 1].first_where(day => plain.has_day(day)) is some(latest) {
+        expect manager().get("/scorecard").contains(manager().get(february(latest)).body)
+      }
     }
   })
 }

@@ -88,7 +88,11 @@ fn report_job(state: State, name: Str, job: Job) -> JobReport {
   tolerances = scoring.tolerances_in_force(state, name)
   days = scoring.recent_days(state, name, tolerances)
   clean = run.clean_days(days)
-  latest = state.days.all().under(name).reversed().limit(1).to_list()
+  latest = days.first().map(scored => {
+    day = state.days.get((name, scored.date)) else panic("a day that was judged is stored")
+    report_counts(scored.date, day, scored.tolerated)
+  })
+
   JobReport {
     job: name,
     ready: run.is_ready(days, job.clean_days_needed),
@@ -100,16 +104,19 @@ fn report_job(state: State, name: Str, job: Job) -> JobReport {
       matched: clean.sum(day => day.matched),
       tolerated: clean.sum(day => day.tolerated),
     },
-    latest: latest.first().map(((at, day)) => report_day(state, at, day, tolerances)),
+    latest,
   }
 }
 
 fn report_day(state: State, at: DayKey, day: Day, tolerances: [Tolerance]) -> DayReport {
   proved require scoring.are_in_force(state, at.0, tolerances)
 
-  tolerated = scoring.tolerated_pairs(state, at, day, tolerances)
+  report_counts(at.1, day, scoring.tolerated_pairs(state, at, day, tolerances))
+}
+
+fn report_counts(date: Date, day: Day, tolerated: Size) -> DayReport {
   DayReport {
-    day: at.1,
+    day: date,
     verdict: day.verdict(tolerated),
     match_rate: day.match_rate(),
     tolerated,
