@@ -41,7 +41,19 @@ pub fn Day.verdict(self, tolerated: Size) -> Verdict {
 
   claim (result is :clean) == (both_met and nothing_remains and @tally.legacy.received > 0)
   claim (result is :idle) == (@legacy_closing == 0 and @replacement_closing == 0 and both_met)
-  claim if result is :open { @legacy_closing is none or @replacement_closing is none }
+
+  // A job stays ready while its newest day is open, so that day has to be one where nothing is
+  // wrong yet: a system that has closed has met its count, and left no record without a partner.
+  spec is_sound = every side: Side {
+    @tally.of(side).different == tolerated
+      and @tally.of(side).duplicated == 0
+      and if @closing_count(side) is some(count) {
+        count == @tally.of(side).received and @tally.of(side.other()).missing_partner == 0
+      }
+  }
+
+  claim (result is :open)
+    == (is_sound and (@legacy_closing is none or @replacement_closing is none))
 
   // No record that either system says it produced is unaccounted for on a clean day.
   claim if result is :clean {
