@@ -3,10 +3,14 @@
 ## Open questions about the spec
 1. **Does a day with no records count toward the run?** Here it doesn't, and it doesn't break the run either, provided that both systems close it with 0. So a job can't become ready on days when nothing was compared. A calendar day that nobody reported does break the run, so weekends and holidays need closing counts of 0.
 2. **Does accepting a difference clean earlier days?** Here it does, since the spec says that no unaccepted difference "remains". Withdrawing the acceptance makes those days unclean again.
-3. **Can a system correct a day?** Here it can't. Records are never replaced or removed, and the first closing count stands. So a rerun that's posted again shows up as duplicates.
+3. **Can a system correct a day?** Here it can't. Records are never replaced or removed, and the first closing count stands. So a rerun that's posted again shows up as duplicates, and so does a retry that comes over a day after its batch was saved.
 4. **Can a duplicate or a missing partner be accepted?** Here only a difference in a field can be.
 5. **Does a run go stale?** Here it's counted back from the latest day that either system reported, and not from today, so that old business days can be replayed. If both systems go silent, the run stays as it was, and the scorecard shows its last day.
-6. **May a batch be refused because its partners are costly to compare?** Here it may, though that tells a system a little about the other's output. It was seen with 1,000 partners that each had 499 field names of their own, where the batch got 422. Nothing is saved, and the reply asks for less at once. Avoiding it would mean comparing records after the reply.
+6. **May a batch be refused because its partners are costly to compare?** Here it may, though that tells a system a little about the other's output. It was seen with 1,000 partners that each had 499 field names of their own, where the batch got 422. Other writes wait for the 2 s that it's allowed, nothing is saved, and the reply asks for less at once. A batch of 100 was then taken. Avoiding it would mean comparing records after the reply.
+7. **Does either system write an amount with an overpunched sign, `CR` or an exponent?** Here those are `unreadable`, and accepting that kind accepts any amount in the other system's field. If they're used, they need formats of their own.
+8. **Are there years of two digits from before 1969, such as dates of birth?** Here they're read as 1969 to 2068, so `500201` is a century from `1950-02-01`. The alternative is a first year for each field.
+9. **May an unreadable value in a key be paired by its text?** Here it is. If that's how a readable value is shown, the two share a key, but never match. So with two implied places, `12.5` and `1250` from one system are duplicates. The alternative is to keep them apart, and count such a record as missing its partner.
+10. **How many large days with unaccepted differences does one page have to report on?** Here tolerances are applied on each read, at about a second for a million different amounts, and a request has 30 s. A scorecard or a list with some 30 such days would need a smaller `limit`. The alternative is to store each day's tolerated count, and work it out again when a tolerance changes.
 
 ## What must always hold
 1. Every record that we were thanked for is counted once, as matched, different, duplicated or missing its partner, and those counts add up to what each system sent.
@@ -23,8 +27,7 @@
 - A record has to name each field of the key, or its batch is refused. The value may be blank.
 - A value that doesn't fit its format is kept, and is `unreadable`. That includes a point where places are implied, an exponent, an overpunched sign, and a number with over 19 digits before its point or 18 after it.
 - Two unreadable values match if they have the same text and the field has the same places or date format in both systems. Where those differ, only a placeholder matches itself: text with no digits, or a date whose digits are all nines. Pairs that an earlier release compared by their text alone keep their outcome and group.
-- An unreadable value in a key is paired by its text. If that's how a readable value is shown, such as `2027-02-01`, the two share a key, but never match.
-- A year of two digits is from 1969 to 2068.
+- A number also loses tabs and line breaks around its digits, and a date with separators may lack a leading zero, as in `2027-1-2`.
 - `letter_case` only covers A to Z. Other letters that differ in case are a `text` difference.
 - Records that come after a closing count are still taken. The day is unclean for as long as the count isn't exactly met.
 - A record that's missing its partner makes the day unclean once the other system has closed.
