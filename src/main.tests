@@ -229,6 +229,74 @@ test "the first closing count stands" with scenarios {
   })
 }
 
+// A job whose key is `id`, and whose other field is `v`.
+fn job_with(v: Str, id: Str = `{"type":"text"}`) -> Text {
+  "\{\"key\":[\"id\"],\"clean_days_needed\":1,\"fields\":\{\"id\":{id},\"v\":{v}}}"
+}
+
+fn with_field(v: Str, scene: fn()) {
+  with_server(() => {
+    expect analyst().put("/jobs/interest", job_with(v)).status() == 201
+    scene()
+  })
+}
+
+fn with_value(id: Int, v: Str) -> Text { json.object().put("id", "{id}").put("v", v).finish() }
+
+// Sends a day's pairs, and closes it. Each is the old `v`, the new one, and either "matched" or
+// their difference's kind and gap.
+fn expect_pairs(day: Str, pairs: [(Str, Str, Str)]) {
+  send(old_system(), day, List.filled_by(pairs.size, id => with_value(id, pairs[id].0)))
+  send(new_system(), day, List.filled_by(pairs.size, id => with_value(id, pairs[id].1)))
+  for system in [old_system(), new_system()] {
+    expect close(system, day, pairs.size).status() == 200
+  }
+
+  for id, (old_value, new_value, expected) in pairs {
+    outcome = if expected == "matched" { "matched" } else { "different" }
+    listed = json.parse(analyst().get("{day}/pairs?outcome={outcome}").body)
+    pair = listed.at("items").items().first_where(item => item.at("key").item(0).text() == "{id}")
+      else panic("{old_value} and {new_value} aren't {outcome}")
+    expect pair.at("old").at("records").item(0).at("v").text() == old_value
+    expect pair.at("new").at("records").item(0).at("v").text() == new_value
+    if outcome == "different" {
+      found = pair.at("differences").item(0)
+      expect "{found.at("kind").text()} {found.at("gap").opt_text() else ""}".trim() == expected
+    }
+  }
+}
+
+test "a year of two digits is in the hundred that start with its system's first year"
+    with scenarios {
+  with_field(`{"type":"date","old_format":"YYMMDD","old_first_year":1920}`, () => {
+    expect_pairs(february(1), [
+      ("550304", "1955-03-04", "matched"),
+      ("200101", "1920-01-01", "matched"),
+      ("191231", "2019-12-31", "matched"),
+    ])
+    expect verdict(february(1)) == "clean"
+
+    expect_pairs(february(2), [("550304", "2055-03-04", "date 36525")])
+    expect verdict(february(2)) == "unclean"
+  })
+}
+
+test "1900 has no leap day" with scenarios {
+  with_field(`{"type":"date","old_format":"YYMMDD","old_first_year":1900}`, () => {
+    expect_pairs(first_day, [("000229", "2000-02-29", "unreadable")])
+  })
+}
+
+test "the days of 1900 are numbered without a leap day" with scenarios {
+  with_field(`{"type":"date","old_format":"YYDDD","old_first_year":1900}`, () => {
+    expect_pairs(first_day, [
+      ("00060", "1900-03-01", "matched"),
+      ("00366", "1900-12-31", "unreadable"),
+      ("00000", "", "matched"),
+    ])
+  })
+}
+
 // Accounts 1 to 3 are out by 1, 1 and 5 cents, 4 by a cent and a name, and 5 matches.
 fn send_mismatches(day: Str) {
   send(old_system(), day, [
