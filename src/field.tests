@@ -93,25 +93,30 @@ fn year_for(format: Str, year: Year) -> Int {
   if format.contains("YYYY") { year } else { 1969 + (year + 31) % 100 }
 }
 
-// Each day of a year is read in each format, and so are the days and months just outside it.
+// Each day of a year is read, and so are the days and months just outside it.
+fn expect_each_day(field: Field, side: Side, format: Str, year: Int) {
+  for month in 0..=13 {
+    length = month_lengths(year).get(month - 1) else 0
+    for day in 0..=32 {
+      sent = written(format, year, month, day)
+      value = field.normalize(side, sent)
+      if 1 <= day <= length {
+        expect "{value}" == written("YYYY-MM-DD", year, month, day)
+        expect value is :date(_)
+      } else if sent.bytes.all(digit => digit == '0') {
+        expect value == :blank
+      } else if format.contains("MM") or (month, day) is (1, 0) | (12, 32) {
+        expect value is :unreadable(kept) and kept.text == sent
+      }
+    }
+  }
+}
+
 fn expect_whole_year(drawn: Year) {
   for name, _ in date_patterns {
     format = DateFormat.of(name) else panic("that's a format")
-    year = year_for(format, drawn)
-    for month in 0..=13 {
-      length = month_lengths(year).get(month - 1) else 0
-      for day in 0..=32 {
-        sent = written(format, year, month, day)
-        if 1 <= day <= length {
-          expect "{old_date(format, sent)}" == written("YYYY-MM-DD", year, month, day)
-          expect old_date(format, sent) is :date(_)
-        } else if sent.bytes.all(digit => digit == '0') {
-          expect old_date(format, sent) == :blank
-        } else if format.contains("MM") or (month, day) is (1, 0) | (12, 32) {
-          expect old_date(format, sent) is :unreadable(kept) and kept.text == sent
-        }
-      }
-    }
+    field = Field.date(DateFormats { old_format: format })
+    expect_each_day(field, :legacy, format, year_for(format, drawn))
   }
 }
 
@@ -121,6 +126,41 @@ test "every date is read in every format, and no other day is" (year: Year) {
 
 test "so are those of leap years, centuries and the ends of each range" {
   expect_whole_year(each(1, 1900, 1969, 2000, 2028, 2068, 2100, 9999))
+}
+
+type Start = Int where 1_800 <= it <= 2_100
+type YearsLater = Int where 0 <= it <= 99
+
+// A field as an analyst defines it, in which both systems write years with two digits.
+fn with_first_years(format: Str, old_first: Start, new_first: Start) -> Field {
+  definition = json.object()
+    .put("type", "date")
+    .put("old_format", format)
+    .put("new_format", format)
+    .put("old_first_year", old_first)
+    .put("new_first_year", new_first)
+
+  json.decode<Field>(definition.finish())
+}
+
+fn expect_own_years(old_first: Start, new_first: Start, later: YearsLater) {
+  for format in ["YYMMDD", "YYDDD"] {
+    field = with_first_years(format, old_first, new_first)
+    expect_each_day(field, :legacy, format, old_first + later)
+    expect_each_day(field, :replacement, format, new_first + later)
+  }
+}
+
+test "each date in a system's own hundred years is read as itself, whatever the other's are" (
+  old_first: Start,
+  new_first: Start,
+  later: YearsLater,
+) {
+  expect_own_years(old_first, new_first, later)
+}
+
+test "so are those at the ends of the hundred years, and in years that end a century" {
+  expect_own_years(each(1800, 1900, 1901, 2000), each(1999, 2001, 2100), each(0, 1, 99))
 }
 
 type Digit = Int where 0 <= it <= 9
@@ -171,6 +211,22 @@ test "a date's digits match only in the same order, whether or not they can be r
     day_first = DateFormats { old_format: "DDMMYYYY", new_format: "DDMMYYYY" }
     expect matches_itself(:date(day_first), sent)
     expect not matches_itself(:date(DateFormats { ..day_first, new_format: "MMDDYYYY" }), sent)
+  }
+}
+
+test "a date that can't be read matches only with the same first year, unless it's a placeholder" (
+  old_first: Start,
+  other_first: Start,
+) {
+  for new_first in [old_first, other_first] {
+    for format in ["YYMMDD", "YYDDD"] {
+      due = with_first_years(format, old_first, new_first)
+      for sent in ["55-03-04", "551399", "5"] {
+        expect matches_itself(due, sent) == (old_first == new_first)
+      }
+
+      for sent in ["N/A", "999999", "99999"] { expect matches_itself(due, sent) }
+    }
   }
 }
 
