@@ -51,9 +51,17 @@ test "each system has its own date format" {
   expect due.normalize(:legacy, "01022027") == due.normalize(:replacement, "02012027")
 }
 
-test "a year of two digits is from 1969 to 2068" {
+test "a year of two digits is from 1969 to 2068 by default" {
   expect "{old_date("YYMMDD", "690101")}" == "1969-01-01"
   expect "{old_date("YYMMDD", "681231")}" == "2068-12-31"
+}
+
+test "a default first year reads as one that's spelled out" (field: Field, side: Side, sent: Text) {
+  for kind in [field, Field.date(DateFormats { old_format: "YYMMDD", new_format: "YYDDD" })] {
+    for text in [sent, "550304", "55063", "55-03-04"] {
+      expect kind.with_defaults().normalize(side, text) == kind.normalize(side, text)
+    }
+  }
 }
 
 test "a date that doesn't exist is unreadable, and one of zeros is blank" {

@@ -26,7 +26,7 @@ fn define(analyst: Analyst, request: Request, job: JobName, sent: Definition) ->
   database.write(request, analyst.caller, (state, _) => {
     status: u16 = if state.jobs.has(job) { 200 } else { 201 }
     save(edit state, job, layout, sent.clean_days_needed)
-    http.json_of(status, sent)
+    http.json_of(status, definition_of(layout, sent.clean_days_needed))
   })
 }
 
@@ -36,7 +36,7 @@ fn save(edit state: State, name: Text, layout: Layout, clean_days_needed: DaysNe
 
   var job = Job { layout, clean_days_needed }
   if state.days.count_under(name) > 0 and state.jobs.get(name) is some(stored) {
-    if stored.layout != layout {
+    if stored.layout.with_defaults() != layout.with_defaults() {
       fail error.conflict("a job's key and fields can't change once a system has reported on it")
     }
 
@@ -51,5 +51,9 @@ fn save(edit state: State, name: Text, layout: Layout, clean_days_needed: DaysNe
 
 fn show(_: Reader, job: JobName) -> Definition {
   Job { layout, clean_days_needed } = error.found(database.state().jobs.get(job))
-  Definition { key: layout.key, fields: layout.fields, clean_days_needed }
+  definition_of(layout, clean_days_needed)
+}
+
+fn definition_of(layout: Layout, clean_days_needed: DaysNeeded) -> Definition {
+  Definition { key: layout.key, fields: layout.with_defaults().fields, clean_days_needed }
 }

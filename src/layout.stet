@@ -13,6 +13,14 @@ pub type Record = Map<FieldName, Text>
 // A field that isn't listed is still compared, as text, so that leaving one out hides nothing.
 pub data Layout { key: KeyFields, fields: Map<FieldName, Field> }
 
+// Two layouts that differ only in spelling out a default are equal after this.
+pub fn Layout.with_defaults(self) -> Layout {
+  Layout {
+    ..self,
+    fields: Map.of_pairs(@fields.map((name, field) => (name, field.with_defaults()))),
+  }
+}
+
 // A field that the record lacks is blank, since a fixed-width file can't tell the two apart.
 pub fn Layout.value(self, side: Side, record: Record, name: Str) -> Value {
   sent = record.get(name) else return :blank

@@ -297,6 +297,62 @@ test "the days of 1900 are numbered without a leap day" with scenarios {
   })
 }
 
+test "a first year is from 1800 to 2100, and only for a format whose year has two digits"
+    with scenarios {
+  (side, other) = each(("old", "new"), ("new", "old"))
+  with_server(() => {
+    examples = [
+      ("YYMMDD", 1799, 400),
+      ("YYMMDD", 1800, 201),
+      ("YYDDD", 2100, 201),
+      ("YYDDD", 2101, 400),
+      ("YYYYMMDD", 1920, 400),
+      ("YYYYDDD", 1969, 400),
+      ("DD/MM/YYYY", 1920, 400),
+    ]
+
+    for at, (format, year, status) in examples {
+      v = json.object()
+        .put("type", "date")
+        .put("{side}_format", format)
+        .put("{side}_first_year", year)
+        .put("{other}_format", "YYMMDD")
+      expect analyst().put("/jobs/job{at}", job_with(v.finish())).status() == status
+    }
+  })
+}
+
+test "a first year is shown and is fixed by a record, and spelling out 1969 is no change"
+    with scenarios {
+  plain = `{"type":"date","old_format":"YYMMDD"}`
+  spelled_out = `{"type":"date","old_format":"YYMMDD","old_first_year":1969}`
+  with_field(each(plain, spelled_out), () => {
+    send(old_system(), first_day, [with_value(1, "550304")])
+    shown = manager().get("/jobs/interest")
+    expect shown.json_at("fields.v")
+      == `{"type":"date","old_format":"YYMMDD","new_format":"YYYY-MM-DD","old_first_year":1969}`
+
+    for same in [job_with(plain), job_with(spelled_out), shown.body] {
+      reply = analyst().put("/jobs/interest", same)
+      expect reply.status() == 200 and reply.body == shown.body
+    }
+
+    expect analyst().put("/jobs/interest", shown.body.replace("1969", "1920")).status() == 409
+  })
+}
+
+test "a date in a key is read by its first year" with scenarios {
+  with_server(() => {
+    id = `{"type":"date","new_format":"YYDDD","new_first_year":1920}`
+    expect analyst().put("/jobs/interest", job_with(`{"type":"text"}`, id)).status() == 201
+    send(old_system(), first_day, [`{"id":"1955-03-04"}`, `{"id":"2055-03-04"}`])
+    send(new_system(), first_day, [`{"id":"55063"}`])
+    expect counts(first_day, "old") == [2, 1, 0, 0, 1]
+    expect analyst().get("{first_day}/pairs?outcome=matched").json_at("items.0.key")
+      == `["1955-03-04"]`
+  })
+}
+
 // Accounts 1 to 3 are out by 1, 1 and 5 cents, 4 by a cent and a name, and 5 matches.
 fn send_mismatches(day: Str) {
   send(old_system(), day, [
