@@ -353,6 +353,95 @@ test "a date in a key is read by its first year" with scenarios {
   })
 }
 
+const overpunched_cents = `{"type":"number","old_notation":"overpunch","old_places":2}`
+
+test "an overpunched amount is read, but only from the system that writes them" with scenarios {
+  with_field(overpunched_cents, () => {
+    expect_pairs(february(1), [
+      (`000125{`, "12.50", "matched"),
+      (`000125}`, "-12.50", "matched"),
+      ("00012R", "-1.29", "matched"),
+      ("001250", "12.5", "matched"),
+      (`}`, "0", "matched"),
+    ])
+    expect verdict(february(1)) == "clean"
+
+    expect_pairs(february(2), [
+      (`-125{`, "-12.50", "unreadable"),
+      (`12.5{`, "12.50", "unreadable"),
+      ("12a", "1.21", "unreadable"),
+      ("1250CR", "-12.50", "unreadable"),
+      (`125{`, `125{`, "unreadable"),
+    ])
+  })
+}
+
+test "accepting what's unreadable doesn't accept a wrong amount beside an overpunched one"
+    with scenarios {
+  with_field(overpunched_cents, () => {
+    _ = accept("v", "unreadable")
+    expect_pairs(first_day, [(`000125{`, "99999", "amount 99986.5")])
+    expect tolerated_and_unaccepted(first_day) == (0, 1) and verdict(first_day) == "unclean"
+  })
+}
+
+test "an amount that ends in CR is negative" with scenarios {
+  with_field(`{"type":"number","old_notation":"cr","old_places":2}`, () => {
+    expect_pairs(first_day, [
+      ("1250CR", "-12.50", "matched"),
+      ("1250 CR", "-12.50", "matched"),
+      ("1250", "12.50", "matched"),
+      ("1250CR", "12.50", "sign 25"),
+      ("-1250CR", "12.50", "unreadable"),
+      ("1250DB", "12.50", "unreadable"),
+      ("CR", "0", "unreadable"),
+    ])
+  })
+}
+
+test "an amount with an exponent is read exactly, also as a JSON number" with scenarios {
+  with_field(`{"type":"number","new_notation":"exponent"}`, () => {
+    expect_pairs(february(1), [
+      ("10000000", "1.0E7", "matched"),
+      ("0", "0E-8", "matched"),
+      ("9999999999999999999-", "-9.999999999999999999E+18", "matched"),
+      ("1", "1E19", "unreadable"),
+      ("0", "1E-19", "unreadable"),
+      ("1", "1E", "unreadable"),
+    ])
+
+    send(old_system(), february(2), [
+      with_value(1, "0.125"),
+      with_value(2, "9999999999999999999"),
+      with_value(3, "1"),
+    ])
+    send(new_system(), february(2), [
+      `{"id":1,"v":1.25e-1}`,
+      `{"id":2,"v":9.999999999999999999e18}`,
+      `{"id":3,"v":1e999}`,
+    ])
+    expect counts(february(2), "new") == [3, 2, 1, 0, 0]
+    expect analyst().get("{february(2)}/pairs?outcome=matched").json_at("items.0.new.records")
+      == `[{"id":"1","v":"1.25e-1"}]`
+  })
+}
+
+test "a key is read in its notation, and only a placeholder matches across notations"
+    with scenarios {
+  with_server(() => {
+    overpunched = `{"type":"number","old_notation":"overpunch"}`
+    expect analyst().put("/jobs/interest", job_with(overpunched, id: overpunched)).status() == 201
+    send(old_system(), first_day, [`{"id":"12J","v":"12x"}`, `{"id":"12A","v":"N/A"}`])
+    send(new_system(), first_day, [`{"id":-121,"v":"12x"}`, `{"id":121,"v":"N/A"}`])
+    expect counts(first_day, "old") == [2, 1, 1, 0, 0]
+
+    different = analyst().get("{first_day}/pairs?outcome=different")
+    expect different.json_at("items.0.key") == `["-121"]`
+    expect different.json_at("items.0.differences") == `[{"field":"v","kind":"unreadable"}]`
+    expect different.json_at("items.0.old.records") == `[{"id":"12J","v":"12x"}]`
+  })
+}
+
 // Accounts 1 to 3 are out by 1, 1 and 5 cents, 4 by a cent and a name, and 5 matches.
 fn send_mismatches(day: Str) {
   send(old_system(), day, [
