@@ -2,6 +2,7 @@
 import json { Json }
 import time
 import zone
+import ./notation { Notation }
 import ./number { Number, Places }
 import ./side { Side }
 
@@ -9,7 +10,14 @@ import ./side { Side }
 pub type Field = text | code | number(NumberFormats) | date(DateFormats)
 pub Field is Json { tag = :member("type") }
 
-pub data NumberFormats { old_places: Places = 0, new_places: Places = 0 }
+pub data NumberFormats {
+  old_places: Places = 0,
+  new_places: Places = 0,
+  old_notation: Notation = :plain,
+  new_notation: Notation = :plain,
+}
+  where old_notation is not :exponent or old_places == 0, "an exponent can't have old_places",
+    new_notation is not :exponent or new_places == 0, "an exponent can't have new_places"
 
 pub data DateFormats {
   old_format: DateFormat = "YYYY-MM-DD",
@@ -66,7 +74,7 @@ pub type Value = blank | text(Text) | number(Number) | date(time.Date) | unreada
 // The same digits mean something else in another format, even if we can't read them. So they keep
 // their sender's format, and only a placeholder, such as N/A or a date of nines, has none.
 pub data Unreadable { text: Text, format: Format? }
-pub type Format = places(Places) | date(DateFormat, FirstYear?)
+pub type Format = number(Places, Notation) | date(DateFormat, FirstYear?)
 
 // A mainframe fills a field with spaces or with zero bytes, which it calls low-values.
 const padding = ascii_set(" \0")
@@ -82,8 +90,10 @@ pub fn Field.normalize(self, side: Side, sent: Str) -> Value {
       significant = text[text.skip(0, "0")..]
       :text(if significant.is_empty() { "0" } else { significant })
     }
-    :number(formats) =>
-      read_number(text, if side is :legacy { formats.old_places } else { formats.new_places })
+    :number(formats) => match side {
+      :legacy => read_number(text, formats.old_places, formats.old_notation)
+      :replacement => read_number(text, formats.new_places, formats.new_notation)
+    }
     :date(formats) => {
       format = if side is :legacy { formats.old_format } else { formats.new_format }
       read_date(text, format, formats.first_year(side))
@@ -91,11 +101,14 @@ pub fn Field.normalize(self, side: Side, sent: Str) -> Value {
   }
 }
 
-fn read_number(text: Str, places: Places) -> Value {
-  if number.parse(text, places) is some(parsed) { return :number(parsed) }
+fn read_number(text: Str, places: Places, written_in: Notation) -> Value {
+  if written_in.read(text, places) is some(parsed) { return :number(parsed) }
 
   is_placeholder = not text.bytes.any(byte => byte.is_digit())
-  :unreadable(Unreadable { text, format: if is_placeholder { none } else { :places(places) } })
+  :unreadable(Unreadable {
+    text,
+    format: if is_placeholder { none } else { :number(places, written_in) },
+  })
 }
 
 // A date that's all zeros is how a mainframe says that there's none.

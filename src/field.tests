@@ -23,7 +23,7 @@ test "each system has its own implied places" {
   expect "{amount.normalize(:legacy, "12345")}" == "123.45"
   expect "{amount.normalize(:replacement, "12345")}" == "1.2345"
   expect amount.normalize(:legacy, " 12X ")
-    == :unreadable(Unreadable { text: "12X", format: :places(2) })
+    == :unreadable(Unreadable { text: "12X", format: :number(2, :plain) })
 }
 
 test "each date format is read" {

@@ -442,6 +442,38 @@ test "a key is read in its notation, and only a placeholder matches across notat
   })
 }
 
+test "a notation has to be known, and an exponent can't go with its own system's implied places"
+    with scenarios {
+  (side, other) = each(("old", "new"), ("new", "old"))
+  with_server(() => {
+    examples = [("packed", 0, 400), ("exponent", 2, 400), ("exponent", 0, 201), ("cr", 2, 201)]
+    for at, (notation, places, status) in examples {
+      v = json.object()
+        .put("type", "number")
+        .put("{side}_notation", notation)
+        .put("{side}_places", places)
+        .put("{other}_places", 2)
+      expect analyst().put("/jobs/job{at}", job_with(v.finish())).status() == status
+    }
+  })
+}
+
+test "a notation is shown and is fixed by a record, and spelling out plain is no change"
+    with scenarios {
+  with_field(overpunched_cents, () => {
+    send(old_system(), first_day, [with_value(1, "12J")])
+    kill()
+    start([])
+    shown = manager().get("/jobs/interest")
+    expect shown.text_at("fields.v.old_notation") == "overpunch"
+    expect shown.text_at("fields.v.new_notation") == "plain"
+    expect analyst().put("/jobs/interest", shown.body).status() == 200
+    for changed in [shown.body.replace("overpunch", "plain"), shown.body.replace("plain", "cr")] {
+      expect analyst().put("/jobs/interest", changed).status() == 409
+    }
+  })
+}
+
 // Accounts 1 to 3 are out by 1, 1 and 5 cents, 4 by a cent and a name, and 5 matches.
 fn send_mismatches(day: Str) {
   send(old_system(), day, [

@@ -1,24 +1,21 @@
 // These tests read amounts through a field that's defined as an analyst would define it.
 import json
 import ./field { Field }
-import ./number { Number, Places }
 import ./side { Side }
 
-type Style = plain | overpunch | cr | exponent
-
 // How one system writes its amounts.
-data Writer { style: Style, implied: Places }
+data Writer { notation: Notation, implied: Places }
 
 fn Writer.places(self) -> Places {
-  if @style is :exponent { 0 } else { @implied }
+  if @notation is :exponent { 0 } else { @implied }
 }
 
 fn amount_field(legacy: Writer, replacement: Writer) -> Field {
   definition = json.object()
     .put("type", "number")
-    .put("old_notation", legacy.style.name)
+    .put("old_notation", legacy.notation.name)
     .put("old_places", legacy.places())
-    .put("new_notation", replacement.style.name)
+    .put("new_notation", replacement.notation.name)
     .put("new_places", replacement.places())
 
   json.decode<Field>(definition.finish())
@@ -32,7 +29,7 @@ const punches: List<Text> = [`{ABCDEFGHI`, `}JKLMNOPQR`]
 
 // The most of an amount that a system with these places can write.
 fn Writer.shortened(self, drawn: Number) -> Number {
-  if @style is not :overpunch and @places() == 0 { return drawn }
+  if @notation is not :overpunch and @places() == 0 { return drawn }
   Number { units: drawn.units - drawn.units % 10.pow(18 - @places()) }
 }
 
@@ -49,7 +46,7 @@ fn with_exponent(units: i128, power: Power) -> Text {
 fn Writer.written(self, value: Number, power: Power) -> Text {
   digits = "{value.units.abs() / 10.pow(18 - @places())}"
   unsigned = if @places() == 0 { "{Number { units: value.units.abs() }}" } else { digits }
-  match @style {
+  match @notation {
     :plain => if value.units < 0 { "{unsigned}-" } else { unsigned }
     :cr => if value.units < 0 { "{unsigned}{" ".repeat(power.abs() % 3)}CR" } else { unsigned }
     :exponent => with_exponent(value.units, power)
@@ -66,8 +63,8 @@ test "every amount is read as itself in its system's notation, whatever the othe
   other: Writer,
   power: Power,
 ) {
-  for style in Style.all {
-    writer = Writer { style, implied }
+  for notation in Notation.all {
+    writer = Writer { notation, implied }
     value = writer.shortened(drawn)
     sent = writer.written(value, power)
     expect amount(amount_field(writer, other), :legacy, sent) == value
@@ -80,7 +77,7 @@ type FewDigits = Int where 1 <= it <= 999_999
 test "an exponent's result is read only if it has at most 19 whole digits and 18 places" (
   digits: FewDigits,
 ) {
-  writer = Writer { style: :exponent, implied: 0 }
+  writer = Writer { notation: :exponent, implied: 0 }
   field = amount_field(writer, writer)
   zeros = "{digits}".size - "{digits}".trim_chars("0").size
   for power in -999..=999 {
@@ -97,7 +94,7 @@ fn slowly_read(writer: Writer, sent: Str) -> Number? {
 
   for at in 0..sent.size {
     (front, ending) = (sent[..at], sent[at..])
-    found = match writer.style {
+    found = match writer.notation {
       :plain => none
       :overpunch => slowly_punched(front, ending, places)
       :cr => if ending == "CR" and not front.has('-') and not front.has('+') {
@@ -145,8 +142,8 @@ const pieces: List<Text> = ["0", "19", ".", "-", "+", " ", "E", "e", "CR", `{`, 
 
 test "every short text is read as a slow reader does, or else is unreadable" {
   set_time_limit(120s)
-  writer = Writer { style: each(Style.all), implied: each(0, 2) }
-  field = amount_field(writer, Writer { style: :plain, implied: 0 })
+  writer = Writer { notation: each(Notation.all), implied: each(0, 2) }
+  field = amount_field(writer, Writer { notation: :plain, implied: 0 })
   var texts: List<Text> = [""]
   for _ in 0..4 {
     texts = texts.flat_map(text => pieces.map(piece => text + piece))
@@ -160,13 +157,41 @@ test "what neither system can read matches only in the same format, unless it's 
   legacy: Writer,
   other: Writer,
 ) {
-  for replacement in [legacy, other, Writer { ..legacy, style: other.style }] {
+  for replacement in [legacy, other, Writer { ..legacy, notation: other.notation }] {
     field = amount_field(legacy, replacement)
-    is_same = (legacy.style, legacy.places()) == (replacement.style, replacement.places())
+    is_same = (legacy.notation, legacy.places()) == (replacement.notation, replacement.places())
     for sent in ["12x", "1250DB", `-125{`, "1E19", "N/A", "CR", "****"] {
       is_placeholder = sent is "N/A" | "CR" | "****"
       expect (field.normalize(:legacy, sent) == field.normalize(:replacement, sent))
         == (is_same or is_placeholder)
     }
   }
+}
+
+fn shown(notation: Notation, text: Str) -> Text {
+  notation.read(text, 0).map(found => "{found}") else "unreadable"
+}
+
+test "an exponent has one to three digits, and the limits on digits are for the result" {
+  expect shown(:exponent, each("1E001", "1e+1", "+.1E2", "10.E-0")) == "10"
+  expect shown(:exponent, each("1{"0".repeat(999)}E-999", ".{"0".repeat(998)}1E999")) == "1"
+  expect shown(:exponent, each("0E999", "-0.0E-999")) == "0"
+  expect shown(
+    :exponent,
+    each("1E0001", "1E1_0", "1E1.0", "1E+-1", "1E1E1", "1-E1", "1E1-", "é1E1"),
+  ) == "unreadable"
+  expect shown(:exponent, each("1.0000000000000000001E0", "{"1".repeat(40)}E-20")) == "unreadable"
+}
+
+test "tabs and line breaks around the digits are lost in every notation" {
+  expect shown(:overpunch, "\t12J\r\n") == "-121"
+  expect shown(:cr, "\t121\tCR") == "-121"
+  expect shown(:exponent, "-\t1.21E2\r\n") == "-121"
+}
+
+test "an overpunch or CR doesn't lift the limits on digits" {
+  nines = "9".repeat(18)
+  expect shown(:overpunch, "{nines}R") == "-{nines}9" and shown(:cr, "{nines}9CR") == "-{nines}9"
+  expect shown(:overpunch, "1{nines}R") == "unreadable"
+  expect shown(:cr, each("1{nines}9CR", ".{nines}9CR")) == "unreadable"
 }

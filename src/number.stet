@@ -49,6 +49,27 @@ pub fn parse(text: Str, implied_places: Places) -> Number? {
   if -units_limit < units < units_limit { Number { units } } else { none }
 }
 
+// Reads a number with no implied places, times ten to the `power`. Only the result has to fit, so
+// the text may have more digits than `parse` takes.
+pub fn parse_scaled(text: Str, power: Int) -> Number? {
+  (is_negative, unsigned) = split_sign(text)
+  (whole, fraction) = try split_point(unsigned, 0)
+  digits = whole + fraction
+  significant = digits.trim_chars("0")
+  if significant.is_empty() { return Number { units: 0 } }
+
+  whole_digits = whole.size - digits.skip(0, "0") + power
+  places = significant.size - whole_digits
+  if whole_digits > max_whole_digits or places > max_places { return none }
+
+  var units: i128 = 0
+  for digit in significant.bytes { units = units * 10 + try digit.to_digit(10) }
+  for _ in places..max_places { units *= 10 }
+  if units >= units_limit { return none }
+
+  Number { units: if is_negative { -units } else { units } }
+}
+
 fn parse_units(text: Str, implied_places: Places) -> i128? {
   (is_negative, unsigned) = split_sign(text)
   (whole, fraction) = try split_point(unsigned, implied_places)
