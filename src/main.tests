@@ -474,6 +474,62 @@ test "a notation is shown and is fixed by a record, and spelling out plain is no
   })
 }
 
+// The release before first years and notations wrote these files, for the job below. On 2027-01-04
+// it had 000125{ and 550304 against 12.50 and 1955-03-04. On the 5th it had 001250 and 550304
+// against 12.50 and 2055-03-04.
+const earlier_data = embed "../test/earlier_data/"
+
+const loans_job = `
+  {"key": ["id"], "clean_days_needed": 1, "fields": {
+    "amount": {"type": "number", "old_places": 2},
+    "due": {"type": "date", "old_format": "YYMMDD"}}}
+  `
+
+fn with_earlier_data(scene: fn()) {
+  paths = earlier_data.map(((name, _)) => "data/{name}")
+  files = List.filled_by(paths.size, at => (paths[at][..], earlier_data[at].1))
+  scenarios.run(main, settings: token_settings, files: files, scene)
+}
+
+test "a job that an earlier release saved keeps its days, groups and pairs" with scenarios {
+  with_earlier_data(() => {
+    expect verdict("/jobs/loans/days/2027-01-05") == "clean" and run_and_readiness() == (1, true)
+
+    // The same records come out as they did then.
+    (saved, later) = ("/jobs/loans/days/2027-01-04", "/jobs/loans/days/2027-01-06")
+    send(old_system(), later, [`{"id":"1","amount":"000125{","due":"550304"}`])
+    send(new_system(), later, [`{"id":"1","amount":"12.50","due":"1955-03-04"}`])
+    for day in [saved, later] {
+      expect verdict(day) == "unclean"
+      group = analyst().get("{day}/groups").text_at("groups.0.id")
+      expect group == "2212483bc8d07c8222f39e1c9af1fc3e"
+      expect analyst().get("{day}/pairs?group={group}").json_at("items.0.differences")
+        == `[{"field":"amount","kind":"unreadable"},{"field":"due","kind":"date","gap":"36525"}]`
+    }
+  })
+}
+
+test "such a job can be defined again with its defaults spelled out, but not changed"
+    with scenarios {
+  with_earlier_data(() => {
+    spelled_out = loans_job
+      .replace(`"old_places"`, `"old_notation": "plain", "old_places"`)
+      .replace(`"old_format"`, `"old_first_year": 1969, "old_format"`)
+    for same in [loans_job, spelled_out, manager().get("/jobs/loans").body] {
+      expect analyst().put("/jobs/loans", same).status() == 200
+    }
+
+    for changed in [
+      spelled_out.replace("plain", "overpunch"),
+      spelled_out.replace("1969", "1920"),
+    ] {
+      expect analyst().put("/jobs/loans", changed).status() == 409
+    }
+
+    expect verdict("/jobs/loans/days/2027-01-05") == "clean"
+  })
+}
+
 // Accounts 1 to 3 are out by 1, 1 and 5 cents, 4 by a cent and a name, and 5 matches.
 fn send_mismatches(day: Str) {
   send(old_system(), day, [

@@ -1,0 +1,2 @@
+
+2070492195 7609 20 2 5246
