@@ -474,6 +474,15 @@ test "a notation is shown and is fixed by a record, and spelling out plain is no
   })
 }
 
+test "a job with thousands of fields can be sent back as it's shown" with scenarios {
+  with_server(() => {
+    fields = List.filled_by(3_000, at => "\"{at}\":\{\"type\":\"number\"}").join(",")
+    definition = "\{\"key\":[\"id\"],\"clean_days_needed\":1,\"fields\":\{{fields}}}"
+    expect analyst().put("/jobs/wide", definition).status() == 201
+    expect analyst().put("/jobs/wide", manager().get("/jobs/wide").body).status() == 200
+  })
+}
+
 // The release before first years and notations wrote these files, for the job below. On 2027-01-04
 // it had 000125{ and 550304 against 12.50 and 1955-03-04. On the 5th it had 001250 and 550304
 // against 12.50 and 2055-03-04.
