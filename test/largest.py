@@ -33,21 +33,29 @@ def connect():
     return closing(http.client.HTTPConnection("127.0.0.1", int(os.environ["PORT"]), timeout=120))
 
 
+def compact(body):
+    return json.dumps(body, separators=(",", ":")).encode()
+
+
 def call(role, method, path, body=None, expected=200):
     with connect() as connection:
         return call_on(connection, role, method, path, body, expected)
 
 
 def call_on(connection, role, method, path, body, expected=200, key=None):
+    status, reply = request_on(connection, role, method, path, body, key)
+    assert status == expected, (method, path, status, reply[:300])
+    return json.loads(reply)
+
+
+def request_on(connection, role, method, path, body, key=None):
     headers = {"authorization": f"Bearer {token(role)}", "content-type": "application/json"}
     if key is not None:
         headers["idempotency-key"] = key
-    text = None if body is None else json.dumps(body, separators=(",", ":")).encode()
+    text = None if body is None else compact(body)
     connection.request(method, path, text, headers)
     response = connection.getresponse()
-    reply = response.read()
-    assert response.status == expected, (method, path, response.status, reply[:300])
-    return json.loads(reply)
+    return response.status, response.read()
 
 
 def timed(what, work):
@@ -122,6 +130,31 @@ def longest_keys():
     call("old", "POST", f"/jobs/keys/days/{DAY}/records", too_many, expected=400)
 
 
+def is_taken(job, count, field):
+    definition = {"key": ["id"], "fields": {f"{n:x}": field for n in range(count)}, "clean_days_needed": 1}
+    with connect() as connection:
+        status, reply = request_on(connection, "analyst", "PUT", f"/jobs/{job}", definition)
+    may_be_refused = len(compact(definition)) > 256 << 10
+    assert status in (200, 201) or (status == 413 and may_be_refused), (status, reply[:300])
+    return status != 413
+
+
+def widest_jobs():
+    """The widest job that's taken, of each type of field, can be sent back as it's shown."""
+    short_years = {"type": "date", "old_format": "YYDDD", "new_format": "YYDDD"}
+    for at, field in enumerate([{"type": "number"}, {"type": "date"}, short_years, {"type": "code"}]):
+        job, taken, refused = f"widest{at}", 0, 70_000
+        assert not is_taken(job, refused, field)
+        while refused - taken > 1:
+            count = (taken + refused) // 2
+            taken, refused = (count, refused) if is_taken(job, count, field) else (taken, count)
+
+        shown = read(f"/jobs/{job}")
+        assert len(shown["fields"]) == taken
+        call("old", "POST", f"/jobs/{job}/days/{DAY}/records", {"records": [{"id": 1}]})
+        assert timed(f"PUT {taken} fields", lambda: call("analyst", "PUT", f"/jobs/{job}", shown)) == shown
+
+
 def post_singly(first, count):
     path = f"/jobs/many/days/{DAY}/records"
     with connect() as connection:
@@ -140,7 +173,7 @@ def many_batches():
 
 server = start()
 try:
-    for step in [busy_day, judge_busy_day, wide_records, dense_batches, longest_keys, many_batches]:
+    for step in [busy_day, judge_busy_day, wide_records, dense_batches, longest_keys, widest_jobs, many_batches]:
         timed(step.__name__, step)
 
     scorecard = read("/scorecard")
