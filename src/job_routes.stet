@@ -10,8 +10,14 @@ import ./layout { FieldName, KeyFields, Layout }
 import ./state { database, State }
 import ./valid
 
+// A definition of 256 KiB is under five times as long once its defaults are spelled out.
+const max_definition_bytes = 5 * 262_144
+
 pub fn add_routes(edit router: http.Router<Text>) {
-  router.write("PUT /jobs/:job", define)
+  router.with(http.Options { max_body: max_definition_bytes, cpu: 2s }, group => {
+    group.write("PUT /jobs/:job", define)
+  })
+
   router.read("GET /jobs/:job", show)
 }
 
@@ -23,10 +29,17 @@ data Definition is Json {
 
 fn define(analyst: Analyst, request: Request, job: JobName, sent: Definition) -> Response {
   layout = Layout { key: sent.key, fields: sent.fields }
+
+  // The limit is on the job as it's shown, so that whatever is shown can be sent back.
+  shown = json.encode(definition_of(layout, sent.clean_days_needed))
+  if shown.size > max_definition_bytes {
+    fail error.new(413, "the job is too large with its defaults spelled out", code: "too_large")
+  }
+
   database.write(request, analyst.caller, (state, _) => {
     status: u16 = if state.jobs.has(job) { 200 } else { 201 }
     save(edit state, job, layout, sent.clean_days_needed)
-    http.json_of(status, definition_of(layout, sent.clean_days_needed))
+    http.json(status, shown)
   })
 }
 
