@@ -121,6 +121,24 @@ def dense_batches():
     assert read(f"/jobs/dense/days/{DAY}")["unaccepted"] == BATCH
 
 
+def dense_notations():
+    """Full batches of nearly 4 MiB in each notation and in short years, and the longest values."""
+    number = lambda notation: {"type": "number", "old_notation": notation, "new_notation": "exponent"}
+    short_years = {"type": "date", "old_format": "YYMMDD", "new_format": "YYDDD"}
+    for job, field, old, new, width, count in [
+        ("overpunch", number("overpunch"), "1}", "-1E1", 290, BATCH),
+        ("cr", number("cr"), "1CR", "-1E0", 290, BATCH),
+        ("exponent", number("exponent"), "0E-999", "0E999", 270, BATCH),
+        ("years", short_years | {"old_first_year": 1900, "new_first_year": 1920}, "550304", "55063", 270, BATCH),
+        ("zeros", number("overpunch"), "0" * 32_000 + "A", "0" * 31_000 + "1" + "0" * 999 + "E-999", 1, 120),
+    ]:
+        names = [f"{n:03}" for n in range(width)]
+        define(job, {name: field for name in names})
+        for role, value in [("old", old), ("new", new)]:
+            timed(f"{role} {job}", lambda: send(role, job, count, lambda i: {"id": i} | dict.fromkeys(names, value)))
+        assert read(f"/jobs/{job}/days/{DAY}")["verdict"] == "clean"
+
+
 def longest_keys():
     define("keys", {})
     for role in ["old", "new"]:
@@ -173,7 +191,16 @@ def many_batches():
 
 server = start()
 try:
-    for step in [busy_day, judge_busy_day, wide_records, dense_batches, longest_keys, widest_jobs, many_batches]:
+    for step in [
+        busy_day,
+        judge_busy_day,
+        wide_records,
+        dense_batches,
+        dense_notations,
+        longest_keys,
+        widest_jobs,
+        many_batches,
+    ]:
         timed(step.__name__, step)
 
     scorecard = read("/scorecard")
