@@ -3,7 +3,8 @@
 // of the server's code.
 import json
 
-// An amount is in cents, a date is in days after 2028-02-27, and a name is a choice of `names`.
+// An amount is in cents, a date is in days after 27 February of a leap year, and a name is a choice
+// of `names`.
 pub type Cell = blank | garbled | value(Small)
 pub type Small = Int where -2 <= it <= 2
 
@@ -13,16 +14,48 @@ pub data Row { is_old: Bool, key: Key, cells: Cells }
 
 const names: List<Text> = ["Ann", "ANN", "Bo", "bo", "Ann Lee"]
 
-pub fn Row.written(self) -> Text {
-  (amounts, dates) = if @is_old {
-    (["002-", "-001", "000", "001", "+02"], ["2028056", "2028057", "2028058", "2028059", "2028060"])
-  } else {
-    (
-      ["-0.02", "-.010", "0", "0.01", "0.02"],
-      ["25/02/2028", "26/02/2028", "27/02/2028", "28/02/2028", "29/02/2028"],
-    )
-  }
+// How a job's two systems write their amounts and dates.
+pub type Writing = plain | overpunch_and_exponent | cr_and_short_years
 
+// The `amount` and `due` of a job's definition.
+pub fn Writing.fields(self) -> Str {
+  match self {
+    :plain => `
+      "amount": {"type": "number", "old_places": 2},
+      "due": {"type": "date", "old_format": "YYYYDDD", "new_format": "DD/MM/YYYY"}
+      `
+    :overpunch_and_exponent => `
+      "amount": {"type": "number", "old_places": 2, "old_notation": "overpunch", "new_notation": "exponent"},
+      "due": {"type": "date", "old_format": "YYDDD", "old_first_year": 1928}
+      `
+    :cr_and_short_years => `
+      "amount": {"type": "number", "old_places": 2, "old_notation": "cr", "new_notation": "cr"},
+      "due": {"type": "date", "old_format": "YYDDD", "new_format": "YYMMDD",
+        "old_first_year": 1829, "new_first_year": 1900}
+      `
+  }
+}
+
+// These list the values from -2 to 2.
+table amounts_in(writing: Writing, is_old: Bool) -> [Str; 5] {
+  :plain                  | true  => ["002-", "-001", "000", "001", "+02"]
+  :plain                  | false => ["-0.02", "-.010", "0", "0.01", "0.02"]
+  :overpunch_and_exponent | true  => ["00K", "J", `00}`, "001", "0B"]
+  :overpunch_and_exponent | false => ["-2E-2", "-.1e-1", "0E-8", "0.01", "0.002E+1"]
+  :cr_and_short_years     | true  => ["002CR", "1 CR", "000CR", "001", "+02"]
+  :cr_and_short_years     | false => ["0.02 CR", "-.01", "0", "0.01", "0.02"]
+}
+
+table dates_in(writing: Writing, is_old: Bool) -> [Str; 5] {
+  :plain                  | true  => ["2028056", "2028057", "2028058", "2028059", "2028060"]
+  :plain                  | false => ["25/02/2028", "26/02/2028", "27/02/2028", "28/02/2028", "29/02/2028"]
+  _                       | true  => ["28056", "28057", "28058", "28059", "28060"]
+  :overpunch_and_exponent | false => ["1928-02-25", "1928-02-26", "1928-02-27", "1928-02-28", "1928-02-29"]
+  :cr_and_short_years     | false => ["280225", "280226", "280227", "280228", "280229"]
+}
+
+pub fn Row.written(self, writing: Writing) -> Text {
+  (amounts, dates) = (amounts_in(writing, @is_old), dates_in(writing, @is_old))
   padding = if @is_old { " \0" } else { "" }
   var record = json.object()
     .put("branch", "{if @key.is_north { "N" } else { "N1" }}{padding}")

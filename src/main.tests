@@ -4,7 +4,7 @@ import tasks
 import server/access_test { Customer }
 import server/request_search
 import server/scenarios { Reply, TestClient, anonymous, as_user, checkpoint, kill, start, wait }
-import ./field_model { Cells, Found, Key, Row }
+import ./field_model { Cells, Found, Key, Row, Writing }
 import ./model { Account, Cents, DayOfMonth, Model, Sent }
 
 const token_settings: List<Text> = [
@@ -1046,12 +1046,10 @@ test "the server agrees with a plain model after every step" (steps: Steps) with
   })
 }
 
-const two_part_job = `
-  {"key": ["branch", "account"], "clean_days_needed": 1, "fields": {
-    "account": {"type": "code"},
-    "amount": {"type": "number", "old_places": 2},
-    "due": {"type": "date", "old_format": "YYYYDDD", "new_format": "DD/MM/YYYY"}}}
-  `
+fn two_part_job(writing: Writing) -> Text {
+  fields = `"account": {"type": "code"}, ` + writing.fields()
+  `{"key": ["branch", "account"], "clean_days_needed": 1, "fields": {` + fields + "}}"
+}
 
 // What analysts do about a difference that was drawn, so that tolerances are often at their limit.
 type Response = ignore | accept_it | accept_less | accept_and_withdraw
@@ -1133,6 +1131,7 @@ test "two jobs compare and group as a plain model does, whatever the order and t
   all_partners: AllPartners,
   strays: Strays,
   batch_size: BatchSize,
+  writings: [Writing; 2],
 ) with scenarios {
   set_time_limit(5m)
   var rows = List<Row>()
@@ -1146,12 +1145,12 @@ test "two jobs compare and group as a plain model does, whatever the order and t
   with_server(() => {
     var allowed = List.filled(2, List<Found>())
     for number, job in ["/jobs/fee", "/jobs/fees"] {
-      expect analyst().put(job, two_part_job).status() == 201
+      expect analyst().put(job, two_part_job(writings[number])).status() == 201
       day = "{job}/days/2027-02-01"
       (order, size) = if number == 0 { (rows, batch_size) } else { (rows.reversed(), 100) }
       for batch in order.chunks(size) {
         for is_old in [number == 0, number != 0] {
-          own = batch.filter(row => row.is_old == is_old).map(row => row.written())
+          own = batch.filter(row => row.is_old == is_old).map(row => row.written(writings[number]))
           if not own.is_empty() { send(system_for(is_old), day, own) }
         }
       }
