@@ -101,6 +101,25 @@ pub fn Field.normalize(self, side: Side, sent: Str) -> Value {
   }
 }
 
+// One system's settings never change how the other's values are read.
+pub proof fn reads_by_own_settings(side: Side, a: Field, b: Field, sent: Str) {
+  claim if is_same_for(side, a, b) { a.normalize(side, sent) == b.normalize(side, sent) }
+}
+
+spec fn is_same_for(side: Side, first: Field, second: Field) -> Bool {
+  match (side, first, second) {
+    (:legacy, :number(a), :number(b)) =>
+      a.old_places == b.old_places and a.old_notation == b.old_notation
+    (:replacement, :number(a), :number(b)) =>
+      a.new_places == b.new_places and a.new_notation == b.new_notation
+    (:legacy, :date(a), :date(b)) =>
+      a.old_format == b.old_format and a.old_first_year == b.old_first_year
+    (:replacement, :date(a), :date(b)) =>
+      a.new_format == b.new_format and a.new_first_year == b.new_first_year
+    else => first == second
+  }
+}
+
 fn read_number(text: Str, places: Places, written_in: Notation) -> Value {
   if written_in.read(text, places) is some(parsed) { return :number(parsed) }
 

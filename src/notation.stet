@@ -3,8 +3,12 @@ import ./number { Number, Places }
 
 pub type Notation = plain | overpunch | cr | exponent
 
-// Each notation reads all that `plain` does, and as the same number.
 pub fn Notation.read(self, text: Str, implied_places: Places) -> Number? {
+  // Each notation reads all that `plain` does, as the same number, and `plain` never guesses.
+  claim if self is :plain or number.parse(text, implied_places) is not none {
+    result == number.parse(text, implied_places)
+  }
+
   if number.parse(text, implied_places) is some(plain) { return plain }
 
   match self {
