@@ -32,7 +32,7 @@ None.
 - A record that's missing its partner makes the day unclean once the other system has closed.
 - A job keeps its run, and may be ready, while its newest day is open. An open day before that breaks the run.
 - A day later than tomorrow, in UTC, is refused.
-- A job's key and fields are fixed once a system has reported on it, and so is the order that its fields are shown in. Spelling out a default is no change. To change them, define a job with a new name. The clean days that it needs can always be changed.
+- A job's key and fields are fixed once a system has reported on it, and so is the order that its fields are shown in. To change them, define a job with a new name. Spelling out a default is no change. The clean days that it needs can always be changed.
 - A job's definition may have up to 1.25 MiB as it's shown, with its defaults spelled out. Any that's sent in 256 KiB fits.
 - Nothing is ever deleted, including a job. A withdrawn tolerance stays in the list.
 - A pair shows at most five of each system's records, along with how many there are.
