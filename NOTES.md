@@ -4,21 +4,27 @@
 None.
 
 ## What must always hold
-1. Every record that we were thanked for is counted once, as matched, different, duplicated or missing its partner, and those counts add up to what each system sent.
+1. Every record that we were thanked for is counted exactly once: as matched, different, duplicated or missing its partner if it's of its system's current attempt, and otherwise as set aside. Those counts add up to what each system sent.
 2. Records only match if they say the same thing. Padding and formats neither make a difference nor hide one: two readable amounts or dates match exactly when they mean the same, however each system writes them, and nothing is rounded.
 3. A day is clean only when both closing counts are met and no unaccepted difference remains.
 4. A tolerated difference is never counted as a match, and is tolerated only as far as an analyst said.
 5. A job is ready to move only after enough clean days in a row.
-6. Each system speaks only for itself and can't see the other's output, and only an analyst decides what's acceptable.
+6. Each system speaks only for itself and can't see the other's output, and only an analyst decides what's acceptable or orders a rerun. One system's reruns never change the replies that the other gets.
 7. The order in which records arrive never changes the result.
 8. A notation or a century is never guessed from the data, and one system's setting never changes how the other's values are read.
+9. A day's verdict, counts, groups and pairs are just what they'd be if only each system's current attempt had been sent.
+10. Ordering a rerun never lengthens a run or makes a job ready, and the new system earns a clean day only on its first attempt.
+11. An order for a rerun takes effect wholly or not at all. It's never withdrawn, and the report from just before it never changes.
 
 ## Other rules that a user would notice
 - A day that both systems close with 0 neither counts toward a run nor breaks it. A calendar day that nobody reported breaks it, so weekends and holidays need closing counts of 0.
 - A run is counted back from the latest day that either system reported, and not from today. If both go silent, it stays as it was.
 - Accepting a difference cleans earlier days too, and withdrawing that makes them unclean again.
 - Only a difference in a field can be accepted, and never a duplicate or a missing partner.
-- A system can't correct a day. Records are never replaced or removed, and the first closing count stands. A rerun shows up as duplicates, and so does a retry that comes over a day late.
+- A system can't correct a day unless an analyst orders a rerun. Records are never replaced or removed, and within an attempt the first closing count stands. Sending a day again in the same attempt shows up as duplicates, and so does a retry that comes over a day late, unless its attempt has been set aside and it gets `wrong_attempt`.
+- `wrong_attempt` comes before `already_closed`. A closing count of 0 is something to rerun.
+- A day that ends up idle after a rerun is like any idle day, whatever was set aside. Its reruns are counted in the run's `reruns`.
+- The list of reruns gets 404 for an unknown job or an unreported day.
 - If either system repeats a key, all of that key's records are duplicated, including the other system's single one.
 - A missing field, a null, padding alone and a date of zeros are all blank, and so match each other. Blank isn't the number 0.
 - A record has to name each field of the key, or its batch is refused. The value may be blank.
@@ -30,7 +36,7 @@ None.
 - `letter_case` only covers A to Z. Other letters that differ in case are a `text` difference.
 - Records that come after a closing count are still taken. The day is unclean for as long as the count isn't exactly met.
 - A record that's missing its partner makes the day unclean once the other system has closed.
-- A job keeps its run, and may be ready, while its newest day is open. An open day before that breaks the run.
+- A job keeps its run, and may be ready, while its newest day is open, unless that day has a rerun. An open day before that breaks the run.
 - A day later than tomorrow, in UTC, is refused.
 - A job's key and fields are fixed once a system has reported on it, and so is the order that its fields are shown in. To change them, define a job with a new name. Spelling out a default is no change. The clean days that it needs can always be changed.
 - A job's definition may have up to 1.25 MiB as it's shown, with its defaults spelled out. Any that's sent in 256 KiB fits.
