@@ -1,11 +1,15 @@
 // One job's business day, and whether it's clean.
+import ./attempt { Attempts, SetAside }
 import ./side { Side }
 import ./tally { Tally }
 
+// The tally and the closing counts are of the current attempts alone.
 pub data Day {
   tally: Tally = Tally.new(),
   legacy_closing: Size? = none,
   replacement_closing: Size? = none,
+  attempts: Attempts = Attempts {},
+  set_aside: SetAside = SetAside {},
 }
 
 // - `open`: nothing is wrong so far, but a system has yet to close.

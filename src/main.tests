@@ -229,6 +229,39 @@ test "the first closing count stands" with scenarios {
   })
 }
 
+fn post_in(attempt: Int, system: TestClient, day: Str, records: [Text]) -> Reply {
+  system.post("{day}/records", "\{\"attempt\":{attempt},\"records\":[{records.join(",")}]}")
+}
+
+fn close_in(attempt: Int, system: TestClient, day: Str, count: Int) -> Reply {
+  system.post("{day}/close", json.object().put("attempt", attempt).put("count", count).finish())
+}
+
+fn attempt_and_set_aside(day: Str, side: Str) -> (Int, Int) {
+  report = manager().get(day)
+  (report.int_at("{side}.attempt"), report.int_at("{side}.set_aside"))
+}
+
+fn expect_wrong_attempt(reply: Reply, current: Int) {
+  expect reply.status() == 409 and reply.contains("wrong_attempt")
+  expect reply.contains("current attempt at that day is {current}")
+}
+
+test "a day begins with each system's first attempt, and no other is taken" with scenarios {
+  with_job(() => {
+    record = `{"account":"1"}`
+    expect_wrong_attempt(post_in(2, new_system(), first_day, [record]), current: 1)
+    expect_wrong_attempt(close_in(2, old_system(), first_day, 1), current: 1)
+    expect post_in(0, new_system(), first_day, [record]).status() == 400
+    expect close_in(0, old_system(), first_day, 1).status() == 400
+    expect manager().get("/jobs/interest/days").int_at("items.size") == 0
+
+    expect post_in(1, new_system(), first_day, [record]).body == `{"received":1}`
+    expect close_in(1, old_system(), first_day, 1).body == `{"received":0}`
+    for side in ["old", "new"] { expect attempt_and_set_aside(first_day, side) == (1, 0) }
+  })
+}
+
 // A job whose key is `id`, and whose other field is `v`.
 fn job_with(v: Str, id: Str = `{"type":"text"}`) -> Text {
   "\{\"key\":[\"id\"],\"clean_days_needed\":1,\"fields\":\{\"id\":{id},\"v\":{v}}}"

@@ -22,7 +22,7 @@ pub fn add_routes(edit router: http.Router<Text>) {
   router.read("GET /jobs/:job/days/:day", show_day)
 }
 
-data SideReport { closing_count: Size?, counts: format.Flat<Counts> }
+data SideReport { attempt: Int, set_aside: Size, closing_count: Size?, counts: format.Flat<Counts> }
 SideReport is Json { writes_null = true }
 
 // `tolerated` and `unaccepted` add up to either side's `different`.
@@ -128,6 +128,8 @@ fn report_counts(date: Date, day: Day, tolerated: Size) -> DayReport {
 
 fn report_side(day: Day, side: Side) -> SideReport {
   SideReport {
+    attempt: day.attempts.of(side),
+    set_aside: day.set_aside.of(side),
     closing_count: day.closing_count(side),
     counts: format.Flat { value: day.tally.of(side) },
   }

@@ -5,6 +5,7 @@ import time { Date }
 import server/http { Request, Response }
 import server/verbs { Verbs }
 import ./access { System }
+import ./attempt { Attempt }
 import ./day { Day }
 import ./intake { Keyed }
 import ./job { JobName }
@@ -27,9 +28,9 @@ pub fn add_routes(edit router: http.Router<Text>) {
 // Values are raw, so that a JSON number keeps its exact digits.
 type SentRecord = Map<FieldName, RawJson> where it.size <= 500
 type SentRecords = List<SentRecord> where 1 <= it.size <= 1_000
-data Batch is Json { records: SentRecords }
+data Batch is Json { records: SentRecords, attempt: Attempt = 1 }
 
-// How many records the caller has sent for the day so far.
+// How many records the caller has sent so far in its current attempt at the day.
 data Receipt is Json { received: Size }
 
 fn post_records(
@@ -45,6 +46,7 @@ fn post_records(
   database.write(request, system.caller, (state, tx) => {
     layout = error.found(state.jobs.get(job)).layout
     check_has_begun(day, tx.now)
+    check_is_current(batch.attempt, state.days.get((job, day)) else Day {}, system.side)
     var keyed = List<Keyed>()
     for at, record in records { keyed.push(with_key(record, layout, system.side, at)) }
 
@@ -53,7 +55,7 @@ fn post_records(
   })
 }
 
-data Closing is Json { count: Size }
+data Closing is Json { count: Size, attempt: Attempt = 1 }
 
 // The count is taken even if it isn't met, and so are records that come after it. Refusing either
 // would hide the very fault that the count is there to show.
@@ -62,6 +64,7 @@ fn close(system: System, request: Request, job: JobName, day: Date, closing: Clo
     _ = error.found(state.jobs.get(job))
     check_has_begun(day, tx.now)
     var saved = state.days.get((job, day)) else Day {}
+    check_is_current(closing.attempt, saved, system.side)
     if not saved.close(system.side, closing.count) {
       fail error.conflict("you closed that day with another count", code: "already_closed")
     }
@@ -75,6 +78,16 @@ fn close(system: System, request: Request, job: JobName, day: Date, closing: Clo
 // is allowed, since it has already begun east of UTC.
 fn check_has_begun(day: Date, now: Moment) {
   error.check(day <= time.date(now + 24h), "that day hasn't begun", code: "future_day")
+}
+
+// This keeps a straggler from a failed attempt out of the next one.
+fn check_is_current(attempt: Attempt, day: Day, sender: Side) {
+  claim succeeds == (attempt == day.attempts.of(sender))
+
+  current = day.attempts.of(sender)
+  if attempt != current {
+    fail error.conflict("your current attempt at that day is {current}", code: "wrong_attempt")
+  }
 }
 
 fn read_record(sent: SentRecord, at: Int) -> Record {

@@ -1,0 +1,17 @@
+// A system sends a day in attempts. Only its current one counts, and a rerun begins the next.
+import ./side { Side }
+
+pub type Attempt = Int where it >= 1
+
+pub data Attempts { legacy: Attempt = 1, replacement: Attempt = 1 }
+
+pub fn Attempts.of(self, side: Side) -> Attempt {
+  if side is :legacy { @legacy } else { @replacement }
+}
+
+// How many records each system sent in its earlier attempts.
+pub data SetAside { legacy: Size = 0, replacement: Size = 0 }
+
+pub fn SetAside.of(self, side: Side) -> Size {
+  if side is :legacy { @legacy } else { @replacement }
+}
