@@ -9,6 +9,9 @@ pub fn Attempts.of(self, side: Side) -> Attempt {
   if side is :legacy { @legacy } else { @replacement }
 }
 
+// How many reruns a day has had by these attempts.
+pub fn Attempts.reruns(self) -> Int { (@legacy - 1) + (@replacement - 1) }
+
 // How many records each system sent in its earlier attempts.
 pub data SetAside { legacy: Size = 0, replacement: Size = 0 }
 

@@ -775,7 +775,7 @@ test "a run shows how much of it is tolerated, and ends if that's withdrawn" wit
 
     id = accept("amount", "amount", "0.01")
     expect manager().get("/scorecard").json_at("items.0.run")
-      == `{"clean_days":3,"first_day":"2027-02-01","last_day":"2027-02-03","matched":2,"tolerated":1}`
+      == `{"clean_days":3,"first_day":"2027-02-01","last_day":"2027-02-03","matched":2,"tolerated":1,"reruns":0}`
 
     expect analyst().delete("{tolerances}/{id}").status() == 200
     expect run_and_readiness() == (1, false)

@@ -43,7 +43,15 @@ DayReport is Json {
 }
 
 // `matched` and `tolerated` are pairs, on the run's clean days.
-data RunReport { clean_days: Size, first_day: Date?, last_day: Date?, matched: Int, tolerated: Int }
+data RunReport {
+  clean_days: Size,
+  first_day: Date?,
+  last_day: Date?,
+  matched: Int,
+  tolerated: Int,
+  reruns: Int,
+}
+
 RunReport is Json { writes_null = true }
 
 data JobReport {
@@ -103,6 +111,7 @@ fn report_job(state: State, name: Str, job: Job) -> JobReport {
       last_day: clean.first()?.date,
       matched: clean.sum(day => day.matched),
       tolerated: clean.sum(day => day.tolerated),
+      reruns: run.reruns(days),
     },
     latest,
   }

@@ -155,7 +155,14 @@ pub fn recent_days(state: State, job: Str, tolerances: [Tolerance]) -> List<Scor
     (at, day) = (row.key(), row.value())
     tolerated = tolerated_pairs(state, at, day, tolerances)
     verdict = day.verdict(tolerated)
-    days.push(Scored { date: at.1, verdict, matched: day.tally.legacy.matched, tolerated })
+    days.push(Scored {
+      date: at.1,
+      verdict,
+      attempts: day.attempts,
+      matched: day.tally.legacy.matched,
+      tolerated,
+    })
+
     if verdict is :unclean { break }
   }
 
@@ -170,6 +177,7 @@ spec fn is_newest_first(days: [Scored]) -> Bool {
 spec fn is_judged(state: State, job: Text, scored: Scored, tolerances: [Tolerance]) -> Bool {
   day = state.days.row((job, scored.date)) else return false
   scored.matched == day.tally.legacy.matched
+    and scored.attempts == day.attempts
     and scored.tolerated <= day.tally.legacy.different
     and scored.verdict == day.verdict(scored.tolerated)
     and if valid.is_valid(state) {
