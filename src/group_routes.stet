@@ -9,7 +9,7 @@ import ./job { JobName }
 import ./paging { PageSize }
 import ./pattern { Feature, Pattern }
 import ./scoring
-import ./state { database, DayKey, State }
+import ./state { current_round, database, RoundKey, State }
 import ./tolerance { Tolerance }
 
 pub fn add_routes(edit router: http.Router<Text>) {
@@ -33,24 +33,21 @@ data Groups is Json { groups: List<GroupReport>, total: Size }
 
 fn list_groups(_: Reader, request: Request, job: JobName, day: Date, ranks: Ranks) -> Groups {
   database.read(request, state => {
-    _ = error.found(state.days.get((job, day)))
-    var counts = count_groups(state, (job, day), scoring.tolerances_in_force(state, job))
+    round = current_round((job, day), error.found(state.days.get((job, day))))
+    var counts = count_groups(state, round, scoring.tolerances_in_force(state, job))
     counts.sort_by_int(group => -group.pairs)
     shown = counts[min(ranks.skip, counts.size)..].first_items(ranks.limit)
-    Groups {
-      groups: shown.map(group => report_group(state, (job, day), group)),
-      total: counts.size,
-    }
+    Groups { groups: shown.map(group => report_group(state, round, group)), total: counts.size }
   })
 }
 
 // A group's patterns are next to each other in the table.
-fn count_groups(state: State, at: DayKey, tolerances: [Tolerance]) -> List<GroupCount> {
+fn count_groups(state: State, at: RoundKey, tolerances: [Tolerance]) -> List<GroupCount> {
   proved require scoring.are_in_force(state, at.0, tolerances)
 
   var counts = List<GroupCount>()
   for row in state.patterns.all().under(at) {
-    (_, _, id, _) = row.key()
+    (_, _, _, id, _) = row.key()
     if counts.last()?.id != id { counts.push(GroupCount { id }) }
     Pattern { differences, pairs } = row.value()
     edit group = counts[counts.size - 1]
@@ -61,9 +58,9 @@ fn count_groups(state: State, at: DayKey, tolerances: [Tolerance]) -> List<Group
   counts
 }
 
-fn report_group(state: State, at: DayKey, group: GroupCount) -> GroupReport {
-  (job, date) = at
-  [example] = state.patterns.all().under((job, date, group.id)).limit(1).values()
+fn report_group(state: State, at: RoundKey, group: GroupCount) -> GroupReport {
+  (job, date, round) = at
+  [example] = state.patterns.all().under((job, date, round, group.id)).limit(1).values()
     else panic("a group has a pattern")
   GroupReport {
     id: group.id,

@@ -1,10 +1,11 @@
 // Saves a system's records, and pairs each one as it arrives.
+import ./attempt { Attempts }
 import ./day { Day }
 import ./layout { Layout, Record }
 import ./pair
 import ./pattern { Pattern, PatternId }
 import ./side { Side }
-import ./state { DayKey, PairKey, PairRow, PatternKey, State }
+import ./state { current_round, DayKey, PairKey, PairRow, PatternKey, RoundKey, State }
 import ./valid
 import ./widest as widest_differences { Widest }
 
@@ -41,10 +42,10 @@ pub fn add_records(
     add_record(edit state, at, layout, sender, keyed, edit day, edit widest)
   }
 
-  widest.save(edit state, at)
+  widest.save(edit state, current_round(at, day))
   proof {
     if valid.is_valid(old state) {
-      widest_differences.stays_covered(old state, state, at, widest)
+      widest_differences.stays_covered(old state, state, current_round(at, day), widest)
     }
   }
 
@@ -62,6 +63,7 @@ fn add_record(
   edit widest: Widest,
 ) {
   claim day.tally.of(sender).received == (old day).tally.of(sender).received + 1
+  claim day.attempts == (old day).attempts
   claim identical(state.days, old state.days) and identical(state.jobs, old state.jobs)
   claim if valid.is_valid_given(old state, state.days.contents().with_entry(at, old day))
       and is_layout_of(old state, at.0, layout) {
@@ -69,7 +71,11 @@ fn add_record(
   }
 
   claim identical(state.widest, old state.widest) and widest.covers_all_of(old widest)
-  claim widest.covers_new((old state).patterns.contents(), state.patterns.contents(), at)
+  claim widest.covers_new(
+    (old state).patterns.contents(),
+    state.patterns.contents(),
+    current_round(at, day),
+  )
 
   (job, date) = at
   Keyed { key, record } = keyed
@@ -77,17 +83,21 @@ fn add_record(
   state.records.insert((job, date, key, sender.name, pair.records(before?.pair, sender)), record)
 
   // A pair that was different has just become duplicated.
-  if before?.pattern is some(id) { leave_pattern(edit state, at, id) }
+  if before?.pattern is some(id) { leave_pattern(edit state, current_round(at, day), id) }
 
   is_partner = pair.awaits(before?.pair, sender)
   joined = if is_partner {
-    join_pattern(edit state, (job, date, key), layout, edit widest)
+    join_pattern(edit state, (job, date, key), day.attempts, layout, edit widest)
   } else {
     none
   }
 
   after = day.tally.add_record(before?.pair, sender, differs: joined is not none)
-  state.pairs.put((job, date, key), PairRow { pair: after, pattern: joined })
+  state.pairs.put((job, date, key), PairRow {
+    pair: after,
+    pattern: joined,
+    attempts: day.attempts,
+  })
 
   spec was = old state
   spec at_key: PairKey = (job, date, key)
@@ -118,13 +128,19 @@ spec fn is_layout_of(state: State, job: Str, layout: Layout) -> Bool {
 }
 
 // Compares two partners, and counts them in their pattern. Returns none if they match.
-fn join_pattern(edit state: State, at: PairKey, layout: Layout, edit widest: Widest) -> PatternId? {
+fn join_pattern(
+  edit state: State,
+  at: PairKey,
+  attempts: Attempts,
+  layout: Layout,
+  edit widest: Widest,
+) -> PatternId? {
   claim identical(state, State { ..old state, patterns: state.patterns })
   claim valid.moves_pair(
     (old state).patterns.contents(),
     state.patterns.contents(),
     none,
-    if result is some(id) { (at.0, at.1, id.group, id.gaps) } else { none },
+    if result is some(id) { (at.0, at.1, attempts.reruns(), id.group, id.gaps) } else { none },
   )
   claim if is_layout_of(state, at.0, layout) {
     valid.is_compared(
@@ -132,38 +148,47 @@ fn join_pattern(edit state: State, at: PairKey, layout: Layout, edit widest: Wid
       state.records.contents(),
       state.patterns.contents(),
       at,
-      PairRow { pair: if result is none { :matched } else { :different }, pattern: result },
+      PairRow {
+        pair: if result is none { :matched } else { :different },
+        pattern: result,
+        attempts,
+      },
     )
   }
 
   claim widest.covers_all_of(old widest)
-  claim widest.covers_new((old state).patterns.contents(), state.patterns.contents(), (at.0, at.1))
+  claim widest.covers_new(
+    (old state).patterns.contents(),
+    state.patterns.contents(),
+    (at.0, at.1, attempts.reruns()),
+  )
 
   (job, date, _) = at
   differences = state.differences_at(at, layout)
   id = try pattern.id_of(differences)
   widest.add_all(differences)
 
-  row = state.patterns.get((job, date, id.group, id.gaps)) else Pattern { differences, pairs: 0 }
+  key: PatternKey = (job, date, attempts.reruns(), id.group, id.gaps)
+  row = state.patterns.get(key) else Pattern { differences, pairs: 0 }
   if row.differences != differences { panic("only pairs that differ alike share a pattern") }
-  state.patterns.put((job, date, id.group, id.gaps), Pattern { ..row, pairs: row.pairs + 1 })
+  state.patterns.put(key, Pattern { ..row, pairs: row.pairs + 1 })
   id
 }
 
-fn leave_pattern(edit state: State, at: DayKey, id: PatternId) {
+fn leave_pattern(edit state: State, at: RoundKey, id: PatternId) {
   claim identical(state, State { ..old state, patterns: state.patterns })
   claim valid.moves_pair(
     (old state).patterns.contents(),
     state.patterns.contents(),
-    (at.0, at.1, id.group, id.gaps),
+    (at.0, at.1, at.2, id.group, id.gaps),
     none,
   )
-  claim every key: PatternKey {
-    state.patterns.row(key) is none or (old state).patterns.row(key) is not none
+  claim every other: PatternKey {
+    state.patterns.row(other) is none or (old state).patterns.row(other) is not none
   }
 
-  (job, date) = at
-  row = state.patterns.get((job, date, id.group, id.gaps)) else panic("a pair's pattern is stored")
-  if row.pairs == 1 { return state.patterns.remove((job, date, id.group, id.gaps)) }
-  state.patterns.put((job, date, id.group, id.gaps), Pattern { ..row, pairs: row.pairs - 1 })
+  key: PatternKey = (at.0, at.1, at.2, id.group, id.gaps)
+  row = state.patterns.get(key) else panic("a pair's pattern is stored")
+  if row.pairs == 1 { return state.patterns.remove(key) }
+  state.patterns.put(key, Pattern { ..row, pairs: row.pairs - 1 })
 }

@@ -527,14 +527,14 @@ const loans_job = `
     "due": {"type": "date", "old_format": "YYMMDD"}}}
   `
 
-fn with_earlier_data(scene: fn()) {
-  paths = earlier_data.map(((name, _)) => "data/{name}")
-  files = List.filled_by(paths.size, at => (paths[at][..], earlier_data[at].1))
+fn with_data(saved: [(Str, [u8])], scene: fn()) {
+  paths = saved.map(((name, _)) => "data/{name}")
+  files = List.filled_by(paths.size, at => (paths[at][..], saved[at].1))
   scenarios.run(main, settings: token_settings, files: files, scene)
 }
 
 test "a job that an earlier release saved keeps its days, groups and pairs" with scenarios {
-  with_earlier_data(() => {
+  with_data(earlier_data, () => {
     expect verdict("/jobs/loans/days/2027-01-05") == "clean" and run_and_readiness() == (1, true)
 
     // The same records come out as they did then.
@@ -553,7 +553,7 @@ test "a job that an earlier release saved keeps its days, groups and pairs" with
 
 test "such a job can be defined again with its defaults spelled out, but not changed"
     with scenarios {
-  with_earlier_data(() => {
+  with_data(earlier_data, () => {
     spelled_out = loans_job
       .replace(`"old_places"`, `"old_notation": "plain", "old_places"`)
       .replace(`"old_format"`, `"old_first_year": 1969, "old_format"`)
@@ -569,6 +569,25 @@ test "such a job can be defined again with its defaults spelled out, but not cha
     }
 
     expect verdict("/jobs/loans/days/2027-01-05") == "clean"
+  })
+}
+
+// The release before reruns wrote these files, for a job whose key is `id` and whose `v` is a
+// number. On 2027-01-04, old sent 1, 1 and 2, and new sent 1, 2 and 2. On the 5th both sent 1, 2
+// and 3, and each `v` is 10, but for new's last two, which are 11 and 12. Every closing count is 3.
+const data_before_reruns = embed "../test/data_before_reruns/"
+
+fn january(date: Int) -> Text { "/jobs/interest/days/2027-01-{date.zero_pad(2)}" }
+
+test "differences that were saved before reruns are still grouped and judged" with scenarios {
+  with_data(data_before_reruns, () => {
+    _ = accept("v", "amount", "1")
+    expect tolerated_and_unaccepted(january(5)) == (1, 1)
+    expect manager().get("{january(5)}/groups").int_at("groups.0.pairs") == 2
+
+    send(new_system(), january(5), [with_value(3, "10")])
+    expect tolerated_and_unaccepted(january(5)) == (1, 0)
+    expect manager().get("{january(5)}/groups").int_at("groups.0.pairs") == 1
   })
 }
 

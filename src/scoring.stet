@@ -2,7 +2,7 @@
 import ./day { Day }
 import ./pattern { Pattern }
 import ./run { Scored }
-import ./state { DayKey, FeatureKey, PatternKey, State }
+import ./state { current_round, DayKey, FeatureKey, PatternKey, RoundKey, State }
 import ./tolerance { Tolerance }
 import ./tolerated as by_pair
 import ./valid
@@ -48,12 +48,18 @@ spec fn standing(state: State, at: (Text, Text)) -> Tolerance? {
 pub fn tolerated_pairs(state: State, at: DayKey, day: Day, tolerances: [Tolerance]) -> Size {
   proved require are_in_force(state, at.0, tolerances)
   claim if valid.is_valid(state) and state.days.row(at) == day {
-    result == by_pair.count(state.pairs.contents(), state.patterns.contents(), at, tolerances)
+    result == by_pair.count(
+      state.pairs.contents(),
+      state.patterns.contents(),
+      current_round(at, day),
+      tolerances,
+    )
   }
 
+  round = current_round(at, day)
   if tolerances.is_empty() {
     proof {
-      if valid.is_valid(state) { by_pair.none_without_tolerances(state, at, tolerances) }
+      if valid.is_valid(state) { by_pair.none_without_tolerances(state, round, tolerances) }
     }
 
     return 0
@@ -61,24 +67,25 @@ pub fn tolerated_pairs(state: State, at: DayKey, day: Day, tolerances: [Toleranc
 
   // A day can have as many patterns as pairs, and a scorecard judges every day of every run. With
   // this test, a clean day's patterns are never read.
-  if tolerates_widest(state, at, tolerances) {
+  if tolerates_widest(state, round, tolerances) {
     proof {
-      if valid.is_valid(state) { by_pair.all_within_widest(state, at, tolerances) }
+      if valid.is_valid(state) and state.days.row(at) == day {
+        by_pair.all_within_widest(state, at, day, tolerances)
+      }
     }
 
     return day.tally.legacy.different
   }
 
-  count_by_pattern(state, at, tolerances)
+  count_by_pattern(state, round, tolerances)
 }
 
-fn tolerates_widest(state: State, at: DayKey, tolerances: [Tolerance]) -> Bool {
+fn tolerates_widest(state: State, at: RoundKey, tolerances: [Tolerance]) -> Bool {
   claim if result { by_pair.accepts_widest(state, at, tolerances) }
 
   for row in state.widest.all().under(at) {
     invariant every key: FeatureKey {
-      if key.0 == at.0
-          and key.1 == at.1
+      if valid.round_of(key) == at
           and not _rest.rows_left().has(key)
           and state.widest.row(key) is some(found) {
         tolerance.accepts(tolerances, [found])
@@ -91,7 +98,7 @@ fn tolerates_widest(state: State, at: DayKey, tolerances: [Tolerance]) -> Bool {
   true
 }
 
-fn count_by_pattern(state: State, at: DayKey, tolerances: [Tolerance]) -> Size {
+fn count_by_pattern(state: State, at: RoundKey, tolerances: [Tolerance]) -> Size {
   spec all_pairs = state.pairs.contents()
   claim if valid.patterns_are_counted(all_pairs, state.patterns.contents()) {
     result == by_pair.count(all_pairs, state.patterns.contents(), at, tolerances)
@@ -101,7 +108,7 @@ fn count_by_pattern(state: State, at: DayKey, tolerances: [Tolerance]) -> Size {
   spec var done = SpecMap<PatternKey, Pattern>()
   for row in state.patterns.all().under(at) {
     invariant every id: PatternKey {
-      if id.0 == at.0 and id.1 == at.1 {
+      if valid.round_of(id) == at {
         identical(
           done.get(id),
           if _rest.rows_left().has(id) { none } else { state.patterns.row(id) },
@@ -184,7 +191,7 @@ spec fn is_judged(state: State, job: Text, scored: Scored, tolerances: [Toleranc
       scored.tolerated == by_pair.count(
         state.pairs.contents(),
         state.patterns.contents(),
-        (job, scored.date),
+        current_round((job, scored.date), day),
         tolerances,
       )
     }

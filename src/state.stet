@@ -3,6 +3,7 @@ import time { Date }
 import server/saved_state { Tx }
 import server/store { Index, OnDisk, Table }
 import ./access { Role }
+import ./attempt { Attempts }
 import ./day { Day }
 import ./difference { Difference }
 import ./job { Job }
@@ -22,14 +23,21 @@ pub type PairKey = (Text, Date, Text)
 // Those, the name of the sender's Side, and how many records it had already sent under that key.
 pub type RecordKey = (Text, Date, Text, Text, Int)
 
-// A job's name, a business day, and the two parts of a PatternId.
-pub type PatternKey = (Text, Date, Text, Text)
+// A job's name, a business day, and how many reruns it has had. A rerun parts all of a day's
+// partners, so it begins a round that has no patterns. Those of earlier rounds aren't read again.
+pub type RoundKey = (Text, Date, Int)
 
-// A job's name, a business day, a field and the name of a Kind. Under it, `widest` has the widest
-// such difference that the day has ever had, even if its pair has since been duplicated.
-pub type FeatureKey = (Text, Date, Text, Text)
+// Those, and the two parts of a PatternId.
+pub type PatternKey = (Text, Date, Int, Text, Text)
 
-pub data PairRow { pair: Pair, pattern: PatternId? }
+// A RoundKey's parts, a field and the name of a Kind. Under it, `widest` has the widest such
+// difference that the round has ever had, even if its pair has since been duplicated.
+pub type FeatureKey = (Text, Date, Int, Text, Text)
+
+pub fn current_round(at: DayKey, day: Day) -> RoundKey { (at.0, at.1, day.attempts.reruns()) }
+
+// `attempts` is as the day's were when the key's latest record came.
+pub data PairRow { pair: Pair, pattern: PatternId?, attempts: Attempts = Attempts {} }
   where (pair is :different) == (pattern is not none)
 
 // Each begins with a job's name and a business day.
@@ -53,7 +61,14 @@ pub type State {
   pub records: Table<RecordKey, Record, OnDisk> = Table(),
 }
 
-pub State is store.Tables
+pub State is store.Tables {
+  patterns as store.key_version(2, by: in_first_round)
+  widest as store.key_version(2, by: in_first_round)
+}
+
+fn in_first_round(key: (Text, Date, Text, Text)) -> (Text, Date, Int, Text, Text)? {
+  (key.0, key.1, 0, key.2, key.3)
+}
 
 pub const database = saved_state.Database<State>.new()
 

@@ -1,16 +1,18 @@
 // What a day's count of tolerated pairs means, pair by pair. src/scoring.stet gets the same count
 // from `widest` or from the patterns, and these lemmas say why. None of this runs.
+import ./day { Day }
 import ./pattern { Pattern }
 import ./row_totals
-import ./state { DayKey, FeatureKey, PairKey, PairRow, PatternKey, State }
+import ./state { current_round, DayKey, FeatureKey, PairKey, PairRow, PatternKey, RoundKey, State }
 import ./tolerance { Tolerance, accepts }
-import ./valid { pattern_key }
+import ./valid { pattern_key, round_of }
 
-// How many of the day's pairs are in one of these patterns, with differences that are all accepted.
+// How many of the round's pairs are in one of these patterns, with differences that are all
+// accepted.
 pub spec fn count(
   pairs: SpecMap<PairKey, PairRow>,
   patterns: SpecMap<PatternKey, Pattern>,
-  at: DayKey,
+  at: RoundKey,
   tolerances: [Tolerance],
 ) -> Int {
   opaque
@@ -21,13 +23,12 @@ spec fn share(
   key: PairKey,
   row: PairRow,
   patterns: SpecMap<PatternKey, Pattern>,
-  at: DayKey,
+  at: RoundKey,
   tolerances: [Tolerance],
 ) -> Int {
   Int(
-    key.0 == at.0
-      and key.1 == at.1
-      and pattern_key(key, row) is some(id)
+    pattern_key(key, row) is some(id)
+      and round_of(id) == at
       and patterns.get(id) is some(pattern)
       and accepts(tolerances, pattern.differences)
   )
@@ -42,7 +43,7 @@ proof fn pairs_have_patterns(state: State) {
   }
 }
 
-pub proof fn none_without_tolerances(state: State, at: DayKey, tolerances: [Tolerance]) {
+pub proof fn none_without_tolerances(state: State, at: RoundKey, tolerances: [Tolerance]) {
   require valid.is_valid(state) and tolerances.is_empty()
   claim count(state.pairs.contents(), state.patterns.contents(), at, tolerances) == 0
 
@@ -53,25 +54,27 @@ pub proof fn none_without_tolerances(state: State, at: DayKey, tolerances: [Tole
   )
 }
 
-pub spec fn accepts_widest(state: State, at: DayKey, tolerances: [Tolerance]) -> Bool {
+pub spec fn accepts_widest(state: State, at: RoundKey, tolerances: [Tolerance]) -> Bool {
   every key: FeatureKey {
-    if key.0 == at.0 and key.1 == at.1 and state.widest.row(key) is some(found) {
-      accepts(tolerances, [found])
-    }
+    if round_of(key) == at and state.widest.row(key) is some(found) { accepts(tolerances, [found]) }
   }
 }
 
-pub proof fn all_within_widest(state: State, at: DayKey, tolerances: [Tolerance]) {
-  require valid.is_valid(state) and accepts_widest(state, at, tolerances)
+pub proof fn all_within_widest(state: State, date: DayKey, day: Day, tolerances: [Tolerance]) {
+  spec at = current_round(date, day)
+
+  require valid.is_valid(state) and state.days.row(date) == day
+  require accepts_widest(state, at, tolerances)
+
   claim count(state.pairs.contents(), state.patterns.contents(), at, tolerances)
-    == valid.counted(state.days.row(at), :legacy, :different)
+    == day.tally.legacy.different
 
   prove every id: PatternKey {
-    if id.0 == at.0 and id.1 == at.1 and state.patterns.row(id) is some(pattern) {
+    if round_of(id) == at and state.patterns.row(id) is some(pattern) {
       accepts(tolerances, pattern.differences)
     }
   } by {
-    if id.0 == at.0 and id.1 == at.1 and state.patterns.row(id) is some(pattern) {
+    if round_of(id) == at and state.patterns.row(id) is some(pattern) {
       prove every found in pattern.differences {
         valid.is_saved(state.widest.contents(), at, found)
       }
@@ -83,10 +86,10 @@ pub proof fn all_within_widest(state: State, at: DayKey, tolerances: [Tolerance]
   row_totals.same(
     state.pairs.contents(),
     (key, row) => share(key, row, state.patterns.contents(), at, tolerances),
-    (key, row) => valid.share_of_day(key, row, at, :legacy, :different),
+    (key, row) => valid.share_of_day(key, row, date, :legacy, :different),
   )
   prove count(state.pairs.contents(), state.patterns.contents(), at, tolerances)
-    == valid.with_outcome(state.pairs.contents(), at, :legacy, :different)
+    == valid.with_outcome(state.pairs.contents(), date, :legacy, :different)
 }
 
 pub proof fn one_more_pattern(
@@ -94,10 +97,10 @@ pub proof fn one_more_pattern(
   done: SpecMap<PatternKey, Pattern>,
   id: PatternKey,
   pattern: Pattern,
-  at: DayKey,
+  at: RoundKey,
   tolerances: [Tolerance],
 ) {
-  require not done.has(id) and id.0 == at.0 and id.1 == at.1
+  require not done.has(id) and round_of(id) == at
   claim count(pairs, done.with_entry(id, pattern), at, tolerances)
     == count(pairs, done, at, tolerances)
       + if accepts(tolerances, pattern.differences) { valid.in_pattern(pairs, id) } else { 0 }
@@ -116,11 +119,11 @@ pub proof fn only_own_patterns(
   pairs: SpecMap<PairKey, PairRow>,
   a: SpecMap<PatternKey, Pattern>,
   b: SpecMap<PatternKey, Pattern>,
-  at: DayKey,
+  at: RoundKey,
   tolerances: [Tolerance],
 ) {
   require every id: PatternKey {
-    if id.0 == at.0 and id.1 == at.1 { identical(a.get(id), b.get(id)) }
+    if round_of(id) == at { identical(a.get(id), b.get(id)) }
   }
 
   claim count(pairs, a, at, tolerances) == count(pairs, b, at, tolerances)

@@ -8,7 +8,7 @@ import ./pair { Outcome }
 import ./pattern { Pattern }
 import ./row_totals
 import ./side { Side }
-import ./state { DayKey, FeatureKey, PairKey, PairRow, PatternKey, RecordKey, State }
+import ./state { DayKey, FeatureKey, PairKey, PairRow, PatternKey, RecordKey, RoundKey, State }
 import ./tally
 
 pub spec fn is_valid(state: State) -> Bool {
@@ -156,9 +156,13 @@ pub spec fn differ_by(
 }
 
 pub spec fn pattern_key(at: PairKey, row: PairRow?) -> PatternKey? {
-  id = try row?.pattern
-  (at.0, at.1, id.group, id.gaps)
+  found = try row
+  id = try found.pattern
+  (at.0, at.1, found.attempts.reruns(), id.group, id.gaps)
 }
+
+// A FeatureKey has the same parts, so this takes one of those too.
+pub spec fn round_of(at: PatternKey) -> RoundKey { (at.0, at.1, at.2) }
 
 // A pattern's count is of the pairs that are in it.
 pub spec fn patterns_are_counted(
@@ -194,7 +198,7 @@ pub proof fn patterns_hold_their_pairs(pairs: SpecMap<PairKey, PairRow>) {
   }
 }
 
-// No pattern has a difference that's wider than its day's widest of that field and kind.
+// No pattern has a difference that's wider than its round's widest of that field and kind.
 pub spec fn widest_covers(
   widest: SpecMap<FeatureKey, Difference>,
   patterns: SpecMap<PatternKey, Pattern>,
@@ -202,23 +206,23 @@ pub spec fn widest_covers(
   opaque
   is_by_key(widest) and every at: PatternKey {
     if patterns.get(at) is some(pattern) {
-      every found in pattern.differences { is_saved(widest, (at.0, at.1), found) }
+      every found in pattern.differences { is_saved(widest, round_of(at), found) }
     }
   }
 }
 
 pub spec fn is_by_key(widest: SpecMap<FeatureKey, Difference>) -> Bool {
   every at: FeatureKey {
-    if widest.get(at) is some(known) { known.field == at.2 and known.kind.name == at.3 }
+    if widest.get(at) is some(known) { known.field == at.3 and known.kind.name == at.4 }
   }
 }
 
 pub spec fn is_saved(
   widest: SpecMap<FeatureKey, Difference>,
-  at: DayKey,
+  at: RoundKey,
   found: Difference,
 ) -> Bool {
-  is_within(found, widest.get((at.0, at.1, found.field, found.kind.name)))
+  is_within(found, widest.get((at.0, at.1, at.2, found.field, found.kind.name)))
 }
 
 pub spec fn is_within(found: Difference, widest: Difference?) -> Bool {

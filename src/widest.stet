@@ -1,8 +1,8 @@
-// Each day's widest difference of each field and kind, by which a clean day is judged without
+// Each round's widest difference of each field and kind, by which a clean day is judged without
 // reading its patterns. A batch gathers its own, and saves them together at its end.
 import ./difference { Difference }
 import ./pattern { Feature, Pattern }
-import ./state { DayKey, FeatureKey, PatternKey, State }
+import ./state { FeatureKey, PatternKey, RoundKey, State }
 import ./valid { is_by_key, is_saved, is_within }
 
 pub type Widest { by_feature: Map<Feature, Difference> = Map() }
@@ -35,7 +35,7 @@ fn Widest.add(edit self, found: Difference) {
   if found.gap.units > known.gap.units { known.gap = found.gap }
 }
 
-pub fn Widest.save(self, edit state: State, at: DayKey) {
+pub fn Widest.save(self, edit state: State, at: RoundKey) {
   claim identical(state, State { ..old state, widest: state.widest })
   claim if is_by_key((old state).widest.contents()) {
     only_widens((old state).widest.contents(), state.widest.contents())
@@ -44,7 +44,7 @@ pub fn Widest.save(self, edit state: State, at: DayKey) {
       }
   }
 
-  (job, date) = at
+  (job, date, round) = at
   for _, found in @by_feature {
     invariant identical(state, State { ..old state, widest: state.widest })
     invariant if is_by_key((old state).widest.contents()) {
@@ -54,9 +54,9 @@ pub fn Widest.save(self, edit state: State, at: DayKey) {
         }
     }
 
-    saved = state.widest.get((job, date, found.field, found.kind.name))
+    saved = state.widest.get((job, date, round, found.field, found.kind.name))
     if saved is some(known) and known.gap.units >= found.gap.units { continue }
-    state.widest.put((job, date, found.field, found.kind.name), found)
+    state.widest.put((job, date, round, found.field, found.kind.name), found)
   }
 }
 
@@ -69,24 +69,22 @@ pub spec fn only_widens(
   }
 }
 
-// Each pattern was there already, or else it's of this day, and its differences are covered.
+// Each pattern was there already, or else it's of this round, and its differences are covered.
 pub spec fn Widest.covers_new(
   self,
   was: SpecMap<PatternKey, Pattern>,
   now: SpecMap<PatternKey, Pattern>,
-  at: DayKey,
+  at: RoundKey,
 ) -> Bool {
   every key: PatternKey {
     if now.get(key) is some(pattern) {
       (was.get(key) is some(earlier) and earlier.differences == pattern.differences)
-        or (key.0 == at.0
-          and key.1 == at.1
-          and every found in pattern.differences { @covers(found) })
+        or (valid.round_of(key) == at and every found in pattern.differences { @covers(found) })
     }
   }
 }
 
-pub proof fn stays_covered(was: State, now: State, at: DayKey, batch: Widest) {
+pub proof fn stays_covered(was: State, now: State, at: RoundKey, batch: Widest) {
   require valid.widest_covers(was.widest.contents(), was.patterns.contents())
   require batch.covers_new(was.patterns.contents(), now.patterns.contents(), at)
   require only_widens(was.widest.contents(), now.widest.contents())

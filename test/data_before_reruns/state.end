@@ -1,0 +1,2 @@
+
+712024 9472 20 2 5718
