@@ -33,6 +33,29 @@ pub fn Day.close(edit self, side: Side, count: Size) -> Bool {
   true
 }
 
+// Whether the system has sent a record or a closing count in its current attempt.
+pub fn Day.has_heard_from(self, side: Side) -> Bool {
+  @tally.of(side).received > 0 or @closing_count(side) is not none
+}
+
+// The day once this system's next attempt has begun. `repeated` is as for `Tally.without`.
+pub fn Day.rerun(self, side: Side, repeated: Size) -> Day {
+  claim not result.has_heard_from(side) and result.attempts.of(side) == @attempts.of(side) + 1
+  claim result.set_aside.of(side) == @set_aside.of(side) + @tally.of(side).received
+
+  // Nothing changes that the other system's replies depend on, and none of its records is lost.
+  spec other = side.other()
+  claim result.attempts.of(other) == @attempts.of(other)
+    and result.closing_count(other) == @closing_count(other)
+    and result.tally.of(other).received == @tally.of(other).received
+    and result.set_aside.of(other) == @set_aside.of(other)
+
+  var day = Day { ..self, tally: @tally.without(side, repeated), attempts: @attempts.next(side) }
+  day.set_aside.add(side, @tally.of(side).received)
+  if side is :legacy { day.legacy_closing = none } else { day.replacement_closing = none }
+  day
+}
+
 // `tolerated` is how many of the day's different pairs are tolerated.
 pub fn Day.verdict(self, tolerated: Size) -> Verdict {
   require tolerated <= @tally.legacy.different

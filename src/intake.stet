@@ -1,5 +1,5 @@
 // Saves a system's records, and pairs each one as it arrives.
-import ./attempt { Attempts }
+import ./attempt { Attempts, SetAside }
 import ./day { Day }
 import ./layout { Layout, Record }
 import ./pair
@@ -79,24 +79,30 @@ fn add_record(
 
   (job, date) = at
   Keyed { key, record } = keyed
-  before = state.pairs.get((job, date, key))
-  state.records.insert((job, date, key, sender.name, pair.records(before?.pair, sender)), record)
+  stored = state.pairs.get((job, date, key))
+  before = stored?.pair_in(day.attempts)
+  set_aside = stored?.set_aside_in(day.attempts) else SetAside {}
+  number = set_aside.of(sender) + pair.records(before, sender)
+  state.records.insert((job, date, key, sender.name, number), record)
 
   // A pair that was different has just become duplicated.
-  if before?.pattern is some(id) { leave_pattern(edit state, current_round(at, day), id) }
+  if before is some(:different) and stored?.pattern is some(id) {
+    leave_pattern(edit state, current_round(at, day), id)
+  }
 
-  is_partner = pair.awaits(before?.pair, sender)
+  is_partner = pair.awaits(before, sender)
   joined = if is_partner {
-    join_pattern(edit state, (job, date, key), day.attempts, layout, edit widest)
+    join_pattern(edit state, (job, date, key), day.attempts, set_aside, layout, edit widest)
   } else {
     none
   }
 
-  after = day.tally.add_record(before?.pair, sender, differs: joined is not none)
+  after = day.tally.add_record(before, sender, differs: joined is not none)
   state.pairs.put((job, date, key), PairRow {
     pair: after,
     pattern: joined,
     attempts: day.attempts,
+    set_aside,
   })
 
   spec was = old state
@@ -132,6 +138,7 @@ fn join_pattern(
   edit state: State,
   at: PairKey,
   attempts: Attempts,
+  set_aside: SetAside,
   layout: Layout,
   edit widest: Widest,
 ) -> PatternId? {
@@ -152,6 +159,7 @@ fn join_pattern(
         pair: if result is none { :matched } else { :different },
         pattern: result,
         attempts,
+        set_aside,
       },
     )
   }
@@ -164,7 +172,7 @@ fn join_pattern(
   )
 
   (job, date, _) = at
-  differences = state.differences_at(at, layout)
+  differences = state.differences_at(at, set_aside, layout)
   id = try pattern.id_of(differences)
   widest.add_all(differences)
 

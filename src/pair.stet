@@ -47,3 +47,16 @@ pub fn with_record(before: Pair?, side: Side, differs: Bool) -> Pair {
     :duplicated(legacy, replacement + 1)
   }
 }
+
+// What the key's pair would be if this system had sent nothing under it.
+pub fn without(pair: Pair?, side: Side) -> Pair? {
+  claim records(result, side) == 0 and records(result, side.other()) == records(pair, side.other())
+  claim (result is none) == (records(pair, side.other()) == 0)
+  claim (result is some(:duplicated(_, _))) == (records(pair, side.other()) > 1)
+
+  match records(pair, side.other()) {
+    0 => none
+    1 => :only(side.other())
+    left => if side is :legacy { :duplicated(0, left) } else { :duplicated(left, 0) }
+  }
+}

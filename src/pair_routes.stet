@@ -5,6 +5,7 @@ import time { Date }
 import server/http { Request }
 import server/verbs { Verbs }
 import ./access { Analyst }
+import ./attempt { SetAside }
 import ./difference { Kind }
 import ./job { JobName }
 import ./layout { Layout, Record }
@@ -70,7 +71,7 @@ fn list_pairs(
       rows.page(
         wanted.from,
         wanted.limit,
-        (at, row) => report_pair(state, at, row.pair, layout, tolerances),
+        (at, row) => report_pair(state, at, row.pair, row.set_aside, layout, tolerances),
       )
     )
   })
@@ -80,10 +81,11 @@ fn report_pair(
   state: State,
   at: PairKey,
   found: Pair,
+  set_aside: SetAside,
   layout: Layout,
   tolerances: [Tolerance],
 ) -> PairReport {
-  differences = if found is :different { state.differences_at(at, layout) } else { [] }
+  differences = if found is :different { state.differences_at(at, set_aside, layout) } else { [] }
   PairReport {
     key: json.try_decode<List<Text>>(at.2) else panic("a key is a JSON list"),
     outcome: found.outcome(),
@@ -93,13 +95,14 @@ fn report_pair(
       kind: each.kind,
       gap: if each.kind.is_measured { each.gap } else { none },
     }),
-    legacy: sent_by(state, at, found, :legacy),
-    replacement: sent_by(state, at, found, :replacement),
+    legacy: sent_by(state, at, found, set_aside, :legacy),
+    replacement: sent_by(state, at, found, set_aside, :replacement),
   }
 }
 
-fn sent_by(state: State, at: PairKey, found: Pair, side: Side) -> Sent {
+fn sent_by(state: State, at: PairKey, found: Pair, set_aside: SetAside, side: Side) -> Sent {
   (job, date, key) = at
-  rows = state.records.all().under((job, date, key, side.name))
+  first = (job, date, key, side.name, set_aside.of(side))
+  rows = state.records.all().under((job, date, key, side.name)).from(first)
   Sent { count: pair.records(found, side), records: rows.limit(max_copies_shown).values() }
 }

@@ -3,13 +3,14 @@ import time { Date }
 import server/saved_state { Tx }
 import server/store { Index, OnDisk, Table }
 import ./access { Role }
-import ./attempt { Attempts }
+import ./attempt { Attempts, SetAside }
 import ./day { Day }
 import ./difference { Difference }
 import ./job { Job }
 import ./layout { Layout, Record }
 import ./pair { Pair }
 import ./pattern { Pattern, PatternId }
+import ./rerun { Rerun }
 import ./side { Side }
 import ./tolerance { Decision }
 import ./valid
@@ -20,7 +21,8 @@ pub type DayKey = (Text, Date)
 // Those, and the key that a pair's records share.
 pub type PairKey = (Text, Date, Text)
 
-// Those, the name of the sender's Side, and how many records it had already sent under that key.
+// Those, the name of the sender's Side, and how many records it had already sent under that key,
+// in all of its attempts.
 pub type RecordKey = (Text, Date, Text, Text, Int)
 
 // A job's name, a business day, and how many reruns it has had. A rerun parts all of a day's
@@ -36,9 +38,34 @@ pub type FeatureKey = (Text, Date, Int, Text, Text)
 
 pub fn current_round(at: DayKey, day: Day) -> RoundKey { (at.0, at.1, day.attempts.reruns()) }
 
-// `attempts` is as the day's were when the key's latest record came.
-pub data PairRow { pair: Pair, pattern: PatternId?, attempts: Attempts = Attempts {} }
-  where (pair is :different) == (pattern is not none)
+// A key as it stood when its latest record came, with the day's attempts at that time. A rerun
+// doesn't rewrite it, so read it by the methods below.
+pub data PairRow {
+  pair: Pair,
+  pattern: PatternId?,
+  attempts: Attempts = Attempts {},
+  set_aside: SetAside = SetAside {},
+} where (pair is :different) == (pattern is not none)
+
+// The key's pair once the day has reached these attempts, or none if all of it has been set aside.
+pub fn PairRow.pair_in(self, now: Attempts) -> Pair? {
+  var left: Pair? = @pair
+  if @attempts.legacy != now.legacy { left = pair.without(left, :legacy) }
+  if @attempts.replacement != now.replacement { left = pair.without(left, :replacement) }
+  left
+}
+
+// How many of the key's records have been set aside by then. It's also the number that each
+// system's first record has in its current attempt.
+pub fn PairRow.set_aside_in(self, now: Attempts) -> SetAside {
+  var all = @set_aside
+  if @attempts.legacy != now.legacy { all.legacy += pair.records(@pair, :legacy) }
+  if @attempts.replacement != now.replacement {
+    all.replacement += pair.records(@pair, :replacement)
+  }
+
+  all
+}
 
 // Each begins with a job's name and a business day.
 pub data PairIndexes { outcome: Index<(Text, Date, Text)>, group: Index<(Text, Date, Text)> }
@@ -55,6 +82,7 @@ pub type State {
   pub jobs: Table<Text, Job> = Table(),
   pub decisions: Table<(Text, Text), Decision> = Table(),  // by job and id
   pub days: Table<DayKey, Day> = Table(),
+  pub reruns: Table<RoundKey, Rerun> = Table(),  // by the round that it ended
   pub pairs: Table<PairKey, PairRow, OnDisk, PairIndexes> = Table(),
   pub patterns: Table<PatternKey, Pattern, OnDisk> = Table(),
   pub widest: Table<FeatureKey, Difference, OnDisk> = Table(),
@@ -75,7 +103,7 @@ pub const database = saved_state.Database<State>.new()
 pub State is saved_state.Stored {
   fn rules(before: State, after: State, edit tx: Tx) {
     // A new table won't compile until it's listed here.
-    State { jobs, decisions, days, pairs: _, patterns, widest: _, records } = after
+    State { jobs, decisions, days, reruns, pairs: _, patterns, widest: _, records } = after
     is_analyst = tx.role == Role.analyst.number
     sender = access.side_of(tx.role)
 
@@ -112,22 +140,47 @@ pub State is saved_state.Stored {
 
     tx.guard_rule("a record is added by its own system, and never changed", adds_own_records)
 
-    keeps_other_counts = days.all_changes(before.days, (_, was, now) => {
-      now is some(day) and sender is some(own) and leaves_alone(own.other(), was else Day {}, day)
+    keeps_reruns = reruns.all_changes(before.reruns, (_, was, _) => is_analyst and was is none)
+    tx.guard_rule("only an analyst orders a rerun, and it's never rewritten", keeps_reruns)
+
+    reruns_take_effect = reruns.all_changes(before.reruns, ((job, date, _), _, now) => {
+      now is some(rerun)
+        and before.days.get((job, date)) == rerun.before
+        and days.get((job, date)) is some(day)
+        and sets_aside(rerun.side, rerun.before, day)
+    })
+
+    tx.guard_rule("a rerun sets aside all of one system's attempt, and no more", reruns_take_effect)
+
+    keeps_attempts = days.all_changes(before.days, (at, was, now) => {
+      (earlier, day) = (was else Day {}, now else Day {})
+      after.was_rerun(at, since: before)
+        or (day.attempts == earlier.attempts and day.set_aside == earlier.set_aside)
+    })
+
+    tx.guard_rule("only a rerun begins an attempt or sets records aside", keeps_attempts)
+
+    keeps_other_counts = days.all_changes(before.days, (at, was, now) => {
+      after.was_rerun(at, since: before)
+        or (now is some(day)
+          and sender is some(own)
+          and leaves_alone(own.other(), was else Day {}, day))
     })
 
     tx.guard_rule("a system reports only for itself", keeps_other_counts)
 
     keeps_closings = days.all_changes(before.days, (_, was, now) => {
       Side.all.all(side => {
-        was?.closing_count(side) is none or now?.closing_count(side) == was?.closing_count(side)
+        was?.closing_count(side) is none
+          or now?.closing_count(side) == was?.closing_count(side)
+          or now?.attempts.of(side) != was?.attempts.of(side)
       })
     })
 
     tx.guard_rule("the first closing count stands", keeps_closings)
 
     newly_received = days.total_change(before.days, day => {
-      day.tally.legacy.received + day.tally.replacement.received
+      Side.all.sum(side => day.tally.of(side).received + day.set_aside.of(side))
     })
 
     tx.guard_rule(
@@ -137,6 +190,7 @@ pub State is saved_state.Stored {
 
     newly_grouped = patterns.total_change(before.patterns, row => row.pairs)
     newly_different = days.total_change(before.days, day => day.tally.legacy.different)
+      + reruns.total_change(before.reruns, rerun => rerun.before.tally.legacy.different)
     tx.guard_rule("every different pair is in a group", newly_grouped == newly_different)
 
     if not tx.skips_proof {
@@ -148,14 +202,35 @@ pub State is saved_state.Stored {
 fn leaves_alone(side: Side, before: Day, after: Day) -> Bool {
   before.tally.of(side).received == after.tally.of(side).received
     and before.closing_count(side) == after.closing_count(side)
+    and before.set_aside.of(side) == after.set_aside.of(side)
 }
 
-// Compares the first record that each system sent under a key. Both have to have sent one.
-pub fn State.differences_at(self, at: PairKey, layout: Layout) -> List<Difference> {
-  layout.differences(@first_record(at, :legacy), @first_record(at, :replacement))
+fn sets_aside(side: Side, before: Day, after: Day) -> Bool {
+  after.attempts == before.attempts.next(side)
+    and not after.has_heard_from(side)
+    and leaves_alone(side.other(), before, after)
 }
 
-fn State.first_record(self, at: PairKey, side: Side) -> Record {
+fn State.was_rerun(self, at: DayKey, since: State) -> Bool {
+  @reruns.count_under(at) > since.reruns.count_under(at)
+}
+
+// Compares the first record that each system sent under a key, after those that are set aside. Both
+// have to have sent one.
+pub fn State.differences_at(
+  self,
+  at: PairKey,
+  set_aside: SetAside,
+  layout: Layout,
+) -> List<Difference> {
+  layout.differences(
+    @first_record(at, set_aside, :legacy),
+    @first_record(at, set_aside, :replacement),
+  )
+}
+
+fn State.first_record(self, at: PairKey, set_aside: SetAside, side: Side) -> Record {
   (job, date, key) = at
-  @records.get((job, date, key, side.name, 0)) else panic("a pair's records are stored")
+  @records.get((job, date, key, side.name, set_aside.of(side)))
+    else panic("a pair's records are stored")
 }

@@ -2,6 +2,7 @@
 // would notice if a rule were weakened or removed.
 import ./intake { Keyed }
 import ./number { Gap }
+import ./rerun
 import ./tolerance { Signature, Tolerance }
 
 const date = Date { year: 2027, month: 2, day: 1 }
@@ -95,4 +96,61 @@ test "every different pair is in a group" {
   })
 
   expect rule == "every different pair is in a group"
+}
+
+fn order_rerun(edit state: State) {
+  expect rerun.order(edit state, ("fees", date), :legacy, "it failed", signature()) is not none
+}
+
+test "only an analyst orders a rerun" {
+  role = each(Role.all)
+  rule = broken_rule(role, state => order_rerun(edit state))
+  expect if role is :analyst { rule == "" } else { rule.starts_with("only an analyst orders") }
+}
+
+test "a rerun is never rewritten or removed" {
+  var before = State {}
+  add_record(edit before, :legacy, "Ann")
+  order_rerun(edit before)
+  var after = copy before, tx = saved_state.fake_tx("ann", Moment.epoch(), Role.analyst.number)
+  if each(true, false) {
+    after.reruns.remove(("fees", date, 0))
+  } else {
+    _ = after.reruns.update(("fees", date, 0), ordered => ordered.reason = "another")
+  }
+
+  saved_state.run_rules(before, after, edit tx)
+  expect tx.broken_rule is some(rule) and "{rule.text()}".contains("rewritten")
+}
+
+test "a rerun sets aside all of one system's attempt, and no more" {
+  slip = each(0..4)
+  rule = broken_rule(:analyst, state => {
+    order_rerun(edit state)
+    _ = state.days.update(("fees", date), day => match slip {
+      0 => day.legacy_closing = 1
+      1 => day.replacement_closing = 1
+      2 => day.attempts = Attempts {}
+      else => day.set_aside = SetAside { replacement: 1 }
+    })
+  })
+
+  expect rule == "a rerun sets aside all of one system's attempt, and no more"
+}
+
+test "what a rerun sets aside is still counted" {
+  rule = broken_rule(:analyst, state => {
+    order_rerun(edit state)
+    _ = state.days.update(("fees", date), day => day.set_aside = SetAside {})
+  })
+
+  expect rule == "every record is counted"
+}
+
+test "only a rerun begins an attempt" {
+  rule = broken_rule(each(Role.all), state => {
+    _ = state.days.update(("fees", date), day => day.attempts.legacy = 2)
+  })
+
+  expect rule == "only a rerun begins an attempt or sets records aside"
 }

@@ -62,6 +62,16 @@ pub fn Tally.add_record(edit self, before: Pair?, sender: Side, differs: Bool) -
   after
 }
 
+// The counts if this system had sent nothing. `repeated` is how many of the other's records are
+// under keys that it has repeated itself.
+pub fn Tally.without(self, side: Side, repeated: Size) -> Tally {
+  require repeated <= @of(side.other()).received
+
+  received = @of(side.other()).received
+  left = Counts { received, duplicated: repeated, missing_partner: received - repeated }
+  if side is :legacy { Tally { replacement: left } } else { Tally { legacy: left } }
+}
+
 // How many of this system's records under the key have this outcome.
 pub spec fn share(key: Pair?, side: Side, outcome: Outcome) -> Int {
   if key is some(found) and found.outcome() == outcome { pair.records(key, side) } else { 0 }

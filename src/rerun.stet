@@ -1,0 +1,47 @@
+// Sets aside what one system has sent for a day. A day may have millions of rows, which is too many
+// for one change, so an order only changes the day's own. The others are read by `PairRow.pair_in`.
+import ./attempt { Attempt, Attempts }
+import ./day { Day }
+import ./pair
+import ./scoring
+import ./side { Side }
+import ./state { current_round, DayKey, State }
+import ./tolerance { Reason, Signature }
+
+// `before` and `tolerated` are all that the day's report was made of, just before the order.
+pub data Rerun { side: Side, reason: Reason, ordered: Signature, before: Day, tolerated: Size }
+
+// The attempt that it began.
+pub fn Rerun.attempt(self) -> Attempt { @before.attempts.next(@side).of(@side) }
+
+// Returns none if the system has sent nothing in its current attempt.
+pub fn order(
+  edit state: State,
+  at: DayKey,
+  side: Side,
+  reason: Reason,
+  ordered: Signature,
+) -> Rerun? {
+  before = try state.days.get(at)
+  if not before.has_heard_from(side) { return none }
+
+  tolerated = scoring.tolerated_pairs(state, at, before, scoring.tolerances_in_force(state, at.0))
+  rerun = Rerun { side, reason, ordered, before, tolerated }
+  state.reruns.insert(current_round(at, before), rerun)
+  state.days.put(at, before.rerun(side, repeated_records(state, at, before, side.other())))
+  rerun
+}
+
+// How many of a system's records are under keys that it has repeated itself. The day's tally can't
+// tell those from the ones that are duplicated only because the other system repeated their keys.
+fn repeated_records(state: State, at: DayKey, day: Day, side: Side) -> Size {
+  if day.tally.of(side).duplicated == 0 { return 0 }
+
+  var repeated: Size = 0
+  for row in state.pairs.all().under(at) {
+    records = pair.records(row.value().pair_in(day.attempts), side)
+    if records > 1 { repeated += records }
+  }
+
+  repeated
+}
