@@ -12,6 +12,7 @@ import ./group_routes
 import ./job_routes
 import ./pair_routes
 import ./report_routes
+import ./rerun_routes
 import ./state { database }
 import ./system_routes
 import ./tolerance_routes
@@ -23,6 +24,7 @@ fn add_routes(edit router: http.Router<Text>) {
   group_routes.add_routes(edit router)
   pair_routes.add_routes(edit router)
   tolerance_routes.add_routes(edit router)
+  rerun_routes.add_routes(edit router)
   router.health("/healthz", () => true)
 }
 

@@ -854,6 +854,229 @@ test "an analyst lists the pairs that have an outcome" with scenarios {
   })
 }
 
+fn with_rerun_job(scene: fn()) {
+  with_server(() => {
+    definition = `{"key":["id"],"clean_days_needed":2,"fields":{"v":{"type":"number"}}}`
+    expect analyst().put("/jobs/interest", definition).status() == 201
+    scene()
+  })
+}
+
+fn tens(ids: [Int]) -> List<Text> { ids.map(id => with_value(id, "10")) }
+
+fn send_and_close(attempt: Int, system: TestClient, day: Str, records: [Text]) {
+  expect post_in(attempt, system, day, records).int_at("received") == records.size
+  expect close_in(attempt, system, day, records.size).status() == 200
+}
+
+fn order(day: Str, side: Str) -> Reply {
+  analyst()
+    .post("{day}/reruns", json.object().put("system", side).put("reason", "it failed").finish())
+}
+
+// Orders a rerun, and returns the attempt that it begins.
+fn rerun(day: Str, side: Str) -> Int {
+  before = manager().get(day).body
+  reply = order(day, side)
+  expect reply.status() == 201 and reply.json_at("before") == before
+  reply.int_at("attempt")
+}
+
+fn post_first_half(day: Str) -> Reply {
+  post(new_system().with_header("idempotency-key", "first-half"), day, tens([1, 2]))
+}
+
+fn send_half_and_then_all(day: Str) {
+  send_and_close(1, old_system(), day, tens([1, 2, 3]))
+  expect post_first_half(day).status() == 200
+  send(new_system(), day, tens([1, 2, 3]))
+  expect close(new_system(), day, 3).status() == 200
+}
+
+test "a system that sent half a day and then all of it can rerun it" with scenarios {
+  with_rerun_job(() => {
+    day = january(4)
+    send_half_and_then_all(day)
+    ordered = order(day, "new")
+    expect ordered.status() == 201 and ordered.int_at("attempt") == 2
+    expect ordered.text_at("system") == "new" and ordered.text_at("reason") == "it failed"
+    expect ordered.text_at("ordered.by") == "ann"
+      and ordered.text_at("ordered.at").starts_with("2027-03-01T")
+    expect ordered.text_at("before.verdict") == "unclean"
+    expect ordered.int_at("before.new.received") == 5
+      and ordered.int_at("before.new.duplicated") == 4
+
+    expect verdict(day) == "open"
+    expect attempt_and_set_aside(day, "old") == (1, 0) and counts(day, "old") == [3, 0, 0, 0, 3]
+    expect attempt_and_set_aside(day, "new") == (2, 5) and counts(day, "new") == [0, 0, 0, 0, 0]
+    expect manager().get(day).int_at("old.closing_count") == 3
+    expect manager().get(day).json_at("new.closing_count") == "null"
+
+    send_and_close(2, new_system(), day, tens([1, 2, 3]))
+    report = manager().get(day).body
+    expect verdict(day) == "clean" and counts(day, "new") == [3, 3, 0, 0, 0]
+    kill()
+    start([])
+    expect manager().get(day).body == report
+  })
+}
+
+test "nothing from another attempt gets into the current one" with scenarios {
+  with_rerun_job(() => {
+    day = january(4)
+    send_half_and_then_all(day)
+    expect rerun(day, "new") == 2
+    report = manager().get(day).body
+
+    expect_wrong_attempt(post(new_system(), day, tens([1])), current: 2)
+    expect_wrong_attempt(post_in(3, new_system(), day, tens([1])), current: 2)
+    expect_wrong_attempt(close_in(1, new_system(), day, 3), current: 2)
+    expect_wrong_attempt(post_in(2, old_system(), day, tens([1])), current: 1)
+    expect post_in(0, new_system(), day, tens([1])).status() == 400
+    retry = post_first_half(day)
+    expect retry.status() == 200 and retry.int_at("received") == 2
+    again = order(day, "new")
+    expect again.status() == 409 and again.contains("nothing_to_rerun")
+    expect manager().get(day).body == report
+
+    expect_wrong_attempt(post_in(2, new_system(), january(5), tens([1])), current: 1)
+    expect manager().get("/jobs/interest/days").int_at("items.size") == 1
+  })
+}
+
+test "both systems can rerun a day, which stays listed while it's empty" with scenarios {
+  with_rerun_job(() => {
+    day = january(4)
+    send_and_close(1, old_system(), day, tens([1, 1, 2]))
+    send_and_close(1, new_system(), day, [with_value(1, "10"), with_value(2, "11")])
+    expect rerun(day, "new") == 2
+    expect manager().get("{day}/groups").int_at("total") == 0
+    expect counts(day, "old") == [3, 0, 0, 2, 1] and verdict(day) == "unclean"
+
+    expect rerun(day, "old") == 2
+    expect manager().get("/jobs/interest/days").text_at("items.0.verdict") == "open"
+    for outcome in ["matched", "different", "duplicated", "missing_partner"] {
+      expect analyst().get("{day}/pairs?outcome={outcome}").int_at("items.size") == 0
+    }
+
+    send_and_close(2, old_system(), day, tens([1, 2]))
+    send_and_close(2, new_system(), day, [with_value(1, "10"), with_value(2, "10.01")])
+    groups = manager().get("{day}/groups")
+    expect groups.int_at("total") == 1 and groups.int_at("groups.0.pairs") == 1
+    pairs = analyst().get("{day}/pairs?group={groups.text_at("groups.0.id")}")
+    expect pairs.int_at("items.size") == 1 and pairs.text_at("items.0.differences.0.gap") == "0.01"
+    expect pairs.json_at("items.0.new") == `{"count":1,"records":[{"id":"2","v":"10.01"}]}`
+
+    _ = accept("v", "amount", "0.01")
+    expect verdict(day) == "clean" and counts(day, "old") == [2, 1, 1, 0, 0]
+    expect tolerated_and_unaccepted(day) == (1, 0)
+    expect attempt_and_set_aside(day, "old") == (2, 3)
+      and attempt_and_set_aside(day, "new") == (2, 2)
+  })
+}
+
+test "a wrong closing count is set aside with its records" with scenarios {
+  with_rerun_job(() => {
+    day = january(4)
+    send_and_close(1, new_system(), day, tens([1, 2]))
+    send(old_system(), day, tens([1, 2]))
+    expect close(old_system(), day, 3).status() == 200
+    expect rerun(day, "old") == 2
+    expect close_in(2, old_system(), day, 2).int_at("received") == 0 and verdict(day) == "unclean"
+    expect post_in(2, old_system(), day, tens([1, 2])).status() == 200 and verdict(day) == "clean"
+
+    again = close_in(2, old_system(), day, 3)
+    expect again.status() == 409 and again.contains("already_closed")
+    expect rerun(day, "old") == 3 and attempt_and_set_aside(day, "old") == (3, 4)
+  })
+}
+
+// Both systems send one record on 4, 5 and 6 January, and on the 6th this one's is wrong.
+fn spoil_the_sixth(is_old: Bool) {
+  for date in 4..=6 {
+    send_and_close(1, system_for(not is_old), january(date), tens([1]))
+    v = if date == 6 { "11" } else { "10" }
+    send_and_close(1, system_for(is_old), january(date), [with_value(1, v)])
+  }
+}
+
+fn shown_run() -> Text { manager().get("/scorecard").json_at("items.0.run") }
+fn reruns_in_run() -> Int { manager().get("/scorecard").int_at("items.0.run.reruns") }
+
+test "a day that the new system reran keeps the run, and adds nothing to it" with scenarios {
+  with_rerun_job(() => {
+    spoil_the_sixth(is_old: false)
+    expect rerun(january(6), "new") == 2 and verdict(january(6)) == "open"
+    expect run_and_readiness() == (0, false) and reruns_in_run() == 0
+
+    send_and_close(2, new_system(), january(6), tens([1]))
+    expect verdict(january(6)) == "clean" and run_and_readiness() == (2, true)
+    expect shown_run()
+      == `{"clean_days":2,"first_day":"2027-01-04","last_day":"2027-01-05","matched":2,"tolerated":0,"reruns":1}`
+  })
+}
+
+test "a day that only the old system reran counts in full" with scenarios {
+  with_rerun_job(() => {
+    spoil_the_sixth(is_old: true)
+    expect rerun(january(6), "old") == 2
+    expect run_and_readiness() == (0, false) and reruns_in_run() == 0
+    send_and_close(2, old_system(), january(6), tens([1]))
+    expect shown_run()
+      == `{"clean_days":3,"first_day":"2027-01-04","last_day":"2027-01-06","matched":3,"tolerated":0,"reruns":1}`
+
+    expect rerun(january(5), "new") == 2
+    expect run_and_readiness() == (1, false) and reruns_in_run() == 1
+    send_and_close(2, new_system(), january(5), tens([1]))
+    expect run_and_readiness() == (2, true)
+    expect shown_run()
+      == `{"clean_days":2,"first_day":"2027-01-04","last_day":"2027-01-06","matched":2,"tolerated":0,"reruns":2}`
+  })
+}
+
+test "an order needs one system, a reason and a day that's been reported" with scenarios {
+  with_rerun_job(() => {
+    expect close(new_system(), january(4), 0).status() == 200
+    bad_orders: List<Text> = [
+      `{"system":"both","reason":"r"}`,
+      `{"system":"replacement","reason":"r"}`,
+      `{"system":"new"}`,
+      `{"system":"new","reason":" "}`,
+      `{"reason":"r"}`,
+    ]
+
+    for bad in bad_orders {
+      expect analyst().post("{january(4)}/reruns", bad).status() == 400
+    }
+
+    for day in [january(5), "/jobs/other/days/2027-01-04"] {
+      expect order(day, "new").status() == 404
+    }
+
+    expect order(january(4), "old").status() == 409
+    expect rerun(january(4), "new") == 2
+  })
+}
+
+test "a day that was saved before reruns can be rerun" with scenarios {
+  with_data(data_before_reruns, () => {
+    day = january(4)
+    for side in ["old", "new"] {
+      expect attempt_and_set_aside(day, side) == (1, 0) and counts(day, side) == [3, 0, 0, 3, 0]
+    }
+
+    expect rerun(day, "new") == 2 and counts(day, "old") == [3, 0, 0, 2, 1]
+    alone = analyst().get("{day}/pairs?outcome=missing_partner")
+    expect alone.int_at("items.size") == 1 and alone.json_at("items.0.key") == `["2"]`
+    expect alone.json_at("items.0.old") == `{"count":1,"records":[{"id":"2","v":"10"}]}`
+    expect alone.json_at("items.0.new") == `{"count":0,"records":[]}`
+
+    expect rerun(january(5), "new") == 2
+    send_and_close(2, new_system(), january(5), [with_value(2, "11")] + tens([1, 3]))
+    expect manager().get("{january(5)}/groups").int_at("groups.0.pairs") == 1
+  })
+}
+
 test "each route is for its own roles, and refuses everyone else" with scenarios {
   with_job(() => {
     send_mismatches(first_day)
@@ -871,6 +1094,7 @@ test "each route is for its own roles, and refuses everyone else" with scenarios
       ("ann max", "GET", tolerances, ""),
       ("mainframe replacement", "POST", "{first_day}/records", `{"records":[{"account":"9"}]}`),
       ("mainframe replacement", "POST", "{first_day}/close", `{"count":6}`),
+      ("ann", "POST", "{first_day}/reruns", `{"system":"new","reason":"r"}`),
     ]
 
     for (allowed, method, path, body) in routes {

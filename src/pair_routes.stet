@@ -5,7 +5,7 @@ import time { Date }
 import server/http { Request }
 import server/verbs { Verbs }
 import ./access { Analyst }
-import ./attempt { SetAside }
+import ./attempt { Attempts, SetAside }
 import ./difference { Kind }
 import ./job { JobName }
 import ./layout { Layout, Record }
@@ -14,7 +14,7 @@ import ./paging { Page, PageSize }
 import ./pair { Outcome, Pair }
 import ./scoring
 import ./side { Side }
-import ./state { database, PairKey, State }
+import ./state { database, PairKey, PairRow, State }
 import ./tolerance { Tolerance }
 
 // A system that's stuck in a loop may send one key any number of times.
@@ -59,36 +59,50 @@ fn list_pairs(
 ) -> Page<PairReport> {
   database.read(request, state => {
     layout = error.found(state.jobs.get(job)).layout
-    _ = error.found(state.days.get((job, day)))
+    attempts = error.found(state.days.get((job, day))).attempts
     tolerances = scoring.tolerances_in_force(state, job)
-    rows = match (wanted.outcome, wanted.group) {
-      (some(outcome), none) => state.pairs.all_with_key(it => it.outcome, (job, day, outcome.name))
-      (none, some(group)) => state.pairs.all_with_key(it => it.group, (job, day, group))
+    (outcome, indexed) = match (wanted.outcome, wanted.group) {
+      (some(asked), none) =>
+        (asked, state.pairs.all_with_key(it => it.outcome, (job, day, asked.name)))
+      (none, some(group)) =>
+        (Outcome.different, state.pairs.all_with_key(it => it.group, (job, day, group)))
       else => fail error.bad_request("ask for either an outcome or a group")
     }
 
-    Page.of(
-      rows.page(
-        wanted.from,
-        wanted.limit,
-        (at, row) => report_pair(state, at, row.pair, row.set_aside, layout, tolerances),
-      )
-    )
+    // The indexes have each key as it stood when its latest record came. A rerun since then may
+    // have left it missing its partner, but can't have given it any other new outcome.
+    page = if outcome is :missing_partner and attempts.reruns() > 0 {
+      state.pairs.all().under((job, day)).page<PairReport>(wanted.from, wanted.limit, (at, row) => {
+        report_pair(state, at, row, attempts, outcome, layout, tolerances)
+      })
+    } else {
+      indexed.page<PairReport>(wanted.from, wanted.limit, (at, row) => {
+        report_pair(state, at, row, attempts, outcome, layout, tolerances)
+      })
+    }
+
+    Page.of(page)
   })
 }
 
+// Returns none unless the key has this outcome in these attempts.
 fn report_pair(
   state: State,
   at: PairKey,
-  found: Pair,
-  set_aside: SetAside,
+  row: PairRow,
+  attempts: Attempts,
+  outcome: Outcome,
   layout: Layout,
   tolerances: [Tolerance],
-) -> PairReport {
+) -> PairReport? {
+  found = try row.pair_in(attempts)
+  if found.outcome() != outcome { return none }
+
+  set_aside = row.set_aside_in(attempts)
   differences = if found is :different { state.differences_at(at, set_aside, layout) } else { [] }
   PairReport {
     key: json.try_decode<List<Text>>(at.2) else panic("a key is a JSON list"),
-    outcome: found.outcome(),
+    outcome,
     tolerated: found is :different and tolerance.tolerates(tolerances, differences),
     differences: differences.map(each => DifferenceReport {
       field: each.field,

@@ -22,11 +22,17 @@ pub fn add_routes(edit router: http.Router<Text>) {
   router.read("GET /jobs/:job/days/:day", show_day)
 }
 
-data SideReport { attempt: Int, set_aside: Size, closing_count: Size?, counts: format.Flat<Counts> }
-SideReport is Json { writes_null = true }
+pub data SideReport {
+  attempt: Int,
+  set_aside: Size,
+  closing_count: Size?,
+  counts: format.Flat<Counts>,
+}
+
+pub SideReport is Json { writes_null = true }
 
 // `tolerated` and `unaccepted` add up to either side's `different`.
-data DayReport {
+pub data DayReport {
   day: Date,
   verdict: Verdict,
   match_rate: Percent?,
@@ -36,7 +42,7 @@ data DayReport {
   replacement: SideReport,
 }
 
-DayReport is Json {
+pub DayReport is Json {
   legacy as "old"
   replacement as "new"
   writes_null = true
@@ -123,7 +129,7 @@ fn report_day(state: State, at: DayKey, day: Day, tolerances: [Tolerance]) -> Da
   report_counts(at.1, day, scoring.tolerated_pairs(state, at, day, tolerances))
 }
 
-fn report_counts(date: Date, day: Day, tolerated: Size) -> DayReport {
+pub fn report_counts(date: Date, day: Day, tolerated: Size) -> DayReport {
   DayReport {
     day: date,
     verdict: day.verdict(tolerated),

@@ -1,0 +1,54 @@
+// The routes by which analysts let a system rerun a day, and managers see that they did.
+import error
+import json { Json }
+import time { Date }
+import server/http { Request, Response }
+import server/verbs { Verbs }
+import ./access { Analyst }
+import ./job { JobName }
+import ./report_routes { DayReport }
+import ./rerun { Rerun }
+import ./side { Side }
+import ./state { database }
+import ./tolerance { Reason, Signature }
+
+pub fn add_routes(edit router: http.Router<Text>) {
+  // An order may read all of a day's keys and patterns. With a time limit of its own, a route's
+  // change can use all of that time, and not just the usual second.
+  router.with(http.Options { time_limit: 30s }, group => {
+    group.write("POST /jobs/:job/days/:day/reruns", order)
+  })
+}
+
+data Order is Json { system: Side, reason: Reason }
+
+data RerunReport is Json {
+  system: Side,
+  attempt: Int,
+  reason: Text,
+  ordered: Signature,
+  before: DayReport,
+}
+
+fn order(analyst: Analyst, request: Request, job: JobName, day: Date, sent: Order) -> Response {
+  database.write(request, analyst.caller, (state, tx) => {
+    _ = error.found(state.days.get((job, day)))
+    signature = Signature { by: tx.user_id, at: tx.now }
+    ordered = rerun.order(edit state, (job, day), sent.system, sent.reason, signature)
+      else fail error.conflict(
+        "that system has sent nothing in its current attempt",
+        code: "nothing_to_rerun",
+      )
+    http.json_of(201, report(day, ordered))
+  })
+}
+
+fn report(day: Date, stored: Rerun) -> RerunReport {
+  RerunReport {
+    system: stored.side,
+    attempt: stored.attempt(),
+    reason: stored.reason,
+    ordered: stored.ordered,
+    before: report_routes.report_counts(day, stored.before, stored.tolerated),
+  }
+}
