@@ -972,6 +972,11 @@ test "both systems can rerun a day, which stays listed while it's empty" with sc
     expect tolerated_and_unaccepted(day) == (1, 0)
     expect attempt_and_set_aside(day, "old") == (2, 3)
       and attempt_and_set_aside(day, "new") == (2, 2)
+
+    _ = accept("v", "amount", "1")
+    listed = manager().get("{day}/reruns")
+    expect listed.int_at("items.size") == 2 and listed.int_at("items.0.before.unaccepted") == 1
+    expect listed.text_at("items.0.system") == "new" and listed.text_at("items.1.system") == "old"
   })
 }
 
@@ -1058,6 +1063,33 @@ test "an order needs one system, a reason and a day that's been reported" with s
   })
 }
 
+test "a day's reruns are listed as they were ordered, a page at a time" with scenarios {
+  with_job(() => {
+    send_mismatches(first_day)
+    expect manager().get("{first_day}/reruns").body == `{"items":[],"next":null}`
+    id = accept("amount", "amount", "0.01")
+    var replies: List<Text> = [order(first_day, "new").body]
+    for attempt in 1..=11 {
+      expect close_in(attempt, old_system(), first_day, 5).status() == 200
+      replies.push(order(first_day, "old").body)
+    }
+
+    run_day(february(2), "1")
+    expect rerun(february(2), "old") == 2
+    expect analyst().delete("{tolerances}/{id}").status() == 200
+    kill()
+    start([])
+
+    first = manager().get("{first_day}/reruns?limit=10")
+    last = manager().get("{first_day}/reruns?from={first.text_at("next")}")
+    expect first.json_at("items") == "[{replies[..10].join(",")}]"
+    expect first.int_at("items.0.before.tolerated") == 2
+    expect last.json_at("items") == "[{replies[10..].join(",")}]" and last.json_at("next") == "null"
+    expect manager().get("{february(3)}/reruns").status() == 404
+    expect manager().get("/jobs/other/days/2027-02-01/reruns").status() == 404
+  })
+}
+
 test "a day that was saved before reruns can be rerun" with scenarios {
   with_data(data_before_reruns, () => {
     day = january(4)
@@ -1091,6 +1123,7 @@ test "each route is for its own roles, and refuses everyone else" with scenarios
       ("ann max", "GET", "/jobs/interest/days", ""),
       ("ann max", "GET", first_day, ""),
       ("ann max", "GET", "{first_day}/groups", ""),
+      ("ann max", "GET", "{first_day}/reruns", ""),
       ("ann max", "GET", tolerances, ""),
       ("mainframe replacement", "POST", "{first_day}/records", `{"records":[{"account":"9"}]}`),
       ("mainframe replacement", "POST", "{first_day}/close", `{"count":6}`),

@@ -4,8 +4,9 @@ import json { Json }
 import time { Date }
 import server/http { Request, Response }
 import server/verbs { Verbs }
-import ./access { Analyst }
+import ./access { Analyst, Reader }
 import ./job { JobName }
+import ./paging { Page, Paging }
 import ./report_routes { DayReport }
 import ./rerun { Rerun }
 import ./side { Side }
@@ -18,6 +19,8 @@ pub fn add_routes(edit router: http.Router<Text>) {
   router.with(http.Options { time_limit: 30s }, group => {
     group.write("POST /jobs/:job/days/:day/reruns", order)
   })
+
+  router.read("GET /jobs/:job/days/:day/reruns", list)
 }
 
 data Order is Json { system: Side, reason: Reason }
@@ -40,6 +43,14 @@ fn order(analyst: Analyst, request: Request, job: JobName, day: Date, sent: Orde
         code: "nothing_to_rerun",
       )
     http.json_of(201, report(day, ordered))
+  })
+}
+
+fn list(_: Reader, request: Request, job: JobName, day: Date, paging: Paging) -> Page<RerunReport> {
+  database.read(request, state => {
+    _ = error.found(state.days.get((job, day)))
+    rows = state.reruns.all().under((job, day))
+    Page.of(rows.page(paging.from, paging.limit, (_, stored) => report(day, stored)))
   })
 }
 
