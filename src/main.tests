@@ -1090,6 +1090,26 @@ test "a day's reruns are listed as they were ordered, a page at a time" with sce
   })
 }
 
+test "a rerun day's pairs are paged past those that are set aside, and aren't in their old groups"
+    with scenarios {
+  with_job(() => {
+    send_mismatches(first_day)
+    group = analyst().get("{first_day}/groups").text_at("groups.0.id")
+    expect rerun(first_day, "new") == 2
+    resent: List<Text> = [with_amount(2, 9), with_amount(4, 4), with_amount(6, 1)]
+    expect post_in(2, new_system(), first_day, resent).status() == 200
+
+    in_group = analyst().get("{first_day}/pairs?group={group}")
+    expect in_group.int_at("items.size") == 1 and in_group.json_at("items.0.key") == `["2"]`
+    path = "{first_day}/pairs?outcome=missing_partner&limit=2"
+    first = analyst().get(path)
+    last = analyst().get("{path}&from={first.text_at("next")}")
+    expect [0, 1].map(at => first.text_at("items.{at}.key.0")) == ["1", "3"]
+    expect [0, 1].map(at => last.text_at("items.{at}.key.0")) == ["5", "6"]
+    expect last.json_at("next") == "null"
+  })
+}
+
 test "a day that was saved before reruns can be rerun" with scenarios {
   with_data(data_before_reruns, () => {
     day = january(4)

@@ -5,16 +5,17 @@ import time { Date }
 import server/http { Request }
 import server/verbs { Verbs }
 import ./access { Analyst }
-import ./attempt { Attempts, SetAside }
+import ./attempt { SetAside }
 import ./difference { Kind }
 import ./job { JobName }
 import ./layout { Layout, Record }
 import ./number { Gap }
 import ./paging { Page, PageSize }
 import ./pair { Outcome, Pair }
+import ./pattern { PatternId }
 import ./scoring
 import ./side { Side }
-import ./state { database, PairKey, PairRow, State }
+import ./state { database, PairKey, State }
 import ./tolerance { Tolerance }
 
 // A system that's stuck in a loop may send one key any number of times.
@@ -61,23 +62,24 @@ fn list_pairs(
     layout = error.found(state.jobs.get(job)).layout
     attempts = error.found(state.days.get((job, day))).attempts
     tolerances = scoring.tolerances_in_force(state, job)
-    (outcome, indexed) = match (wanted.outcome, wanted.group) {
-      (some(asked), none) =>
-        (asked, state.pairs.all_with_key(it => it.outcome, (job, day, asked.name)))
-      (none, some(group)) =>
-        (Outcome.different, state.pairs.all_with_key(it => it.group, (job, day, group)))
+    indexed = match (wanted.outcome, wanted.group) {
+      (some(outcome), none) => state.pairs.all_with_key(it => it.outcome, (job, day, outcome.name))
+      (none, some(group)) => state.pairs.all_with_key(it => it.group, (job, day, group))
       else => fail error.bad_request("ask for either an outcome or a group")
     }
 
-    // The indexes have each key as it stood when its latest record came. A rerun since then may
-    // have left it missing its partner, but can't have given it any other new outcome.
-    page = if outcome is :missing_partner and attempts.reruns() > 0 {
-      state.pairs.all().under((job, day)).page<PairReport>(wanted.from, wanted.limit, (at, row) => {
-        report_pair(state, at, row, attempts, outcome, layout, tolerances)
+    // The indexes have each key as it stood when its latest record came, so they're no guide after
+    // a rerun. Reading all of the day's keys is several times faster than skipping their stale
+    // entries.
+    page = if attempts.reruns() == 0 {
+      indexed.page(wanted.from, wanted.limit, (at, row) => {
+        report_pair(state, at, row.pair, row.set_aside, layout, tolerances)
       })
     } else {
-      indexed.page<PairReport>(wanted.from, wanted.limit, (at, row) => {
-        report_pair(state, at, row, attempts, outcome, layout, tolerances)
+      state.pairs.all().under((job, day)).page<PairReport>(wanted.from, wanted.limit, (at, row) => {
+        found = try row.pair_in(attempts)
+        if not wanted.includes(found, row.pattern) { return none }
+        report_pair(state, at, found, row.set_aside_in(attempts), layout, tolerances)
       })
     }
 
@@ -85,24 +87,22 @@ fn list_pairs(
   })
 }
 
-// Returns none unless the key has this outcome in these attempts.
+fn Wanted.includes(self, found: Pair, pattern: PatternId?) -> Bool {
+  @outcome == found.outcome() or (found is :different and @group == pattern?.group)
+}
+
 fn report_pair(
   state: State,
   at: PairKey,
-  row: PairRow,
-  attempts: Attempts,
-  outcome: Outcome,
+  found: Pair,
+  set_aside: SetAside,
   layout: Layout,
   tolerances: [Tolerance],
-) -> PairReport? {
-  found = try row.pair_in(attempts)
-  if found.outcome() != outcome { return none }
-
-  set_aside = row.set_aside_in(attempts)
+) -> PairReport {
   differences = if found is :different { state.differences_at(at, set_aside, layout) } else { [] }
   PairReport {
     key: json.try_decode<List<Text>>(at.2) else panic("a key is a JSON list"),
-    outcome,
+    outcome: found.outcome(),
     tolerated: found is :different and tolerance.tolerates(tolerances, differences),
     differences: differences.map(each => DifferenceReport {
       field: each.field,
