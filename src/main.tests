@@ -1268,12 +1268,14 @@ test "the server won't start if two roles share a token or a name" with scenario
   })
 }
 
-// `both` and `close_truthfully` are there to make clean days likely.
+// `both`, `close_truthfully` and `mend` are there to make clean days likely.
 type Step =
   | one(Sent)
   | both(Sent, Cents)
   | close_one(DayOfMonth, Bool, Account)
   | close_truthfully(DayOfMonth)
+  | order_rerun(DayOfMonth, Bool)
+  | mend(DayOfMonth, Bool)
   | accept_a_cent
   | accept_shouting
   | withdraw_all
@@ -1283,6 +1285,10 @@ type Steps = List<Step> where it.size <= 14
 
 fn system_for(is_old: Bool) -> TestClient {
   if is_old { old_system() } else { new_system() }
+}
+
+fn name_of(is_old: Bool) -> Str {
+  if is_old { "old" } else { "new" }
 }
 
 fn send_to_both(edit plain: Model, sent: Sent) {
@@ -1296,13 +1302,23 @@ fn send_to_both(edit plain: Model, sent: Sent) {
     json.object().put("name", name).put("amount", "0.0{sent.cents}").put("account", sent.account)
   }
 
-  send(system_for(sent.is_old), february(sent.day), [record.finish()])
+  attempt = plain.attempt(sent.day, sent.is_old)
+  reply = post_in(attempt, system_for(sent.is_old), february(sent.day), [record.finish()])
   plain.sent.push(sent)
+  expect reply.status() == 200
+    and reply.int_at("received") == plain.records(sent.day, sent.is_old).size
 }
 
 fn close_in_both(edit plain: Model, day: Int, is_old: Bool, count: Int) {
   stands = plain.closings.get_or_insert((day, is_old), count) == count
-  expect close(system_for(is_old), february(day), count).status() == if stands { 200 } else { 409 }
+  reply = close_in(plain.attempt(day, is_old), system_for(is_old), february(day), count)
+  expect reply.status() == if stands { 200 } else { 409 }
+}
+
+fn order_in_both(edit plain: Model, day: DayOfMonth, is_old: Bool) {
+  earlier_run = run_and_readiness().0
+  expect order(february(day), name_of(is_old)).status() == plain.order(day, is_old)
+  expect run_and_readiness().0 <= earlier_run
 }
 
 fn take_step(edit plain: Model, edit in_force: List<Text>, step: Step) {
@@ -1317,6 +1333,12 @@ fn take_step(edit plain: Model, edit in_force: List<Text>, step: Step) {
       count = plain.records(day, is_old).size
       close_in_both(edit plain, day, is_old, count)
     }
+    :order_rerun(day, is_old) => order_in_both(edit plain, day, is_old)
+    :mend(day, is_old) => {
+      order_in_both(edit plain, day, is_old)
+      partners = plain.records(day, not is_old)
+      for partner in partners { send_to_both(edit plain, Sent { ..partner, is_old }) }
+    }
     :accept_a_cent => {
       in_force.push(accept("amount", "amount", "0.01"))
       plain.cents_allowed = 1
@@ -1330,7 +1352,7 @@ fn take_step(edit plain: Model, edit in_force: List<Text>, step: Step) {
         expect analyst().delete("{tolerances}/{id}").status() == 200
       }
 
-      plain = Model { sent: plain.sent, closings: plain.closings }
+      plain = Model { ..plain, cents_allowed: 0, shouting_allowed: false }
     }
     :crash => {
       kill()
@@ -1344,6 +1366,8 @@ fn expect_same_day(plain: Model, day: Int) {
   expect report.text_at("verdict") == plain.verdict(day)
   for (side, is_old) in [("old", true), ("new", false)] {
     expect report.int_at("{side}.received") == plain.records(day, is_old).size
+    expect report.int_at("{side}.attempt") == plain.attempt(day, is_old)
+    expect report.int_at("{side}.set_aside") == plain.set_aside(day, is_old)
     for fate in ["matched", "duplicated", "missing_partner"] {
       expect report.int_at("{side}.{fate}") == plain.count(day, is_old, fate)
     }
@@ -1367,10 +1391,73 @@ test "the server agrees with a plain model after every step" (steps: Steps) with
         if plain.has_day(day) { expect_same_day(plain, day) }
       }
 
-      expect run_and_readiness() == (plain.clean_run(), plain.clean_run() >= 2)
+      (clean_days, reruns) = plain.run()
+      expect run_and_readiness() == (clean_days, clean_days >= 2) and reruns_in_run() == reruns
       if [3, 2, 1].first_where(day => plain.has_day(day)) is some(latest) {
         expect manager().get("/scorecard").contains(manager().get(february(latest)).body)
       }
+    }
+  })
+}
+
+// A few records from one system, which may first be rerun.
+data Turn { is_old: Bool, is_rerun: Bool, records: FewRecords }
+type FewRecords = List<(Account, Cents)> where it.size <= 3
+type Turns = List<Turn> where it.size <= 10
+
+// All that can be read about a day, apart from its date, its attempts and what's set aside.
+fn everything_about(day: Str) -> List<Text> {
+  report = manager().get(day)
+  groups = manager().get("{day}/groups")
+  var seen = ["verdict", "match_rate", "tolerated", "unaccepted"].map(name => report.json_at(name))
+  seen.push("{counts(day, "old")} {counts(day, "new")} {groups.body}")
+  for outcome in ["matched", "different", "duplicated", "missing_partner"] {
+    seen.push(analyst().get("{day}/pairs?outcome={outcome}").body)
+  }
+
+  for at in 0..groups.int_at("total") {
+    seen.push(analyst().get("{day}/pairs?group={groups.text_at("groups.{at}.id")}").body)
+  }
+
+  seen
+}
+
+test "a day reads just as one to which only the current attempts were sent" (turns: Turns)
+    with scenarios {
+  set_time_limit(5m)
+  with_rerun_job(() => {
+    _ = accept("v", "amount", "1")
+    var attempts = [1, 1], current = List.filled(2, List<Text>())
+    for is_old in [true, false] {
+      expect close(system_for(is_old), first_day, 2).status() == 200
+    }
+
+    for at, turn in turns {
+      (system, side) = (system_for(turn.is_old), Int(turn.is_old))
+      if turn.is_rerun {
+        attempts[side] = rerun(first_day, name_of(turn.is_old))
+        current[side].clear()
+        expect close_in(attempts[side], system, first_day, 2).status() == 200
+      }
+
+      // A 4 is unreadable, so that there's more than one group.
+      batch = turn.records.map(((id, v)) => with_value(id, if v == 4 { "?" } else { "{v}" }))
+      if not batch.is_empty() {
+        expect post_in(attempts[side], system, first_day, batch).status() == 200
+      }
+
+      current[side].extend(batch)
+
+      twin = january(1 + at)
+      for is_old in [true, false] {
+        if not current[Int(is_old)].is_empty() {
+          send(system_for(is_old), twin, current[Int(is_old)])
+        }
+
+        expect close(system_for(is_old), twin, 2).status() == 200
+      }
+
+      expect everything_about(first_day) == everything_about(twin)
     }
   })
 }

@@ -8,15 +8,41 @@ pub type DayOfMonth = Int where 1 <= it <= 3
 
 pub data Sent { is_old: Bool, day: DayOfMonth, account: Account, cents: Cents, shouts: Bool }
 
+pub data Rerun { is_old: Bool, day: DayOfMonth, records: Int }
+
+// `sent` and `closings` are as if only the current attempts had been sent.
 pub data Model {
   sent: List<Sent> = [],
   closings: Map<(Int, Bool), Int> = Map(),  // by day, and whether it's the old system's
+  reruns: List<Rerun> = [],
   cents_allowed: Int = 0,
   shouting_allowed: Bool = false,
 }
 
 pub fn Model.records(self, day: Int, is_old: Bool) -> List<Sent> {
   @sent.filter(record => record.day == day and record.is_old == is_old)
+}
+
+fn Model.reruns_of(self, day: Int, is_old: Bool) -> List<Rerun> {
+  @reruns.filter(rerun => rerun.day == day and rerun.is_old == is_old)
+}
+
+pub fn Model.attempt(self, day: Int, is_old: Bool) -> Int { 1 + @reruns_of(day, is_old).size }
+
+pub fn Model.set_aside(self, day: Int, is_old: Bool) -> Int {
+  @reruns_of(day, is_old).sum(rerun => rerun.records)
+}
+
+// Returns the status of the reply.
+pub fn Model.order(edit self, day: DayOfMonth, is_old: Bool) -> Int {
+  if not @has_day(day) { return 404 }
+  records = @records(day, is_old).size
+  if records == 0 and not @closings.has((day, is_old)) { return 409 }
+
+  @sent.retain(record => record.day != day or record.is_old != is_old)
+  _ = @closings.swap_remove((day, is_old))
+  @reruns.push(Rerun { is_old, day, records })
+  201
 }
 
 fn Model.fate(self, record: Sent) -> Text {
@@ -36,7 +62,9 @@ pub fn Model.count(self, day: Int, is_old: Bool, fate: Str) -> Int {
 }
 
 pub fn Model.has_day(self, day: Int) -> Bool {
-  @sent.any(record => record.day == day) or @closings.any((at, _) => at.0 == day)
+  @sent.any(record => record.day == day)
+    or @closings.any((at, _) => at.0 == day)
+    or @reruns.any(rerun => rerun.day == day)
 }
 
 pub fn Model.verdict(self, day: Int) -> Text {
@@ -56,17 +84,23 @@ pub fn Model.verdict(self, day: Int) -> Text {
   if not is_closed { "open" } else if @records(day, true).is_empty() { "idle" } else { "clean" }
 }
 
-pub fn Model.clean_run(self) -> Int {
-  latest = [3, 2, 1].first_where(day => @has_day(day)) else return 0
-  var run = 0
+// The run's clean days, and its reruns.
+pub fn Model.run(self) -> (Int, Int) {
+  latest = [3, 2, 1].first_where(day => @has_day(day)) else return (0, 0)
+  var clean_days = 0, reruns = 0
   for day in 1..=latest {
+    ordered = @reruns.count(rerun => rerun.day == day)
+    reruns += ordered
     match @verdict(day) {
-      "clean" => run += 1
+      "clean" => if @attempt(day, is_old: false) == 1 { clean_days += 1 }
       "idle" => {}
-      "open" if day == latest => {}
-      else => run = 0
+      "open" if day == latest and ordered == 0 => {}
+      else => {
+        clean_days = 0
+        reruns = 0
+      }
     }
   }
 
-  run
+  (clean_days, reruns)
 }
