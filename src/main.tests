@@ -1182,7 +1182,10 @@ fn probe(system: TestClient, day: Str) -> List<(Int, Text)> {
     close(system, day, 1),
     close(system, day, 2),
     post(system, day, [record, `{"account":"7"}`]),
+    post_in(2, system, day, [record]),
+    close_in(2, system, day, 1),
     system.get(day),
+    system.get("{day}/reruns"),
     system.get("{day}/groups"),
     system.get("{day}/pairs?outcome=different"),
   ]
@@ -1195,7 +1198,7 @@ test "a system can't tell what the other sent, or whether it has closed" with sc
   with_job(() => {
     (system, other) = (system_for(is_old), system_for(not is_old))
     alone = probe(system, february(1))
-    expect alone.map(reply => reply.0) == [400, 200, 200, 409, 200, 403, 403, 403]
+    expect alone.map(reply => reply.0) == [400, 200, 200, 409, 200, 409, 409, 403, 403, 403, 403]
 
     for number in 0..8 {
       day = february(2 + number)
@@ -1203,6 +1206,30 @@ test "a system can't tell what the other sent, or whether it has closed" with sc
       if number >= 4 { expect close(other, day, number - 4).status() == 200 }
       expect probe(system, day) == alone
     }
+  })
+}
+
+test "a system can't tell that the other was rerun, even between its own requests" with scenarios {
+  is_old = each(true, false)
+  with_job(() => {
+    (system, other) = (system_for(is_old), system_for(not is_old))
+    var seen = List<List<(Int, Text)>>()
+    for number in 0..5 {
+      (day, is_rerun) = (february(1 + number), number > 0)
+      var told = List<(Int, Text)>()
+      for attempt in 1..=2 {
+        if is_rerun {
+          send_and_close(attempt, other, day, hidden_batch(number - 1))
+          expect rerun(day, name_of(not is_old)) == attempt + 1
+        }
+
+        told.extend(probe(system, day))
+      }
+
+      seen.push(told)
+    }
+
+    expect seen.all(told => told == seen[0])
   })
 }
 
@@ -1242,6 +1269,9 @@ test "nothing that a manager reads depends on a record's keys, values or gaps" w
 
       send_secrets(day, secret)
       expect tolerated_and_unaccepted(day) == (1, 1)
+      rerun_day = "{job}/days/2027-01-31"
+      send_secrets(rerun_day, secret)
+      expect rerun(rerun_day, "new") == 2
       paths = [
         job,
         "{job}/days",
@@ -1251,7 +1281,9 @@ test "nothing that a manager reads depends on a record's keys, values or gaps" w
         "{day}/pairs?outcome=different",
       ]
       card = manager().get("/scorecard").json_at("items.{at}").replace("job{secret}", "")
-      seen.push(paths.map(path => manager().get(path).body) + [card])
+      listed = manager().get("{rerun_day}/reruns")
+      reruns = listed.body.replace(listed.text_at("items.0.ordered.at"), "")
+      seen.push(paths.map(path => manager().get(path).body) + [card, reruns])
     }
 
     expect seen[0] == seen[1]
@@ -1640,6 +1672,57 @@ test "whatever fails, an acknowledged batch is kept and a retry isn't a duplicat
 
     expect tasks.map_index(4, i => post_batch(i)).all(reply => reply.status() == 200)
     expect_each_batch_once()
+  })
+}
+
+// After the first two batches, an analyst orders a rerun of the new system while both send their
+// second. The same order comes twice, as a retry.
+fn race_with_order(number: Int) -> Reply {
+  if number >= 2 { return post_batch(number) }
+  analyst()
+    .with_header("idempotency-key", "order")
+    .post("{first_day}/reruns", `{"system":"new","reason":"r"}`)
+}
+
+fn expect_one_whole_rerun(replies: [Reply]) {
+  expect replies[..3].map(reply => reply.status()) == [201, 201, 200]
+  expect manager().get("{first_day}/reruns").json_at("items") == "[{replies[0].body}]"
+
+  // New's second batch either came in time to be set aside, or was refused.
+  thanked_for = if replies[3].status() == 200 { 5 } else { 3 }
+  if thanked_for == 3 { expect_wrong_attempt(replies[3], current: 2) }
+  expect replies[0].int_at("before.new.received") == thanked_for
+  expect attempt_and_set_aside(first_day, "new") == (2, thanked_for)
+  expect counts(first_day, "new") == [0, 0, 0, 0, 0] and counts(first_day, "old") == [5, 0, 0, 2, 3]
+  expect manager().get("{first_day}/groups").int_at("total") == 0
+}
+
+test "an order that arrives together with batches counts each of them once" with scenarios {
+  with_job(() => {
+    for number in 0..2 { expect post_batch(number).status() == 200 }
+    expect_one_whole_rerun(simulate(only: [], () => tasks.map_index(4, i => race_with_order(i))))
+  })
+}
+
+test "of two orders that arrive together, one has nothing to rerun" with scenarios {
+  with_job(() => {
+    expect post_batch(1).status() == 200
+    statuses = simulate(only: [], () => tasks.map_index(2, _ => order(first_day, "new").status()))
+    expect statuses.sorted() == [201, 409] and attempt_and_set_aside(first_day, "new") == (2, 3)
+  })
+}
+
+test "whatever fails, an order takes effect wholly or not at all" with scenarios {
+  set_time_limit(5m)
+  with_job(() => {
+    for number in 0..2 { expect post_batch(number).status() == 200 }
+    replies = simulate(() => tasks.map_index(4, i => race_with_order(i)))
+    ordered = manager().get("{first_day}/reruns").int_at("items.size")
+    expect attempt_and_set_aside(first_day, "new").0 == 1 + ordered
+    expect (counts(first_day, "new")[0] == 0) == (ordered == 1)
+    if replies[..2].any(reply => reply.end is :status(201)) { expect ordered == 1 }
+
+    expect_one_whole_rerun(tasks.map_index(4, i => race_with_order(i)))
   })
 }
 
