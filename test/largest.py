@@ -74,11 +74,11 @@ def define(job, fields):
     call("analyst", "PUT", f"/jobs/{job}", definition, expected=201)
 
 
-def send(role, job, count, record, batch=BATCH):
+def send(role, job, count, record, batch=BATCH, attempt=1):
     for first in range(0, count, batch):
         records = [record(i) for i in range(first, min(first + batch, count))]
-        call(role, "POST", f"/jobs/{job}/days/{DAY}/records", {"records": records})
-    call(role, "POST", f"/jobs/{job}/days/{DAY}/close", {"count": count})
+        call(role, "POST", f"/jobs/{job}/days/{DAY}/records", {"records": records, "attempt": attempt})
+    call(role, "POST", f"/jobs/{job}/days/{DAY}/close", {"count": count, "attempt": attempt})
 
 
 def busy_day():
@@ -101,6 +101,33 @@ def judge_busy_day():
     assert read(f"/jobs/busy/days/{DAY}/groups")["groups"][0]["pairs"] == RECORDS
 
 
+def order(job, system):
+    body = {"system": system, "reason": "r" * 1_000}
+    path = f"/jobs/{job}/days/{DAY}/reruns"
+    return timed(f"rerun {system} {job}", lambda: call("analyst", "POST", path, body, expected=201))
+
+
+def rerun_busy_day():
+    """A duplicate and an unaccepted difference make the order read every key and every pattern."""
+    day = f"/jobs/busy/days/{DAY}"
+    call("old", "POST", f"{day}/records", {"records": [{"id": RECORDS, "amount": 0}]})
+    call("new", "POST", f"{day}/records", {"records": [{"id": RECORDS, "name": "Bo"}, {"id": 0}]})
+    before = read(day)
+    assert (before["unaccepted"], before["old"]["duplicated"]) == (1, 1), before
+    assert order("busy", "new")["before"] == before
+    assert read(day)["old"]["missing_partner"] == RECORDS + 1
+    assert read(f"{day}/groups")["total"] == 0
+    assert read(f"{day}/pairs?outcome=different")["items"] == []
+    assert len(read(f"{day}/pairs?outcome=missing_partner&limit=200")["items"]) == 200
+
+    order("busy", "old")
+    for role in ["old", "new"]:
+        timed(f"{role} again", lambda: send(role, "busy", RECORDS, lambda i: {"id": i}, attempt=2))
+    report = read(day)
+    assert (report["verdict"], report["new"]["set_aside"]) == ("clean", RECORDS + 2), report
+    assert read(f"{day}/reruns")["items"][0]["before"] == before
+
+
 def wide_records():
     """Records of 500 fields and nearly 32 KB, and then a full batch of partners that lack them."""
     names = [f"{n:03}" + "f" * 58 for n in range(499)]
@@ -118,6 +145,9 @@ def dense_batches():
     define("dense", {name: {"type": "number"} for name in names})
     send("old", "dense", BATCH, lambda i: {"id": i} | {name: 1000 + i for name in names})
     send("new", "dense", BATCH, lambda i: {"id": i} | {name: 9000 - i for name in names})
+    assert read(f"/jobs/dense/days/{DAY}")["unaccepted"] == BATCH
+    order("dense", "new")
+    send("new", "dense", BATCH, lambda i: {"id": i} | {name: 8000 - i for name in names}, attempt=2)
     assert read(f"/jobs/dense/days/{DAY}")["unaccepted"] == BATCH
 
 
@@ -194,6 +224,7 @@ try:
     for step in [
         busy_day,
         judge_busy_day,
+        rerun_busy_day,
         wide_records,
         dense_batches,
         dense_notations,
