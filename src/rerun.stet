@@ -6,13 +6,28 @@ import ./pair
 import ./scoring
 import ./side { Side }
 import ./state { current_round, DayKey, State }
-import ./tolerance { Reason, Signature }
+import ./tolerance { Reason, Signature, Tolerance }
 
 // `before` and `tolerated` are all that the day's report was made of, just before the order.
 pub data Rerun { side: Side, reason: Reason, ordered: Signature, before: Day, tolerated: Size }
 
 // The attempt that it began.
 pub fn Rerun.attempt(self) -> Attempt { @before.attempts.next(@side).of(@side) }
+
+// How many of a day's different pairs are tolerated, and all that this depends on.
+pub data Judged { day: Day, tolerances: List<Tolerance>, tolerated: Size }
+
+// Returns none for an unreported day. This can take many seconds, and other writes wait for an
+// order's change, so the day is judged before that. The change reuses the `earlier` answer if
+// nothing has come since, which the day would show, as every record adds to its counts.
+pub fn judge(state: State, at: DayKey, earlier: Judged? = none) -> Judged? {
+  claim result?.day == state.days.row(at)
+
+  day = try state.days.get(at)
+  tolerances = scoring.tolerances_in_force(state, at.0)
+  if earlier?.day == day and earlier?.tolerances == tolerances { return earlier }
+  Judged { day, tolerances, tolerated: scoring.tolerated_pairs(state, at, day, tolerances) }
+}
 
 // Returns none if the system has sent nothing in its current attempt.
 pub fn order(
@@ -21,11 +36,11 @@ pub fn order(
   side: Side,
   reason: Reason,
   ordered: Signature,
+  earlier: Judged?,
 ) -> Rerun? {
-  before = try state.days.get(at)
+  Judged { day: before, tolerated, .. } = try judge(state, at, earlier)
   if not before.has_heard_from(side) { return none }
 
-  tolerated = scoring.tolerated_pairs(state, at, before, scoring.tolerances_in_force(state, at.0))
   rerun = Rerun { side, reason, ordered, before, tolerated }
   state.reruns.insert(current_round(at, before), rerun)
   state.days.put(at, before.rerun(side, repeated_records(state, at, before, side.other())))

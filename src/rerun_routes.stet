@@ -15,8 +15,8 @@ import ./tolerance { Reason, Signature }
 
 pub fn add_routes(edit router: http.Router<Text>) {
   // An order may read all of a day's keys and patterns. With a time limit of its own, a route's
-  // change can use all of that time, and not just the usual second.
-  router.with(http.Options { time_limit: 30s }, group => {
+  // change may use 40 times its `cpu`, so it's the time limit that ends this one.
+  router.with(http.Options { time_limit: 30s, cpu: 1s }, group => {
     group.write("POST /jobs/:job/days/:day/reruns", order)
   })
 
@@ -34,10 +34,11 @@ data RerunReport is Json {
 }
 
 fn order(analyst: Analyst, request: Request, job: JobName, day: Date, sent: Order) -> Response {
+  judged = database.read(request, state => rerun.judge(state, (job, day)))
   database.write(request, analyst.caller, (state, tx) => {
     _ = error.found(state.days.get((job, day)))
     signature = Signature { by: tx.user_id, at: tx.now }
-    ordered = rerun.order(edit state, (job, day), sent.system, sent.reason, signature)
+    ordered = rerun.order(edit state, (job, day), sent.system, sent.reason, signature, judged)
       else fail error.conflict(
         "that system has sent nothing in its current attempt",
         code: "nothing_to_rerun",

@@ -99,7 +99,8 @@ test "every different pair is in a group" {
 }
 
 fn order_rerun(edit state: State) {
-  expect rerun.order(edit state, ("fees", date), :legacy, "it failed", signature()) is not none
+  expect rerun.order(edit state, ("fees", date), :legacy, "it failed", signature(), none)
+    is not none
 }
 
 test "only an analyst orders a rerun" {
@@ -153,4 +154,23 @@ test "only a rerun begins an attempt" {
   })
 
   expect rule == "only a rerun begins an attempt or sets records aside"
+}
+
+test "an order's report takes in what came after its day was first judged" {
+  var state = State {}
+  add_record(edit state, :legacy, "Ann")
+  add_record(edit state, :replacement, "Bo")
+  state.decisions.put(("fees", "t1"), decision())
+  earlier = rerun.judge(state, ("fees", date))
+  expect earlier?.tolerated == 1
+
+  since = each("nothing", "a duplicate", "a withdrawal")
+  if since == "a duplicate" { add_record(edit state, :legacy, "Ann") }
+  if since == "a withdrawal" {
+    state.decisions.put(("fees", "t1"), Decision { ..decision(), withdrawn: signature() })
+  }
+
+  day = state.days.get(("fees", date))
+  ordered = rerun.order(edit state, ("fees", date), :legacy, "it failed", signature(), earlier)
+  expect ordered?.before == day and ordered?.tolerated == if since == "nothing" { 1 } else { 0 }
 }
