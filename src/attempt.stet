@@ -3,7 +3,10 @@ import ./side { Side }
 
 pub type Attempt = Int where it >= 1
 
-pub data Attempts { legacy: Attempt = 1, replacement: Attempt = 1 }
+// An attempt that has begun. Like any count it's a Size, so adding two can't overflow.
+pub type Begun = Size where it >= 1
+
+pub data Attempts { legacy: Begun = 1, replacement: Begun = 1 }
 
 pub fn Attempts.of(self, side: Side) -> Attempt {
   if side is :legacy { @legacy } else { @replacement }

@@ -34,6 +34,7 @@ pub fn add_records(
 
   var day = state.days.get(at) else Day {}, widest = Widest.new()
   for done, keyed in batch {
+    invariant day.attempts == valid.attempts_of((old state).days.row(at))
     invariant day.tally.of(sender).received == earlier + done
     invariant if valid.is_valid(old state) and is_layout_of(old state, at.0, layout) {
       valid.is_valid_given(state, state.days.contents().with_entry(at, day))
@@ -123,8 +124,8 @@ fn add_record(
         old day,
         day,
       )
-      valid.stays_counted(was, state, at_key, sender)
-      valid.stays_compared(was, state, at_key, sender)
+      valid.stays_counted(was, state, at_key, sender, old day, day)
+      valid.stays_compared(was, state, at_key, sender, was.days.contents().with_entry(at, day))
     }
   }
 }

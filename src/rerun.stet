@@ -3,10 +3,12 @@
 import ./attempt { Attempt, Attempts }
 import ./day { Day }
 import ./pair
+import ./recount
 import ./scoring
 import ./side { Side }
-import ./state { current_round, DayKey, State }
+import ./state { current_round, DayKey, PairKey, PairRow, State }
 import ./tolerance { Reason, Signature, Tolerance }
+import ./valid
 
 // `before` and `tolerated` are all that the day's report was made of, just before the order.
 pub data Rerun { side: Side, reason: Reason, ordered: Signature, before: Day, tolerated: Size }
@@ -38,25 +40,56 @@ pub fn order(
   ordered: Signature,
   earlier: Judged?,
 ) -> Rerun? {
+  claim if valid.is_valid(old state) { valid.is_valid(state) }
+  claim (result is none) == ((old state).days.row(at)?.has_heard_from(side) != true)
+
   Judged { day: before, tolerated, .. } = try judge(state, at, earlier)
   if not before.has_heard_from(side) { return none }
 
   rerun = Rerun { side, reason, ordered, before, tolerated }
   state.reruns.insert(current_round(at, before), rerun)
   state.days.put(at, before.rerun(side, repeated_records(state, at, before, side.other())))
+  proof {
+    if valid.is_valid(old state) and state.days.row(at) is some(after) {
+      recount.stays_valid(old state, state, at, side, before, after)
+    }
+  }
+
   rerun
 }
 
 // How many of a system's records are under keys that it has repeated itself. The day's tally can't
 // tell those from the ones that are duplicated only because the other system repeated their keys.
 fn repeated_records(state: State, at: DayKey, day: Day, side: Side) -> Size {
-  if day.tally.of(side).duplicated == 0 { return 0 }
-
-  var repeated: Size = 0
-  for row in state.pairs.all().under(at) {
-    records = pair.records(row.value().pair_in(day.attempts), side)
-    if records > 1 { repeated += records }
+  spec pairs = state.pairs.contents()
+  claim if valid.pairs_are_tallied(pairs, state.days.contents()) and state.days.row(at) == day {
+    result == recount.repeated(pairs, at, day.attempts, side)
   }
 
+  if day.tally.of(side).duplicated == 0 {
+    proof recount.repeats_are_duplicated(pairs, at, day.attempts, side)
+    return 0
+  }
+
+  var repeated: Size = 0
+  spec var done = SpecMap<PairKey, PairRow>()
+  proof recount.only_own_keys(done, done, at, day.attempts, side)
+  for row in state.pairs.all().under(at) {
+    invariant every key: PairKey {
+      if key.0 == at.0 and key.1 == at.1 {
+        identical(done.get(key), if _rest.rows_left().has(key) { none } else { pairs.get(key) })
+      }
+    }
+
+    invariant repeated == recount.repeated(done, at, day.attempts, side)
+
+    if row.key().1 != at.1 { panic("a walk under a day stays in that day") }
+    records = pair.records(row.value().pair_in(day.attempts), side)
+    if records > 1 { repeated += records }
+    proof recount.one_more_key(done, row.key(), row.value(), at, day.attempts, side)
+    spec done = done.with_entry(row.key(), row.value())
+  }
+
+  proof recount.only_own_keys(done, pairs, at, day.attempts, side)
   repeated
 }

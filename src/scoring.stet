@@ -100,7 +100,12 @@ fn tolerates_widest(state: State, at: RoundKey, tolerances: [Tolerance]) -> Bool
 
 fn count_by_pattern(state: State, at: RoundKey, tolerances: [Tolerance]) -> Size {
   spec all_pairs = state.pairs.contents()
-  claim if valid.patterns_are_counted(all_pairs, state.patterns.contents()) {
+  spec is_counted = valid.patterns_are_counted(
+    all_pairs,
+    state.patterns.contents(),
+    state.days.contents(),
+  ) and not valid.is_over(at, state.days.contents())
+  claim if is_counted {
     result == by_pair.count(all_pairs, state.patterns.contents(), at, tolerances)
   }
 
@@ -116,11 +121,12 @@ fn count_by_pattern(state: State, at: RoundKey, tolerances: [Tolerance]) -> Size
       }
     }
 
-    invariant if valid.patterns_are_counted(all_pairs, state.patterns.contents()) {
-      pairs == by_pair.count(all_pairs, done, at, tolerances)
+    invariant if is_counted { pairs == by_pair.count(all_pairs, done, at, tolerances) }
+
+    if row.key().1 != at.1 or row.key().2 != at.2 {
+      panic("a walk under a round stays in that round")
     }
 
-    if row.key().1 != at.1 { panic("a walk under a day stays in that day") }
     pattern = row.value()
     if tolerance.tolerates(tolerances, pattern.differences) { pairs += pattern.pairs }
     proof by_pair.one_more_pattern(all_pairs, done, row.key(), pattern, at, tolerances)

@@ -86,10 +86,10 @@ pub proof fn all_within_widest(state: State, date: DayKey, day: Day, tolerances:
   row_totals.same(
     state.pairs.contents(),
     (key, row) => share(key, row, state.patterns.contents(), at, tolerances),
-    (key, row) => valid.share_of_day(key, row, date, :legacy, :different),
+    (key, row) => valid.share_of_day(key, row, date, day.attempts, :legacy, :different),
   )
   prove count(state.pairs.contents(), state.patterns.contents(), at, tolerances)
-    == valid.with_outcome(state.pairs.contents(), date, :legacy, :different)
+    == valid.with_outcome(state.pairs.contents(), date, day.attempts, :legacy, :different)
 }
 
 pub proof fn one_more_pattern(
