@@ -50,6 +50,9 @@ pub fn Day.rerun(self, side: Side, repeated: Size) -> Day {
     and result.tally.of(other).received == @tally.of(other).received
     and result.set_aside.of(other) == @set_aside.of(other)
 
+  // An order alone never makes a day clean or idle.
+  claim result.tally.legacy.different == 0 and result.verdict(0) is :open | :unclean
+
   var day = Day { ..self, tally: @tally.without(side, repeated), attempts: @attempts.next(side) }
   day.set_aside.add(side, @tally.of(side).received)
   if side is :legacy { day.legacy_closing = none } else { day.replacement_closing = none }

@@ -42,6 +42,12 @@ pub fn order(
 ) -> Rerun? {
   claim if valid.is_valid(old state) { valid.is_valid(state) }
   claim (result is none) == ((old state).days.row(at)?.has_heard_from(side) != true)
+  claim if result is some(made) {
+    (old state).days.row(at) == made.before
+      and state.days.row(at) is some(day)
+      and day.attempts == made.before.attempts.next(side)
+      and day.verdict(0) is :open | :unclean
+  }
 
   Judged { day: before, tolerated, .. } = try judge(state, at, earlier)
   if not before.has_heard_from(side) { return none }

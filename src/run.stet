@@ -82,3 +82,24 @@ pub fn is_ready(days: [Scored], needed: Int) -> Bool {
 
   clean_days(days).size >= needed
 }
+
+// An order leaves its day open or unclean, and the later days as they were.
+pub proof fn no_order_lengthens_a_run(before: [Scored], after: [Scored], at: Int, needed: Int) {
+  require 0 <= at < before.size and at < after.size and after[..at] == before[..at]
+  require after[at].verdict is :open | :unclean and after[at].attempts.reruns() > 0
+  claim clean_days(after).size <= clean_days(before).size
+  claim if is_ready(after, needed) { is_ready(before, needed) }
+
+  // The run now ends before that day, and all of it was in the earlier run.
+  spec now = reach(after)
+  spec was = reach(before)
+  prove now <= at
+  prove if was < now { extends_run(after, was) and extends_run(before, was) }
+  prove now <= was
+  prove before[..was] == after[..now] + before[now..was]
+  prove clean_days(before).size == before[..was].count(day => counts_toward_run(day))
+  prove clean_days(after).size == after[..now].count(day => counts_toward_run(day))
+  prove before[..was].count(day => counts_toward_run(day))
+    == after[..now].count(day => counts_toward_run(day))
+      + before[now..was].count(day => counts_toward_run(day))
+}

@@ -49,6 +49,19 @@ pub data PairRow {
 
 // The key's pair once the day has reached these attempts, or none if all of it has been set aside.
 pub fn PairRow.pair_in(self, now: Attempts) -> Pair? {
+  claim every side: Side { pair.records(result, side) == valid.current(self, now, side) }
+  claim if now == @attempts { result == @pair }
+
+  // A record that's set aside is nobody's partner, and makes nothing a duplicate.
+  claim if now != @attempts and result is some(found) {
+    found.outcome()
+      == if any side: Side { pair.records(found, side) > 1 } {
+        :duplicated
+      } else {
+        :missing_partner
+      }
+  }
+
   var left: Pair? = @pair
   if @attempts.legacy != now.legacy { left = pair.without(left, :legacy) }
   if @attempts.replacement != now.replacement { left = pair.without(left, :replacement) }
