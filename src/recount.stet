@@ -38,8 +38,6 @@ pub proof fn repeats_are_duplicated(
     <= repeated(pairs, at, attempts, side)
     <= with_outcome(pairs, at, attempts, side, :duplicated)
 
-  row_totals.is_zero(pairs, (_, _) => 0)
-  row_totals.at_most(pairs, (_, _) => 0, pairs, (key, row) => repeats(key, row, at, attempts, side))
   row_totals.at_most(
     pairs,
     (key, row) => repeats(key, row, at, attempts, side),
@@ -59,13 +57,6 @@ pub proof fn one_more_key(
   require not done.has(added)
   claim repeated(done.with_entry(added, found), at, attempts, side)
     == repeated(done, at, attempts, side) + repeats(added, found, at, attempts, side)
-
-  row_totals.differs_at(
-    done.with_entry(added, found),
-    done,
-    added,
-    (key, row) => repeats(key, row, at, attempts, side),
-  )
 }
 
 pub proof fn only_own_keys(

@@ -79,7 +79,6 @@ fn repeated_records(state: State, at: DayKey, day: Day, side: Side) -> Size {
 
   var repeated: Size = 0
   spec var done = SpecMap<PairKey, PairRow>()
-  proof recount.only_own_keys(done, done, at, day.attempts, side)
   for row in state.pairs.all().under(at) {
     invariant every key: PairKey {
       if key.0 == at.0 and key.1 == at.1 {

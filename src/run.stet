@@ -95,11 +95,5 @@ pub proof fn no_order_lengthens_a_run(before: [Scored], after: [Scored], at: Int
   spec was = reach(before)
   prove now <= at
   prove if was < now { extends_run(after, was) and extends_run(before, was) }
-  prove now <= was
   prove before[..was] == after[..now] + before[now..was]
-  prove clean_days(before).size == before[..was].count(day => counts_toward_run(day))
-  prove clean_days(after).size == after[..now].count(day => counts_toward_run(day))
-  prove before[..was].count(day => counts_toward_run(day))
-    == after[..now].count(day => counts_toward_run(day))
-      + before[now..was].count(day => counts_toward_run(day))
 }
