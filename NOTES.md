@@ -42,6 +42,8 @@ None.
 - A job's definition may have up to 1.25 MiB as it's shown, with its defaults spelled out. Any that's sent in 256 KiB fits.
 - Nothing is ever deleted, including a job. A withdrawn tolerance stays in the list.
 - A pair shows at most five of each system's records, along with how many there are.
-- A batch gets 422 if its partners are too costly to compare, such as 1,000 that each have 499 field names of their own. Nothing is saved, and a smaller batch is taken. That tells a system a little about the other's output, and other writes wait for up to 2 s.
+- A batch gets 422 if its partners are too costly to compare, such as 1,000 that each have 499 field names of their own. Nothing is saved, and a smaller batch is taken. That tells a system a little about the other's output, or that it's been set aside, and other writes wait for up to 2 s.
 - Tolerances are applied on each read, at about a second for a million different amounts, and a request has 30 s. So a page with some 30 such unclean days needs a smaller `limit`.
+- An order for a rerun takes as long as its day's report does, and other writes then wait for about half a second for each million keys that the day has had in any attempt. If the day or its job's tolerances change during the first part, they wait for the report too. An order that takes over 30 s, or holds up other writes for 10 s, gets 503 and changes nothing.
+- A cursor for a day's pairs from before its first rerun goes back to the first page.
 - The service won't start if two roles share a token or a name.
