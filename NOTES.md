@@ -1,29 +1,32 @@
 # Notes
 
 ## Open questions about the spec
-None.
+- **Should a day off that's reported and unclean break the run?** The ticket for days off says that they don't break it, and has no case of an unclean one. Today it does break it, because of rule 5: otherwise a job could be ready while its latest day shows that the systems disagree, and listing a bad day as a day off would erase it, even its duplicates and missing partners. By rule 10, such a day also goes on breaking the run while its rerun is open. If these days should be skipped too, rule 5 has to say so.
 
 ## What must always hold
 1. Every record that we were thanked for is counted exactly once: as matched, different, duplicated or missing its partner if it's of its system's current attempt, and otherwise as set aside. Those counts add up to what each system sent.
 2. Records only match if they say the same thing. Padding and formats neither make a difference nor hide one: two readable amounts or dates match exactly when they mean the same, however each system writes them, and nothing is rounded.
 3. A day is clean only when both closing counts are met and no unaccepted difference remains.
 4. A tolerated difference is never counted as a match, and is tolerated only as far as an analyst said.
-5. A job is ready to move only after enough clean days in a row.
+5. A job is ready to move only after enough clean days in a row. Working days are in a row if only days off lie between them, and none of those is unclean.
 6. Each system speaks only for itself and can't see the other's output, and only an analyst decides what's acceptable or orders a rerun. One system's reruns never change the replies that the other gets.
 7. The order in which records arrive never changes the result.
 8. A notation or a century is never guessed from the data, and one system's setting never changes how the other's values are read.
 9. A day's verdict, counts, groups and pairs are just what they'd be if only each system's current attempt had been sent.
 10. Ordering a rerun never lengthens a run or makes a job ready, and the new system earns a clean day only on its first attempt.
 11. An order for a rerun takes effect wholly or not at all. It's never withdrawn, and the report from just before it never changes.
+12. Nobody has to report a day off for a job to keep its run.
+13. Days off never change a day's own report, or the replies that a system gets, and a job with none has every day as a working day.
 
 ## Other rules that a user would notice
-- A day that both systems close with 0 neither counts toward a run nor breaks it. A calendar day that nobody reported breaks it, so weekends and holidays need closing counts of 0.
-- A run is counted back from the latest day that either system reported, and not from today. If both go silent, it stays as it was.
+- A day that both systems close with 0 neither counts toward a run nor breaks it. A working day that nobody reported breaks it, so a weekend or a holiday needs closing counts of 0 unless it's one of the job's days off.
+- A run is counted back from the latest working day that either system reported, and not from today. If both go silent on working days, it stays as it was.
+- A day off that's clean, idle or open is skipped, even if only one system sent records, and its reruns aren't in the run's `reruns`. If a day off was unclean when a rerun was ordered, it breaks the run until it's clean or idle.
 - Accepting a difference cleans earlier days too, and withdrawing that makes them unclean again.
 - Only a difference in a field can be accepted, and never a duplicate or a missing partner.
 - A system can't correct a day unless an analyst orders a rerun. Records are never replaced or removed, and within an attempt the first closing count stands. Sending a day again in the same attempt shows up as duplicates, and so does a retry that comes over a day late, unless its attempt has been set aside and it gets `wrong_attempt`.
 - `wrong_attempt` comes before `already_closed`. A closing count of 0 is something to rerun.
-- A day that ends up idle after a rerun is like any idle day, whatever was set aside. Its reruns are counted in the run's `reruns`.
+- A day that ends up idle after a rerun is like any idle day, whatever was set aside. If it's a working day, its reruns are counted in the run's `reruns`.
 - The list of reruns gets 404 for an unknown job or an unreported day.
 - If either system repeats a key, all of that key's records are duplicated, including the other system's single one.
 - A missing field, a null, padding alone and a date of zeros are all blank, and so match each other. Blank isn't the number 0.
@@ -36,10 +39,10 @@ None.
 - `letter_case` only covers A to Z. Other letters that differ in case are a `text` difference.
 - Records that come after a closing count are still taken. The day is unclean for as long as the count isn't exactly met.
 - A record that's missing its partner makes the day unclean once the other system has closed.
-- A job keeps its run, and may be ready, while its newest day is open, unless that day has a rerun. An open day before that breaks the run.
+- A job keeps its run, and may be ready, while its newest working day is open, unless that day has a rerun. That holds even if a later day off has been reported. An open working day before that breaks the run.
 - A day later than tomorrow, in UTC, is refused.
-- A job's key and fields are fixed once a system has reported on it, and so is the order that its fields are shown in. To change them, define a job with a new name. Spelling out a default is no change. The clean days that it needs can always be changed.
-- A job's definition may have up to 1.25 MiB as it's shown, with its defaults spelled out. Any that's sent in 256 KiB fits.
+- A job's key and fields are fixed once a system has reported on it, and so is the order that its fields are shown in. To change them, define a job with a new name. Spelling out a default is no change. The clean days that it needs and its days off can always be changed, and no record is kept of what they were.
+- A job's definition may have up to 1.25 MiB as it's shown, with its defaults spelled out and without its days off. Any that's sent in 256 KiB fits.
 - Nothing is ever deleted, including a job. A withdrawn tolerance stays in the list.
 - A pair shows at most five of each system's records, along with how many there are.
 - A batch gets 422 if its partners are too costly to compare, such as 1,000 that each have 499 field names of their own. Nothing is saved, and a smaller batch is taken. That tells a system a little about the other's output, or that it's been set aside, and other writes wait for up to 2 s.
