@@ -1,6 +1,7 @@
 // These tests run the real server on a simulated network, disk and clock.
 import json
 import tasks
+import time { Date }
 import server/access_test { Customer }
 import server/request_search
 import server/scenarios { Reply, TestClient, anonymous, as_user, checkpoint, kill, start, wait }
@@ -1126,6 +1127,75 @@ test "a day that was saved before reruns can be rerun" with scenarios {
     expect rerun(january(5), "new") == 2
     send_and_close(2, new_system(), january(5), [with_value(2, "11")] + tens([1, 3]))
     expect manager().get("{january(5)}/groups").int_at("groups.0.pairs") == 1
+  })
+}
+
+const weekends = `["saturday","sunday"]`
+const usual_job = `{"key":["id"],"fields":{},"clean_days_needed":3}`
+
+fn with_days_off(definition: Str, days_off: Str) -> Text {
+  "{definition.trim().trim_suffix("}")},\"days_off\":{days_off}}"
+}
+
+fn put_days_off(days_off: Str) -> Reply {
+  analyst().put("/jobs/interest", with_days_off(usual_job, days_off))
+}
+
+fn with_job_off(days_off: Str, scene: fn()) {
+  with_server(() => {
+    expect put_days_off(days_off).status() == 201
+    scene()
+  })
+}
+
+fn shown_job() -> Text { manager().get("/jobs/interest").body }
+
+const holidays = `["sunday","2026-12-25","saturday","2026-12-26","2027-12-24"]`
+
+test "a job shows its days off in the order sent, and each definition replaces them"
+    with scenarios {
+  without = each(usual_job, with_days_off(usual_job, "[]"), with_days_off(usual_job, "null"))
+  with_job_off(weekends, () => {
+    expect put_days_off(holidays).body == with_days_off(usual_job, holidays)
+    kill()
+    start([])
+    expect shown_job() == with_days_off(usual_job, holidays)
+    expect analyst().put("/jobs/interest", without).body == usual_job and shown_job() == usual_job
+  })
+}
+
+fn different_dates(count: Int) -> Text {
+  first = Date.of(2026, 1, 1) else panic("that's a date")
+  json.encode(List.filled_by(count, at => first.plus_days(at) else panic("that's a date")))
+}
+
+test "days off are up to 1,000 different weekdays and dates, and leave a weekday to work on"
+    with scenarios {
+  with_job_off(weekends, () => {
+    six_weekdays = `["monday","tuesday","wednesday","thursday","friday","saturday"]`
+    bad_lists: List<Text> = [
+      `["Saturday"]`,
+      `["sat"]`,
+      `["2026-02-30"]`,
+      `["2026-2-3"]`,
+      `["2026-12-25 "]`,
+      `[""]`,
+      `[6]`,
+      `[null]`,
+      `"sunday"`,
+      `["sunday","sunday"]`,
+      `["2026-12-25","sunday","2026-12-25"]`,
+      six_weekdays.replace("]", `,"sunday"]`),
+      different_dates(1_001),
+    ]
+
+    for bad in bad_lists {
+      expect put_days_off(bad).status() == 400 and shown_job() == with_days_off(usual_job, weekends)
+    }
+
+    for good in [different_dates(1_000), six_weekdays.replace("]", `,"0000-01-01","9999-12-31"]`)] {
+      expect put_days_off(good).status() == 200 and shown_job() == with_days_off(usual_job, good)
+    }
   })
 }
 
