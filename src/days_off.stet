@@ -28,3 +28,22 @@ pub type DaysOff = List<DayOff>
   where it.size <= 1_000,
     Set.of(it).size == it.size, "can't repeat an entry",
     it.count(entry => entry is :weekly(_)) < 7, "can't have all seven weekdays"
+
+// A job's days off, for looking up a date. Every other day is a working day.
+pub type Calendar { off: Set<DayOff> }
+
+pub fn Calendar.of(days_off: [DayOff]) -> Calendar { Calendar { off: Set.of(days_off) } }
+
+pub fn Calendar.is_off(self, date: Date) -> Bool {
+  @off.has(:weekly(Weekday.all[date.weekday() - 1])) or @off.has(:once(date))
+}
+
+// Whether `later` is after `earlier`, with only days off between them. A week without a listed date
+// has a working day, so this stops within some 7,000 days however far apart they are.
+pub fn Calendar.are_in_a_row(self, earlier: Date, later: Date) -> Bool {
+  for number in earlier.day_number() + 1..later.day_number() {
+    if not @is_off(Date.from_day_number(number)) { return false }
+  }
+
+  earlier < later
+}

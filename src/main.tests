@@ -1199,6 +1199,123 @@ test "days off are up to 1,000 different weekdays and dates, and leave a weekday
   })
 }
 
+// In December 2026, the 7th, 14th, 21st and 28th are Mondays.
+fn december(date: Int) -> Text { "/jobs/interest/days/2026-12-{date.zero_pad(2)}" }
+
+fn clean_on(dates: [Int]) {
+  for date in dates {
+    for system in [old_system(), new_system()] {
+      send_and_close(1, system, december(date), tens([1]))
+    }
+  }
+}
+
+const thursday_to_monday = `{"clean_days":3,"first_day":"2026-12-17","last_day":"2026-12-21","matched":3,"tolerated":0,"reruns":0}`
+
+test "the run follows a job's days off at once, for earlier days too" with scenarios {
+  with_server(() => {
+    expect analyst().put("/jobs/interest", usual_job).status() == 201
+    clean_on([17, 18, 21])
+    expect run_and_readiness() == (1, false)
+
+    expect put_days_off(weekends).status() == 200
+    expect run_and_readiness() == (3, true) and shown_run() == thursday_to_monday
+    kill()
+    start([])
+    expect run_and_readiness() == (3, true) and shown_run() == thursday_to_monday
+
+    expect analyst().put("/jobs/interest", usual_job).status() == 200
+    expect run_and_readiness() == (1, false) and shown_job() == usual_job
+  })
+}
+
+test "a holiday breaks the run until it's listed" with scenarios {
+  with_job_off(weekends, () => {
+    clean_on([23, 24, 28])
+    expect run_and_readiness() == (1, false)
+    expect put_days_off(holidays).status() == 200 and run_and_readiness() == (3, true)
+    expect manager().get("/jobs/interest").json_at("days_off") == holidays
+  })
+}
+
+test "an unreported Monday breaks the run of a job with weekends off" with scenarios {
+  with_job_off(weekends, () => {
+    clean_on([17, 18, 22])
+    expect run_and_readiness() == (1, false)
+  })
+}
+
+test "a day off that's reported is listed and may be the latest, and adds nothing to the run"
+    with scenarios {
+  with_job_off(weekends, () => {
+    clean_on([18, 19])
+    for system in [old_system(), new_system()] {
+      expect close(system, december(20), 0).status() == 200
+    }
+
+    expect manager().get("/scorecard").json_at("items.0.latest") == manager().get(december(20)).body
+
+    clean_on([21])
+    expect run_and_readiness() == (2, false)
+    expect shown_run()
+      == `{"clean_days":2,"first_day":"2026-12-18","last_day":"2026-12-21","matched":2,"tolerated":0,"reruns":0}`
+    listed = manager().get("/jobs/interest/days")
+    expect List.filled_by(listed.int_at("items.size"), at => listed.text_at("items.{at}.verdict"))
+      == ["clean", "idle", "clean", "clean"]
+  })
+}
+
+test "a weekly job's Mondays are in a row, unless one is missed" with scenarios {
+  (dates, expected) = each(([7, 14, 21], (3, true)), ([7, 21, 28], (2, false)))
+  with_job_off(`["tuesday","wednesday","thursday","friday","saturday","sunday"]`, () => {
+    clean_on(dates)
+    expect run_and_readiness() == expected
+  })
+}
+
+test "after a weekend off, Monday may be open but the Friday before it may not" with scenarios {
+  (dates, open, expected) = each(([16, 17, 18], 21, (3, true)), ([16, 17, 21], 18, (1, false)))
+  with_job_off(weekends, () => {
+    clean_on(dates)
+    send_and_close(1, old_system(), december(open), tens([1]))
+    expect run_and_readiness() == expected
+  })
+}
+
+test "one system may report a day off alone, but the two may not disagree on it" with scenarios {
+  with_job_off(weekends, () => {
+    clean_on([16, 17, 18])
+    send_and_close(1, old_system(), december(19), tens([1]))
+    expect verdict(december(19)) == "open" and run_and_readiness() == (3, true)
+
+    send_and_close(1, new_system(), december(19), [with_value(1, "11")])
+    expect verdict(december(19)) == "unclean" and run_and_readiness() == (0, false)
+    _ = accept("v", "text")
+    expect shown_run()
+      == `{"clean_days":3,"first_day":"2026-12-16","last_day":"2026-12-18","matched":3,"tolerated":0,"reruns":0}`
+  })
+}
+
+// The release before days off wrote these files, for `usual_job`. It was clean on 17, 18 and 21
+// December.
+const data_before_days_off = embed "../test/data_before_days_off/"
+
+test "a job that was saved before days off can be given them, but not with another key"
+    with scenarios {
+  with_data(data_before_days_off, () => {
+    expect shown_job() == usual_job
+    expect shown_run()
+      == `{"clean_days":1,"first_day":"2026-12-21","last_day":"2026-12-21","matched":1,"tolerated":0,"reruns":0}`
+    expect put_days_off(weekends).status() == 200 and shown_run() == thursday_to_monday
+
+    rekeyed = usual_job.replace(`"id"`, `"v"`)
+    for refused in [rekeyed, with_days_off(rekeyed, holidays)] {
+      expect analyst().put("/jobs/interest", refused).status() == 409
+      expect shown_job() == with_days_off(usual_job, weekends) and shown_run() == thursday_to_monday
+    }
+  })
+}
+
 test "each route is for its own roles, and refuses everyone else" with scenarios {
   with_job(() => {
     send_mismatches(first_day)

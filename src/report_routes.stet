@@ -7,6 +7,7 @@ import server/http { Request }
 import server/verbs { Verbs }
 import ./access { Reader }
 import ./day { Day, Percent, Verdict }
+import ./days_off { Calendar }
 import ./job { Job, JobName }
 import ./paging { Page, Paging }
 import ./run
@@ -101,7 +102,8 @@ fn show_day(_: Reader, request: Request, job: JobName, day: Date) -> DayReport {
 fn report_job(state: State, name: Str, job: Job) -> JobReport {
   tolerances = scoring.tolerances_in_force(state, name)
   days = scoring.recent_days(state, name, tolerances)
-  clean = run.clean_days(days)
+  calendar = Calendar.of(job.days_off)
+  clean = run.clean_days(days, calendar)
   latest = days.first().map(scored => {
     day = state.days.get((name, scored.date)) else panic("a day that was judged is stored")
     report_counts(scored.date, day, scored.tolerated)
@@ -109,7 +111,7 @@ fn report_job(state: State, name: Str, job: Job) -> JobReport {
 
   JobReport {
     job: name,
-    ready: run.is_ready(days, job.clean_days_needed),
+    ready: run.is_ready(days, calendar, job.clean_days_needed),
     clean_days_needed: job.clean_days_needed,
     run: RunReport {
       clean_days: clean.size,
@@ -117,7 +119,7 @@ fn report_job(state: State, name: Str, job: Job) -> JobReport {
       last_day: clean.first()?.date,
       matched: clean.sum(day => day.matched),
       tolerated: clean.sum(day => day.tolerated),
-      reruns: run.reruns(days),
+      reruns: run.reruns(days, calendar),
     },
     latest,
   }

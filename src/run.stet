@@ -2,6 +2,7 @@
 import time { Date }
 import ./attempt { Attempts }
 import ./day { Verdict }
+import ./days_off { Calendar }
 
 // A day that's been judged, with its counts of pairs.
 pub data Scored { date: Date, verdict: Verdict, attempts: Attempts, matched: Size, tolerated: Size }
@@ -9,91 +10,124 @@ pub data Scored { date: Date, verdict: Verdict, attempts: Attempts, matched: Siz
 // The new system earns a clean day only on its first attempt.
 fn Scored.is_earned(self) -> Bool { @verdict is :clean and @attempts.replacement == 1 }
 
-spec fn counts_toward_run(day: Scored) -> Bool {
-  day.verdict is :clean and day.attempts.replacement < 2
+spec fn counts_toward_run(day: Scored, calendar: Calendar) -> Bool {
+  day.verdict is :clean and day.attempts.replacement < 2 and not calendar.is_off(day.date)
 }
 
 // Takes a job's days, newest first, and returns how many of them the run reaches back over. The
-// newest may still be open, or every job would lose its run while it's being reported. But not if
-// it has a rerun, or ordering one would hide what went wrong.
-fn reach(days: [Scored]) -> Size {
+// newest working day may still be open, or every job would lose its run while it's being reported.
+// But not if it has a rerun, or ordering one would hide what went wrong. A day off is skipped
+// unless something went wrong on it.
+fn reach(days: [Scored], calendar: Calendar) -> Size {
   claim result <= days.size
-  claim every at in 0..result { extends_run(days, at) }
-  claim result == days.size or not extends_run(days, result)
+  claim every at in 0..result { extends_run(days, calendar, at) }
+  claim result == days.size or not extends_run(days, calendar, result)
 
+  var next: Date? = none
   for at, day in days {
     if day.verdict is :unclean { return at }
-    if day.verdict is :open and (at > 0 or day.attempts.reruns() > 0) { return at }
-    if at > 0 and time.days_between(day.date, days[at - 1].date) != 1 { return at }
+    if day.verdict is :open and day.attempts.reruns() > 0 { return at }
+    if calendar.is_off(day.date) { continue }
+    if next is some(later)
+        and (day.verdict is :open or not calendar.are_in_a_row(day.date, later)) {
+      return at
+    }
+
+    next = day.date
   }
 
   days.size
 }
 
-spec fn extends_run(days: [Scored], at: Int) -> Bool {
+spec fn extends_run(days: [Scored], calendar: Calendar, at: Int) -> Bool {
   if at < 0 or at >= days.size { return false }
   if days[at].verdict is :open and days[at].attempts != Attempts {} { return false }
-  if at == 0 { return days[0].verdict is not :unclean }
-  days[at].verdict is :clean | :idle
-    and days[at].date.day_number() + 1 == days[at - 1].date.day_number()
+  if calendar.is_off(days[at].date) { return days[at].verdict is not :unclean }
+  later = oldest_working_day(days[..at], calendar) else return days[at].verdict is not :unclean
+  days[at].verdict is :clean | :idle and calendar.are_in_a_row(days[at].date, later)
 }
 
-spec fn is_run(days: [Scored], size: Int) -> Bool {
-  every at in 0..size { extends_run(days, at) }
+spec fn oldest_working_day(days: [Scored], calendar: Calendar) -> Date? {
+  oldest = try days.last()
+  if not calendar.is_off(oldest.date) { return oldest.date }
+  oldest_working_day(days[..days.size - 1], calendar)
+}
+
+spec fn is_run(days: [Scored], calendar: Calendar, size: Int) -> Bool {
+  every at in 0..size { extends_run(days, calendar, at) }
 }
 
 // The clean days that count toward the current run, newest first, as `days` are.
-pub fn clean_days(days: [Scored]) -> List<Scored> {
+pub fn clean_days(days: [Scored], calendar: Calendar) -> List<Scored> {
   claim every day in result { day.verdict is :clean and day.attempts.replacement == 1 }
   claim every size in 0..=days.size {
-    if is_run(days, size) and not extends_run(days, size) {
-      result == days[..size].filter(day => counts_toward_run(day))
+    if is_run(days, calendar, size) and not extends_run(days, calendar, size) {
+      result == days[..size].filter(day => counts_toward_run(day, calendar))
     }
   }
 
-  days[..reach(days)].filter(day => day.is_earned())
+  days[..reach(days, calendar)].filter(day => day.is_earned() and not calendar.is_off(day.date))
 }
 
-// How many reruns were ordered on the days after the last one that broke the run.
-pub fn reruns(days: [Scored]) -> Int {
+// How many reruns were ordered on the working days after the last day that broke the run.
+pub fn reruns(days: [Scored], calendar: Calendar) -> Int {
   claim every size in 0..=days.size {
-    if is_run(days, size) and not extends_run(days, size) {
-      result == days[..size].sum(day => day.attempts.legacy + day.attempts.replacement - 2)
+    if is_run(days, calendar, size) and not extends_run(days, calendar, size) {
+      result == days[..size].sum(day => {
+        if calendar.is_off(day.date) {
+          0
+        } else {
+          day.attempts.legacy + day.attempts.replacement - 2
+        }
+      })
     }
   }
 
-  days[..reach(days)].sum(day => day.attempts.reruns())
+  days[..reach(days, calendar)].sum(day => {
+    if calendar.is_off(day.date) { 0 } else { day.attempts.reruns() }
+  })
 }
 
-pub fn is_ready(days: [Scored], needed: Int) -> Bool {
+pub fn is_ready(days: [Scored], calendar: Calendar, needed: Int) -> Bool {
   claim every size in 0..=days.size {
-    if is_run(days, size) and not extends_run(days, size) {
-      result == (days[..size].count(day => counts_toward_run(day)) >= needed)
+    if is_run(days, calendar, size) and not extends_run(days, calendar, size) {
+      result == (days[..size].count(day => counts_toward_run(day, calendar)) >= needed)
     }
   }
 
-  // Wherever a day went wrong, was left unfinished or wasn't reported, a job that's ready has had
-  // all the clean days that it needs since then.
+  // Wherever a day went wrong, or a working day was left unfinished or wasn't reported, a job
+  // that's ready has had all the clean days that it needs since then.
   claim if result {
     every at in 0..days.size {
-      if not extends_run(days, at) { days[..at].count(day => counts_toward_run(day)) >= needed }
+      if not extends_run(days, calendar, at) {
+        days[..at].count(day => counts_toward_run(day, calendar)) >= needed
+      }
     }
   }
 
-  clean_days(days).size >= needed
+  clean_days(days, calendar).size >= needed
 }
 
 // An order leaves its day open or unclean, and the later days as they were.
-pub proof fn no_order_lengthens_a_run(before: [Scored], after: [Scored], at: Int, needed: Int) {
+pub proof fn no_order_lengthens_a_run(
+  before: [Scored],
+  after: [Scored],
+  calendar: Calendar,
+  at: Int,
+  needed: Int,
+) {
   require 0 <= at < before.size and at < after.size and after[..at] == before[..at]
   require after[at].verdict is :open | :unclean and after[at].attempts.reruns() > 0
-  claim clean_days(after).size <= clean_days(before).size
-  claim if is_ready(after, needed) { is_ready(before, needed) }
+  claim clean_days(after, calendar).size <= clean_days(before, calendar).size
+  claim if is_ready(after, calendar, needed) { is_ready(before, calendar, needed) }
 
   // The run now ends before that day, and all of it was in the earlier run.
-  spec now = reach(after)
-  spec was = reach(before)
+  spec now = reach(after, calendar)
+  spec was = reach(before, calendar)
   prove now <= at
-  prove if was < now { extends_run(after, was) and extends_run(before, was) }
+  prove if was < now {
+    extends_run(after, calendar, was) and extends_run(before, calendar, was)
+  }
+
   prove before[..was] == after[..now] + before[now..was]
 }

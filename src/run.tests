@@ -1,24 +1,46 @@
-// Reads a calendar from left to right, starting on 2028-02-27, so that it passes a leap day. A
-// letter is the first of a verdict, and a dash is a day that nobody reported. Under each day,
+import ./days_off { DayOff }
+
+// Reads a calendar from left to right, starting on Sunday 2028-02-27, so that it passes a leap day.
+// A letter is the first of a verdict, and a dash is a day that nobody reported. Under each day,
 // `reruns` may have an o or an n for a rerun of the old or the new system, or a b for both.
 fn days_of(calendar: Str, reruns: Str = "") -> List<Scored> {
-  first = Date.of(2028, 2, 27) else panic("that's a date")
   var days = List<Scored>()
   for at, letter in calendar.bytes {
     verdict = Verdict.all.first_where(each => each.name[0] == letter) else continue
-    date = first.plus_days(at) else panic("that's a date")
     attempts = Attempts {
       legacy: if reruns.get(at) is some('o' | 'b') { 2 } else { 1 },
       replacement: if reruns.get(at) is some('n' | 'b') { 2 } else { 1 },
     }
 
-    days.push(Scored { date, verdict, attempts, matched: 0, tolerated: 0 })
+    days.push(Scored { date: date_at(at), verdict, attempts, matched: 0, tolerated: 0 })
   }
 
   days.reversed()
 }
 
-fn run_of(calendar: Str, reruns: Str = "") -> Int { clean_days(days_of(calendar, reruns)).size }
+fn date_at(at: Int) -> Date {
+  Date.of(2028, 2, 27)?.plus_days(at) else panic("that's a date")
+}
+
+// Has a day off under each x.
+fn off_on(marks: Str) -> Calendar {
+  var listed = List<DayOff>()
+  for at, mark in marks.bytes {
+    if mark == 'x' { listed.push(:once(date_at(at))) }
+  }
+
+  Calendar.of(listed)
+}
+
+fn no_days_off() -> Calendar { Calendar.of([]) }
+
+fn run_of(calendar: Str, reruns: Str = "", off: Str = "") -> Int {
+  clean_days(days_of(calendar, reruns), off_on(off)).size
+}
+
+fn reruns_of(calendar: Str, ordered: Str, off: Str = "") -> Int {
+  reruns(days_of(calendar, ordered), off_on(off))
+}
 
 test "the run is the clean days at the end" {
   expect run_of("") == 0
@@ -44,8 +66,8 @@ test "idle days neither count nor break the run" {
 }
 
 test "a job is ready with exactly the days that it needs" {
-  expect is_ready(days_of("uccc"), 3)
-  expect not is_ready(days_of("uccc"), 4)
+  expect is_ready(days_of("uccc"), no_days_off(), 3)
+  expect not is_ready(days_of("uccc"), no_days_off(), 4)
 }
 
 test "an open day that has a rerun breaks the run, even if it's the newest" {
@@ -57,12 +79,47 @@ test "a clean day counts unless the new system was rerun, and never breaks the r
   expect run_of("ccc", ".o.") == 3
   expect run_of("ccc", each("n..", ".n.", "..b")) == 2
   expect run_of("cic", ".b.") == 2
-  expect not is_ready(days_of("ccc", "nnn"), 1)
+  expect not is_ready(days_of("ccc", "nnn"), no_days_off(), 1)
 }
 
 test "reruns are counted on the days after the last one that broke the run" {
-  expect reruns(days_of("")) == 0
-  expect reruns(days_of("cico", "bno.")) == 4
-  expect reruns(days_of(each("cuc", "coc", "c-c"), "bbo")) == 1
-  expect reruns(days_of("cco", "bbo")) == 0
+  expect reruns_of("", "") == 0
+  expect reruns_of("cico", "bno.") == 4
+  expect reruns_of(each("cuc", "coc", "c-c"), "bbo") == 1
+  expect reruns_of("cco", "bbo") == 0
+}
+
+test "a day off neither counts nor breaks the run, whether or not it's reported" {
+  day = each("-", "c", "i", "o")
+  expect run_of("cc{day}c", off: "..x.") == 3
+  expect run_of("cc{day}", off: "..x") == 2
+  expect run_of("{day}{day}", off: "xx") == 0
+  expect reruns_of("ccic", "obbo", off: ".xx.") == 2
+}
+
+test "a working day beside a day off still has to be reported and closed" {
+  day = each("-", "c", "i", "o")
+  expect run_of("c{each("-", "o")}{day}c", off: "..x.") == 1
+  expect run_of("c{day}{each("-", "o")}c", off: ".x..") == 1
+}
+
+test "the run is counted back from the newest working day, though a later day off is reported" {
+  expect run_of("cc{each("-", "o")}{each("c", "i", "o")}", off: "...x") == 2
+  expect run_of("ccoc", "..o.", off: "...x") == 0
+}
+
+test "an unclean day breaks the run, even if it's a day off" {
+  expect run_of("ccuc", off: "..x.") == 1
+  expect run_of("ccu", off: "..x") == 0
+}
+
+test "each weekday is off on its own days, in any year" {
+  weekday = each(days_off.Weekday.all)
+  calendar = Calendar.of([:weekly(weekday)])
+  monday = Date.parse(each("0000-01-03", "1969-12-29", "2026-12-07", "9999-12-20"))
+    else panic("that's a date")
+  for at, name in "monday tuesday wednesday thursday friday saturday sunday".words().list() {
+    date = monday.plus_days(at) else panic("that's a date")
+    expect calendar.is_off(date) == (name == weekday.name)
+  }
 }

@@ -1,0 +1,2 @@
+
+1502319897 9647 24 2 6632
