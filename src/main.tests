@@ -1296,6 +1296,39 @@ test "one system may report a day off alone, but the two may not disagree on it"
   })
 }
 
+test "rerunning a day off leaves the run alone, unless that day was unclean" with scenarios {
+  side = each("old", "new")
+  with_job_off(weekends, () => {
+    clean_on([17, 18, 19, 21])
+    send(system_for(side == "old"), december(20), tens([1]))
+    for date in [19, 20] {
+      expect rerun(december(date), side) == 2 and verdict(december(date)) == "open"
+      expect shown_run() == thursday_to_monday
+    }
+  })
+}
+
+test "an unclean day off breaks the run until it's mended, however many reruns are ordered"
+    with scenarios {
+  with_job_off(weekends, () => {
+    clean_on([17, 18, 21])
+    day = december(19)
+    send_and_close(1, old_system(), day, tens([1]))
+    send_and_close(1, new_system(), day, tens([2]))
+    expect run_and_readiness() == (1, false)
+    for side in ["new", "old"] {
+      expect rerun(day, side) == 2 and verdict(day) == "open" and run_and_readiness() == (1, false)
+    }
+
+    for system in [old_system(), new_system()] {
+      expect close_in(2, system, day, 0).status() == 200
+    }
+
+    expect shown_run() == thursday_to_monday
+    expect rerun(day, "old") == 3 and shown_run() == thursday_to_monday
+  })
+}
+
 // The release before days off wrote these files, for `usual_job`. It was clean on 17, 18 and 21
 // December.
 const data_before_days_off = embed "../test/data_before_days_off/"

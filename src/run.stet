@@ -5,7 +5,28 @@ import ./day { Verdict }
 import ./days_off { Calendar }
 
 // A day that's been judged, with its counts of pairs.
-pub data Scored { date: Date, verdict: Verdict, attempts: Attempts, matched: Size, tolerated: Size }
+pub data Scored {
+  date: Date,
+  verdict: Verdict,
+  earlier: List<Verdict>,  // from just before each of its reruns, oldest first
+  attempts: Attempts,
+  matched: Size,
+  tolerated: Size,
+}
+
+// Whether the day is unclean, or was when a rerun was ordered and has been open ever since.
+fn Scored.has_gone_wrong(self) -> Bool {
+  claim result == is_unmended(@earlier + [@verdict])
+
+  if @verdict is not :open { return @verdict is :unclean }
+  @earlier.last_where(verdict => verdict is not :open) is some(:unclean)
+}
+
+spec fn is_unmended(verdicts: [Verdict]) -> Bool {
+  any at in 0..verdicts.size {
+    verdicts[at] is :unclean and every later in at + 1..verdicts.size { verdicts[later] is :open }
+  }
+}
 
 // The new system earns a clean day only on its first attempt.
 fn Scored.is_earned(self) -> Bool { @verdict is :clean and @attempts.replacement == 1 }
@@ -25,9 +46,13 @@ fn reach(days: [Scored], calendar: Calendar) -> Size {
 
   var next: Date? = none
   for at, day in days {
+    if calendar.is_off(day.date) {
+      if day.has_gone_wrong() { return at }
+      continue
+    }
+
     if day.verdict is :unclean { return at }
     if day.verdict is :open and day.attempts.reruns() > 0 { return at }
-    if calendar.is_off(day.date) { continue }
     if next is some(later)
         and (day.verdict is :open or not calendar.are_in_a_row(day.date, later)) {
       return at
@@ -41,8 +66,11 @@ fn reach(days: [Scored], calendar: Calendar) -> Size {
 
 spec fn extends_run(days: [Scored], calendar: Calendar, at: Int) -> Bool {
   if at < 0 or at >= days.size { return false }
+  if calendar.is_off(days[at].date) {
+    return not is_unmended(days[at].earlier + [days[at].verdict])
+  }
+
   if days[at].verdict is :open and days[at].attempts != Attempts {} { return false }
-  if calendar.is_off(days[at].date) { return days[at].verdict is not :unclean }
   later = oldest_working_day(days[..at], calendar) else return days[at].verdict is not :unclean
   days[at].verdict is :clean | :idle and calendar.are_in_a_row(days[at].date, later)
 }
@@ -108,7 +136,7 @@ pub fn is_ready(days: [Scored], calendar: Calendar, needed: Int) -> Bool {
   clean_days(days, calendar).size >= needed
 }
 
-// An order leaves its day open or unclean, and the later days as they were.
+// An order leaves its day open or unclean, and the other days as they were.
 pub proof fn no_order_lengthens_a_run(
   before: [Scored],
   after: [Scored],
@@ -117,17 +145,11 @@ pub proof fn no_order_lengthens_a_run(
   needed: Int,
 ) {
   require 0 <= at < before.size and at < after.size and after[..at] == before[..at]
+  require after[at].date == before[at].date
+  require after[at].earlier == before[at].earlier + [before[at].verdict]
+  require every other in at + 1..min(before.size, after.size) { after[other] == before[other] }
+  require after.size <= before.size or before[at].verdict is :unclean
   require after[at].verdict is :open | :unclean and after[at].attempts.reruns() > 0
   claim clean_days(after, calendar).size <= clean_days(before, calendar).size
   claim if is_ready(after, calendar, needed) { is_ready(before, calendar, needed) }
-
-  // The run now ends before that day, and all of it was in the earlier run.
-  spec now = reach(after, calendar)
-  spec was = reach(before, calendar)
-  prove now <= at
-  prove if was < now {
-    extends_run(after, calendar, was) and extends_run(before, calendar, was)
-  }
-
-  prove before[..was] == after[..now] + before[now..was]
 }

@@ -2,7 +2,8 @@ import ./days_off { DayOff }
 
 // Reads a calendar from left to right, starting on Sunday 2028-02-27, so that it passes a leap day.
 // A letter is the first of a verdict, and a dash is a day that nobody reported. Under each day,
-// `reruns` may have an o or an n for a rerun of the old or the new system, or a b for both.
+// `reruns` may have an o or an n for a rerun of the old or the new system, or a b for both. The day
+// was unclean when that was ordered.
 fn days_of(calendar: Str, reruns: Str = "") -> List<Scored> {
   var days = List<Scored>()
   for at, letter in calendar.bytes {
@@ -12,7 +13,8 @@ fn days_of(calendar: Str, reruns: Str = "") -> List<Scored> {
       replacement: if reruns.get(at) is some('n' | 'b') { 2 } else { 1 },
     }
 
-    days.push(Scored { date: date_at(at), verdict, attempts, matched: 0, tolerated: 0 })
+    earlier = List.filled(attempts.reruns(), Verdict.unclean)
+    days.push(Scored { date: date_at(at), verdict, earlier, attempts, matched: 0, tolerated: 0 })
   }
 
   days.reversed()
@@ -111,6 +113,7 @@ test "the run is counted back from the newest working day, though a later day of
 test "an unclean day breaks the run, even if it's a day off" {
   expect run_of("ccuc", off: "..x.") == 1
   expect run_of("ccu", off: "..x") == 0
+  expect run_of("cco", each("..o", "..n", "..b"), off: "..x") == 0
 }
 
 test "each weekday is off on its own days, in any year" {
