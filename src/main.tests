@@ -1453,6 +1453,25 @@ test "a system can't tell that the other was rerun, even between its own request
   })
 }
 
+test "days off change neither a system's replies nor a day's report" with scenarios {
+  is_old = each(true, false)
+  with_job_off(weekends, () => {
+    var seen = List<(List<(Int, Text)>, List<Text>)>()
+    for day in [december(18), december(19)] {
+      record = `{"id":"1","account":"1"}`
+      send_and_close(1, system_for(not is_old), day, [record])
+      system = system_for(is_old)
+      replies = [post(system, day, [record]), close(system, day, 1), close(system, day, 2)]
+      seen.push((replies.map(reply => (reply.status(), reply.body)), everything_about(day)))
+    }
+
+    expect seen[0] == seen[1]
+    listed = manager().get("/jobs/interest/days").body
+    expect put_days_off(`["friday"]`).status() == 200
+    expect manager().get("/jobs/interest/days").body == listed
+  })
+}
+
 // Every outcome and kind comes out the same for any `secret`, but no key, value or gap does.
 fn send_secrets(day: Str, secret: Int) {
   send(old_system(), day, [
@@ -1528,10 +1547,14 @@ type Step =
   | close_truthfully(DayOfMonth)
   | order_rerun(DayOfMonth, Bool)
   | mend(DayOfMonth, Bool)
+  | define_days_off([Off; 3])
   | accept_a_cent
   | accept_shouting
   | withdraw_all
   | crash
+
+// How a day is listed among a job's days off, if it is.
+type Off = working | by_weekday | by_date
 
 type Steps = List<Step> where it.size <= 14
 
@@ -1573,6 +1596,19 @@ fn order_in_both(edit plain: Model, day: DayOfMonth, is_old: Bool) {
   expect run_and_readiness().0 <= earlier_run
 }
 
+// 1 February 2027 is a Monday.
+fn define_in_both(edit plain: Model, days: [Off]) {
+  var listed = List<Text>()
+  for at, off in days {
+    if off is :by_weekday { listed.push(["monday", "tuesday", "wednesday"][at]) }
+    if off is :by_date { listed.push("2027-02-0{at + 1}") }
+  }
+
+  expect analyst().put("/jobs/interest", with_days_off(interest_job, json.encode(listed))).status()
+    == 200
+  plain.days_off = [1, 2, 3].filter(day => days[day - 1] is not :working)
+}
+
 fn take_step(edit plain: Model, edit in_force: List<Text>, step: Step) {
   match step {
     :one(sent) => send_to_both(edit plain, sent)
@@ -1591,6 +1627,7 @@ fn take_step(edit plain: Model, edit in_force: List<Text>, step: Step) {
       partners = plain.records(day, not is_old)
       for partner in partners { send_to_both(edit plain, Sent { ..partner, is_old }) }
     }
+    :define_days_off(days) => define_in_both(edit plain, days)
     :accept_a_cent => {
       in_force.push(accept("amount", "amount", "0.01"))
       plain.cents_allowed = 1
@@ -1876,6 +1913,20 @@ test "of two closing counts that arrive together, one stands" with scenarios {
       simulate(only: [], () => tasks.map_index(2, i => close(old_system(), first_day, i).status()))
     expect statuses.sorted() == [200, 409]
     expect statuses[manager().get(first_day).int_at("old.closing_count")] == 200
+  })
+}
+
+test "of two lists of days off that arrive together with batches, one stands whole" with scenarios {
+  with_job(() => {
+    lists = [weekends, `["monday","2027-02-01"]`]
+    replies = simulate(only: [], () => tasks.map_index(6, i => {
+      if i < 4 { return post_batch(i) }
+      analyst().put("/jobs/interest", with_days_off(interest_job, lists[i - 4]))
+    }))
+
+    expect replies.all(reply => reply.status() == 200)
+    expect replies[4..].any(reply => reply.body == shown_job())
+    expect_each_batch_once()
   })
 }
 

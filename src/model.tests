@@ -17,6 +17,8 @@ pub data Model {
   reruns: List<Rerun> = [],
   cents_allowed: Int = 0,
   shouting_allowed: Bool = false,
+  days_off: List<Int> = [],
+  spoiled: List<Int> = [],  // the days that were unclean when they were last reopened
 }
 
 pub fn Model.records(self, day: Int, is_old: Bool) -> List<Sent> {
@@ -39,6 +41,8 @@ pub fn Model.order(edit self, day: DayOfMonth, is_old: Bool) -> Int {
   records = @records(day, is_old).size
   if records == 0 and not @closings.has((day, is_old)) { return 409 }
 
+  if @verdict(day) != "open" { @spoiled.retain(each => each != day) }
+  if @verdict(day) == "unclean" { @spoiled.push(day) }
   @sent.retain(record => record.day != day or record.is_old != is_old)
   _ = @closings.swap_remove((day, is_old))
   @reruns.push(Rerun { is_old, day, records })
@@ -86,9 +90,12 @@ pub fn Model.verdict(self, day: Int) -> Text {
 
 // The run's clean days, and its reruns.
 pub fn Model.run(self) -> (Int, Int) {
-  latest = [3, 2, 1].first_where(day => @has_day(day)) else return (0, 0)
+  latest = [3, 2, 1].first_where(day => @has_day(day) and not @days_off.has(day)) else return (0, 0)
   var clean_days = 0, reruns = 0
-  for day in 1..=latest {
+  for day in 1..=3 {
+    is_wrong = @verdict(day) == "unclean" or (@verdict(day) == "open" and @spoiled.has(day))
+    if (@days_off.has(day) or day > latest) and not is_wrong { continue }
+
     ordered = @reruns.count(rerun => rerun.day == day)
     reruns += ordered
     match @verdict(day) {

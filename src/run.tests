@@ -116,6 +116,25 @@ test "an unclean day breaks the run, even if it's a day off" {
   expect run_of("cco", each("..o", "..n", "..b"), off: "..x") == 0
 }
 
+// A day of a generated calendar. It's unreported if it has no verdict.
+data Drawn { verdict: Verdict?, is_off: Bool }
+
+type Fortnight = List<Drawn> where it.size <= 14
+
+test "a run is that of the calendar with its days off cut out, apart from any that are unclean" (
+  drawn: Fortnight,
+) {
+  var whole = "", off = "", cut = ""
+  for day in drawn {
+    letter = day.verdict?.name.first_bytes(1) else "-"
+    whole.add(letter)
+    off.add(if day.is_off { "x" } else { "." })
+    if not day.is_off or day.verdict == :unclean { cut.add(letter) }
+  }
+
+  expect run_of(whole, off: off) == run_of(cut)
+}
+
 test "each weekday is off on its own days, in any year" {
   weekday = each(days_off.Weekday.all)
   calendar = Calendar.of([:weekly(weekday)])
