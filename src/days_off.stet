@@ -32,7 +32,20 @@ pub type DaysOff = List<DayOff>
 // A job's days off, for looking up a date. Every other day is a working day.
 pub type Calendar { off: Set<DayOff> }
 
-pub fn Calendar.of(days_off: [DayOff]) -> Calendar { Calendar { off: Set.of(days_off) } }
+pub fn Calendar.of(days_off: [DayOff]) -> Calendar {
+  claim every date: Date {
+    result.is_off(date) == any entry in days_off { entry.falls_on(date) }
+  }
+
+  Calendar { off: Set.of(days_off) }
+}
+
+spec fn DayOff.falls_on(self, date: Date) -> Bool {
+  match self {
+    :weekly(weekday) => Int(weekday) + 1 == date.weekday()
+    :once(listed) => listed == date
+  }
+}
 
 pub fn Calendar.is_off(self, date: Date) -> Bool {
   @off.has(:weekly(Weekday.all[date.weekday() - 1])) or @off.has(:once(date))
@@ -41,6 +54,11 @@ pub fn Calendar.is_off(self, date: Date) -> Bool {
 // Whether `later` is after `earlier`, with only days off between them. A week without a listed date
 // has a working day, so this stops within some 7,000 days however far apart they are.
 pub fn Calendar.are_in_a_row(self, earlier: Date, later: Date) -> Bool {
+  claim result
+    == (earlier < later and every date: Date {
+      if earlier < date < later { @is_off(date) }
+    })
+
   for number in earlier.day_number() + 1..later.day_number() {
     if not @is_off(Date.from_day_number(number)) { return false }
   }

@@ -46,6 +46,9 @@ fn reach(days: [Scored], calendar: Calendar) -> Size {
 
   var next: Date? = none
   for at, day in days {
+    invariant next == oldest_working_day(days[..at], calendar)
+    invariant is_run(days, calendar, at)
+
     if calendar.is_off(day.date) {
       if day.has_gone_wrong() { return at }
       continue
@@ -88,6 +91,7 @@ spec fn is_run(days: [Scored], calendar: Calendar, size: Int) -> Bool {
 // The clean days that count toward the current run, newest first, as `days` are.
 pub fn clean_days(days: [Scored], calendar: Calendar) -> List<Scored> {
   claim every day in result { day.verdict is :clean and day.attempts.replacement == 1 }
+  claim every day in result { not calendar.is_off(day.date) }
   claim every size in 0..=days.size {
     if is_run(days, calendar, size) and not extends_run(days, calendar, size) {
       result == days[..size].filter(day => counts_toward_run(day, calendar))
@@ -133,7 +137,33 @@ pub fn is_ready(days: [Scored], calendar: Calendar, needed: Int) -> Bool {
     }
   }
 
+  // No list of days off hides an unclean day.
+  claim if result {
+    every at, day in days {
+      if day.verdict is :unclean { days[..at].count(later => later.verdict is :clean) >= needed }
+    }
+  }
+
   clean_days(days, calendar).size >= needed
+}
+
+// Every working day between two days of a run was reported, and is clean or idle.
+pub proof fn no_working_day_is_missed(
+  days: [Scored],
+  calendar: Calendar,
+  newer: Int,
+  older: Int,
+  date: Date,
+) {
+  require 0 <= newer <= older < days.size and is_run(days, calendar, older + 1)
+  require not calendar.is_off(days[newer].date) and not calendar.is_off(date)
+  require oldest_working_day(days[..older + 1], calendar) is some(first)
+    and first <= date < days[newer].date
+  claim any day in days { day.date == date and day.verdict is :clean | :idle }
+
+  if newer < older and oldest_working_day(days[..older], calendar) is some(next) and next <= date {
+    no_working_day_is_missed(days, calendar, newer, older - 1, date)
+  }
 }
 
 // An order leaves its day open or unclean, and the other days as they were.
@@ -152,4 +182,36 @@ pub proof fn no_order_lengthens_a_run(
   require after[at].verdict is :open | :unclean and after[at].attempts.reruns() > 0
   claim clean_days(after, calendar).size <= clean_days(before, calendar).size
   claim if is_ready(after, calendar, needed) { is_ready(before, calendar, needed) }
+
+  // The run only passes that day if it's a day off on which nothing had gone wrong.
+  spec now = reach(after, calendar)
+  spec was = reach(before, calendar)
+  if at < now {
+    prove extends_run(after, calendar, at)
+    prove calendar.is_off(after[at].date) and after[at].verdict is :open
+    prove after[at].has_gone_wrong() == before[at].has_gone_wrong()
+    prove extends_run(before, calendar, at) and after.size <= before.size
+  }
+
+  // So all of it was in the earlier run.
+  if was < now {
+    same_oldest_working_day(before[..was], after[..was], calendar)
+    prove extends_run(after, calendar, was) and extends_run(before, calendar, was)
+  }
+
+  if at < now {
+    prove after[..now] == before[..at] + [after[at]] + before[at + 1..now]
+    prove before[..was] == before[..at] + [before[at]] + before[at + 1..now] + before[now..was]
+  } else {
+    prove before[..was] == after[..now] + before[now..was]
+  }
+}
+
+proof fn same_oldest_working_day(a: [Scored], b: [Scored], calendar: Calendar) {
+  require a.size == b.size and every at in 0..a.size { a[at].date == b[at].date }
+  claim oldest_working_day(a, calendar) == oldest_working_day(b, calendar)
+
+  if a.size > 0 {
+    same_oldest_working_day(a[..a.size - 1], b[..b.size - 1], calendar)
+  }
 }
