@@ -47,7 +47,6 @@ fn reach(days: [Scored], calendar: Calendar) -> Size {
   var next: Date? = none
   for at, day in days {
     invariant next == oldest_working_day(days[..at], calendar)
-    invariant is_run(days, calendar, at)
 
     if calendar.is_off(day.date) {
       if day.has_gone_wrong() { return at }
@@ -183,14 +182,12 @@ pub proof fn no_order_lengthens_a_run(
   claim clean_days(after, calendar).size <= clean_days(before, calendar).size
   claim if is_ready(after, calendar, needed) { is_ready(before, calendar, needed) }
 
-  // The run only passes that day if it's a day off on which nothing had gone wrong.
   spec now = reach(after, calendar)
   spec was = reach(before, calendar)
-  if at < now {
-    prove extends_run(after, calendar, at)
-    prove calendar.is_off(after[at].date) and after[at].verdict is :open
-    prove after[at].has_gone_wrong() == before[at].has_gone_wrong()
-    prove extends_run(before, calendar, at) and after.size <= before.size
+
+  // The run only passes that day if it's a day off on which nothing had gone wrong.
+  prove if at < now {
+    calendar.is_off(after[at].date) and extends_run(before, calendar, at)
   }
 
   // So all of it was in the earlier run.
@@ -201,7 +198,6 @@ pub proof fn no_order_lengthens_a_run(
 
   if at < now {
     prove after[..now] == before[..at] + [after[at]] + before[at + 1..now]
-    prove before[..was] == before[..at] + [before[at]] + before[at + 1..now] + before[now..was]
   } else {
     prove before[..was] == after[..now] + before[now..was]
   }
