@@ -11,10 +11,12 @@ import subprocess
 import time
 from concurrent.futures import ThreadPoolExecutor
 from contextlib import closing
+from datetime import date, timedelta
 
 RECORDS = int(os.environ.get("RECORDS", 20_000))
 BATCH = 1_000
 DAY = "2026-01-05"
+WEEKDAYS = ["monday", "tuesday", "wednesday", "thursday", "friday", "saturday", "sunday"]
 
 
 def token(role):
@@ -178,6 +180,24 @@ def longest_keys():
     call("old", "POST", f"/jobs/keys/days/{DAY}/records", too_many, expected=400)
 
 
+def mondays_before(count):
+    return [str(date.fromisoformat(DAY) - timedelta(weeks=1 + n)) for n in range(count)]
+
+
+def longest_breaks():
+    """A full page of jobs, each with 1,000 days off that put 19 years between two days in a row."""
+    *holidays, previous = mondays_before(995)
+    definition = {"key": ["id"], "clean_days_needed": 2, "days_off": WEEKDAYS[1:] + holidays}
+    for job in range(200):
+        call("analyst", "PUT", f"/jobs/away{job}", definition, expected=201)
+        for day in ["0001-01-01", previous, DAY]:
+            for role in ["old", "new"]:
+                call(role, "POST", f"/jobs/away{job}/days/{day}/records", {"records": [{"id": 1}]})
+                call(role, "POST", f"/jobs/away{job}/days/{day}/close", {"count": 1})
+    runs = [(job["ready"], job["run"]["first_day"]) for job in read("/scorecard?limit=200")["items"]]
+    assert runs == [(True, previous)] * 200, runs
+
+
 def is_taken(job, count, field):
     definition = {"key": ["id"], "fields": {f"{n:x}": field for n in range(count)}, "clean_days_needed": 1}
     with connect() as connection:
@@ -188,7 +208,8 @@ def is_taken(job, count, field):
 
 
 def widest_jobs():
-    """The widest job that's taken, of each type of field, can be sent back as it's shown."""
+    """The widest job that's taken, of each type of field, can be sent back as it's shown, and
+    be given 1,000 days off."""
     short_years = {"type": "date", "old_format": "YYDDD", "new_format": "YYDDD"}
     for at, field in enumerate([{"type": "number"}, {"type": "date"}, short_years, {"type": "code"}]):
         job, taken, refused = f"widest{at}", 0, 70_000
@@ -201,6 +222,8 @@ def widest_jobs():
         assert len(shown["fields"]) == taken
         call("old", "POST", f"/jobs/{job}/days/{DAY}/records", {"records": [{"id": 1}]})
         assert timed(f"PUT {taken} fields", lambda: call("analyst", "PUT", f"/jobs/{job}", shown)) == shown
+        shown["days_off"] = mondays_before(1_000)
+        assert call("analyst", "PUT", f"/jobs/{job}", shown) == shown == read(f"/jobs/{job}")
 
 
 def post_singly(first, count):
@@ -219,6 +242,11 @@ def many_batches():
     assert read(f"/jobs/many/days/{DAY}")["new"]["received"] == senders * each
 
 
+def read_scorecard():
+    first = read("/scorecard?limit=200")
+    return first["items"] + read(f"/scorecard?from={first['next']}")["items"]
+
+
 server = start()
 try:
     for step in [
@@ -231,14 +259,15 @@ try:
         longest_keys,
         widest_jobs,
         many_batches,
+        longest_breaks,
     ]:
         timed(step.__name__, step)
 
-    scorecard = read("/scorecard")
+    scorecard = read_scorecard()
     server.kill()
     server.wait()
     server = timed("restart", start)
-    assert read("/scorecard") == scorecard
+    assert read_scorecard() == scorecard
 
     server.terminate()
     assert server.wait(60) == 0
