@@ -48,6 +48,7 @@ spec fn DayOff.falls_on(self, date: Date) -> Bool {
 }
 
 pub fn Calendar.is_off(self, date: Date) -> Bool {
+  if @off.is_empty() { return false }
   @off.has(:weekly(Weekday.all[date.weekday() - 1])) or @off.has(:once(date))
 }
 
