@@ -1296,6 +1296,34 @@ test "one system may report a day off alone, but the two may not disagree on it"
   })
 }
 
+test "listing a day as off doesn't hide that the new system didn't run" with scenarios {
+  with_job_off("[]", () => {
+    clean_on([14, 15, 17])
+    send_and_close(1, old_system(), december(16), tens([1]))
+    expect put_days_off(`["2026-12-16"]`).status() == 200 and run_and_readiness() == (1, false)
+    expect manager().get("/scorecard").text_at("items.0.run.first_day") == "2026-12-17"
+
+    send_and_close(1, new_system(), december(16), tens([1]))
+    expect run_and_readiness() == (3, true)
+    expect manager().get("/scorecard").int_at("items.0.run.matched") == 3
+  })
+}
+
+test "a day off that's left open breaks the run only if it has records" with scenarios {
+  has_records = each(true, false)
+  with_job_off(weekends, () => {
+    clean_on([16, 17, 18])
+    if has_records {
+      send(new_system(), december(19), tens([1]))
+    } else {
+      expect close(old_system(), december(19), 0).status() == 200
+    }
+
+    clean_on([21])
+    expect run_and_readiness() == if has_records { (1, false) } else { (4, true) }
+  })
+}
+
 test "rerunning a day off leaves the run alone, unless that day was unclean" with scenarios {
   side = each("old", "new")
   with_job_off(weekends, () => {
