@@ -33,6 +33,8 @@ pub fn Day.close(edit self, side: Side, count: Size) -> Bool {
   true
 }
 
+pub fn Day.has_records(self) -> Bool { Side.all.any(side => @tally.of(side).received > 0) }
+
 // Whether the system has sent a record or a closing count in its current attempt.
 pub fn Day.has_heard_from(self, side: Side) -> Bool {
   @tally.of(side).received > 0 or @closing_count(side) is not none

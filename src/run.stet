@@ -10,6 +10,7 @@ pub data Scored {
   verdict: Verdict,
   earlier: List<Verdict>,  // from just before each of its reruns, oldest first
   attempts: Attempts,
+  has_records: Bool,  // in either system's current attempt
   matched: Size,
   tolerated: Size,
 }
@@ -144,6 +145,14 @@ pub fn is_ready(days: [Scored], calendar: Calendar, needed: Int) -> Bool {
   }
 
   clean_days(days, calendar).size >= needed
+}
+
+// If a day has records and breaks the run, it still does under any other list of days off that has
+// it. So listing a day can't hide output that the two systems weren't seen to agree on.
+pub proof fn no_day_off_hides_records(days: [Scored], was: Calendar, now: Calendar, at: Int) {
+  require 0 <= at < days.size and days[at].has_records and days[at].verdict is :open | :unclean
+  require not extends_run(days, was, at) and now.is_off(days[at].date)
+  claim reach(days, now) <= at
 }
 
 // Every working day between two days of a run was reported, and is clean or idle.

@@ -1,20 +1,29 @@
 import ./days_off { DayOff }
 
 // Reads a calendar from left to right, starting on Sunday 2028-02-27, so that it passes a leap day.
-// A letter is the first of a verdict, and a dash is a day that nobody reported. Under each day,
-// `reruns` may have an o or an n for a rerun of the old or the new system, or a b for both. The day
-// was unclean when that was ordered.
+// A letter is the first of a verdict, and a dash is a day that nobody reported. An e is an open day
+// that's empty, whereas an o has records. Under each day, `reruns` may have an o or an n for a
+// rerun of the old or the new system, or a b for both. The day was unclean when that was ordered.
 fn days_of(calendar: Str, reruns: Str = "") -> List<Scored> {
   var days = List<Scored>()
   for at, letter in calendar.bytes {
-    verdict = Verdict.all.first_where(each => each.name[0] == letter) else continue
+    initial = if letter == 'e' { 'o' } else { letter }
+    verdict = Verdict.all.first_where(each => each.name[0] == initial) else continue
     attempts = Attempts {
       legacy: if reruns.get(at) is some('o' | 'b') { 2 } else { 1 },
       replacement: if reruns.get(at) is some('n' | 'b') { 2 } else { 1 },
     }
 
     earlier = List.filled(attempts.reruns(), Verdict.unclean)
-    days.push(Scored { date: date_at(at), verdict, earlier, attempts, matched: 0, tolerated: 0 })
+    days.push(Scored {
+      date: date_at(at),
+      verdict,
+      earlier,
+      attempts,
+      has_records: letter is not 'e' | 'i',
+      matched: 0,
+      tolerated: 0,
+    })
   }
 
   days.reversed()
