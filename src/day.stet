@@ -35,6 +35,15 @@ pub fn Day.close(edit self, side: Side, count: Size) -> Bool {
 
 pub fn Day.has_records(self) -> Bool { Side.all.any(side => @tally.of(side).received > 0) }
 
+// Whether a system that was rerun has still to close.
+pub fn Day.awaits_rerun(self) -> Bool {
+  claim result
+    == ((@attempts.legacy != 1 and @legacy_closing is none)
+      or (@attempts.replacement != 1 and @replacement_closing is none))
+
+  Side.all.any(side => @attempts.of(side) > 1 and @closing_count(side) is none)
+}
+
 // Whether the system has sent a record or a closing count in its current attempt.
 pub fn Day.has_heard_from(self, side: Side) -> Bool {
   @tally.of(side).received > 0 or @closing_count(side) is not none
@@ -54,6 +63,7 @@ pub fn Day.rerun(self, side: Side, repeated: Size) -> Day {
 
   // An order alone never makes a day clean or idle.
   claim result.tally.legacy.different == 0 and result.verdict(0) is :open | :unclean
+  claim result.awaits_rerun()
 
   var day = Day { ..self, tally: @tally.without(side, repeated), attempts: @attempts.next(side) }
   day.set_aside.add(side, @tally.of(side).received)

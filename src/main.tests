@@ -1210,6 +1210,7 @@ fn clean_on(dates: [Int]) {
   }
 }
 
+const wednesday_to_friday = `{"clean_days":3,"first_day":"2026-12-16","last_day":"2026-12-18","matched":3,"tolerated":0,"reruns":0}`
 const thursday_to_monday = `{"clean_days":3,"first_day":"2026-12-17","last_day":"2026-12-21","matched":3,"tolerated":0,"reruns":0}`
 
 test "the run follows a job's days off at once, for earlier days too" with scenarios {
@@ -1291,8 +1292,7 @@ test "one system may report a day off alone, but the two may not disagree on it"
     send_and_close(1, new_system(), december(19), [with_value(1, "11")])
     expect verdict(december(19)) == "unclean" and run_and_readiness() == (0, false)
     _ = accept("v", "text")
-    expect shown_run()
-      == `{"clean_days":3,"first_day":"2026-12-16","last_day":"2026-12-18","matched":3,"tolerated":0,"reruns":0}`
+    expect shown_run() == wednesday_to_friday
   })
 }
 
@@ -1324,15 +1324,41 @@ test "a day off that's left open breaks the run only if it has records" with sce
   })
 }
 
-test "rerunning a day off leaves the run alone, unless that day was unclean" with scenarios {
+test "a rerun of a day off breaks the run until that system has closed it" with scenarios {
   side = each("old", "new")
   with_job_off(weekends, () => {
-    clean_on([17, 18, 19, 21])
-    send(system_for(side == "old"), december(20), tens([1]))
-    for date in [19, 20] {
-      expect rerun(december(date), side) == 2 and verdict(december(date)) == "open"
-      expect shown_run() == thursday_to_monday
-    }
+    clean_on([16, 17, 18, 19])
+    (day, system) = (december(19), system_for(side == "old"))
+    expect run_and_readiness() == (3, true)
+    expect rerun(day, side) == 2 and run_and_readiness() == (0, false)
+    expect post_in(2, system, day, tens([1])).status() == 200 and run_and_readiness() == (0, false)
+    expect close_in(2, system, day, 1).status() == 200 and shown_run() == wednesday_to_friday
+  })
+}
+
+test "a day off whose records have no partners breaks the run until they're set aside"
+    with scenarios {
+  with_job_off(weekends, () => {
+    clean_on([16, 17, 18])
+    send_and_close(1, old_system(), december(19), tens([1]))
+    expect run_and_readiness() == (3, true)
+    expect close(old_system(), december(20), 0).status() == 200
+    expect run_and_readiness() == (0, false)
+    expect rerun(december(19), "old") == 2 and run_and_readiness() == (0, false)
+    expect close_in(2, old_system(), december(19), 0).status() == 200
+    expect shown_run() == wednesday_to_friday
+  })
+}
+
+test "a rerun day off that has records needs both systems, even if it's the newest" with scenarios {
+  with_job_off(weekends, () => {
+    clean_on([16, 17, 18])
+    send(old_system(), december(19), tens([1]))
+    expect rerun(december(19), "old") == 2
+    send_and_close(2, old_system(), december(19), tens([1]))
+    expect verdict(december(19)) == "open" and run_and_readiness() == (0, false)
+    send_and_close(1, new_system(), december(19), tens([1]))
+    expect shown_run() == wednesday_to_friday
   })
 }
 
@@ -1353,7 +1379,8 @@ test "an unclean day off breaks the run until it's mended, however many reruns a
     }
 
     expect shown_run() == thursday_to_monday
-    expect rerun(day, "old") == 3 and shown_run() == thursday_to_monday
+    expect rerun(day, "old") == 3 and run_and_readiness() == (1, false)
+    expect close_in(3, old_system(), day, 0).status() == 200 and shown_run() == thursday_to_monday
   })
 }
 

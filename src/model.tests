@@ -88,13 +88,24 @@ pub fn Model.verdict(self, day: Int) -> Text {
   if not is_closed { "open" } else if @records(day, true).is_empty() { "idle" } else { "clean" }
 }
 
+fn Model.breaks_run_if_off(self, day: Int) -> Bool {
+  if @verdict(day) == "unclean" or (@verdict(day) == "open" and @spoiled.has(day)) { return true }
+  if @reruns.any(rerun => rerun.day == day and not @closings.has((day, rerun.is_old))) {
+    return true
+  }
+
+  @verdict(day) == "open"
+    and @sent.any(record => record.day == day)
+    and (@reruns.any(rerun => rerun.day == day)
+      or [2, 3].any(later => later > day and @has_day(later)))
+}
+
 // The run's clean days, and its reruns.
 pub fn Model.run(self) -> (Int, Int) {
   latest = [3, 2, 1].first_where(day => @has_day(day) and not @days_off.has(day)) else return (0, 0)
   var clean_days = 0, reruns = 0
   for day in 1..=3 {
-    is_wrong = @verdict(day) == "unclean" or (@verdict(day) == "open" and @spoiled.has(day))
-    if (@days_off.has(day) or day > latest) and not is_wrong { continue }
+    if (@days_off.has(day) or day > latest) and not @breaks_run_if_off(day) { continue }
 
     ordered = @reruns.count(rerun => rerun.day == day)
     reruns += ordered

@@ -49,6 +49,7 @@ pub fn order(
       and state.days.row(at) is some(day)
       and day.attempts == made.before.attempts.next(side)
       and day.verdict(0) is :open | :unclean
+      and day.awaits_rerun()
   }
 
   Judged { day: before, tolerated, .. } = try judge(state, at, earlier)

@@ -11,6 +11,7 @@ pub data Scored {
   earlier: List<Verdict>,  // from just before each of its reruns, oldest first
   attempts: Attempts,
   has_records: Bool,  // in either system's current attempt
+  awaits_rerun: Bool,
   matched: Size,
   tolerated: Size,
 }
@@ -29,6 +30,12 @@ spec fn is_unmended(verdicts: [Verdict]) -> Bool {
   }
 }
 
+// The systems may still be reporting the newest day, unless it has a rerun.
+fn Scored.breaks_run_as_day_off(self, is_newest: Bool) -> Bool {
+  if @has_gone_wrong() or @awaits_rerun { return true }
+  @verdict is :open and @has_records and (@attempts.reruns() > 0 or not is_newest)
+}
+
 // The new system earns a clean day only on its first attempt.
 fn Scored.is_earned(self) -> Bool { @verdict is :clean and @attempts.replacement == 1 }
 
@@ -39,7 +46,7 @@ spec fn counts_toward_run(day: Scored, calendar: Calendar) -> Bool {
 // Takes a job's days, newest first, and returns how many of them the run reaches back over. The
 // newest working day may still be open, or every job would lose its run while it's being reported.
 // But not if it has a rerun, or ordering one would hide what went wrong. A day off is skipped
-// unless something went wrong on it.
+// unless something on it is wrong or unfinished.
 fn reach(days: [Scored], calendar: Calendar) -> Size {
   claim result <= days.size
   claim every at in 0..result { extends_run(days, calendar, at) }
@@ -50,7 +57,7 @@ fn reach(days: [Scored], calendar: Calendar) -> Size {
     invariant next == oldest_working_day(days[..at], calendar)
 
     if calendar.is_off(day.date) {
-      if day.has_gone_wrong() { return at }
+      if day.breaks_run_as_day_off(is_newest: at == 0) { return at }
       continue
     }
 
@@ -70,7 +77,10 @@ fn reach(days: [Scored], calendar: Calendar) -> Size {
 spec fn extends_run(days: [Scored], calendar: Calendar, at: Int) -> Bool {
   if at < 0 or at >= days.size { return false }
   if calendar.is_off(days[at].date) {
-    return not is_unmended(days[at].earlier + [days[at].verdict])
+    if is_unmended(days[at].earlier + [days[at].verdict]) or days[at].awaits_rerun { return false }
+    return days[at].verdict is :clean | :idle
+      or not days[at].has_records
+      or (at == 0 and days[at].attempts == Attempts {})
   }
 
   if days[at].verdict is :open and days[at].attempts != Attempts {} { return false }
@@ -188,6 +198,7 @@ pub proof fn no_order_lengthens_a_run(
   require every other in at + 1..min(before.size, after.size) { after[other] == before[other] }
   require after.size <= before.size or before[at].verdict is :unclean
   require after[at].verdict is :open | :unclean and after[at].attempts.reruns() > 0
+  require after[at].awaits_rerun
   claim clean_days(after, calendar).size <= clean_days(before, calendar).size
   claim if is_ready(after, calendar, needed) { is_ready(before, calendar, needed) }
 

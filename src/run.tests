@@ -21,6 +21,7 @@ fn days_of(calendar: Str, reruns: Str = "") -> List<Scored> {
       earlier,
       attempts,
       has_records: letter is not 'e' | 'i',
+      awaits_rerun: verdict is :open and attempts.reruns() > 0,
       matched: 0,
       tolerated: 0,
     })
@@ -101,7 +102,7 @@ test "reruns are counted on the days after the last one that broke the run" {
 }
 
 test "a day off neither counts nor breaks the run, whether or not it's reported" {
-  day = each("-", "c", "i", "o")
+  day = each("-", "c", "i", "e")
   expect run_of("cc{day}c", off: "..x.") == 3
   expect run_of("cc{day}", off: "..x") == 2
   expect run_of("{day}{day}", off: "xx") == 0
@@ -109,7 +110,7 @@ test "a day off neither counts nor breaks the run, whether or not it's reported"
 }
 
 test "a working day beside a day off still has to be reported and closed" {
-  day = each("-", "c", "i", "o")
+  day = each("-", "c", "i", "e")
   expect run_of("c{each("-", "o")}{day}c", off: "..x.") == 1
   expect run_of("c{day}{each("-", "o")}c", off: ".x..") == 1
 }
@@ -125,20 +126,32 @@ test "an unclean day breaks the run, even if it's a day off" {
   expect run_of("cco", each("..o", "..n", "..b"), off: "..x") == 0
 }
 
+test "an open day off that has records breaks the run once any later day is reported" {
+  expect run_of("cco", off: "..x") == 2
+  expect run_of("ccoc", off: "..x.") == 1
+  expect run_of("cco{each("c", "i", "o", "e")}", off: "..xx") == 0
+}
+
 // A day of a generated calendar. It's unreported if it has no verdict.
-data Drawn { verdict: Verdict?, is_off: Bool }
+data Drawn { verdict: Verdict?, is_empty: Bool, is_off: Bool }
 
 type Fortnight = List<Drawn> where it.size <= 14
 
-test "a run is that of the calendar with its days off cut out, apart from any that are unclean" (
+test "a run is that of the calendar with its days off cut out, apart from any that break it" (
   drawn: Fortnight,
 ) {
   var whole = "", off = "", cut = ""
-  for day in drawn {
-    letter = day.verdict?.name.first_bytes(1) else "-"
+  for at, day in drawn {
+    is_empty = day.verdict == :open and day.is_empty
+    letter = if is_empty { "e" } else { day.verdict?.name.first_bytes(1) else "-" }
     whole.add(letter)
     off.add(if day.is_off { "x" } else { "." })
-    if not day.is_off or day.verdict == :unclean { cut.add(letter) }
+    is_passed = drawn[at + 1..].any(later => later.verdict is not none)
+    if not day.is_off {
+      cut.add(letter)
+    } else if letter == "u" or (letter == "o" and is_passed) {
+      cut.add("u")
+    }
   }
 
   expect run_of(whole, off: off) == run_of(cut)

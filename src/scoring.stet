@@ -174,6 +174,7 @@ pub fn recent_days(state: State, job: Str, tolerances: [Tolerance]) -> List<Scor
       earlier: if day.attempts.reruns() == 0 { [] } else { verdicts_before_reruns(state, at) },
       attempts: day.attempts,
       has_records: day.has_records(),
+      awaits_rerun: day.awaits_rerun(),
       matched: day.tally.legacy.matched,
       tolerated,
     })
@@ -200,6 +201,7 @@ spec fn is_judged(state: State, job: Text, scored: Scored, tolerances: [Toleranc
   scored.matched == day.tally.legacy.matched
     and scored.attempts == day.attempts
     and scored.has_records == (day.tally.legacy.received + day.tally.replacement.received > 0)
+    and scored.awaits_rerun == day.awaits_rerun()
     and scored.tolerated <= day.tally.legacy.different
     and scored.verdict == day.verdict(scored.tolerated)
     and if valid.is_valid(state) {
