@@ -1362,6 +1362,24 @@ test "a rerun day off that has records needs both systems, even if it's the newe
   })
 }
 
+test "a system that spoiled a day off alone can mend it alone" with scenarios {
+  system_name = each("old", "new")
+  with_job_off(weekends, () => {
+    clean_on([16, 17, 18])
+    (day, system) = (december(19), system_for(system_name == "old"))
+    for _ in 0..2 { send(system, day, tens([1])) }
+    expect run_and_readiness() == (0, false)
+    expect rerun(day, system_name) == 2 and run_and_readiness() == (0, false)
+    expect close_in(2, system, day, 0).status() == 200 and run_and_readiness() == (3, true)
+
+    clean_on([21])
+    expect run_and_readiness() == (4, true)
+    kill()
+    start([])
+    expect run_and_readiness() == (4, true) and verdict(day) == "open"
+  })
+}
+
 test "an unclean day off breaks the run until it's mended, however many reruns are ordered"
     with scenarios {
   with_job_off(weekends, () => {
