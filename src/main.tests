@@ -1762,6 +1762,40 @@ test "the server agrees with a plain model after every step" (steps: Steps) with
   })
 }
 
+// What a system does on a day off. There's one account, so that its records often meet.
+type Move = send_record(Cents) | close_day | get_rerun
+type Moves = List<(Bool, Move)> where it.size <= 10
+
+test "the run agrees with the plain model whatever happens on a day off" (
+  moves: Moves,
+  is_newest: Bool,
+) with scenarios {
+  set_time_limit(5m)
+  with_job(() => {
+    var plain = Model {}
+    define_in_both(edit plain, [:working, :by_date, :working])
+    for day in 1..=3 by 2 {
+      if day == 3 and is_newest { break }
+      for is_old in [true, false] {
+        send_to_both(edit plain, Sent { is_old, day, account: 1, cents: 1, shouts: false })
+        close_in_both(edit plain, day, is_old, 1)
+      }
+    }
+
+    for (is_old, move) in moves {
+      count = plain.records(2, is_old).size
+      match move {
+        :send_record(cents) =>
+          send_to_both(edit plain, Sent { is_old, day: 2, account: 1, cents, shouts: false })
+        :close_day => close_in_both(edit plain, 2, is_old, count)
+        :get_rerun => order_in_both(edit plain, 2, is_old)
+      }
+
+      expect run_and_readiness().0 == plain.run().0
+    }
+  })
+}
+
 // A few records from one system, which may first be rerun.
 data Turn { is_old: Bool, is_rerun: Bool, records: FewRecords }
 type FewRecords = List<(Account, Cents)> where it.size <= 3

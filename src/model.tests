@@ -18,7 +18,6 @@ pub data Model {
   cents_allowed: Int = 0,
   shouting_allowed: Bool = false,
   days_off: List<Int> = [],
-  spoiled: List<Int> = [],  // the days that were unclean when they were last reopened
 }
 
 pub fn Model.records(self, day: Int, is_old: Bool) -> List<Sent> {
@@ -41,8 +40,6 @@ pub fn Model.order(edit self, day: DayOfMonth, is_old: Bool) -> Int {
   records = @records(day, is_old).size
   if records == 0 and not @closings.has((day, is_old)) { return 409 }
 
-  if @verdict(day) != "open" { @spoiled.retain(each => each != day) }
-  if @verdict(day) == "unclean" { @spoiled.push(day) }
   @sent.retain(record => record.day != day or record.is_old != is_old)
   _ = @closings.swap_remove((day, is_old))
   @reruns.push(Rerun { is_old, day, records })
@@ -89,7 +86,7 @@ pub fn Model.verdict(self, day: Int) -> Text {
 }
 
 fn Model.breaks_run_if_off(self, day: Int) -> Bool {
-  if @verdict(day) == "unclean" or (@verdict(day) == "open" and @spoiled.has(day)) { return true }
+  if @verdict(day) == "unclean" { return true }
   if @reruns.any(rerun => rerun.day == day and not @closings.has((day, rerun.is_old))) {
     return true
   }

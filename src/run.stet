@@ -165,6 +165,14 @@ pub proof fn no_day_off_hides_records(days: [Scored], was: Calendar, now: Calend
   claim reach(days, now) <= at
 }
 
+// Nobody has to report a day off that has no records, unless they've been ordered to rerun it. The
+// run doesn't stop there, whatever was sent in earlier attempts.
+pub proof fn no_empty_day_off_is_owed(days: [Scored], calendar: Calendar, at: Int) {
+  require 0 <= at < days.size and calendar.is_off(days[at].date) and days[at].verdict is :open
+  require not days[at].has_records and not days[at].awaits_rerun
+  claim reach(days, calendar) != at
+}
+
 // Every working day between two days of a run was reported, and is clean or idle.
 pub proof fn no_working_day_is_missed(
   days: [Scored],
