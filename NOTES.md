@@ -1,27 +1,28 @@
 # Notes
 
 ## Open questions about the spec
-- **Should a day off that's reported and unclean break the run?** The ticket for days off says that they don't break it, and has no case of an unclean one. Today it does break it, because of rule 5: otherwise a job could be ready while its latest day shows that the systems disagree, and listing a bad day as a day off would erase it, even its duplicates and missing partners. By rule 10, such a day also goes on breaking the run while its rerun is open. If these days should be skipped too, rule 5 has to say so.
+None.
 
 ## What must always hold
 1. Every record that we were thanked for is counted exactly once: as matched, different, duplicated or missing its partner if it's of its system's current attempt, and otherwise as set aside. Those counts add up to what each system sent.
 2. Records only match if they say the same thing. Padding and formats neither make a difference nor hide one: two readable amounts or dates match exactly when they mean the same, however each system writes them, and nothing is rounded.
 3. A day is clean only when both closing counts are met and no unaccepted difference remains.
 4. A tolerated difference is never counted as a match, and is tolerated only as far as an analyst said.
-5. A job is ready to move only after enough clean days in a row. Working days are in a row if only days off lie between them, and none of those is unclean.
+5. A job is ready to move only after enough clean days in a row. Working days are in a row if only days off lie between them, and none of those breaks the run.
 6. Each system speaks only for itself and can't see the other's output, and only an analyst decides what's acceptable or orders a rerun. One system's reruns never change the replies that the other gets.
 7. The order in which records arrive never changes the result.
 8. A notation or a century is never guessed from the data, and one system's setting never changes how the other's values are read.
 9. A day's verdict, counts, groups and pairs are just what they'd be if only each system's current attempt had been sent.
 10. Ordering a rerun never lengthens a run or makes a job ready, and the new system earns a clean day only on its first attempt.
 11. An order for a rerun takes effect wholly or not at all. It's never withdrawn, and the report from just before it never changes.
-12. Nobody has to report a day off for a job to keep its run.
+12. Nobody has to report a day off that has no records, unless an analyst has ordered them to rerun it.
 13. Days off never change a day's own report, or the replies that a system gets, and a job with none has every day as a working day.
+14. If a day has records and breaks the run, it still does once it's listed as off.
 
 ## Other rules that a user would notice
 - A day that both systems close with 0 neither counts toward a run nor breaks it. A working day that nobody reported breaks it, so a weekend or a holiday needs closing counts of 0 unless it's one of the job's days off.
 - A run is counted back from the latest working day that either system reported, and not from today. If both go silent on working days, it stays as it was.
-- A day off that's clean, idle or open is skipped, even if only one system sent records, and its reruns aren't in the run's `reruns`. If a day off was unclean when a rerun was ordered, it breaks the run until it's clean or idle.
+- A day off's reruns aren't in the run's `reruns`, and records that have been set aside don't make it a day that has records. A later day that's reported may be another day off, and needs only one system's closing count of 0.
 - Accepting a difference cleans earlier days too, and withdrawing that makes them unclean again.
 - Only a difference in a field can be accepted, and never a duplicate or a missing partner.
 - A system can't correct a day unless an analyst orders a rerun. Records are never replaced or removed, and within an attempt the first closing count stands. Sending a day again in the same attempt shows up as duplicates, and so does a retry that comes over a day late, unless its attempt has been set aside and it gets `wrong_attempt`.

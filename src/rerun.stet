@@ -1,7 +1,7 @@
 // Sets aside what one system has sent for a day. A day may have millions of rows, which is too many
 // for one change, so an order only changes the day's own. The others are read by `PairRow.pair_in`.
 import ./attempt { Attempt, Attempts }
-import ./day { Day, Verdict }
+import ./day { Day }
 import ./pair
 import ./recount
 import ./scoring
@@ -15,8 +15,6 @@ pub data Rerun { side: Side, reason: Reason, ordered: Signature, before: Day, to
 
 // The attempt that it began.
 pub fn Rerun.attempt(self) -> Attempt { @before.attempts.next(@side).of(@side) }
-
-pub fn Rerun.verdict_before(self) -> Verdict { @before.verdict(@tolerated) }
 
 // How many of a day's different pairs are tolerated, and all that this depends on.
 pub data Judged { day: Day, tolerances: List<Tolerance>, tolerated: Size }

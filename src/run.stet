@@ -8,7 +8,6 @@ import ./days_off { Calendar }
 pub data Scored {
   date: Date,
   verdict: Verdict,
-  earlier: List<Verdict>,  // from just before each of its reruns, oldest first
   attempts: Attempts,
   has_records: Bool,  // in either system's current attempt
   awaits_rerun: Bool,
@@ -16,23 +15,9 @@ pub data Scored {
   tolerated: Size,
 }
 
-// Whether the day is unclean, or was when a rerun was ordered and has been open ever since.
-fn Scored.has_gone_wrong(self) -> Bool {
-  claim result == is_unmended(@earlier + [@verdict])
-
-  if @verdict is not :open { return @verdict is :unclean }
-  @earlier.last_where(verdict => verdict is not :open) is some(:unclean)
-}
-
-spec fn is_unmended(verdicts: [Verdict]) -> Bool {
-  any at in 0..verdicts.size {
-    verdicts[at] is :unclean and every later in at + 1..verdicts.size { verdicts[later] is :open }
-  }
-}
-
 // The systems may still be reporting the newest day, unless it has a rerun.
 fn Scored.breaks_run_as_day_off(self, is_newest: Bool) -> Bool {
-  if @has_gone_wrong() or @awaits_rerun { return true }
+  if @verdict is :unclean or @awaits_rerun { return true }
   @verdict is :open and @has_records and (@attempts.reruns() > 0 or not is_newest)
 }
 
@@ -77,7 +62,7 @@ fn reach(days: [Scored], calendar: Calendar) -> Size {
 spec fn extends_run(days: [Scored], calendar: Calendar, at: Int) -> Bool {
   if at < 0 or at >= days.size { return false }
   if calendar.is_off(days[at].date) {
-    if is_unmended(days[at].earlier + [days[at].verdict]) or days[at].awaits_rerun { return false }
+    if days[at].verdict is :unclean or days[at].awaits_rerun { return false }
     return days[at].verdict is :clean | :idle
       or not days[at].has_records
       or (at == 0 and days[at].attempts == Attempts {})
@@ -192,7 +177,8 @@ pub proof fn no_working_day_is_missed(
   }
 }
 
-// An order leaves its day open or unclean, and the other days as they were.
+// An order leaves its day open or unclean, and waiting for the rerun. That breaks the run whether
+// or not it's a day off, so the earlier days don't matter.
 pub proof fn no_order_lengthens_a_run(
   before: [Scored],
   after: [Scored],
@@ -201,41 +187,18 @@ pub proof fn no_order_lengthens_a_run(
   needed: Int,
 ) {
   require 0 <= at < before.size and at < after.size and after[..at] == before[..at]
-  require after[at].date == before[at].date
-  require after[at].earlier == before[at].earlier + [before[at].verdict]
-  require every other in at + 1..min(before.size, after.size) { after[other] == before[other] }
-  require after.size <= before.size or before[at].verdict is :unclean
   require after[at].verdict is :open | :unclean and after[at].attempts.reruns() > 0
   require after[at].awaits_rerun
   claim clean_days(after, calendar).size <= clean_days(before, calendar).size
   claim if is_ready(after, calendar, needed) { is_ready(before, calendar, needed) }
 
+  // The run now ends before that day, and all of it was in the earlier run.
   spec now = reach(after, calendar)
   spec was = reach(before, calendar)
-
-  // The run only passes that day if it's a day off on which nothing had gone wrong.
-  prove if at < now {
-    calendar.is_off(after[at].date) and extends_run(before, calendar, at)
+  prove now <= at
+  prove if was < now {
+    extends_run(after, calendar, was) and extends_run(before, calendar, was)
   }
 
-  // So all of it was in the earlier run.
-  if was < now {
-    same_oldest_working_day(before[..was], after[..was], calendar)
-    prove extends_run(after, calendar, was) and extends_run(before, calendar, was)
-  }
-
-  if at < now {
-    prove after[..now] == before[..at] + [after[at]] + before[at + 1..now]
-  } else {
-    prove before[..was] == after[..now] + before[now..was]
-  }
-}
-
-proof fn same_oldest_working_day(a: [Scored], b: [Scored], calendar: Calendar) {
-  require a.size == b.size and every at in 0..a.size { a[at].date == b[at].date }
-  claim oldest_working_day(a, calendar) == oldest_working_day(b, calendar)
-
-  if a.size > 0 {
-    same_oldest_working_day(a[..a.size - 1], b[..b.size - 1], calendar)
-  }
+  prove before[..was] == after[..now] + before[now..was]
 }

@@ -3,7 +3,7 @@ import ./days_off { DayOff }
 // Reads a calendar from left to right, starting on Sunday 2028-02-27, so that it passes a leap day.
 // A letter is the first of a verdict, and a dash is a day that nobody reported. An e is an open day
 // that's empty, whereas an o has records. Under each day, `reruns` may have an o or an n for a
-// rerun of the old or the new system, or a b for both. The day was unclean when that was ordered.
+// rerun of the old or the new system, or a b for both. If the day is open, it awaits that rerun.
 fn days_of(calendar: Str, reruns: Str = "") -> List<Scored> {
   var days = List<Scored>()
   for at, letter in calendar.bytes {
@@ -14,11 +14,9 @@ fn days_of(calendar: Str, reruns: Str = "") -> List<Scored> {
       replacement: if reruns.get(at) is some('n' | 'b') { 2 } else { 1 },
     }
 
-    earlier = List.filled(attempts.reruns(), Verdict.unclean)
     days.push(Scored {
       date: date_at(at),
       verdict,
-      earlier,
       attempts,
       has_records: letter is not 'e' | 'i',
       awaits_rerun: verdict is :open and attempts.reruns() > 0,

@@ -1,5 +1,5 @@
 // Judges the stored days by the tolerances that are in force now.
-import ./day { Day, Verdict }
+import ./day { Day }
 import ./pattern { Pattern }
 import ./run { Scored }
 import ./state { current_round, DayKey, FeatureKey, PatternKey, RoundKey, State }
@@ -171,7 +171,6 @@ pub fn recent_days(state: State, job: Str, tolerances: [Tolerance]) -> List<Scor
     days.push(Scored {
       date: at.1,
       verdict,
-      earlier: if day.attempts.reruns() == 0 { [] } else { verdicts_before_reruns(state, at) },
       attempts: day.attempts,
       has_records: day.has_records(),
       awaits_rerun: day.awaits_rerun(),
@@ -183,12 +182,6 @@ pub fn recent_days(state: State, job: Str, tolerances: [Tolerance]) -> List<Scor
   }
 
   days
-}
-
-fn verdicts_before_reruns(state: State, at: DayKey) -> List<Verdict> {
-  var verdicts = List<Verdict>()
-  for row in state.reruns.all().under(at) { verdicts.push(row.value().verdict_before()) }
-  verdicts
 }
 
 spec fn is_newest_first(days: [Scored]) -> Bool {
