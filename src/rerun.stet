@@ -4,6 +4,7 @@ import ./attempt { Attempt, Attempts }
 import ./day { Day }
 import ./pair
 import ./recount
+import ./run_after_order
 import ./scoring
 import ./side { Side }
 import ./state { current_round, DayKey, PairKey, PairRow, State }
@@ -47,7 +48,7 @@ pub fn order(
       and state.days.row(at) is some(day)
       and day.attempts == made.before.attempts.next(side)
       and day.verdict(0) is :open | :unclean
-      and day.awaits_rerun()
+      and run_after_order.is_ordered(old state, state, at)
   }
 
   Judged { day: before, tolerated, .. } = try judge(state, at, earlier)

@@ -177,22 +177,25 @@ pub proof fn no_working_day_is_missed(
   }
 }
 
-// An order leaves its day open or unclean, and waiting for the rerun. That breaks the run whether
-// or not it's a day off, so the earlier days don't matter.
-pub proof fn no_order_lengthens_a_run(
-  before: [Scored],
-  after: [Scored],
-  calendar: Calendar,
-  at: Int,
-  needed: Int,
-) {
-  require 0 <= at < before.size and at < after.size and after[..at] == before[..at]
-  require after[at].verdict is :open | :unclean and after[at].attempts.reruns() > 0
-  require after[at].awaits_rerun
-  claim clean_days(after, calendar).size <= clean_days(before, calendar).size
-  claim if is_ready(after, calendar, needed) { is_ready(before, calendar, needed) }
+// What an order leaves. It breaks the run whether or not it's a day off.
+pub spec fn is_being_rerun(day: Scored) -> Bool {
+  day.verdict is :open | :unclean and day.attempts.reruns() > 0 and day.awaits_rerun
+}
 
-  // The run now ends before that day, and all of it was in the earlier run.
+// How many of the newest days come before any that's unclean or being rerun.
+pub spec fn unbroken(days: [Scored]) -> Int {
+  days.find_where(day => day.verdict is :unclean or is_being_rerun(day)) else days.size
+}
+
+// No run reaches past those days, so the earlier ones don't matter.
+pub proof fn is_no_longer(before: [Scored], after: [Scored], calendar: Calendar) {
+  spec at = unbroken(after)
+
+  require at <= before.size and after[..at] == before[..at]
+
+  claim clean_days(after, calendar).size <= clean_days(before, calendar).size
+
+  // The run now ends by then, and all of it was in the earlier run.
   spec now = reach(after, calendar)
   spec was = reach(before, calendar)
   prove now <= at

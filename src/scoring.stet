@@ -140,16 +140,7 @@ fn count_by_pattern(state: State, at: RoundKey, tolerances: [Tolerance]) -> Size
 // A job's days, newest first, back to the latest that's unclean. No run reaches past that.
 pub fn recent_days(state: State, job: Str, tolerances: [Tolerance]) -> List<Scored> {
   proved require are_in_force(state, job, tolerances)
-  claim every scored in result { is_judged(state, job, scored, tolerances) }
-  claim is_newest_first(result)
-
-  // A day is only left out if it's older than an unclean one, which ends the list.
-  claim every at: DayKey {
-    if at.0 == job and state.days.row(at) is not none {
-      any scored in result { scored.date == at.1 }
-        or (result.last() is some(last) and last.verdict is :unclean and at.1 < last.date)
-    }
-  }
+  claim are_recent(state, job, result, tolerances)
 
   var days = List<Scored>()
   for row in state.days.all().under(job).reversed() {
@@ -184,8 +175,22 @@ pub fn recent_days(state: State, job: Str, tolerances: [Tolerance]) -> List<Scor
   days
 }
 
+// A day is only left out if it's older than an unclean one, which ends the list.
+pub spec fn are_recent(state: State, job: Text, days: [Scored], tolerances: [Tolerance]) -> Bool {
+  every scored in days { is_judged(state, job, scored, tolerances) }
+    and is_newest_first(days)
+    and every at: DayKey {
+      if at.0 == job and state.days.row(at) is not none {
+        any scored in days { scored.date == at.1 }
+          or (days.last() is some(last) and last.verdict is :unclean and at.1 < last.date)
+      }
+    }
+}
+
 spec fn is_newest_first(days: [Scored]) -> Bool {
-  every at in 1..days.size { days[at].date < days[at - 1].date }
+  every later in 0..days.size {
+    every at in later + 1..days.size { days[at].date < days[later].date }
+  }
 }
 
 // Whether this is one of the job's stored days, with the verdict that its tolerated pairs give it.
