@@ -1422,6 +1422,40 @@ test "a job that was saved before days off can be given them, but not with anoth
   })
 }
 
+// Restarts the server with these names, each with the token that `client` sends.
+fn restart_with(old_names: [Str], new_names: [Str], analysts: [Str] = ["ann"]) {
+  kill()
+  lists = [("OLD", old_names), ("NEW", new_names), ("ANALYST", analysts)].map(((role, names)) => {
+    pairs = names.map(name => "{name}:{name}-secret-token").join(",")
+    "{role}_TOKENS={if names.is_empty() { "\{}" } else { pairs }}"
+  })
+
+  start([lists[0], lists[1], lists[2]])
+}
+
+// Posts one record for 16 December.
+fn post_under(key: Str, name: Str, id: Int) -> Reply {
+  post(client(name).with_header("idempotency-key", key), december(16), tens([id]))
+}
+
+test "a standby sender's retry is counted once" with scenarios {
+  with_job_off("[]", () => {
+    restart_with(["main", "standby"], ["replacement"])
+    for name in ["main", "standby"] { expect post_under("b1", name, 1).body == `{"received":1}` }
+    restart_with(["main", "standby"], ["replacement"])
+    expect post_under("b1", "standby", 1).body == `{"received":1}`
+    another = post_under("b1", "standby", 2)
+    expect another.status() == 409 and another.contains("key_reused")
+
+    expect post_under("b1", "replacement", 1).body == `{"received":1}`
+    for name in ["standby", "replacement"] {
+      expect close(client(name), december(16), 1).status() == 200
+    }
+
+    expect verdict(december(16)) == "clean"
+  })
+}
+
 test "each route is for its own roles, and refuses everyone else" with scenarios {
   with_job(() => {
     send_mismatches(first_day)
