@@ -4,7 +4,9 @@ import tasks
 import time { Date }
 import server/access_test { Customer }
 import server/request_search
-import server/scenarios { Reply, TestClient, anonymous, as_user, checkpoint, kill, start, wait }
+import server/scenarios {
+  Reply, TestClient, anonymous, as_user, checkpoint, kill, move_clock, start, wait,
+}
 import ./field_model { Cells, Found, Key, Row, Writing }
 import ./model { Account, Cents, DayOfMonth, Model, Sent }
 
@@ -1453,6 +1455,97 @@ test "a standby sender's retry is counted once" with scenarios {
     }
 
     expect verdict(december(16)) == "clean"
+  })
+}
+
+// A restart may give any of the names any of these, so names are added, dropped and moved.
+type Seat = old_sender | new_sender | analyst | nobody
+type Seats = [Seat; 4]
+const seated_names: List<Text> = ["mainframe", "replacement", "ann", "old"]
+
+type NameAt = Int where 0 <= it < 4
+type OneOrTwo = Int where 1 <= it <= 2
+type KeyedStep = reseat(Seats) | write(name: NameAt, key: OneOrTwo, id: OneOrTwo)
+type KeyedSteps = List<KeyedStep> where it.size <= 16
+
+fn names_in(seats: Seats, seat: Seat) -> List<Str> {
+  [0, 1, 2, 3].filter(at => seats[at] == seat).map(at => seated_names[at][..])
+}
+
+test "a key belongs to one system or one analyst, whatever names they have" (
+  first_seats: Seats,
+  steps: KeyedSteps,
+) with scenarios {
+  set_time_limit(5m)
+  with_job_off("[]", () => {
+    var seats = first_seats, used = Map<(Text, Int), (Int, Text)>()  // by owner and key
+    for step in [KeyedStep.reseat(first_seats)] + steps {
+      match step {
+        :reseat(now) => {
+          seats = now
+          restart_with(
+            names_in(now, :old_sender),
+            names_in(now, :new_sender),
+            names_in(now, :analyst),
+          )
+        }
+        :write(at, key, id) => {
+          (name, seat) = (seated_names[at], seats[at])
+          if seat is :nobody { continue }
+          owner: Text = if seat is :analyst { name } else { seat.name }
+          reply = if seat is :analyst {
+            accept_under("b{key}", name, id)
+          } else {
+            post_under("b{key}", name, id)
+          }
+
+          if used.get((owner, key)) is some((first_id, body)) {
+            expect if first_id == id { reply.body == body } else { reply.contains("key_reused") }
+            continue
+          }
+
+          expect not used.any((_, earlier) => seat is :analyst and earlier.1 == reply.body)
+          used[(owner, key)] = (id, reply.body)
+          if seat is :analyst {
+            expect reply.text_at("accepted.by") == name
+          } else {
+            expect reply.int_at("received") == used.count((each, _) => each.0 == owner)
+          }
+        }
+      }
+    }
+
+    for (side, seat) in [("old", Seat.old_sender), ("new", Seat.new_sender)] {
+      batches = used.count((each, _) => each.0 == seat.name)
+      if batches > 0 { expect counts(december(16), side)[0] == batches }
+    }
+  })
+}
+
+fn accept_under(key: Str, name: Str, id: Int) -> Reply {
+  body = json.object().put("field", "v").put("kind", "text").put("reason", "r".repeat(id))
+  client(name).with_header("idempotency-key", key).post(tolerances, body.finish())
+}
+
+// The release before a system's names shared its keys wrote these files on 2027-01-07, at 11:04,
+// for `usual_job`. Both systems and the analyst made the first writes that are below.
+const data_before_shared_keys = embed "../test/data_before_shared_keys/"
+
+test "a write from before a system's names shared its keys can still be retried" with scenarios {
+  paths = data_before_shared_keys.map(((name, _)) => "data/{name}")
+  files = List.filled_by(paths.size, at => (paths[at][..], data_before_shared_keys[at].1))
+  scenarios.run(main, autostart: false, settings: token_settings, files: files, () => {
+    move_clock(-24h * 52 - 12h)
+    start([])
+    for name in ["mainframe", "replacement"] {
+      expect post_under("b1", name, 1).body == `{"received":1}`
+    }
+
+    expect accept_under("b1", "ann", 1).text_at("id") == "066478ce559bd0f4859a2b04805c7b34"
+
+    restart_with(["backup", "mainframe"], ["replacement"])
+    expect post_under("b1", "backup", 1).body == `{"received":1}`
+    for side in ["old", "new"] { expect counts(december(16), side) == [1, 1, 0, 0, 0] }
   })
 }
 

@@ -1,0 +1,1 @@
+.ÛÃ;¬v¼@K©,IÚ¥úŒ3ÝzoýÅµä‡ò~kƒƒE'ô
