@@ -18,6 +18,7 @@ None.
 12. Nobody has to report a day off that has no records, unless an analyst has ordered them to rerun it.
 13. Days off never change a day's own report, or the replies that a system gets, and a job with none has every day as a working day.
 14. If a day has records and breaks the run, it still does once it's listed as off.
+15. A batch that's retried within a day, under the same key, is counted once, whichever of its system's names sends it.
 
 ## Other rules that a user would notice
 - A day that both systems close with 0 neither counts toward a run nor breaks it. A working day that nobody reported breaks it, so a weekend or a holiday needs closing counts of 0 unless it's one of the job's days off.
@@ -51,3 +52,4 @@ None.
 - An order for a rerun takes as long as its day's report does, and other writes then wait for about half a second for each million keys that the day has had in any attempt. If the day or its job's tolerances change during the first part, they wait for the report too. An order that takes over 30 s, or holds up other writes for 10 s, gets 503 and changes nothing.
 - A cursor for a day's pairs from before its first rerun goes back to the first page.
 - The service won't start if two roles share a token or a name.
+- A system keeps its idempotency keys when its names are added to or replaced. Of the keys that were used before a system's names shared them, it keeps those of one name: the first in alphabetical order when this release first starts. So upgrade before adding a name.

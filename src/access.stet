@@ -25,7 +25,7 @@ pub fn read_tokens() -> Tokens {
   ]
 
   // A shared token would let one system speak for both, and a shared name would mix up two
-  // callers' idempotency keys.
+  // callers' accounts.
   for at, (role, tokens) in by_role {
     for (other_role, others) in by_role[..at] {
       if tokens.overlaps(others) or tokens.names().any(name => others.has(name)) {
@@ -37,10 +37,42 @@ pub fn read_tokens() -> Tokens {
   Tokens { by_role }
 }
 
-pub fn Tokens.sign_in(self, request: http.SignInRequest) -> auth.SignIn<Text> {
+// The server library keeps idempotency keys by account, so all of a system's names share one. These
+// are chosen once and saved, so that a retry is still known after the names have changed.
+pub data Accounts { legacy: Text, replacement: Text }
+
+// Each is one of its system's names, since that's where earlier releases kept that name's keys. No
+// name begins or ends with a space, so the accounts that are made up here and below are nobody's.
+pub fn Tokens.first_accounts(self) -> Accounts {
+  Accounts {
+    legacy: @first_name(:old_system) else "old ",
+    replacement: @first_name(:new_system) else "new ",
+  }
+}
+
+fn Tokens.first_name(self, role: Role) -> Text? {
+  (_, tokens) = try @by_role.first_where(entry => entry.0 == role)
+  tokens.names().first()
+}
+
+// A person's account is their name, unless a system had that name first.
+fn Accounts.of(self, role: Role, name: Str) -> Text {
+  match role {
+    :old_system => @legacy
+    :new_system => @replacement
+    :manager | :analyst => if name == @legacy or name == @replacement { " {name}" } else { name }
+  }
+}
+
+// The caller's `id` is their token's name, and a change's `user_id` is their account.
+pub fn Tokens.sign_in(self, accounts: Accounts, request: http.SignInRequest) -> auth.SignIn<Text> {
   for (role, tokens) in @by_role {
     if auth.verify_token(request.bearer(), tokens) is some(proof) {
-      return auth.by_proof(proof, role.number)
+      return auth.by_proof_lookup_with_id(
+        proof,
+        named => :found(named.id, role.number),
+        name => accounts.of(role, name),
+      )
     }
   }
 

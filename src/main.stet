@@ -5,9 +5,10 @@ import settings
 import system
 import server/config
 import server/http
+import server/rules
 import server/saved_state
 import server/saved_state_disk
-import ./access
+import ./access { Accounts, Tokens }
 import ./group_routes
 import ./job_routes
 import ./pair_routes
@@ -28,6 +29,17 @@ fn add_routes(edit router: http.Router<Text>) {
   router.health("/healthz", () => true)
 }
 
+fn settle_accounts(tokens: Tokens) -> Accounts {
+  if database.state().accounts is some(saved) { return saved }
+  accounts = tokens.first_accounts()
+  database.change(rules.no_caller(), (state, tx) => {
+    tx.allow_when_full()  // so that a full store still starts, and can be read
+    state.accounts = accounts
+  })
+
+  accounts
+}
+
 fn main() {
   system.private_file_modes()  // so that this machine's other users can't read what it saves
   host = settings.host("HOST") else "127.0.0.1"
@@ -41,12 +53,13 @@ fn main() {
   // Check the settings first, since opening the data may upgrade it, and that can't be undone.
   http_config.validate(host)
   with saved_state.Store = saved_state_disk.open(database, store_options) {
+    accounts = settle_accounts(tokens)
     cores.each(config.core_count(port), _ => {
       http.serve(
         host,
         port,
         http_config,
-        request => tokens.sign_in(request),
+        request => tokens.sign_in(accounts, request),
         http.coded_errors,
         add_routes,
         store: database.upkeep(),

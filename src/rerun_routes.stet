@@ -37,7 +37,7 @@ fn order(analyst: Analyst, request: Request, job: JobName, day: Date, sent: Orde
   judged = database.read(request, state => rerun.judge(state, (job, day)))
   database.write(request, analyst.caller, (state, tx) => {
     _ = error.found(state.days.get((job, day)))
-    signature = Signature { by: tx.user_id, at: tx.now }
+    signature = Signature { by: analyst.caller.id, at: tx.now }
     ordered = rerun.order(edit state, (job, day), sent.system, sent.reason, signature, judged)
       else fail error.conflict(
         "that system has sent nothing in its current attempt",

@@ -2,7 +2,7 @@
 import time { Date }
 import server/saved_state { Tx }
 import server/store { Index, OnDisk, Table }
-import ./access { Role }
+import ./access { Accounts, Role }
 import ./attempt { Attempts, SetAside }
 import ./day { Day }
 import ./difference { Difference }
@@ -100,6 +100,7 @@ pub type State {
   pub patterns: Table<PatternKey, Pattern, OnDisk> = Table(),
   pub widest: Table<FeatureKey, Difference, OnDisk> = Table(),
   pub records: Table<RecordKey, Record, OnDisk> = Table(),
+  pub accounts: Accounts? = none,  // until the first start
 }
 
 pub State is store.Tables {
@@ -116,7 +117,8 @@ pub const database = saved_state.Database<State>.new()
 pub State is saved_state.Stored {
   fn rules(before: State, after: State, edit tx: Tx) {
     // A new table won't compile until it's listed here.
-    State { jobs, decisions, days, reruns, pairs: _, patterns, widest: _, records } = after
+    State { jobs, decisions, days, reruns, pairs: _, patterns, widest: _, records, accounts } =
+      after
     is_analyst = tx.role == Role.analyst.number
     sender = access.side_of(tx.role)
 
@@ -205,6 +207,11 @@ pub State is saved_state.Stored {
     newly_different = days.total_change(before.days, day => day.tally.legacy.different)
       + reruns.total_change(before.reruns, rerun => rerun.before.tally.legacy.different)
     tx.guard_rule("every different pair is in a group", newly_grouped == newly_different)
+
+    tx.guard_rule(
+      "a system's account never changes",
+      before.accounts is none or accounts == before.accounts,
+    )
 
     if not tx.skips_proof {
       proved require if valid.is_valid(before) { valid.is_valid(after) }

@@ -83,6 +83,14 @@ test "the first closing count stands" {
   expect tx.broken_rule.map(rule => "{rule.text()}") == "the first closing count stands"
 }
 
+test "a system's account never changes" {
+  before = State { accounts: Accounts { legacy: "a", replacement: "b" } }
+  after = State { accounts: each(none, some(Accounts { legacy: "c", replacement: "b" })) }
+  var tx = saved_state.fake_tx("", Moment.epoch(), 0)
+  saved_state.run_rules(before, after, edit tx)
+  expect tx.broken_rule.map(rule => "{rule.text()}") == "a system's account never changes"
+}
+
 test "every record is counted" {
   rule =
     broken_rule(:old_system, state => state.records.put(("fees", date, "2", "legacy", 0), Map()))

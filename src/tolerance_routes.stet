@@ -49,7 +49,7 @@ fn accept(analyst: Analyst, request: Request, job: JobName, sent: NewTolerance) 
     decision = Decision {
       tolerance,
       reason: sent.reason,
-      accepted: Signature { by: tx.user_id, at: tx.now },
+      accepted: Signature { by: analyst.caller.id, at: tx.now },
     }
 
     state.decisions.insert((job, id), decision)
@@ -61,7 +61,7 @@ fn withdraw(analyst: Analyst, request: Request, job: JobName, id: Str) -> Respon
   database.write(request, analyst.caller, (state, tx) => {
     var decision = error.found(state.decisions.get((job, id)))
     if decision.withdrawn is none {
-      decision.withdrawn = Signature { by: tx.user_id, at: tx.now }
+      decision.withdrawn = Signature { by: analyst.caller.id, at: tx.now }
       state.decisions.put((job, id), decision)
     }
 
