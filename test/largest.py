@@ -247,29 +247,34 @@ def read_scorecard():
     return first["items"] + read(f"/scorecard?from={first['next']}")["items"]
 
 
-server = start()
-try:
-    for step in [
-        busy_day,
-        judge_busy_day,
-        rerun_busy_day,
-        wide_records,
-        dense_batches,
-        dense_notations,
-        longest_keys,
-        widest_jobs,
-        many_batches,
-        longest_breaks,
-    ]:
-        timed(step.__name__, step)
+def main():
+    server = start()
+    try:
+        for step in [
+            busy_day,
+            judge_busy_day,
+            rerun_busy_day,
+            wide_records,
+            dense_batches,
+            dense_notations,
+            longest_keys,
+            widest_jobs,
+            many_batches,
+            longest_breaks,
+        ]:
+            timed(step.__name__, step)
 
-    scorecard = read_scorecard()
-    server.kill()
-    server.wait()
-    server = timed("restart", start)
-    assert read_scorecard() == scorecard
+        scorecard = read_scorecard()
+        server.kill()
+        server.wait()
+        server = timed("restart", start)
+        assert read_scorecard() == scorecard
 
-    server.terminate()
-    assert server.wait(60) == 0
-finally:
-    server.kill()
+        server.terminate()
+        assert server.wait(60) == 0
+    finally:
+        server.kill()
+
+
+if __name__ == "__main__":
+    main()

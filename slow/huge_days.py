@@ -1,0 +1,85 @@
+#!/usr/bin/env python3
+"""Runs days of millions of records through the built server. It takes some ten minutes, and 5 GB.
+
+    stet build && PROGRAM=tmp/main PORT=8099 slow/huge_days.py
+"""
+import itertools
+import os
+import sys
+import tempfile
+import threading
+import time
+from concurrent.futures import ThreadPoolExecutor
+
+sys.path.insert(0, os.path.join(os.path.dirname(__file__), "../test"))
+from largest import BATCH, DAY, call, define, order, read, start, timed
+
+PAIRS = 1_000_000
+
+
+def post(role, job, records):
+    call(role, "POST", f"/jobs/{job}/days/{DAY}/records", {"records": records})
+
+
+def post_all(role, job, count, record):
+    with ThreadPoolExecutor(2) as pool:
+        list(pool.map(lambda first: post(role, job, [record(i) for i in range(first, first + BATCH)]), range(0, count, BATCH)))
+
+
+def accept(job, field):
+    tolerance = {"field": field, "kind": "amount", "within": "0.01", "reason": "test"}
+    call("analyst", "POST", f"/jobs/{job}/tolerances", tolerance, expected=201)
+
+
+def send_bad_day():
+    """Every pair differs in 100 amounts, by its own gaps. With a tolerance, a report reads them all."""
+    define("bad", {f"f{n}": {"type": "number"} for n in range(100)})
+    define("other", {})
+    accept("bad", "f0")
+    post_all("old", "bad", PAIRS, lambda i: {"id": i} | {f"f{n}": i + n + 1 for n in range(100)})
+    post_all("new", "bad", PAIRS, lambda i: {"id": i} | {f"f{n}": 0 for n in range(100)})
+
+
+def rerun_while_posting():
+    """Old goes on posting to that day and to another job, and an analyst adds tolerances."""
+    done = threading.Event()
+
+    def repeat(write):
+        waits = []
+        for number in itertools.count():
+            began = time.monotonic()
+            write(number)
+            waits.append(time.monotonic() - began)
+            if done.wait(2):
+                return waits
+
+    with ThreadPoolExecutor(3) as pool:
+        same_day = pool.submit(repeat, lambda n: post("old", "bad", [{"id": PAIRS + n}]))
+        other_job = pool.submit(repeat, lambda n: post("old", "other", [{"id": n}]))
+        tolerances = pool.submit(repeat, lambda n: accept("bad", f"unused{n}"))
+        try:
+            time.sleep(3)
+            before = order("bad", "new")["before"]
+        finally:
+            done.set()
+
+    assert (before["unaccepted"], before["tolerated"]) == (PAIRS, 0), before
+    assert tolerances.result() and max(other_job.result()) < 2, other_job.result()
+    report = read(f"/jobs/bad/days/{DAY}")
+    assert report["new"]["set_aside"] == PAIRS, report
+    assert report["old"]["received"] == PAIRS + len(same_day.result()), report
+
+
+def main():
+    with tempfile.TemporaryDirectory() as os.environ["DATA"]:
+        server = start()
+        try:
+            for step in [send_bad_day, rerun_while_posting]:
+                timed(step.__name__, step)
+        finally:
+            server.kill()
+            server.wait()
+
+
+if __name__ == "__main__":
+    main()
