@@ -14,9 +14,19 @@ import ./job_routes
 import ./pair_routes
 import ./report_routes
 import ./rerun_routes
+import ./scoring
 import ./state { database }
 import ./system_routes
 import ./tolerance_routes
+
+// Judging a day can take many seconds, and every other write waits for a change to the store. So a
+// day is only judged by these, which just read.
+claim never uses scoring.tolerated_pairs except [
+  report_routes.show_scorecard,
+  report_routes.list_days,
+  report_routes.show_day,
+  rerun_routes.judge,
+]
 
 fn add_routes(edit router: http.Router<Text>) {
   job_routes.add_routes(edit router)

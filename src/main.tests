@@ -2209,6 +2209,54 @@ test "an order that arrives together with batches counts each of them once" with
   })
 }
 
+// Each write that can change a day's report.
+type Racer = old_batch | new_batch | old_close | new_close | acceptance | withdrawal
+
+fn race(racer: Racer, day: Str, tolerance: Str) -> Reply {
+  job = day.cut_text("/days").0
+  match racer {
+    :old_batch => post(old_system(), day, [`{"account":"1"}`])
+    :new_batch => post(new_system(), day, [`{"account":"2"}`])
+    :old_close => close(old_system(), day, 5)
+    :new_close => close(new_system(), day, 5)
+    :acceptance => analyst()
+      .post("{job}/tolerances", `{"field":"name","kind":"letter_case","reason":"r"}`)
+    :withdrawal => analyst().delete("{job}/tolerances/{tolerance}")
+  }
+}
+
+// Defines a job whose first day has mismatches, and returns the id of its tolerance for a cent.
+fn set_up_mismatches(job: Str) -> Text {
+  expect analyst().put(job, interest_job).status() == 201
+  send_mismatches("{job}/days/2027-02-01")
+  body = `{"field":"amount","kind":"amount","within":"0.01","reason":"r"}`
+  analyst().post("{job}/tolerances", body).text_at("id")
+}
+
+test "an order gets an exact report, whatever is written at the same time" with scenarios {
+  set_time_limit(5m)
+  racer = each(Racer.all)
+  with_server(() => {
+    twin = "/jobs/twin/days/2027-02-01"
+    (id, twin_id) = (set_up_mismatches("/jobs/interest"), set_up_mismatches("/jobs/twin"))
+    without = manager().get(twin).body
+    expect race(racer, twin, twin_id).status() is 200 | 201
+    with_it = manager().get(twin).body
+
+    (ordered, raced) = simulate(only: [], () => {
+      tasks.all(() => order(first_day, "new"), () => race(racer, first_day, id))
+    })
+
+    expect ordered.status() == 201
+    before = ordered.json_at("before")
+    if racer is :new_batch | :new_close {
+      expect (raced.status(), before) == (200, with_it) or (raced.status(), before) == (409, without)
+    } else {
+      expect raced.status() is 200 | 201 and (before == with_it or before == without)
+    }
+  })
+}
+
 test "of two orders that arrive together, one has nothing to rerun" with scenarios {
   with_job(() => {
     expect post_batch(1).status() == 200

@@ -8,9 +8,9 @@ import ./access { Analyst, Reader }
 import ./job { JobName }
 import ./paging { Page, Paging }
 import ./report_routes { DayReport }
-import ./rerun { Rerun }
+import ./rerun { Judged, Rerun }
 import ./side { Side }
-import ./state { database }
+import ./state { database, DayKey }
 import ./tolerance { Reason, Signature }
 
 pub fn add_routes(edit router: http.Router<Text>) {
@@ -34,7 +34,7 @@ data RerunReport is Json {
 }
 
 fn order(analyst: Analyst, request: Request, job: JobName, day: Date, sent: Order) -> Response {
-  judged = database.read(request, state => rerun.judge(state, (job, day)))
+  judged = judge(request, (job, day))
   database.write(request, analyst.caller, (state, tx) => {
     _ = error.found(state.days.get((job, day)))
     signature = Signature { by: analyst.caller.id, at: tx.now }
@@ -45,6 +45,10 @@ fn order(analyst: Analyst, request: Request, job: JobName, day: Date, sent: Orde
       )
     http.json_of(201, report(day, ordered))
   })
+}
+
+fn judge(request: Request, at: DayKey) -> Judged? {
+  database.read(request, state => rerun.judge(state, at))
 }
 
 fn list(_: Reader, request: Request, job: JobName, day: Date, paging: Paging) -> Page<RerunReport> {
