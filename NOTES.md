@@ -14,7 +14,7 @@ None.
 8. A notation or a century is never guessed from the data, and one system's setting never changes how the other's values are read.
 9. A day's verdict, counts, groups and pairs are just what they'd be if only each system's current attempt had been sent.
 10. Ordering a rerun never lengthens a run or makes a job ready, and the new system earns a clean day only on its first attempt.
-11. An order for a rerun takes effect wholly or not at all. It's never withdrawn, and the report from just before it never changes.
+11. An order for a rerun takes effect wholly or not at all. It's never withdrawn, and its `before` is the day's report at the moment that it took effect, and never changes.
 12. Nobody has to report a day off that has no records, unless an analyst has ordered them to rerun it.
 13. Days off never change a day's own report, or the replies that a system gets, and a job with none has every day as a working day.
 14. If a day has records and breaks the run, it still does once it's listed as off.
@@ -49,7 +49,8 @@ None.
 - A pair shows at most five of each system's records, along with how many there are.
 - A batch gets 422 if its partners are too costly to compare, such as 1,000 that each have 499 field names of their own. Nothing is saved, and a smaller batch is taken. That tells a system a little about the other's output, or that it's been set aside, and other writes wait for up to 2 s.
 - Tolerances are applied on each read, at about a second for a million different amounts, and a request has 30 s. So a page with some 30 such unclean days needs a smaller `limit`.
-- An order for a rerun takes as long as its day's report does, and other writes then wait for about half a second for each million keys that the day has had in any attempt. If the day or its job's tolerances change during the first part, they wait for the report too. An order that takes over 30 s, or holds up other writes for 10 s, gets 503 and changes nothing.
+- An order for a rerun takes as long as its day's report does. Batches, closing counts and other orders for that day wait for it, and so do changes to its job's tolerances. Other writes don't, unless those that are waiting fill the server's 512 requests at once.
+- After its report, an order holds up all writes for about half a second for each million keys that the day has had in any attempt, if the other system has duplicated records. An order that takes over 30 s, or holds them up for 10 s, gets 503 and changes nothing.
 - A cursor for a day's pairs from before its first rerun goes back to the first page.
 - The service won't start if two roles share a token or a name.
 - A system keeps its idempotency keys when its names are added to or replaced. Of the keys that were used before a system's names shared them, it keeps those of one name: the first in alphabetical order when this release first starts. So upgrade before adding a name.

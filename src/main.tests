@@ -2219,8 +2219,8 @@ fn race(racer: Racer, day: Str, tolerance: Str) -> Reply {
     :new_batch => post(new_system(), day, [`{"account":"2"}`])
     :old_close => close(old_system(), day, 5)
     :new_close => close(new_system(), day, 5)
-    :acceptance => analyst()
-      .post("{job}/tolerances", `{"field":"name","kind":"letter_case","reason":"r"}`)
+    :acceptance =>
+      analyst().post("{job}/tolerances", `{"field":"name","kind":"letter_case","reason":"r"}`)
     :withdrawal => analyst().delete("{job}/tolerances/{tolerance}")
   }
 }
@@ -2250,7 +2250,8 @@ test "an order gets an exact report, whatever is written at the same time" with 
     expect ordered.status() == 201
     before = ordered.json_at("before")
     if racer is :new_batch | :new_close {
-      expect (raced.status(), before) == (200, with_it) or (raced.status(), before) == (409, without)
+      expect (raced.status(), before) == (200, with_it)
+        or (raced.status(), before) == (409, without)
     } else {
       expect raced.status() is 200 | 201 and (before == with_it or before == without)
     }

@@ -1,5 +1,6 @@
 // Sets aside what one system has sent for a day. A day may have millions of rows, which is too many
 // for one change, so an order only changes the day's own. The others are read by `PairRow.pair_in`.
+import error
 import ./attempt { Attempt, Attempts }
 import ./day { Day }
 import ./pair
@@ -20,30 +21,36 @@ pub fn Rerun.attempt(self) -> Attempt { @before.attempts.next(@side).of(@side) }
 // How many of a day's different pairs are tolerated, and all that this depends on.
 pub data Judged { day: Day, tolerances: List<Tolerance>, tolerated: Size }
 
-// Returns none for an unreported day. This can take many seconds, and other writes wait for an
-// order's change, so the day is judged before that. The change reuses the `earlier` answer if
-// nothing has come since, which the day would show, as every record adds to its counts.
-pub fn judge(state: State, at: DayKey, earlier: Judged? = none) -> Judged? {
+// Returns none for an unreported day. This can take many seconds.
+pub fn judge(state: State, at: DayKey) -> Judged? {
   claim result?.day == state.days.row(at)
 
   day = try state.days.get(at)
   tolerances = scoring.tolerances_in_force(state, at.0)
-  if earlier?.day == day and earlier?.tolerances == tolerances { return earlier }
   Judged { day, tolerances, tolerated: scoring.tolerated_pairs(state, at, day, tolerances) }
 }
 
-// Returns none if the system has sent nothing in its current attempt.
+// Whether nothing has come since. The day would show it, as every record adds to its counts.
+fn Judged.is_current(self, state: State, at: DayKey) -> Bool {
+  state.days.get(at) == @day and scoring.tolerances_in_force(state, at.0) == @tolerances
+}
+
+// Returns none if the system has sent nothing in its current attempt. The caller holds the day
+// still, so `judged` is only out of date if a write was saved after its request had given up.
 pub fn order(
   edit state: State,
   at: DayKey,
   side: Side,
   reason: Reason,
   ordered: Signature,
-  earlier: Judged?,
+  judged: Judged,
 ) -> Rerun? {
   claim if valid.is_valid(old state) { valid.is_valid(state) }
-  claim (result is none) == ((old state).days.row(at)?.has_heard_from(side) != true)
-  claim if result is some(made) {
+  claim if succeeds {
+    (result is none) == ((old state).days.row(at)?.has_heard_from(side) != true)
+  }
+
+  claim if succeeds and result is some(made) {
     (old state).days.row(at) == made.before
       and state.days.row(at) is some(day)
       and day.attempts == made.before.attempts.next(side)
@@ -51,7 +58,8 @@ pub fn order(
       and run_after_order.is_ordered(old state, state, at)
   }
 
-  Judged { day: before, tolerated, .. } = try judge(state, at, earlier)
+  if not judged.is_current(state, at) { fail error.unavailable("the day changed as it was judged") }
+  Judged { day: before, tolerated, .. } = judged
   if not before.has_heard_from(side) { return none }
 
   rerun = Rerun { side, reason, ordered, before, tolerated }

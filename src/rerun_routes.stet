@@ -5,6 +5,7 @@ import time { Date }
 import server/http { Request, Response }
 import server/verbs { Verbs }
 import ./access { Analyst, Reader }
+import ./hold
 import ./job { JobName }
 import ./paging { Page, Paging }
 import ./report_routes { DayReport }
@@ -34,16 +35,18 @@ data RerunReport is Json {
 }
 
 fn order(analyst: Analyst, request: Request, job: JobName, day: Date, sent: Order) -> Response {
-  judged = judge(request, (job, day))
-  database.write(request, analyst.caller, (state, tx) => {
-    _ = error.found(state.days.get((job, day)))
-    signature = Signature { by: analyst.caller.id, at: tx.now }
-    ordered = rerun.order(edit state, (job, day), sent.system, sent.reason, signature, judged)
-      else fail error.conflict(
-        "that system has sent nothing in its current attempt",
-        code: "nothing_to_rerun",
-      )
-    http.json_of(201, report(day, ordered))
+  hold.for_order((job, day), () => {
+    found = judge(request, (job, day))
+    database.write(request, analyst.caller, (state, tx) => {
+      judged = error.found(found)
+      signature = Signature { by: analyst.caller.id, at: tx.now }
+      ordered = rerun.order(edit state, (job, day), sent.system, sent.reason, signature, judged)
+        else fail error.conflict(
+          "that system has sent nothing in its current attempt",
+          code: "nothing_to_rerun",
+        )
+      http.json_of(201, report(day, ordered))
+    })
   })
 }
 

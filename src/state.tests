@@ -1,8 +1,9 @@
 // These tests break each rule in `State.rules` on purpose. The routes never do, so nothing else
 // would notice if a rule were weakened or removed.
+import error
 import ./intake { Keyed }
 import ./number { Gap }
-import ./rerun
+import ./rerun { Judged }
 import ./tolerance { Signature, Tolerance }
 
 const date = Date { year: 2027, month: 2, day: 1 }
@@ -106,9 +107,17 @@ test "every different pair is in a group" {
   expect rule == "every different pair is in a group"
 }
 
+fn judged(state: State) -> Judged {
+  rerun.judge(state, ("fees", date)) else panic("that day is reported")
+}
+
+fn order_as_judged(edit state: State, earlier: Judged) -> Rerun? {
+  rerun.order(edit state, ("fees", date), :legacy, "it failed", signature(), earlier)
+}
+
 fn order_rerun(edit state: State) {
-  expect rerun.order(edit state, ("fees", date), :legacy, "it failed", signature(), none)
-    is not none
+  current = judged(state)
+  expect order_as_judged(edit state, current) is not none
 }
 
 test "only an analyst orders a rerun" {
@@ -164,13 +173,13 @@ test "only a rerun begins an attempt" {
   expect rule == "only a rerun begins an attempt or sets records aside"
 }
 
-test "an order's report takes in what came after its day was first judged" {
+test "an order is refused if anything came after its day was judged" {
   var state = State {}
   add_record(edit state, :legacy, "Ann")
   add_record(edit state, :replacement, "Bo")
   state.decisions.put(("fees", "t1"), decision())
-  earlier = rerun.judge(state, ("fees", date))
-  expect earlier?.tolerated == 1
+  earlier = judged(state)
+  expect earlier.tolerated == 1
 
   since = each("nothing", "a duplicate", "a withdrawal")
   if since == "a duplicate" { add_record(edit state, :legacy, "Ann") }
@@ -179,6 +188,11 @@ test "an order's report takes in what came after its day was first judged" {
   }
 
   day = state.days.get(("fees", date))
-  ordered = rerun.order(edit state, ("fees", date), :legacy, "it failed", signature(), earlier)
-  expect ordered?.before == day and ordered?.tolerated == if since == "nothing" { 1 } else { 0 }
+  if since == "nothing" {
+    ordered = order_as_judged(edit state, earlier)
+    expect ordered?.before == day and ordered?.tolerated == 1
+  } else {
+    expect order_as_judged(edit state, earlier) fails error.Error { status: 503, .. }
+    expect state.days.get(("fees", date)) == day and state.reruns.count_under("fees") == 0
+  }
 }

@@ -7,6 +7,7 @@ import server/verbs { Verbs }
 import ./access { System }
 import ./attempt { Attempt }
 import ./day { Day }
+import ./hold
 import ./intake { Keyed }
 import ./job { JobName }
 import ./layout { FieldName, Layout, Record }
@@ -43,15 +44,17 @@ fn post_records(
   var records = List<Record>()
   for at, sent in batch.records { records.push(read_record(sent, at)) }
 
-  database.write(request, system.caller, (state, tx) => {
-    layout = error.found(state.jobs.get(job)).layout
-    check_has_begun(day, tx.now)
-    check_is_current(batch.attempt, state.days.get((job, day)) else Day {}, system.side)
-    var keyed = List<Keyed>()
-    for at, record in records { keyed.push(with_key(record, layout, system.side, at)) }
+  hold.write_to_day((job, day), () => {
+    database.write(request, system.caller, (state, tx) => {
+      layout = error.found(state.jobs.get(job)).layout
+      check_has_begun(day, tx.now)
+      check_is_current(batch.attempt, state.days.get((job, day)) else Day {}, system.side)
+      var keyed = List<Keyed>()
+      for at, record in records { keyed.push(with_key(record, layout, system.side, at)) }
 
-    saved = intake.add_records(edit state, (job, day), layout, system.side, keyed)
-    http.json_of(200, Receipt { received: saved.tally.of(system.side).received })
+      saved = intake.add_records(edit state, (job, day), layout, system.side, keyed)
+      http.json_of(200, Receipt { received: saved.tally.of(system.side).received })
+    })
   })
 }
 
@@ -60,17 +63,19 @@ data Closing is Json { count: Size, attempt: Attempt = 1 }
 // The count is taken even if it isn't met, and so are records that come after it. Refusing either
 // would hide the very fault that the count is there to show.
 fn close(system: System, request: Request, job: JobName, day: Date, closing: Closing) -> Response {
-  database.write(request, system.caller, (state, tx) => {
-    _ = error.found(state.jobs.get(job))
-    check_has_begun(day, tx.now)
-    var saved = state.days.get((job, day)) else Day {}
-    check_is_current(closing.attempt, saved, system.side)
-    if not saved.close(system.side, closing.count) {
-      fail error.conflict("you closed that day with another count", code: "already_closed")
-    }
+  hold.write_to_day((job, day), () => {
+    database.write(request, system.caller, (state, tx) => {
+      _ = error.found(state.jobs.get(job))
+      check_has_begun(day, tx.now)
+      var saved = state.days.get((job, day)) else Day {}
+      check_is_current(closing.attempt, saved, system.side)
+      if not saved.close(system.side, closing.count) {
+        fail error.conflict("you closed that day with another count", code: "already_closed")
+      }
 
-    state.days.put((job, day), saved)
-    http.json_of(200, Receipt { received: saved.tally.of(system.side).received })
+      state.days.put((job, day), saved)
+      http.json_of(200, Receipt { received: saved.tally.of(system.side).received })
+    })
   })
 }
 

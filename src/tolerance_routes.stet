@@ -5,6 +5,7 @@ import server/http { Request, Response }
 import server/verbs { Verbs }
 import ./access { Analyst, Reader }
 import ./difference { Kind }
+import ./hold
 import ./job { JobName }
 import ./layout { FieldName }
 import ./number { Gap }
@@ -43,29 +44,33 @@ fn accept(analyst: Analyst, request: Request, job: JobName, sent: NewTolerance) 
     within: sent.within else Gap.whole(0),
   }
 
-  database.write(request, analyst.caller, (state, tx) => {
-    _ = error.found(state.jobs.get(job))
-    id = tx.new_id()
-    decision = Decision {
-      tolerance,
-      reason: sent.reason,
-      accepted: Signature { by: analyst.caller.id, at: tx.now },
-    }
+  hold.write_to_tolerances(job, () => {
+    database.write(request, analyst.caller, (state, tx) => {
+      _ = error.found(state.jobs.get(job))
+      id = tx.new_id()
+      decision = Decision {
+        tolerance,
+        reason: sent.reason,
+        accepted: Signature { by: analyst.caller.id, at: tx.now },
+      }
 
-    state.decisions.insert((job, id), decision)
-    http.json_of(201, report(id, decision))
+      state.decisions.insert((job, id), decision)
+      http.json_of(201, report(id, decision))
+    })
   })
 }
 
 fn withdraw(analyst: Analyst, request: Request, job: JobName, id: Str) -> Response {
-  database.write(request, analyst.caller, (state, tx) => {
-    var decision = error.found(state.decisions.get((job, id)))
-    if decision.withdrawn is none {
-      decision.withdrawn = Signature { by: analyst.caller.id, at: tx.now }
-      state.decisions.put((job, id), decision)
-    }
+  hold.write_to_tolerances(job, () => {
+    database.write(request, analyst.caller, (state, tx) => {
+      var decision = error.found(state.decisions.get((job, id)))
+      if decision.withdrawn is none {
+        decision.withdrawn = Signature { by: analyst.caller.id, at: tx.now }
+        state.decisions.put((job, id), decision)
+      }
 
-    http.json_of(200, report(id, decision))
+      http.json_of(200, report(id, decision))
+    })
   })
 }
 

@@ -4,10 +4,12 @@
 RECORDS sets how many records each system sends on the busy day.
 """
 import http.client
+import itertools
 import json
 import multiprocessing
 import os
 import subprocess
+import threading
 import time
 from concurrent.futures import ThreadPoolExecutor
 from contextlib import closing
@@ -242,6 +244,29 @@ def many_batches():
     assert read(f"/jobs/many/days/{DAY}")["new"]["received"] == senders * each
 
 
+def rerun_under_load():
+    """Orders get their turn, on any core, while one system posts to their day without a pause."""
+    define("raced", {})
+    day, done = f"/jobs/raced/days/{DAY}", threading.Event()
+
+    def keep_posting(sender):
+        with connect() as connection:
+            for sent in itertools.count():
+                if done.is_set():
+                    return sent
+                call_on(connection, "old", "POST", f"{day}/records", {"records": [{"id": f"{sender} {sent}"}]})
+
+    with ThreadPoolExecutor(32) as pool:
+        senders = [pool.submit(keep_posting, sender) for sender in range(32)]
+        try:
+            for attempt in range(1, 11):
+                send("new", "raced", BATCH, lambda i: {"id": f"0 {i}"}, attempt=attempt)
+                assert order("raced", "new")["before"]["new"]["received"] == BATCH
+        finally:
+            done.set()
+    assert read(day)["old"]["received"] == sum(sender.result() for sender in senders)
+
+
 def read_scorecard():
     first = read("/scorecard?limit=200")
     return first["items"] + read(f"/scorecard?from={first['next']}")["items"]
@@ -260,6 +285,7 @@ def main():
             longest_keys,
             widest_jobs,
             many_batches,
+            rerun_under_load,
             longest_breaks,
         ]:
             timed(step.__name__, step)
