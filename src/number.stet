@@ -8,6 +8,8 @@ const max_whole_digits = 20
 const one: i128 = 1_000_000_000_000_000_000
 const units_limit: i128 = one * one * 10
 
+const powers_of_ten: List<Int> = List.filled_by(max_places + 1, power => 10.pow(power))
+
 pub type Places = Int where 0 <= it <= max_places
 
 // Every number has the same 18 places, so equal numbers are equal records.
@@ -79,9 +81,10 @@ fn parse_units(text: Str, implied_places: Places) -> i128? {
   var units: i128 = 0
   for digit in whole_digits { units = units * 10 + try digit.to_digit(10) }
 
-  padded = fraction.pad_end(max_places, '0')
-  for digit in padded.bytes[..max_places] { units = units * 10 + try digit.to_digit(10) }
-  if padded.skip(max_places, "0") < padded.size { return none }
+  places = fraction.bytes.first_items(max_places)
+  for digit in places { units = units * 10 + try digit.to_digit(10) }
+  if fraction.skip(places.size, "0") < fraction.size { return none }
+  units *= powers_of_ten[max_places - places.size]
 
   if is_negative { -units } else { units }
 }
