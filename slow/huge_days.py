@@ -15,6 +15,7 @@ sys.path.insert(0, os.path.join(os.path.dirname(__file__), "../test"))
 from largest import BATCH, DAY, call, define, order, read, start, timed
 
 PAIRS = 1_000_000
+GROUPS = 2_199_999
 
 
 def post(role, job, records):
@@ -70,11 +71,28 @@ def rerun_while_posting():
     assert report["old"]["received"] == PAIRS + len(same_day.result()), report
 
 
+def send_many_groups():
+    """Each different pair is a group of its own."""
+    define("groups", {"f0": {"type": "number"}})
+    bits = lambda i: {f"t{n}": "x" for n in range(i.bit_length()) if i >> n & 1}
+    post_all("old", "groups", GROUPS + 1, lambda i: {"id": i, "f0": 1})
+    post_all("new", "groups", GROUPS + 1, lambda i: {"id": i, "f0": i + 1} | bits(i))
+
+
+def list_many_groups():
+    ids = []
+    for query, size in [("limit=1", 1), ("skip=1", 50), ("skip=1000900&limit=200", 200), (f"skip={GROUPS - 2}", 2)]:
+        page = read(f"/jobs/groups/days/{DAY}/groups?{query}")
+        assert page["total"] == GROUPS and [group["pairs"] for group in page["groups"]] == [1] * size, page
+        ids += [group["id"] for group in page["groups"]]
+    assert ids == sorted(set(ids))
+
+
 def main():
     with tempfile.TemporaryDirectory() as os.environ["DATA"]:
         server = start()
         try:
-            for step in [send_bad_day, rerun_while_posting]:
+            for step in [send_bad_day, rerun_while_posting, send_many_groups, list_many_groups]:
                 timed(step.__name__, step)
         finally:
             server.kill()
