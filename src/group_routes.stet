@@ -7,10 +7,9 @@ import server/verbs { Verbs }
 import ./access { Reader }
 import ./job { JobName }
 import ./paging { PageSize }
-import ./pattern { Feature, Pattern }
-import ./scoring
+import ./pattern { Feature }
+import ./ranking { GroupCount, Ranked }
 import ./state { current_round, database, RoundKey, State }
-import ./tolerance { Tolerance }
 
 pub fn add_routes(edit router: http.Router<Text>) {
   router.read("GET /jobs/:job/days/:day/groups", list_groups)
@@ -18,8 +17,6 @@ pub fn add_routes(edit router: http.Router<Text>) {
 
 // Groups are ranked by their size, which changes as records arrive, so there's no cursor.
 data Ranks is http.Query { skip: Size = 0, limit: PageSize = 50 }
-
-data GroupCount { id: Text, pairs: Size = 0, tolerated: Size = 0 }
 
 data GroupReport is Json {
   id: Text,
@@ -34,28 +31,9 @@ data Groups is Json { groups: List<GroupReport>, total: Size }
 fn list_groups(_: Reader, request: Request, job: JobName, day: Date, ranks: Ranks) -> Groups {
   database.read(request, state => {
     round = current_round((job, day), error.found(state.days.get((job, day))))
-    var counts = count_groups(state, round, scoring.tolerances_in_force(state, job))
-    counts.sort_by_int(group => -group.pairs)
-    shown = counts[min(ranks.skip, counts.size)..].first_items(ranks.limit)
-    Groups { groups: shown.map(group => report_group(state, round, group)), total: counts.size }
+    Ranked { page, total } = ranking.page(state, round, ranks.skip, ranks.limit)
+    Groups { groups: page.map(group => report_group(state, round, group)), total }
   })
-}
-
-// A group's patterns are next to each other in the table.
-fn count_groups(state: State, at: RoundKey, tolerances: [Tolerance]) -> List<GroupCount> {
-  proved require scoring.are_in_force(state, at.0, tolerances)
-
-  var counts = List<GroupCount>()
-  for row in state.patterns.all().under(at) {
-    (_, _, _, id, _) = row.key()
-    if counts.last()?.id != id { counts.push(GroupCount { id }) }
-    Pattern { differences, pairs } = row.value()
-    edit group = counts[counts.size - 1]
-    group.pairs += pairs
-    if tolerance.tolerates(tolerances, differences) { group.tolerated += pairs }
-  }
-
-  counts
 }
 
 fn report_group(state: State, at: RoundKey, group: GroupCount) -> GroupReport {
