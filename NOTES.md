@@ -49,6 +49,7 @@ None.
 - A pair shows at most five of each system's records, along with how many there are.
 - A batch gets 422 if its partners are too costly to compare, such as 1,000 that each have 499 field names of their own. Nothing is saved, and a smaller batch is taken. That tells a system a little about the other's output, or that it's been set aside, and other writes wait for up to 2 s.
 - Tolerances are applied on each read, at about a second for a million different amounts, and a request has 30 s. So a page with some 30 such unclean days needs a smaller `limit`.
+- Groups of the same size are in the order of their ids. Any page of them reads all of the day's groups, at about 2 s for each million, within the request's 30 s.
 - An order for a rerun takes as long as its day's report does. Batches, closing counts and other orders for that day wait for it, and so do changes to its job's tolerances. Other writes don't, unless those that are waiting fill the server's 512 requests at once.
 - After its report, an order holds up all writes for about half a second for each million keys that the day has had in any attempt, if the other system has duplicated records. An order that takes over 30 s, or holds them up for 10 s, gets 503 and changes nothing.
 - A cursor for a day's pairs from before its first rerun goes back to the first page.

@@ -42,6 +42,25 @@ fn plain_page(groups: [GroupCount], skip: Size, limit: PageSize) -> Ranked {
   Ranked { page: sorted[min(skip, sorted.size)..].first_items(limit), total: groups.size }
 }
 
+// There are few sizes, so that groups often tie.
+type Few = Int where 0 <= it <= 2
+type Drawn = List<(Few, Few)> where it.size <= 16
+
+test "every page is that of a plain sort, however few groups are kept" (drawn: Drawn) {
+  groups = List.filled_by(drawn.size, at => GroupCount {
+    id: at.zero_pad(2),
+    pairs: max(drawn[at].0 + drawn[at].1, 1),
+    tolerated: drawn[at].0,
+  })
+
+  state = state_with(groups)
+  for skip in 0..=groups.size + 1 {
+    for (limit, stride) in [(1, 1), (3, 1), (1, 3), (2, 3), (5, 2), (200, 2), (4, 1_000)] {
+      expect page(state, round(), skip, limit, stride) == plain_page(groups, skip, limit)
+    }
+  }
+}
+
 // A list of these groups takes 3 MB.
 test "any page of a great many groups is found in little memory" {
   set_time_limit(120s)
