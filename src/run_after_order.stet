@@ -51,11 +51,10 @@ proof fn keeps_later_days(
   if size > 0 {
     spec next = size - 1
     keeps_later_days(was, now, at, tolerances, before, after, next)
-    prove after[next].date != at.1
+
+    // Each list's next day is stored in both states, so neither list can skip the other's.
     prove was.days.row((at.0, after[next].date)) is not none
-    prove next < before.size and before[next].date >= after[next].date
     prove now.days.row((at.0, before[next].date)) is not none
     prove before[next].date == after[next].date
-    prove before[next] == after[next]
   }
 }
