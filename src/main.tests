@@ -1285,7 +1285,8 @@ test "after a weekend off, Monday may be open but the Friday before it may not" 
   })
 }
 
-test "one system may report a day off alone, but the two may not disagree on it" with scenarios {
+test "one system may report the newest day off alone, but the two may not disagree on it"
+    with scenarios {
   with_job_off(weekends, () => {
     clean_on([16, 17, 18])
     send_and_close(1, old_system(), december(19), tens([1]))

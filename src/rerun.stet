@@ -46,12 +46,14 @@ pub fn order(
   judged: Judged,
 ) -> Rerun? {
   claim if valid.is_valid(old state) { valid.is_valid(state) }
+  claim succeeds == judged.is_current(old state, at)
   claim if succeeds {
     (result is none) == ((old state).days.row(at)?.has_heard_from(side) != true)
   }
 
   claim if succeeds and result is some(made) {
     (old state).days.row(at) == made.before
+      and made.tolerated == judged.tolerated
       and state.days.row(at) is some(day)
       and day.attempts == made.before.attempts.next(side)
       and day.verdict(0) is :open | :unclean
