@@ -68,6 +68,12 @@ pub fn Layout.differences(self, legacy: Record, replacement: Record) -> List<Dif
     difference.between(name, @value(:legacy, legacy, name), @value(:replacement, replacement, name))
   })
 
+  // A field that neither record has is blank in both.
+  prove every name: FieldName { names.has(name) or @agrees_on(name, legacy, replacement) }
+  prove every name in names {
+    @agrees_on(name, legacy, replacement) or any each in found { each.field == name }
+  }
+
   found.sort_by(each => each.field[..])
   found
 }
