@@ -27,6 +27,7 @@ None.
 - Accepting a difference cleans earlier days too, and withdrawing that makes them unclean again.
 - Only a difference in a field can be accepted, and never a duplicate or a missing partner.
 - A system can't correct a day unless an analyst orders a rerun. Records are never replaced or removed, and within an attempt the first closing count stands. Sending a day again in the same attempt shows up as duplicates, and so does a retry that comes over a day late, unless its attempt has been set aside and it gets `wrong_attempt`.
+- An order names no attempt, so a second one for the same failure can set a good attempt aside.
 - `wrong_attempt` comes before `already_closed`. A closing count of 0 is something to rerun.
 - A day that ends up idle after a rerun is like any idle day, whatever was set aside. If it's a working day, its reruns are counted in the run's `reruns`.
 - The list of reruns gets 404 for an unknown job or an unreported day.
@@ -36,7 +37,7 @@ None.
 - A value that doesn't fit its format is kept, and is `unreadable`. That includes a point where places are implied, a notation that its system wasn't given, and a number with over 19 digits before its point or 18 after it, once any exponent is applied. Accepting `unreadable` accepts any value beside an unreadable one.
 - Two unreadable values match if they have the same text and the field has the same places and notation, or date format and first year, in both systems. Where those differ, only a placeholder matches itself: text with none of the digits 0 to 9, or a date whose digits are all nines. Pairs that an earlier release compared by their text alone keep their outcome and group.
 - An unreadable value in a key is paired by its text. If that's how a readable value is shown, the two share a key but never match, so with two implied places, `12.5` and `1250` from one system are duplicates.
-- A number also loses tabs and line breaks around its digits, and a date with separators may lack a leading zero, as in `2027-1-2`. Nothing may come between an overpunch or an `E` and the number before it, so `1 E5` is unreadable. `CR` and overpunches are in capitals.
+- A number also loses tabs and line breaks around its digits, and a date with separators may lack a leading zero, as in `2027-1-2`. A date may have white space before its day, as in `202402 9`. Nothing may come between an overpunch or an `E` and the number before it, so `1 E5` is unreadable. `CR` and overpunches are in capitals.
 - Leap days and days of the year follow the year that a first year gives. A first year for a format with a four-digit year is refused, even if it's 1969, and a job shows none for such a format.
 - `letter_case` only covers A to Z. Other letters that differ in case are a `text` difference.
 - Records that come after a closing count are still taken. The day is unclean for as long as the count isn't exactly met.
@@ -44,11 +45,12 @@ None.
 - A job keeps its run, and may be ready, while its newest working day is open, unless that day has a rerun. That holds even if a later day off has been reported. An open working day before that breaks the run.
 - A day later than tomorrow, in UTC, is refused.
 - A job's key and fields are fixed once a system has reported on it, and so is the order that its fields are shown in. To change them, define a job with a new name. Spelling out a default is no change. The clean days that it needs and its days off can always be changed, and no record is kept of what they were.
+- A field that's misspelled in a job's definition is taken silently, and the real one is compared as text.
 - A job's definition may have up to 1.25 MiB as it's shown, with its defaults spelled out and without its days off. Any that's sent in 256 KiB fits.
 - Nothing is ever deleted, including a job. A withdrawn tolerance stays in the list.
 - A pair shows at most five of each system's records, along with how many there are.
 - A batch gets 422 if its partners are too costly to compare, such as 1,000 that each have 499 field names of their own. Nothing is saved, and a smaller batch is taken. That tells a system a little about the other's output, or that it's been set aside, and other writes wait for up to 2 s.
-- Tolerances are applied on each read, at about a second for a million different amounts, and a request has 30 s. So a page with some 30 such unclean days needs a smaller `limit`.
+- Tolerances are applied on each read, at about a second for a million different amounts, and a request has 30 s. So a page with some 30 such unclean days needs a smaller `limit`. One day of 700,000 pairs that differ in 200 amounts, each with a tolerance, takes about 30 s by itself if one amount is beyond its tolerance by a different gap in every pair. Its report or the scorecard can then time out, and a smaller `limit` can't help.
 - Groups of the same size are in the order of their ids. Any page of them reads all of the day's groups, at about 2 s for each million, within the request's 30 s.
 - An order for a rerun takes as long as its day's report does. Batches, closing counts and other orders for that day wait for it, and so do changes to its job's tolerances. Other writes don't, unless those that are waiting fill the server's 512 requests at once.
 - After its report, an order holds up all writes for about half a second for each million keys that the day has had in any attempt, if the other system has duplicated records. An order that takes over 30 s, or holds them up for 10 s, gets 503 and changes nothing.
