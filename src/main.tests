@@ -9,6 +9,14 @@ import server/scenarios {
 }
 import ./field_model { Cells, Found, Key, Row, Writing }
 import ./model { Account, Cents, DayOfMonth, Model, Sent }
+import ./scenes/api {
+  accept, analyst, attempt_and_set_aside, clean_on, client, close, close_in, counts, december,
+  everything_about, expect_wrong_attempt, february, first_day, holidays, interest_job, january,
+  job_with, manager, name_of, new_system, old_system, order, post, post_in, put_days_off, rerun,
+  reruns_in_run, run_and_readiness, run_day, send, send_and_close, send_mismatches, shown_job,
+  shown_run, system_for, tens, tolerances, tolerated_and_unaccepted, usual_job, verdict, weekends,
+  with_amount, with_days_off, with_field, with_job, with_job_off, with_rerun_job, with_value,
+}
 
 const token_settings: List<Text> = [
   "OLD_TOKENS=mainframe:mainframe-secret-token",
@@ -17,23 +25,7 @@ const token_settings: List<Text> = [
   "MANAGER_TOKENS=max:max-secret-token",
 ]
 
-fn with_server(scene: fn()) { scenarios.run(main, settings: token_settings, scene) }
-
-fn client(name: Str) -> TestClient {
-  as_user(name).with_header("authorization", "Bearer {name}-secret-token")
-}
-
-fn old_system() -> TestClient { client("mainframe") }
-fn new_system() -> TestClient { client("replacement") }
-fn analyst() -> TestClient { client("ann") }
-fn manager() -> TestClient { client("max") }
-
-const interest_job = `
-  {"key": ["account"], "clean_days_needed": 2, "fields": {
-    "account": {"type": "code"},
-    "amount": {"type": "number", "old_places": 2},
-    "due": {"type": "date", "old_format": "YYYYMMDD"}}}
-  `
+pub fn with_server(scene: fn()) { scenarios.run(main, settings: token_settings, scene) }
 
 test "an analyst defines a job, and it outlasts a crash" with scenarios {
   with_server(() => {
@@ -71,37 +63,6 @@ test "a field needs a known type and format" with scenarios {
       expect analyst().put("/jobs/a", interest_job.replace(part, wrong)).status() == 400
     }
   })
-}
-
-// A scene begins on 2027-03-01.
-const first_day = "/jobs/interest/days/2027-02-01"
-
-fn with_job(scene: fn()) {
-  with_server(() => {
-    expect analyst().put("/jobs/interest", interest_job).status() == 201
-    scene()
-  })
-}
-
-fn post(system: TestClient, day: Str, records: [Text]) -> Reply {
-  system.post("{day}/records", "\{\"records\":[{records.join(",")}]}")
-}
-
-fn send(system: TestClient, day: Str, records: [Text]) {
-  expect post(system, day, records).status() == 200
-}
-
-fn close(system: TestClient, day: Str, count: Int) -> Reply {
-  system.post("{day}/close", json.object().put("count", count).finish())
-}
-
-fn verdict(day: Str) -> Text { manager().get(day).text_at("verdict") }
-
-// Received, matched, different, duplicated and missing their partner.
-fn counts(day: Str, side: Str) -> List<Int> {
-  report = manager().get(day)
-  names = ["received", "matched", "different", "duplicated", "missing_partner"]
-  names.map(name => report.int_at("{side}.{name}"))
 }
 
 test "records are paired by their normalized key, and each has one outcome" with scenarios {
@@ -232,24 +193,6 @@ test "the first closing count stands" with scenarios {
   })
 }
 
-fn post_in(attempt: Int, system: TestClient, day: Str, records: [Text]) -> Reply {
-  system.post("{day}/records", "\{\"attempt\":{attempt},\"records\":[{records.join(",")}]}")
-}
-
-fn close_in(attempt: Int, system: TestClient, day: Str, count: Int) -> Reply {
-  system.post("{day}/close", json.object().put("attempt", attempt).put("count", count).finish())
-}
-
-fn attempt_and_set_aside(day: Str, side: Str) -> (Int, Int) {
-  report = manager().get(day)
-  (report.int_at("{side}.attempt"), report.int_at("{side}.set_aside"))
-}
-
-fn expect_wrong_attempt(reply: Reply, current: Int) {
-  expect reply.status() == 409 and reply.contains("wrong_attempt")
-  expect reply.contains("current attempt at that day is {current}")
-}
-
 test "a day begins with each system's first attempt, and no other is taken" with scenarios {
   with_job(() => {
     record = `{"account":"1"}`
@@ -264,20 +207,6 @@ test "a day begins with each system's first attempt, and no other is taken" with
     for side in ["old", "new"] { expect attempt_and_set_aside(first_day, side) == (1, 0) }
   })
 }
-
-// A job whose key is `id`, and whose other field is `v`.
-fn job_with(v: Str, id: Str = `{"type":"text"}`) -> Text {
-  "\{\"key\":[\"id\"],\"clean_days_needed\":1,\"fields\":\{\"id\":{id},\"v\":{v}}}"
-}
-
-fn with_field(v: Str, scene: fn()) {
-  with_server(() => {
-    expect analyst().put("/jobs/interest", job_with(v)).status() == 201
-    scene()
-  })
-}
-
-fn with_value(id: Int, v: Str) -> Text { json.object().put("id", "{id}").put("v", v).finish() }
 
 // Sends a day's pairs, and closes it. Each is the old `v`, the new one, and either "matched" or
 // their difference's kind and gap.
@@ -580,8 +509,6 @@ test "such a job can be defined again with its defaults spelled out, but not cha
 // and 3, and each `v` is 10, but for new's last two, which are 11 and 12. Every closing count is 3.
 const data_before_reruns = embed "../test/data_before_reruns/"
 
-fn january(date: Int) -> Text { "/jobs/interest/days/2027-01-{date.zero_pad(2)}" }
-
 test "differences that were saved before reruns are still grouped and judged" with scenarios {
   with_data(data_before_reruns, () => {
     _ = accept("v", "amount", "1")
@@ -592,24 +519,6 @@ test "differences that were saved before reruns are still grouped and judged" wi
     expect tolerated_and_unaccepted(january(5)) == (1, 0)
     expect manager().get("{january(5)}/groups").int_at("groups.0.pairs") == 1
   })
-}
-
-// Accounts 1 to 3 are out by 1, 1 and 5 cents, 4 by a cent and a name, and 5 matches.
-fn send_mismatches(day: Str) {
-  send(old_system(), day, [
-    `{"account":"1","amount":"100"}`,
-    `{"account":"2","amount":"200"}`,
-    `{"account":"3","amount":"300"}`,
-    `{"account":"4","amount":"400","name":"BO"}`,
-    `{"account":"5","amount":"500"}`,
-  ])
-  send(new_system(), day, [
-    `{"account":"1","amount":"1.01"}`,
-    `{"account":"2","amount":"1.99"}`,
-    `{"account":"3","amount":"3.05"}`,
-    `{"account":"4","name":"Bo","amount":"4.01"}`,
-    `{"account":"5","amount":"5"}`,
-  ])
 }
 
 test "mismatches are grouped by their fields and kinds, with the largest group first"
@@ -638,20 +547,6 @@ test "a pair leaves its group when it's duplicated" with scenarios {
     listed = manager().get("{first_day}/groups")
     expect listed.int_at("total") == 1 and listed.int_at("groups.0.pairs") == 2
   })
-}
-
-const tolerances = "/jobs/interest/tolerances"
-
-// Returns the new tolerance's id.
-fn accept(field: Str, kind: Str, within: Str? = none) -> Text {
-  var body = json.object().put("field", field).put("kind", kind).put("reason", "agreed")
-  if within is some(gap) { body = body.put("within", gap) }
-  analyst().post(tolerances, body.finish()).text_at("id")
-}
-
-fn tolerated_and_unaccepted(day: Str) -> (Int, Int) {
-  report = manager().get(day)
-  (report.int_at("tolerated"), report.int_at("unaccepted"))
 }
 
 test "a pair is tolerated once all of its differences are, and still isn't a match" with scenarios {
@@ -683,10 +578,6 @@ test "a pair is tolerated once all of its differences are, and still isn't a mat
     expect analyst().delete("{tolerances}/{widest}").status() == 200
     expect tolerated_and_unaccepted(first_day) == (3, 1) and verdict(first_day) == "unclean"
   })
-}
-
-fn with_amount(account: Int, amount: Int) -> Text {
-  json.object().put("account", account).put("amount", amount).finish()
 }
 
 test "one gap that's too wide is noticed wherever it comes, in a batch or between them"
@@ -749,20 +640,6 @@ test "a tolerance needs a reason, and a limit exactly if its kind is measured" w
 
     for bad in bad_tolerances { expect analyst().post(tolerances, bad).status() == 400 }
   })
-}
-
-fn february(date: Int) -> Text { "/jobs/interest/days/2027-02-{date.zero_pad(2)}" }
-
-// Both systems send one record and close. The old one's amount is 1.00.
-fn run_day(day: Str, new_amount: Str) {
-  send(old_system(), day, [`{"account":"1","amount":"100"}`])
-  send(new_system(), day, [json.object().put("account", "1").put("amount", new_amount).finish()])
-  for system in [old_system(), new_system()] { expect close(system, day, 1).status() == 200 }
-}
-
-fn run_and_readiness() -> (Int, Bool) {
-  card = manager().get("/scorecard")
-  (card.int_at("items.0.run.clean_days"), card.json_at("items.0.ready") == "true")
 }
 
 test "a job is ready after enough clean days in a row, and until one goes wrong" with scenarios {
@@ -855,34 +732,6 @@ test "an analyst lists the pairs that have an outcome" with scenarios {
     expect analyst().get("{first_day}/pairs?outcome=matched").int_at("items.size") == 1
     expect analyst().get("{first_day}/pairs").status() == 400
   })
-}
-
-fn with_rerun_job(scene: fn()) {
-  with_server(() => {
-    definition = `{"key":["id"],"clean_days_needed":2,"fields":{"v":{"type":"number"}}}`
-    expect analyst().put("/jobs/interest", definition).status() == 201
-    scene()
-  })
-}
-
-fn tens(ids: [Int]) -> List<Text> { ids.map(id => with_value(id, "10")) }
-
-fn send_and_close(attempt: Int, system: TestClient, day: Str, records: [Text]) {
-  expect post_in(attempt, system, day, records).int_at("received") == records.size
-  expect close_in(attempt, system, day, records.size).status() == 200
-}
-
-fn order(day: Str, side: Str) -> Reply {
-  analyst()
-    .post("{day}/reruns", json.object().put("system", side).put("reason", "it failed").finish())
-}
-
-// Orders a rerun, and returns the attempt that it begins.
-fn rerun(day: Str, side: Str) -> Int {
-  before = manager().get(day).body
-  reply = order(day, side)
-  expect reply.status() == 201 and reply.json_at("before") == before
-  reply.int_at("attempt")
 }
 
 fn post_first_half(day: Str) -> Reply {
@@ -1008,9 +857,6 @@ fn spoil_the_sixth(is_old: Bool) {
   }
 }
 
-fn shown_run() -> Text { manager().get("/scorecard").json_at("items.0.run") }
-fn reruns_in_run() -> Int { manager().get("/scorecard").int_at("items.0.run.reruns") }
-
 test "a day that the new system reran keeps the run, and adds nothing to it" with scenarios {
   with_rerun_job(() => {
     spoil_the_sixth(is_old: false)
@@ -1132,28 +978,6 @@ test "a day that was saved before reruns can be rerun" with scenarios {
   })
 }
 
-const weekends = `["saturday","sunday"]`
-const usual_job = `{"key":["id"],"fields":{},"clean_days_needed":3}`
-
-fn with_days_off(definition: Str, days_off: Str) -> Text {
-  "{definition.trim().trim_suffix("}")},\"days_off\":{days_off}}"
-}
-
-fn put_days_off(days_off: Str) -> Reply {
-  analyst().put("/jobs/interest", with_days_off(usual_job, days_off))
-}
-
-fn with_job_off(days_off: Str, scene: fn()) {
-  with_server(() => {
-    expect put_days_off(days_off).status() == 201
-    scene()
-  })
-}
-
-fn shown_job() -> Text { manager().get("/jobs/interest").body }
-
-const holidays = `["sunday","2026-12-25","saturday","2026-12-26","2027-12-24"]`
-
 test "a job shows its days off in the order sent, and each definition replaces them"
     with scenarios {
   without = each(usual_job, with_days_off(usual_job, "[]"), with_days_off(usual_job, "null"))
@@ -1199,17 +1023,6 @@ test "days off are up to 1,000 different weekdays and dates, and leave a weekday
       expect put_days_off(good).status() == 200 and shown_job() == with_days_off(usual_job, good)
     }
   })
-}
-
-// In December 2026, the 7th, 14th, 21st and 28th are Mondays.
-fn december(date: Int) -> Text { "/jobs/interest/days/2026-12-{date.zero_pad(2)}" }
-
-fn clean_on(dates: [Int]) {
-  for date in dates {
-    for system in [old_system(), new_system()] {
-      send_and_close(1, system, december(date), tens([1]))
-    }
-  }
 }
 
 const wednesday_to_friday = `{"clean_days":3,"first_day":"2026-12-16","last_day":"2026-12-18","matched":3,"tolerated":0,"reruns":0}`
@@ -1759,14 +1572,6 @@ type Off = working | by_weekday | by_date
 
 type Steps = List<Step> where it.size <= 14
 
-fn system_for(is_old: Bool) -> TestClient {
-  if is_old { old_system() } else { new_system() }
-}
-
-fn name_of(is_old: Bool) -> Str {
-  if is_old { "old" } else { "new" }
-}
-
 fn send_to_both(edit plain: Model, sent: Sent) {
   name = if sent.shouts { "ANN" } else { "Ann" }
   record = if sent.is_old {
@@ -1928,23 +1733,6 @@ test "the run agrees with the plain model whatever happens on a day off" (
 data Turn { is_old: Bool, is_rerun: Bool, records: FewRecords }
 type FewRecords = List<(Account, Cents)> where it.size <= 3
 type Turns = List<Turn> where it.size <= 10
-
-// All that can be read about a day, apart from its date, its attempts and what's set aside.
-fn everything_about(day: Str) -> List<Text> {
-  report = manager().get(day)
-  groups = manager().get("{day}/groups")
-  var seen = ["verdict", "match_rate", "tolerated", "unaccepted"].map(name => report.json_at(name))
-  seen.push("{counts(day, "old")} {counts(day, "new")} {groups.body}")
-  for outcome in ["matched", "different", "duplicated", "missing_partner"] {
-    seen.push(analyst().get("{day}/pairs?outcome={outcome}").body)
-  }
-
-  for at in 0..groups.int_at("total") {
-    seen.push(analyst().get("{day}/pairs?group={groups.text_at("groups.{at}.id")}").body)
-  }
-
-  seen
-}
 
 test "a day reads just as one to which only the current attempts were sent" (turns: Turns)
     with scenarios {
