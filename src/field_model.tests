@@ -2,6 +2,7 @@
 // words. It knows what each field means before it's written, so it reads no text, and it calls none
 // of the server's code.
 import json
+import ./scenes/systems { System }
 
 // An amount is in cents, a date is in days after 27 February of a leap year, and a name is a choice
 // of `names`.
@@ -10,7 +11,7 @@ pub type Small = Int where -2 <= it <= 2
 
 pub data Cells { amount: Cell, due: Cell, name: Cell }
 pub data Key { is_north: Bool, account: Small }
-pub data Row { is_old: Bool, key: Key, cells: Cells }
+pub data Row { system: System, key: Key, cells: Cells }
 
 const names: List<Text> = ["Ann", "ANN", "Bo", "bo", "Ann Lee"]
 
@@ -37,29 +38,32 @@ pub fn Writing.fields(self) -> Str {
 }
 
 // These list the values from -2 to 2.
-table amounts_in(writing: Writing, is_old: Bool) -> [Str; 5] {
-  :plain                  | true  => ["002-", "-001", "000", "001", "+02"]
-  :plain                  | false => ["-0.02", "-.010", "0", "0.01", "0.02"]
-  :overpunch_and_exponent | true  => ["00K", "J", `00}`, "001", "0B"]
-  :overpunch_and_exponent | false => ["-2E-2", "-.1e-1", "0E-8", "0.01", "0.002E+1"]
-  :cr_and_short_years     | true  => ["002CR", "1 CR", "000CR", "001", "+02"]
-  :cr_and_short_years     | false => ["0.02 CR", "-.01", "0", "0.01", "0.02"]
+table amounts_in(writing: Writing, system: System) -> [Str; 5] {
+  :plain                  | :old => ["002-", "-001", "000", "001", "+02"]
+  :plain                  | :new => ["-0.02", "-.010", "0", "0.01", "0.02"]
+  :overpunch_and_exponent | :old => ["00K", "J", `00}`, "001", "0B"]
+  :overpunch_and_exponent | :new => ["-2E-2", "-.1e-1", "0E-8", "0.01", "0.002E+1"]
+  :cr_and_short_years     | :old => ["002CR", "1 CR", "000CR", "001", "+02"]
+  :cr_and_short_years     | :new => ["0.02 CR", "-.01", "0", "0.01", "0.02"]
 }
 
-table dates_in(writing: Writing, is_old: Bool) -> [Str; 5] {
-  :plain                  | true  => ["2028056", "2028057", "2028058", "2028059", "2028060"]
-  :plain                  | false => ["25/02/2028", "26/02/2028", "27/02/2028", "28/02/2028", "29/02/2028"]
-  _                       | true  => ["28056", "28057", "28058", "28059", "28060"]
-  :overpunch_and_exponent | false => ["1928-02-25", "1928-02-26", "1928-02-27", "1928-02-28", "1928-02-29"]
-  :cr_and_short_years     | false => ["280225", "280226", "280227", "280228", "280229"]
+table dates_in(writing: Writing, system: System) -> [Str; 5] {
+  :plain                  | :old => ["2028056", "2028057", "2028058", "2028059", "2028060"]
+  :plain                  | :new => ["25/02/2028", "26/02/2028", "27/02/2028", "28/02/2028", "29/02/2028"]
+  _                       | :old => ["28056", "28057", "28058", "28059", "28060"]
+  :overpunch_and_exponent | :new => ["1928-02-25", "1928-02-26", "1928-02-27", "1928-02-28", "1928-02-29"]
+  :cr_and_short_years     | :new => ["280225", "280226", "280227", "280228", "280229"]
 }
 
 pub fn Row.written(self, writing: Writing) -> Text {
-  (amounts, dates) = (amounts_in(writing, @is_old), dates_in(writing, @is_old))
-  padding = if @is_old { " \0" } else { "" }
+  (amounts, dates) = (amounts_in(writing, @system), dates_in(writing, @system))
+  padding = if @system is :old { " \0" } else { "" }
   var record = json.object()
     .put("branch", "{if @key.is_north { "N" } else { "N1" }}{padding}")
-    .put("account", "{if @is_old { "00" } else { "" }}{[1, 11, 10, 0, 2][@key.account + 2]}")
+    .put(
+      "account",
+      "{if @system is :old { "00" } else { "" }}{[1, 11, 10, 0, 2][@key.account + 2]}",
+    )
 
   fields = [
     ("name", @cells.name, names.map(name => "{name}")),
@@ -69,7 +73,7 @@ pub fn Row.written(self, writing: Writing) -> Text {
 
   for (name, cell, texts) in fields {
     match cell {
-      :blank => if @is_old {
+      :blank => if @system is :old {
         record = record.put(name, if name == "due" { "0000000" } else { "  " })
       }
       :garbled => record = record.put(name, "?{padding}")
@@ -108,21 +112,21 @@ pub fn differences(first: Cells, second: Cells) -> List<Found> {
   ].filter_map(found => found)
 }
 
-fn under(rows: [Row], key: Key, is_old: Bool) -> List<Row> {
-  rows.filter(row => row.key == key and row.is_old == is_old)
+fn under(rows: [Row], key: Key, system: System) -> List<Row> {
+  rows.filter(row => row.key == key and row.system == system)
 }
 
 // The differences of each key that has exactly one record from each system.
 pub fn compared_pairs(rows: [Row]) -> List<List<Found>> {
-  rows.filter(row => row.is_old).filter_map(row => {
-    ([_], [partner]) = (under(rows, row.key, true), under(rows, row.key, false)) else return none
+  rows.filter(row => row.system is :old).filter_map(row => {
+    ([_], [partner]) = (under(rows, row.key, :old), under(rows, row.key, :new)) else return none
     differences(row.cells, partner.cells)
   })
 }
 
-pub fn duplicated(rows: [Row], is_old: Bool) -> Int {
+pub fn duplicated(rows: [Row], system: System) -> Int {
   rows.count(row => {
-    row.is_old == is_old and [true, false].any(side => under(rows, row.key, side).size > 1)
+    row.system == system and System.all.any(each => under(rows, row.key, each).size > 1)
   })
 }
 

@@ -9,13 +9,14 @@ import server/scenarios {
 }
 import ./field_model { Cells, Found, Key, Row, Writing }
 import ./model { Account, Cents, DayOfMonth, Model, Sent }
+import ./scenes/systems { System }
 import ./scenes/api {
-  accept, analyst, attempt_and_set_aside, clean_on, client, close, close_in, counts, december,
-  everything_about, expect_wrong_attempt, february, first_day, holidays, interest_job, january,
-  job_with, manager, name_of, new_system, old_system, order, post, post_in, put_days_off, rerun,
-  reruns_in_run, run_and_readiness, run_day, send, send_and_close, send_mismatches, shown_job,
-  shown_run, system_for, tens, tolerances, tolerated_and_unaccepted, usual_job, verdict, weekends,
-  with_amount, with_days_off, with_field, with_job, with_job_off, with_rerun_job, with_value,
+  accept, analyst, attempt_and_set_aside, batch_of, clean_on, client, close, close_both_systems,
+  counts, december, everything_about, expect_wrong_attempt, february, first_day, holidays,
+  interest_job, january, job_with, manager, order, post, put_days_off, rerun, reruns_in_run,
+  run_and_readiness, run_day, send, send_and_close, send_mismatches, sender, shown_job, shown_run,
+  tens, tolerances, tolerated_and_unaccepted, usual_job, verdict, weekends, with_amount,
+  with_days_off, with_field, with_job, with_job_off, with_rerun_job, with_value,
 }
 
 const token_settings: List<Text> = [
@@ -39,7 +40,7 @@ test "an analyst defines a job, and it outlasts a crash" with scenarios {
 
 test "nobody else defines a job" with scenarios {
   with_server(() => {
-    for caller in [old_system(), new_system(), manager()] {
+    for caller in [sender(:old), sender(:new), manager()] {
       expect caller.put("/jobs/interest", interest_job).status() == 403
     }
 
@@ -67,30 +68,30 @@ test "a field needs a known type and format" with scenarios {
 
 test "records are paired by their normalized key, and each has one outcome" with scenarios {
   with_job(() => {
-    send(old_system(), first_day, [
+    send(:old, first_day, [
       `{"account":"0001","amount":"001250","due":"20270301","name":"Ann  ","memo":"  "}`,
       `{"account":"0002","amount":"000100"}`,
       `{"account":"0003"}`,
       `{"account":"0004"}`,
       `{"account":"   4"}`,
     ])
-    expect counts(first_day, "old") == [5, 0, 0, 2, 3]
+    expect counts(first_day, :old) == [5, 0, 0, 2, 3]
 
-    send(new_system(), first_day, [
+    send(:new, first_day, [
       `{"account":1,"amount":12.50,"due":"2027-03-01","name":"\u0041nn","memo":null}`,
       `{"account":2,"amount":1.000000000000000001}`,
       `{"account":4}`,
       `{"account":5}`,
       `{"account":6}`,
     ])
-    expect counts(first_day, "old") == [5, 1, 1, 2, 1]
-    expect counts(first_day, "new") == [5, 1, 1, 1, 2]
+    expect counts(first_day, :old) == [5, 1, 1, 2, 1]
+    expect counts(first_day, :new) == [5, 1, 1, 1, 2]
   })
 }
 
 test "a credit of 12.50 doesn't match one of 1,250, though neither can be read" with scenarios {
   with_job(() => {
-    for system in [old_system(), new_system()] {
+    for system in System.all {
       send(system, first_day, [`{"account":"1","amount":"1250CR"}`])
       expect close(system, first_day, 1).status() == 200
     }
@@ -104,10 +105,10 @@ test "a credit of 12.50 doesn't match one of 1,250, though neither can be read" 
 test "a record's partner has to be in the same job and day" with scenarios {
   with_job(() => {
     expect analyst().put("/jobs/fees", interest_job).status() == 201
-    send(old_system(), first_day, [`{"account":"1"}`])
-    send(new_system(), "/jobs/interest/days/2027-02-02", [`{"account":"1"}`])
-    send(new_system(), "/jobs/fees/days/2027-02-01", [`{"account":"1"}`])
-    expect counts(first_day, "old") == [1, 0, 0, 0, 1]
+    send(:old, first_day, [`{"account":"1"}`])
+    send(:new, "/jobs/interest/days/2027-02-02", [`{"account":"1"}`])
+    send(:new, "/jobs/fees/days/2027-02-01", [`{"account":"1"}`])
+    expect counts(first_day, :old) == [1, 0, 0, 0, 1]
   })
 }
 
@@ -124,7 +125,7 @@ test "a batch with a bad record is refused whole" with scenarios {
     ]
 
     for bad in bad_records {
-      expect post(old_system(), first_day, [`{"account":"1"}`, bad]).status() == 400
+      expect post(:old, first_day, [`{"account":"1"}`, bad]).status() == 400
     }
 
     expect manager().get(first_day).status() == 404
@@ -134,10 +135,10 @@ test "a batch with a bad record is refused whole" with scenarios {
 test "records need a known job, and a day that has begun" with scenarios {
   with_job(() => {
     record = `{"account":"1"}`
-    expect post(old_system(), "/jobs/other/days/2027-02-01", [record]).status() == 404
-    expect post(old_system(), "/jobs/interest/days/2027-02-30", [record]).status() == 404
-    expect post(old_system(), "/jobs/interest/days/2027-03-03", [record]).status() == 400
-    expect post(old_system(), "/jobs/interest/days/2027-03-02", [record]).status() == 200
+    expect post(:old, "/jobs/other/days/2027-02-01", [record]).status() == 404
+    expect post(:old, "/jobs/interest/days/2027-02-30", [record]).status() == 404
+    expect post(:old, "/jobs/interest/days/2027-03-03", [record]).status() == 400
+    expect post(:old, "/jobs/interest/days/2027-03-02", [record]).status() == 200
   })
 }
 
@@ -146,7 +147,7 @@ test "a job's layout is fixed by its first record, but the days that it needs ar
   with_job(() => {
     other_layout = interest_job.replace("YYYYMMDD", "YYDDD")
     expect analyst().put("/jobs/interest", other_layout).status() == 200
-    send(old_system(), first_day, [`{"account":"1"}`])
+    send(:old, first_day, [`{"account":"1"}`])
     expect analyst().put("/jobs/interest", interest_job).status() == 409
     expect analyst()
         .put("/jobs/interest", other_layout.replace(`needed": 2`, `needed": 9`))
@@ -157,13 +158,13 @@ test "a job's layout is fixed by its first record, but the days that it needs ar
 
 test "a day is clean once both systems' closing counts are met" with scenarios {
   with_job(() => {
-    send(old_system(), first_day, [`{"account":"1"}`])
-    expect close(old_system(), first_day, 1).body == `{"received":1}`
-    send(new_system(), first_day, [`{"account":"1"}`])
+    send(:old, first_day, [`{"account":"1"}`])
+    expect close(:old, first_day, 1).body == `{"received":1}`
+    send(:new, first_day, [`{"account":"1"}`])
     expect verdict(first_day) == "open"
     expect manager().get(first_day).json_at("new.closing_count") == "null"
 
-    expect close(new_system(), first_day, 1).status() == 200
+    expect close(:new, first_day, 1).status() == 200
     expect verdict(first_day) == "clean"
     expect manager().get(first_day).contains(`"match_rate":100.00`)
   })
@@ -171,24 +172,23 @@ test "a day is clean once both systems' closing counts are met" with scenarios {
 
 test "records that come after the closing count can meet it, or exceed it" with scenarios {
   with_job(() => {
-    systems = [old_system(), new_system()]
-    for system in systems { expect close(system, first_day, 1).status() == 200 }
+    close_both_systems(first_day, 1)
     expect verdict(first_day) == "unclean"
-    for system in systems { send(system, first_day, [`{"account":"1"}`]) }
+    for system in System.all { send(system, first_day, [`{"account":"1"}`]) }
     expect verdict(first_day) == "clean"
-    for system in systems { send(system, first_day, [`{"account":"2"}`]) }
+    for system in System.all { send(system, first_day, [`{"account":"2"}`]) }
     expect verdict(first_day) == "unclean"
   })
 }
 
 test "the first closing count stands" with scenarios {
   with_job(() => {
-    expect close(old_system(), first_day, -1).status() == 400
-    expect close(old_system(), "/jobs/other/days/2027-02-01", 0).status() == 404
-    expect close(old_system(), "/jobs/interest/days/2099-01-01", 0).status() == 400
-    expect close(old_system(), first_day, 5).status() == 200
-    expect close(old_system(), first_day, 5).status() == 200
-    expect close(old_system(), first_day, 4).status() == 409
+    expect close(:old, first_day, -1).status() == 400
+    expect close(:old, "/jobs/other/days/2027-02-01", 0).status() == 404
+    expect close(:old, "/jobs/interest/days/2099-01-01", 0).status() == 400
+    expect close(:old, first_day, 5).status() == 200
+    expect close(:old, first_day, 5).status() == 200
+    expect close(:old, first_day, 4).status() == 409
     expect manager().get(first_day).int_at("old.closing_count") == 5
   })
 }
@@ -196,26 +196,24 @@ test "the first closing count stands" with scenarios {
 test "a day begins with each system's first attempt, and no other is taken" with scenarios {
   with_job(() => {
     record = `{"account":"1"}`
-    expect_wrong_attempt(post_in(2, new_system(), first_day, [record]), current: 1)
-    expect_wrong_attempt(close_in(2, old_system(), first_day, 1), current: 1)
-    expect post_in(0, new_system(), first_day, [record]).status() == 400
-    expect close_in(0, old_system(), first_day, 1).status() == 400
+    expect_wrong_attempt(post(:new, first_day, [record], attempt: 2), current: 1)
+    expect_wrong_attempt(close(:old, first_day, 1, attempt: 2), current: 1)
+    expect post(:new, first_day, [record], attempt: 0).status() == 400
+    expect close(:old, first_day, 1, attempt: 0).status() == 400
     expect manager().get("/jobs/interest/days").int_at("items.size") == 0
 
-    expect post_in(1, new_system(), first_day, [record]).body == `{"received":1}`
-    expect close_in(1, old_system(), first_day, 1).body == `{"received":0}`
-    for side in ["old", "new"] { expect attempt_and_set_aside(first_day, side) == (1, 0) }
+    expect post(:new, first_day, [record], attempt: 1).body == `{"received":1}`
+    expect close(:old, first_day, 1, attempt: 1).body == `{"received":0}`
+    for system in System.all { expect attempt_and_set_aside(first_day, system) == (1, 0) }
   })
 }
 
 // Sends a day's pairs, and closes it. Each is the old `v`, the new one, and either "matched" or
 // their difference's kind and gap.
 fn expect_pairs(day: Str, pairs: [(Str, Str, Str)]) {
-  send(old_system(), day, List.filled_by(pairs.size, id => with_value(id, pairs[id].0)))
-  send(new_system(), day, List.filled_by(pairs.size, id => with_value(id, pairs[id].1)))
-  for system in [old_system(), new_system()] {
-    expect close(system, day, pairs.size).status() == 200
-  }
+  send(:old, day, List.filled_by(pairs.size, id => with_value(id, pairs[id].0)))
+  send(:new, day, List.filled_by(pairs.size, id => with_value(id, pairs[id].1)))
+  close_both_systems(day, pairs.size)
 
   for id, (old_value, new_value, expected) in pairs {
     outcome = if expected == "matched" { "matched" } else { "different" }
@@ -264,7 +262,7 @@ test "the days of 1900 are numbered without a leap day" with scenarios {
 
 test "a first year is from 1800 to 2100, and only for a format whose year has two digits"
     with scenarios {
-  (side, other) = each(("old", "new"), ("new", "old"))
+  system = each(System.all)
   with_server(() => {
     examples = [
       ("YYMMDD", 1799, 400),
@@ -279,9 +277,9 @@ test "a first year is from 1800 to 2100, and only for a format whose year has tw
     for at, (format, year, status) in examples {
       v = json.object()
         .put("type", "date")
-        .put("{side}_format", format)
-        .put("{side}_first_year", year)
-        .put("{other}_format", "YYMMDD")
+        .put("{system}_format", format)
+        .put("{system}_first_year", year)
+        .put("{system.other()}_format", "YYMMDD")
       expect analyst().put("/jobs/job{at}", job_with(v.finish())).status() == status
     }
   })
@@ -292,7 +290,7 @@ test "a first year is shown and is fixed by a record, and spelling out 1969 is n
   plain = `{"type":"date","old_format":"YYMMDD"}`
   spelled_out = `{"type":"date","old_format":"YYMMDD","old_first_year":1969}`
   with_field(each(plain, spelled_out), () => {
-    send(old_system(), first_day, [with_value(1, "550304")])
+    send(:old, first_day, [with_value(1, "550304")])
     shown = manager().get("/jobs/interest")
     expect shown.json_at("fields.v")
       == `{"type":"date","old_format":"YYMMDD","new_format":"YYYY-MM-DD","old_first_year":1969}`
@@ -310,9 +308,9 @@ test "a date in a key is read by its first year" with scenarios {
   with_server(() => {
     id = `{"type":"date","new_format":"YYDDD","new_first_year":1920}`
     expect analyst().put("/jobs/interest", job_with(`{"type":"text"}`, id)).status() == 201
-    send(old_system(), first_day, [`{"id":"1955-03-04"}`, `{"id":"2055-03-04"}`])
-    send(new_system(), first_day, [`{"id":"55063"}`])
-    expect counts(first_day, "old") == [2, 1, 0, 0, 1]
+    send(:old, first_day, [`{"id":"1955-03-04"}`, `{"id":"2055-03-04"}`])
+    send(:new, first_day, [`{"id":"55063"}`])
+    expect counts(first_day, :old) == [2, 1, 0, 0, 1]
     expect analyst().get("{first_day}/pairs?outcome=matched").json_at("items.0.key")
       == `["1955-03-04"]`
   })
@@ -375,17 +373,17 @@ test "an amount with an exponent is read exactly, also as a JSON number" with sc
       ("1", "1E", "unreadable"),
     ])
 
-    send(old_system(), february(2), [
+    send(:old, february(2), [
       with_value(1, "0.125"),
       with_value(2, "9999999999999999999"),
       with_value(3, "1"),
     ])
-    send(new_system(), february(2), [
+    send(:new, february(2), [
       `{"id":1,"v":1.25e-1}`,
       `{"id":2,"v":9.999999999999999999e18}`,
       `{"id":3,"v":1e999}`,
     ])
-    expect counts(february(2), "new") == [3, 2, 1, 0, 0]
+    expect counts(february(2), :new) == [3, 2, 1, 0, 0]
     expect analyst().get("{february(2)}/pairs?outcome=matched").json_at("items.0.new.records")
       == `[{"id":"1","v":"1.25e-1"}]`
   })
@@ -396,9 +394,9 @@ test "a key is read in its notation, and only a placeholder matches across notat
   with_server(() => {
     overpunched = `{"type":"number","old_notation":"overpunch"}`
     expect analyst().put("/jobs/interest", job_with(overpunched, id: overpunched)).status() == 201
-    send(old_system(), first_day, [`{"id":"12J","v":"12x"}`, `{"id":"12A","v":"N/A"}`])
-    send(new_system(), first_day, [`{"id":-121,"v":"12x"}`, `{"id":121,"v":"N/A"}`])
-    expect counts(first_day, "old") == [2, 1, 1, 0, 0]
+    send(:old, first_day, [`{"id":"12J","v":"12x"}`, `{"id":"12A","v":"N/A"}`])
+    send(:new, first_day, [`{"id":-121,"v":"12x"}`, `{"id":121,"v":"N/A"}`])
+    expect counts(first_day, :old) == [2, 1, 1, 0, 0]
 
     different = analyst().get("{first_day}/pairs?outcome=different")
     expect different.json_at("items.0.key") == `["-121"]`
@@ -409,15 +407,15 @@ test "a key is read in its notation, and only a placeholder matches across notat
 
 test "a notation has to be known, and an exponent can't go with its own system's implied places"
     with scenarios {
-  (side, other) = each(("old", "new"), ("new", "old"))
+  system = each(System.all)
   with_server(() => {
     examples = [("packed", 0, 400), ("exponent", 2, 400), ("exponent", 0, 201), ("cr", 2, 201)]
     for at, (notation, places, status) in examples {
       v = json.object()
         .put("type", "number")
-        .put("{side}_notation", notation)
-        .put("{side}_places", places)
-        .put("{other}_places", 2)
+        .put("{system}_notation", notation)
+        .put("{system}_places", places)
+        .put("{system.other()}_places", 2)
       expect analyst().put("/jobs/job{at}", job_with(v.finish())).status() == status
     }
   })
@@ -426,7 +424,7 @@ test "a notation has to be known, and an exponent can't go with its own system's
 test "a notation is shown and is fixed by a record, and spelling out plain is no change"
     with scenarios {
   with_field(overpunched_cents, () => {
-    send(old_system(), first_day, [with_value(1, "12J")])
+    send(:old, first_day, [with_value(1, "12J")])
     kill()
     start([])
     shown = manager().get("/jobs/interest")
@@ -471,8 +469,8 @@ test "a job that an earlier release saved keeps its days, groups and pairs" with
 
     // The same records come out as they did then.
     (saved, later) = ("/jobs/loans/days/2027-01-04", "/jobs/loans/days/2027-01-06")
-    send(old_system(), later, [`{"id":"1","amount":"000125{","due":"550304"}`])
-    send(new_system(), later, [`{"id":"1","amount":"12.50","due":"1955-03-04"}`])
+    send(:old, later, [`{"id":"1","amount":"000125{","due":"550304"}`])
+    send(:new, later, [`{"id":"1","amount":"12.50","due":"1955-03-04"}`])
     for day in [saved, later] {
       expect verdict(day) == "unclean"
       group = analyst().get("{day}/groups").text_at("groups.0.id")
@@ -515,7 +513,7 @@ test "differences that were saved before reruns are still grouped and judged" wi
     expect tolerated_and_unaccepted(january(5)) == (1, 1)
     expect manager().get("{january(5)}/groups").int_at("groups.0.pairs") == 2
 
-    send(new_system(), january(5), [with_value(3, "10")])
+    send(:new, january(5), [with_value(3, "10")])
     expect tolerated_and_unaccepted(january(5)) == (1, 0)
     expect manager().get("{january(5)}/groups").int_at("groups.0.pairs") == 1
   })
@@ -543,7 +541,7 @@ test "mismatches are grouped by their fields and kinds, with the largest group f
 test "a pair leaves its group when it's duplicated" with scenarios {
   with_job(() => {
     send_mismatches(first_day)
-    send(new_system(), first_day, [`{"account":"1"}`, `{"account":"4"}`, `{"account":"1"}`])
+    send(:new, first_day, [`{"account":"1"}`, `{"account":"4"}`, `{"account":"1"}`])
     listed = manager().get("{first_day}/groups")
     expect listed.int_at("total") == 1 and listed.int_at("groups.0.pairs") == 2
   })
@@ -552,9 +550,7 @@ test "a pair leaves its group when it's duplicated" with scenarios {
 test "a pair is tolerated once all of its differences are, and still isn't a match" with scenarios {
   with_job(() => {
     send_mismatches(first_day)
-    for system in [old_system(), new_system()] {
-      expect close(system, first_day, 5).status() == 200
-    }
+    close_both_systems(first_day, 5)
 
     expect tolerated_and_unaccepted(first_day) == (0, 4)
 
@@ -572,7 +568,7 @@ test "a pair is tolerated once all of its differences are, and still isn't a mat
 
     widest = accept("amount", "amount", "0.05")
     expect tolerated_and_unaccepted(first_day) == (4, 0) and verdict(first_day) == "clean"
-    expect counts(first_day, "old") == [5, 1, 4, 0, 0]
+    expect counts(first_day, :old) == [5, 1, 4, 0, 0]
     expect manager().get(first_day).contains(`"match_rate":20.00`)
 
     expect analyst().delete("{tolerances}/{widest}").status() == 200
@@ -585,17 +581,17 @@ test "one gap that's too wide is noticed wherever it comes, in a batch or betwee
   (wide_at, batch_size) = (each(0..3), each(1, 3))
   with_job(() => {
     _ = accept("amount", "amount", "1")
-    send(old_system(), first_day, List.filled_by(3, i => with_amount(i, 0)))
+    send(:old, first_day, List.filled_by(3, i => with_amount(i, 0)))
     partners = List.filled_by(3, i => with_amount(i, if i == wide_at { 2 } else { 1 }))
-    for batch in partners.chunks(batch_size) { send(new_system(), first_day, batch) }
+    for batch in partners.chunks(batch_size) { send(:new, first_day, batch) }
     expect tolerated_and_unaccepted(first_day) == (2, 1)
   })
 }
 
 test "partners whose amounts are the furthest apart are saved, and can be accepted" with scenarios {
   with_job(() => {
-    send(old_system(), first_day, [`{"account":"1","amount":"999999999999999999900"}`])
-    send(new_system(), first_day, [`{"account":"1","amount":"-9999999999999999999"}`])
+    send(:old, first_day, [`{"account":"1","amount":"999999999999999999900"}`])
+    send(:new, first_day, [`{"account":"1","amount":"-9999999999999999999"}`])
     expect tolerated_and_unaccepted(first_day) == (0, 1)
 
     _ = accept("amount", "sign", "19999999999999999998")
@@ -651,16 +647,14 @@ test "a job is ready after enough clean days in a row, and until one goes wrong"
     expect run_and_readiness() == (1, false)
     run_day(february(3), "1")
     expect run_and_readiness() == (1, false)
-    for system in [old_system(), new_system()] {
-      expect close(system, february(2), 0).status() == 200
-    }
+    close_both_systems(february(2), 0)
 
     expect run_and_readiness() == (2, true)
 
-    send(old_system(), february(4), [`{"account":"1"}`])
+    send(:old, february(4), [`{"account":"1"}`])
     expect run_and_readiness() == (2, true)
     expect manager().get("/scorecard").text_at("items.0.latest.verdict") == "open"
-    expect close(new_system(), february(4), 0).status() == 200
+    expect close(:new, february(4), 0).status() == 200
     expect run_and_readiness() == (0, false)
   })
 }
@@ -718,8 +712,8 @@ test "an analyst sees a group's records as they were sent" with scenarios {
 test "an analyst lists the pairs that have an outcome" with scenarios {
   with_job(() => {
     send_mismatches(first_day)
-    send(old_system(), first_day, List.filled(7, `{"account":"1"}`))
-    send(new_system(), first_day, [`{"account":"9"}`])
+    send(:old, first_day, List.filled(7, `{"account":"1"}`))
+    send(:new, first_day, [`{"account":"9"}`])
 
     duplicated = analyst().get("{first_day}/pairs?outcome=duplicated")
     expect duplicated.int_at("items.size") == 1 and duplicated.int_at("items.0.old.count") == 8
@@ -734,22 +728,20 @@ test "an analyst lists the pairs that have an outcome" with scenarios {
   })
 }
 
-fn post_first_half(day: Str) -> Reply {
-  post(new_system().with_header("idempotency-key", "first-half"), day, tens([1, 2]))
-}
+fn post_first_half(day: Str) -> Reply { post(:new, day, tens([1, 2]), key: "first-half") }
 
 fn send_half_and_then_all(day: Str) {
-  send_and_close(1, old_system(), day, tens([1, 2, 3]))
+  send_and_close(:old, day, tens([1, 2, 3]))
   expect post_first_half(day).status() == 200
-  send(new_system(), day, tens([1, 2, 3]))
-  expect close(new_system(), day, 3).status() == 200
+  send(:new, day, tens([1, 2, 3]))
+  expect close(:new, day, 3).status() == 200
 }
 
 test "a system that sent half a day and then all of it can rerun it" with scenarios {
   with_rerun_job(() => {
     day = january(4)
     send_half_and_then_all(day)
-    ordered = order(day, "new")
+    ordered = order(day, :new)
     expect ordered.status() == 201 and ordered.int_at("attempt") == 2
     expect ordered.text_at("system") == "new" and ordered.text_at("reason") == "it failed"
     expect ordered.text_at("ordered.by") == "ann"
@@ -759,14 +751,14 @@ test "a system that sent half a day and then all of it can rerun it" with scenar
       and ordered.int_at("before.new.duplicated") == 4
 
     expect verdict(day) == "open"
-    expect attempt_and_set_aside(day, "old") == (1, 0) and counts(day, "old") == [3, 0, 0, 0, 3]
-    expect attempt_and_set_aside(day, "new") == (2, 5) and counts(day, "new") == [0, 0, 0, 0, 0]
+    expect attempt_and_set_aside(day, :old) == (1, 0) and counts(day, :old) == [3, 0, 0, 0, 3]
+    expect attempt_and_set_aside(day, :new) == (2, 5) and counts(day, :new) == [0, 0, 0, 0, 0]
     expect manager().get(day).int_at("old.closing_count") == 3
     expect manager().get(day).json_at("new.closing_count") == "null"
 
-    send_and_close(2, new_system(), day, tens([1, 2, 3]))
+    send_and_close(:new, day, tens([1, 2, 3]), attempt: 2)
     report = manager().get(day).body
-    expect verdict(day) == "clean" and counts(day, "new") == [3, 3, 0, 0, 0]
+    expect verdict(day) == "clean" and counts(day, :new) == [3, 3, 0, 0, 0]
     kill()
     start([])
     expect manager().get(day).body == report
@@ -777,21 +769,21 @@ test "nothing from another attempt gets into the current one" with scenarios {
   with_rerun_job(() => {
     day = january(4)
     send_half_and_then_all(day)
-    expect rerun(day, "new") == 2
+    expect rerun(day, :new) == 2
     report = manager().get(day).body
 
-    expect_wrong_attempt(post(new_system(), day, tens([1])), current: 2)
-    expect_wrong_attempt(post_in(3, new_system(), day, tens([1])), current: 2)
-    expect_wrong_attempt(close_in(1, new_system(), day, 3), current: 2)
-    expect_wrong_attempt(post_in(2, old_system(), day, tens([1])), current: 1)
-    expect post_in(0, new_system(), day, tens([1])).status() == 400
+    expect_wrong_attempt(post(:new, day, tens([1])), current: 2)
+    expect_wrong_attempt(post(:new, day, tens([1]), attempt: 3), current: 2)
+    expect_wrong_attempt(close(:new, day, 3, attempt: 1), current: 2)
+    expect_wrong_attempt(post(:old, day, tens([1]), attempt: 2), current: 1)
+    expect post(:new, day, tens([1]), attempt: 0).status() == 400
     retry = post_first_half(day)
     expect retry.status() == 200 and retry.int_at("received") == 2
-    again = order(day, "new")
+    again = order(day, :new)
     expect again.status() == 409 and again.contains("nothing_to_rerun")
     expect manager().get(day).body == report
 
-    expect_wrong_attempt(post_in(2, new_system(), january(5), tens([1])), current: 1)
+    expect_wrong_attempt(post(:new, january(5), tens([1]), attempt: 2), current: 1)
     expect manager().get("/jobs/interest/days").int_at("items.size") == 1
   })
 }
@@ -799,20 +791,20 @@ test "nothing from another attempt gets into the current one" with scenarios {
 test "both systems can rerun a day, which stays listed while it's empty" with scenarios {
   with_rerun_job(() => {
     day = january(4)
-    send_and_close(1, old_system(), day, tens([1, 1, 2]))
-    send_and_close(1, new_system(), day, [with_value(1, "10"), with_value(2, "11")])
-    expect rerun(day, "new") == 2
+    send_and_close(:old, day, tens([1, 1, 2]))
+    send_and_close(:new, day, [with_value(1, "10"), with_value(2, "11")])
+    expect rerun(day, :new) == 2
     expect manager().get("{day}/groups").int_at("total") == 0
-    expect counts(day, "old") == [3, 0, 0, 2, 1] and verdict(day) == "unclean"
+    expect counts(day, :old) == [3, 0, 0, 2, 1] and verdict(day) == "unclean"
 
-    expect rerun(day, "old") == 2
+    expect rerun(day, :old) == 2
     expect manager().get("/jobs/interest/days").text_at("items.0.verdict") == "open"
     for outcome in ["matched", "different", "duplicated", "missing_partner"] {
       expect analyst().get("{day}/pairs?outcome={outcome}").int_at("items.size") == 0
     }
 
-    send_and_close(2, old_system(), day, tens([1, 2]))
-    send_and_close(2, new_system(), day, [with_value(1, "10"), with_value(2, "10.01")])
+    send_and_close(:old, day, tens([1, 2]), attempt: 2)
+    send_and_close(:new, day, [with_value(1, "10"), with_value(2, "10.01")], attempt: 2)
     groups = manager().get("{day}/groups")
     expect groups.int_at("total") == 1 and groups.int_at("groups.0.pairs") == 1
     pairs = analyst().get("{day}/pairs?group={groups.text_at("groups.0.id")}")
@@ -820,10 +812,9 @@ test "both systems can rerun a day, which stays listed while it's empty" with sc
     expect pairs.json_at("items.0.new") == `{"count":1,"records":[{"id":"2","v":"10.01"}]}`
 
     _ = accept("v", "amount", "0.01")
-    expect verdict(day) == "clean" and counts(day, "old") == [2, 1, 1, 0, 0]
+    expect verdict(day) == "clean" and counts(day, :old) == [2, 1, 1, 0, 0]
     expect tolerated_and_unaccepted(day) == (1, 0)
-    expect attempt_and_set_aside(day, "old") == (2, 3)
-      and attempt_and_set_aside(day, "new") == (2, 2)
+    expect attempt_and_set_aside(day, :old) == (2, 3) and attempt_and_set_aside(day, :new) == (2, 2)
 
     _ = accept("v", "amount", "1")
     listed = manager().get("{day}/reruns")
@@ -835,35 +826,35 @@ test "both systems can rerun a day, which stays listed while it's empty" with sc
 test "a wrong closing count is set aside with its records" with scenarios {
   with_rerun_job(() => {
     day = january(4)
-    send_and_close(1, new_system(), day, tens([1, 2]))
-    send(old_system(), day, tens([1, 2]))
-    expect close(old_system(), day, 3).status() == 200
-    expect rerun(day, "old") == 2
-    expect close_in(2, old_system(), day, 2).int_at("received") == 0 and verdict(day) == "unclean"
-    expect post_in(2, old_system(), day, tens([1, 2])).status() == 200 and verdict(day) == "clean"
+    send_and_close(:new, day, tens([1, 2]))
+    send(:old, day, tens([1, 2]))
+    expect close(:old, day, 3).status() == 200
+    expect rerun(day, :old) == 2
+    expect close(:old, day, 2, attempt: 2).int_at("received") == 0 and verdict(day) == "unclean"
+    expect post(:old, day, tens([1, 2]), attempt: 2).status() == 200 and verdict(day) == "clean"
 
-    again = close_in(2, old_system(), day, 3)
+    again = close(:old, day, 3, attempt: 2)
     expect again.status() == 409 and again.contains("already_closed")
-    expect rerun(day, "old") == 3 and attempt_and_set_aside(day, "old") == (3, 4)
+    expect rerun(day, :old) == 3 and attempt_and_set_aside(day, :old) == (3, 4)
   })
 }
 
 // Both systems send one record on 4, 5 and 6 January, and on the 6th this one's is wrong.
-fn spoil_the_sixth(is_old: Bool) {
+fn spoil_the_sixth(system: System) {
   for date in 4..=6 {
-    send_and_close(1, system_for(not is_old), january(date), tens([1]))
+    send_and_close(system.other(), january(date), tens([1]))
     v = if date == 6 { "11" } else { "10" }
-    send_and_close(1, system_for(is_old), january(date), [with_value(1, v)])
+    send_and_close(system, january(date), [with_value(1, v)])
   }
 }
 
 test "a day that the new system reran keeps the run, and adds nothing to it" with scenarios {
   with_rerun_job(() => {
-    spoil_the_sixth(is_old: false)
-    expect rerun(january(6), "new") == 2 and verdict(january(6)) == "open"
+    spoil_the_sixth(:new)
+    expect rerun(january(6), :new) == 2 and verdict(january(6)) == "open"
     expect run_and_readiness() == (0, false) and reruns_in_run() == 0
 
-    send_and_close(2, new_system(), january(6), tens([1]))
+    send_and_close(:new, january(6), tens([1]), attempt: 2)
     expect verdict(january(6)) == "clean" and run_and_readiness() == (2, true)
     expect shown_run()
       == `{"clean_days":2,"first_day":"2027-01-04","last_day":"2027-01-05","matched":2,"tolerated":0,"reruns":1}`
@@ -872,16 +863,16 @@ test "a day that the new system reran keeps the run, and adds nothing to it" wit
 
 test "a day that only the old system reran counts in full" with scenarios {
   with_rerun_job(() => {
-    spoil_the_sixth(is_old: true)
-    expect rerun(january(6), "old") == 2
+    spoil_the_sixth(:old)
+    expect rerun(january(6), :old) == 2
     expect run_and_readiness() == (0, false) and reruns_in_run() == 0
-    send_and_close(2, old_system(), january(6), tens([1]))
+    send_and_close(:old, january(6), tens([1]), attempt: 2)
     expect shown_run()
       == `{"clean_days":3,"first_day":"2027-01-04","last_day":"2027-01-06","matched":3,"tolerated":0,"reruns":1}`
 
-    expect rerun(january(5), "new") == 2
+    expect rerun(january(5), :new) == 2
     expect run_and_readiness() == (1, false) and reruns_in_run() == 1
-    send_and_close(2, new_system(), january(5), tens([1]))
+    send_and_close(:new, january(5), tens([1]), attempt: 2)
     expect run_and_readiness() == (2, true)
     expect shown_run()
       == `{"clean_days":2,"first_day":"2027-01-04","last_day":"2027-01-06","matched":2,"tolerated":0,"reruns":2}`
@@ -890,7 +881,7 @@ test "a day that only the old system reran counts in full" with scenarios {
 
 test "an order needs one system, a reason and a day that's been reported" with scenarios {
   with_rerun_job(() => {
-    expect close(new_system(), january(4), 0).status() == 200
+    expect close(:new, january(4), 0).status() == 200
     bad_orders: List<Text> = [
       `{"system":"both","reason":"r"}`,
       `{"system":"replacement","reason":"r"}`,
@@ -904,11 +895,11 @@ test "an order needs one system, a reason and a day that's been reported" with s
     }
 
     for day in [january(5), "/jobs/other/days/2027-01-04"] {
-      expect order(day, "new").status() == 404
+      expect order(day, :new).status() == 404
     }
 
-    expect order(january(4), "old").status() == 409
-    expect rerun(january(4), "new") == 2
+    expect order(january(4), :old).status() == 409
+    expect rerun(january(4), :new) == 2
   })
 }
 
@@ -917,14 +908,14 @@ test "a day's reruns are listed as they were ordered, a page at a time" with sce
     send_mismatches(first_day)
     expect manager().get("{first_day}/reruns").body == `{"items":[],"next":null}`
     id = accept("amount", "amount", "0.01")
-    var replies: List<Text> = [order(first_day, "new").body]
+    var replies: List<Text> = [order(first_day, :new).body]
     for attempt in 1..=11 {
-      expect close_in(attempt, old_system(), first_day, 5).status() == 200
-      replies.push(order(first_day, "old").body)
+      expect close(:old, first_day, 5, attempt).status() == 200
+      replies.push(order(first_day, :old).body)
     }
 
     run_day(february(2), "1")
-    expect rerun(february(2), "old") == 2
+    expect rerun(february(2), :old) == 2
     expect analyst().delete("{tolerances}/{id}").status() == 200
     kill()
     start([])
@@ -944,9 +935,9 @@ test "a rerun day's pairs are paged past those that are set aside, and aren't in
   with_job(() => {
     send_mismatches(first_day)
     group = analyst().get("{first_day}/groups").text_at("groups.0.id")
-    expect rerun(first_day, "new") == 2
+    expect rerun(first_day, :new) == 2
     resent: List<Text> = [with_amount(2, 9), with_amount(4, 4), with_amount(6, 1)]
-    expect post_in(2, new_system(), first_day, resent).status() == 200
+    send(:new, first_day, resent, attempt: 2)
 
     in_group = analyst().get("{first_day}/pairs?group={group}")
     expect in_group.int_at("items.size") == 1 and in_group.json_at("items.0.key") == `["2"]`
@@ -962,18 +953,18 @@ test "a rerun day's pairs are paged past those that are set aside, and aren't in
 test "a day that was saved before reruns can be rerun" with scenarios {
   with_data(data_before_reruns, () => {
     day = january(4)
-    for side in ["old", "new"] {
-      expect attempt_and_set_aside(day, side) == (1, 0) and counts(day, side) == [3, 0, 0, 3, 0]
+    for system in System.all {
+      expect attempt_and_set_aside(day, system) == (1, 0) and counts(day, system) == [3, 0, 0, 3, 0]
     }
 
-    expect rerun(day, "new") == 2 and counts(day, "old") == [3, 0, 0, 2, 1]
+    expect rerun(day, :new) == 2 and counts(day, :old) == [3, 0, 0, 2, 1]
     alone = analyst().get("{day}/pairs?outcome=missing_partner")
     expect alone.int_at("items.size") == 1 and alone.json_at("items.0.key") == `["2"]`
     expect alone.json_at("items.0.old") == `{"count":1,"records":[{"id":"2","v":"10"}]}`
     expect alone.json_at("items.0.new") == `{"count":0,"records":[]}`
 
-    expect rerun(january(5), "new") == 2
-    send_and_close(2, new_system(), january(5), [with_value(2, "11")] + tens([1, 3]))
+    expect rerun(january(5), :new) == 2
+    send_and_close(:new, january(5), [with_value(2, "11")] + tens([1, 3]), attempt: 2)
     expect manager().get("{january(5)}/groups").int_at("groups.0.pairs") == 1
   })
 }
@@ -1065,9 +1056,7 @@ test "a day off that's reported is listed and may be the latest, and adds nothin
     with scenarios {
   with_job_off(weekends, () => {
     clean_on([18, 19])
-    for system in [old_system(), new_system()] {
-      expect close(system, december(20), 0).status() == 200
-    }
+    close_both_systems(december(20), 0)
 
     expect manager().get("/scorecard").json_at("items.0.latest") == manager().get(december(20)).body
 
@@ -1093,7 +1082,7 @@ test "after a weekend off, Monday may be open but the Friday before it may not" 
   (dates, open, expected) = each(([16, 17, 18], 21, (3, true)), ([16, 17, 21], 18, (1, false)))
   with_job_off(weekends, () => {
     clean_on(dates)
-    send_and_close(1, old_system(), december(open), tens([1]))
+    send_and_close(:old, december(open), tens([1]))
     expect run_and_readiness() == expected
   })
 }
@@ -1102,10 +1091,10 @@ test "one system may report the newest day off alone, but the two may not disagr
     with scenarios {
   with_job_off(weekends, () => {
     clean_on([16, 17, 18])
-    send_and_close(1, old_system(), december(19), tens([1]))
+    send_and_close(:old, december(19), tens([1]))
     expect verdict(december(19)) == "open" and run_and_readiness() == (3, true)
 
-    send_and_close(1, new_system(), december(19), [with_value(1, "11")])
+    send_and_close(:new, december(19), [with_value(1, "11")])
     expect verdict(december(19)) == "unclean" and run_and_readiness() == (0, false)
     _ = accept("v", "text")
     expect shown_run() == wednesday_to_friday
@@ -1115,11 +1104,11 @@ test "one system may report the newest day off alone, but the two may not disagr
 test "listing a day as off doesn't hide that the new system didn't run" with scenarios {
   with_job_off("[]", () => {
     clean_on([14, 15, 17])
-    send_and_close(1, old_system(), december(16), tens([1]))
+    send_and_close(:old, december(16), tens([1]))
     expect put_days_off(`["2026-12-16"]`).status() == 200 and run_and_readiness() == (1, false)
     expect manager().get("/scorecard").text_at("items.0.run.first_day") == "2026-12-17"
 
-    send_and_close(1, new_system(), december(16), tens([1]))
+    send_and_close(:new, december(16), tens([1]))
     expect run_and_readiness() == (3, true)
     expect manager().get("/scorecard").int_at("items.0.run.matched") == 3
   })
@@ -1130,9 +1119,9 @@ test "a day off that's left open breaks the run only if it has records" with sce
   with_job_off(weekends, () => {
     clean_on([16, 17, 18])
     if has_records {
-      send(new_system(), december(19), tens([1]))
+      send(:new, december(19), tens([1]))
     } else {
-      expect close(old_system(), december(19), 0).status() == 200
+      expect close(:old, december(19), 0).status() == 200
     }
 
     clean_on([21])
@@ -1141,14 +1130,15 @@ test "a day off that's left open breaks the run only if it has records" with sce
 }
 
 test "a rerun of a day off breaks the run until that system has closed it" with scenarios {
-  side = each("old", "new")
+  system = each(System.all)
   with_job_off(weekends, () => {
     clean_on([16, 17, 18, 19])
-    (day, system) = (december(19), system_for(side == "old"))
+    day = december(19)
     expect run_and_readiness() == (3, true)
-    expect rerun(day, side) == 2 and run_and_readiness() == (0, false)
-    expect post_in(2, system, day, tens([1])).status() == 200 and run_and_readiness() == (0, false)
-    expect close_in(2, system, day, 1).status() == 200 and shown_run() == wednesday_to_friday
+    expect rerun(day, system) == 2 and run_and_readiness() == (0, false)
+    expect post(system, day, tens([1]), attempt: 2).status() == 200
+      and run_and_readiness() == (0, false)
+    expect close(system, day, 1, attempt: 2).status() == 200 and shown_run() == wednesday_to_friday
   })
 }
 
@@ -1156,12 +1146,12 @@ test "a day off whose records have no partners breaks the run until they're set 
     with scenarios {
   with_job_off(weekends, () => {
     clean_on([16, 17, 18])
-    send_and_close(1, old_system(), december(19), tens([1]))
+    send_and_close(:old, december(19), tens([1]))
     expect run_and_readiness() == (3, true)
-    expect close(old_system(), december(20), 0).status() == 200
+    expect close(:old, december(20), 0).status() == 200
     expect run_and_readiness() == (0, false)
-    expect rerun(december(19), "old") == 2 and run_and_readiness() == (0, false)
-    expect close_in(2, old_system(), december(19), 0).status() == 200
+    expect rerun(december(19), :old) == 2 and run_and_readiness() == (0, false)
+    expect close(:old, december(19), 0, attempt: 2).status() == 200
     expect shown_run() == wednesday_to_friday
   })
 }
@@ -1169,24 +1159,24 @@ test "a day off whose records have no partners breaks the run until they're set 
 test "a rerun day off that has records needs both systems, even if it's the newest" with scenarios {
   with_job_off(weekends, () => {
     clean_on([16, 17, 18])
-    send(old_system(), december(19), tens([1]))
-    expect rerun(december(19), "old") == 2
-    send_and_close(2, old_system(), december(19), tens([1]))
+    send(:old, december(19), tens([1]))
+    expect rerun(december(19), :old) == 2
+    send_and_close(:old, december(19), tens([1]), attempt: 2)
     expect verdict(december(19)) == "open" and run_and_readiness() == (0, false)
-    send_and_close(1, new_system(), december(19), tens([1]))
+    send_and_close(:new, december(19), tens([1]))
     expect shown_run() == wednesday_to_friday
   })
 }
 
 test "a system that spoiled a day off alone can mend it alone" with scenarios {
-  system_name = each("old", "new")
+  system = each(System.all)
   with_job_off(weekends, () => {
     clean_on([16, 17, 18])
-    (day, system) = (december(19), system_for(system_name == "old"))
+    day = december(19)
     for _ in 0..2 { send(system, day, tens([1])) }
     expect run_and_readiness() == (0, false)
-    expect rerun(day, system_name) == 2 and run_and_readiness() == (0, false)
-    expect close_in(2, system, day, 0).status() == 200 and run_and_readiness() == (3, true)
+    expect rerun(day, system) == 2 and run_and_readiness() == (0, false)
+    expect close(system, day, 0, attempt: 2).status() == 200 and run_and_readiness() == (3, true)
 
     clean_on([21])
     expect run_and_readiness() == (4, true)
@@ -1201,20 +1191,20 @@ test "an unclean day off breaks the run until it's mended, however many reruns a
   with_job_off(weekends, () => {
     clean_on([17, 18, 21])
     day = december(19)
-    send_and_close(1, old_system(), day, tens([1]))
-    send_and_close(1, new_system(), day, tens([2]))
+    send_and_close(:old, day, tens([1]))
+    send_and_close(:new, day, tens([2]))
     expect run_and_readiness() == (1, false)
-    for side in ["new", "old"] {
-      expect rerun(day, side) == 2 and verdict(day) == "open" and run_and_readiness() == (1, false)
+    for system in [System.new, :old] {
+      expect rerun(day, system) == 2
+        and verdict(day) == "open"
+        and run_and_readiness() == (1, false)
     }
 
-    for system in [old_system(), new_system()] {
-      expect close_in(2, system, day, 0).status() == 200
-    }
+    for system in System.all { expect close(system, day, 0, attempt: 2).status() == 200 }
 
     expect shown_run() == thursday_to_monday
-    expect rerun(day, "old") == 3 and run_and_readiness() == (1, false)
-    expect close_in(3, old_system(), day, 0).status() == 200 and shown_run() == thursday_to_monday
+    expect rerun(day, :old) == 3 and run_and_readiness() == (1, false)
+    expect close(:old, day, 0, attempt: 3).status() == 200 and shown_run() == thursday_to_monday
   })
 }
 
@@ -1251,7 +1241,9 @@ fn restart_with(old_names: [Str], new_names: [Str], analysts: [Str] = ["ann"]) {
 
 // Posts one record for 16 December.
 fn post_under(key: Str, name: Str, id: Int) -> Reply {
-  post(client(name).with_header("idempotency-key", key), december(16), tens([id]))
+  client(name)
+    .with_header("idempotency-key", key)
+    .post("{december(16)}/records", batch_of(tens([id])))
 }
 
 test "a standby sender's retry is counted once" with scenarios {
@@ -1265,7 +1257,7 @@ test "a standby sender's retry is counted once" with scenarios {
 
     expect post_under("b1", "replacement", 1).body == `{"received":1}`
     for name in ["standby", "replacement"] {
-      expect close(client(name), december(16), 1).status() == 200
+      expect client(name).post("{december(16)}/close", `{"count":1}`).status() == 200
     }
 
     expect verdict(december(16)) == "clean"
@@ -1329,9 +1321,9 @@ test "a key belongs to one system or one analyst, whatever names they have" (
       }
     }
 
-    for (side, seat) in [("old", Seat.old_sender), ("new", Seat.new_sender)] {
+    for (system, seat) in [(System.old, Seat.old_sender), (System.new, Seat.new_sender)] {
       batches = used.count((each, _) => each.0 == seat.name)
-      if batches > 0 { expect counts(december(16), side)[0] == batches }
+      if batches > 0 { expect counts(december(16), system)[0] == batches }
     }
   })
 }
@@ -1359,7 +1351,7 @@ test "a write from before a system's names shared its keys can still be retried"
 
     restart_with(["backup", "mainframe"], ["replacement"])
     expect post_under("b1", "backup", 1).body == `{"received":1}`
-    for side in ["old", "new"] { expect counts(december(16), side) == [1, 1, 0, 0, 0] }
+    for system in System.all { expect counts(december(16), system) == [1, 1, 0, 0, 0] }
   })
 }
 
@@ -1408,7 +1400,7 @@ fn hidden_batch(number: Int) -> List<Text> {
 }
 
 // Makes each kind of request that a system can, both good and bad, and returns all that it's told.
-fn probe(system: TestClient, day: Str) -> List<(Int, Text)> {
+fn probe(system: System, day: Str) -> List<(Int, Text)> {
   record = `{"account":"1","name":"Ann"}`
   replies = [
     post(system, day, [record, `{"name":"Ann"}`]),
@@ -1416,21 +1408,21 @@ fn probe(system: TestClient, day: Str) -> List<(Int, Text)> {
     close(system, day, 1),
     close(system, day, 2),
     post(system, day, [record, `{"account":"7"}`]),
-    post_in(2, system, day, [record]),
-    close_in(2, system, day, 1),
-    system.get(day),
-    system.get("{day}/reruns"),
-    system.get("{day}/groups"),
-    system.get("{day}/pairs?outcome=different"),
+    post(system, day, [record], attempt: 2),
+    close(system, day, 1, attempt: 2),
+    sender(system).get(day),
+    sender(system).get("{day}/reruns"),
+    sender(system).get("{day}/groups"),
+    sender(system).get("{day}/pairs?outcome=different"),
   ]
 
   replies.map(reply => (reply.status(), reply.body))
 }
 
 test "a system can't tell what the other sent, or whether it has closed" with scenarios {
-  is_old = each(true, false)
+  system = each(System.all)
   with_job(() => {
-    (system, other) = (system_for(is_old), system_for(not is_old))
+    other = system.other()
     alone = probe(system, february(1))
     expect alone.map(reply => reply.0) == [400, 200, 200, 409, 200, 409, 409, 403, 403, 403, 403]
 
@@ -1444,17 +1436,17 @@ test "a system can't tell what the other sent, or whether it has closed" with sc
 }
 
 test "a system can't tell that the other was rerun, even between its own requests" with scenarios {
-  is_old = each(true, false)
+  system = each(System.all)
   with_job(() => {
-    (system, other) = (system_for(is_old), system_for(not is_old))
+    other = system.other()
     var seen = List<List<(Int, Text)>>()
     for number in 0..5 {
       (day, is_rerun) = (february(1 + number), number > 0)
       var told = List<(Int, Text)>()
       for attempt in 1..=2 {
         if is_rerun {
-          send_and_close(attempt, other, day, hidden_batch(number - 1))
-          expect rerun(day, name_of(not is_old)) == attempt + 1
+          send_and_close(other, day, hidden_batch(number - 1), attempt)
+          expect rerun(day, other) == attempt + 1
         }
 
         told.extend(probe(system, day))
@@ -1468,13 +1460,12 @@ test "a system can't tell that the other was rerun, even between its own request
 }
 
 test "days off change neither a system's replies nor a day's report" with scenarios {
-  is_old = each(true, false)
+  system = each(System.all)
   with_job_off(weekends, () => {
     var seen = List<(List<(Int, Text)>, List<Text>)>()
     for day in [december(18), december(19)] {
       record = `{"id":"1","account":"1"}`
-      send_and_close(1, system_for(not is_old), day, [record])
-      system = system_for(is_old)
+      send_and_close(system.other(), day, [record])
       replies = [post(system, day, [record]), close(system, day, 1), close(system, day, 2)]
       seen.push((replies.map(reply => (reply.status(), reply.body)), everything_about(day)))
     }
@@ -1488,7 +1479,7 @@ test "days off change neither a system's replies nor a day's report" with scenar
 
 // Every outcome and kind comes out the same for any `secret`, but no key, value or gap does.
 fn send_secrets(day: Str, secret: Int) {
-  send(old_system(), day, [
+  send(:old, day, [
     "\{\"account\":\"{secret}1\",\"amount\":\"{secret}00\",\"name\":\"n{secret}\"}",
     "\{\"account\":\"{secret}2\",\"amount\":\"{secret}\",\"due\":\"2027010{secret}\"}",
     "\{\"account\":\"{secret}3\",\"amount\":\"x{secret}\",\"name\":\"o{secret}\"}",
@@ -1496,7 +1487,7 @@ fn send_secrets(day: Str, secret: Int) {
     "\{\"account\":\"{secret}4\"}",
   ])
 
-  send(new_system(), day, [
+  send(:new, day, [
     "\{\"account\":\"{secret}1\",\"amount\":\"{secret}\",\"name\":\"n{secret}\"}",
     "\{\"account\":\"{secret}2\",\"amount\":\"{secret}\",\"due\":\"2027-01-20\"}",
     "\{\"account\":\"{secret}3\",\"name\":\"p{secret}\"}",
@@ -1524,7 +1515,7 @@ test "nothing that a manager reads depends on a record's keys, values or gaps" w
       expect tolerated_and_unaccepted(day) == (1, 1)
       rerun_day = "{job}/days/2027-01-31"
       send_secrets(rerun_day, secret)
-      expect rerun(rerun_day, "new") == 2
+      expect rerun(rerun_day, :new) == 2
       paths = [
         job,
         "{job}/days",
@@ -1557,10 +1548,10 @@ test "the server won't start if two roles share a token or a name" with scenario
 type Step =
   | one(Sent)
   | both(Sent, Cents)
-  | close_one(DayOfMonth, Bool, Account)
+  | close_one(DayOfMonth, System, Account)
   | close_truthfully(DayOfMonth)
-  | order_rerun(DayOfMonth, Bool)
-  | mend(DayOfMonth, Bool)
+  | order_rerun(DayOfMonth, System)
+  | mend(DayOfMonth, System)
   | define_days_off([Off; 3])
   | accept_a_cent
   | accept_shouting
@@ -1574,7 +1565,7 @@ type Steps = List<Step> where it.size <= 14
 
 fn send_to_both(edit plain: Model, sent: Sent) {
   name = if sent.shouts { "ANN" } else { "Ann" }
-  record = if sent.is_old {
+  record = if sent.system is :old {
     json.object()
       .put("account", "00{sent.account}")
       .put("amount", "000{sent.cents}")
@@ -1583,22 +1574,22 @@ fn send_to_both(edit plain: Model, sent: Sent) {
     json.object().put("name", name).put("amount", "0.0{sent.cents}").put("account", sent.account)
   }
 
-  attempt = plain.attempt(sent.day, sent.is_old)
-  reply = post_in(attempt, system_for(sent.is_old), february(sent.day), [record.finish()])
+  attempt = plain.attempt(sent.day, sent.system)
+  reply = post(sent.system, february(sent.day), [record.finish()], attempt)
   plain.sent.push(sent)
   expect reply.status() == 200
-    and reply.int_at("received") == plain.records(sent.day, sent.is_old).size
+    and reply.int_at("received") == plain.records(sent.day, sent.system).size
 }
 
-fn close_in_both(edit plain: Model, day: Int, is_old: Bool, count: Int) {
-  stands = plain.closings.get_or_insert((day, is_old), count) == count
-  reply = close_in(plain.attempt(day, is_old), system_for(is_old), february(day), count)
+fn close_in_both(edit plain: Model, day: Int, system: System, count: Int) {
+  stands = plain.closings.get_or_insert((day, system), count) == count
+  reply = close(system, february(day), count, attempt: plain.attempt(day, system))
   expect reply.status() == if stands { 200 } else { 409 }
 }
 
-fn order_in_both(edit plain: Model, day: DayOfMonth, is_old: Bool) {
+fn order_in_both(edit plain: Model, day: DayOfMonth, system: System) {
   earlier_run = run_and_readiness().0
-  expect order(february(day), name_of(is_old)).status() == plain.order(day, is_old)
+  expect order(february(day), system).status() == plain.order(day, system)
   expect run_and_readiness().0 <= earlier_run
 }
 
@@ -1620,18 +1611,18 @@ fn take_step(edit plain: Model, edit in_force: List<Text>, step: Step) {
     :one(sent) => send_to_both(edit plain, sent)
     :both(sent, cents) => {
       send_to_both(edit plain, sent)
-      send_to_both(edit plain, Sent { ..sent, is_old: not sent.is_old, cents })
+      send_to_both(edit plain, Sent { ..sent, system: sent.system.other(), cents })
     }
-    :close_one(day, is_old, count) => close_in_both(edit plain, day, is_old, count)
-    :close_truthfully(day) => for is_old in [true, false] {
-      count = plain.records(day, is_old).size
-      close_in_both(edit plain, day, is_old, count)
+    :close_one(day, system, count) => close_in_both(edit plain, day, system, count)
+    :close_truthfully(day) => for system in System.all {
+      count = plain.records(day, system).size
+      close_in_both(edit plain, day, system, count)
     }
-    :order_rerun(day, is_old) => order_in_both(edit plain, day, is_old)
-    :mend(day, is_old) => {
-      order_in_both(edit plain, day, is_old)
-      partners = plain.records(day, not is_old)
-      for partner in partners { send_to_both(edit plain, Sent { ..partner, is_old }) }
+    :order_rerun(day, system) => order_in_both(edit plain, day, system)
+    :mend(day, system) => {
+      order_in_both(edit plain, day, system)
+      partners = plain.records(day, system.other())
+      for partner in partners { send_to_both(edit plain, Sent { ..partner, system }) }
     }
     :define_days_off(days) => define_in_both(edit plain, days)
     :accept_a_cent => {
@@ -1659,12 +1650,12 @@ fn take_step(edit plain: Model, edit in_force: List<Text>, step: Step) {
 fn expect_same_day(plain: Model, day: Int) {
   report = manager().get(february(day))
   expect report.text_at("verdict") == plain.verdict(day)
-  for (side, is_old) in [("old", true), ("new", false)] {
-    expect report.int_at("{side}.received") == plain.records(day, is_old).size
-    expect report.int_at("{side}.attempt") == plain.attempt(day, is_old)
-    expect report.int_at("{side}.set_aside") == plain.set_aside(day, is_old)
+  for system in System.all {
+    expect report.int_at("{system}.received") == plain.records(day, system).size
+    expect report.int_at("{system}.attempt") == plain.attempt(day, system)
+    expect report.int_at("{system}.set_aside") == plain.set_aside(day, system)
     for fate in ["matched", "duplicated", "missing_partner"] {
-      expect report.int_at("{side}.{fate}") == plain.count(day, is_old, fate)
+      expect report.int_at("{system}.{fate}") == plain.count(day, system, fate)
     }
   }
 
@@ -1672,7 +1663,7 @@ fn expect_same_day(plain: Model, day: Int) {
   for fate in ["tolerated", "unaccepted"] {
     var grouped = 0
     for at in 0..listed.int_at("total") { grouped += listed.int_at("groups.{at}.{fate}") }
-    expect report.int_at(fate) == plain.count(day, true, fate) == grouped
+    expect report.int_at(fate) == plain.count(day, :old, fate) == grouped
   }
 }
 
@@ -1697,7 +1688,7 @@ test "the server agrees with a plain model after every step" (steps: Steps) with
 
 // What a system does on a day off. There's one account, so that its records often meet.
 type Move = send_record(Cents) | close_day | get_rerun
-type Moves = List<(Bool, Move)> where it.size <= 10
+type Moves = List<(System, Move)> where it.size <= 10
 
 test "the run agrees with the plain model whatever happens on a day off" (
   moves: Moves,
@@ -1709,19 +1700,19 @@ test "the run agrees with the plain model whatever happens on a day off" (
     define_in_both(edit plain, [:working, :by_date, :working])
     for day in 1..=3 by 2 {
       if day == 3 and is_newest { break }
-      for is_old in [true, false] {
-        send_to_both(edit plain, Sent { is_old, day, account: 1, cents: 1, shouts: false })
-        close_in_both(edit plain, day, is_old, 1)
+      for system in System.all {
+        send_to_both(edit plain, Sent { system, day, account: 1, cents: 1, shouts: false })
+        close_in_both(edit plain, day, system, 1)
       }
     }
 
-    for (is_old, move) in moves {
-      count = plain.records(2, is_old).size
+    for (system, move) in moves {
+      count = plain.records(2, system).size
       match move {
         :send_record(cents) =>
-          send_to_both(edit plain, Sent { is_old, day: 2, account: 1, cents, shouts: false })
-        :close_day => close_in_both(edit plain, 2, is_old, count)
-        :get_rerun => order_in_both(edit plain, 2, is_old)
+          send_to_both(edit plain, Sent { system, day: 2, account: 1, cents, shouts: false })
+        :close_day => close_in_both(edit plain, 2, system, count)
+        :get_rerun => order_in_both(edit plain, 2, system)
       }
 
       expect run_and_readiness().0 == plain.run().0
@@ -1730,7 +1721,7 @@ test "the run agrees with the plain model whatever happens on a day off" (
 }
 
 // A few records from one system, which may first be rerun.
-data Turn { is_old: Bool, is_rerun: Bool, records: FewRecords }
+data Turn { system: System, is_rerun: Bool, records: FewRecords }
 type FewRecords = List<(Account, Cents)> where it.size <= 3
 type Turns = List<Turn> where it.size <= 10
 
@@ -1740,33 +1731,28 @@ test "a day reads just as one to which only the current attempts were sent" (tur
   with_rerun_job(() => {
     _ = accept("v", "amount", "1")
     var attempts = [1, 1], current = List.filled(2, List<Text>())
-    for is_old in [true, false] {
-      expect close(system_for(is_old), first_day, 2).status() == 200
-    }
+    close_both_systems(first_day, 2)
 
     for at, turn in turns {
-      (system, side) = (system_for(turn.is_old), Int(turn.is_old))
+      system = turn.system
       if turn.is_rerun {
-        attempts[side] = rerun(first_day, name_of(turn.is_old))
-        current[side].clear()
-        expect close_in(attempts[side], system, first_day, 2).status() == 200
+        attempts[Int(system)] = rerun(first_day, system)
+        current[Int(system)].clear()
+        expect close(system, first_day, 2, attempt: attempts[Int(system)]).status() == 200
       }
 
       // A 4 is unreadable, so that there's more than one group.
       batch = turn.records.map(((id, v)) => with_value(id, if v == 4 { "?" } else { "{v}" }))
       if not batch.is_empty() {
-        expect post_in(attempts[side], system, first_day, batch).status() == 200
+        send(system, first_day, batch, attempt: attempts[Int(system)])
       }
 
-      current[side].extend(batch)
+      current[Int(system)].extend(batch)
 
       twin = january(1 + at)
-      for is_old in [true, false] {
-        if not current[Int(is_old)].is_empty() {
-          send(system_for(is_old), twin, current[Int(is_old)])
-        }
-
-        expect close(system_for(is_old), twin, 2).status() == 200
+      for each in System.all {
+        if not current[Int(each)].is_empty() { send(each, twin, current[Int(each)]) }
+        expect close(each, twin, 2).status() == 200
       }
 
       expect everything_about(first_day) == everything_about(twin)
@@ -1819,10 +1805,10 @@ fn expect_same_comparison(day: Str, rows: [Row], allowed: [Found]) {
   different = pairs.filter(pair => not pair.is_empty())
   matched = pairs.size - different.size
   tolerated = different.count(pair => field_model.is_tolerated(pair, allowed))
-  for (side, is_old) in [("old", true), ("new", false)] {
+  for system in System.all {
     (sent, duplicated) =
-      (rows.count(row => row.is_old == is_old), field_model.duplicated(rows, is_old))
-    expect counts(day, side)
+      (rows.count(row => row.system == system), field_model.duplicated(rows, system))
+    expect counts(day, system)
       == [sent, matched, different.size, duplicated, sent - pairs.size - duplicated]
   }
 
@@ -1865,8 +1851,8 @@ test "two jobs compare and group as a plain model does, whatever the order and t
   var rows = List<Row>()
   for at, partners in all_partners {
     key = Key { is_north: at % 2 == 0, account: at / 2 - 2 }
-    rows.push(Row { is_old: true, key, cells: partners.cells })
-    rows.push(Row { is_old: false, key, cells: partners.changed() })
+    rows.push(Row { system: :old, key, cells: partners.cells })
+    rows.push(Row { system: :new, key, cells: partners.changed() })
   }
 
   rows.extend(strays)
@@ -1877,15 +1863,14 @@ test "two jobs compare and group as a plain model does, whatever the order and t
       day = "{job}/days/2027-02-01"
       (order, size) = if number == 0 { (rows, batch_size) } else { (rows.reversed(), 100) }
       for batch in order.chunks(size) {
-        for is_old in [number == 0, number != 0] {
-          own = batch.filter(row => row.is_old == is_old).map(row => row.written(writings[number]))
-          if not own.is_empty() { send(system_for(is_old), day, own) }
+        for system in [System.all[number], System.all[number].other()] {
+          own = batch.filter(row => row.system == system).map(row => row.written(writings[number]))
+          if not own.is_empty() { send(system, day, own) }
         }
       }
 
-      for is_old in [true, false] {
-        expect close(system_for(is_old), day, rows.count(row => row.is_old == is_old)).status()
-          == 200
+      for system in System.all {
+        expect close(system, day, rows.count(row => row.system == system)).status() == 200
       }
 
       for partners in all_partners {
@@ -1912,12 +1897,11 @@ fn post_batch(number: Int) -> Reply {
     [`{"account":"2","amount":"9"}`, `{"account":"4"}`],
   ]
 
-  system = system_for(number % 2 == 0).with_header("idempotency-key", "batch-{number}")
-  post(system, first_day, batches[number])
+  post(System.all[number % 2], first_day, batches[number], key: "batch-{number}")
 }
 
 fn expect_each_batch_once() {
-  for side in ["old", "new"] { expect counts(first_day, side) == [5, 1, 2, 2, 0] }
+  for system in System.all { expect counts(first_day, system) == [5, 1, 2, 2, 0] }
   listed = manager().get("{first_day}/groups")
   expect listed.int_at("total") == 1 and listed.int_at("groups.0.pairs") == 2
 }
@@ -1932,8 +1916,7 @@ test "batches and retries that arrive together give one result in every order" w
 
 test "of two closing counts that arrive together, one stands" with scenarios {
   with_job(() => {
-    statuses =
-      simulate(only: [], () => tasks.map_index(2, i => close(old_system(), first_day, i).status()))
+    statuses = simulate(only: [], () => tasks.map_index(2, i => close(:old, first_day, i).status()))
     expect statuses.sorted() == [200, 409]
     expect statuses[manager().get(first_day).int_at("old.closing_count")] == 200
   })
@@ -1958,9 +1941,9 @@ test "whatever fails, an acknowledged batch is kept and a retry isn't a duplicat
   with_job(() => {
     replies = simulate(() => tasks.map_index(4, i => post_batch(i)))
     for number, reply in replies {
-      side = if number % 2 == 0 { "old" } else { "new" }
+      system = System.all[number % 2]
       if reply.end is :status(200) {
-        expect counts(first_day, side)[0] >= reply.int_at("received")
+        expect counts(first_day, system)[0] >= reply.int_at("received")
       }
     }
 
@@ -1986,8 +1969,8 @@ fn expect_one_whole_rerun(replies: [Reply]) {
   thanked_for = if replies[3].status() == 200 { 5 } else { 3 }
   if thanked_for == 3 { expect_wrong_attempt(replies[3], current: 2) }
   expect replies[0].int_at("before.new.received") == thanked_for
-  expect attempt_and_set_aside(first_day, "new") == (2, thanked_for)
-  expect counts(first_day, "new") == [0, 0, 0, 0, 0] and counts(first_day, "old") == [5, 0, 0, 2, 3]
+  expect attempt_and_set_aside(first_day, :new) == (2, thanked_for)
+  expect counts(first_day, :new) == [0, 0, 0, 0, 0] and counts(first_day, :old) == [5, 0, 0, 2, 3]
   expect manager().get("{first_day}/groups").int_at("total") == 0
 }
 
@@ -2004,10 +1987,10 @@ type Racer = old_batch | new_batch | old_close | new_close | acceptance | withdr
 fn race(racer: Racer, day: Str, tolerance: Str) -> Reply {
   job = day.cut_text("/days").0
   match racer {
-    :old_batch => post(old_system(), day, [`{"account":"1"}`])
-    :new_batch => post(new_system(), day, [`{"account":"2"}`])
-    :old_close => close(old_system(), day, 5)
-    :new_close => close(new_system(), day, 5)
+    :old_batch => post(:old, day, [`{"account":"1"}`])
+    :new_batch => post(:new, day, [`{"account":"2"}`])
+    :old_close => close(:old, day, 5)
+    :new_close => close(:new, day, 5)
     :acceptance =>
       analyst().post("{job}/tolerances", `{"field":"name","kind":"letter_case","reason":"r"}`)
     :withdrawal => analyst().delete("{job}/tolerances/{tolerance}")
@@ -2033,7 +2016,7 @@ test "an order gets an exact report, whatever is written at the same time" with 
     with_it = manager().get(twin).body
 
     (ordered, raced) = simulate(only: [], () => {
-      tasks.all(() => order(first_day, "new"), () => race(racer, first_day, id))
+      tasks.all(() => order(first_day, :new), () => race(racer, first_day, id))
     })
 
     expect ordered.status() == 201
@@ -2050,8 +2033,8 @@ test "an order gets an exact report, whatever is written at the same time" with 
 test "of two orders that arrive together, one has nothing to rerun" with scenarios {
   with_job(() => {
     expect post_batch(1).status() == 200
-    statuses = simulate(only: [], () => tasks.map_index(2, _ => order(first_day, "new").status()))
-    expect statuses.sorted() == [201, 409] and attempt_and_set_aside(first_day, "new") == (2, 3)
+    statuses = simulate(only: [], () => tasks.map_index(2, _ => order(first_day, :new).status()))
+    expect statuses.sorted() == [201, 409] and attempt_and_set_aside(first_day, :new) == (2, 3)
   })
 }
 
@@ -2061,8 +2044,8 @@ test "whatever fails, an order takes effect wholly or not at all" with scenarios
     for number in 0..2 { expect post_batch(number).status() == 200 }
     replies = simulate(() => tasks.map_index(4, i => race_with_order(i)))
     ordered = manager().get("{first_day}/reruns").int_at("items.size")
-    expect attempt_and_set_aside(first_day, "new").0 == 1 + ordered
-    expect (counts(first_day, "new")[0] == 0) == (ordered == 1)
+    expect attempt_and_set_aside(first_day, :new).0 == 1 + ordered
+    expect (counts(first_day, :new)[0] == 0) == (ordered == 1)
     if replies[..2].any(reply => reply.end is :status(201)) { expect ordered == 1 }
 
     expect_one_whole_rerun(tasks.map_index(4, i => race_with_order(i)))
@@ -2075,10 +2058,10 @@ fn set_up_job(name: Str) -> Customer {
   day = "{job}/days/2027-02-01"
   _ = analyst().put(job, interest_job)
   send_mismatches(day)
-  _ = close(old_system(), day, 5)
+  _ = close(:old, day, 5)
   _ = analyst()
     .post("{job}/tolerances", `{"field":"amount","kind":"amount","within":"1","reason":"r"}`)
-  Customer { people: [analyst(), old_system(), new_system(), manager()] }
+  Customer { people: [analyst(), sender(:old), sender(:new), manager()] }
 }
 
 test "no sequence of requests breaks a rule or panics" (seed: request_search.Seed) with scenarios {

@@ -3,6 +3,7 @@
 import json
 import server/scenarios { Reply, TestClient, as_user }
 import ../main { with_server }
+import ./systems { System }
 
 // Callers
 
@@ -10,21 +11,13 @@ pub fn client(name: Str) -> TestClient {
   as_user(name).with_header("authorization", "Bearer {name}-secret-token")
 }
 
-pub fn old_system() -> TestClient { client("mainframe") }
-
-pub fn new_system() -> TestClient { client("replacement") }
+pub fn sender(system: System) -> TestClient {
+  client(if system is :old { "mainframe" } else { "replacement" })
+}
 
 pub fn analyst() -> TestClient { client("ann") }
 
 pub fn manager() -> TestClient { client("max") }
-
-pub fn system_for(is_old: Bool) -> TestClient {
-  if is_old { old_system() } else { new_system() }
-}
-
-pub fn name_of(is_old: Bool) -> Str {
-  if is_old { "old" } else { "new" }
-}
 
 // Jobs
 
@@ -107,56 +100,69 @@ pub fn with_amount(account: Int, amount: Int) -> Text {
   json.object().put("account", account).put("amount", amount).finish()
 }
 
-pub fn post(system: TestClient, day: Str, records: [Text]) -> Reply {
-  system.post("{day}/records", "\{\"records\":[{records.join(",")}]}")
+// Here and below, a body names no attempt unless it's given one.
+pub fn batch_of(records: [Text], attempt: Int? = none) -> Text {
+  named = if attempt is some(number) { "\"attempt\":{number}," } else { "" }
+  "\{{named}\"records\":[{records.join(",")}]}"
 }
 
-pub fn post_in(attempt: Int, system: TestClient, day: Str, records: [Text]) -> Reply {
-  system.post("{day}/records", "\{\"attempt\":{attempt},\"records\":[{records.join(",")}]}")
+// `key` is an idempotency key.
+pub fn post(
+  system: System,
+  day: Str,
+  records: [Text],
+  attempt: Int? = none,
+  key: Str? = none,
+) -> Reply {
+  var caller = sender(system)
+  if key is some(given) { caller = caller.with_header("idempotency-key", given) }
+  caller.post("{day}/records", batch_of(records, attempt))
 }
 
-pub fn send(system: TestClient, day: Str, records: [Text]) {
-  expect post(system, day, records).status() == 200
+// Posts a batch that has to be taken.
+pub fn send(system: System, day: Str, records: [Text], attempt: Int? = none) {
+  expect post(system, day, records, attempt).status() == 200
 }
 
-pub fn close(system: TestClient, day: Str, count: Int) -> Reply {
-  system.post("{day}/close", json.object().put("count", count).finish())
+pub fn close(system: System, day: Str, count: Int, attempt: Int? = none) -> Reply {
+  var body = json.object().put("count", count)
+  if attempt is some(number) { body = body.put("attempt", number) }
+  sender(system).post("{day}/close", body.finish())
 }
 
-pub fn close_in(attempt: Int, system: TestClient, day: Str, count: Int) -> Reply {
-  system.post("{day}/close", json.object().put("attempt", attempt).put("count", count).finish())
+pub fn close_both_systems(day: Str, count: Int) {
+  for system in System.all { expect close(system, day, count).status() == 200 }
 }
 
-pub fn send_and_close(attempt: Int, system: TestClient, day: Str, records: [Text]) {
-  expect post_in(attempt, system, day, records).int_at("received") == records.size
-  expect close_in(attempt, system, day, records.size).status() == 200
+// Sends the whole of an attempt, and its true count.
+pub fn send_and_close(system: System, day: Str, records: [Text], attempt: Int = 1) {
+  expect post(system, day, records, attempt).int_at("received") == records.size
+  expect close(system, day, records.size, attempt).status() == 200
 }
 
 // Both systems send one record and close. The old one's amount is 1.00.
 pub fn run_day(day: Str, new_amount: Str) {
-  send(old_system(), day, [`{"account":"1","amount":"100"}`])
-  send(new_system(), day, [json.object().put("account", "1").put("amount", new_amount).finish()])
-  for system in [old_system(), new_system()] { expect close(system, day, 1).status() == 200 }
+  send(:old, day, [`{"account":"1","amount":"100"}`])
+  send(:new, day, [json.object().put("account", "1").put("amount", new_amount).finish()])
+  close_both_systems(day, 1)
 }
 
 pub fn clean_on(dates: [Int]) {
   for date in dates {
-    for system in [old_system(), new_system()] {
-      send_and_close(1, system, december(date), tens([1]))
-    }
+    for system in System.all { send_and_close(system, december(date), tens([1])) }
   }
 }
 
 // Accounts 1 to 3 are out by 1, 1 and 5 cents, 4 by a cent and a name, and 5 matches.
 pub fn send_mismatches(day: Str) {
-  send(old_system(), day, [
+  send(:old, day, [
     `{"account":"1","amount":"100"}`,
     `{"account":"2","amount":"200"}`,
     `{"account":"3","amount":"300"}`,
     `{"account":"4","amount":"400","name":"BO"}`,
     `{"account":"5","amount":"500"}`,
   ])
-  send(new_system(), day, [
+  send(:new, day, [
     `{"account":"1","amount":"1.01"}`,
     `{"account":"2","amount":"1.99"}`,
     `{"account":"3","amount":"3.05"}`,
@@ -181,15 +187,17 @@ pub fn accept(field: Str, kind: Str, within: Str? = none) -> Text {
   analyst().post(tolerances, body.finish()).text_at("id")
 }
 
-pub fn order(day: Str, side: Str) -> Reply {
-  analyst()
-    .post("{day}/reruns", json.object().put("system", side).put("reason", "it failed").finish())
+pub fn order(day: Str, system: System) -> Reply {
+  analyst().post(
+    "{day}/reruns",
+    json.object().put("system", system.name).put("reason", "it failed").finish(),
+  )
 }
 
 // Orders a rerun, and returns the attempt that it begins.
-pub fn rerun(day: Str, side: Str) -> Int {
+pub fn rerun(day: Str, system: System) -> Int {
   before = manager().get(day).body
-  reply = order(day, side)
+  reply = order(day, system)
   expect reply.status() == 201 and reply.json_at("before") == before
   reply.int_at("attempt")
 }
@@ -199,10 +207,10 @@ pub fn rerun(day: Str, side: Str) -> Int {
 pub fn verdict(day: Str) -> Text { manager().get(day).text_at("verdict") }
 
 // Received, matched, different, duplicated and missing their partner.
-pub fn counts(day: Str, side: Str) -> List<Int> {
+pub fn counts(day: Str, system: System) -> List<Int> {
   report = manager().get(day)
   names = ["received", "matched", "different", "duplicated", "missing_partner"]
-  names.map(name => report.int_at("{side}.{name}"))
+  names.map(name => report.int_at("{system}.{name}"))
 }
 
 pub fn tolerated_and_unaccepted(day: Str) -> (Int, Int) {
@@ -210,9 +218,9 @@ pub fn tolerated_and_unaccepted(day: Str) -> (Int, Int) {
   (report.int_at("tolerated"), report.int_at("unaccepted"))
 }
 
-pub fn attempt_and_set_aside(day: Str, side: Str) -> (Int, Int) {
+pub fn attempt_and_set_aside(day: Str, system: System) -> (Int, Int) {
   report = manager().get(day)
-  (report.int_at("{side}.attempt"), report.int_at("{side}.set_aside"))
+  (report.int_at("{system}.attempt"), report.int_at("{system}.set_aside"))
 }
 
 // All that can be read about a day, apart from its date, its attempts and what's set aside.
@@ -220,7 +228,7 @@ pub fn everything_about(day: Str) -> List<Text> {
   report = manager().get(day)
   groups = manager().get("{day}/groups")
   var seen = ["verdict", "match_rate", "tolerated", "unaccepted"].map(name => report.json_at(name))
-  seen.push("{counts(day, "old")} {counts(day, "new")} {groups.body}")
+  seen.push("{counts(day, :old)} {counts(day, :new)} {groups.body}")
   for outcome in ["matched", "different", "duplicated", "missing_partner"] {
     seen.push(analyst().get("{day}/pairs?outcome={outcome}").body)
   }
