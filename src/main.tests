@@ -11,12 +11,12 @@ import ./field_model { Cells, Found, Key, Row, Writing }
 import ./model { Account, Cents, DayOfMonth, Model, Sent }
 import ./scenes/systems { System }
 import ./scenes/api {
-  accept, analyst, attempt_and_set_aside, batch_of, clean_on, client, close, close_both_systems,
-  counts, december, everything_about, expect_wrong_attempt, february, first_day, holidays,
-  interest_job, january, job_with, manager, order, post, put_days_off, rerun, reruns_in_run,
-  run_and_readiness, run_day, send, send_and_close, send_mismatches, sender, shown_job, shown_run,
-  tens, tolerances, tolerated_and_unaccepted, usual_job, verdict, weekends, with_amount,
-  with_days_off, with_field, with_job, with_job_off, with_rerun_job, with_value,
+  accept, analyst, attempt_and_set_aside, batch_of, client, close, close_both_systems, counts,
+  day_in, define, everything_about, expect_wrong_attempt, first_day, holidays, interest_job,
+  job_off, manager, number_job, order, payment, post, post_tolerance, record_of, rerun,
+  reruns_in_run, run_and_readiness, run_days, send, send_and_close, send_mismatches, sender,
+  shown_job, shown_run, tens, text_job, tolerance_of, tolerances, tolerated_and_unaccepted, verdict,
+  weekends, with_job, withdraw,
 }
 
 const token_settings: List<Text> = [
@@ -30,11 +30,11 @@ pub fn with_server(scene: fn()) { scenarios.run(main, settings: token_settings, 
 
 test "an analyst defines a job, and it outlasts a crash" with scenarios {
   with_server(() => {
-    expect analyst().put("/jobs/interest", interest_job).status() == 201
+    expect define(interest_job).status() == 201
     kill()
     start([])
     expect manager().get("/jobs/interest").int_at("fields.amount.old_places") == 2
-    expect analyst().put("/jobs/interest", interest_job).status() == 200
+    expect define(interest_job).status() == 200
   })
 }
 
@@ -52,16 +52,16 @@ test "nobody else defines a job" with scenarios {
 
 test "a job needs a plain name, a key and at least one clean day" with scenarios {
   with_server(() => {
-    expect analyst().put("/jobs/a%20b", interest_job).status() == 404
-    expect analyst().put("/jobs/a", `{"key":[],"clean_days_needed":2}`).status() == 400
-    expect analyst().put("/jobs/a", `{"key":["id"],"clean_days_needed":0}`).status() == 400
+    expect define(interest_job, job: "a%20b").status() == 404
+    expect define(`{"key":[],"clean_days_needed":2}`, job: "a").status() == 400
+    expect define(`{"key":["id"],"clean_days_needed":0}`, job: "a").status() == 400
   })
 }
 
 test "a field needs a known type and format" with scenarios {
   with_server(() => {
     for (part, wrong) in [("code", "money"), ("YYYYMMDD", "%H"), (`places": 2`, `places": 19`)] {
-      expect analyst().put("/jobs/a", interest_job.replace(part, wrong)).status() == 400
+      expect define(interest_job.replace(part, wrong), job: "a").status() == 400
     }
   })
 }
@@ -104,10 +104,10 @@ test "a credit of 12.50 doesn't match one of 1,250, though neither can be read" 
 
 test "a record's partner has to be in the same job and day" with scenarios {
   with_job(() => {
-    expect analyst().put("/jobs/fees", interest_job).status() == 201
+    expect define(interest_job, job: "fees").status() == 201
     send(:old, first_day, [`{"account":"1"}`])
-    send(:new, "/jobs/interest/days/2027-02-02", [`{"account":"1"}`])
-    send(:new, "/jobs/fees/days/2027-02-01", [`{"account":"1"}`])
+    send(:new, day_in(:february, 2), [`{"account":"1"}`])
+    send(:new, day_in(:february, 1, job: "fees"), [`{"account":"1"}`])
     expect counts(first_day, :old) == [1, 0, 0, 0, 1]
   })
 }
@@ -135,7 +135,7 @@ test "a batch with a bad record is refused whole" with scenarios {
 test "records need a known job, and a day that has begun" with scenarios {
   with_job(() => {
     record = `{"account":"1"}`
-    expect post(:old, "/jobs/other/days/2027-02-01", [record]).status() == 404
+    expect post(:old, day_in(:february, 1, job: "other"), [record]).status() == 404
     expect post(:old, "/jobs/interest/days/2027-02-30", [record]).status() == 404
     expect post(:old, "/jobs/interest/days/2027-03-03", [record]).status() == 400
     expect post(:old, "/jobs/interest/days/2027-03-02", [record]).status() == 200
@@ -146,13 +146,10 @@ test "a job's layout is fixed by its first record, but the days that it needs ar
     with scenarios {
   with_job(() => {
     other_layout = interest_job.replace("YYYYMMDD", "YYDDD")
-    expect analyst().put("/jobs/interest", other_layout).status() == 200
+    expect define(other_layout).status() == 200
     send(:old, first_day, [`{"account":"1"}`])
-    expect analyst().put("/jobs/interest", interest_job).status() == 409
-    expect analyst()
-        .put("/jobs/interest", other_layout.replace(`needed": 2`, `needed": 9`))
-        .status()
-      == 200
+    expect define(interest_job).status() == 409
+    expect define(other_layout.replace(`needed": 2`, `needed": 9`)).status() == 200
   })
 }
 
@@ -184,7 +181,7 @@ test "records that come after the closing count can meet it, or exceed it" with 
 test "the first closing count stands" with scenarios {
   with_job(() => {
     expect close(:old, first_day, -1).status() == 400
-    expect close(:old, "/jobs/other/days/2027-02-01", 0).status() == 404
+    expect close(:old, day_in(:february, 1, job: "other"), 0).status() == 404
     expect close(:old, "/jobs/interest/days/2099-01-01", 0).status() == 400
     expect close(:old, first_day, 5).status() == 200
     expect close(:old, first_day, 5).status() == 200
@@ -208,11 +205,16 @@ test "a day begins with each system's first attempt, and no other is taken" with
   })
 }
 
+// A job whose key is `id`, and whose other field is `v`.
+fn job_with(v: Str, id: Str = `{"type":"text"}`) -> Text {
+  "\{\"key\":[\"id\"],\"clean_days_needed\":1,\"fields\":\{\"id\":{id},\"v\":{v}}}"
+}
+
 // Sends a day's pairs, and closes it. Each is the old `v`, the new one, and either "matched" or
 // their difference's kind and gap.
 fn expect_pairs(day: Str, pairs: [(Str, Str, Str)]) {
-  send(:old, day, List.filled_by(pairs.size, id => with_value(id, pairs[id].0)))
-  send(:new, day, List.filled_by(pairs.size, id => with_value(id, pairs[id].1)))
+  send(:old, day, List.filled_by(pairs.size, id => record_of(id, pairs[id].0)))
+  send(:new, day, List.filled_by(pairs.size, id => record_of(id, pairs[id].1)))
   close_both_systems(day, pairs.size)
 
   for id, (old_value, new_value, expected) in pairs {
@@ -231,27 +233,27 @@ fn expect_pairs(day: Str, pairs: [(Str, Str, Str)]) {
 
 test "a year of two digits is in the hundred that start with its system's first year"
     with scenarios {
-  with_field(`{"type":"date","old_format":"YYMMDD","old_first_year":1920}`, () => {
-    expect_pairs(february(1), [
+  with_job(job_with(`{"type":"date","old_format":"YYMMDD","old_first_year":1920}`), () => {
+    expect_pairs(day_in(:february, 1), [
       ("550304", "1955-03-04", "matched"),
       ("200101", "1920-01-01", "matched"),
       ("191231", "2019-12-31", "matched"),
     ])
-    expect verdict(february(1)) == "clean"
+    expect verdict(day_in(:february, 1)) == "clean"
 
-    expect_pairs(february(2), [("550304", "2055-03-04", "date 36525")])
-    expect verdict(february(2)) == "unclean"
+    expect_pairs(day_in(:february, 2), [("550304", "2055-03-04", "date 36525")])
+    expect verdict(day_in(:february, 2)) == "unclean"
   })
 }
 
 test "1900 has no leap day" with scenarios {
-  with_field(`{"type":"date","old_format":"YYMMDD","old_first_year":1900}`, () => {
+  with_job(job_with(`{"type":"date","old_format":"YYMMDD","old_first_year":1900}`), () => {
     expect_pairs(first_day, [("000229", "2000-02-29", "unreadable")])
   })
 }
 
 test "the days of 1900 are numbered without a leap day" with scenarios {
-  with_field(`{"type":"date","old_format":"YYDDD","old_first_year":1900}`, () => {
+  with_job(job_with(`{"type":"date","old_format":"YYDDD","old_first_year":1900}`), () => {
     expect_pairs(first_day, [
       ("00060", "1900-03-01", "matched"),
       ("00366", "1900-12-31", "unreadable"),
@@ -280,7 +282,7 @@ test "a first year is from 1800 to 2100, and only for a format whose year has tw
         .put("{system}_format", format)
         .put("{system}_first_year", year)
         .put("{system.other()}_format", "YYMMDD")
-      expect analyst().put("/jobs/job{at}", job_with(v.finish())).status() == status
+      expect define(job_with(v.finish()), job: "job{at}").status() == status
     }
   })
 }
@@ -289,25 +291,24 @@ test "a first year is shown and is fixed by a record, and spelling out 1969 is n
     with scenarios {
   plain = `{"type":"date","old_format":"YYMMDD"}`
   spelled_out = `{"type":"date","old_format":"YYMMDD","old_first_year":1969}`
-  with_field(each(plain, spelled_out), () => {
-    send(:old, first_day, [with_value(1, "550304")])
+  with_job(job_with(each(plain, spelled_out)), () => {
+    send(:old, first_day, [record_of(1, "550304")])
     shown = manager().get("/jobs/interest")
     expect shown.json_at("fields.v")
       == `{"type":"date","old_format":"YYMMDD","new_format":"YYYY-MM-DD","old_first_year":1969}`
 
     for same in [job_with(plain), job_with(spelled_out), shown.body] {
-      reply = analyst().put("/jobs/interest", same)
+      reply = define(same)
       expect reply.status() == 200 and reply.body == shown.body
     }
 
-    expect analyst().put("/jobs/interest", shown.body.replace("1969", "1920")).status() == 409
+    expect define(shown.body.replace("1969", "1920")).status() == 409
   })
 }
 
 test "a date in a key is read by its first year" with scenarios {
-  with_server(() => {
-    id = `{"type":"date","new_format":"YYDDD","new_first_year":1920}`
-    expect analyst().put("/jobs/interest", job_with(`{"type":"text"}`, id)).status() == 201
+  id = `{"type":"date","new_format":"YYDDD","new_first_year":1920}`
+  with_job(job_with(`{"type":"text"}`, id), () => {
     send(:old, first_day, [`{"id":"1955-03-04"}`, `{"id":"2055-03-04"}`])
     send(:new, first_day, [`{"id":"55063"}`])
     expect counts(first_day, :old) == [2, 1, 0, 0, 1]
@@ -319,17 +320,17 @@ test "a date in a key is read by its first year" with scenarios {
 const overpunched_cents = `{"type":"number","old_notation":"overpunch","old_places":2}`
 
 test "an overpunched amount is read, but only from the system that writes them" with scenarios {
-  with_field(overpunched_cents, () => {
-    expect_pairs(february(1), [
+  with_job(job_with(overpunched_cents), () => {
+    expect_pairs(day_in(:february, 1), [
       (`000125{`, "12.50", "matched"),
       (`000125}`, "-12.50", "matched"),
       ("00012R", "-1.29", "matched"),
       ("001250", "12.5", "matched"),
       (`}`, "0", "matched"),
     ])
-    expect verdict(february(1)) == "clean"
+    expect verdict(day_in(:february, 1)) == "clean"
 
-    expect_pairs(february(2), [
+    expect_pairs(day_in(:february, 2), [
       (`-125{`, "-12.50", "unreadable"),
       (`12.5{`, "12.50", "unreadable"),
       ("12a", "1.21", "unreadable"),
@@ -341,7 +342,7 @@ test "an overpunched amount is read, but only from the system that writes them" 
 
 test "accepting what's unreadable doesn't accept a wrong amount beside an overpunched one"
     with scenarios {
-  with_field(overpunched_cents, () => {
+  with_job(job_with(overpunched_cents), () => {
     _ = accept("v", "unreadable")
     expect_pairs(first_day, [(`000125{`, "99999", "amount 99986.5")])
     expect tolerated_and_unaccepted(first_day) == (0, 1) and verdict(first_day) == "unclean"
@@ -349,7 +350,7 @@ test "accepting what's unreadable doesn't accept a wrong amount beside an overpu
 }
 
 test "an amount that ends in CR is negative" with scenarios {
-  with_field(`{"type":"number","old_notation":"cr","old_places":2}`, () => {
+  with_job(job_with(`{"type":"number","old_notation":"cr","old_places":2}`), () => {
     expect_pairs(first_day, [
       ("1250CR", "-12.50", "matched"),
       ("1250 CR", "-12.50", "matched"),
@@ -363,8 +364,8 @@ test "an amount that ends in CR is negative" with scenarios {
 }
 
 test "an amount with an exponent is read exactly, also as a JSON number" with scenarios {
-  with_field(`{"type":"number","new_notation":"exponent"}`, () => {
-    expect_pairs(february(1), [
+  with_job(job_with(`{"type":"number","new_notation":"exponent"}`), () => {
+    expect_pairs(day_in(:february, 1), [
       ("10000000", "1.0E7", "matched"),
       ("0", "0E-8", "matched"),
       ("9999999999999999999-", "-9.999999999999999999E+18", "matched"),
@@ -373,27 +374,28 @@ test "an amount with an exponent is read exactly, also as a JSON number" with sc
       ("1", "1E", "unreadable"),
     ])
 
-    send(:old, february(2), [
-      with_value(1, "0.125"),
-      with_value(2, "9999999999999999999"),
-      with_value(3, "1"),
+    send(:old, day_in(:february, 2), [
+      record_of(1, "0.125"),
+      record_of(2, "9999999999999999999"),
+      record_of(3, "1"),
     ])
-    send(:new, february(2), [
+    send(:new, day_in(:february, 2), [
       `{"id":1,"v":1.25e-1}`,
       `{"id":2,"v":9.999999999999999999e18}`,
       `{"id":3,"v":1e999}`,
     ])
-    expect counts(february(2), :new) == [3, 2, 1, 0, 0]
-    expect analyst().get("{february(2)}/pairs?outcome=matched").json_at("items.0.new.records")
+    expect counts(day_in(:february, 2), :new) == [3, 2, 1, 0, 0]
+    expect analyst()
+        .get("{day_in(:february, 2)}/pairs?outcome=matched")
+        .json_at("items.0.new.records")
       == `[{"id":"1","v":"1.25e-1"}]`
   })
 }
 
 test "a key is read in its notation, and only a placeholder matches across notations"
     with scenarios {
-  with_server(() => {
-    overpunched = `{"type":"number","old_notation":"overpunch"}`
-    expect analyst().put("/jobs/interest", job_with(overpunched, id: overpunched)).status() == 201
+  overpunched = `{"type":"number","old_notation":"overpunch"}`
+  with_job(job_with(overpunched, id: overpunched), () => {
     send(:old, first_day, [`{"id":"12J","v":"12x"}`, `{"id":"12A","v":"N/A"}`])
     send(:new, first_day, [`{"id":-121,"v":"12x"}`, `{"id":121,"v":"N/A"}`])
     expect counts(first_day, :old) == [2, 1, 1, 0, 0]
@@ -416,23 +418,23 @@ test "a notation has to be known, and an exponent can't go with its own system's
         .put("{system}_notation", notation)
         .put("{system}_places", places)
         .put("{system.other()}_places", 2)
-      expect analyst().put("/jobs/job{at}", job_with(v.finish())).status() == status
+      expect define(job_with(v.finish()), job: "job{at}").status() == status
     }
   })
 }
 
 test "a notation is shown and is fixed by a record, and spelling out plain is no change"
     with scenarios {
-  with_field(overpunched_cents, () => {
-    send(:old, first_day, [with_value(1, "12J")])
+  with_job(job_with(overpunched_cents), () => {
+    send(:old, first_day, [record_of(1, "12J")])
     kill()
     start([])
     shown = manager().get("/jobs/interest")
     expect shown.text_at("fields.v.old_notation") == "overpunch"
     expect shown.text_at("fields.v.new_notation") == "plain"
-    expect analyst().put("/jobs/interest", shown.body).status() == 200
+    expect define(shown.body).status() == 200
     for changed in [shown.body.replace("overpunch", "plain"), shown.body.replace("plain", "cr")] {
-      expect analyst().put("/jobs/interest", changed).status() == 409
+      expect define(changed).status() == 409
     }
   })
 }
@@ -441,8 +443,8 @@ test "a job with thousands of fields can be sent back as it's shown" with scenar
   with_server(() => {
     fields = List.filled_by(3_000, at => "\"{at}\":\{\"type\":\"number\"}").join(",")
     definition = "\{\"key\":[\"id\"],\"clean_days_needed\":1,\"fields\":\{{fields}}}"
-    expect analyst().put("/jobs/wide", definition).status() == 201
-    expect analyst().put("/jobs/wide", manager().get("/jobs/wide").body).status() == 200
+    expect define(definition, job: "wide").status() == 201
+    expect define(manager().get("/jobs/wide").body, job: "wide").status() == 200
   })
 }
 
@@ -465,10 +467,11 @@ fn with_data(saved: [(Str, [u8])], scene: fn()) {
 
 test "a job that an earlier release saved keeps its days, groups and pairs" with scenarios {
   with_data(earlier_data, () => {
-    expect verdict("/jobs/loans/days/2027-01-05") == "clean" and run_and_readiness() == (1, true)
+    expect verdict(day_in(:january, 5, job: "loans")) == "clean"
+      and run_and_readiness() == (1, true)
 
     // The same records come out as they did then.
-    (saved, later) = ("/jobs/loans/days/2027-01-04", "/jobs/loans/days/2027-01-06")
+    (saved, later) = (day_in(:january, 4, job: "loans"), day_in(:january, 6, job: "loans"))
     send(:old, later, [`{"id":"1","amount":"000125{","due":"550304"}`])
     send(:new, later, [`{"id":"1","amount":"12.50","due":"1955-03-04"}`])
     for day in [saved, later] {
@@ -488,17 +491,17 @@ test "such a job can be defined again with its defaults spelled out, but not cha
       .replace(`"old_places"`, `"old_notation": "plain", "old_places"`)
       .replace(`"old_format"`, `"old_first_year": 1969, "old_format"`)
     for same in [loans_job, spelled_out, manager().get("/jobs/loans").body] {
-      expect analyst().put("/jobs/loans", same).status() == 200
+      expect define(same, job: "loans").status() == 200
     }
 
     for changed in [
       spelled_out.replace("plain", "overpunch"),
       spelled_out.replace("1969", "1920"),
     ] {
-      expect analyst().put("/jobs/loans", changed).status() == 409
+      expect define(changed, job: "loans").status() == 409
     }
 
-    expect verdict("/jobs/loans/days/2027-01-05") == "clean"
+    expect verdict(day_in(:january, 5, job: "loans")) == "clean"
   })
 }
 
@@ -510,12 +513,12 @@ const data_before_reruns = embed "../test/data_before_reruns/"
 test "differences that were saved before reruns are still grouped and judged" with scenarios {
   with_data(data_before_reruns, () => {
     _ = accept("v", "amount", "1")
-    expect tolerated_and_unaccepted(january(5)) == (1, 1)
-    expect manager().get("{january(5)}/groups").int_at("groups.0.pairs") == 2
+    expect tolerated_and_unaccepted(day_in(:january, 5)) == (1, 1)
+    expect manager().get("{day_in(:january, 5)}/groups").int_at("groups.0.pairs") == 2
 
-    send(:new, january(5), [with_value(3, "10")])
-    expect tolerated_and_unaccepted(january(5)) == (1, 0)
-    expect manager().get("{january(5)}/groups").int_at("groups.0.pairs") == 1
+    send(:new, day_in(:january, 5), [record_of(3, "10")])
+    expect tolerated_and_unaccepted(day_in(:january, 5)) == (1, 0)
+    expect manager().get("{day_in(:january, 5)}/groups").int_at("groups.0.pairs") == 1
   })
 }
 
@@ -571,7 +574,7 @@ test "a pair is tolerated once all of its differences are, and still isn't a mat
     expect counts(first_day, :old) == [5, 1, 4, 0, 0]
     expect manager().get(first_day).contains(`"match_rate":20.00`)
 
-    expect analyst().delete("{tolerances}/{widest}").status() == 200
+    expect withdraw(widest).status() == 200
     expect tolerated_and_unaccepted(first_day) == (3, 1) and verdict(first_day) == "unclean"
   })
 }
@@ -581,8 +584,8 @@ test "one gap that's too wide is noticed wherever it comes, in a batch or betwee
   (wide_at, batch_size) = (each(0..3), each(1, 3))
   with_job(() => {
     _ = accept("amount", "amount", "1")
-    send(:old, first_day, List.filled_by(3, i => with_amount(i, 0)))
-    partners = List.filled_by(3, i => with_amount(i, if i == wide_at { 2 } else { 1 }))
+    send(:old, first_day, List.filled_by(3, i => payment(i, 0)))
+    partners = List.filled_by(3, i => payment(i, if i == wide_at { 2 } else { 1 }))
     for batch in partners.chunks(batch_size) { send(:new, first_day, batch) }
     expect tolerated_and_unaccepted(first_day) == (2, 1)
   })
@@ -602,19 +605,19 @@ test "partners whose amounts are the furthest apart are saved, and can be accept
 test "a tolerance is only for its own job" with scenarios {
   with_job(() => {
     id = accept("amount", "amount", "9")
-    expect analyst().put("/jobs/interest2", interest_job).status() == 201
-    send_mismatches("/jobs/interest2/days/2027-02-01")
-    expect tolerated_and_unaccepted("/jobs/interest2/days/2027-02-01") == (0, 4)
-    expect analyst().delete("/jobs/interest2/tolerances/{id}").status() == 404
+    expect define(interest_job, job: "interest2").status() == 201
+    send_mismatches(day_in(:february, 1, job: "interest2"))
+    expect tolerated_and_unaccepted(day_in(:february, 1, job: "interest2")) == (0, 4)
+    expect withdraw(id, job: "interest2").status() == 404
   })
 }
 
 test "a withdrawn tolerance stays on record" with scenarios {
   with_job(() => {
     id = accept("amount", "amount", "0.010")
-    withdrawn = analyst().delete("{tolerances}/{id}")
+    withdrawn = withdraw(id)
     wait(1h)
-    expect analyst().delete("{tolerances}/{id}").body == withdrawn.body
+    expect withdraw(id).body == withdrawn.body
 
     listed = manager().get(tolerances)
     expect listed.text_at("items.0.within") == "0.01"
@@ -634,56 +637,55 @@ test "a tolerance needs a reason, and a limit exactly if its kind is measured" w
       `{"field":"name","kind":"duplicated","reason":"r"}`,
     ]
 
-    for bad in bad_tolerances { expect analyst().post(tolerances, bad).status() == 400 }
+    for bad in bad_tolerances { expect post_tolerance(bad).status() == 400 }
   })
 }
 
 test "a job is ready after enough clean days in a row, and until one goes wrong" with scenarios {
-  with_job(() => {
+  with_job(number_job, () => {
     expect run_and_readiness() == (0, false)
     expect manager().get("/scorecard").json_at("items.0.latest") == "null"
 
-    run_day(february(1), "1")
+    run_days(:february, [1])
     expect run_and_readiness() == (1, false)
-    run_day(february(3), "1")
+    run_days(:february, [3])
     expect run_and_readiness() == (1, false)
-    close_both_systems(february(2), 0)
+    close_both_systems(day_in(:february, 2), 0)
 
     expect run_and_readiness() == (2, true)
 
-    send(:old, february(4), [`{"account":"1"}`])
+    send(:old, day_in(:february, 4), tens([1]))
     expect run_and_readiness() == (2, true)
     expect manager().get("/scorecard").text_at("items.0.latest.verdict") == "open"
-    expect close(:new, february(4), 0).status() == 200
+    expect close(:new, day_in(:february, 4), 0).status() == 200
     expect run_and_readiness() == (0, false)
   })
 }
 
 test "a run shows how much of it is tolerated, and ends if that's withdrawn" with scenarios {
-  with_job(() => {
-    run_day(february(1), "1")
-    run_day(february(2), "1.01")
-    run_day(february(3), "1")
+  with_job(number_job, () => {
+    run_days(:february, [1, 3])
+    run_days(:february, [2], new_v: "10.01")
     expect run_and_readiness() == (1, false)
 
-    id = accept("amount", "amount", "0.01")
+    id = accept("v", "amount", "0.01")
     expect manager().get("/scorecard").json_at("items.0.run")
       == `{"clean_days":3,"first_day":"2027-02-01","last_day":"2027-02-03","matched":2,"tolerated":1,"reruns":0}`
 
-    expect analyst().delete("{tolerances}/{id}").status() == 200
+    expect withdraw(id).status() == 200
     expect run_and_readiness() == (1, false)
   })
 }
 
 test "days are listed newest first, and jobs by name, a page at a time" with scenarios {
-  with_job(() => {
-    for date in 1..=3 { run_day(february(date), "1") }
+  with_job(number_job, () => {
+    run_days(:february, [1, 2, 3])
     first = manager().get("/jobs/interest/days?limit=2")
     expect first.text_at("items.0.day") == "2027-02-03" and first.int_at("items.size") == 2
     second = manager().get("/jobs/interest/days?limit=2&from={first.text_at("next")}")
     expect second.text_at("items.0.day") == "2027-02-01" and second.json_at("next") == "null"
 
-    expect analyst().put("/jobs/int", interest_job).status() == 201
+    expect define(interest_job, job: "int").status() == 201
     card = manager().get("/scorecard?limit=1")
     expect card.text_at("items.0.job") == "int" and card.int_at("items.0.run.clean_days") == 0
     expect manager().get("/scorecard?from={card.text_at("next")}").text_at("items.0.job")
@@ -738,8 +740,8 @@ fn send_half_and_then_all(day: Str) {
 }
 
 test "a system that sent half a day and then all of it can rerun it" with scenarios {
-  with_rerun_job(() => {
-    day = january(4)
+  with_job(number_job, () => {
+    day = day_in(:january, 4)
     send_half_and_then_all(day)
     ordered = order(day, :new)
     expect ordered.status() == 201 and ordered.int_at("attempt") == 2
@@ -766,8 +768,8 @@ test "a system that sent half a day and then all of it can rerun it" with scenar
 }
 
 test "nothing from another attempt gets into the current one" with scenarios {
-  with_rerun_job(() => {
-    day = january(4)
+  with_job(number_job, () => {
+    day = day_in(:january, 4)
     send_half_and_then_all(day)
     expect rerun(day, :new) == 2
     report = manager().get(day).body
@@ -783,16 +785,16 @@ test "nothing from another attempt gets into the current one" with scenarios {
     expect again.status() == 409 and again.contains("nothing_to_rerun")
     expect manager().get(day).body == report
 
-    expect_wrong_attempt(post(:new, january(5), tens([1]), attempt: 2), current: 1)
+    expect_wrong_attempt(post(:new, day_in(:january, 5), tens([1]), attempt: 2), current: 1)
     expect manager().get("/jobs/interest/days").int_at("items.size") == 1
   })
 }
 
 test "both systems can rerun a day, which stays listed while it's empty" with scenarios {
-  with_rerun_job(() => {
-    day = january(4)
+  with_job(number_job, () => {
+    day = day_in(:january, 4)
     send_and_close(:old, day, tens([1, 1, 2]))
-    send_and_close(:new, day, [with_value(1, "10"), with_value(2, "11")])
+    send_and_close(:new, day, [record_of(1, "10"), record_of(2, "11")])
     expect rerun(day, :new) == 2
     expect manager().get("{day}/groups").int_at("total") == 0
     expect counts(day, :old) == [3, 0, 0, 2, 1] and verdict(day) == "unclean"
@@ -804,7 +806,7 @@ test "both systems can rerun a day, which stays listed while it's empty" with sc
     }
 
     send_and_close(:old, day, tens([1, 2]), attempt: 2)
-    send_and_close(:new, day, [with_value(1, "10"), with_value(2, "10.01")], attempt: 2)
+    send_and_close(:new, day, [record_of(1, "10"), record_of(2, "10.01")], attempt: 2)
     groups = manager().get("{day}/groups")
     expect groups.int_at("total") == 1 and groups.int_at("groups.0.pairs") == 1
     pairs = analyst().get("{day}/pairs?group={groups.text_at("groups.0.id")}")
@@ -824,8 +826,8 @@ test "both systems can rerun a day, which stays listed while it's empty" with sc
 }
 
 test "a wrong closing count is set aside with its records" with scenarios {
-  with_rerun_job(() => {
-    day = january(4)
+  with_job(number_job, () => {
+    day = day_in(:january, 4)
     send_and_close(:new, day, tens([1, 2]))
     send(:old, day, tens([1, 2]))
     expect close(:old, day, 3).status() == 200
@@ -839,40 +841,33 @@ test "a wrong closing count is set aside with its records" with scenarios {
   })
 }
 
-// Both systems send one record on 4, 5 and 6 January, and on the 6th this one's is wrong.
-fn spoil_the_sixth(system: System) {
-  for date in 4..=6 {
-    send_and_close(system.other(), january(date), tens([1]))
-    v = if date == 6 { "11" } else { "10" }
-    send_and_close(system, january(date), [with_value(1, v)])
-  }
-}
-
 test "a day that the new system reran keeps the run, and adds nothing to it" with scenarios {
-  with_rerun_job(() => {
-    spoil_the_sixth(:new)
-    expect rerun(january(6), :new) == 2 and verdict(january(6)) == "open"
+  with_job(number_job, () => {
+    run_days(:january, [4, 5])
+    run_days(:january, [6], new_v: "11")
+    expect rerun(day_in(:january, 6), :new) == 2 and verdict(day_in(:january, 6)) == "open"
     expect run_and_readiness() == (0, false) and reruns_in_run() == 0
 
-    send_and_close(:new, january(6), tens([1]), attempt: 2)
-    expect verdict(january(6)) == "clean" and run_and_readiness() == (2, true)
+    send_and_close(:new, day_in(:january, 6), tens([1]), attempt: 2)
+    expect verdict(day_in(:january, 6)) == "clean" and run_and_readiness() == (2, true)
     expect shown_run()
       == `{"clean_days":2,"first_day":"2027-01-04","last_day":"2027-01-05","matched":2,"tolerated":0,"reruns":1}`
   })
 }
 
 test "a day that only the old system reran counts in full" with scenarios {
-  with_rerun_job(() => {
-    spoil_the_sixth(:old)
-    expect rerun(january(6), :old) == 2
+  with_job(number_job, () => {
+    run_days(:january, [4, 5])
+    run_days(:january, [6], old_v: "11")
+    expect rerun(day_in(:january, 6), :old) == 2
     expect run_and_readiness() == (0, false) and reruns_in_run() == 0
-    send_and_close(:old, january(6), tens([1]), attempt: 2)
+    send_and_close(:old, day_in(:january, 6), tens([1]), attempt: 2)
     expect shown_run()
       == `{"clean_days":3,"first_day":"2027-01-04","last_day":"2027-01-06","matched":3,"tolerated":0,"reruns":1}`
 
-    expect rerun(january(5), :new) == 2
+    expect rerun(day_in(:january, 5), :new) == 2
     expect run_and_readiness() == (1, false) and reruns_in_run() == 1
-    send_and_close(:new, january(5), tens([1]), attempt: 2)
+    send_and_close(:new, day_in(:january, 5), tens([1]), attempt: 2)
     expect run_and_readiness() == (2, true)
     expect shown_run()
       == `{"clean_days":2,"first_day":"2027-01-04","last_day":"2027-01-06","matched":2,"tolerated":0,"reruns":2}`
@@ -880,8 +875,8 @@ test "a day that only the old system reran counts in full" with scenarios {
 }
 
 test "an order needs one system, a reason and a day that's been reported" with scenarios {
-  with_rerun_job(() => {
-    expect close(:new, january(4), 0).status() == 200
+  with_job(number_job, () => {
+    expect close(:new, day_in(:january, 4), 0).status() == 200
     bad_orders: List<Text> = [
       `{"system":"both","reason":"r"}`,
       `{"system":"replacement","reason":"r"}`,
@@ -891,15 +886,15 @@ test "an order needs one system, a reason and a day that's been reported" with s
     ]
 
     for bad in bad_orders {
-      expect analyst().post("{january(4)}/reruns", bad).status() == 400
+      expect analyst().post("{day_in(:january, 4)}/reruns", bad).status() == 400
     }
 
-    for day in [january(5), "/jobs/other/days/2027-01-04"] {
+    for day in [day_in(:january, 5), day_in(:january, 4, job: "other")] {
       expect order(day, :new).status() == 404
     }
 
-    expect order(january(4), :old).status() == 409
-    expect rerun(january(4), :new) == 2
+    expect order(day_in(:january, 4), :old).status() == 409
+    expect rerun(day_in(:january, 4), :new) == 2
   })
 }
 
@@ -914,9 +909,9 @@ test "a day's reruns are listed as they were ordered, a page at a time" with sce
       replies.push(order(first_day, :old).body)
     }
 
-    run_day(february(2), "1")
-    expect rerun(february(2), :old) == 2
-    expect analyst().delete("{tolerances}/{id}").status() == 200
+    send_mismatches(day_in(:february, 2))
+    expect rerun(day_in(:february, 2), :old) == 2
+    expect withdraw(id).status() == 200
     kill()
     start([])
 
@@ -925,7 +920,7 @@ test "a day's reruns are listed as they were ordered, a page at a time" with sce
     expect first.json_at("items") == "[{replies[..10].join(",")}]"
     expect first.int_at("items.0.before.tolerated") == 2
     expect last.json_at("items") == "[{replies[10..].join(",")}]" and last.json_at("next") == "null"
-    expect manager().get("{february(3)}/reruns").status() == 404
+    expect manager().get("{day_in(:february, 3)}/reruns").status() == 404
     expect manager().get("/jobs/other/days/2027-02-01/reruns").status() == 404
   })
 }
@@ -936,7 +931,7 @@ test "a rerun day's pairs are paged past those that are set aside, and aren't in
     send_mismatches(first_day)
     group = analyst().get("{first_day}/groups").text_at("groups.0.id")
     expect rerun(first_day, :new) == 2
-    resent: List<Text> = [with_amount(2, 9), with_amount(4, 4), with_amount(6, 1)]
+    resent: List<Text> = [payment(2, 9), payment(4, 4), payment(6, 1)]
     send(:new, first_day, resent, attempt: 2)
 
     in_group = analyst().get("{first_day}/pairs?group={group}")
@@ -952,7 +947,7 @@ test "a rerun day's pairs are paged past those that are set aside, and aren't in
 
 test "a day that was saved before reruns can be rerun" with scenarios {
   with_data(data_before_reruns, () => {
-    day = january(4)
+    day = day_in(:january, 4)
     for system in System.all {
       expect attempt_and_set_aside(day, system) == (1, 0) and counts(day, system) == [3, 0, 0, 3, 0]
     }
@@ -963,21 +958,21 @@ test "a day that was saved before reruns can be rerun" with scenarios {
     expect alone.json_at("items.0.old") == `{"count":1,"records":[{"id":"2","v":"10"}]}`
     expect alone.json_at("items.0.new") == `{"count":0,"records":[]}`
 
-    expect rerun(january(5), :new) == 2
-    send_and_close(:new, january(5), [with_value(2, "11")] + tens([1, 3]), attempt: 2)
-    expect manager().get("{january(5)}/groups").int_at("groups.0.pairs") == 1
+    expect rerun(day_in(:january, 5), :new) == 2
+    send_and_close(:new, day_in(:january, 5), [record_of(2, "11")] + tens([1, 3]), attempt: 2)
+    expect manager().get("{day_in(:january, 5)}/groups").int_at("groups.0.pairs") == 1
   })
 }
 
 test "a job shows its days off in the order sent, and each definition replaces them"
     with scenarios {
-  without = each(usual_job, with_days_off(usual_job, "[]"), with_days_off(usual_job, "null"))
-  with_job_off(weekends, () => {
-    expect put_days_off(holidays).body == with_days_off(usual_job, holidays)
+  without = each(text_job, job_off("[]"), job_off("null"))
+  with_job(job_off(weekends), () => {
+    expect define(job_off(holidays)).body == job_off(holidays)
     kill()
     start([])
-    expect shown_job() == with_days_off(usual_job, holidays)
-    expect analyst().put("/jobs/interest", without).body == usual_job and shown_job() == usual_job
+    expect shown_job() == job_off(holidays)
+    expect define(without).body == text_job and shown_job() == text_job
   })
 }
 
@@ -988,7 +983,7 @@ fn different_dates(count: Int) -> Text {
 
 test "days off are up to 1,000 different weekdays and dates, and leave a weekday to work on"
     with scenarios {
-  with_job_off(weekends, () => {
+  with_job(job_off(weekends), () => {
     six_weekdays = `["monday","tuesday","wednesday","thursday","friday","saturday"]`
     bad_lists: List<Text> = [
       `["Saturday"]`,
@@ -1007,11 +1002,11 @@ test "days off are up to 1,000 different weekdays and dates, and leave a weekday
     ]
 
     for bad in bad_lists {
-      expect put_days_off(bad).status() == 400 and shown_job() == with_days_off(usual_job, weekends)
+      expect define(job_off(bad)).status() == 400 and shown_job() == job_off(weekends)
     }
 
     for good in [different_dates(1_000), six_weekdays.replace("]", `,"0000-01-01","9999-12-31"]`)] {
-      expect put_days_off(good).status() == 200 and shown_job() == with_days_off(usual_job, good)
+      expect define(job_off(good)).status() == 200 and shown_job() == job_off(good)
     }
   })
 }
@@ -1020,47 +1015,47 @@ const wednesday_to_friday = `{"clean_days":3,"first_day":"2026-12-16","last_day"
 const thursday_to_monday = `{"clean_days":3,"first_day":"2026-12-17","last_day":"2026-12-21","matched":3,"tolerated":0,"reruns":0}`
 
 test "the run follows a job's days off at once, for earlier days too" with scenarios {
-  with_server(() => {
-    expect analyst().put("/jobs/interest", usual_job).status() == 201
-    clean_on([17, 18, 21])
+  with_job(text_job, () => {
+    run_days(:december, [17, 18, 21])
     expect run_and_readiness() == (1, false)
 
-    expect put_days_off(weekends).status() == 200
+    expect define(job_off(weekends)).status() == 200
     expect run_and_readiness() == (3, true) and shown_run() == thursday_to_monday
     kill()
     start([])
     expect run_and_readiness() == (3, true) and shown_run() == thursday_to_monday
 
-    expect analyst().put("/jobs/interest", usual_job).status() == 200
-    expect run_and_readiness() == (1, false) and shown_job() == usual_job
+    expect define(text_job).status() == 200
+    expect run_and_readiness() == (1, false) and shown_job() == text_job
   })
 }
 
 test "a holiday breaks the run until it's listed" with scenarios {
-  with_job_off(weekends, () => {
-    clean_on([23, 24, 28])
+  with_job(job_off(weekends), () => {
+    run_days(:december, [23, 24, 28])
     expect run_and_readiness() == (1, false)
-    expect put_days_off(holidays).status() == 200 and run_and_readiness() == (3, true)
+    expect define(job_off(holidays)).status() == 200 and run_and_readiness() == (3, true)
     expect manager().get("/jobs/interest").json_at("days_off") == holidays
   })
 }
 
 test "an unreported Monday breaks the run of a job with weekends off" with scenarios {
-  with_job_off(weekends, () => {
-    clean_on([17, 18, 22])
+  with_job(job_off(weekends), () => {
+    run_days(:december, [17, 18, 22])
     expect run_and_readiness() == (1, false)
   })
 }
 
 test "a day off that's reported is listed and may be the latest, and adds nothing to the run"
     with scenarios {
-  with_job_off(weekends, () => {
-    clean_on([18, 19])
-    close_both_systems(december(20), 0)
+  with_job(job_off(weekends), () => {
+    run_days(:december, [18, 19])
+    close_both_systems(day_in(:december, 20), 0)
 
-    expect manager().get("/scorecard").json_at("items.0.latest") == manager().get(december(20)).body
+    expect manager().get("/scorecard").json_at("items.0.latest")
+      == manager().get(day_in(:december, 20)).body
 
-    clean_on([21])
+    run_days(:december, [21])
     expect run_and_readiness() == (2, false)
     expect shown_run()
       == `{"clean_days":2,"first_day":"2026-12-18","last_day":"2026-12-21","matched":2,"tolerated":0,"reruns":0}`
@@ -1072,43 +1067,43 @@ test "a day off that's reported is listed and may be the latest, and adds nothin
 
 test "a weekly job's Mondays are in a row, unless one is missed" with scenarios {
   (dates, expected) = each(([7, 14, 21], (3, true)), ([7, 21, 28], (2, false)))
-  with_job_off(`["tuesday","wednesday","thursday","friday","saturday","sunday"]`, () => {
-    clean_on(dates)
+  with_job(job_off(`["tuesday","wednesday","thursday","friday","saturday","sunday"]`), () => {
+    run_days(:december, dates)
     expect run_and_readiness() == expected
   })
 }
 
 test "after a weekend off, Monday may be open but the Friday before it may not" with scenarios {
   (dates, open, expected) = each(([16, 17, 18], 21, (3, true)), ([16, 17, 21], 18, (1, false)))
-  with_job_off(weekends, () => {
-    clean_on(dates)
-    send_and_close(:old, december(open), tens([1]))
+  with_job(job_off(weekends), () => {
+    run_days(:december, dates)
+    send_and_close(:old, day_in(:december, open), tens([1]))
     expect run_and_readiness() == expected
   })
 }
 
 test "one system may report the newest day off alone, but the two may not disagree on it"
     with scenarios {
-  with_job_off(weekends, () => {
-    clean_on([16, 17, 18])
-    send_and_close(:old, december(19), tens([1]))
-    expect verdict(december(19)) == "open" and run_and_readiness() == (3, true)
+  with_job(job_off(weekends), () => {
+    run_days(:december, [16, 17, 18])
+    send_and_close(:old, day_in(:december, 19), tens([1]))
+    expect verdict(day_in(:december, 19)) == "open" and run_and_readiness() == (3, true)
 
-    send_and_close(:new, december(19), [with_value(1, "11")])
-    expect verdict(december(19)) == "unclean" and run_and_readiness() == (0, false)
+    send_and_close(:new, day_in(:december, 19), [record_of(1, "11")])
+    expect verdict(day_in(:december, 19)) == "unclean" and run_and_readiness() == (0, false)
     _ = accept("v", "text")
     expect shown_run() == wednesday_to_friday
   })
 }
 
 test "listing a day as off doesn't hide that the new system didn't run" with scenarios {
-  with_job_off("[]", () => {
-    clean_on([14, 15, 17])
-    send_and_close(:old, december(16), tens([1]))
-    expect put_days_off(`["2026-12-16"]`).status() == 200 and run_and_readiness() == (1, false)
+  with_job(job_off("[]"), () => {
+    run_days(:december, [14, 15, 17])
+    send_and_close(:old, day_in(:december, 16), tens([1]))
+    expect define(job_off(`["2026-12-16"]`)).status() == 200 and run_and_readiness() == (1, false)
     expect manager().get("/scorecard").text_at("items.0.run.first_day") == "2026-12-17"
 
-    send_and_close(:new, december(16), tens([1]))
+    send_and_close(:new, day_in(:december, 16), tens([1]))
     expect run_and_readiness() == (3, true)
     expect manager().get("/scorecard").int_at("items.0.run.matched") == 3
   })
@@ -1116,24 +1111,24 @@ test "listing a day as off doesn't hide that the new system didn't run" with sce
 
 test "a day off that's left open breaks the run only if it has records" with scenarios {
   has_records = each(true, false)
-  with_job_off(weekends, () => {
-    clean_on([16, 17, 18])
+  with_job(job_off(weekends), () => {
+    run_days(:december, [16, 17, 18])
     if has_records {
-      send(:new, december(19), tens([1]))
+      send(:new, day_in(:december, 19), tens([1]))
     } else {
-      expect close(:old, december(19), 0).status() == 200
+      expect close(:old, day_in(:december, 19), 0).status() == 200
     }
 
-    clean_on([21])
+    run_days(:december, [21])
     expect run_and_readiness() == if has_records { (1, false) } else { (4, true) }
   })
 }
 
 test "a rerun of a day off breaks the run until that system has closed it" with scenarios {
   system = each(System.all)
-  with_job_off(weekends, () => {
-    clean_on([16, 17, 18, 19])
-    day = december(19)
+  with_job(job_off(weekends), () => {
+    run_days(:december, [16, 17, 18, 19])
+    day = day_in(:december, 19)
     expect run_and_readiness() == (3, true)
     expect rerun(day, system) == 2 and run_and_readiness() == (0, false)
     expect post(system, day, tens([1]), attempt: 2).status() == 200
@@ -1144,41 +1139,41 @@ test "a rerun of a day off breaks the run until that system has closed it" with 
 
 test "a day off whose records have no partners breaks the run until they're set aside"
     with scenarios {
-  with_job_off(weekends, () => {
-    clean_on([16, 17, 18])
-    send_and_close(:old, december(19), tens([1]))
+  with_job(job_off(weekends), () => {
+    run_days(:december, [16, 17, 18])
+    send_and_close(:old, day_in(:december, 19), tens([1]))
     expect run_and_readiness() == (3, true)
-    expect close(:old, december(20), 0).status() == 200
+    expect close(:old, day_in(:december, 20), 0).status() == 200
     expect run_and_readiness() == (0, false)
-    expect rerun(december(19), :old) == 2 and run_and_readiness() == (0, false)
-    expect close(:old, december(19), 0, attempt: 2).status() == 200
+    expect rerun(day_in(:december, 19), :old) == 2 and run_and_readiness() == (0, false)
+    expect close(:old, day_in(:december, 19), 0, attempt: 2).status() == 200
     expect shown_run() == wednesday_to_friday
   })
 }
 
 test "a rerun day off that has records needs both systems, even if it's the newest" with scenarios {
-  with_job_off(weekends, () => {
-    clean_on([16, 17, 18])
-    send(:old, december(19), tens([1]))
-    expect rerun(december(19), :old) == 2
-    send_and_close(:old, december(19), tens([1]), attempt: 2)
-    expect verdict(december(19)) == "open" and run_and_readiness() == (0, false)
-    send_and_close(:new, december(19), tens([1]))
+  with_job(job_off(weekends), () => {
+    run_days(:december, [16, 17, 18])
+    send(:old, day_in(:december, 19), tens([1]))
+    expect rerun(day_in(:december, 19), :old) == 2
+    send_and_close(:old, day_in(:december, 19), tens([1]), attempt: 2)
+    expect verdict(day_in(:december, 19)) == "open" and run_and_readiness() == (0, false)
+    send_and_close(:new, day_in(:december, 19), tens([1]))
     expect shown_run() == wednesday_to_friday
   })
 }
 
 test "a system that spoiled a day off alone can mend it alone" with scenarios {
   system = each(System.all)
-  with_job_off(weekends, () => {
-    clean_on([16, 17, 18])
-    day = december(19)
+  with_job(job_off(weekends), () => {
+    run_days(:december, [16, 17, 18])
+    day = day_in(:december, 19)
     for _ in 0..2 { send(system, day, tens([1])) }
     expect run_and_readiness() == (0, false)
     expect rerun(day, system) == 2 and run_and_readiness() == (0, false)
     expect close(system, day, 0, attempt: 2).status() == 200 and run_and_readiness() == (3, true)
 
-    clean_on([21])
+    run_days(:december, [21])
     expect run_and_readiness() == (4, true)
     kill()
     start([])
@@ -1188,9 +1183,9 @@ test "a system that spoiled a day off alone can mend it alone" with scenarios {
 
 test "an unclean day off breaks the run until it's mended, however many reruns are ordered"
     with scenarios {
-  with_job_off(weekends, () => {
-    clean_on([17, 18, 21])
-    day = december(19)
+  with_job(job_off(weekends), () => {
+    run_days(:december, [17, 18, 21])
+    day = day_in(:december, 19)
     send_and_close(:old, day, tens([1]))
     send_and_close(:new, day, tens([2]))
     expect run_and_readiness() == (1, false)
@@ -1208,22 +1203,22 @@ test "an unclean day off breaks the run until it's mended, however many reruns a
   })
 }
 
-// The release before days off wrote these files, for `usual_job`. It was clean on 17, 18 and 21
+// The release before days off wrote these files, for `text_job`. It was clean on 17, 18 and 21
 // December.
 const data_before_days_off = embed "../test/data_before_days_off/"
 
 test "a job that was saved before days off can be given them, but not with another key"
     with scenarios {
   with_data(data_before_days_off, () => {
-    expect shown_job() == usual_job
+    expect shown_job() == text_job
     expect shown_run()
       == `{"clean_days":1,"first_day":"2026-12-21","last_day":"2026-12-21","matched":1,"tolerated":0,"reruns":0}`
-    expect put_days_off(weekends).status() == 200 and shown_run() == thursday_to_monday
+    expect define(job_off(weekends)).status() == 200 and shown_run() == thursday_to_monday
 
-    rekeyed = usual_job.replace(`"id"`, `"v"`)
-    for refused in [rekeyed, with_days_off(rekeyed, holidays)] {
-      expect analyst().put("/jobs/interest", refused).status() == 409
-      expect shown_job() == with_days_off(usual_job, weekends) and shown_run() == thursday_to_monday
+    rekeyed = text_job.replace(`"id"`, `"v"`)
+    for refused in [rekeyed, job_off(holidays, rekeyed)] {
+      expect define(refused).status() == 409
+      expect shown_job() == job_off(weekends) and shown_run() == thursday_to_monday
     }
   })
 }
@@ -1243,11 +1238,11 @@ fn restart_with(old_names: [Str], new_names: [Str], analysts: [Str] = ["ann"]) {
 fn post_under(key: Str, name: Str, id: Int) -> Reply {
   client(name)
     .with_header("idempotency-key", key)
-    .post("{december(16)}/records", batch_of(tens([id])))
+    .post("{day_in(:december, 16)}/records", batch_of(tens([id])))
 }
 
 test "a standby sender's retry is counted once" with scenarios {
-  with_job_off("[]", () => {
+  with_job(job_off("[]"), () => {
     restart_with(["main", "standby"], ["replacement"])
     for name in ["main", "standby"] { expect post_under("b1", name, 1).body == `{"received":1}` }
     restart_with(["main", "standby"], ["replacement"])
@@ -1257,10 +1252,10 @@ test "a standby sender's retry is counted once" with scenarios {
 
     expect post_under("b1", "replacement", 1).body == `{"received":1}`
     for name in ["standby", "replacement"] {
-      expect client(name).post("{december(16)}/close", `{"count":1}`).status() == 200
+      expect client(name).post("{day_in(:december, 16)}/close", `{"count":1}`).status() == 200
     }
 
-    expect verdict(december(16)) == "clean"
+    expect verdict(day_in(:december, 16)) == "clean"
   })
 }
 
@@ -1283,7 +1278,7 @@ test "a key belongs to one system or one analyst, whatever names they have" (
   steps: KeyedSteps,
 ) with scenarios {
   set_time_limit(5m)
-  with_job_off("[]", () => {
+  with_job(job_off("[]"), () => {
     var seats = first_seats, used = Map<(Text, Int), (Int, Text)>()  // by owner and key
     for step in [KeyedStep.reseat(first_seats)] + steps {
       match step {
@@ -1323,18 +1318,18 @@ test "a key belongs to one system or one analyst, whatever names they have" (
 
     for (system, seat) in [(System.old, Seat.old_sender), (System.new, Seat.new_sender)] {
       batches = used.count((each, _) => each.0 == seat.name)
-      if batches > 0 { expect counts(december(16), system)[0] == batches }
+      if batches > 0 { expect counts(day_in(:december, 16), system)[0] == batches }
     }
   })
 }
 
 fn accept_under(key: Str, name: Str, id: Int) -> Reply {
-  body = json.object().put("field", "v").put("kind", "text").put("reason", "r".repeat(id))
-  client(name).with_header("idempotency-key", key).post(tolerances, body.finish())
+  body = tolerance_of("v", "text", reason: "r".repeat(id))
+  client(name).with_header("idempotency-key", key).post(tolerances, body)
 }
 
 // The release before a system's names shared its keys wrote these files on 2027-01-07, at 11:04,
-// for `usual_job`. Both systems and the analyst made the first writes that are below.
+// for `text_job`. Both systems and the analyst made the first writes that are below.
 const data_before_shared_keys = embed "../test/data_before_shared_keys/"
 
 test "a write from before a system's names shared its keys can still be retried" with scenarios {
@@ -1351,7 +1346,9 @@ test "a write from before a system's names shared its keys can still be retried"
 
     restart_with(["backup", "mainframe"], ["replacement"])
     expect post_under("b1", "backup", 1).body == `{"received":1}`
-    for system in System.all { expect counts(december(16), system) == [1, 1, 0, 0, 0] }
+    for system in System.all {
+      expect counts(day_in(:december, 16), system) == [1, 1, 0, 0, 0]
+    }
   })
 }
 
@@ -1361,7 +1358,7 @@ test "each route is for its own roles, and refuses everyone else" with scenarios
     id = accept("name", "text")
     routes: List<(Text, Text, Text, Text)> = [
       ("ann", "PUT", "/jobs/interest", interest_job),
-      ("ann", "POST", tolerances, `{"field":"name","kind":"text","reason":"r"}`),
+      ("ann", "POST", tolerances, tolerance_of("name", "text")),
       ("ann", "DELETE", "{tolerances}/{id}", ""),
       ("ann", "GET", "{first_day}/pairs?outcome=different", ""),
       ("ann max", "GET", "/scorecard", ""),
@@ -1423,11 +1420,11 @@ test "a system can't tell what the other sent, or whether it has closed" with sc
   system = each(System.all)
   with_job(() => {
     other = system.other()
-    alone = probe(system, february(1))
+    alone = probe(system, day_in(:february, 1))
     expect alone.map(reply => reply.0) == [400, 200, 200, 409, 200, 409, 409, 403, 403, 403, 403]
 
     for number in 0..8 {
-      day = february(2 + number)
+      day = day_in(:february, 2 + number)
       send(other, day, hidden_batch(number % 4))
       if number >= 4 { expect close(other, day, number - 4).status() == 200 }
       expect probe(system, day) == alone
@@ -1441,7 +1438,7 @@ test "a system can't tell that the other was rerun, even between its own request
     other = system.other()
     var seen = List<List<(Int, Text)>>()
     for number in 0..5 {
-      (day, is_rerun) = (february(1 + number), number > 0)
+      (day, is_rerun) = (day_in(:february, 1 + number), number > 0)
       var told = List<(Int, Text)>()
       for attempt in 1..=2 {
         if is_rerun {
@@ -1461,9 +1458,9 @@ test "a system can't tell that the other was rerun, even between its own request
 
 test "days off change neither a system's replies nor a day's report" with scenarios {
   system = each(System.all)
-  with_job_off(weekends, () => {
+  with_job(job_off(weekends), () => {
     var seen = List<(List<(Int, Text)>, List<Text>)>()
-    for day in [december(18), december(19)] {
+    for day in [day_in(:december, 18), day_in(:december, 19)] {
       record = `{"id":"1","account":"1"}`
       send_and_close(system.other(), day, [record])
       replies = [post(system, day, [record]), close(system, day, 1), close(system, day, 2)]
@@ -1472,7 +1469,7 @@ test "days off change neither a system's replies nor a day's report" with scenar
 
     expect seen[0] == seen[1]
     listed = manager().get("/jobs/interest/days").body
-    expect put_days_off(`["friday"]`).status() == 200
+    expect define(job_off(`["friday"]`)).status() == 200
     expect manager().get("/jobs/interest/days").body == listed
   })
 }
@@ -1499,32 +1496,24 @@ test "nothing that a manager reads depends on a record's keys, values or gaps" w
   with_server(() => {
     var seen = List<List<Text>>()
     for at, secret in [3, 8] {
-      (job, day) = ("/jobs/job{secret}", "/jobs/job{secret}/days/2027-02-01")
-      expect analyst().put(job, interest_job).status() == 201
-      for field in ["amount", "due"] {
-        kind = if field == "due" { "date" } else { "amount" }
-        body = json.object()
-          .put("field", field)
-          .put("kind", kind)
-          .put("within", "100")
-          .put("reason", "r")
-        expect analyst().post("{job}/tolerances", body.finish()).status() == 201
-      }
-
+      job = "job{secret}"
+      (day, rerun_day) = (day_in(:february, 1, job), day_in(:january, 31, job))
+      expect define(interest_job, job).status() == 201
+      _ = accept("amount", "amount", "100", job)
+      _ = accept("due", "date", "100", job)
       send_secrets(day, secret)
       expect tolerated_and_unaccepted(day) == (1, 1)
-      rerun_day = "{job}/days/2027-01-31"
       send_secrets(rerun_day, secret)
       expect rerun(rerun_day, :new) == 2
       paths = [
-        job,
-        "{job}/days",
+        "/jobs/{job}",
+        "/jobs/{job}/days",
         day,
         "{day}/groups",
         "{day}/groups?skip=1",
         "{day}/pairs?outcome=different",
       ]
-      card = manager().get("/scorecard").json_at("items.{at}").replace("job{secret}", "")
+      card = manager().get("/scorecard").json_at("items.{at}").replace(job, "")
       listed = manager().get("{rerun_day}/reruns")
       reruns = listed.body.replace(listed.text_at("items.0.ordered.at"), "")
       seen.push(paths.map(path => manager().get(path).body) + [card, reruns])
@@ -1575,7 +1564,7 @@ fn send_to_both(edit plain: Model, sent: Sent) {
   }
 
   attempt = plain.attempt(sent.day, sent.system)
-  reply = post(sent.system, february(sent.day), [record.finish()], attempt)
+  reply = post(sent.system, day_in(:february, sent.day), [record.finish()], attempt)
   plain.sent.push(sent)
   expect reply.status() == 200
     and reply.int_at("received") == plain.records(sent.day, sent.system).size
@@ -1583,13 +1572,13 @@ fn send_to_both(edit plain: Model, sent: Sent) {
 
 fn close_in_both(edit plain: Model, day: Int, system: System, count: Int) {
   stands = plain.closings.get_or_insert((day, system), count) == count
-  reply = close(system, february(day), count, attempt: plain.attempt(day, system))
+  reply = close(system, day_in(:february, day), count, attempt: plain.attempt(day, system))
   expect reply.status() == if stands { 200 } else { 409 }
 }
 
 fn order_in_both(edit plain: Model, day: DayOfMonth, system: System) {
   earlier_run = run_and_readiness().0
-  expect order(february(day), system).status() == plain.order(day, system)
+  expect order(day_in(:february, day), system).status() == plain.order(day, system)
   expect run_and_readiness().0 <= earlier_run
 }
 
@@ -1601,8 +1590,7 @@ fn define_in_both(edit plain: Model, days: [Off]) {
     if off is :by_date { listed.push("2027-02-0{at + 1}") }
   }
 
-  expect analyst().put("/jobs/interest", with_days_off(interest_job, json.encode(listed))).status()
-    == 200
+  expect define(job_off(json.encode(listed), interest_job)).status() == 200
   plain.days_off = [1, 2, 3].filter(day => days[day - 1] is not :working)
 }
 
@@ -1634,9 +1622,7 @@ fn take_step(edit plain: Model, edit in_force: List<Text>, step: Step) {
       plain.shouting_allowed = true
     }
     :withdraw_all => {
-      while in_force.pop() is some(id) {
-        expect analyst().delete("{tolerances}/{id}").status() == 200
-      }
+      while in_force.pop() is some(id) { expect withdraw(id).status() == 200 }
 
       plain = Model { ..plain, cents_allowed: 0, shouting_allowed: false }
     }
@@ -1648,7 +1634,7 @@ fn take_step(edit plain: Model, edit in_force: List<Text>, step: Step) {
 }
 
 fn expect_same_day(plain: Model, day: Int) {
-  report = manager().get(february(day))
+  report = manager().get(day_in(:february, day))
   expect report.text_at("verdict") == plain.verdict(day)
   for system in System.all {
     expect report.int_at("{system}.received") == plain.records(day, system).size
@@ -1659,7 +1645,7 @@ fn expect_same_day(plain: Model, day: Int) {
     }
   }
 
-  listed = manager().get("{february(day)}/groups")
+  listed = manager().get("{day_in(:february, day)}/groups")
   for fate in ["tolerated", "unaccepted"] {
     var grouped = 0
     for at in 0..listed.int_at("total") { grouped += listed.int_at("groups.{at}.{fate}") }
@@ -1680,7 +1666,7 @@ test "the server agrees with a plain model after every step" (steps: Steps) with
       (clean_days, reruns) = plain.run()
       expect run_and_readiness() == (clean_days, clean_days >= 2) and reruns_in_run() == reruns
       if [3, 2, 1].first_where(day => plain.has_day(day)) is some(latest) {
-        expect manager().get("/scorecard").contains(manager().get(february(latest)).body)
+        expect manager().get("/scorecard").contains(manager().get(day_in(:february, latest)).body)
       }
     }
   })
@@ -1728,7 +1714,7 @@ type Turns = List<Turn> where it.size <= 10
 test "a day reads just as one to which only the current attempts were sent" (turns: Turns)
     with scenarios {
   set_time_limit(5m)
-  with_rerun_job(() => {
+  with_job(number_job, () => {
     _ = accept("v", "amount", "1")
     var attempts = [1, 1], current = List.filled(2, List<Text>())
     close_both_systems(first_day, 2)
@@ -1742,14 +1728,14 @@ test "a day reads just as one to which only the current attempts were sent" (tur
       }
 
       // A 4 is unreadable, so that there's more than one group.
-      batch = turn.records.map(((id, v)) => with_value(id, if v == 4 { "?" } else { "{v}" }))
+      batch = turn.records.map(((id, v)) => record_of(id, if v == 4 { "?" } else { "{v}" }))
       if not batch.is_empty() {
         send(system, first_day, batch, attempt: attempts[Int(system)])
       }
 
       current[Int(system)].extend(batch)
 
-      twin = january(1 + at)
+      twin = day_in(:january, 1 + at)
       for each in System.all {
         if not current[Int(each)].is_empty() { send(each, twin, current[Int(each)]) }
         expect close(each, twin, 2).status() == 200
@@ -1788,15 +1774,11 @@ fn Partners.changed(self) -> Cells {
 fn respond(job: Str, found: Found, response: Response) -> Found? {
   if response is :ignore { return none }
   gap = if response is :accept_less { max(found.gap - 1, 0) } else { found.gap }
-  var body = json.object().put("field", found.field).put("kind", found.kind).put("reason", "r")
-  if found.gap > 0 {
-    body = body.put("within", if found.field == "due" { "{gap}" } else { "0.0{gap}" })
-  }
-
-  id = analyst().post("{job}/tolerances", body.finish()).text_at("id")
+  within = if found.field == "due" { "{gap}" } else { "0.0{gap}" }
+  id = accept(found.field, found.kind, if found.gap > 0 { within } else { none }, job)
   if response is not :accept_and_withdraw { return Found { ..found, gap } }
 
-  expect analyst().delete("{job}/tolerances/{id}").status() == 200
+  expect withdraw(id, job).status() == 200
   none
 }
 
@@ -1858,9 +1840,9 @@ test "two jobs compare and group as a plain model does, whatever the order and t
   rows.extend(strays)
   with_server(() => {
     var allowed = List.filled(2, List<Found>())
-    for number, job in ["/jobs/fee", "/jobs/fees"] {
-      expect analyst().put(job, two_part_job(writings[number])).status() == 201
-      day = "{job}/days/2027-02-01"
+    for number, job in ["fee", "fees"] {
+      expect define(two_part_job(writings[number]), job).status() == 201
+      day = day_in(:february, 1, job)
       (order, size) = if number == 0 { (rows, batch_size) } else { (rows.reversed(), 100) }
       for batch in order.chunks(size) {
         for system in [System.all[number], System.all[number].other()] {
@@ -1882,8 +1864,8 @@ test "two jobs compare and group as a plain model does, whatever the order and t
       }
     }
 
-    expect_same_comparison("/jobs/fee/days/2027-02-01", rows, allowed[0])
-    expect_same_comparison("/jobs/fees/days/2027-02-01", rows, allowed[1])
+    expect_same_comparison(day_in(:february, 1, job: "fee"), rows, allowed[0])
+    expect_same_comparison(day_in(:february, 1, job: "fees"), rows, allowed[1])
   })
 }
 
@@ -1927,7 +1909,7 @@ test "of two lists of days off that arrive together with batches, one stands who
     lists = [weekends, `["monday","2027-02-01"]`]
     replies = simulate(only: [], () => tasks.map_index(6, i => {
       if i < 4 { return post_batch(i) }
-      analyst().put("/jobs/interest", with_days_off(interest_job, lists[i - 4]))
+      define(job_off(lists[i - 4], interest_job))
     }))
 
     expect replies.all(reply => reply.status() == 200)
@@ -1984,39 +1966,37 @@ test "an order that arrives together with batches counts each of them once" with
 // Each write that can change a day's report.
 type Racer = old_batch | new_batch | old_close | new_close | acceptance | withdrawal
 
-fn race(racer: Racer, day: Str, tolerance: Str) -> Reply {
-  job = day.cut_text("/days").0
+fn race(racer: Racer, job: Str, tolerance_id: Str) -> Reply {
+  day = day_in(:february, 1, job)
   match racer {
     :old_batch => post(:old, day, [`{"account":"1"}`])
     :new_batch => post(:new, day, [`{"account":"2"}`])
     :old_close => close(:old, day, 5)
     :new_close => close(:new, day, 5)
-    :acceptance =>
-      analyst().post("{job}/tolerances", `{"field":"name","kind":"letter_case","reason":"r"}`)
-    :withdrawal => analyst().delete("{job}/tolerances/{tolerance}")
+    :acceptance => post_tolerance(tolerance_of("name", "letter_case"), job)
+    :withdrawal => withdraw(tolerance_id, job)
   }
 }
 
 // Defines a job whose first day has mismatches, and returns the id of its tolerance for a cent.
 fn set_up_mismatches(job: Str) -> Text {
-  expect analyst().put(job, interest_job).status() == 201
-  send_mismatches("{job}/days/2027-02-01")
-  body = `{"field":"amount","kind":"amount","within":"0.01","reason":"r"}`
-  analyst().post("{job}/tolerances", body).text_at("id")
+  expect define(interest_job, job).status() == 201
+  send_mismatches(day_in(:february, 1, job))
+  accept("amount", "amount", "0.01", job)
 }
 
 test "an order gets an exact report, whatever is written at the same time" with scenarios {
   set_time_limit(5m)
   racer = each(Racer.all)
   with_server(() => {
-    twin = "/jobs/twin/days/2027-02-01"
-    (id, twin_id) = (set_up_mismatches("/jobs/interest"), set_up_mismatches("/jobs/twin"))
+    twin = day_in(:february, 1, job: "twin")
+    (id, twin_id) = (set_up_mismatches("interest"), set_up_mismatches("twin"))
     without = manager().get(twin).body
-    expect race(racer, twin, twin_id).status() is 200 | 201
+    expect race(racer, "twin", twin_id).status() is 200 | 201
     with_it = manager().get(twin).body
 
     (ordered, raced) = simulate(only: [], () => {
-      tasks.all(() => order(first_day, :new), () => race(racer, first_day, id))
+      tasks.all(() => order(first_day, :new), () => race(racer, "interest", id))
     })
 
     expect ordered.status() == 201
@@ -2052,15 +2032,13 @@ test "whatever fails, an order takes effect wholly or not at all" with scenarios
   })
 }
 
-// The whole bank is one customer, so this uses the name to give each call a job of its own.
-fn set_up_job(name: Str) -> Customer {
-  job = "/jobs/{name}"
-  day = "{job}/days/2027-02-01"
-  _ = analyst().put(job, interest_job)
+// The whole bank is one customer, so each name that the search gives is a job of its own.
+fn set_up_job(job: Str) -> Customer {
+  day = day_in(:february, 1, job)
+  _ = define(interest_job, job)
   send_mismatches(day)
   _ = close(:old, day, 5)
-  _ = analyst()
-    .post("{job}/tolerances", `{"field":"amount","kind":"amount","within":"1","reason":"r"}`)
+  _ = accept("amount", "amount", "1", job)
   Customer { people: [analyst(), sender(:old), sender(:new), manager()] }
 }
 

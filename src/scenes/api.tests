@@ -28,75 +28,56 @@ pub const interest_job = `
     "due": {"type": "date", "old_format": "YYYYMMDD"}}}
   `
 
-// A job whose key is `id`, and whose other field is `v`.
-pub fn job_with(v: Str, id: Str = `{"type":"text"}`) -> Text {
-  "\{\"key\":[\"id\"],\"clean_days_needed\":1,\"fields\":\{\"id\":{id},\"v\":{v}}}"
-}
-
-pub const usual_job = `{"key":["id"],"fields":{},"clean_days_needed":3}`
+// These two are for the records that `record_of` makes.
+pub const number_job = `{"key":["id"],"clean_days_needed":2,"fields":{"v":{"type":"number"}}}`
+pub const text_job = `{"key":["id"],"fields":{},"clean_days_needed":3}`
 
 pub const weekends = `["saturday","sunday"]`
-
 pub const holidays = `["sunday","2026-12-25","saturday","2026-12-26","2027-12-24"]`
 
-pub fn with_days_off(definition: Str, days_off: Str) -> Text {
+pub fn job_off(days_off: Str, definition: Str = text_job) -> Text {
   "{definition.trim().trim_suffix("}")},\"days_off\":{days_off}}"
 }
 
-pub fn with_job(scene: fn()) {
+// Most scenes have one job, which has this name whatever its definition is.
+const usual_name = "interest"
+
+pub fn define(definition: Str, job: Str = usual_name) -> Reply {
+  analyst().put("/jobs/{job}", definition)
+}
+
+pub fn with_job(definition: Str = interest_job, scene: fn()) {
   with_server(() => {
-    expect analyst().put("/jobs/interest", interest_job).status() == 201
+    expect define(definition).status() == 201
     scene()
   })
 }
 
-pub fn with_field(v: Str, scene: fn()) {
-  with_server(() => {
-    expect analyst().put("/jobs/interest", job_with(v)).status() == 201
-    scene()
-  })
-}
-
-pub fn with_rerun_job(scene: fn()) {
-  with_server(() => {
-    definition = `{"key":["id"],"clean_days_needed":2,"fields":{"v":{"type":"number"}}}`
-    expect analyst().put("/jobs/interest", definition).status() == 201
-    scene()
-  })
-}
-
-pub fn with_job_off(days_off: Str, scene: fn()) {
-  with_server(() => {
-    expect put_days_off(days_off).status() == 201
-    scene()
-  })
-}
-
-pub fn put_days_off(days_off: Str) -> Reply {
-  analyst().put("/jobs/interest", with_days_off(usual_job, days_off))
-}
-
-pub fn shown_job() -> Text { manager().get("/jobs/interest").body }
+pub fn shown_job() -> Text { manager().get("/jobs/{usual_name}").body }
 
 // Days
 
-// A scene begins on 2027-03-01.
-pub const first_day = "/jobs/interest/days/2027-02-01"
+// A scene begins on 2027-03-01, so all of these have begun.
+pub table Month | prefix: Str {
+  december      | "2026-12"
+  january       | "2027-01"
+  february      | "2027-02"
+}
 
-// In December 2026, the 7th, 14th, 21st and 28th are Mondays.
-pub fn december(date: Int) -> Text { "/jobs/interest/days/2026-12-{date.zero_pad(2)}" }
+// The helpers below know a day by this path.
+pub fn day_in(month: Month, date: Int, job: Str = usual_name) -> Text {
+  "/jobs/{job}/days/{month.prefix}-{date.zero_pad(2)}"
+}
 
-pub fn january(date: Int) -> Text { "/jobs/interest/days/2027-01-{date.zero_pad(2)}" }
-
-pub fn february(date: Int) -> Text { "/jobs/interest/days/2027-02-{date.zero_pad(2)}" }
+pub const first_day = day_in(:february, 1)
 
 // What the systems send
 
-pub fn with_value(id: Int, v: Str) -> Text { json.object().put("id", "{id}").put("v", v).finish() }
+pub fn record_of(id: Int, v: Str) -> Text { json.object().put("id", "{id}").put("v", v).finish() }
 
-pub fn tens(ids: [Int]) -> List<Text> { ids.map(id => with_value(id, "10")) }
+pub fn tens(ids: [Int]) -> List<Text> { ids.map(id => record_of(id, "10")) }
 
-pub fn with_amount(account: Int, amount: Int) -> Text {
+pub fn payment(account: Int, amount: Int) -> Text {
   json.object().put("account", account).put("amount", amount).finish()
 }
 
@@ -140,16 +121,11 @@ pub fn send_and_close(system: System, day: Str, records: [Text], attempt: Int = 
   expect close(system, day, records.size, attempt).status() == 200
 }
 
-// Both systems send one record and close. The old one's amount is 1.00.
-pub fn run_day(day: Str, new_amount: Str) {
-  send(:old, day, [`{"account":"1","amount":"100"}`])
-  send(:new, day, [json.object().put("account", "1").put("amount", new_amount).finish()])
-  close_both_systems(day, 1)
-}
-
-pub fn clean_on(dates: [Int]) {
+// On each date, both systems send one record and close. It's a match unless one `v` is given.
+pub fn run_days(month: Month, dates: [Int], old_v: Str = "10", new_v: Str = "10") {
   for date in dates {
-    for system in System.all { send_and_close(system, december(date), tens([1])) }
+    send_and_close(:old, day_in(month, date), [record_of(1, old_v)])
+    send_and_close(:new, day_in(month, date), [record_of(1, new_v)])
   }
 }
 
@@ -178,13 +154,27 @@ pub fn expect_wrong_attempt(reply: Reply, current: Int) {
 
 // What analysts decide
 
-pub const tolerances = "/jobs/interest/tolerances"
+pub const tolerances = "/jobs/{usual_name}/tolerances"
 
-// Returns the new tolerance's id.
-pub fn accept(field: Str, kind: Str, within: Str? = none) -> Text {
-  var body = json.object().put("field", field).put("kind", kind).put("reason", "agreed")
+pub fn tolerance_of(field: Str, kind: Str, within: Str? = none, reason: Str = "agreed") -> Text {
+  var body = json.object().put("field", field).put("kind", kind).put("reason", reason)
   if within is some(gap) { body = body.put("within", gap) }
-  analyst().post(tolerances, body.finish()).text_at("id")
+  body.finish()
+}
+
+pub fn post_tolerance(body: Str, job: Str = usual_name) -> Reply {
+  analyst().post("/jobs/{job}/tolerances", body)
+}
+
+// Posts a tolerance that has to be taken, and returns its id.
+pub fn accept(field: Str, kind: Str, within: Str? = none, job: Str = usual_name) -> Text {
+  reply = post_tolerance(tolerance_of(field, kind, within), job)
+  expect reply.status() == 201
+  reply.text_at("id")
+}
+
+pub fn withdraw(id: Str, job: Str = usual_name) -> Reply {
+  analyst().delete("/jobs/{job}/tolerances/{id}")
 }
 
 pub fn order(day: Str, system: System) -> Reply {
