@@ -11,15 +11,15 @@ import ./field_model { Cells, Found, Key, Row, Writing }
 import ./model { Account, Cents, DayOfMonth, Model, Sent }
 import ./scenes/systems { System }
 import ./scenes/api {
-  accept, analyst, attempt_and_set_aside, batch_of, client, close, close_both_systems, counts,
+  accept, accept_under, analyst, attempt_and_set_aside, client, close, close_both_systems, counts,
   day_in, define, everything_about, expect_wrong_attempt, first_day, holidays, interest_job,
-  job_off, manager, number_job, order, payment, post, post_tolerance, record_of, rerun,
-  reruns_in_run, run_and_readiness, run_days, send, send_and_close, send_mismatches, sender,
-  shown_job, shown_run, tens, text_job, tolerance_of, tolerances, tolerated_and_unaccepted, verdict,
-  weekends, with_job, withdraw,
+  job_off, manager, number_job, order, payment, post, post_tolerance, post_under, record_of, rerun,
+  reruns_in_run, restart_with, run_and_readiness, run_days, send, send_and_close, send_mismatches,
+  sender, shown_job, shown_run, tens, text_job, thursday_to_monday, tolerance_of, tolerances,
+  tolerated_and_unaccepted, verdict, weekends, with_job, withdraw,
 }
 
-const token_settings: List<Text> = [
+pub const token_settings: List<Text> = [
   "OLD_TOKENS=mainframe:mainframe-secret-token",
   "NEW_TOKENS=replacement:replacement-secret-token",
   "ANALYST_TOKENS=ann:ann-secret-token",
@@ -448,80 +448,6 @@ test "a job with thousands of fields can be sent back as it's shown" with scenar
   })
 }
 
-// The release before first years and notations wrote these files, for the job below. On 2027-01-04
-// it had 000125{ and 550304 against 12.50 and 1955-03-04. On the 5th it had 001250 and 550304
-// against 12.50 and 2055-03-04.
-const earlier_data = embed "../test/earlier_data/"
-
-const loans_job = `
-  {"key": ["id"], "clean_days_needed": 1, "fields": {
-    "amount": {"type": "number", "old_places": 2},
-    "due": {"type": "date", "old_format": "YYMMDD"}}}
-  `
-
-fn with_data(saved: [(Str, [u8])], scene: fn()) {
-  paths = saved.map(((name, _)) => "data/{name}")
-  files = List.filled_by(paths.size, at => (paths[at][..], saved[at].1))
-  scenarios.run(main, settings: token_settings, files: files, scene)
-}
-
-test "a job that an earlier release saved keeps its days, groups and pairs" with scenarios {
-  with_data(earlier_data, () => {
-    expect verdict(day_in(:january, 5, job: "loans")) == "clean"
-      and run_and_readiness() == (1, true)
-
-    // The same records come out as they did then.
-    (saved, later) = (day_in(:january, 4, job: "loans"), day_in(:january, 6, job: "loans"))
-    send(:old, later, [`{"id":"1","amount":"000125{","due":"550304"}`])
-    send(:new, later, [`{"id":"1","amount":"12.50","due":"1955-03-04"}`])
-    for day in [saved, later] {
-      expect verdict(day) == "unclean"
-      group = analyst().get("{day}/groups").text_at("groups.0.id")
-      expect group == "2212483bc8d07c8222f39e1c9af1fc3e"
-      expect analyst().get("{day}/pairs?group={group}").json_at("items.0.differences")
-        == `[{"field":"amount","kind":"unreadable"},{"field":"due","kind":"date","gap":"36525"}]`
-    }
-  })
-}
-
-test "such a job can be defined again with its defaults spelled out, but not changed"
-    with scenarios {
-  with_data(earlier_data, () => {
-    spelled_out = loans_job
-      .replace(`"old_places"`, `"old_notation": "plain", "old_places"`)
-      .replace(`"old_format"`, `"old_first_year": 1969, "old_format"`)
-    for same in [loans_job, spelled_out, manager().get("/jobs/loans").body] {
-      expect define(same, job: "loans").status() == 200
-    }
-
-    for changed in [
-      spelled_out.replace("plain", "overpunch"),
-      spelled_out.replace("1969", "1920"),
-    ] {
-      expect define(changed, job: "loans").status() == 409
-    }
-
-    expect verdict(day_in(:january, 5, job: "loans")) == "clean"
-  })
-}
-
-// The release before reruns wrote these files, for a job whose key is `id` and whose `v` is a
-// number. On 2027-01-04, old sent 1, 1 and 2, and new sent 1, 2 and 2. On the 5th both sent 1, 2
-// and 3, and each `v` is 10, but for new's last two, which are 11 and 12. Every closing count is 3.
-const data_before_reruns = embed "../test/data_before_reruns/"
-
-test "differences that were saved before reruns are still grouped and judged" with scenarios {
-  with_data(data_before_reruns, () => {
-    _ = accept("v", "amount", "1")
-    expect tolerated_and_unaccepted(day_in(:january, 5)) == (1, 1)
-    expect manager().get("{day_in(:january, 5)}/groups").int_at("groups.0.pairs") == 2
-
-    send(:new, day_in(:january, 5), [record_of(3, "10")])
-    expect tolerated_and_unaccepted(day_in(:january, 5)) == (1, 0)
-    expect manager().get("{day_in(:january, 5)}/groups").int_at("groups.0.pairs") == 1
-  })
-}
-
 test "mismatches are grouped by their fields and kinds, with the largest group first"
     with scenarios {
   with_job(() => {
@@ -945,25 +871,6 @@ test "a rerun day's pairs are paged past those that are set aside, and aren't in
   })
 }
 
-test "a day that was saved before reruns can be rerun" with scenarios {
-  with_data(data_before_reruns, () => {
-    day = day_in(:january, 4)
-    for system in System.all {
-      expect attempt_and_set_aside(day, system) == (1, 0) and counts(day, system) == [3, 0, 0, 3, 0]
-    }
-
-    expect rerun(day, :new) == 2 and counts(day, :old) == [3, 0, 0, 2, 1]
-    alone = analyst().get("{day}/pairs?outcome=missing_partner")
-    expect alone.int_at("items.size") == 1 and alone.json_at("items.0.key") == `["2"]`
-    expect alone.json_at("items.0.old") == `{"count":1,"records":[{"id":"2","v":"10"}]}`
-    expect alone.json_at("items.0.new") == `{"count":0,"records":[]}`
-
-    expect rerun(day_in(:january, 5), :new) == 2
-    send_and_close(:new, day_in(:january, 5), [record_of(2, "11")] + tens([1, 3]), attempt: 2)
-    expect manager().get("{day_in(:january, 5)}/groups").int_at("groups.0.pairs") == 1
-  })
-}
-
 test "a job shows its days off in the order sent, and each definition replaces them"
     with scenarios {
   without = each(text_job, job_off("[]"), job_off("null"))
@@ -1012,7 +919,6 @@ test "days off are up to 1,000 different weekdays and dates, and leave a weekday
 }
 
 const wednesday_to_friday = `{"clean_days":3,"first_day":"2026-12-16","last_day":"2026-12-18","matched":3,"tolerated":0,"reruns":0}`
-const thursday_to_monday = `{"clean_days":3,"first_day":"2026-12-17","last_day":"2026-12-21","matched":3,"tolerated":0,"reruns":0}`
 
 test "the run follows a job's days off at once, for earlier days too" with scenarios {
   with_job(text_job, () => {
@@ -1203,44 +1109,6 @@ test "an unclean day off breaks the run until it's mended, however many reruns a
   })
 }
 
-// The release before days off wrote these files, for `text_job`. It was clean on 17, 18 and 21
-// December.
-const data_before_days_off = embed "../test/data_before_days_off/"
-
-test "a job that was saved before days off can be given them, but not with another key"
-    with scenarios {
-  with_data(data_before_days_off, () => {
-    expect shown_job() == text_job
-    expect shown_run()
-      == `{"clean_days":1,"first_day":"2026-12-21","last_day":"2026-12-21","matched":1,"tolerated":0,"reruns":0}`
-    expect define(job_off(weekends)).status() == 200 and shown_run() == thursday_to_monday
-
-    rekeyed = text_job.replace(`"id"`, `"v"`)
-    for refused in [rekeyed, job_off(holidays, rekeyed)] {
-      expect define(refused).status() == 409
-      expect shown_job() == job_off(weekends) and shown_run() == thursday_to_monday
-    }
-  })
-}
-
-// Restarts the server with these names, each with the token that `client` sends.
-fn restart_with(old_names: [Str], new_names: [Str], analysts: [Str] = ["ann"]) {
-  kill()
-  lists = [("OLD", old_names), ("NEW", new_names), ("ANALYST", analysts)].map(((role, names)) => {
-    pairs = names.map(name => "{name}:{name}-secret-token").join(",")
-    "{role}_TOKENS={if names.is_empty() { "\{}" } else { pairs }}"
-  })
-
-  start([lists[0], lists[1], lists[2]])
-}
-
-// Posts one record for 16 December.
-fn post_under(key: Str, name: Str, id: Int) -> Reply {
-  client(name)
-    .with_header("idempotency-key", key)
-    .post("{day_in(:december, 16)}/records", batch_of(tens([id])))
-}
-
 test "a standby sender's retry is counted once" with scenarios {
   with_job(job_off("[]"), () => {
     restart_with(["main", "standby"], ["replacement"])
@@ -1319,35 +1187,6 @@ test "a key belongs to one system or one analyst, whatever names they have" (
     for (system, seat) in [(System.old, Seat.old_sender), (System.new, Seat.new_sender)] {
       batches = used.count((each, _) => each.0 == seat.name)
       if batches > 0 { expect counts(day_in(:december, 16), system)[0] == batches }
-    }
-  })
-}
-
-fn accept_under(key: Str, name: Str, id: Int) -> Reply {
-  body = tolerance_of("v", "text", reason: "r".repeat(id))
-  client(name).with_header("idempotency-key", key).post(tolerances, body)
-}
-
-// The release before a system's names shared its keys wrote these files on 2027-01-07, at 11:04,
-// for `text_job`. Both systems and the analyst made the first writes that are below.
-const data_before_shared_keys = embed "../test/data_before_shared_keys/"
-
-test "a write from before a system's names shared its keys can still be retried" with scenarios {
-  paths = data_before_shared_keys.map(((name, _)) => "data/{name}")
-  files = List.filled_by(paths.size, at => (paths[at][..], data_before_shared_keys[at].1))
-  scenarios.run(main, autostart: false, settings: token_settings, files: files, () => {
-    move_clock(-24h * 52 - 12h)
-    start([])
-    for name in ["mainframe", "replacement"] {
-      expect post_under("b1", name, 1).body == `{"received":1}`
-    }
-
-    expect accept_under("b1", "ann", 1).text_at("id") == "066478ce559bd0f4859a2b04805c7b34"
-
-    restart_with(["backup", "mainframe"], ["replacement"])
-    expect post_under("b1", "backup", 1).body == `{"received":1}`
-    for system in System.all {
-      expect counts(day_in(:december, 16), system) == [1, 1, 0, 0, 0]
     }
   })
 }

@@ -1,7 +1,7 @@
 // What the scenes in this folder share. A scene runs the real server on a simulated network, disk
 // and clock, and calls it as its users do.
 import json
-import server/scenarios { Reply, TestClient, as_user }
+import server/scenarios { Reply, TestClient, as_user, kill, start }
 import ../main { with_server }
 import ./systems { System }
 
@@ -192,6 +192,32 @@ pub fn rerun(day: Str, system: System) -> Int {
   reply.int_at("attempt")
 }
 
+// Senders and their idempotency keys
+
+// Restarts the server with these names, each with the token that `client` sends.
+pub fn restart_with(old_names: [Str], new_names: [Str], analysts: [Str] = ["ann"]) {
+  kill()
+  lists = [("OLD", old_names), ("NEW", new_names), ("ANALYST", analysts)].map(((role, names)) => {
+    pairs = names.map(name => "{name}:{name}-secret-token").join(",")
+    "{role}_TOKENS={if names.is_empty() { "\{}" } else { pairs }}"
+  })
+
+  start([lists[0], lists[1], lists[2]])
+}
+
+// Posts one record for 16 December.
+pub fn post_under(key: Str, name: Str, id: Int) -> Reply {
+  client(name)
+    .with_header("idempotency-key", key)
+    .post("{day_in(:december, 16)}/records", batch_of(tens([id])))
+}
+
+// Posts a tolerance, whose body is another for each `id`.
+pub fn accept_under(key: Str, name: Str, id: Int) -> Reply {
+  body = tolerance_of("v", "text", reason: "r".repeat(id))
+  client(name).with_header("idempotency-key", key).post(tolerances, body)
+}
+
 // What is reported
 
 pub fn verdict(day: Str) -> Text { manager().get(day).text_at("verdict") }
@@ -236,5 +262,8 @@ pub fn run_and_readiness() -> (Int, Bool) {
 }
 
 pub fn shown_run() -> Text { manager().get("/scorecard").json_at("items.0.run") }
+
+// The run of a job with weekends off that was clean on 17, 18 and 21 December.
+pub const thursday_to_monday = `{"clean_days":3,"first_day":"2026-12-17","last_day":"2026-12-21","matched":3,"tolerated":0,"reruns":0}`
 
 pub fn reruns_in_run() -> Int { manager().get("/scorecard").int_at("items.0.run.reruns") }
