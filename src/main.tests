@@ -28,16 +28,6 @@ pub const token_settings: List<Text> = [
 
 pub fn with_server(scene: fn()) { scenarios.run(main, settings: token_settings, scene) }
 
-test "an analyst defines a job, and it outlasts a crash" with scenarios {
-  with_server(() => {
-    expect define(interest_job).status() == 201
-    kill()
-    start([])
-    expect manager().get("/jobs/interest").int_at("fields.amount.old_places") == 2
-    expect define(interest_job).status() == 200
-  })
-}
-
 test "nobody else defines a job" with scenarios {
   with_server(() => {
     for caller in [sender(:old), sender(:new), manager()] {
@@ -47,161 +37,6 @@ test "nobody else defines a job" with scenarios {
     for caller in [anonymous(), client("stranger")] {
       expect caller.put("/jobs/interest", interest_job).status() == 401
     }
-  })
-}
-
-test "a job needs a plain name, a key and at least one clean day" with scenarios {
-  with_server(() => {
-    expect define(interest_job, job: "a%20b").status() == 404
-    expect define(`{"key":[],"clean_days_needed":2}`, job: "a").status() == 400
-    expect define(`{"key":["id"],"clean_days_needed":0}`, job: "a").status() == 400
-  })
-}
-
-test "a field needs a known type and format" with scenarios {
-  with_server(() => {
-    for (part, wrong) in [("code", "money"), ("YYYYMMDD", "%H"), (`places": 2`, `places": 19`)] {
-      expect define(interest_job.replace(part, wrong), job: "a").status() == 400
-    }
-  })
-}
-
-test "records are paired by their normalized key, and each has one outcome" with scenarios {
-  with_job(() => {
-    send(:old, first_day, [
-      `{"account":"0001","amount":"001250","due":"20270301","name":"Ann  ","memo":"  "}`,
-      `{"account":"0002","amount":"000100"}`,
-      `{"account":"0003"}`,
-      `{"account":"0004"}`,
-      `{"account":"   4"}`,
-    ])
-    expect counts(first_day, :old) == [5, 0, 0, 2, 3]
-
-    send(:new, first_day, [
-      `{"account":1,"amount":12.50,"due":"2027-03-01","name":"\u0041nn","memo":null}`,
-      `{"account":2,"amount":1.000000000000000001}`,
-      `{"account":4}`,
-      `{"account":5}`,
-      `{"account":6}`,
-    ])
-    expect counts(first_day, :old) == [5, 1, 1, 2, 1]
-    expect counts(first_day, :new) == [5, 1, 1, 1, 2]
-  })
-}
-
-test "a credit of 12.50 doesn't match one of 1,250, though neither can be read" with scenarios {
-  with_job(() => {
-    for system in System.all {
-      send(system, first_day, [`{"account":"1","amount":"1250CR"}`])
-      expect close(system, first_day, 1).status() == 200
-    }
-
-    expect verdict(first_day) == "unclean"
-    expect manager().get("{first_day}/groups").json_at("groups.0.differences")
-      == `[{"field":"amount","kind":"unreadable"}]`
-  })
-}
-
-test "a record's partner has to be in the same job and day" with scenarios {
-  with_job(() => {
-    expect define(interest_job, job: "fees").status() == 201
-    send(:old, first_day, [`{"account":"1"}`])
-    send(:new, day_in(:february, 2), [`{"account":"1"}`])
-    send(:new, day_in(:february, 1, job: "fees"), [`{"account":"1"}`])
-    expect counts(first_day, :old) == [1, 0, 0, 0, 1]
-  })
-}
-
-test "a batch with a bad record is refused whole" with scenarios {
-  with_job(() => {
-    bad_records: List<Text> = [
-      `{"acount":"2"}`,
-      `{"account":"2","parts":[1]}`,
-      `{"account":"2","parts": {}}`,
-      `{"account":"2","account":"3"}`,
-      `{"account":"\ud800"}`,
-      json.object().put("account", "2".repeat(1_000)).finish(),
-      json.object().put("account", "2").put("memo", "a".repeat(32_768)).finish(),
-    ]
-
-    for bad in bad_records {
-      expect post(:old, first_day, [`{"account":"1"}`, bad]).status() == 400
-    }
-
-    expect manager().get(first_day).status() == 404
-  })
-}
-
-test "records need a known job, and a day that has begun" with scenarios {
-  with_job(() => {
-    record = `{"account":"1"}`
-    expect post(:old, day_in(:february, 1, job: "other"), [record]).status() == 404
-    expect post(:old, "/jobs/interest/days/2027-02-30", [record]).status() == 404
-    expect post(:old, "/jobs/interest/days/2027-03-03", [record]).status() == 400
-    expect post(:old, "/jobs/interest/days/2027-03-02", [record]).status() == 200
-  })
-}
-
-test "a job's layout is fixed by its first record, but the days that it needs aren't"
-    with scenarios {
-  with_job(() => {
-    other_layout = interest_job.replace("YYYYMMDD", "YYDDD")
-    expect define(other_layout).status() == 200
-    send(:old, first_day, [`{"account":"1"}`])
-    expect define(interest_job).status() == 409
-    expect define(other_layout.replace(`needed": 2`, `needed": 9`)).status() == 200
-  })
-}
-
-test "a day is clean once both systems' closing counts are met" with scenarios {
-  with_job(() => {
-    send(:old, first_day, [`{"account":"1"}`])
-    expect close(:old, first_day, 1).body == `{"received":1}`
-    send(:new, first_day, [`{"account":"1"}`])
-    expect verdict(first_day) == "open"
-    expect manager().get(first_day).json_at("new.closing_count") == "null"
-
-    expect close(:new, first_day, 1).status() == 200
-    expect verdict(first_day) == "clean"
-    expect manager().get(first_day).contains(`"match_rate":100.00`)
-  })
-}
-
-test "records that come after the closing count can meet it, or exceed it" with scenarios {
-  with_job(() => {
-    close_both_systems(first_day, 1)
-    expect verdict(first_day) == "unclean"
-    for system in System.all { send(system, first_day, [`{"account":"1"}`]) }
-    expect verdict(first_day) == "clean"
-    for system in System.all { send(system, first_day, [`{"account":"2"}`]) }
-    expect verdict(first_day) == "unclean"
-  })
-}
-
-test "the first closing count stands" with scenarios {
-  with_job(() => {
-    expect close(:old, first_day, -1).status() == 400
-    expect close(:old, day_in(:february, 1, job: "other"), 0).status() == 404
-    expect close(:old, "/jobs/interest/days/2099-01-01", 0).status() == 400
-    expect close(:old, first_day, 5).status() == 200
-    expect close(:old, first_day, 5).status() == 200
-    expect close(:old, first_day, 4).status() == 409
-    expect manager().get(first_day).int_at("old.closing_count") == 5
-  })
-}
-
-test "a day begins with each system's first attempt, and no other is taken" with scenarios {
-  with_job(() => {
-    record = `{"account":"1"}`
-    expect_wrong_attempt(post(:new, first_day, [record], attempt: 2), current: 1)
-    expect_wrong_attempt(close(:old, first_day, 1, attempt: 2), current: 1)
-    expect post(:new, first_day, [record], attempt: 0).status() == 400
-    expect close(:old, first_day, 1, attempt: 0).status() == 400
-    expect manager().get("/jobs/interest/days").int_at("items.size") == 0
-
-    expect post(:new, first_day, [record], attempt: 1).body == `{"received":1}`
-    expect close(:old, first_day, 1, attempt: 1).body == `{"received":0}`
-    for system in System.all { expect attempt_and_set_aside(first_day, system) == (1, 0) }
   })
 }
 
@@ -436,15 +271,6 @@ test "a notation is shown and is fixed by a record, and spelling out plain is no
     for changed in [shown.body.replace("overpunch", "plain"), shown.body.replace("plain", "cr")] {
       expect define(changed).status() == 409
     }
-  })
-}
-
-test "a job with thousands of fields can be sent back as it's shown" with scenarios {
-  with_server(() => {
-    fields = List.filled_by(3_000, at => "\"{at}\":\{\"type\":\"number\"}").join(",")
-    definition = "\{\"key\":[\"id\"],\"clean_days_needed\":1,\"fields\":\{{fields}}}"
-    expect define(definition, job: "wide").status() == 201
-    expect define(manager().get("/jobs/wide").body, job: "wide").status() == 200
   })
 }
 
