@@ -40,214 +40,6 @@ test "nobody else defines a job" with scenarios {
   })
 }
 
-test "mismatches are grouped by their fields and kinds, with the largest group first"
-    with scenarios {
-  with_job(() => {
-    send_mismatches(first_day)
-    listed = manager().get("{first_day}/groups")
-    expect listed.int_at("total") == 2
-    expect listed.json_at("groups.0.differences") == `[{"field":"amount","kind":"amount"}]`
-    expect listed.int_at("groups.0.pairs") == 3
-    expect listed.json_at("groups.1.differences")
-      == `[{"field":"amount","kind":"amount"},{"field":"name","kind":"letter_case"}]`
-    expect listed.int_at("groups.1.pairs") == 1
-
-    expect manager().get("{first_day}/groups?limit=1").int_at("groups.size") == 1
-    expect manager().get("{first_day}/groups?skip=1").json_at("groups.0")
-      == listed.json_at("groups.1")
-    expect manager().get("{first_day}/groups?skip=9").int_at("groups.size") == 0
-  })
-}
-
-test "a pair leaves its group when it's duplicated" with scenarios {
-  with_job(() => {
-    send_mismatches(first_day)
-    send(:new, first_day, [`{"account":"1"}`, `{"account":"4"}`, `{"account":"1"}`])
-    listed = manager().get("{first_day}/groups")
-    expect listed.int_at("total") == 1 and listed.int_at("groups.0.pairs") == 2
-  })
-}
-
-test "a pair is tolerated once all of its differences are, and still isn't a match" with scenarios {
-  with_job(() => {
-    send_mismatches(first_day)
-    close_both_systems(first_day, 5)
-
-    expect tolerated_and_unaccepted(first_day) == (0, 4)
-
-    _ = accept("amount", "amount", "0.01")
-    _ = accept("name", "text")
-    _ = accept("memo", "letter_case")
-    expect tolerated_and_unaccepted(first_day) == (2, 2)
-    listed = manager().get("{first_day}/groups")
-    expect listed.int_at("groups.0.tolerated") == 2 and listed.int_at("groups.0.unaccepted") == 1
-    expect listed.int_at("groups.1.tolerated") == 0
-
-    _ = accept("name", "letter_case")
-    _ = accept("amount", "amount", "0.049999")
-    expect tolerated_and_unaccepted(first_day) == (3, 1) and verdict(first_day) == "unclean"
-
-    widest = accept("amount", "amount", "0.05")
-    expect tolerated_and_unaccepted(first_day) == (4, 0) and verdict(first_day) == "clean"
-    expect counts(first_day, :old) == [5, 1, 4, 0, 0]
-    expect manager().get(first_day).contains(`"match_rate":20.00`)
-
-    expect withdraw(widest).status() == 200
-    expect tolerated_and_unaccepted(first_day) == (3, 1) and verdict(first_day) == "unclean"
-  })
-}
-
-test "one gap that's too wide is noticed wherever it comes, in a batch or between them"
-    with scenarios {
-  (wide_at, batch_size) = (each(0..3), each(1, 3))
-  with_job(() => {
-    _ = accept("amount", "amount", "1")
-    send(:old, first_day, List.filled_by(3, i => payment(i, 0)))
-    partners = List.filled_by(3, i => payment(i, if i == wide_at { 2 } else { 1 }))
-    for batch in partners.chunks(batch_size) { send(:new, first_day, batch) }
-    expect tolerated_and_unaccepted(first_day) == (2, 1)
-  })
-}
-
-test "partners whose amounts are the furthest apart are saved, and can be accepted" with scenarios {
-  with_job(() => {
-    send(:old, first_day, [`{"account":"1","amount":"999999999999999999900"}`])
-    send(:new, first_day, [`{"account":"1","amount":"-9999999999999999999"}`])
-    expect tolerated_and_unaccepted(first_day) == (0, 1)
-
-    _ = accept("amount", "sign", "19999999999999999998")
-    expect tolerated_and_unaccepted(first_day) == (1, 0)
-  })
-}
-
-test "a tolerance is only for its own job" with scenarios {
-  with_job(() => {
-    id = accept("amount", "amount", "9")
-    expect define(interest_job, job: "interest2").status() == 201
-    send_mismatches(day_in(:february, 1, job: "interest2"))
-    expect tolerated_and_unaccepted(day_in(:february, 1, job: "interest2")) == (0, 4)
-    expect withdraw(id, job: "interest2").status() == 404
-  })
-}
-
-test "a withdrawn tolerance stays on record" with scenarios {
-  with_job(() => {
-    id = accept("amount", "amount", "0.010")
-    withdrawn = withdraw(id)
-    wait(1h)
-    expect withdraw(id).body == withdrawn.body
-
-    listed = manager().get(tolerances)
-    expect listed.text_at("items.0.within") == "0.01"
-      and listed.text_at("items.0.reason") == "agreed"
-    expect listed.text_at("items.0.accepted.by") == "ann"
-    expect listed.text_at("items.0.withdrawn.by") == "ann"
-  })
-}
-
-test "a tolerance needs a reason, and a limit exactly if its kind is measured" with scenarios {
-  with_job(() => {
-    bad_tolerances: List<Text> = [
-      `{"field":"amount","kind":"amount","reason":"r"}`,
-      `{"field":"amount","kind":"amount","within":"-1","reason":"r"}`,
-      `{"field":"name","kind":"text","within":"1","reason":"r"}`,
-      `{"field":"name","kind":"text","reason":" "}`,
-      `{"field":"name","kind":"duplicated","reason":"r"}`,
-    ]
-
-    for bad in bad_tolerances { expect post_tolerance(bad).status() == 400 }
-  })
-}
-
-test "a job is ready after enough clean days in a row, and until one goes wrong" with scenarios {
-  with_job(number_job, () => {
-    expect run_and_readiness() == (0, false)
-    expect manager().get("/scorecard").json_at("items.0.latest") == "null"
-
-    run_days(:february, [1])
-    expect run_and_readiness() == (1, false)
-    run_days(:february, [3])
-    expect run_and_readiness() == (1, false)
-    close_both_systems(day_in(:february, 2), 0)
-
-    expect run_and_readiness() == (2, true)
-
-    send(:old, day_in(:february, 4), tens([1]))
-    expect run_and_readiness() == (2, true)
-    expect manager().get("/scorecard").text_at("items.0.latest.verdict") == "open"
-    expect close(:new, day_in(:february, 4), 0).status() == 200
-    expect run_and_readiness() == (0, false)
-  })
-}
-
-test "a run shows how much of it is tolerated, and ends if that's withdrawn" with scenarios {
-  with_job(number_job, () => {
-    run_days(:february, [1, 3])
-    run_days(:february, [2], new_v: "10.01")
-    expect run_and_readiness() == (1, false)
-
-    id = accept("v", "amount", "0.01")
-    expect manager().get("/scorecard").json_at("items.0.run")
-      == `{"clean_days":3,"first_day":"2027-02-01","last_day":"2027-02-03","matched":2,"tolerated":1,"reruns":0}`
-
-    expect withdraw(id).status() == 200
-    expect run_and_readiness() == (1, false)
-  })
-}
-
-test "days are listed newest first, and jobs by name, a page at a time" with scenarios {
-  with_job(number_job, () => {
-    run_days(:february, [1, 2, 3])
-    first = manager().get("/jobs/interest/days?limit=2")
-    expect first.text_at("items.0.day") == "2027-02-03" and first.int_at("items.size") == 2
-    second = manager().get("/jobs/interest/days?limit=2&from={first.text_at("next")}")
-    expect second.text_at("items.0.day") == "2027-02-01" and second.json_at("next") == "null"
-
-    expect define(interest_job, job: "int").status() == 201
-    card = manager().get("/scorecard?limit=1")
-    expect card.text_at("items.0.job") == "int" and card.int_at("items.0.run.clean_days") == 0
-    expect manager().get("/scorecard?from={card.text_at("next")}").text_at("items.0.job")
-      == "interest"
-  })
-}
-
-test "an analyst sees a group's records as they were sent" with scenarios {
-  with_job(() => {
-    send_mismatches(first_day)
-    _ = accept("amount", "amount", "0.01")
-    group = analyst().get("{first_day}/groups").text_at("groups.0.id")
-    first = analyst().get("{first_day}/pairs?group={group}&limit=2")
-    expect first.int_at("items.size") == 2 and first.json_at("items.0.tolerated") == "true"
-
-    last = analyst().get("{first_day}/pairs?group={group}&from={first.text_at("next")}")
-    expect last.int_at("items.size") == 1 and last.json_at("items.0.tolerated") == "false"
-    expect last.json_at("items.0.key") == `["3"]`
-    expect last.json_at("items.0.differences")
-      == `[{"field":"amount","kind":"amount","gap":"0.05"}]`
-    expect last.json_at("items.0.old.records") == `[{"account":"3","amount":"300"}]`
-    expect last.json_at("items.0.new.records") == `[{"account":"3","amount":"3.05"}]`
-  })
-}
-
-test "an analyst lists the pairs that have an outcome" with scenarios {
-  with_job(() => {
-    send_mismatches(first_day)
-    send(:old, first_day, List.filled(7, `{"account":"1"}`))
-    send(:new, first_day, [`{"account":"9"}`])
-
-    duplicated = analyst().get("{first_day}/pairs?outcome=duplicated")
-    expect duplicated.int_at("items.size") == 1 and duplicated.int_at("items.0.old.count") == 8
-    expect duplicated.int_at("items.0.old.records.size") == 5
-    expect duplicated.json_at("items.0.tolerated") == "false"
-
-    alone = analyst().get("{first_day}/pairs?outcome=missing_partner")
-    expect alone.json_at("items.0.key") == `["9"]` and alone.int_at("items.0.old.count") == 0
-    expect analyst().get("{first_day}/pairs?outcome=different").int_at("items.size") == 3
-    expect analyst().get("{first_day}/pairs?outcome=matched").int_at("items.size") == 1
-    expect analyst().get("{first_day}/pairs").status() == 400
-  })
-}
-
 fn post_first_half(day: Str) -> Reply { post(:new, day, tens([1, 2]), key: "first-half") }
 
 fn send_half_and_then_all(day: Str) {

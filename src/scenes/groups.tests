@@ -1,0 +1,69 @@
+// A day's groups, and the pairs that an analyst can list.
+import server/scenarios
+import ./api { accept, analyst, first_day, manager, send, send_mismatches, with_job }
+
+with scenarios
+
+test "mismatches are grouped by their fields and kinds, with the largest group first" {
+  with_job(() => {
+    send_mismatches(first_day)
+    listed = manager().get("{first_day}/groups")
+    expect listed.int_at("total") == 2
+    expect listed.json_at("groups.0.differences") == `[{"field":"amount","kind":"amount"}]`
+    expect listed.int_at("groups.0.pairs") == 3
+    expect listed.json_at("groups.1.differences")
+      == `[{"field":"amount","kind":"amount"},{"field":"name","kind":"letter_case"}]`
+    expect listed.int_at("groups.1.pairs") == 1
+
+    expect manager().get("{first_day}/groups?limit=1").int_at("groups.size") == 1
+    expect manager().get("{first_day}/groups?skip=1").json_at("groups.0")
+      == listed.json_at("groups.1")
+    expect manager().get("{first_day}/groups?skip=9").int_at("groups.size") == 0
+  })
+}
+
+test "a pair leaves its group when it's duplicated" {
+  with_job(() => {
+    send_mismatches(first_day)
+    send(:new, first_day, [`{"account":"1"}`, `{"account":"4"}`, `{"account":"1"}`])
+    listed = manager().get("{first_day}/groups")
+    expect listed.int_at("total") == 1 and listed.int_at("groups.0.pairs") == 2
+  })
+}
+
+test "an analyst sees a group's records as they were sent" {
+  with_job(() => {
+    send_mismatches(first_day)
+    _ = accept("amount", "amount", "0.01")
+    group = analyst().get("{first_day}/groups").text_at("groups.0.id")
+    first = analyst().get("{first_day}/pairs?group={group}&limit=2")
+    expect first.int_at("items.size") == 2 and first.json_at("items.0.tolerated") == "true"
+
+    last = analyst().get("{first_day}/pairs?group={group}&from={first.text_at("next")}")
+    expect last.int_at("items.size") == 1 and last.json_at("items.0.tolerated") == "false"
+    expect last.json_at("items.0.key") == `["3"]`
+    expect last.json_at("items.0.differences")
+      == `[{"field":"amount","kind":"amount","gap":"0.05"}]`
+    expect last.json_at("items.0.old.records") == `[{"account":"3","amount":"300"}]`
+    expect last.json_at("items.0.new.records") == `[{"account":"3","amount":"3.05"}]`
+  })
+}
+
+test "an analyst lists the pairs that have an outcome" {
+  with_job(() => {
+    send_mismatches(first_day)
+    send(:old, first_day, List.filled(7, `{"account":"1"}`))
+    send(:new, first_day, [`{"account":"9"}`])
+
+    duplicated = analyst().get("{first_day}/pairs?outcome=duplicated")
+    expect duplicated.int_at("items.size") == 1 and duplicated.int_at("items.0.old.count") == 8
+    expect duplicated.int_at("items.0.old.records.size") == 5
+    expect duplicated.json_at("items.0.tolerated") == "false"
+
+    alone = analyst().get("{first_day}/pairs?outcome=missing_partner")
+    expect alone.json_at("items.0.key") == `["9"]` and alone.int_at("items.0.old.count") == 0
+    expect analyst().get("{first_day}/pairs?outcome=different").int_at("items.size") == 3
+    expect analyst().get("{first_day}/pairs?outcome=matched").int_at("items.size") == 1
+    expect analyst().get("{first_day}/pairs").status() == 400
+  })
+}
