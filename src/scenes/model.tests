@@ -1,6 +1,6 @@
 // A slow, plain version of one job, written from the spec's words. It calls none of the server's
 // code, and works everything out afresh from the list of what was sent.
-import ./scenes/systems { System }
+import ./systems { System }
 
 // There are few of each, so that generated steps often meet.
 pub type Account = Int where 1 <= it <= 3
