@@ -2,7 +2,7 @@
 // words. It knows what each field means before it's written, so it reads no text, and it calls none
 // of the server's code.
 import json
-import ./scenes/systems { System }
+import ./systems { System }
 
 // An amount is in cents, a date is in days after 27 February of a leap year, and a name is a choice
 // of `names`.
