@@ -28,9 +28,14 @@ pub const interest_job = `
     "due": {"type": "date", "old_format": "YYYYMMDD"}}}
   `
 
-// These two are for the records that `record_of` makes.
+// These two are for the records that `record_of` makes. The second lists no field at all.
 pub const number_job = `{"key":["id"],"clean_days_needed":2,"fields":{"v":{"type":"number"}}}`
 pub const text_job = `{"key":["id"],"fields":{},"clean_days_needed":3}`
+
+// A job whose key is `id`, and which lists just this field.
+pub fn job_listing(name: Str, field: Str) -> Text {
+  text_job.replace("\{}", "\{\"{name}\":{field}}")
+}
 
 pub const weekends = `["saturday","sunday"]`
 pub const holidays = `["sunday","2026-12-25","saturday","2026-12-26","2027-12-24"]`
@@ -116,7 +121,7 @@ pub fn close_both_systems(day: Str, count: Int) {
 }
 
 // Sends the whole of an attempt, and its true count.
-pub fn send_and_close(system: System, day: Str, records: [Text], attempt: Int = 1) {
+pub fn send_and_close(system: System, day: Str, records: [Text], attempt: Int? = none) {
   expect post(system, day, records, attempt).int_at("received") == records.size
   expect close(system, day, records.size, attempt).status() == 200
 }

@@ -3,8 +3,8 @@ import json
 import server/scenarios { kill, start }
 import ../main { with_server }
 import ./api {
-  accept, analyst, close_both_systems, counts, day_in, define, first_day, manager, record_of, send,
-  tolerated_and_unaccepted, verdict, with_job,
+  accept, analyst, close_both_systems, counts, day_in, define, first_day, job_listing, manager,
+  record_of, send, tolerated_and_unaccepted, verdict, with_job,
 }
 import ./systems { System }
 
@@ -234,5 +234,24 @@ test "a notation is shown and is fixed by a record, and spelling out plain is no
     for changed in [shown.body.replace("overpunch", "plain"), shown.body.replace("plain", "cr")] {
       expect define(changed).status() == 409
     }
+  })
+}
+
+test "an unreadable key is a duplicate of the readable one that's shown as its text" {
+  with_job(job_listing("id", `{"type":"number","old_places":2}`), () => {
+    day = day_in(:january, 4)
+    send(:old, day, [`{"id":"12.5"}`, `{"id":"1250"}`])
+    expect counts(day, :old) == [2, 0, 0, 2, 0]
+    expect analyst().get("{day}/pairs?outcome=duplicated").json_at("items.0.key") == `["12.5"]`
+  })
+}
+
+test "a date may have a space before its day, and letter_case only covers A to Z" {
+  with_job(job_listing("due", `{"type":"date","old_format":"YYYYMMDD"}`), () => {
+    day = day_in(:january, 4)
+    send(:old, day, [`{"id":"1","due":"202402 9","name":"Émile"}`])
+    send(:new, day, [`{"id":"1","due":"2024-02-09","name":"émile"}`])
+    expect analyst().get("{day}/pairs?outcome=different").json_at("items.0.differences")
+      == `[{"field":"name","kind":"text"}]`
   })
 }

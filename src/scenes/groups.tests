@@ -1,6 +1,9 @@
 // A day's groups, and the pairs that an analyst can list.
-import server/scenarios
-import ./api { accept, analyst, first_day, manager, send, send_mismatches, with_job }
+import server/scenarios { Reply }
+import ./api {
+  accept, analyst, day_in, first_day, manager, record_of, rerun, send, send_mismatches, tens,
+  text_job, with_job,
+}
 
 with scenarios
 
@@ -65,5 +68,44 @@ test "an analyst lists the pairs that have an outcome" {
     expect analyst().get("{first_day}/pairs?outcome=different").int_at("items.size") == 3
     expect analyst().get("{first_day}/pairs?outcome=matched").int_at("items.size") == 1
     expect analyst().get("{first_day}/pairs").status() == 400
+  })
+}
+
+test "pairs are asked for by either an outcome or a group, also after a rerun" {
+  is_rerun = each(false, true)
+  with_job(text_job, () => {
+    day = day_in(:january, 4)
+    send(:old, day, [record_of(1, "a")])
+    send(:new, day, [record_of(1, "b")])
+    if is_rerun { expect rerun(day, :new) == 2 }
+
+    expect analyst().get("{day}/pairs").status() == 400
+    for rest in ["group=abc", "limit=0", "limit=201"] {
+      expect analyst().get("{day}/pairs?outcome=different&{rest}").status() == 400
+    }
+
+    unknown = analyst().get("{day}/pairs?group=abc")
+    expect unknown.status() == 200 and unknown.body == `{"items":[],"next":null}`
+
+    // An unreported day is refused before the query is looked at.
+    expect analyst().get("{day_in(:january, 5)}/pairs").status() == 404
+  })
+}
+
+fn keys_on(page: Reply) -> List<Text> {
+  List.filled_by(page.int_at("items.size"), at => page.text_at("items.{at}.key.0"))
+}
+
+test "a cursor from before a day's first rerun goes back to the first page" {
+  with_job(text_job, () => {
+    day = day_in(:january, 4)
+    send(:old, day, tens([1, 2, 3]))
+    send(:new, day, tens([9]))
+    first = analyst().get("{day}/pairs?outcome=missing_partner&limit=2")
+    rest = "{day}/pairs?outcome=missing_partner&from={first.text_at("next")}"
+    expect keys_on(first) == ["1", "2"] and keys_on(analyst().get(rest)) == ["3", "9"]
+
+    expect rerun(day, :new) == 2
+    expect keys_on(analyst().get(rest)) == ["1", "2", "3"]
   })
 }

@@ -1,7 +1,9 @@
 // Defining a job, and changing its definition.
 import server/scenarios { kill, start }
 import ../main { with_server }
-import ./api { define, first_day, interest_job, manager, send, with_job }
+import ./api {
+  counts, day_in, define, first_day, interest_job, job_listing, manager, send, with_job,
+}
 
 with scenarios
 
@@ -47,5 +49,16 @@ test "a job with thousands of fields can be sent back as it's shown" {
     definition = "\{\"key\":[\"id\"],\"clean_days_needed\":1,\"fields\":\{{fields}}}"
     expect define(definition, job: "wide").status() == 201
     expect define(manager().get("/jobs/wide").body, job: "wide").status() == 200
+  })
+}
+
+test "a misspelled field is taken, and the real one is compared as text" {
+  cents = `{"type":"number","old_places":2}`
+  with_job(job_listing("amuont", cents), () => {
+    day = day_in(:january, 4)
+    send(:old, day, [`{"id":"1","amount":"1250"}`])
+    send(:new, day, [`{"id":"1","amount":1250}`])
+    expect counts(day, :old) == [1, 1, 0, 0, 0]
+    expect define(job_listing("amount", cents)).status() == 409
   })
 }

@@ -3,7 +3,7 @@ import json
 import server/scenarios
 import ./api {
   attempt_and_set_aside, close, close_both_systems, counts, day_in, define, expect_wrong_attempt,
-  first_day, interest_job, manager, post, send, verdict, with_job,
+  first_day, interest_job, manager, post, send, text_job, verdict, with_job,
 }
 import ./systems { System }
 
@@ -134,5 +134,24 @@ test "a day begins with each system's first attempt, and no other is taken" {
     expect post(:new, first_day, [record], attempt: 1).body == `{"received":1}`
     expect close(:old, first_day, 1, attempt: 1).body == `{"received":0}`
     for system in System.all { expect attempt_and_set_aside(first_day, system) == (1, 0) }
+  })
+}
+
+test "a post is checked for its job, then its day, then its attempt, and only then for its keys" {
+  with_job(text_job, () => {
+    (day, keyless) = (day_in(:january, 4), `{"x":1}`)
+    replies = ["/jobs/other/days/2099-01-01", "/jobs/interest/days/2099-01-01", day].map(path => {
+      [post(:old, path, [keyless], attempt: 2), close(:old, path, 1, attempt: 2)]
+    })
+
+    for reply in replies[0] { expect reply.status() == 404 }
+    for reply in replies[1] {
+      expect reply.status() == 400 and reply.contains("future_day")
+    }
+
+    for reply in replies[2] { expect_wrong_attempt(reply, current: 1) }
+
+    expect post(:old, day, [keyless], attempt: 1).status() == 400
+    expect manager().get(day).status() == 404
   })
 }

@@ -3,8 +3,8 @@ import server/scenarios { Reply, kill, start }
 import ./api {
   accept, analyst, attempt_and_set_aside, close, counts, day_in, expect_wrong_attempt, first_day,
   manager, number_job, order, payment, post, record_of, rerun, reruns_in_run, run_and_readiness,
-  run_days, send, send_and_close, send_mismatches, shown_run, tens, tolerated_and_unaccepted,
-  verdict, with_job, withdraw,
+  run_days, send, send_and_close, send_mismatches, shown_run, tens, text_job,
+  tolerated_and_unaccepted, verdict, with_job, withdraw,
 }
 
 with scenarios
@@ -220,5 +220,20 @@ test "a rerun day's pairs are paged past those that are set aside, and aren't in
     expect [0, 1].map(at => first.text_at("items.{at}.key.0")) == ["1", "3"]
     expect [0, 1].map(at => last.text_at("items.{at}.key.0")) == ["5", "6"]
     expect last.json_at("next") == "null"
+  })
+}
+
+test "a second order for the same failure sets the next attempt aside too" {
+  with_job(text_job, () => {
+    day = day_in(:january, 4)
+    send(:new, day, tens([1]))
+    expect rerun(day, :new) == 2
+    send(:new, day, tens([1, 2]), attempt: 2)
+
+    second = order(day, :new)
+    expect second.status() == 201 and second.int_at("attempt") == 3
+    expect second.int_at("before.new.received") == 2
+    expect attempt_and_set_aside(day, :new) == (3, 3)
+    expect_wrong_attempt(close(:new, day, 2, attempt: 2), current: 3)
   })
 }
