@@ -6,10 +6,11 @@ import server/http { Request }
 import server/verbs { Verbs }
 import ./access { Reader }
 import ./job { JobName }
+import ./keys { current_round, RoundKey }
 import ./paging { PageSize }
 import ./pattern { Feature }
 import ./ranking { GroupCount, Ranked }
-import ./state { current_round, database, RoundKey, State }
+import ./state { database, State }
 
 pub fn add_routes(edit router: http.Router<Text>) {
   router.read("GET /jobs/:job/days/:day/groups", list_groups)
@@ -36,9 +37,9 @@ fn list_groups(_: Reader, request: Request, job: JobName, day: Date, ranks: Rank
   })
 }
 
-fn report_group(state: State, at: RoundKey, group: GroupCount) -> GroupReport {
-  (job, date, round) = at
-  [example] = state.patterns.all().under((job, date, round, group.id)).limit(1).values()
+fn report_group(state: State, round: RoundKey, group: GroupCount) -> GroupReport {
+  (job, date, reruns) = round
+  [example] = state.patterns.all().under((job, date, reruns, group.id)).limit(1).values()
     else panic("a group has a pattern")
   GroupReport {
     id: group.id,

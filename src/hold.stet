@@ -4,7 +4,7 @@
 import error
 import tasks
 import server/slots
-import ./state { DayKey }
+import ./keys { DayKey }
 
 // Each day, and each job's tolerances, has a lock with this many parts. A call that shares the lock
 // takes one of them.
@@ -13,15 +13,16 @@ const whole_lock = 1 << 30
 // Longer than an order may take, so that waiting for one never changes a write's reply.
 const max_wait = 60s
 
-pub fn for_order<R: Owned>(at: DayKey, work: fn() -> R fails error.Error) -> R {
-  locked(tolerances_lock(at.0), 1, forever, () => {
-    locked(day_lock(at), whole_lock, forever, work) else fail busy()
+pub fn for_order<R: Owned>(day_key: DayKey, work: fn() -> R fails error.Error) -> R {
+  (job, _) = day_key
+  locked(tolerances_lock(job), 1, forever, () => {
+    locked(day_lock(day_key), whole_lock, forever, work) else fail busy()
   }) else fail busy()
 }
 
 // Writes to a day share its lock, so that the store can still save several together.
-pub fn write_to_day<R: Owned>(at: DayKey, write: fn() -> R fails error.Error) -> R {
-  after_orders(day_lock(at), 1, write)
+pub fn write_to_day<R: Owned>(day_key: DayKey, write: fn() -> R fails error.Error) -> R {
+  after_orders(day_lock(day_key), 1, write)
 }
 
 pub fn write_to_tolerances<R: Owned>(job: Str, write: fn() -> R fails error.Error) -> R {
@@ -39,7 +40,11 @@ fn locked<R>(lock: Str, parts: Size, timeout: Duration, work: fn() -> R fails er
   slots.run_when_free_by_size(lock, parts, whole_lock, timeout, work)
 }
 
-fn day_lock(at: DayKey) -> Text { "day {at.0} {at.1}" }
+fn day_lock(day_key: DayKey) -> Text {
+  (job, date) = day_key
+  "day {job} {date}"
+}
+
 fn tolerances_lock(job: Str) -> Text { "tolerances {job}" }
 
 fn busy() -> error.Error {

@@ -1,11 +1,13 @@
 // Saves a system's records, and pairs each one as it arrives.
-import ./attempt { Attempts, SetAside }
+import ./attempt { SetAside }
 import ./day { Day }
+import ./difference { Difference }
+import ./keys { current_round, DayKey, PatternKey, RoundKey }
 import ./layout { Layout, Record }
 import ./pair
 import ./pattern { Pattern, PatternId }
 import ./side { Side }
-import ./state { current_round, DayKey, PairKey, PairRow, PatternKey, RoundKey, State }
+import ./state { PairRow, State }
 import ./valid
 import ./widest as widest_differences { Widest }
 
@@ -14,49 +16,49 @@ pub data Keyed { key: Text, record: Record }
 
 pub fn add_records(
   edit state: State,
-  at: DayKey,
+  day_key: DayKey,
   layout: Layout,
   sender: Side,
   batch: [Keyed],
 ) -> Day fails nothing {
   // A batch is never refused here, and the count that its sender is told is of its own records.
-  spec earlier = if (old state).days.row(at) is some(stored) {
+  spec earlier = if (old state).days.row(day_key) is some(stored) {
     stored.tally.of(sender).received
   } else {
     0
   }
 
   claim result.tally.of(sender).received == earlier + batch.size
-  claim state.days.row(at) == result
-  claim if valid.is_valid(old state) and is_layout_of(old state, at.0, layout) {
+  claim state.days.row(day_key) == result
+  claim if valid.is_valid(old state) and is_layout_of(old state, day_key, layout) {
     valid.is_valid(state)
   }
 
-  var day = state.days.get(at) else Day {}, widest = Widest.new()
+  var day = state.days.get(day_key) else Day {}, widest = Widest.new()
   for done, keyed in batch {
-    invariant day.attempts == valid.attempts_of((old state).days.row(at))
+    invariant day.attempts == valid.attempts_of((old state).days.row(day_key))
     invariant day.tally.of(sender).received == earlier + done
-    invariant if valid.is_valid(old state) and is_layout_of(old state, at.0, layout) {
-      valid.is_valid_given(state, state.days.contents().with_entry(at, day))
+    invariant if valid.is_valid(old state) and is_layout_of(old state, day_key, layout) {
+      valid.is_valid_given(state, state.days.contents().with_entry(day_key, day))
     }
 
-    add_record(edit state, at, layout, sender, keyed, edit day, edit widest)
+    add_record(edit state, day_key, layout, sender, keyed, edit day, edit widest)
   }
 
-  widest.save(edit state, current_round(at, day))
+  widest.save(edit state, current_round(day_key, day))
   proof {
     if valid.is_valid(old state) {
-      widest_differences.stays_covered(old state, state, current_round(at, day), widest)
+      widest_differences.stays_covered(old state, state, current_round(day_key, day), widest)
     }
   }
 
-  state.days.put(at, day)
+  state.days.put(day_key, day)
   day
 }
 
 fn add_record(
   edit state: State,
-  at: DayKey,
+  day_key: DayKey,
   layout: Layout,
   sender: Side,
   keyed: Keyed,
@@ -66,40 +68,40 @@ fn add_record(
   claim day.tally.of(sender).received == (old day).tally.of(sender).received + 1
   claim day.attempts == (old day).attempts
   claim identical(state.days, old state.days) and identical(state.jobs, old state.jobs)
-  claim if valid.is_valid_given(old state, state.days.contents().with_entry(at, old day))
-      and is_layout_of(old state, at.0, layout) {
-    valid.is_valid_given(state, state.days.contents().with_entry(at, day))
+  claim if valid.is_valid_given(old state, state.days.contents().with_entry(day_key, old day))
+      and is_layout_of(old state, day_key, layout) {
+    valid.is_valid_given(state, state.days.contents().with_entry(day_key, day))
   }
 
   claim identical(state.widest, old state.widest) and widest.covers_all_of(old widest)
   claim widest.covers_new(
     (old state).patterns.contents(),
     state.patterns.contents(),
-    current_round(at, day),
+    current_round(day_key, day),
   )
 
-  (job, date) = at
-  Keyed { key, record } = keyed
-  stored = state.pairs.get((job, date, key))
+  pair_key = keys.for_pair(day_key, keyed.key)
+  stored = state.pairs.get(pair_key)
   before = stored?.pair_in(day.attempts)
   set_aside = stored?.set_aside_in(day.attempts) else SetAside {}
   number = set_aside.of(sender) + pair.records(before, sender)
-  state.records.insert((job, date, key, sender.name, number), record)
+  state.records.insert(keys.for_record(pair_key, sender, number), keyed.record)
 
   // A pair that was different has just become duplicated.
   if before is some(:different) and stored?.pattern is some(id) {
-    leave_pattern(edit state, current_round(at, day), id)
+    leave_pattern(edit state, current_round(day_key, day), id)
   }
 
   is_partner = pair.awaits(before, sender)
   joined = if is_partner {
-    join_pattern(edit state, (job, date, key), day.attempts, set_aside, layout, edit widest)
+    differences = state.differences_at(pair_key, set_aside, layout)
+    join_pattern(edit state, current_round(day_key, day), differences, edit widest)
   } else {
     none
   }
 
   after = day.tally.add_record(before, sender, differs: joined is not none)
-  state.pairs.put((job, date, key), PairRow {
+  state.pairs.put(pair_key, PairRow {
     pair: after,
     pattern: joined,
     attempts: day.attempts,
@@ -107,40 +109,44 @@ fn add_record(
   })
 
   spec was = old state
-  spec at_key: PairKey = (job, date, key)
-  prove valid.adds_record(was, state, at_key, sender)
+  prove valid.adds_record(was, state, pair_key, sender)
   prove if valid.records_are_paired(was.records.contents(), was.pairs.contents()) {
     valid.records_are_paired(state.records.contents(), state.pairs.contents())
   }
 
   proof {
-    if valid.is_valid_given(was, was.days.contents().with_entry(at, old day))
-        and is_layout_of(was, job, layout) {
+    if valid.is_valid_given(was, was.days.contents().with_entry(day_key, old day))
+        and is_layout_of(was, day_key, layout) {
       valid.stays_tallied(
         was.pairs.contents(),
         state.pairs.contents(),
-        at_key,
+        pair_key,
         was.days.contents(),
         old day,
         day,
       )
-      valid.stays_counted(was, state, at_key, sender, old day, day)
-      valid.stays_compared(was, state, at_key, sender, was.days.contents().with_entry(at, day))
+      valid.stays_counted(was, state, pair_key, sender, old day, day)
+      valid.stays_compared(
+        was,
+        state,
+        pair_key,
+        sender,
+        was.days.contents().with_entry(day_key, day),
+      )
     }
   }
 }
 
-spec fn is_layout_of(state: State, job: Str, layout: Layout) -> Bool {
+spec fn is_layout_of(state: State, day_key: DayKey, layout: Layout) -> Bool {
+  (job, _) = day_key
   state.jobs.row(job) is some(stored) and identical(stored.layout, layout)
 }
 
-// Compares two partners, and counts them in their pattern. Returns none if they match.
+// Counts two partners in the pattern of their differences. Returns none if they have none.
 fn join_pattern(
   edit state: State,
-  at: PairKey,
-  attempts: Attempts,
-  set_aside: SetAside,
-  layout: Layout,
+  round: RoundKey,
+  differences: [Difference],
   edit widest: Widest,
 ) -> PatternId? {
   claim identical(state, State { ..old state, patterns: state.patterns })
@@ -148,56 +154,40 @@ fn join_pattern(
     (old state).patterns.contents(),
     state.patterns.contents(),
     none,
-    if result is some(id) { (at.0, at.1, attempts.reruns(), id.group, id.gaps) } else { none },
+    valid.pattern_in(round, result),
   )
-  claim if is_layout_of(state, at.0, layout) {
-    valid.is_compared(
-      state.jobs.contents(),
-      state.records.contents(),
-      state.patterns.contents(),
-      at,
-      PairRow {
-        pair: if result is none { :matched } else { :different },
-        pattern: result,
-        attempts,
-        set_aside,
-      },
-    )
+  claim (result is none) == differences.is_empty()
+  claim if valid.pattern_in(round, result) is some(joined) {
+    state.patterns.row(joined) is some(row) and row.differences == differences
   }
 
   claim widest.covers_all_of(old widest)
-  claim widest.covers_new(
-    (old state).patterns.contents(),
-    state.patterns.contents(),
-    (at.0, at.1, attempts.reruns()),
-  )
+  claim widest.covers_new((old state).patterns.contents(), state.patterns.contents(), round)
 
-  (job, date, _) = at
-  differences = state.differences_at(at, set_aside, layout)
   id = try pattern.id_of(differences)
   widest.add_all(differences)
 
-  key: PatternKey = (job, date, attempts.reruns(), id.group, id.gaps)
-  row = state.patterns.get(key) else Pattern { differences, pairs: 0 }
+  pattern_key = keys.for_pattern(round, id)
+  row = state.patterns.get(pattern_key) else Pattern { differences, pairs: 0 }
   if row.differences != differences { panic("only pairs that differ alike share a pattern") }
-  state.patterns.put(key, Pattern { ..row, pairs: row.pairs + 1 })
+  state.patterns.put(pattern_key, Pattern { ..row, pairs: row.pairs + 1 })
   id
 }
 
-fn leave_pattern(edit state: State, at: RoundKey, id: PatternId) {
+fn leave_pattern(edit state: State, round: RoundKey, id: PatternId) {
   claim identical(state, State { ..old state, patterns: state.patterns })
   claim valid.moves_pair(
     (old state).patterns.contents(),
     state.patterns.contents(),
-    (at.0, at.1, at.2, id.group, id.gaps),
+    valid.pattern_in(round, id),
     none,
   )
   claim every other: PatternKey {
     state.patterns.row(other) is none or (old state).patterns.row(other) is not none
   }
 
-  key: PatternKey = (at.0, at.1, at.2, id.group, id.gaps)
-  row = state.patterns.get(key) else panic("a pair's pattern is stored")
-  if row.pairs == 1 { return state.patterns.remove(key) }
-  state.patterns.put(key, Pattern { ..row, pairs: row.pairs - 1 })
+  pattern_key = keys.for_pattern(round, id)
+  row = state.patterns.get(pattern_key) else panic("a pair's pattern is stored")
+  if row.pairs == 1 { return state.patterns.remove(pattern_key) }
+  state.patterns.put(pattern_key, Pattern { ..row, pairs: row.pairs - 1 })
 }

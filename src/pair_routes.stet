@@ -8,6 +8,7 @@ import ./access { Analyst }
 import ./attempt { SetAside }
 import ./difference { Kind }
 import ./job { JobName }
+import ./keys { PairKey }
 import ./layout { Layout, Record }
 import ./number { Gap }
 import ./paging { Page, PageSize }
@@ -15,7 +16,7 @@ import ./pair { Outcome, Pair }
 import ./pattern { PatternId }
 import ./scoring
 import ./side { Side }
-import ./state { database, PairKey, State }
+import ./state { database, State }
 import ./tolerance { Tolerance }
 
 // A system that's stuck in a loop may send one key any number of times.
@@ -72,15 +73,16 @@ fn list_pairs(
     // a rerun. Reading all of the day's keys is several times faster than skipping their stale
     // entries.
     page = if attempts.reruns() == 0 {
-      indexed.page(wanted.from, wanted.limit, (at, row) => {
-        report_pair(state, at, row.pair, row.set_aside, layout, tolerances)
+      indexed.page(wanted.from, wanted.limit, (pair_key, row) => {
+        report_pair(state, pair_key, row.pair, row.set_aside, layout, tolerances)
       })
     } else {
-      state.pairs.all().under((job, day)).page<PairReport>(wanted.from, wanted.limit, (at, row) => {
-        found = try row.pair_in(attempts)
-        if not wanted.includes(found, row.pattern) { return none }
-        report_pair(state, at, found, row.set_aside_in(attempts), layout, tolerances)
-      })
+      state.pairs.all()
+        .under((job, day)).page<PairReport>(wanted.from, wanted.limit, (pair_key, row) => {
+          found = try row.pair_in(attempts)
+          if not wanted.includes(found, row.pattern) { return none }
+          report_pair(state, pair_key, found, row.set_aside_in(attempts), layout, tolerances)
+        })
     }
 
     Page.of(page)
@@ -93,15 +95,21 @@ fn Wanted.includes(self, found: Pair, pattern: PatternId?) -> Bool {
 
 fn report_pair(
   state: State,
-  at: PairKey,
+  pair_key: PairKey,
   found: Pair,
   set_aside: SetAside,
   layout: Layout,
   tolerances: [Tolerance],
 ) -> PairReport {
-  differences = if found is :different { state.differences_at(at, set_aside, layout) } else { [] }
+  (_, _, shared_key) = pair_key
+  differences = if found is :different {
+    state.differences_at(pair_key, set_aside, layout)
+  } else {
+    []
+  }
+
   PairReport {
-    key: json.try_decode<List<Text>>(at.2) else panic("a key is a JSON list"),
+    key: json.try_decode<List<Text>>(shared_key) else panic("a key is a JSON list"),
     outcome: found.outcome(),
     tolerated: found is :different and tolerance.tolerates(tolerances, differences),
     differences: differences.map(each => DifferenceReport {
@@ -109,14 +117,14 @@ fn report_pair(
       kind: each.kind,
       gap: if each.kind.is_measured { each.gap } else { none },
     }),
-    legacy: sent_by(state, at, found, set_aside, :legacy),
-    replacement: sent_by(state, at, found, set_aside, :replacement),
+    legacy: sent_by(state, pair_key, found, set_aside, :legacy),
+    replacement: sent_by(state, pair_key, found, set_aside, :replacement),
   }
 }
 
-fn sent_by(state: State, at: PairKey, found: Pair, set_aside: SetAside, side: Side) -> Sent {
-  (job, date, key) = at
-  first = (job, date, key, side.name, set_aside.of(side))
-  rows = state.records.all().under((job, date, key, side.name)).from(first)
+fn sent_by(state: State, pair_key: PairKey, found: Pair, set_aside: SetAside, side: Side) -> Sent {
+  (job, date, shared_key) = pair_key
+  first = keys.for_record(pair_key, side, set_aside.of(side))
+  rows = state.records.all().under((job, date, shared_key, side.name)).from(first)
   Sent { count: pair.records(found, side), records: rows.limit(max_copies_shown).values() }
 }

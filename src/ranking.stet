@@ -1,8 +1,9 @@
 // Puts a day's groups in order: the largest first, and those of one size by their ids.
+import ./keys { RoundKey }
 import ./paging { PageSize }
 import ./pattern { Pattern }
 import ./scoring
-import ./state { RoundKey, State }
+import ./state { State }
 import ./tolerance { Tolerance }
 
 pub data GroupCount { id: Text, pairs: Size = 0, tolerated: Size = 0 }
@@ -25,14 +26,15 @@ fn Tier.add(edit self, group: GroupCount, stride: Stride) {
 // Reads the round's patterns once, and a short stretch again for a page that's deep in a tier.
 pub fn page(
   state: State,
-  at: RoundKey,
+  round: RoundKey,
   skip: Size,
   limit: PageSize,
   stride: Stride = 1_000,
 ) -> Ranked {
-  tolerances = scoring.tolerances_in_force(state, at.0)
+  (job, _, _) = round
+  tolerances = scoring.tolerances_in_force(state, job)
   var tiers = Map<Size, Tier>()
-  walk_groups(state, at, tolerances, from: "", group => {
+  walk_groups(state, round, tolerances, from: "", group => {
     tiers.get_or_insert(group.pairs, Tier {}).add(group, stride)
     true
   })
@@ -50,7 +52,7 @@ pub fn page(
     unkept = max(start, stride)
     if unkept >= end { continue }
     var rank = unkept - unkept % stride
-    walk_groups(state, at, tolerances, from: tier.marks[unkept / stride], group => {
+    walk_groups(state, round, tolerances, from: tier.marks[unkept / stride], group => {
       if group.pairs != pairs { return true }
       if rank >= unkept { shown.push(group) }
       rank += 1
@@ -65,16 +67,16 @@ pub fn page(
 // patterns are next to each other in the table.
 fn walk_groups(
   state: State,
-  at: RoundKey,
+  round: RoundKey,
   tolerances: [Tolerance],
   from: Str,
   visit: fn(GroupCount) -> Bool,
 ) {
-  proved require scoring.are_in_force(state, at.0, tolerances)
+  proved require scoring.are_in_force(state, keys.job_of_round(round), tolerances)
 
-  (job, date, round) = at
+  (job, date, reruns) = round
   var group = GroupCount { id: "" }
-  for row in state.patterns.all().under(at).from((job, date, round, from)) {
+  for row in state.patterns.all().under(round).from((job, date, reruns, from)) {
     (_, _, _, id, _) = row.key()
     if id != group.id {
       if group.pairs > 0 and not visit(group) { return }

@@ -2,10 +2,11 @@
 // them out from one number. None of this runs.
 import ./attempt { Attempts }
 import ./day { Day }
+import ./keys { DayKey, PairKey }
 import ./pair { Outcome }
 import ./row_totals
 import ./side { Side }
-import ./state { DayKey, PairKey, PairRow, State }
+import ./state { PairRow, State }
 import ./valid { share_of_day, with_outcome }
 
 // How many of a system's records are under keys that it has repeated itself.

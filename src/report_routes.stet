@@ -9,11 +9,12 @@ import ./access { Reader }
 import ./day { Day, Percent, Verdict }
 import ./days_off { Calendar }
 import ./job { Job, JobName }
+import ./keys { DayKey }
 import ./paging { Page, Paging }
 import ./run
 import ./scoring
 import ./side { Side }
-import ./state { database, DayKey, State }
+import ./state { database, State }
 import ./tally { Counts }
 import ./tolerance { Tolerance }
 

@@ -3,12 +3,13 @@
 import error
 import ./attempt { Attempt, Attempts }
 import ./day { Day }
+import ./keys { current_round, DayKey, PairKey }
 import ./pair
 import ./recount
 import ./run_after_order
 import ./scoring
 import ./side { Side }
-import ./state { current_round, DayKey, PairKey, PairRow, State }
+import ./state { PairRow, State }
 import ./tolerance { Reason, Signature, Tolerance }
 import ./valid
 

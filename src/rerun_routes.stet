@@ -7,11 +7,12 @@ import server/verbs { Verbs }
 import ./access { Analyst, Reader }
 import ./hold
 import ./job { JobName }
+import ./keys { DayKey }
 import ./paging { Page, Paging }
 import ./report_routes { DayReport }
 import ./rerun { Judged, Rerun }
 import ./side { Side }
-import ./state { database, DayKey }
+import ./state { database }
 import ./tolerance { Reason, Signature }
 
 pub fn add_routes(edit router: http.Router<Text>) {

@@ -1,8 +1,9 @@
 // Why an order never lengthens a run, from what it does to the stored tables. None of this runs.
 import ./days_off { Calendar }
+import ./keys { DayKey }
 import ./run { Scored }
 import ./scoring { are_recent }
-import ./state { DayKey, State }
+import ./state { State }
 import ./tolerance { Tolerance }
 import ./valid
 

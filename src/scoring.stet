@@ -1,8 +1,9 @@
 // Judges the stored days by the tolerances that are in force now.
 import ./day { Day }
+import ./keys { current_round, DayKey, FeatureKey, PatternKey, RoundKey }
 import ./pattern { Pattern }
 import ./run { Scored }
-import ./state { current_round, DayKey, FeatureKey, PatternKey, RoundKey, State }
+import ./state { State }
 import ./tolerance { Tolerance }
 import ./tolerated as by_pair
 import ./valid

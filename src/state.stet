@@ -7,6 +7,7 @@ import ./attempt { Attempts, SetAside }
 import ./day { Day }
 import ./difference { Difference }
 import ./job { Job }
+import ./keys { DayKey, DecisionKey, FeatureKey, PairKey, PatternKey, RecordKey, RoundKey }
 import ./layout { Layout, Record }
 import ./pair { Pair }
 import ./pattern { Pattern, PatternId }
@@ -14,29 +15,6 @@ import ./rerun { Rerun }
 import ./side { Side }
 import ./tolerance { Decision }
 import ./valid
-
-// A job's name and a business day.
-pub type DayKey = (Text, Date)
-
-// Those, and the key that a pair's records share.
-pub type PairKey = (Text, Date, Text)
-
-// Those, the name of the sender's Side, and how many records it had already sent under that key,
-// in all of its attempts.
-pub type RecordKey = (Text, Date, Text, Text, Int)
-
-// A job's name, a business day, and how many reruns it has had. A rerun parts all of a day's
-// partners, so it begins a round that has no patterns. Those of earlier rounds aren't read again.
-pub type RoundKey = (Text, Date, Int)
-
-// Those, and the two parts of a PatternId.
-pub type PatternKey = (Text, Date, Int, Text, Text)
-
-// A RoundKey's parts, a field and the name of a Kind. Under it, `widest` has the widest such
-// difference that the round has ever had, even if its pair has since been duplicated.
-pub type FeatureKey = (Text, Date, Int, Text, Text)
-
-pub fn current_round(at: DayKey, day: Day) -> RoundKey { (at.0, at.1, day.attempts.reruns()) }
 
 // A key as it stood when its latest record came, with the day's attempts at that time. A rerun
 // doesn't rewrite it, so read it by the methods below.
@@ -84,8 +62,8 @@ pub fn PairRow.set_aside_in(self, now: Attempts) -> SetAside {
 pub data PairIndexes { outcome: Index<(Text, Date, Text)>, group: Index<(Text, Date, Text)> }
 
 pub PairIndexes is store.Indexes<PairKey, PairRow> {
-  fn add_keys(edit self, at: PairKey, row: PairRow) {
-    (job, date, _) = at
+  fn add_keys(edit self, pair_key: PairKey, row: PairRow) {
+    (job, date, _) = pair_key
     @outcome.add((job, date, row.pair.outcome().name))
     if row.pattern is some(id) { @group.add((job, date, id.group)) }
   }
@@ -93,23 +71,20 @@ pub PairIndexes is store.Indexes<PairKey, PairRow> {
 
 pub type State {
   pub jobs: Table<Text, Job> = Table(),
-  pub decisions: Table<(Text, Text), Decision> = Table(),  // by job and id
+  pub decisions: Table<DecisionKey, Decision> = Table(),
   pub days: Table<DayKey, Day> = Table(),
   pub reruns: Table<RoundKey, Rerun> = Table(),  // by the round that it ended
   pub pairs: Table<PairKey, PairRow, OnDisk, PairIndexes> = Table(),
   pub patterns: Table<PatternKey, Pattern, OnDisk> = Table(),
+  // The widest such difference that the round has had, even if its pair has since been duplicated.
   pub widest: Table<FeatureKey, Difference, OnDisk> = Table(),
   pub records: Table<RecordKey, Record, OnDisk> = Table(),
   pub accounts: Accounts? = none,  // until the first start
 }
 
 pub State is store.Tables {
-  patterns as store.key_version(2, by: in_first_round)
-  widest as store.key_version(2, by: in_first_round)
-}
-
-fn in_first_round(key: (Text, Date, Text, Text)) -> (Text, Date, Int, Text, Text)? {
-  (key.0, key.1, 0, key.2, key.3)
+  patterns as store.key_version(2, by: keys.in_first_round)
+  widest as store.key_version(2, by: keys.in_first_round)
 }
 
 pub const database = saved_state.Database<State>.new()
@@ -167,16 +142,16 @@ pub State is saved_state.Stored {
 
     tx.guard_rule("a rerun sets aside all of one system's attempt, and no more", reruns_take_effect)
 
-    keeps_attempts = days.all_changes(before.days, (at, was, now) => {
+    keeps_attempts = days.all_changes(before.days, (day_key, was, now) => {
       (earlier, day) = (was else Day {}, now else Day {})
-      after.was_rerun(at, since: before)
+      after.was_rerun(day_key, since: before)
         or (day.attempts == earlier.attempts and day.set_aside == earlier.set_aside)
     })
 
     tx.guard_rule("only a rerun begins an attempt or sets records aside", keeps_attempts)
 
-    keeps_other_counts = days.all_changes(before.days, (at, was, now) => {
-      after.was_rerun(at, since: before)
+    keeps_other_counts = days.all_changes(before.days, (day_key, was, now) => {
+      after.was_rerun(day_key, since: before)
         or (now is some(day)
           and sender is some(own)
           and leaves_alone(own.other(), was else Day {}, day))
@@ -231,26 +206,25 @@ fn sets_aside(side: Side, before: Day, after: Day) -> Bool {
     and leaves_alone(side.other(), before, after)
 }
 
-fn State.was_rerun(self, at: DayKey, since: State) -> Bool {
-  @reruns.count_under(at) > since.reruns.count_under(at)
+fn State.was_rerun(self, day_key: DayKey, since: State) -> Bool {
+  @reruns.count_under(day_key) > since.reruns.count_under(day_key)
 }
 
 // Compares the first record that each system sent under a key, after those that are set aside. Both
 // have to have sent one.
 pub fn State.differences_at(
   self,
-  at: PairKey,
+  pair_key: PairKey,
   set_aside: SetAside,
   layout: Layout,
 ) -> List<Difference> {
   layout.differences(
-    @first_record(at, set_aside, :legacy),
-    @first_record(at, set_aside, :replacement),
+    @first_record(pair_key, set_aside, :legacy),
+    @first_record(pair_key, set_aside, :replacement),
   )
 }
 
-fn State.first_record(self, at: PairKey, set_aside: SetAside, side: Side) -> Record {
-  (job, date, key) = at
-  @records.get((job, date, key, side.name, set_aside.of(side)))
+fn State.first_record(self, pair_key: PairKey, set_aside: SetAside, side: Side) -> Record {
+  @records.get(keys.for_record(pair_key, side, set_aside.of(side)))
     else panic("a pair's records are stored")
 }

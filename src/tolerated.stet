@@ -1,9 +1,10 @@
 // What a day's count of tolerated pairs means, pair by pair. src/scoring.stet gets the same count
 // from `widest` or from the patterns, and these lemmas say why. None of this runs.
 import ./day { Day }
+import ./keys { current_round, DayKey, FeatureKey, PairKey, PatternKey, RoundKey }
 import ./pattern { Pattern }
 import ./row_totals
-import ./state { current_round, DayKey, FeatureKey, PairKey, PairRow, PatternKey, RoundKey, State }
+import ./state { PairRow, State }
 import ./tolerance { Tolerance, accepts }
 import ./valid { pattern_key, round_of }
 

@@ -4,12 +4,13 @@ import ./attempt { Attempts, SetAside }
 import ./day { Day }
 import ./difference { Difference }
 import ./job { Job }
+import ./keys { DayKey, FeatureKey, PairKey, PatternKey, RecordKey, RoundKey }
 import ./layout { Record }
 import ./pair { Outcome }
-import ./pattern { Pattern }
+import ./pattern { Pattern, PatternId }
 import ./row_totals
 import ./side { Side }
-import ./state { DayKey, FeatureKey, PairKey, PairRow, PatternKey, RecordKey, RoundKey, State }
+import ./state { PairRow, State }
 import ./tally
 
 pub spec fn is_valid(state: State) -> Bool {
@@ -203,8 +204,14 @@ pub spec fn differ_by(
 
 pub spec fn pattern_key(at: PairKey, row: PairRow?) -> PatternKey? {
   found = try row
-  id = try found.pattern
-  (at.0, at.1, found.attempts.reruns(), id.group, id.gaps)
+  (job, date, _) = at
+  pattern_in((job, date, found.attempts.reruns()), found.pattern)
+}
+
+pub spec fn pattern_in(round: RoundKey, id: PatternId?) -> PatternKey? {
+  (job, date, reruns) = round
+  PatternId { group, gaps } = try id
+  (job, date, reruns, group, gaps)
 }
 
 // A FeatureKey has the same parts, so this takes one of those too.

@@ -1,8 +1,9 @@
 // Each round's widest difference of each field and kind, by which a clean day is judged without
 // reading its patterns. A batch gathers its own, and saves them together at its end.
 import ./difference { Difference }
+import ./keys { FeatureKey, PatternKey, RoundKey }
 import ./pattern { Feature, Pattern }
-import ./state { FeatureKey, PatternKey, RoundKey, State }
+import ./state { State }
 import ./valid { is_by_key, is_saved, is_within }
 
 pub type Widest { by_feature: Map<Feature, Difference> = Map() }
@@ -35,28 +36,28 @@ fn Widest.add(edit self, found: Difference) {
   if found.gap.units > known.gap.units { known.gap = found.gap }
 }
 
-pub fn Widest.save(self, edit state: State, at: RoundKey) {
+pub fn Widest.save(self, edit state: State, round: RoundKey) {
   claim identical(state, State { ..old state, widest: state.widest })
   claim if is_by_key((old state).widest.contents()) {
     only_widens((old state).widest.contents(), state.widest.contents())
       and every found: Difference {
-        if @covers(found) { is_saved(state.widest.contents(), at, found) }
+        if @covers(found) { is_saved(state.widest.contents(), round, found) }
       }
   }
 
-  (job, date, round) = at
   for _, found in @by_feature {
     invariant identical(state, State { ..old state, widest: state.widest })
     invariant if is_by_key((old state).widest.contents()) {
       only_widens((old state).widest.contents(), state.widest.contents())
         and every feature, done in @by_feature {
-          _rest.has(feature) or is_saved(state.widest.contents(), at, done)
+          _rest.has(feature) or is_saved(state.widest.contents(), round, done)
         }
     }
 
-    saved = state.widest.get((job, date, round, found.field, found.kind.name))
+    feature_key = keys.for_feature(round, found)
+    saved = state.widest.get(feature_key)
     if saved is some(known) and known.gap.units >= found.gap.units { continue }
-    state.widest.put((job, date, round, found.field, found.kind.name), found)
+    state.widest.put(feature_key, found)
   }
 }
 
