@@ -64,6 +64,13 @@ pub fn in_first_round(earlier: (Job, Date, Text, Text)) -> (Job, Date, Reruns, T
   (job, date, 0, group_or_field, gaps_or_kind)
 }
 
-// For claims, which can't take a key apart as code does.
+// The first parts of a key, for claims. Code takes a key apart with a pattern.
 
+pub spec fn job_of_decision(decision_key: DecisionKey) -> Job { decision_key.0 }
+pub spec fn job_of_day(day_key: DayKey) -> Job { day_key.0 }
+pub spec fn date_of_day(day_key: DayKey) -> Date { day_key.1 }
+pub spec fn day_of_pair(pair_key: PairKey) -> DayKey { (pair_key.0, pair_key.1) }
 pub spec fn job_of_round(round: RoundKey) -> Job { round.0 }
+
+// A FeatureKey begins as a PatternKey does, so this takes either.
+pub spec fn round_of(key: PatternKey) -> RoundKey { (key.0, key.1, key.2) }

@@ -1,5 +1,5 @@
 // Puts a day's groups in order: the largest first, and those of one size by their ids.
-import ./keys { RoundKey }
+import ./keys { job_of_round, RoundKey }
 import ./paging { PageSize }
 import ./pattern { Pattern }
 import ./scoring
@@ -72,7 +72,7 @@ fn walk_groups(
   from: Str,
   visit: fn(GroupCount) -> Bool,
 ) {
-  proved require scoring.are_in_force(state, keys.job_of_round(round), tolerances)
+  proved require scoring.are_in_force(state, job_of_round(round), tolerances)
 
   (job, date, reruns) = round
   var group = GroupCount { id: "" }

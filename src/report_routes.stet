@@ -9,7 +9,7 @@ import ./access { Reader }
 import ./day { Day, Percent, Verdict }
 import ./days_off { Calendar }
 import ./job { Job, JobName }
-import ./keys { DayKey }
+import ./keys { DayKey, job_of_day }
 import ./paging { Page, Paging }
 import ./run
 import ./scoring
@@ -126,10 +126,11 @@ fn report_job(state: State, name: Str, job: Job) -> JobReport {
   }
 }
 
-fn report_day(state: State, at: DayKey, day: Day, tolerances: [Tolerance]) -> DayReport {
-  proved require scoring.are_in_force(state, at.0, tolerances)
+fn report_day(state: State, day_key: DayKey, day: Day, tolerances: [Tolerance]) -> DayReport {
+  proved require scoring.are_in_force(state, job_of_day(day_key), tolerances)
 
-  report_counts(at.1, day, scoring.tolerated_pairs(state, at, day, tolerances))
+  (_, date) = day_key
+  report_counts(date, day, scoring.tolerated_pairs(state, day_key, day, tolerances))
 }
 
 pub fn report_counts(date: Date, day: Day, tolerated: Size) -> DayReport {

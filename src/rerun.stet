@@ -3,7 +3,7 @@
 import error
 import ./attempt { Attempt, Attempts }
 import ./day { Day }
-import ./keys { current_round, DayKey, PairKey }
+import ./keys { current_round, day_of_pair, DayKey, PairKey }
 import ./pair
 import ./recount
 import ./run_after_order
@@ -23,54 +23,62 @@ pub fn Rerun.attempt(self) -> Attempt { @before.attempts.next(@side).of(@side) }
 pub data Judged { day: Day, tolerances: List<Tolerance>, tolerated: Size }
 
 // Returns none for an unreported day. This can take many seconds.
-pub fn judge(state: State, at: DayKey) -> Judged? {
-  claim result?.day == state.days.row(at)
+pub fn judge(state: State, day_key: DayKey) -> Judged? {
+  claim result?.day == state.days.row(day_key)
 
-  day = try state.days.get(at)
-  tolerances = scoring.tolerances_in_force(state, at.0)
-  Judged { day, tolerances, tolerated: scoring.tolerated_pairs(state, at, day, tolerances) }
+  (job, _) = day_key
+  day = try state.days.get(day_key)
+  tolerances = scoring.tolerances_in_force(state, job)
+  Judged { day, tolerances, tolerated: scoring.tolerated_pairs(state, day_key, day, tolerances) }
 }
 
 // Whether nothing has come since. The day would show it, as every record adds to its counts.
-fn Judged.is_current(self, state: State, at: DayKey) -> Bool {
-  state.days.get(at) == @day and scoring.tolerances_in_force(state, at.0) == @tolerances
+fn Judged.is_current(self, state: State, day_key: DayKey) -> Bool {
+  (job, _) = day_key
+  state.days.get(day_key) == @day and scoring.tolerances_in_force(state, job) == @tolerances
 }
 
 // Returns none if the system has sent nothing in its current attempt. The caller holds the day
 // still, so `judged` is only out of date if a write was saved after its request had given up.
 pub fn order(
   edit state: State,
-  at: DayKey,
+  day_key: DayKey,
   side: Side,
   reason: Reason,
   ordered: Signature,
   judged: Judged,
 ) -> Rerun? {
   claim if valid.is_valid(old state) { valid.is_valid(state) }
-  claim succeeds == judged.is_current(old state, at)
+  claim succeeds == judged.is_current(old state, day_key)
   claim if succeeds {
-    (result is none) == ((old state).days.row(at)?.has_heard_from(side) != true)
+    (result is none) == ((old state).days.row(day_key)?.has_heard_from(side) != true)
   }
 
   claim if succeeds and result is some(made) {
-    (old state).days.row(at) == made.before
+    (old state).days.row(day_key) == made.before
       and made.tolerated == judged.tolerated
-      and state.days.row(at) is some(day)
+      and state.days.row(day_key) is some(day)
       and day.attempts == made.before.attempts.next(side)
       and day.verdict(0) is :open | :unclean
-      and run_after_order.is_ordered(old state, state, at)
+      and run_after_order.is_ordered(old state, state, day_key)
   }
 
-  if not judged.is_current(state, at) { fail error.unavailable("the day changed as it was judged") }
+  if not judged.is_current(state, day_key) {
+    fail error.unavailable("the day changed as it was judged")
+  }
+
   Judged { day: before, tolerated, .. } = judged
   if not before.has_heard_from(side) { return none }
 
   rerun = Rerun { side, reason, ordered, before, tolerated }
-  state.reruns.insert(current_round(at, before), rerun)
-  state.days.put(at, before.rerun(side, repeated_records(state, at, before, side.other())))
+  state.reruns.insert(current_round(day_key, before), rerun)
+  state.days.put(
+    day_key,
+    before.rerun(side, repeated_records(state, day_key, before, side.other())),
+  )
   proof {
-    if valid.is_valid(old state) and state.days.row(at) is some(after) {
-      recount.stays_valid(old state, state, at, side, before, after)
+    if valid.is_valid(old state) and state.days.row(day_key) is some(after) {
+      recount.stays_valid(old state, state, day_key, side, before, after)
     }
   }
 
@@ -79,35 +87,41 @@ pub fn order(
 
 // How many of a system's records are under keys that it has repeated itself. The day's tally can't
 // tell those from the ones that are duplicated only because the other system repeated their keys.
-fn repeated_records(state: State, at: DayKey, day: Day, side: Side) -> Size {
+fn repeated_records(state: State, day_key: DayKey, day: Day, side: Side) -> Size {
   spec pairs = state.pairs.contents()
-  claim if valid.pairs_are_tallied(pairs, state.days.contents()) and state.days.row(at) == day {
-    result == recount.repeated(pairs, at, day.attempts, side)
+  claim if valid.pairs_are_tallied(pairs, state.days.contents())
+      and state.days.row(day_key) == day {
+    result == recount.repeated(pairs, day_key, day.attempts, side)
   }
 
   if day.tally.of(side).duplicated == 0 {
-    proof recount.repeats_are_duplicated(pairs, at, day.attempts, side)
+    proof recount.repeats_are_duplicated(pairs, day_key, day.attempts, side)
     return 0
   }
 
+  (_, date) = day_key
   var repeated: Size = 0
   spec var done = SpecMap<PairKey, PairRow>()
-  for row in state.pairs.all().under(at) {
-    invariant every key: PairKey {
-      if key.0 == at.0 and key.1 == at.1 {
-        identical(done.get(key), if _rest.rows_left().has(key) { none } else { pairs.get(key) })
+  for row in state.pairs.all().under(day_key) {
+    invariant every pair_key: PairKey {
+      if day_of_pair(pair_key) == day_key {
+        identical(
+          done.get(pair_key),
+          if _rest.rows_left().has(pair_key) { none } else { pairs.get(pair_key) },
+        )
       }
     }
 
-    invariant repeated == recount.repeated(done, at, day.attempts, side)
+    invariant repeated == recount.repeated(done, day_key, day.attempts, side)
 
-    if row.key().1 != at.1 { panic("a walk under a day stays in that day") }
+    (_, found_date, _) = row.key()
+    if found_date != date { panic("a walk under a day stays in that day") }
     records = pair.records(row.value().pair_in(day.attempts), side)
     if records > 1 { repeated += records }
-    proof recount.one_more_key(done, row.key(), row.value(), at, day.attempts, side)
+    proof recount.one_more_key(done, row.key(), row.value(), day_key, day.attempts, side)
     spec done = done.with_entry(row.key(), row.value())
   }
 
-  proof recount.only_own_keys(done, pairs, at, day.attempts, side)
+  proof recount.only_own_keys(done, pairs, day_key, day.attempts, side)
   repeated
 }

@@ -51,8 +51,8 @@ fn order(analyst: Analyst, request: Request, job: JobName, day: Date, sent: Orde
   })
 }
 
-fn judge(request: Request, at: DayKey) -> Judged? {
-  database.read(request, state => rerun.judge(state, at))
+fn judge(request: Request, day_key: DayKey) -> Judged? {
+  database.read(request, state => rerun.judge(state, day_key))
 }
 
 fn list(_: Reader, request: Request, job: JobName, day: Date, paging: Paging) -> Page<RerunReport> {

@@ -1,6 +1,6 @@
 // Why an order never lengthens a run, from what it does to the stored tables. None of this runs.
 import ./days_off { Calendar }
-import ./keys { DayKey }
+import ./keys { DayKey, job_of_day }
 import ./run { Scored }
 import ./scoring { are_recent }
 import ./state { State }
@@ -8,10 +8,10 @@ import ./tolerance { Tolerance }
 import ./valid
 
 // What `rerun.order` does: it changes just this day, which then awaits its rerun.
-pub spec fn is_ordered(was: State, now: State, at: DayKey) -> Bool {
+pub spec fn is_ordered(was: State, now: State, day_key: DayKey) -> Bool {
   identical(now, State { ..was, days: now.days, reruns: now.reruns })
-    and valid.differs_only_at(now.days.contents(), was.days.contents(), at)
-    and now.days.row(at) is some(day)
+    and valid.differs_only_at(now.days.contents(), was.days.contents(), day_key)
+    and now.days.row(day_key) is some(day)
     and day.awaits_rerun()
 }
 
@@ -19,43 +19,45 @@ pub spec fn is_ordered(was: State, now: State, at: DayKey) -> Bool {
 pub proof fn no_order_lengthens_a_run(
   was: State,
   now: State,
-  at: DayKey,
+  day_key: DayKey,
   tolerances: [Tolerance],
   before: [Scored],
   after: [Scored],
   calendar: Calendar,
   needed: Int,
 ) {
-  require valid.is_valid(was) and valid.is_valid(now) and is_ordered(was, now, at)
-  require are_recent(was, at.0, before, tolerances) and are_recent(now, at.0, after, tolerances)
+  require valid.is_valid(was) and valid.is_valid(now) and is_ordered(was, now, day_key)
+  require are_recent(was, job_of_day(day_key), before, tolerances)
+    and are_recent(now, job_of_day(day_key), after, tolerances)
   claim run.clean_days(after, calendar).size <= run.clean_days(before, calendar).size
   claim if run.is_ready(after, calendar, needed) { run.is_ready(before, calendar, needed) }
 
-  keeps_later_days(was, now, at, tolerances, before, after, run.unbroken(after))
+  keeps_later_days(was, now, day_key, tolerances, before, after, run.unbroken(after))
   run.is_no_longer(before, after, calendar)
 }
 
 proof fn keeps_later_days(
   was: State,
   now: State,
-  at: DayKey,
+  day_key: DayKey,
   tolerances: [Tolerance],
   before: [Scored],
   after: [Scored],
   size: Int,
 ) {
-  require valid.is_valid(was) and valid.is_valid(now) and is_ordered(was, now, at)
-  require are_recent(was, at.0, before, tolerances) and are_recent(now, at.0, after, tolerances)
+  require valid.is_valid(was) and valid.is_valid(now) and is_ordered(was, now, day_key)
+  require are_recent(was, job_of_day(day_key), before, tolerances)
+    and are_recent(now, job_of_day(day_key), after, tolerances)
   require 0 <= size <= run.unbroken(after)
   claim size <= before.size and after[..size] == before[..size]
 
   if size > 0 {
     spec next = size - 1
-    keeps_later_days(was, now, at, tolerances, before, after, next)
+    keeps_later_days(was, now, day_key, tolerances, before, after, next)
 
     // Each list's next day is stored in both states, so neither list can skip the other's.
-    prove was.days.row((at.0, after[next].date)) is not none
-    prove now.days.row((at.0, before[next].date)) is not none
+    prove was.days.row((job_of_day(day_key), after[next].date)) is not none
+    prove now.days.row((job_of_day(day_key), before[next].date)) is not none
     prove before[next].date == after[next].date
   }
 }

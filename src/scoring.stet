@@ -1,6 +1,9 @@
 // Judges the stored days by the tolerances that are in force now.
 import ./day { Day }
-import ./keys { current_round, DayKey, FeatureKey, PatternKey, RoundKey }
+import ./keys {
+  current_round, date_of_day, DayKey, DecisionKey, FeatureKey, job_of_day, job_of_decision,
+  PatternKey, round_of, RoundKey,
+}
 import ./pattern { Pattern }
 import ./run { Scored }
 import ./state { State }
@@ -14,11 +17,15 @@ pub fn tolerances_in_force(state: State, job: Str) -> List<Tolerance> {
   var tolerances = List<Tolerance>()
   for row in state.decisions.all().under(job) {
     invariant every allowed in tolerances {
-      any at: (Text, Text) { at.0 == job and standing(state, at) == allowed }
+      any decision_key: DecisionKey {
+        job_of_decision(decision_key) == job and standing(state, decision_key) == allowed
+      }
     }
 
-    invariant every at: (Text, Text) {
-      if at.0 == job and not _rest.rows_left().has(at) and standing(state, at) is some(allowed) {
+    invariant every decision_key: DecisionKey {
+      if job_of_decision(decision_key) == job
+          and not _rest.rows_left().has(decision_key)
+          and standing(state, decision_key) is some(allowed) {
         tolerances.has(allowed)
       }
     }
@@ -33,31 +40,35 @@ pub fn tolerances_in_force(state: State, job: Str) -> List<Tolerance> {
 // Whether these are all of this job's tolerances that haven't been withdrawn, and no others.
 pub spec fn are_in_force(state: State, job: Str, tolerances: [Tolerance]) -> Bool {
   every allowed in tolerances {
-    any at: (Text, Text) { at.0 == job and standing(state, at) == allowed }
+    any decision_key: DecisionKey {
+      job_of_decision(decision_key) == job and standing(state, decision_key) == allowed
+    }
   }
-    and every at: (Text, Text) {
-      if at.0 == job and standing(state, at) is some(allowed) { tolerances.has(allowed) }
+    and every decision_key: DecisionKey {
+      if job_of_decision(decision_key) == job and standing(state, decision_key) is some(allowed) {
+        tolerances.has(allowed)
+      }
     }
 }
 
-spec fn standing(state: State, at: (Text, Text)) -> Tolerance? {
-  decision = try state.decisions.row(at)
+spec fn standing(state: State, decision_key: DecisionKey) -> Tolerance? {
+  decision = try state.decisions.row(decision_key)
   if decision.withdrawn is none { decision.tolerance } else { none }
 }
 
 // How many of a day's different pairs are tolerated.
-pub fn tolerated_pairs(state: State, at: DayKey, day: Day, tolerances: [Tolerance]) -> Size {
-  proved require are_in_force(state, at.0, tolerances)
-  claim if valid.is_valid(state) and state.days.row(at) == day {
+pub fn tolerated_pairs(state: State, day_key: DayKey, day: Day, tolerances: [Tolerance]) -> Size {
+  proved require are_in_force(state, job_of_day(day_key), tolerances)
+  claim if valid.is_valid(state) and state.days.row(day_key) == day {
     result == by_pair.count(
       state.pairs.contents(),
       state.patterns.contents(),
-      current_round(at, day),
+      current_round(day_key, day),
       tolerances,
     )
   }
 
-  round = current_round(at, day)
+  round = current_round(day_key, day)
   if tolerances.is_empty() {
     proof {
       if valid.is_valid(state) { by_pair.none_without_tolerances(state, round, tolerances) }
@@ -70,8 +81,8 @@ pub fn tolerated_pairs(state: State, at: DayKey, day: Day, tolerances: [Toleranc
   // this test, a clean day's patterns are never read.
   if tolerates_widest(state, round, tolerances) {
     proof {
-      if valid.is_valid(state) and state.days.row(at) == day {
-        by_pair.all_within_widest(state, at, day, tolerances)
+      if valid.is_valid(state) and state.days.row(day_key) == day {
+        by_pair.all_within_widest(state, day_key, day, tolerances)
       }
     }
 
@@ -81,14 +92,14 @@ pub fn tolerated_pairs(state: State, at: DayKey, day: Day, tolerances: [Toleranc
   count_by_pattern(state, round, tolerances)
 }
 
-fn tolerates_widest(state: State, at: RoundKey, tolerances: [Tolerance]) -> Bool {
-  claim if result { by_pair.accepts_widest(state, at, tolerances) }
+fn tolerates_widest(state: State, round: RoundKey, tolerances: [Tolerance]) -> Bool {
+  claim if result { by_pair.accepts_widest(state, round, tolerances) }
 
-  for row in state.widest.all().under(at) {
-    invariant every key: FeatureKey {
-      if valid.round_of(key) == at
-          and not _rest.rows_left().has(key)
-          and state.widest.row(key) is some(found) {
+  for row in state.widest.all().under(round) {
+    invariant every feature_key: FeatureKey {
+      if round_of(feature_key) == round
+          and not _rest.rows_left().has(feature_key)
+          and state.widest.row(feature_key) is some(found) {
         tolerance.accepts(tolerances, [found])
       }
     }
@@ -99,42 +110,44 @@ fn tolerates_widest(state: State, at: RoundKey, tolerances: [Tolerance]) -> Bool
   true
 }
 
-fn count_by_pattern(state: State, at: RoundKey, tolerances: [Tolerance]) -> Size {
+fn count_by_pattern(state: State, round: RoundKey, tolerances: [Tolerance]) -> Size {
   spec all_pairs = state.pairs.contents()
   spec is_counted = valid.patterns_are_counted(
     all_pairs,
     state.patterns.contents(),
     state.days.contents(),
-  ) and not valid.is_over(at, state.days.contents())
+  ) and not valid.is_over(round, state.days.contents())
   claim if is_counted {
-    result == by_pair.count(all_pairs, state.patterns.contents(), at, tolerances)
+    result == by_pair.count(all_pairs, state.patterns.contents(), round, tolerances)
   }
 
+  (_, date, reruns) = round
   var pairs: Size = 0
   spec var done = SpecMap<PatternKey, Pattern>()
-  for row in state.patterns.all().under(at) {
-    invariant every id: PatternKey {
-      if valid.round_of(id) == at {
+  for row in state.patterns.all().under(round) {
+    invariant every pattern_key: PatternKey {
+      if round_of(pattern_key) == round {
         identical(
-          done.get(id),
-          if _rest.rows_left().has(id) { none } else { state.patterns.row(id) },
+          done.get(pattern_key),
+          if _rest.rows_left().has(pattern_key) { none } else { state.patterns.row(pattern_key) },
         )
       }
     }
 
-    invariant if is_counted { pairs == by_pair.count(all_pairs, done, at, tolerances) }
+    invariant if is_counted { pairs == by_pair.count(all_pairs, done, round, tolerances) }
 
-    if row.key().1 != at.1 or row.key().2 != at.2 {
+    (_, found_date, found_reruns, _, _) = row.key()
+    if found_date != date or found_reruns != reruns {
       panic("a walk under a round stays in that round")
     }
 
     pattern = row.value()
     if tolerance.tolerates(tolerances, pattern.differences) { pairs += pattern.pairs }
-    proof by_pair.one_more_pattern(all_pairs, done, row.key(), pattern, at, tolerances)
+    proof by_pair.one_more_pattern(all_pairs, done, row.key(), pattern, round, tolerances)
     spec done = done.with_entry(row.key(), pattern)
   }
 
-  proof by_pair.only_own_patterns(all_pairs, done, state.patterns.contents(), at, tolerances)
+  proof by_pair.only_own_patterns(all_pairs, done, state.patterns.contents(), round, tolerances)
   pairs
 }
 
@@ -147,21 +160,22 @@ pub fn recent_days(state: State, job: Str, tolerances: [Tolerance]) -> List<Scor
   for row in state.days.all().under(job).reversed() {
     invariant every scored in days { is_judged(state, job, scored, tolerances) }
     invariant is_newest_first(days)
-    invariant every at: DayKey {
-      if at.0 == job and state.days.row(at) is not none {
-        if _rest.rows_left().has(at) {
-          every scored in days { at.1 < scored.date }
+    invariant every day_key: DayKey {
+      if job_of_day(day_key) == job and state.days.row(day_key) is not none {
+        if _rest.rows_left().has(day_key) {
+          every scored in days { date_of_day(day_key) < scored.date }
         } else {
-          any scored in days { scored.date == at.1 }
+          any scored in days { scored.date == date_of_day(day_key) }
         }
       }
     }
 
-    (at, day) = (row.key(), row.value())
-    tolerated = tolerated_pairs(state, at, day, tolerances)
+    (day_key, day) = (row.key(), row.value())
+    (_, date) = day_key
+    tolerated = tolerated_pairs(state, day_key, day, tolerances)
     verdict = day.verdict(tolerated)
     days.push(Scored {
-      date: at.1,
+      date,
       verdict,
       attempts: day.attempts,
       has_records: day.has_records(),
@@ -180,10 +194,12 @@ pub fn recent_days(state: State, job: Str, tolerances: [Tolerance]) -> List<Scor
 pub spec fn are_recent(state: State, job: Text, days: [Scored], tolerances: [Tolerance]) -> Bool {
   every scored in days { is_judged(state, job, scored, tolerances) }
     and is_newest_first(days)
-    and every at: DayKey {
-      if at.0 == job and state.days.row(at) is not none {
-        any scored in days { scored.date == at.1 }
-          or (days.last() is some(last) and last.verdict is :unclean and at.1 < last.date)
+    and every day_key: DayKey {
+      if job_of_day(day_key) == job and state.days.row(day_key) is not none {
+        any scored in days { scored.date == date_of_day(day_key) }
+          or (days.last() is some(last)
+            and last.verdict is :unclean
+            and date_of_day(day_key) < last.date)
       }
     }
 }

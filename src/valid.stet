@@ -4,7 +4,9 @@ import ./attempt { Attempts, SetAside }
 import ./day { Day }
 import ./difference { Difference }
 import ./job { Job }
-import ./keys { DayKey, FeatureKey, PairKey, PatternKey, RecordKey, RoundKey }
+import ./keys {
+  day_of_pair, DayKey, FeatureKey, job_of_day, PairKey, PatternKey, RecordKey, round_of, RoundKey,
+}
 import ./layout { Record }
 import ./pair { Outcome }
 import ./pattern { Pattern, PatternId }
@@ -34,17 +36,42 @@ pub spec fn is_valid_given(state: State, days: SpecMap<DayKey, Day>) -> Bool {
     and patterns_are_counted(state.pairs.contents(), state.patterns.contents(), days)
 }
 
+// The keys that rows have to be stored under. These are written out again, so that a slip in
+// src/keys.stet can't hide from the claims.
+
+spec fn record_under(pair_key: PairKey, side: Side, number: Int) -> RecordKey {
+  (job, date, shared_key) = pair_key
+  (job, date, shared_key, side.name, number)
+}
+
+pub spec fn pattern_in(round: RoundKey, id: PatternId?) -> PatternKey? {
+  (job, date, reruns) = round
+  PatternId { group, gaps } = try id
+  (job, date, reruns, group, gaps)
+}
+
+pub spec fn pattern_of(pair_key: PairKey, row: PairRow?) -> PatternKey? {
+  found = try row
+  (job, date, _) = pair_key
+  pattern_in((job, date, found.attempts.reruns()), found.pattern)
+}
+
+spec fn feature_in(round: RoundKey, found: Difference) -> FeatureKey {
+  (job, date, reruns) = round
+  (job, date, reruns, found.field, found.kind.name)
+}
+
 // A key's row stands for just the records that are stored under that key, numbered from 0.
 pub spec fn records_are_paired(
   records: SpecMap<RecordKey, Record>,
   pairs: SpecMap<PairKey, PairRow>,
 ) -> Bool {
   opaque
-  every at: PairKey {
+  every pair_key: PairKey {
     every side: Side {
       every number: Int {
-        records.has((at.0, at.1, at.2, side.name, number))
-          == (0 <= number < ever_sent(pairs.get(at), side))
+        records.has(record_under(pair_key, side, number))
+          == (0 <= number < ever_sent(pairs.get(pair_key), side))
       }
     }
   }
@@ -71,11 +98,11 @@ pub spec fn pairs_are_tallied(
   pairs: SpecMap<PairKey, PairRow>,
   days: SpecMap<DayKey, Day>,
 ) -> Bool {
-  every at: DayKey {
+  every day_key: DayKey {
     every side: Side {
       every outcome: Outcome? {
-        counted(days.get(at), side, outcome)
-          == with_outcome(pairs, at, attempts_of(days.get(at)), side, outcome)
+        counted(days.get(day_key), side, outcome)
+          == with_outcome(pairs, day_key, attempts_of(days.get(day_key)), side, outcome)
       }
     }
   }
@@ -92,24 +119,27 @@ pub spec fn counted(day: Day?, side: Side, outcome: Outcome?) -> Int {
 
 pub spec fn with_outcome(
   pairs: SpecMap<PairKey, PairRow>,
-  at: DayKey,
+  day_key: DayKey,
   attempts: Attempts,
   side: Side,
   outcome: Outcome?,
 ) -> Int {
   opaque
-  row_totals.total(pairs, (key, row) => share_of_day(key, row, at, attempts, side, outcome))
+  row_totals.total(
+    pairs,
+    (pair_key, row) => share_of_day(pair_key, row, day_key, attempts, side, outcome),
+  )
 }
 
 pub spec fn share_of_day(
-  key: PairKey,
+  pair_key: PairKey,
   row: PairRow?,
-  at: DayKey,
+  day_key: DayKey,
   attempts: Attempts,
   side: Side,
   outcome: Outcome?,
 ) -> Int {
-  if key.0 == at.0 and key.1 == at.1 { share(row, attempts, side, outcome) } else { 0 }
+  if day_of_pair(pair_key) == day_key { share(row, attempts, side, outcome) } else { 0 }
 }
 
 pub spec fn share(row: PairRow?, attempts: Attempts, side: Side, outcome: Outcome?) -> Int {
@@ -124,34 +154,34 @@ pub spec fn differs_only_at<K: Key, V>(now: SpecMap<K, V>, was: SpecMap<K, V>, k
 pub proof fn outcomes_move(
   was: SpecMap<PairKey, PairRow>,
   now: SpecMap<PairKey, PairRow>,
-  key: PairKey,
+  pair_key: PairKey,
   attempts: Attempts,
 ) {
-  require differs_only_at(now, was, key)
-  claim every at: DayKey {
+  require differs_only_at(now, was, pair_key)
+  claim every day_key: DayKey {
     every side: Side {
       every outcome: Outcome? {
-        with_outcome(now, at, attempts, side, outcome)
-            - share_of_day(key, now.get(key), at, attempts, side, outcome)
-          == with_outcome(was, at, attempts, side, outcome)
-            - share_of_day(key, was.get(key), at, attempts, side, outcome)
+        with_outcome(now, day_key, attempts, side, outcome)
+            - share_of_day(pair_key, now.get(pair_key), day_key, attempts, side, outcome)
+          == with_outcome(was, day_key, attempts, side, outcome)
+            - share_of_day(pair_key, was.get(pair_key), day_key, attempts, side, outcome)
       }
     }
   } by {
     row_totals.differs_at(
       now,
       was,
-      key,
-      (each, row) => share_of_day(each, row, at, attempts, side, outcome),
+      pair_key,
+      (each, row) => share_of_day(each, row, day_key, attempts, side, outcome),
     )
   }
 }
 
 // No key is ahead of its day's attempts.
 pub spec fn pairs_have_days(pairs: SpecMap<PairKey, PairRow>, days: SpecMap<DayKey, Day>) -> Bool {
-  every at: PairKey {
-    if pairs.get(at) is some(row) {
-      days.get((at.0, at.1)) is some(day)
+  every pair_key: PairKey {
+    if pairs.get(pair_key) is some(row) {
+      days.get(day_of_pair(pair_key)) is some(day)
         and row.attempts.legacy <= day.attempts.legacy
         and row.attempts.replacement <= day.attempts.replacement
     }
@@ -167,22 +197,25 @@ pub spec fn pairs_are_compared(
   patterns: SpecMap<PatternKey, Pattern>,
 ) -> Bool {
   opaque
-  every at: PairKey { is_compared(jobs, records, patterns, at, pairs.get(at)) }
+  every pair_key: PairKey {
+    is_compared(jobs, records, patterns, pair_key, pairs.get(pair_key))
+  }
 }
 
 pub spec fn is_compared(
   jobs: SpecMap<Text, Job>,
   records: SpecMap<RecordKey, Record>,
   patterns: SpecMap<PatternKey, Pattern>,
-  at: PairKey,
+  pair_key: PairKey,
   row: PairRow?,
 ) -> Bool {
   found = row else return true
   if found.pair is not :matched | :different { return true }
-  key = pattern_key(at, row) else return differ_by(jobs, records, at, found.set_aside, [])
-  patterns.get(key) is some(pattern)
+  found_in =
+    pattern_of(pair_key, row) else return differ_by(jobs, records, pair_key, found.set_aside, [])
+  patterns.get(found_in) is some(pattern)
     and not pattern.differences.is_empty()
-    and differ_by(jobs, records, at, found.set_aside, pattern.differences)
+    and differ_by(jobs, records, pair_key, found.set_aside, pattern.differences)
 }
 
 // Whether each system has a record under this key, after those that are set aside, and the
@@ -190,32 +223,18 @@ pub spec fn is_compared(
 pub spec fn differ_by(
   jobs: SpecMap<Text, Job>,
   records: SpecMap<RecordKey, Record>,
-  at: PairKey,
+  pair_key: PairKey,
   set_aside: SetAside,
   differences: [Difference],
 ) -> Bool {
   opaque
-  legacy = records.get((at.0, at.1, at.2, Side.legacy.name, set_aside.legacy)) else return false
+  legacy = records.get(record_under(pair_key, :legacy, set_aside.legacy)) else return false
   replacement =
-    records.get((at.0, at.1, at.2, Side.replacement.name, set_aside.replacement)) else return false
-  job = jobs.get(at.0) else return false
+    records.get(record_under(pair_key, :replacement, set_aside.replacement)) else return false
+  (name, _, _) = pair_key
+  job = jobs.get(name) else return false
   if job.layout.differences(legacy, replacement) returns found { found == differences }
 }
-
-pub spec fn pattern_key(at: PairKey, row: PairRow?) -> PatternKey? {
-  found = try row
-  (job, date, _) = at
-  pattern_in((job, date, found.attempts.reruns()), found.pattern)
-}
-
-pub spec fn pattern_in(round: RoundKey, id: PatternId?) -> PatternKey? {
-  (job, date, reruns) = round
-  PatternId { group, gaps } = try id
-  (job, date, reruns, group, gaps)
-}
-
-// A FeatureKey has the same parts, so this takes one of those too.
-pub spec fn round_of(at: PatternKey) -> RoundKey { (at.0, at.1, at.2) }
 
 // A pattern's count is of the pairs that are in it. Once its round is over it stays as it was,
 // though its pairs leave it as their keys are sent again.
@@ -225,38 +244,47 @@ pub spec fn patterns_are_counted(
   days: SpecMap<DayKey, Day>,
 ) -> Bool {
   opaque
-  every at: PatternKey {
-    size_of(patterns.get(at)) >= in_pattern(pairs, at)
-      and (is_over(round_of(at), days) or size_of(patterns.get(at)) == in_pattern(pairs, at))
+  every pattern_key: PatternKey {
+    size_of(patterns.get(pattern_key)) >= in_pattern(pairs, pattern_key)
+      and (is_over(round_of(pattern_key), days)
+        or size_of(patterns.get(pattern_key)) == in_pattern(pairs, pattern_key))
   }
 }
 
 pub spec fn is_over(round: RoundKey, days: SpecMap<DayKey, Day>) -> Bool {
-  round.2 < attempts_of(days.get((round.0, round.1))).reruns()
+  (job, date, reruns) = round
+  reruns < attempts_of(days.get((job, date))).reruns()
 }
 
-pub spec fn in_pattern(pairs: SpecMap<PairKey, PairRow>, at: PatternKey) -> Int {
+pub spec fn in_pattern(pairs: SpecMap<PairKey, PairRow>, pattern_key: PatternKey) -> Int {
   opaque
-  row_totals.total(pairs, (key, row) => Int(pattern_key(key, row) == at))
+  row_totals.total(pairs, (pair_key, row) => Int(pattern_of(pair_key, row) == pattern_key))
 }
 
 pub proof fn patterns_move(
   was: SpecMap<PairKey, PairRow>,
   now: SpecMap<PairKey, PairRow>,
-  key: PairKey,
+  pair_key: PairKey,
 ) {
-  require differs_only_at(now, was, key)
-  claim every at: PatternKey {
-    in_pattern(now, at) - Int(pattern_key(key, now.get(key)) == at)
-      == in_pattern(was, at) - Int(pattern_key(key, was.get(key)) == at)
+  require differs_only_at(now, was, pair_key)
+  claim every pattern_key: PatternKey {
+    in_pattern(now, pattern_key) - Int(pattern_of(pair_key, now.get(pair_key)) == pattern_key)
+      == in_pattern(was, pattern_key) - Int(pattern_of(pair_key, was.get(pair_key)) == pattern_key)
   } by {
-    row_totals.differs_at(now, was, key, (each, row) => Int(pattern_key(each, row) == at))
+    row_totals.differs_at(
+      now,
+      was,
+      pair_key,
+      (each, row) => Int(pattern_of(each, row) == pattern_key),
+    )
   }
 }
 
 pub proof fn patterns_hold_their_pairs(pairs: SpecMap<PairKey, PairRow>) {
-  claim every key: PairKey {
-    if pattern_key(key, pairs.get(key)) is some(at) { in_pattern(pairs, at) >= 1 }
+  claim every pair_key: PairKey {
+    if pattern_of(pair_key, pairs.get(pair_key)) is some(pattern_key) {
+      in_pattern(pairs, pattern_key) >= 1
+    }
   }
 }
 
@@ -266,25 +294,27 @@ pub spec fn widest_covers(
   patterns: SpecMap<PatternKey, Pattern>,
 ) -> Bool {
   opaque
-  is_by_key(widest) and every at: PatternKey {
-    if patterns.get(at) is some(pattern) {
-      every found in pattern.differences { is_saved(widest, round_of(at), found) }
+  is_by_key(widest) and every pattern_key: PatternKey {
+    if patterns.get(pattern_key) is some(pattern) {
+      every found in pattern.differences { is_saved(widest, round_of(pattern_key), found) }
     }
   }
 }
 
 pub spec fn is_by_key(widest: SpecMap<FeatureKey, Difference>) -> Bool {
-  every at: FeatureKey {
-    if widest.get(at) is some(known) { known.field == at.3 and known.kind.name == at.4 }
+  every feature_key: FeatureKey {
+    if widest.get(feature_key) is some(known) {
+      feature_key == feature_in(round_of(feature_key), known)
+    }
   }
 }
 
 pub spec fn is_saved(
   widest: SpecMap<FeatureKey, Difference>,
-  at: RoundKey,
+  round: RoundKey,
   found: Difference,
 ) -> Bool {
-  is_within(found, widest.get((at.0, at.1, at.2, found.field, found.kind.name)))
+  is_within(found, widest.get(feature_in(round, found)))
 }
 
 pub spec fn is_within(found: Difference, widest: Difference?) -> Bool {
@@ -305,66 +335,67 @@ pub spec fn moves_pair(
   from: PatternKey?,
   to: PatternKey?,
 ) -> Bool {
-  every at: PatternKey {
-    size_of(now.get(at)) == size_of(was.get(at)) - Int(from == at) + Int(to == at)
-      and if was.get(at) is some(earlier) and now.get(at) is some(later) {
+  every pattern_key: PatternKey {
+    size_of(now.get(pattern_key))
+        == size_of(was.get(pattern_key)) - Int(from == pattern_key) + Int(to == pattern_key)
+      and if was.get(pattern_key) is some(earlier) and now.get(pattern_key) is some(later) {
         later.differences == earlier.differences
       }
   }
 }
 
-// The tables after one more record from `sender` under the key `at`, apart from the day's counts.
-pub spec fn adds_record(was: State, now: State, at: PairKey, sender: Side) -> Bool {
-  before = was.pairs.row(at)
-  row = now.pairs.row(at) else return false
-  added = (at.0, at.1, at.2, sender.name, ever_sent(before, sender))
+// The tables after one more record from `sender` under this key, apart from the day's counts.
+pub spec fn adds_record(was: State, now: State, pair_key: PairKey, sender: Side) -> Bool {
+  before = was.pairs.row(pair_key)
+  row = now.pairs.row(pair_key) else return false
+  added = record_under(pair_key, sender, ever_sent(before, sender))
   identical(now.jobs, was.jobs)
-    and differs_only_at(now.pairs.contents(), was.pairs.contents(), at)
+    and differs_only_at(now.pairs.contents(), was.pairs.contents(), pair_key)
     and differs_only_at(now.records.contents(), was.records.contents(), added)
     and moves_pair(
       was.patterns.contents(),
       now.patterns.contents(),
-      if before?.attempts == row.attempts { pattern_key(at, before) } else { none },
-      pattern_key(at, row),
+      if before?.attempts == row.attempts { pattern_of(pair_key, before) } else { none },
+      pattern_of(pair_key, row),
     )
 }
 
 pub proof fn stays_counted(
   was: State,
   now: State,
-  at: PairKey,
+  pair_key: PairKey,
   sender: Side,
   before: Day,
   after: Day,
 ) {
   spec days = was.days.contents()
 
-  require adds_record(was, now, at, sender)
-  require now.pairs.row(at)?.attempts == before.attempts and after.attempts == before.attempts
-  require pairs_have_days(was.pairs.contents(), days.with_entry((at.0, at.1), before))
+  require adds_record(was, now, pair_key, sender)
+  require now.pairs.row(pair_key)?.attempts == before.attempts and after.attempts == before.attempts
+  require pairs_have_days(was.pairs.contents(), days.with_entry(day_of_pair(pair_key), before))
   require patterns_are_counted(
     was.pairs.contents(),
     was.patterns.contents(),
-    days.with_entry((at.0, at.1), before),
+    days.with_entry(day_of_pair(pair_key), before),
   )
 
   claim patterns_are_counted(
     now.pairs.contents(),
     now.patterns.contents(),
-    days.with_entry((at.0, at.1), after),
+    days.with_entry(day_of_pair(pair_key), after),
   )
 
-  patterns_move(was.pairs.contents(), now.pairs.contents(), at)
+  patterns_move(was.pairs.contents(), now.pairs.contents(), pair_key)
 }
 
 pub proof fn stays_compared(
   was: State,
   now: State,
-  at: PairKey,
+  pair_key: PairKey,
   sender: Side,
   days: SpecMap<DayKey, Day>,
 ) {
-  require adds_record(was, now, at, sender)
+  require adds_record(was, now, pair_key, sender)
   require patterns_are_counted(now.pairs.contents(), now.patterns.contents(), days)
   require pairs_are_compared(
     was.jobs.contents(),
@@ -376,8 +407,8 @@ pub proof fn stays_compared(
     now.jobs.contents(),
     now.records.contents(),
     now.patterns.contents(),
-    at,
-    now.pairs.row(at),
+    pair_key,
+    now.pairs.row(pair_key),
   )
   claim pairs_are_compared(
     now.jobs.contents(),
@@ -392,37 +423,43 @@ pub proof fn stays_compared(
 pub proof fn stays_tallied(
   was: SpecMap<PairKey, PairRow>,
   now: SpecMap<PairKey, PairRow>,
-  key: PairKey,
+  pair_key: PairKey,
   days: SpecMap<DayKey, Day>,
   before: Day,
   after: Day,
 ) {
-  require differs_only_at(now, was, key) and after.attempts == before.attempts
-  require pairs_are_tallied(was, days.with_entry((key.0, key.1), before))
+  require differs_only_at(now, was, pair_key) and after.attempts == before.attempts
+  require pairs_are_tallied(was, days.with_entry(day_of_pair(pair_key), before))
   require every side: Side {
     every outcome: Outcome? {
       counted(after, side, outcome) - counted(before, side, outcome)
-        == share(now.get(key), before.attempts, side, outcome)
-          - share(was.get(key), before.attempts, side, outcome)
+        == share(now.get(pair_key), before.attempts, side, outcome)
+          - share(was.get(pair_key), before.attempts, side, outcome)
     }
   }
 
-  claim pairs_are_tallied(now, days.with_entry((key.0, key.1), after))
+  claim pairs_are_tallied(now, days.with_entry(day_of_pair(pair_key), after))
 
-  prove every at: DayKey {
+  prove every day_key: DayKey {
     every side: Side {
       every outcome: Outcome? {
-        counted(days.with_entry((key.0, key.1), after).get(at), side, outcome) == with_outcome(
-          now,
-          at,
-          attempts_of(days.with_entry((key.0, key.1), after).get(at)),
-          side,
-          outcome,
-        )
+        counted(days.with_entry(day_of_pair(pair_key), after).get(day_key), side, outcome)
+          == with_outcome(
+            now,
+            day_key,
+            attempts_of(days.with_entry(day_of_pair(pair_key), after).get(day_key)),
+            side,
+            outcome,
+          )
       }
     }
   } by {
-    outcomes_move(was, now, key, attempts_of(days.with_entry((key.0, key.1), after).get(at)))
+    outcomes_move(
+      was,
+      now,
+      pair_key,
+      attempts_of(days.with_entry(day_of_pair(pair_key), after).get(day_key)),
+    )
   }
 }
 
@@ -432,8 +469,8 @@ pub proof fn stays_compared_as_defined(was: State, now: State, name: Text) {
   require differs_only_at(now.jobs.contents(), was.jobs.contents(), name)
   require was.jobs.row(name) is none
     or identical(now.jobs.row(name)?.layout, was.jobs.row(name)?.layout)
-    or every at: DayKey {
-      if at.0 == name { was.days.row(at) is none }
+    or every day_key: DayKey {
+      if job_of_day(day_key) == name { was.days.row(day_key) is none }
     }
 
   claim pairs_are_compared(

@@ -1,7 +1,7 @@
 // Each round's widest difference of each field and kind, by which a clean day is judged without
 // reading its patterns. A batch gathers its own, and saves them together at its end.
 import ./difference { Difference }
-import ./keys { FeatureKey, PatternKey, RoundKey }
+import ./keys { FeatureKey, PatternKey, round_of, RoundKey }
 import ./pattern { Feature, Pattern }
 import ./state { State }
 import ./valid { is_by_key, is_saved, is_within }
@@ -65,8 +65,8 @@ pub spec fn only_widens(
   was: SpecMap<FeatureKey, Difference>,
   now: SpecMap<FeatureKey, Difference>,
 ) -> Bool {
-  is_by_key(now) and every at: FeatureKey {
-    if was.get(at) is some(found) { is_within(found, now.get(at)) }
+  is_by_key(now) and every feature_key: FeatureKey {
+    if was.get(feature_key) is some(found) { is_within(found, now.get(feature_key)) }
   }
 }
 
@@ -75,22 +75,23 @@ pub spec fn Widest.covers_new(
   self,
   was: SpecMap<PatternKey, Pattern>,
   now: SpecMap<PatternKey, Pattern>,
-  at: RoundKey,
+  round: RoundKey,
 ) -> Bool {
-  every key: PatternKey {
-    if now.get(key) is some(pattern) {
-      (was.get(key) is some(earlier) and earlier.differences == pattern.differences)
-        or (valid.round_of(key) == at and every found in pattern.differences { @covers(found) })
+  every pattern_key: PatternKey {
+    if now.get(pattern_key) is some(pattern) {
+      (was.get(pattern_key) is some(earlier) and earlier.differences == pattern.differences)
+        or (round_of(pattern_key) == round
+          and every found in pattern.differences { @covers(found) })
     }
   }
 }
 
-pub proof fn stays_covered(was: State, now: State, at: RoundKey, batch: Widest) {
+pub proof fn stays_covered(was: State, now: State, round: RoundKey, batch: Widest) {
   require valid.widest_covers(was.widest.contents(), was.patterns.contents())
-  require batch.covers_new(was.patterns.contents(), now.patterns.contents(), at)
+  require batch.covers_new(was.patterns.contents(), now.patterns.contents(), round)
   require only_widens(was.widest.contents(), now.widest.contents())
   require every found: Difference {
-    if batch.covers(found) { is_saved(now.widest.contents(), at, found) }
+    if batch.covers(found) { is_saved(now.widest.contents(), round, found) }
   }
 
   claim valid.widest_covers(now.widest.contents(), now.patterns.contents())
