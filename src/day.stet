@@ -33,7 +33,12 @@ pub fn Day.close(edit self, side: Side, count: Size) -> Bool {
   true
 }
 
-pub fn Day.has_records(self) -> Bool { Side.all.any(side => @tally.of(side).received > 0) }
+// In either system's current attempt.
+pub fn Day.has_records(self) -> Bool {
+  claim result == (@tally.legacy.received + @tally.replacement.received > 0)
+
+  Side.all.any(side => @tally.of(side).received > 0)
+}
 
 // Whether a system that was rerun has still to close.
 pub fn Day.awaits_rerun(self) -> Bool {

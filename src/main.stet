@@ -25,7 +25,7 @@ claim never uses scoring.tolerated_pairs except [
   report_routes.show_scorecard,
   report_routes.list_days,
   report_routes.show_day,
-  rerun_routes.judge,
+  rerun_routes.read_basis,
 ]
 
 fn add_routes(edit router: http.Router<Text>) {

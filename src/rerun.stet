@@ -1,8 +1,10 @@
 // Sets aside what one system has sent for a day. A day may have millions of rows, which is too many
 // for one change, so an order only changes the day's own. The others are read by `PairRow.pair_in`.
 import error
+import time { Date }
 import ./attempt { Attempt, Attempts }
 import ./day { Day }
+import ./judged { Judged }
 import ./keys { current_round, day_of_pair, DayKey, PairKey }
 import ./pair
 import ./recount
@@ -19,55 +21,61 @@ pub data Rerun { side: Side, reason: Reason, ordered: Signature, before: Day, to
 // The attempt that it began.
 pub fn Rerun.attempt(self) -> Attempt { @before.attempts.next(@side).of(@side) }
 
-// How many of a day's different pairs are tolerated, and all that this depends on.
-pub data Judged { day: Day, tolerances: List<Tolerance>, tolerated: Size }
+// The day as it was just before the order.
+pub fn Rerun.judged_before(self, date: Date) -> Judged {
+  Judged { date, day: @before, tolerated: @tolerated }
+}
 
-// Returns none for an unreported day. This can take many seconds.
-pub fn judge(state: State, day_key: DayKey) -> Judged? {
-  claim result?.day == state.days.row(day_key)
+// What an order goes by. Judging can take many seconds, so it's done before the order's change, and
+// the tolerances are kept to show that they haven't changed since.
+pub data Basis { judged: Judged, tolerances: List<Tolerance> }
+
+// Returns none for an unreported day.
+pub fn basis_for(state: State, day_key: DayKey) -> Basis? {
+  claim result?.judged.day == state.days.row(day_key)
 
   (job, _) = day_key
   day = try state.days.get(day_key)
   tolerances = scoring.tolerances_in_force(state, job)
-  Judged { day, tolerances, tolerated: scoring.tolerated_pairs(state, day_key, day, tolerances) }
+  Basis { judged: scoring.judge(state, day_key, day, tolerances), tolerances }
 }
 
 // Whether nothing has come since. The day would show it, as every record adds to its counts.
-fn Judged.is_current(self, state: State, day_key: DayKey) -> Bool {
+fn Basis.is_current(self, state: State, day_key: DayKey) -> Bool {
   (job, _) = day_key
-  state.days.get(day_key) == @day and scoring.tolerances_in_force(state, job) == @tolerances
+  state.days.get(day_key) == @judged.day and scoring.tolerances_in_force(state, job) == @tolerances
 }
 
 // Returns none if the system has sent nothing in its current attempt. The caller holds the day
-// still, so `judged` is only out of date if a write was saved after its request had given up.
+// still, so `basis` is only out of date if a write was saved after its request had given up.
 pub fn order(
   edit state: State,
   day_key: DayKey,
   side: Side,
   reason: Reason,
   ordered: Signature,
-  judged: Judged,
+  basis: Basis,
 ) -> Rerun? {
   claim if valid.is_valid(old state) { valid.is_valid(state) }
-  claim succeeds == judged.is_current(old state, day_key)
+  claim succeeds == basis.is_current(old state, day_key)
   claim if succeeds {
     (result is none) == ((old state).days.row(day_key)?.has_heard_from(side) != true)
   }
 
   claim if succeeds and result is some(made) {
     (old state).days.row(day_key) == made.before
-      and made.tolerated == judged.tolerated
+      and made.tolerated == basis.judged.tolerated
       and state.days.row(day_key) is some(day)
       and day.attempts == made.before.attempts.next(side)
       and day.verdict(0) is :open | :unclean
       and run_after_order.is_ordered(old state, state, day_key)
   }
 
-  if not judged.is_current(state, day_key) {
+  if not basis.is_current(state, day_key) {
     fail error.unavailable("the day changed as it was judged")
   }
 
-  Judged { day: before, tolerated, .. } = judged
+  Judged { day: before, tolerated, .. } = basis.judged
   if not before.has_heard_from(side) { return none }
 
   rerun = Rerun { side, reason, ordered, before, tolerated }

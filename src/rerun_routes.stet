@@ -5,12 +5,12 @@ import time { Date }
 import server/http { Request, Response }
 import server/verbs { Verbs }
 import ./access { Analyst, Reader }
+import ./day_report { DayReport }
 import ./hold
 import ./job { JobName }
 import ./keys { DayKey }
 import ./paging { Page, Paging }
-import ./report_routes { DayReport }
-import ./rerun { Judged, Rerun }
+import ./rerun { Basis, Rerun }
 import ./side { Side }
 import ./state { database }
 import ./tolerance { Reason, Signature }
@@ -37,11 +37,11 @@ data RerunReport is Json {
 
 fn order(analyst: Analyst, request: Request, job: JobName, day: Date, sent: Order) -> Response {
   hold.for_order((job, day), () => {
-    found = judge(request, (job, day))
+    found = read_basis(request, (job, day))
     database.write(request, analyst.caller, (state, tx) => {
-      judged = error.found(found)
+      basis = error.found(found)
       signature = Signature { by: analyst.caller.id, at: tx.now }
-      ordered = rerun.order(edit state, (job, day), sent.system, sent.reason, signature, judged)
+      ordered = rerun.order(edit state, (job, day), sent.system, sent.reason, signature, basis)
         else fail error.conflict(
           "that system has sent nothing in its current attempt",
           code: "nothing_to_rerun",
@@ -51,8 +51,8 @@ fn order(analyst: Analyst, request: Request, job: JobName, day: Date, sent: Orde
   })
 }
 
-fn judge(request: Request, day_key: DayKey) -> Judged? {
-  database.read(request, state => rerun.judge(state, day_key))
+fn read_basis(request: Request, day_key: DayKey) -> Basis? {
+  database.read(request, state => rerun.basis_for(state, day_key))
 }
 
 fn list(_: Reader, request: Request, job: JobName, day: Date, paging: Paging) -> Page<RerunReport> {
@@ -69,6 +69,6 @@ fn report(day: Date, stored: Rerun) -> RerunReport {
     attempt: stored.attempt(),
     reason: stored.reason,
     ordered: stored.ordered,
-    before: report_routes.report_counts(day, stored.before, stored.tolerated),
+    before: DayReport.of(stored.judged_before(day)),
   }
 }

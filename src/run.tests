@@ -1,31 +1,40 @@
+import ./day { Day, Verdict }
 import ./days_off { DayOff }
 
 // Reads a calendar from left to right, starting on Sunday 2028-02-27, so that it passes a leap day.
 // A letter is the first of a verdict, and a dash is a day that nobody reported. An e is an open day
 // that's empty, whereas an o has records. Under each day, `reruns` may have an o or an n for a
 // rerun of the old or the new system, or a b for both. If the day is open, it awaits that rerun.
-fn days_of(calendar: Str, reruns: Str = "") -> List<Scored> {
-  var days = List<Scored>()
+fn days_of(calendar: Str, reruns: Str = "") -> List<Judged> {
+  var days = List<Judged>()
   for at, letter in calendar.bytes {
-    initial = if letter == 'e' { 'o' } else { letter }
-    verdict = Verdict.all.first_where(each => each.name[0] == initial) else continue
+    if letter == '-' { continue }
     attempts = Attempts {
       legacy: if reruns.get(at) is some('o' | 'b') { 2 } else { 1 },
       replacement: if reruns.get(at) is some('n' | 'b') { 2 } else { 1 },
     }
 
-    days.push(Scored {
-      date: date_at(at),
-      verdict,
-      attempts,
-      has_records: letter is not 'e' | 'i',
-      awaits_rerun: verdict is :open and attempts.reruns() > 0,
-      matched: 0,
-      tolerated: 0,
-    })
+    days.push(Judged { date: date_at(at), day: Day { ..day_for(letter), attempts }, tolerated: 0 })
   }
 
   days.reversed()
+}
+
+// It has one pair unless it's empty, and both systems have closed it unless it's open.
+fn day_for(letter: u8) -> Day {
+  var day = Day {}
+  if letter is 'c' | 'u' | 'o' {
+    alone = day.tally.add_record(none, :legacy, differs: false)
+    _ = day.tally.add_record(alone, :replacement, differs: letter == 'u')
+  }
+
+  if letter is 'c' | 'u' | 'i' {
+    day.legacy_closing = day.tally.legacy.received
+    day.replacement_closing = day.tally.replacement.received
+  }
+
+  expect day.verdict(0).name[0] == if letter == 'e' { 'o' } else { letter }
+  day
 }
 
 fn date_at(at: Int) -> Date {

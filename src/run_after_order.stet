@@ -1,7 +1,8 @@
 // Why an order never lengthens a run, from what it does to the stored tables. None of this runs.
 import ./days_off { Calendar }
+import ./judged { Judged }
 import ./keys { DayKey, job_of_day }
-import ./run { Scored }
+import ./run
 import ./scoring { are_recent }
 import ./state { State }
 import ./tolerance { Tolerance }
@@ -21,8 +22,8 @@ pub proof fn no_order_lengthens_a_run(
   now: State,
   day_key: DayKey,
   tolerances: [Tolerance],
-  before: [Scored],
-  after: [Scored],
+  before: [Judged],
+  after: [Judged],
   calendar: Calendar,
   needed: Int,
 ) {
@@ -41,8 +42,8 @@ proof fn keeps_later_days(
   now: State,
   day_key: DayKey,
   tolerances: [Tolerance],
-  before: [Scored],
-  after: [Scored],
+  before: [Judged],
+  after: [Judged],
   size: Int,
 ) {
   require valid.is_valid(was) and valid.is_valid(now) and is_ordered(was, now, day_key)

@@ -1,11 +1,11 @@
 // Judges the stored days by the tolerances that are in force now.
 import ./day { Day }
+import ./judged { Judged }
 import ./keys {
   current_round, date_of_day, DayKey, DecisionKey, FeatureKey, job_of_day, job_of_decision,
   PatternKey, round_of, RoundKey,
 }
 import ./pattern { Pattern }
-import ./run { Scored }
 import ./state { State }
 import ./tolerance { Tolerance }
 import ./tolerated as by_pair
@@ -56,8 +56,20 @@ spec fn standing(state: State, decision_key: DecisionKey) -> Tolerance? {
   if decision.withdrawn is none { decision.tolerance } else { none }
 }
 
+// This can take many seconds.
+pub fn judge(state: State, day_key: DayKey, day: Day, tolerances: [Tolerance]) -> Judged {
+  proved require are_in_force(state, job_of_day(day_key), tolerances)
+  claim result.date == date_of_day(day_key) and result.day == day
+  claim if state.days.row(day_key) == day {
+    is_judged(state, job_of_day(day_key), result, tolerances)
+  }
+
+  (_, date) = day_key
+  Judged { date, day, tolerated: tolerated_pairs(state, day_key, day, tolerances) }
+}
+
 // How many of a day's different pairs are tolerated.
-pub fn tolerated_pairs(state: State, day_key: DayKey, day: Day, tolerances: [Tolerance]) -> Size {
+fn tolerated_pairs(state: State, day_key: DayKey, day: Day, tolerances: [Tolerance]) -> Size {
   proved require are_in_force(state, job_of_day(day_key), tolerances)
   claim if valid.is_valid(state) and state.days.row(day_key) == day {
     result == by_pair.count(
@@ -152,78 +164,60 @@ fn count_by_pattern(state: State, round: RoundKey, tolerances: [Tolerance]) -> S
 }
 
 // A job's days, newest first, back to the latest that's unclean. No run reaches past that.
-pub fn recent_days(state: State, job: Str, tolerances: [Tolerance]) -> List<Scored> {
+pub fn recent_days(state: State, job: Str, tolerances: [Tolerance]) -> List<Judged> {
   proved require are_in_force(state, job, tolerances)
   claim are_recent(state, job, result, tolerances)
 
-  var days = List<Scored>()
+  var days = List<Judged>()
   for row in state.days.all().under(job).reversed() {
-    invariant every scored in days { is_judged(state, job, scored, tolerances) }
+    invariant every judged in days { is_judged(state, job, judged, tolerances) }
     invariant is_newest_first(days)
     invariant every day_key: DayKey {
       if job_of_day(day_key) == job and state.days.row(day_key) is not none {
         if _rest.rows_left().has(day_key) {
-          every scored in days { date_of_day(day_key) < scored.date }
+          every judged in days { date_of_day(day_key) < judged.date }
         } else {
-          any scored in days { scored.date == date_of_day(day_key) }
+          any judged in days { judged.date == date_of_day(day_key) }
         }
       }
     }
 
-    (day_key, day) = (row.key(), row.value())
-    (_, date) = day_key
-    tolerated = tolerated_pairs(state, day_key, day, tolerances)
-    verdict = day.verdict(tolerated)
-    days.push(Scored {
-      date,
-      verdict,
-      attempts: day.attempts,
-      has_records: day.has_records(),
-      awaits_rerun: day.awaits_rerun(),
-      matched: day.tally.legacy.matched,
-      tolerated,
-    })
-
-    if verdict is :unclean { break }
+    next = judge(state, row.key(), row.value(), tolerances)
+    days.push(next)
+    if next.verdict() is :unclean { break }
   }
 
   days
 }
 
 // A day is only left out if it's older than an unclean one, which ends the list.
-pub spec fn are_recent(state: State, job: Text, days: [Scored], tolerances: [Tolerance]) -> Bool {
-  every scored in days { is_judged(state, job, scored, tolerances) }
+pub spec fn are_recent(state: State, job: Text, days: [Judged], tolerances: [Tolerance]) -> Bool {
+  every judged in days { is_judged(state, job, judged, tolerances) }
     and is_newest_first(days)
     and every day_key: DayKey {
       if job_of_day(day_key) == job and state.days.row(day_key) is not none {
-        any scored in days { scored.date == date_of_day(day_key) }
+        any judged in days { judged.date == date_of_day(day_key) }
           or (days.last() is some(last)
-            and last.verdict is :unclean
+            and last.verdict() is :unclean
             and date_of_day(day_key) < last.date)
       }
     }
 }
 
-spec fn is_newest_first(days: [Scored]) -> Bool {
+spec fn is_newest_first(days: [Judged]) -> Bool {
   every later in 0..days.size {
     every at in later + 1..days.size { days[at].date < days[later].date }
   }
 }
 
-// Whether this is one of the job's stored days, with the verdict that its tolerated pairs give it.
-spec fn is_judged(state: State, job: Text, scored: Scored, tolerances: [Tolerance]) -> Bool {
-  day = state.days.row((job, scored.date)) else return false
-  scored.matched == day.tally.legacy.matched
-    and scored.attempts == day.attempts
-    and scored.has_records == (day.tally.legacy.received + day.tally.replacement.received > 0)
-    and scored.awaits_rerun == day.awaits_rerun()
-    and scored.tolerated <= day.tally.legacy.different
-    and scored.verdict == day.verdict(scored.tolerated)
+// Whether this is one of the job's stored days, with just the pairs that its tolerances accept.
+spec fn is_judged(state: State, job: Text, judged: Judged, tolerances: [Tolerance]) -> Bool {
+  state.days.row((job, judged.date)) == judged.day
     and if valid.is_valid(state) {
-      scored.tolerated == by_pair.count(
+      judged.tolerated == by_pair.count(
         state.pairs.contents(),
         state.patterns.contents(),
-        current_round((job, scored.date), day),
+        current_round((job, judged.date), judged.day),
         tolerances,
       )
     }

@@ -3,7 +3,7 @@
 import error
 import ./intake { Keyed }
 import ./number { Gap }
-import ./rerun { Judged }
+import ./rerun { Basis }
 import ./tolerance { Signature, Tolerance }
 
 const date = Date { year: 2027, month: 2, day: 1 }
@@ -107,16 +107,16 @@ test "every different pair is in a group" {
   expect rule == "every different pair is in a group"
 }
 
-fn judged(state: State) -> Judged {
-  rerun.judge(state, ("fees", date)) else panic("that day is reported")
+fn basis(state: State) -> Basis {
+  rerun.basis_for(state, ("fees", date)) else panic("that day is reported")
 }
 
-fn order_as_judged(edit state: State, earlier: Judged) -> Rerun? {
+fn order_as_judged(edit state: State, earlier: Basis) -> Rerun? {
   rerun.order(edit state, ("fees", date), :legacy, "it failed", signature(), earlier)
 }
 
 fn order_rerun(edit state: State) {
-  current = judged(state)
+  current = basis(state)
   expect order_as_judged(edit state, current) is not none
 }
 
@@ -178,8 +178,8 @@ test "an order is refused if anything came after its day was judged" {
   add_record(edit state, :legacy, "Ann")
   add_record(edit state, :replacement, "Bo")
   state.decisions.put(("fees", "t1"), decision())
-  earlier = judged(state)
-  expect earlier.tolerated == 1
+  earlier = basis(state)
+  expect earlier.judged.tolerated == 1
 
   since = each("nothing", "a duplicate", "a withdrawal")
   if since == "a duplicate" { add_record(edit state, :legacy, "Ann") }
