@@ -6,9 +6,9 @@ import ./attempt { Attempt, Attempts }
 import ./day { Day }
 import ./judged { Judged }
 import ./keys { current_round, day_of_pair, DayKey, PairKey }
+import ./order_lengthens_no_run
 import ./pair
 import ./recount
-import ./run_after_order
 import ./scoring
 import ./side { Side }
 import ./state { PairRow, State }
@@ -68,7 +68,7 @@ pub fn order(
       and state.days.row(day_key) is some(day)
       and day.attempts == made.before.attempts.next(side)
       and day.verdict(0) is :open | :unclean
-      and run_after_order.is_ordered(old state, state, day_key)
+      and order_lengthens_no_run.is_ordered(old state, state, day_key)
   }
 
   if not basis.is_current(state, day_key) {

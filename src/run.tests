@@ -1,3 +1,4 @@
+import ./attempt { Attempts }
 import ./day { Day, Verdict }
 import ./days_off { DayOff }
 
