@@ -1,6 +1,7 @@
-// These tests break each rule in `State.rules` on purpose. The routes never do, so nothing else
-// would notice if a rule were weakened or removed.
+// These tests break each rule that `State.rules` calls for, on purpose. The routes never do, so
+// nothing else would notice if a rule were weakened or removed.
 import error
+import ./access { Role }
 import ./intake { Keyed }
 import ./number { Gap }
 import ./rerun { Basis }
@@ -22,15 +23,20 @@ fn decision() -> Decision {
   Decision { tolerance, reason: "agreed", accepted: signature() }
 }
 
-// Makes an edit to a State that has a job, a tolerance and one record from the old system. Returns
-// the rule that it breaks, or "".
-fn broken_rule(role: Role, make_edit: fn(edit State)) -> Text {
-  var before = State {}
-  before.jobs.put("fees", Job { layout: by_id(), clean_days_needed: 5 })
-  before.decisions.put(("fees", "t1"), decision())
-  add_record(edit before, :legacy, "Ann")
+// It has a job, a tolerance and one record from the old system.
+fn usual_state() -> State {
+  var state = State {}
+  state.jobs.put("fees", Job { layout: by_id(), clean_days_needed: 5 })
+  state.decisions.put(("fees", "t1"), decision())
+  add_record(edit state, :legacy, "Ann")
+  state
+}
 
-  var after = copy before, tx = saved_state.fake_tx("someone", Moment.epoch(), role.number)
+// Makes an edit to `start` or the usual State, and returns the first rule that it breaks, or "".
+// The server's own changes have no role.
+fn broken_rule(role: Role?, start: State? = none, make_edit: fn(edit State)) -> Text {
+  before = start else usual_state()
+  var after = copy before, tx = saved_state.fake_tx("someone", Moment.epoch(), role?.number else 0)
   make_edit(edit after)
   saved_state.run_rules(before, after, edit tx)
   tx.broken_rule.map(rule => "{rule.text()}") else ""
@@ -78,18 +84,19 @@ test "a system closes only its own side" {
 test "the first closing count stands" {
   var before = State {}
   before.days.put(("fees", date), Day { legacy_closing: 2 })
-  var after = copy before, tx = saved_state.fake_tx("old", Moment.epoch(), Role.old_system.number)
-  after.days.put(("fees", date), Day { legacy_closing: each(none, some(1), some(3)) })
-  saved_state.run_rules(before, after, edit tx)
-  expect tx.broken_rule.map(rule => "{rule.text()}") == "the first closing count stands"
+  count = each(none, some(1), some(3))
+  rule = broken_rule(:old_system, before, state => {
+    state.days.put(("fees", date), Day { legacy_closing: count })
+  })
+
+  expect rule == "the first closing count stands"
 }
 
 test "a system's account never changes" {
   before = State { accounts: Accounts { legacy: "a", replacement: "b" } }
-  after = State { accounts: each(none, some(Accounts { legacy: "c", replacement: "b" })) }
-  var tx = saved_state.fake_tx("", Moment.epoch(), 0)
-  saved_state.run_rules(before, after, edit tx)
-  expect tx.broken_rule.map(rule => "{rule.text()}") == "a system's account never changes"
+  accounts = each(none, some(Accounts { legacy: "c", replacement: "b" }))
+  rule = broken_rule(none, before, state => state.accounts = accounts)
+  expect rule == "a system's account never changes"
 }
 
 test "every record is counted" {
@@ -127,18 +134,15 @@ test "only an analyst orders a rerun" {
 }
 
 test "a rerun is never rewritten or removed" {
-  var before = State {}
-  add_record(edit before, :legacy, "Ann")
+  var before = usual_state()
   order_rerun(edit before)
-  var after = copy before, tx = saved_state.fake_tx("ann", Moment.epoch(), Role.analyst.number)
-  if each(true, false) {
-    after.reruns.remove(("fees", date, 0))
-  } else {
-    _ = after.reruns.update(("fees", date, 0), ordered => ordered.reason = "another")
-  }
+  is_removed = each(true, false)
+  rule = broken_rule(:analyst, before, state => {
+    if is_removed { return state.reruns.remove(("fees", date, 0)) }
+    _ = state.reruns.update(("fees", date, 0), ordered => ordered.reason = "another")
+  })
 
-  saved_state.run_rules(before, after, edit tx)
-  expect tx.broken_rule is some(rule) and "{rule.text()}".contains("rewritten")
+  expect rule.contains("rewritten")
 }
 
 test "a rerun sets aside all of one system's attempt, and no more" {
@@ -174,10 +178,8 @@ test "only a rerun begins an attempt" {
 }
 
 test "an order is refused if anything came after its day was judged" {
-  var state = State {}
-  add_record(edit state, :legacy, "Ann")
+  var state = usual_state()
   add_record(edit state, :replacement, "Bo")
-  state.decisions.put(("fees", "t1"), decision())
   earlier = basis(state)
   expect earlier.judged.tolerated == 1
 
