@@ -10,9 +10,11 @@ import ./day { Day }
 import ./hold
 import ./intake { Keyed }
 import ./job { JobName }
+import ./keys { DayKey }
 import ./layout { FieldName, Layout, Record }
 import ./side { Side }
-import ./state { database }
+import ./state { database, State }
+import ./valid
 
 const max_batch_bytes = 4 << 20
 const max_record_bytes = 32_768  // a little over a mainframe's longest ordinary record
@@ -43,19 +45,7 @@ fn post_records(
 ) -> Response {
   var records = List<Record>()
   for at, sent in batch.records { records.push(read_record(sent, at)) }
-
-  hold.write_to_day((job, day), () => {
-    database.write(request, system.caller, (state, tx) => {
-      layout = error.found(state.jobs.get(job)).layout
-      check_has_begun(day, tx.now)
-      check_is_current(batch.attempt, state.days.get((job, day)) else Day {}, system.side)
-      var keyed = List<Keyed>()
-      for at, record in records { keyed.push(with_key(record, layout, system.side, at)) }
-
-      saved = intake.add_records(edit state, (job, day), layout, system.side, keyed)
-      http.json_of(200, Receipt { received: saved.tally.of(system.side).received })
-    })
-  })
+  take_delivery(system, request, (job, day), batch.attempt, :records(records))
 }
 
 data Closing is Json { count: Size, attempt: Attempt = 1 }
@@ -63,20 +53,50 @@ data Closing is Json { count: Size, attempt: Attempt = 1 }
 // The count is taken even if it isn't met, and so are records that come after it. Refusing either
 // would hide the very fault that the count is there to show.
 fn close(system: System, request: Request, job: JobName, day: Date, closing: Closing) -> Response {
-  hold.write_to_day((job, day), () => {
+  take_delivery(system, request, (job, day), closing.attempt, :closing_count(closing.count))
+}
+
+type Delivery = records(List<Record>) | closing_count(Size)
+
+// Waits for any order on the day. The job, the date and the attempt are then checked in that order,
+// before what was delivered is.
+fn take_delivery(
+  system: System,
+  request: Request,
+  day_key: DayKey,
+  attempt: Attempt,
+  delivery: Delivery,
+) -> Response {
+  (job, date) = day_key
+  hold.write_to_day(day_key, () => {
     database.write(request, system.caller, (state, tx) => {
-      _ = error.found(state.jobs.get(job))
-      check_has_begun(day, tx.now)
-      var saved = state.days.get((job, day)) else Day {}
-      check_is_current(closing.attempt, saved, system.side)
-      if not saved.close(system.side, closing.count) {
-        fail error.conflict("you closed that day with another count", code: "already_closed")
+      layout = error.found(state.jobs.get(job)).layout
+      check_has_begun(date, tx.now)
+      check_is_current(attempt, state.days.get(day_key) else Day {}, system.side)
+
+      saved = match delivery {
+        :records(records) => {
+          keyed = with_keys(records, layout, system.side)
+          intake.add_records(edit state, day_key, layout, system.side, keyed)
+        }
+        :closing_count(count) => save_count(edit state, day_key, system.side, count)
       }
 
-      state.days.put((job, day), saved)
       http.json_of(200, Receipt { received: saved.tally.of(system.side).received })
     })
   })
+}
+
+fn save_count(edit state: State, day_key: DayKey, sender: Side, count: Size) -> Day {
+  claim if valid.is_valid(old state) { valid.is_valid(state) }
+
+  var day = state.days.get(day_key) else Day {}
+  if not day.close(sender, count) {
+    fail error.conflict("you closed that day with another count", code: "already_closed")
+  }
+
+  state.days.put(day_key, day)
+  day
 }
 
 // Days are never removed, so one that's far ahead would end the job's run until it came. Tomorrow
@@ -117,6 +137,12 @@ fn scalar_text(raw: RawJson) -> Text? {
   // A lenient read turns any half of a surrogate pair into U+FFFD, so different texts would match.
   decoded = json.decode_strict<Text>(text) catch _ { return none }
   decoded
+}
+
+fn with_keys(records: [Record], layout: Layout, sender: Side) -> List<Keyed> {
+  var keyed = List<Keyed>()
+  for at, record in records { keyed.push(with_key(record, layout, sender, at)) }
+  keyed
 }
 
 // A key's field may be blank, but one that isn't there at all is likely to be misspelled.
