@@ -5,18 +5,18 @@ import time { Date }
 import server/http { Request }
 import server/verbs { Verbs }
 import ./access { Analyst }
-import ./attempt { SetAside }
+import ./attempt { Attempts, SetAside }
 import ./difference { Kind }
 import ./job { JobName }
-import ./keys { PairKey }
+import ./keys { DayKey, PairKey }
 import ./layout { Layout, Record }
 import ./number { Gap }
-import ./paging { Page, PageSize }
+import ./paging { Page, PageSize, Paging }
 import ./pair { Outcome, Pair }
 import ./pattern { PatternId }
 import ./scoring
 import ./side { Side }
-import ./state { database, State }
+import ./state { database, PairRow, State }
 import ./tolerance { Tolerance }
 
 // A system that's stuck in a loop may send one key any number of times.
@@ -33,6 +33,23 @@ data Wanted is http.Query {
   group: GroupId?,
   from: Text = "",
   limit: PageSize = 50,
+}
+
+type Selection = outcome(Outcome) | group(GroupId)
+
+fn Wanted.selection(self) -> Selection {
+  match (@outcome, @group) {
+    (some(outcome), none) => :outcome(outcome)
+    (none, some(group)) => :group(group)
+    else => fail error.bad_request("ask for either an outcome or a group")
+  }
+}
+
+fn Selection.includes(self, found: Pair, pattern: PatternId?) -> Bool {
+  match self {
+    :outcome(outcome) => found.outcome() == outcome
+    :group(group) => found is :different and pattern?.group == group
+  }
 }
 
 data DifferenceReport is Json { field: Text, kind: Kind, gap: Gap? }
@@ -62,35 +79,39 @@ fn list_pairs(
   database.read(request, state => {
     layout = error.found(state.jobs.get(job)).layout
     attempts = error.found(state.days.get((job, day))).attempts
+    selection = wanted.selection()
     tolerances = scoring.tolerances_in_force(state, job)
-    indexed = match (wanted.outcome, wanted.group) {
-      (some(outcome), none) => state.pairs.all_with_key(it => it.outcome, (job, day, outcome.name))
-      (none, some(group)) => state.pairs.all_with_key(it => it.group, (job, day, group))
-      else => fail error.bad_request("ask for either an outcome or a group")
-    }
-
-    // The indexes have each key as it stood when its latest record came, so they're no guide after
-    // a rerun. Reading all of the day's keys is several times faster than skipping their stale
-    // entries.
-    page = if attempts.reruns() == 0 {
-      indexed.page(wanted.from, wanted.limit, (pair_key, row) => {
-        report_pair(state, pair_key, row.pair, row.set_aside, layout, tolerances)
-      })
-    } else {
-      state.pairs.all()
-        .under((job, day)).page<PairReport>(wanted.from, wanted.limit, (pair_key, row) => {
-          found = try row.pair_in(attempts)
-          if not wanted.includes(found, row.pattern) { return none }
-          report_pair(state, pair_key, found, row.set_aside_in(attempts), layout, tolerances)
-        })
-    }
-
-    Page.of(page)
+    paging = Paging { from: wanted.from, limit: wanted.limit }
+    page_of_rows(state, (job, day), attempts, selection, paging, (pair_key, row) => {
+      found = try row.pair_in(attempts)
+      if not selection.includes(found, row.pattern) { return none }
+      report_pair(state, pair_key, found, row.set_aside_in(attempts), layout, tolerances)
+    })
   })
 }
 
-fn Wanted.includes(self, found: Pair, pattern: PatternId?) -> Bool {
-  @outcome == found.outcome() or (found is :different and @group == pattern?.group)
+// Offers `report` each of the day's rows that may be in the selection, until the page is full.
+fn page_of_rows(
+  state: State,
+  day_key: DayKey,
+  attempts: Attempts,
+  selection: Selection,
+  paging: Paging,
+  report: fn(PairKey, PairRow) -> PairReport?,
+) -> Page<PairReport> {
+  // The indexes have each key as it stood when its latest record came, so they're no guide after a
+  // rerun. Reading all of the day's keys is several times faster than skipping their stale entries.
+  if attempts.reruns() > 0 {
+    return Page.of(state.pairs.all().under(day_key).page(paging.from, paging.limit, report))
+  }
+
+  (job, date) = day_key
+  indexed = match selection {
+    :outcome(outcome) => state.pairs.all_with_key(it => it.outcome, (job, date, outcome.name))
+    :group(group) => state.pairs.all_with_key(it => it.group, (job, date, group))
+  }
+
+  Page.of(indexed.page(paging.from, paging.limit, report))
 }
 
 fn report_pair(
