@@ -12,33 +12,19 @@ import time
 from concurrent.futures import ThreadPoolExecutor
 
 sys.path.insert(0, os.path.join(os.path.dirname(__file__), "../test"))
-from largest import BATCH, DAY, call, define, order, read, start, timed
+from harness import DAY, accept, define, order, post, read, send, start, timed
 
 PAIRS = 1_000_000
 GROUPS = 2_199_999
-
-
-def post(role, job, records):
-    call(role, "POST", f"/jobs/{job}/days/{DAY}/records", {"records": records})
-
-
-def post_all(role, job, count, record):
-    with ThreadPoolExecutor(2) as pool:
-        list(pool.map(lambda first: post(role, job, [record(i) for i in range(first, first + BATCH)]), range(0, count, BATCH)))
-
-
-def accept(job, field):
-    tolerance = {"field": field, "kind": "amount", "within": "0.01", "reason": "test"}
-    call("analyst", "POST", f"/jobs/{job}/tolerances", tolerance, expected=201)
 
 
 def send_bad_day():
     """Every pair differs in 100 amounts, by its own gaps. With a tolerance, a report reads them all."""
     define("bad", {f"f{n}": {"type": "number"} for n in range(100)})
     define("other", {})
-    accept("bad", "f0")
-    post_all("old", "bad", PAIRS, lambda i: {"id": i} | {f"f{n}": i + n + 1 for n in range(100)})
-    post_all("new", "bad", PAIRS, lambda i: {"id": i} | {f"f{n}": 0 for n in range(100)})
+    accept("bad", "f0", "0.01")
+    send("old", "bad", PAIRS, lambda i: {"id": i} | {f"f{n}": i + n + 1 for n in range(100)}, at_once=2)
+    send("new", "bad", PAIRS, lambda i: {"id": i} | {f"f{n}": 0 for n in range(100)}, at_once=2)
 
 
 def rerun_while_posting():
@@ -57,7 +43,7 @@ def rerun_while_posting():
     with ThreadPoolExecutor(3) as pool:
         same_day = pool.submit(repeat, lambda n: post("old", "bad", [{"id": PAIRS + n}]))
         other_job = pool.submit(repeat, lambda n: post("old", "other", [{"id": n}]))
-        tolerances = pool.submit(repeat, lambda n: accept("bad", f"unused{n}"))
+        tolerances = pool.submit(repeat, lambda n: accept("bad", f"unused{n}", "0.01"))
         try:
             time.sleep(3)
             before = order("bad", "new")["before"]
@@ -75,8 +61,8 @@ def send_many_groups():
     """Each different pair is a group of its own."""
     define("groups", {"f0": {"type": "number"}})
     bits = lambda i: {f"t{n}": "x" for n in range(i.bit_length()) if i >> n & 1}
-    post_all("old", "groups", GROUPS + 1, lambda i: {"id": i, "f0": 1})
-    post_all("new", "groups", GROUPS + 1, lambda i: {"id": i, "f0": i + 1} | bits(i))
+    send("old", "groups", GROUPS + 1, lambda i: {"id": i, "f0": 1}, at_once=2)
+    send("new", "groups", GROUPS + 1, lambda i: {"id": i, "f0": i + 1} | bits(i), at_once=2)
 
 
 def list_many_groups():

@@ -3,86 +3,20 @@
 
 RECORDS sets how many records each system sends on the busy day.
 """
-import http.client
 import itertools
-import json
 import multiprocessing
 import os
-import subprocess
 import threading
-import time
 from concurrent.futures import ThreadPoolExecutor
-from contextlib import closing
 from datetime import date, timedelta
 
+from harness import (
+    BATCH, DAY, accept, call, call_on, compact, connect, define, order, post, read, request_on,
+    send_and_close, start, timed,
+)
+
 RECORDS = int(os.environ.get("RECORDS", 20_000))
-BATCH = 1_000
-DAY = "2026-01-05"
 WEEKDAYS = ["monday", "tuesday", "wednesday", "thursday", "friday", "saturday", "sunday"]
-
-
-def token(role):
-    return f"{role}-token-for-this-test"
-
-
-def start():
-    roles = ["old", "new", "analyst", "manager"]
-    tokens = {f"{role.upper()}_TOKENS": f"{role}:{token(role)}" for role in roles}
-    server = subprocess.Popen(os.environ["PROGRAM"], env=os.environ | tokens, stdout=subprocess.PIPE)
-    assert server.stdout.readline(), "the server didn't start"
-    return server
-
-
-def connect():
-    return closing(http.client.HTTPConnection("127.0.0.1", int(os.environ["PORT"]), timeout=120))
-
-
-def compact(body):
-    return json.dumps(body, separators=(",", ":")).encode()
-
-
-def call(role, method, path, body=None, expected=200):
-    with connect() as connection:
-        return call_on(connection, role, method, path, body, expected)
-
-
-def call_on(connection, role, method, path, body, expected=200, key=None):
-    status, reply = request_on(connection, role, method, path, body, key)
-    assert status == expected, (method, path, status, reply[:300])
-    return json.loads(reply)
-
-
-def request_on(connection, role, method, path, body, key=None):
-    headers = {"authorization": f"Bearer {token(role)}", "content-type": "application/json"}
-    if key is not None:
-        headers["idempotency-key"] = key
-    text = None if body is None else compact(body)
-    connection.request(method, path, text, headers)
-    response = connection.getresponse()
-    return response.status, response.read()
-
-
-def timed(what, work):
-    began = time.monotonic()
-    result = work()
-    print(f"{time.monotonic() - began:7.2f} s  {what}", flush=True)
-    return result
-
-
-def read(path):
-    return timed(f"GET {path}", lambda: call("analyst", "GET", path))
-
-
-def define(job, fields):
-    definition = {"key": ["id"], "fields": fields, "clean_days_needed": 1}
-    call("analyst", "PUT", f"/jobs/{job}", definition, expected=201)
-
-
-def send(role, job, count, record, batch=BATCH, attempt=1):
-    for first in range(0, count, batch):
-        records = [record(i) for i in range(first, min(first + batch, count))]
-        call(role, "POST", f"/jobs/{job}/days/{DAY}/records", {"records": records, "attempt": attempt})
-    call(role, "POST", f"/jobs/{job}/days/{DAY}/close", {"count": count, "attempt": attempt})
 
 
 def busy_day():
@@ -93,29 +27,22 @@ def busy_day():
         ("new", lambda i: {"id": i, "amount": i + 1, "name": "Ann Lee"}),
     ]
     with ThreadPoolExecutor() as pool:
-        list(pool.map(lambda side: send(side[0], "busy", RECORDS, side[1]), sides))
+        list(pool.map(lambda side: send_and_close(side[0], "busy", RECORDS, side[1]), sides))
 
 
 def judge_busy_day():
     for within, verdict in [(RECORDS - 1, "unclean"), (RECORDS, "clean")]:
-        tolerance = {"field": "amount", "kind": "amount", "within": str(within), "reason": "test"}
-        call("analyst", "POST", "/jobs/busy/tolerances", tolerance, expected=201)
+        accept("busy", "amount", within)
         report = read("/scorecard?limit=1")["items"][0]["latest"]
         assert (report["verdict"], report["tolerated"]) == (verdict, within), report
     assert read(f"/jobs/busy/days/{DAY}/groups")["groups"][0]["pairs"] == RECORDS
 
 
-def order(job, system):
-    body = {"system": system, "reason": "r" * 1_000}
-    path = f"/jobs/{job}/days/{DAY}/reruns"
-    return timed(f"rerun {system} {job}", lambda: call("analyst", "POST", path, body, expected=201))
-
-
 def rerun_busy_day():
     """A duplicate and an unaccepted difference make the order read every key and every pattern."""
     day = f"/jobs/busy/days/{DAY}"
-    call("old", "POST", f"{day}/records", {"records": [{"id": RECORDS, "amount": 0}]})
-    call("new", "POST", f"{day}/records", {"records": [{"id": RECORDS, "name": "Bo"}, {"id": 0}]})
+    post("old", "busy", [{"id": RECORDS, "amount": 0}])
+    post("new", "busy", [{"id": RECORDS, "name": "Bo"}, {"id": 0}])
     before = read(day)
     assert (before["unaccepted"], before["old"]["duplicated"]) == (1, 1), before
     assert order("busy", "new")["before"] == before
@@ -126,7 +53,7 @@ def rerun_busy_day():
 
     order("busy", "old")
     for role in ["old", "new"]:
-        timed(f"{role} again", lambda: send(role, "busy", RECORDS, lambda i: {"id": i}, attempt=2))
+        timed(f"{role} again", lambda: send_and_close(role, "busy", RECORDS, lambda i: {"id": i}, attempt=2))
     report = read(day)
     assert (report["verdict"], report["new"]["set_aside"]) == ("clean", RECORDS + 2), report
     assert read(f"{day}/reruns")["items"][0]["before"] == before
@@ -137,8 +64,8 @@ def wide_records():
     names = [f"{n:03}" + "f" * 58 for n in range(499)]
     define("wide", {name: {"type": "number"} for name in names})
     wide = lambda i: {"id": i} | {name: i + 1 for n, name in enumerate(names) if n != i % 500 and n != i // 500}
-    send("old", "wide", BATCH, wide, batch=120)
-    send("new", "wide", BATCH, lambda i: {"id": i})
+    send_and_close("old", "wide", BATCH, wide, batch=120)
+    send_and_close("new", "wide", BATCH, lambda i: {"id": i})
     assert read(f"/jobs/wide/days/{DAY}/groups?limit=200")["groups"]
     assert read(f"/jobs/wide/days/{DAY}/pairs?outcome=different&limit=200")["items"]
 
@@ -147,11 +74,11 @@ def dense_batches():
     """Full batches of nearly 4 MiB, in which every field is a number that differs."""
     names = [f"{n:03}" for n in range(380)]
     define("dense", {name: {"type": "number"} for name in names})
-    send("old", "dense", BATCH, lambda i: {"id": i} | {name: 1000 + i for name in names})
-    send("new", "dense", BATCH, lambda i: {"id": i} | {name: 9000 - i for name in names})
+    send_and_close("old", "dense", BATCH, lambda i: {"id": i} | {name: 1000 + i for name in names})
+    send_and_close("new", "dense", BATCH, lambda i: {"id": i} | {name: 9000 - i for name in names})
     assert read(f"/jobs/dense/days/{DAY}")["unaccepted"] == BATCH
     order("dense", "new")
-    send("new", "dense", BATCH, lambda i: {"id": i} | {name: 8000 - i for name in names}, attempt=2)
+    send_and_close("new", "dense", BATCH, lambda i: {"id": i} | {name: 8000 - i for name in names}, attempt=2)
     assert read(f"/jobs/dense/days/{DAY}")["unaccepted"] == BATCH
 
 
@@ -169,14 +96,14 @@ def dense_notations():
         names = [f"{n:03}" for n in range(width)]
         define(job, {name: field for name in names})
         for role, value in [("old", old), ("new", new)]:
-            timed(f"{role} {job}", lambda: send(role, job, count, lambda i: {"id": i} | dict.fromkeys(names, value)))
+            timed(f"{role} {job}", lambda: send_and_close(role, job, count, lambda i: {"id": i} | dict.fromkeys(names, value)))
         assert read(f"/jobs/{job}/days/{DAY}")["verdict"] == "clean"
 
 
 def longest_keys():
     define("keys", {})
     for role in ["old", "new"]:
-        send(role, "keys", BATCH, lambda i: {"id": f"{i:0996}"})
+        send_and_close(role, "keys", BATCH, lambda i: {"id": f"{i:0996}"})
     assert read(f"/jobs/keys/days/{DAY}")["verdict"] == "clean"
     too_many = {"records": [{"id": i} for i in range(BATCH + 1)]}
     call("old", "POST", f"/jobs/keys/days/{DAY}/records", too_many, expected=400)
@@ -222,7 +149,7 @@ def widest_jobs():
 
         shown = read(f"/jobs/{job}")
         assert len(shown["fields"]) == taken
-        call("old", "POST", f"/jobs/{job}/days/{DAY}/records", {"records": [{"id": 1}]})
+        post("old", job, [{"id": 1}])
         assert timed(f"PUT {taken} fields", lambda: call("analyst", "PUT", f"/jobs/{job}", shown)) == shown
         shown["days_off"] = mondays_before(1_000)
         assert call("analyst", "PUT", f"/jobs/{job}", shown) == shown == read(f"/jobs/{job}")
@@ -260,7 +187,7 @@ def rerun_under_load():
         senders = [pool.submit(keep_posting, sender) for sender in range(32)]
         try:
             for attempt in range(1, 11):
-                send("new", "raced", BATCH, lambda i: {"id": f"0 {i}"}, attempt=attempt)
+                send_and_close("new", "raced", BATCH, lambda i: {"id": f"0 {i}"}, attempt=attempt)
                 assert order("raced", "new")["before"]["new"]["received"] == BATCH
         finally:
             done.set()
